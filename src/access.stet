@@ -1,11 +1,78 @@
 // Who may see and do what. Queries and mutations get their rows from these functions, and don't
 // test the user themselves.
+import calls
 import server/backend { User }
+import ./account
 import ./roles { Role }
 import ./state { Class, State }
 
-// The classes that the user teaches, by id.
-pub fn classes(db: State, user: User) -> List<(Text, Class)> {
-  if user.role < Role.teacher.rank() { return [] }
-  db.classes.all_with_key(it => it.teacher, user.id).to_list()
+pub type Side = teacher | student
+
+// Someone's place in one class. Only this module can make one, so code that has a Seat has been
+// through the check.
+pub check Seat { pub readonly class_id: Text, pub readonly user_id: Text, pub readonly side: Side }
+
+fn find_seat(db: State, user: User, class_id: Str) -> Seat? {
+  claim if result is some(found) {
+    found.class_id == class_id and found.user_id == user.id and match found.side {
+      :teacher => db.classes.row(class_id)?.teacher_id == user.id
+      :student => db.enrollments.row((class_id, user.id)) == :enrolled
+    }
+  }
+
+  if db.is_teacher_of(class_id, user.id) {
+    if user.role < Role.teacher.rank() { return none }
+    return Seat { class_id, user_id: user.id, side: :teacher }
+  }
+
+  if db.enrollments.get((class_id, user.id)) != :enrolled { return none }
+  Seat { class_id, user_id: user.id, side: :student }
+}
+
+// An outsider gets the same answer whether or not the class exists.
+pub fn seat(db: State, user: User, class_id: Str) -> Seat {
+  find_seat(db, user, class_id) else fail calls.not_found("That isn't one of your classes.")
+}
+
+pub fn teacher_seat(db: State, user: User, class_id: Str) -> Seat {
+  found = seat(db, user, class_id)
+  if found.side is not :teacher { fail calls.forbidden("That's only for the class's teacher.") }
+  found
+}
+
+// A whole Class has its code, which is for its teacher to give out.
+pub fn own_class(db: State, user: User, class_id: Str) -> Class {
+  teacher_seat(db, user, class_id).class(db)
+}
+
+// The newest class comes first.
+pub fn seats(db: State, user: User) -> List<Seat> {
+  taught = db.classes.all_with_key(it => it.teacher, user.id).keys()
+  joined = db.enrollments.all_with_key(it => it.student, user.id).keys().map(key => key.0)
+  (taught + joined).sorted().reversed().filter_map(class_id => find_seat(db, user, class_id))
+}
+
+// Returns the id of the class that this code lets the user into.
+pub fn class_to_join(db: State, user: User, code: Str) -> Text {
+  (class_id, _) = db.classes.find(it => it.join_code, code)
+    else fail calls.invalid("No class has that code. Check it with your teacher.", field: "code")
+  if db.is_teacher_of(class_id, user.id) {
+    fail calls.invalid("You teach that class, so you can't be a student in it.")
+  }
+
+  if db.enrollments.get((class_id, user.id)) == :removed {
+    fail calls.forbidden("You were removed from that class. Ask its teacher to let you back in.")
+  }
+
+  class_id
+}
+
+// ## What everyone in a class may see
+
+pub fn Seat.class_name(self, db: State) -> Text { @class(db).name }
+
+pub fn Seat.teacher_name(self, db: State) -> Text { account.name_of(db, @class(db).teacher_id) }
+
+fn Seat.class(self, db: State) -> Class {
+  db.classes.get(@class_id) else panic("a class is never removed")
 }

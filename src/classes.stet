@@ -1,19 +1,44 @@
-// Starting a class, and listing the ones that someone is in.
+// Starting a class, joining one, and listing the ones that someone is in.
 import server/backend { Staff, Tx, User }
-import ./access
+import ./access { Seat }
+import ./join_codes
 import ./state { Class, State }
 
+pub type Side = access.Side
 pub type Title = state.Title
 
-pub data ClassCard { key id: Text, name: Text }
+pub data ClassCard { key id: Text, name: Text, teacher_name: Text, side: Side }
 
-// The newest class comes first.
+fn ClassCard.new(db: State, seat: Seat) -> ClassCard {
+  ClassCard {
+    id: seat.class_id,
+    name: seat.class_name(db),
+    teacher_name: seat.teacher_name(db),
+    side: seat.side,
+  }
+}
+
 export query mine(user: User, db: State) -> List<ClassCard> {
-  access.classes(db, user).reversed().map(((id, class)) => ClassCard { id, name: class.name })
+  access.seats(db, user).map(seat => ClassCard(db, seat))
+}
+
+export query one(user: User, db: State, class_id: Text) -> ClassCard {
+  ClassCard(db, access.seat(db, user, class_id))
 }
 
 export mutation start(_: Staff, edit db: State, edit tx: Tx, name: Title) -> Text {
-  id = tx.new_id()
-  db.classes.insert(id, Class { name, teacher_id: tx.user_id })
+  (id, join_code) = (tx.new_id(), join_codes.from_seed(tx.new_id()))
+  db.classes.insert(id, Class { name, teacher_id: tx.user_id, join_code })
   id
+}
+
+export query code_to_join(user: User, db: State, class_id: Text) -> Text {
+  join_codes.shown(access.own_class(db, user, class_id).join_code)
+}
+
+// Returns the class's id.
+export mutation join(user: User, edit db: State, code: Text) -> Text {
+  class_id = access.class_to_join(db, user, join_codes.from_typed(code))
+  db.enrollments.put((class_id, user.id), :enrolled)
+  class_id
 }

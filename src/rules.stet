@@ -15,3 +15,11 @@ fn Change.is_to_own_classes(self) -> Bool {
     (was is none or was?.teacher_id == @by) and now?.teacher_id == @by
   })
 }
+
+fn Change.enrolls_properly(self) -> Bool {
+  @after.enrollments.all_changes(@before.enrollments, (key, was, _) => {
+    (class_id, student_id) = key
+    is_teacher = @before.is_teacher_of(class_id, @by)
+    if was is none { student_id == @by and not is_teacher } else { is_teacher }
+  })
+}

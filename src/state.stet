@@ -14,21 +14,44 @@ pub type UserName = Text
 pub type Title = Text
   where not it.is_blank() and it.char_count() <= 80, "Enter a name of up to 80 characters."
 
-pub data Class { name: Title, teacher_id: Text }
+pub data Class { name: Title, teacher_id: Text, join_code: Text }
 
-pub data ClassIndexes { teacher: store.Index<Text> }
+pub data ClassIndexes { teacher: store.Index<Text>, join_code: store.Index<Text> }
 
 pub ClassIndexes is store.Indexes<Text, Class> {
-  fn add_keys(edit self, _id: Text, class: Class) { @teacher.add(class.teacher_id) }
+  fn add_keys(edit self, _id: Text, class: Class) {
+    @teacher.add(class.teacher_id)
+    @join_code.add_unique(class.join_code)
+  }
+}
+
+// A student who is removed keeps their row, so that the code doesn't let them back in.
+pub type Enrollment = enrolled | removed
+
+pub data EnrollmentIndexes { student: store.Index<Text> }
+
+pub EnrollmentIndexes is store.Indexes<(Text, Text), Enrollment> {
+  fn add_keys(edit self, key: (Text, Text), _enrollment: Enrollment) { @student.add(key.1) }
 }
 
 pub type State {
   // By user id. Show these to others, and not email addresses.
   pub names: store.Table<Text, UserName> = store.Table(),
   pub classes: store.Table<Text, Class, store.InMemory, ClassIndexes> = store.Table(),
+
+  // By class and student.
+  pub enrollments: store.Table<(Text, Text), Enrollment, store.InMemory, EnrollmentIndexes> =
+    store.Table(),
 }
 
 pub State is store.Tables
+
+pub fn State.is_teacher_of(self, class_id: Str, user_id: Str) -> Bool {
+  // The rules and the code both call this, so only its own claim would notice a mistake in it.
+  claim result == (@classes.row(class_id) is some(class) and class.teacher_id == user_id)
+
+  @classes.get(class_id)?.teacher_id == user_id
+}
 
 pub const database = saved_state.Database<State>.new()
 
@@ -51,7 +74,7 @@ pub State is saved_state.Stored {
   // nothing is saved. Each `proved require` has `stet prove` show that no mutation breaks it.
   fn rules(before: State, after: State, edit tx: saved_state.Tx) {
     // A new table won't compile until it's listed here, as a reminder to give it a rule.
-    State { names, classes: _ } = after
+    State { names, classes: _, enrollments: _ } = after
     change = Change { before, after, by: tx.user_id }
     is_staff = tx.role >= Role.teacher.rank()
 
@@ -61,5 +84,11 @@ pub State is saved_state.Stored {
 
     own_classes = tx.keeps_rule("only its teacher can change a class", change.is_to_own_classes())
     proved require own_classes
+
+    fair_enrollments = tx.keeps_rule(
+      "students join by themselves, and only their teacher removes them or lets them back in",
+      change.enrolls_properly(),
+    )
+    proved require fair_enrollments
   }
 }

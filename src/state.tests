@@ -1,14 +1,18 @@
 // These tests break each rule in `State.rules` on purpose. The mutations never do, so nothing else
 // would notice if a rule were weakened or removed.
 
-// Tess teaches English.
+// Tess teaches English to Ann and Bo, and has removed Cy.
 fn sample_state() -> State {
   var db = State {}
   db.classes.insert("english", class_of("tess"))
+  for id in ["ann", "bo"] { db.enrollments.insert(("english", id), :enrolled) }
+  db.enrollments.insert(("english", "cy"), :removed)
   db
 }
 
-fn class_of(teacher_id: Str) -> Class { Class { name: "English", teacher_id } }
+fn class_of(teacher_id: Str) -> Class {
+  Class { name: "English", teacher_id, join_code: teacher_id }
+}
 
 // Returns the first rule that the edit breaks, or "" if it's allowed. Tess and Uma are teachers.
 fn broken_by(user_id: Str, make_edit: fn(edit State)) -> Text {
@@ -36,4 +40,14 @@ test "only its teacher can change a class" {
   rule = "only its teacher can change a class"
   expect broken_by(each("tess", "uma"), db => db.classes.put("english", class_of("uma"))) == rule
   expect broken_by("uma", db => db.classes.remove("english")) == rule
+}
+
+test "students join by themselves, and only their teacher removes them or lets them back in" {
+  rule = "students join by themselves, and only their teacher removes them or lets them back in"
+  expect broken_by("di", db => db.enrollments.put(("english", "di"), :enrolled)) == ""
+  expect broken_by("tess", db => db.enrollments.put(("english", "cy"), :enrolled)) == ""
+  expect broken_by("tess", db => db.enrollments.put(("english", "di"), :enrolled)) == rule
+  expect broken_by("tess", db => db.enrollments.put(("english", "tess"), :enrolled)) == rule
+  expect broken_by("cy", db => db.enrollments.put(("english", "cy"), :enrolled)) == rule
+  expect broken_by("uma", db => db.enrollments.put(("english", "ann"), :removed)) == rule
 }

@@ -1,45 +1,83 @@
-// The first screen lists the classes that someone is in.
+// The first screen lists the classes that someone is in, and lets them join or start another.
+import icons
+import router
 import widgets/dialog
 import ../../src/account
 import ../../src/classes { ClassCard }
-import ./layout { Field, HomeLayout }
+import ./layout { Empty, Field, FormButtons, HomeLayout }
 
 view HomeScreen() at "/" in HomeLayout {
   live is_staff = await Server.account.is_staff()
   live cards = await Server.classes.mine()
+  var is_joining = false
   var is_starting = false
 
   <title>"Your classes"</title>
   <header>
     <h1>"Your classes"</h1>
+    <button class.primary={not @is_staff} on.click={@is_joining = true}>"Join a class"</button>
     if @is_staff {
       <button class="primary" on.click={@is_starting = true}>"Start a class"</button>
     }
   </header>
+  if @cards.is_empty() {
+    <Empty icon={icons.library} title="No classes yet">
+      if @is_staff {
+        "Start a class, check its rubric, and give your students its code."
+      } else {
+        "Ask your teacher for your class's code. If you're a teacher, ask an admin to give you that role."
+      }
+    </Empty>
+  }
   <div class="class-cards">
     for card in @cards { <Card card={card}/> }
   </div>
+  if @is_joining { <JoinDialog on.close={@is_joining = false}/> }
   if @is_starting { <StartDialog on.close={@is_starting = false}/> }
 }
 
 view Card(card: ClassCard) {
-  <div class="card class-card"><h2>{card.name}</h2></div>
+  <a class="card class-card" href="/classes/{card.id}">
+    <h2>{card.name}</h2>
+    <p class="muted">
+      if card.side is :teacher { "You teach this class" } else { "Taught by {card.teacher_name}" }
+    </p>
+  </a>
+}
+
+view JoinDialog(on.close) {
+  <dialog.Dialog aria-label="Enter your code" on.close={on.close()}>
+    <form
+      on.submit={
+        id = await Server.classes.join(form)
+        router.push("/classes/{id}")
+      }
+    >
+      <h2>"Enter your code"</h2>
+      <Field
+        label="Class code"
+        name="code"
+        placeholder="K7QM-2X9D"
+        autocomplete="off"
+        required
+        autofocus
+      />
+      <FormButtons submit="Join" on.cancel={on.close()}/>
+    </form>
+  </dialog.Dialog>
 }
 
 view StartDialog(on.close) {
   <dialog.Dialog aria-label="New class" on.close={on.close()}>
     <form
       on.submit={
-        _ = await Server.classes.start(form)
-        on.close()
+        id = await Server.classes.start(form)
+        router.push("/classes/{id}")
       }
     >
       <h2>"New class"</h2>
       <Field label="Class name" name="name" placeholder="Year 10 English" required autofocus/>
-      <footer>
-        <button type="button" on.click={on.close()}>"Cancel"</button>
-        <button class="primary">"Start"</button>
-      </footer>
+      <FormButtons submit="Start" on.cancel={on.close()}/>
     </form>
   </dialog.Dialog>
 }

@@ -34,15 +34,14 @@ pub view HomeLayout(children: view()) in Layout {
 
   <Frame user_name={@name}>
     view links() {
-      <a href="/" aria-current={if @section == "" { "page" }}>
-        <Icon name={icons.library}/>
-        "Classes"
-      </a>
+      <NavLink href="/" label="Classes" icon={icons.library} is_current={@section == ""}/>
       if @is_staff {
-        <a href="/people" aria-current={if @section == "people" { "page" }}>
-          <Icon name={icons.users}/>
-          "People"
-        </a>
+        <NavLink
+          href="/people"
+          label="People"
+          icon={icons.users}
+          is_current={@section == "people"}
+        />
       }
     }
     children()
@@ -64,6 +63,29 @@ pub view Frame(user_name: Str, links: view(), children: view()) {
     </header>
     <main class="flow">children()</main>
   </div>
+}
+
+pub view NavLink(label: Str, icon: icons.Drawing, is_current: Bool, ...a) {
+  <a aria-current={if is_current { "page" }} ...>
+    <Icon name={icon}/>{label}
+  </a>
+}
+
+// Stands in for a list that has nothing in it yet.
+pub view Empty(icon: icons.Drawing, title: Str, children: view()) {
+  <div class="empty">
+    <Icon name={icon}/>
+    <h2>{title}</h2>
+    <p>children()</p>
+  </div>
+}
+
+// The end of a form that can be left without saving.
+pub view FormButtons(submit: Str, on.cancel) {
+  <footer>
+    <button class="primary">{submit}</button>
+    <button type="button" on.click={on.cancel()}>"Cancel"</button>
+  </footer>
 }
 
 // An input and its label. If what's typed is refused, Stet puts the reason after the label, inside

@@ -1,0 +1,12 @@
+// What the scenes share: a class, the people in it, and the steps that they take.
+import server/scenarios { TestClient }
+import ./classes
+import ./people { invited }
+
+pub data TestClass { id: Text, code: Text, teacher: TestClient }
+
+pub fn new_class(teacher_name: Str = "Tess", name: classes.Title = "English") -> TestClass {
+  (teacher, _) = invited(teacher_name, :teacher)
+  id = teacher.send(Server.classes.start(name))
+  TestClass { id, code: teacher.send(Server.classes.code_to_join(id)), teacher }
+}
