@@ -69,7 +69,7 @@ pub fn class_to_join(db: State, user: User, code: Str) -> Text {
 
 // ## What everyone in a class may see
 
-pub fn Seat.class_name(self, db: State) -> Text { @class(db).name }
+pub fn Seat.class_name(self, db: State) -> state.Title { @class(db).name }
 
 pub fn Seat.teacher_name(self, db: State) -> Text { account.name_of(db, @class(db).teacher_id) }
 

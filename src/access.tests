@@ -2,16 +2,33 @@ import server/access_test { Customer }
 import server/scenarios { anonymous }
 import server/two_worlds
 import ./account { joined, signed_in }
+import ./classes
 import ./main { play }
 import ./people { invited }
+import ./school { new_class }
+import ./roster
 
-// This fails if a user can see or change what's another's, or use what's only for staff. It finds
-// each export by itself.
-test "each route keeps users apart" with scenarios {
+// These two find each export by themselves. They fail if someone can see or change what's
+// another's, or use what's above their role.
+test "each route keeps classes apart" with scenarios {
+  set_time_limit(5m)
+  access_test.run(play, set_up_class, [
+    // A code works for whoever has it, so the test's leaver would join the teacher's other classes,
+    // and rightly still see those. classes.tests and roster.tests try this route.
+    :untested("/_calls/classes/join"),
+    :untested("/_calls/account/* /_calls/reset/* /_calls/people/*"),  // The next test has these.
+  ])
+}
+
+test "each route keeps accounts apart" with scenarios {
   set_time_limit(5m)
   access_test.run(play, set_up_users, [
     :shared("/_calls/account/join"),
     :shared("/_calls/reset/*"),
+    // The test above has these.
+    :untested(
+      "/_calls/* except /_calls/account/* /_calls/reset/* /_calls/people/* /_calls/session /_calls/sign_out"
+    ),
   ])
 }
 
@@ -36,8 +53,27 @@ const only_for_admins = """
   /_calls/people/set_disabled
   """
 
-// This is called for each of two users, on one server. If the test can't make an export work, it
-// prints a line to add here, and a release waits for that.
+// A student may use only these, so a route that's added later has to refuse them or be listed.
+const only_for_teachers = """
+  /_calls/* except /_calls/account/* /_calls/reset/* /_calls/session /_calls/sign_out
+  /_calls/classes/mine /_calls/classes/one /_calls/classes/join
+  """
+
+// This is called for each of two classes, on one server.
+fn set_up_class(name: Str) -> Customer {
+  class =
+    new_class(teacher_name: name, name: classes.Title.of("{name}'s class") else panic("it's short"))
+  (student, leaver) = (class.enroll("student-{name}"), class.enroll("left-{name}"))
+  Customer {
+    people: [class.teacher, student.client],
+    refused: [(student.client, only_for_teachers)],
+    leavers: [
+      (leaver.client, class.teacher.new_call(Server.roster.set_removed(class.id, leaver.id, true))),
+    ],
+  }
+}
+
+// This is called for each of two users, on one server.
 fn set_up_users(name: Str) -> Customer {
   (user, signed_out, admin) = (joined(name), joined("old-{name}"), signed_in("admin"))
   expect signed_out.post("/_calls/sign_out", "").status() == 204
@@ -46,7 +82,7 @@ fn set_up_users(name: Str) -> Customer {
   Customer {
     people: [user],
     staff: [copy admin, copy clerk],  // They may see every user's data.
-    staff_only: ["/_calls/people/*", "/_calls/classes/start"],
+    staff_only: ["/_calls/people/*"],
     refused: [(signed_out, "/_calls/account/my_name"), (clerk, only_for_admins)],
     leavers: [(leaver, admin.new_call(Server.people.set_disabled(leaver_id, true)))],
   }

@@ -1,4 +1,5 @@
 // Starting a class, joining one, and listing the ones that someone is in.
+import calls { Edit }
 import server/backend { Staff, Tx, User }
 import ./access { Seat }
 import ./join_codes
@@ -7,7 +8,7 @@ import ./state { Class, State }
 pub type Side = access.Side
 pub type Title = state.Title
 
-pub data ClassCard { key id: Text, name: Text, teacher_name: Text, side: Side }
+pub data ClassCard { key id: Text, name: Title, teacher_name: Text, side: Side }
 
 fn ClassCard.new(db: State, seat: Seat) -> ClassCard {
   ClassCard {
@@ -34,6 +35,18 @@ export mutation start(_: Staff, edit db: State, edit tx: Tx, name: Title) -> Tex
 
 export query code_to_join(user: User, db: State, class_id: Text) -> Text {
   join_codes.shown(access.own_class(db, user, class_id).join_code)
+}
+
+export mutation replace_code(user: User, edit db: State, edit tx: Tx, class_id: Text) {
+  class = access.own_class(db, user, class_id)
+  db.classes.put(class_id, Class { ..class, join_code: join_codes.from_seed(tx.new_id()) })
+}
+
+export mutation rename(user: User, edit db: State, class_id: Text, name: Edit<Title>) -> Title {
+  var class = access.own_class(db, user, class_id)
+  class.name = name.over(class.name)
+  db.classes.put(class_id, class)
+  class.name
 }
 
 // Returns the class's id.

@@ -10,3 +10,11 @@ pub fn new_class(teacher_name: Str = "Tess", name: classes.Title = "English") ->
   id = teacher.send(Server.classes.start(name))
   TestClass { id, code: teacher.send(Server.classes.code_to_join(id)), teacher }
 }
+
+pub data TestStudent { id: Text, client: TestClient }
+
+pub fn TestClass.enroll(self, name: Str) -> TestStudent {
+  (client, id) = invited(name)
+  _ = client.send(Server.classes.join(@code))
+  TestStudent { id, client }
+}

@@ -18,6 +18,14 @@ pub view ClassLayout(class_id: Text, children: view()) at "/classes/{class_id}" 
         icon={icons.notebook_pen}
         is_current={@section == "assignments"}
       />
+      if @class.side is :teacher {
+        <NavLink
+          href="/classes/{class_id}/students"
+          label="Students"
+          icon={icons.users}
+          is_current={@section == "students"}
+        />
+      }
     }
     <p class="crumbs">
       <a href="/">"Classes"</a>

@@ -1,0 +1,34 @@
+// Who is in a class. Only its teacher sees this.
+import calls
+import fields
+import server/backend { User }
+import ./access
+import ./account
+import ./state { State }
+
+pub data Student { key id: Text, name: Text, is_removed: Bool }
+pub Student is fields.Fields
+
+export query students(user: User, db: State, class_id: Text) -> List<Student> {
+  seat = access.teacher_seat(db, user, class_id)
+  db.enrollments.all().under(seat.class_id).map(row => {
+    (_, id) = row.key()
+    Student { id, name: account.name_of(db, id), is_removed: row.value() is :removed }
+  })
+}
+
+// Their work is kept, and comes back with them.
+export mutation set_removed(
+  user: User,
+  edit db: State,
+  class_id: Text,
+  student_id: Text,
+  is_removed: Bool,
+) {
+  key = (access.teacher_seat(db, user, class_id).class_id, student_id)
+  if not db.enrollments.has(key) {
+    fail calls.not_found("That student hasn't joined this class.")
+  }
+
+  db.enrollments.put(key, if is_removed { :removed } else { :enrolled })
+}
