@@ -11,6 +11,19 @@
 .with-aside { display: grid; gap: 2rem; grid-template-columns: minmax(0, 1fr); align-items: start }
 @media (min-width: 56rem) { .with-aside { grid-template-columns: minmax(0, 1fr) 20rem } }
 
+/* A quality's levels sit side by side where there's room, and otherwise one above another. */
+.quality { display: grid; gap: .6rem; container-type: inline-size; break-inside: avoid }
+.levels { display: grid; gap: .5rem }
+@container (min-width: 30rem) { .levels { grid-template-columns: repeat(auto-fit, minmax(7rem, 1fr)) } }
+.level {
+  position: relative; display: flex; flex-direction: column; gap: .3rem; align-items: stretch;
+  padding: .65rem .75rem; border: 1px solid var(--border); border-radius: var(--radius);
+  background: var(--card); overflow-wrap: anywhere;
+}
+.level-name { font-size: .875rem; font-weight: 600 }
+.level-name b { color: var(--primary-text); margin-inline-end: .15rem }
+.level-description { font-size: .8125rem; font-weight: 400; line-height: 1.4; color: var(--muted-foreground) }
+
 .person { display: inline-flex; gap: .6rem; align-items: center }
 .short-form { max-width: 28rem }
 

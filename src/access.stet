@@ -2,6 +2,7 @@
 // test the user themselves.
 import calls
 import server/backend { User }
+import ../share/rubric { Rubric }
 import ./account
 import ./roles { Role }
 import ./state { Class, State }
@@ -72,6 +73,8 @@ pub fn class_to_join(db: State, user: User, code: Str) -> Text {
 pub fn Seat.class_name(self, db: State) -> state.Title { @class(db).name }
 
 pub fn Seat.teacher_name(self, db: State) -> Text { account.name_of(db, @class(db).teacher_id) }
+
+pub fn Seat.rubric(self, db: State) -> Rubric { @class(db).rubric }
 
 fn Seat.class(self, db: State) -> Class {
   db.classes.get(@class_id) else panic("a class is never removed")

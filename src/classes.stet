@@ -1,6 +1,7 @@
 // Starting a class, joining one, and listing the ones that someone is in.
 import calls { Edit }
 import server/backend { Staff, Tx, User }
+import ../share/rubric { Rubric }
 import ./access { Seat }
 import ./join_codes
 import ./state { Class, State }
@@ -27,9 +28,9 @@ export query one(user: User, db: State, class_id: Text) -> ClassCard {
   ClassCard(db, access.seat(db, user, class_id))
 }
 
-export mutation start(_: Staff, edit db: State, edit tx: Tx, name: Title) -> Text {
+export mutation start(_: Staff, edit db: State, edit tx: Tx, name: Title, rubric: Rubric) -> Text {
   (id, join_code) = (tx.new_id(), join_codes.from_seed(tx.new_id()))
-  db.classes.insert(id, Class { name, teacher_id: tx.user_id, join_code })
+  db.classes.insert(id, Class { name, teacher_id: tx.user_id, join_code, rubric })
   id
 }
 

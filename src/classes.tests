@@ -4,12 +4,13 @@ import ./account { joined, signed_in }
 import ./main { play }
 import ./people { invited }
 import ./school { new_class }
+import ./templates
 
 with scenarios
 
 test "a teacher starts classes, and sees only their own" with test_tabs {
   play(() => {
-    _ = invited("Uma", :teacher).0.send(Server.classes.start("Chemistry"))
+    _ = invited("Uma", :teacher).0.send(Server.classes.start("Chemistry", templates.lab_report))
     tab = invited("Tess", :teacher).0.open_tab("/")
     for name in ["English", "History"] {
       tab.click("Start a class")
@@ -26,7 +27,7 @@ test "a student can't start a class" with test_tabs {
   play(() => {
     ann = joined("Ann")
     expect not ann.open_tab("/").is_visible("Start a class")
-    expect ann.send(Server.classes.start("Mine")) fails e and e.kind is :forbidden
+    expect ann.send(Server.classes.start("Mine", templates.essay)) fails e and e.kind is :forbidden
   })
 }
 
@@ -69,7 +70,7 @@ test "a class doesn't exist to anyone outside it, even an admin" {
 test "a teacher who loses the role loses their classes, until it's given back" {
   play(() => {
     ((uma, uma_id), admin) = (invited("Uma", :teacher), signed_in("admin"))
-    id = uma.send(Server.classes.start("Chemistry"))
+    id = uma.send(Server.classes.start("Chemistry", templates.lab_report))
     admin.send(Server.people.set_role(uma_id, :student))
     expect uma.send(Server.classes.mine()).is_empty()
     expect uma.send(Server.classes.one(id)) fails e and e.kind is :not_found

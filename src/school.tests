@@ -2,12 +2,14 @@
 import server/scenarios { TestClient }
 import ./classes
 import ./people { invited }
+import ./templates
 
 pub data TestClass { id: Text, code: Text, teacher: TestClient }
 
+// Its rubric has four levels, and the qualities Argument, Evidence, Structure and Style.
 pub fn new_class(teacher_name: Str = "Tess", name: classes.Title = "English") -> TestClass {
   (teacher, _) = invited(teacher_name, :teacher)
-  id = teacher.send(Server.classes.start(name))
+  id = teacher.send(Server.classes.start(name, templates.essay))
   TestClass { id, code: teacher.send(Server.classes.code_to_join(id)), teacher }
 }
 

@@ -5,6 +5,7 @@ part rules
 import server/members
 import server/saved_state
 import server/store
+import ../share/rubric { Rubric }
 import ./roles { Role }
 
 // A form shows the message that follows each `where`.
@@ -14,7 +15,7 @@ pub type UserName = Text
 pub type Title = Text
   where not it.is_blank() and it.char_count() <= 80, "Enter a name of up to 80 characters."
 
-pub data Class { name: Title, teacher_id: Text, join_code: Text }
+pub data Class { name: Title, teacher_id: Text, join_code: Text, rubric: Rubric }
 
 pub data ClassIndexes { teacher: store.Index<Text>, join_code: store.Index<Text> }
 

@@ -1,5 +1,6 @@
 // These tests break each rule in `State.rules` on purpose. The mutations never do, so nothing else
 // would notice if a rule were weakened or removed.
+import ./templates
 
 // Tess teaches English to Ann and Bo, and has removed Cy.
 fn sample_state() -> State {
@@ -11,7 +12,7 @@ fn sample_state() -> State {
 }
 
 fn class_of(teacher_id: Str) -> Class {
-  Class { name: "English", teacher_id, join_code: teacher_id }
+  Class { name: "English", teacher_id, join_code: teacher_id, rubric: templates.essay }
 }
 
 // Returns the first rule that the edit breaks, or "" if it's allowed. Tess and Uma are teachers.

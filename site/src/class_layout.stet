@@ -18,6 +18,12 @@ pub view ClassLayout(class_id: Text, children: view()) at "/classes/{class_id}" 
         icon={icons.notebook_pen}
         is_current={@section == "assignments"}
       />
+      <NavLink
+        href="/classes/{class_id}/rubric"
+        label="Rubric"
+        icon={icons.list_checks}
+        is_current={@section == "rubric"}
+      />
       if @class.side is :teacher {
         <NavLink
           href="/classes/{class_id}/students"

@@ -4,6 +4,7 @@ import router
 import widgets/dialog
 import ../../src/account
 import ../../src/classes { ClassCard }
+import ../../src/rubrics
 import ./layout { Empty, Field, FormButtons, HomeLayout }
 
 view HomeScreen() at "/" in HomeLayout {
@@ -68,16 +69,34 @@ view JoinDialog(on.close) {
 }
 
 view StartDialog(on.close) {
+  live starting_points = Server.rubrics.starting_points()
+  var position = 0
+  live chosen = @starting_points?.get(@position)
+
+  fn start(name: classes.Title) {
+    point = @chosen else return
+    id = await Server.classes.start(name, point.rubric)
+    router.push("/classes/{id}/rubric")
+  }
+
   <dialog.Dialog aria-label="New class" on.close={on.close()}>
-    <form
-      on.submit={
-        id = await Server.classes.start(form)
-        router.push("/classes/{id}")
-      }
-    >
+    <form on.submit={await start(form)}>
       <h2>"New class"</h2>
       <Field label="Class name" name="name" placeholder="Year 10 English" required autofocus/>
-      <FormButtons submit="Start" on.cancel={on.close()}/>
+      if @starting_points is some(points) {
+        <label>
+          "Rubric to start from"
+          <select value={edit @position}>
+            for i, point in points key i { <option value={i}>{point.title}</option> }
+          </select>
+        </label>
+      }
+      if @chosen is some(point) {
+        <p class="muted">
+          "{point.rubric.outline().qualities.join(", ")}. You can change any of it next."
+        </p>
+        <FormButtons submit="Start" on.cancel={on.close()}/>
+      }
     </form>
   </dialog.Dialog>
 }

@@ -1,0 +1,28 @@
+// A class's rubric, which all of its assignments share.
+import server/backend { Staff, User }
+import ../share/rubric { Rubric }
+import ./access
+import ./state { State }
+import ./templates
+
+export query of_class(user: User, db: State, class_id: Text) -> Rubric {
+  access.seat(db, user, class_id).rubric(db)
+}
+
+pub data StartingPoint { title: Text, rubric: Rubric }
+
+// What a new class can begin with: a template, or the rubric of another of the user's classes.
+export query starting_points(staff: Staff, db: State) -> List<StartingPoint> {
+  var points: List<StartingPoint> = [
+    StartingPoint { title: "Essay", rubric: templates.essay },
+    StartingPoint { title: "Lab report", rubric: templates.lab_report },
+  ]
+  for seat in access.seats(db, User.of_staff(staff)) {
+    points.push(StartingPoint {
+      title: "The same as {seat.class_name(db)}",
+      rubric: seat.rubric(db),
+    })
+  }
+
+  points
+}
