@@ -56,7 +56,7 @@ const only_for_admins = """
 // A student may use only these, so a route that's added later has to refuse them or be listed.
 const only_for_teachers = """
   /_calls/* except /_calls/account/* /_calls/reset/* /_calls/session /_calls/sign_out
-  /_calls/classes/mine /_calls/classes/one /_calls/classes/join
+  /_calls/classes/mine /_calls/classes/one /_calls/classes/join /_calls/rubrics/of_class
   """
 
 // This is called for each of two classes, on one server.

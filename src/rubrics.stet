@@ -1,4 +1,5 @@
 // A class's rubric, which all of its assignments share.
+import calls { Edit }
 import server/backend { Staff, User }
 import ../share/rubric { Rubric }
 import ./access
@@ -7,6 +8,13 @@ import ./templates
 
 export query of_class(user: User, db: State, class_id: Text) -> Rubric {
   access.seat(db, user, class_id).rubric(db)
+}
+
+export mutation change(user: User, edit db: State, class_id: Text, rubric: Edit<Rubric>) -> Rubric {
+  var class = access.own_class(db, user, class_id)
+  class.rubric = rubric.over(class.rubric)
+  db.classes.put(class_id, class)
+  class.rubric
 }
 
 pub data StartingPoint { title: Text, rubric: Rubric }

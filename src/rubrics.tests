@@ -26,3 +26,42 @@ test "a class starts from a template or from another class, and its students can
     expect tab.texts(css(".quality h2"))[0] == first_quality
   })
 }
+
+test "a teacher adds, moves and removes qualities, and changes the levels" with test_tabs {
+  play(() => {
+    class = new_class()
+    tab = class.teacher.open_tab("/classes/{class.id}/rubric")
+    tab.click("Edit the rubric")
+    tab.click("Remove quality 2")
+    tab.click("Remove the top level")
+    tab.click("Remove the top level")
+    expect tab.is_disabled("Remove the top level")
+    tab.click("Add a quality")
+    tab.click("Add a level")
+    tab.type("Level 3", "Superb")
+    tab.type("Quality 4", " ")
+    tab.type("Quality 4 at level 3", "Sounds like you.")
+    tab.click("Save the rubric")
+    expect tab.is_visible("Enter a name of up to 40 characters.")
+
+    tab.type("Quality 4", "Voice")
+    tab.press_in("Move Voice", "enter")
+    tab.press("up")
+    tab.press("enter")
+    tab.click("Save the rubric")
+    expect tab.texts(css(".quality h2")) == ["Argument", "Structure", "Voice", "Style"]
+    expect tab.texts(css(".level-name"))[..3] == ["1 Beginning", "2 Developing", "3 Superb"]
+    expect class.teacher.send(Server.rubrics.of_class(class.id)).qualities[2].descriptions
+      == ["", "", "Sounds like you."]
+  })
+}
+
+test "a student can't change the rubric" with test_tabs {
+  play(() => {
+    class = new_class()
+    ann = class.enroll("Ann").client
+    expect not ann.open_tab("/classes/{class.id}/rubric").is_visible("Edit the rubric")
+    changing = Server.rubrics.change(class.id, Edit.of(templates.essay, templates.lab_report))
+    expect ann.send(changing) fails e and e.kind is :forbidden
+  })
+}

@@ -8,6 +8,7 @@ import ./assignments_screen
 import ./home_screen
 import ./people_screen
 import ./reset_screens
+import ./rubric_editor
 import ./rubric_screen
 import ./sign_in { SignInForm }
 import ./students_screen

@@ -1,9 +1,11 @@
 // The rubric, as everyone in the class can read it.
+import ../../src/classes
 import ../../src/rubrics
 import ./class_layout { ClassLayout }
 import ./levels { LevelText }
 
 view RubricScreen(class_id: Text) at "/classes/{class_id}/rubric" in ClassLayout {
+  live class = await Server.classes.one(class_id)
   live rubric = await Server.rubrics.of_class(class_id)
 
   <title>"Rubric"</title>
@@ -12,6 +14,9 @@ view RubricScreen(class_id: Text) at "/classes/{class_id}/rubric" in ClassLayout
       <h1>"Rubric"</h1>
       <p>"Every assignment in this class is marked on these qualities."</p>
     </hgroup>
+    if @class.side is :teacher {
+      <a class="button" href="/classes/{class_id}/rubric/edit">"Edit the rubric"</a>
+    }
   </header>
   for quality in @rubric.qualities {
     <div class="quality">
