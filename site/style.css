@@ -24,6 +24,11 @@
 .level-name b { color: var(--primary-text); margin-inline-end: .15rem }
 .level-description { font-size: .8125rem; font-weight: 400; line-height: 1.4; color: var(--muted-foreground) }
 
+/* Text that someone typed keeps its line breaks. */
+.written { white-space: pre-wrap; overflow-wrap: anywhere }
+.instructions { max-width: 46rem }
+
+dialog.roomy { width: 38rem }
 .person { display: inline-flex; gap: .6rem; align-items: center }
 .short-form { max-width: 28rem }
 

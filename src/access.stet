@@ -5,7 +5,7 @@ import server/backend { User }
 import ../share/rubric { Rubric }
 import ./account
 import ./roles { Role }
-import ./state { Class, State }
+import ./state { Assignment, Class, State }
 
 pub type Side = teacher | student
 
@@ -75,6 +75,15 @@ pub fn Seat.class_name(self, db: State) -> state.Title { @class(db).name }
 pub fn Seat.teacher_name(self, db: State) -> Text { account.name_of(db, @class(db).teacher_id) }
 
 pub fn Seat.rubric(self, db: State) -> Rubric { @class(db).rubric }
+
+// By id, in the order that they were set.
+pub fn Seat.assignments(self, db: State) -> List<(Text, Assignment)> {
+  db.assignments.all().under(@class_id).map(row => (row.key().1, row.value()))
+}
+
+pub fn Seat.assignment(self, db: State, id: Str) -> Assignment {
+  db.assignments.get((@class_id, id)) else fail calls.not_found("That assignment has been deleted.")
+}
 
 fn Seat.class(self, db: State) -> Class {
   db.classes.get(@class_id) else panic("a class is never removed")

@@ -23,3 +23,10 @@ fn Change.enrolls_properly(self) -> Bool {
     if was is none { student_id == @by and not is_teacher } else { is_teacher }
   })
 }
+
+fn Change.is_to_own_assignments(self) -> Bool {
+  @after.assignments.all_changes(
+    @before.assignments,
+    (key, _, _) => @before.is_teacher_of(key.0, @by),
+  )
+}

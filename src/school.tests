@@ -3,6 +3,7 @@ import server/scenarios { TestClient }
 import ./classes
 import ./people { invited }
 import ./templates
+import ./assignments
 
 pub data TestClass { id: Text, code: Text, teacher: TestClient }
 
@@ -20,3 +21,12 @@ pub fn TestClass.enroll(self, name: Str) -> TestStudent {
   _ = client.send(Server.classes.join(@code))
   TestStudent { id, client }
 }
+
+pub data TestAssignment { class: TestClass, id: Text }
+
+pub fn TestClass.assign(self, title: classes.Title, due: Moment? = none) -> TestAssignment {
+  assignment = assignments.Assignment { title, instructions: "", due }
+  TestAssignment { class: self, id: @teacher.send(Server.assignments.add(@id, assignment)) }
+}
+
+pub fn TestAssignment.address(self) -> Text { "/classes/{@class.id}/assignments/{@id}" }

@@ -35,6 +35,10 @@ pub EnrollmentIndexes is store.Indexes<(Text, Text), Enrollment> {
   fn add_keys(edit self, key: (Text, Text), _enrollment: Enrollment) { @student.add(key.1) }
 }
 
+pub type Instructions = Text where it.char_count() <= 5_000, "Keep this to 5,000 characters."
+
+pub data Assignment { title: Title, instructions: Instructions, due: Moment? }
+
 pub type State {
   // By user id. Show these to others, and not email addresses.
   pub names: store.Table<Text, UserName> = store.Table(),
@@ -43,6 +47,9 @@ pub type State {
   // By class and student.
   pub enrollments: store.Table<(Text, Text), Enrollment, store.InMemory, EnrollmentIndexes> =
     store.Table(),
+
+  // By class and id.
+  pub assignments: store.Table<(Text, Text), Assignment> = store.Table(),
 }
 
 pub State is store.Tables
@@ -75,7 +82,7 @@ pub State is saved_state.Stored {
   // nothing is saved. Each `proved require` has `stet prove` show that no mutation breaks it.
   fn rules(before: State, after: State, edit tx: saved_state.Tx) {
     // A new table won't compile until it's listed here, as a reminder to give it a rule.
-    State { names, classes: _, enrollments: _ } = after
+    State { names, classes: _, enrollments: _, assignments: _ } = after
     change = Change { before, after, by: tx.user_id }
     is_staff = tx.role >= Role.teacher.rank()
 
@@ -91,5 +98,9 @@ pub State is saved_state.Stored {
       change.enrolls_properly(),
     )
     proved require fair_enrollments
+
+    own_assignments =
+      tx.keeps_rule("only a class's teacher sets its assignments", change.is_to_own_assignments())
+    proved require own_assignments
   }
 }

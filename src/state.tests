@@ -2,12 +2,15 @@
 // would notice if a rule were weakened or removed.
 import ./templates
 
+const zoos = Assignment { title: "Zoos", instructions: "", due: none }
+
 // Tess teaches English to Ann and Bo, and has removed Cy.
 fn sample_state() -> State {
   var db = State {}
   db.classes.insert("english", class_of("tess"))
   for id in ["ann", "bo"] { db.enrollments.insert(("english", id), :enrolled) }
   db.enrollments.insert(("english", "cy"), :removed)
+  db.assignments.insert(("english", "zoos"), zoos)
   db
 }
 
@@ -51,4 +54,10 @@ test "students join by themselves, and only their teacher removes them or lets t
   expect broken_by("tess", db => db.enrollments.put(("english", "tess"), :enrolled)) == rule
   expect broken_by("cy", db => db.enrollments.put(("english", "cy"), :enrolled)) == rule
   expect broken_by("uma", db => db.enrollments.put(("english", "ann"), :removed)) == rule
+}
+
+test "only a class's teacher sets its assignments" {
+  rule = "only a class's teacher sets its assignments"
+  expect broken_by("tess", db => db.assignments.put(("english", "new"), zoos)) == ""
+  expect broken_by(each("ann", "uma"), db => db.assignments.put(("english", "new"), zoos)) == rule
 }

@@ -1,10 +1,50 @@
-// A class's first screen.
+// A class's first screen lists its assignments.
+import icons
+import ../../src/assignments { ListedAssignment }
 import ../../src/classes
+import ./assignment_forms { NewAssignmentDialog }
 import ./class_layout { ClassLayout }
+import ./layout { Empty }
+import ./wording
 
 view AssignmentsScreen(class_id: Text) at "/classes/{class_id}" in ClassLayout {
   live class = await Server.classes.one(class_id)
+  live listed = await Server.assignments.list(class_id)
+  var is_adding = false
 
   <title>{@class.name}</title>
-  <h1>{@class.name}</h1>
+  <header>
+    <h1>"Assignments"</h1>
+    if @class.side is :teacher {
+      <button class="primary" on.click={@is_adding = true}>"Set an assignment"</button>
+    }
+  </header>
+  if @listed.is_empty() {
+    <Empty icon={icons.notebook_pen} title="No assignments yet">
+      if @class.side is :teacher {
+        "Set the first one, and "
+        <a href="/classes/{class_id}/students">"give your students the class code"</a>
+        "."
+      } else {
+        "They'll be here as soon as {@class.teacher_name} sets one."
+      }
+    </Empty>
+  }
+  <div class="assignments">
+    for assignment in @listed {
+      <AssignmentCard class_id={class_id} assignment={assignment}/>
+    }
+  </div>
+  if @is_adding {
+    <NewAssignmentDialog class_id={class_id} on.close={@is_adding = false}/>
+  }
+}
+
+view AssignmentCard(class_id: Text, assignment: ListedAssignment) {
+  <a class="card assignment" href="/classes/{class_id}/assignments/{assignment.id}">
+    <div>
+      <h2>{assignment.title}</h2>
+      <small class="muted">{wording.due(assignment.due)}</small>
+    </div>
+  </a>
 }

@@ -1,0 +1,61 @@
+// One assignment. It has the same address for everyone, so that a teacher can share a link to it.
+import calls
+import router
+import widgets/dialog
+import ../../src/assignments { Assignment }
+import ../../src/classes
+import ./assignment_forms { EditAssignmentDialog }
+import ./class_layout { ClassLayout }
+import ./wording
+
+view AssignmentScreen(
+  class_id: Text,
+  id: Text,
+) at "/classes/{class_id}/assignments/{id}" in ClassLayout {
+  live class = await Server.classes.one(class_id)
+  live assignment = await Server.assignments.one(class_id, id)
+
+  <title>{@assignment.title}</title>
+  <header>
+    <hgroup>
+      <h1>{@assignment.title}</h1>
+      <p>{wording.due(@assignment.due)}</p>
+    </hgroup>
+    if @class.side is :teacher {
+      <TeacherButtons class_id={class_id} id={id} assignment={@assignment}/>
+    }
+  </header>
+  if not @assignment.instructions.is_blank() {
+    <p class="written instructions">{@assignment.instructions}</p>
+  }
+}
+
+view TeacherButtons(class_id: Text, id: Text, assignment: Assignment) {
+  live decision = calls.deciding_on(assignment)
+  var is_editing = false
+
+  <button class="ghost" on.click={@is_editing = true}>"Edit"</button>
+  <button
+    class="ghost"
+    on.click={
+      if await dialog.confirm(
+        "Delete “{assignment.title}”?",
+        accept: "Delete it",
+        is_destructive: true,
+      ) {
+        await Server.assignments.delete(class_id, id, @decision.seen)
+        router.replace("/classes/{class_id}")
+      }
+    }
+  >
+    "Delete"
+  </button>
+  if @is_editing {
+    <EditAssignmentDialog
+      class_id={class_id}
+      id={id}
+      saved={assignment}
+      on.close={@is_editing = false}
+    />
+  }
+}

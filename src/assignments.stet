@@ -1,0 +1,67 @@
+// The assignments that a teacher sets.
+import calls { Edit, Seen }
+import server/backend { Tx, User }
+import ./access
+import ./state { Instructions, State, Title }
+
+pub data Assignment { title: Title, instructions: Instructions, due: Moment? }
+
+fn Assignment.new(row: state.Assignment) -> Assignment {
+  Assignment { title: row.title, instructions: row.instructions, due: row.due }
+}
+
+fn Assignment.to_row(self) -> state.Assignment {
+  state.Assignment { title: @title, instructions: @instructions, due: @due }
+}
+
+pub data ListedAssignment { key id: Text, title: Text, due: Moment? }
+
+// The newest comes first.
+export query list(user: User, db: State, class_id: Text) -> List<ListedAssignment> {
+  seat = access.seat(db, user, class_id)
+  seat.assignments(db).reversed().map(((id, assignment)) => ListedAssignment {
+    id,
+    title: assignment.title,
+    due: assignment.due,
+  })
+}
+
+export query one(user: User, db: State, class_id: Text, id: Text) -> Assignment {
+  Assignment(access.seat(db, user, class_id).assignment(db, id))
+}
+
+export mutation add(
+  user: User,
+  edit db: State,
+  edit tx: Tx,
+  class_id: Text,
+  assignment: Assignment,
+) -> Text {
+  seat = access.teacher_seat(db, user, class_id)
+  id = tx.new_id()
+  db.assignments.insert((seat.class_id, id), assignment.to_row())
+  id
+}
+
+export mutation change(
+  user: User,
+  edit db: State,
+  class_id: Text,
+  id: Text,
+  assignment: Edit<Assignment>,
+) -> Assignment {
+  edited = assignment.over(Assignment(access.teacher_seat(db, user, class_id).assignment(db, id)))
+  db.assignments.put((class_id, id), edited.to_row())
+  edited
+}
+
+export mutation delete(
+  user: User,
+  edit db: State,
+  class_id: Text,
+  id: Text,
+  seen: Seen<Assignment>,
+) {
+  seen.check_unchanged(Assignment(access.teacher_seat(db, user, class_id).assignment(db, id)))
+  db.assignments.remove((class_id, id))
+}

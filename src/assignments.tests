@@ -1,0 +1,49 @@
+import test_tabs { css }
+import server/scenarios { becomes_true }
+import ./main { play }
+import ./school { new_class }
+
+with scenarios
+
+test "a teacher sets, edits and deletes an assignment, and a student's list follows"
+    with test_tabs {
+  play(() => {
+    class = new_class()
+    _ = class.assign("Older")
+    anns_tab = class.enroll("Ann").client.open_tab("/classes/{class.id}")
+    tab = class.teacher.open_tab("/classes/{class.id}")
+    tab.click("Set an assignment")
+    tab.type("Title", "Zoos")
+    tab.type("Instructions", "Should we have them?")
+    tab.type("Due (optional)", "2027-03-05T16:00")
+    tab.click("Set it")
+    expect tab.is_visible("Should we have them?")
+
+    tab.click("Edit")
+    tab.type("Title", "On zoos")
+    tab.click("Save")
+    expect becomes_true(5s, () => anns_tab.texts(css(".assignment h2")) == ["On zoos", "Older"])
+    dates = anns_tab.texts(css(".assignment small"))
+    expect dates[0].starts_with("Due Mar 5, 2027, 4:00") and dates[1] == "No due date"
+
+    tab.click("Delete")
+    tab.click("Delete it")
+    expect tab.texts(css(".assignment h2")) == ["Older"]
+  })
+}
+
+test "a student can't set, edit or delete an assignment" with test_tabs {
+  play(() => {
+    class = new_class()
+    (ann, essay) = (class.enroll("Ann").client, class.assign("Zoos"))
+    expect not ann.open_tab("/classes/{class.id}").is_visible("Set an assignment")
+    expect not ann.open_tab(essay.address()).is_visible(each("Edit", "Delete"))
+
+    seen = ann.send(Server.assignments.one(class.id, essay.id))
+    expect ann.send(Server.assignments.add(class.id, seen)) fails e and e.kind is :forbidden
+    expect ann.send(Server.assignments.change(class.id, essay.id, Edit.of(seen, seen))) fails e
+      and e.kind is :forbidden
+    expect ann.send(Server.assignments.delete(class.id, essay.id, Seen.of(seen))) fails e
+      and e.kind is :forbidden
+  })
+}
