@@ -2,10 +2,12 @@
 // test the user themselves.
 import calls
 import server/backend { User }
+import server/private_rows { Private }
+import ../share/marks { Marksheet }
 import ../share/rubric { Rubric }
 import ./account
 import ./roles { Role }
-import ./state { Assignment, Class, State }
+import ./state { Assignment, Class, HandIn, State, WorkKey, WorkText }
 
 pub type Side = teacher | student
 
@@ -38,6 +40,15 @@ pub fn seat(db: State, user: User, class_id: Str) -> Seat {
 pub fn teacher_seat(db: State, user: User, class_id: Str) -> Seat {
   found = seat(db, user, class_id)
   if found.side is not :teacher { fail calls.forbidden("That's only for the class's teacher.") }
+  found
+}
+
+pub fn student_seat(db: State, user: User, class_id: Str) -> Seat {
+  found = seat(db, user, class_id)
+  if found.side is not :student {
+    fail calls.forbidden("That's only for the class's students.")
+  }
+
   found
 }
 
@@ -87,4 +98,55 @@ pub fn Seat.assignment(self, db: State, id: Str) -> Assignment {
 
 fn Seat.class(self, db: State) -> Class {
   db.classes.get(@class_id) else panic("a class is never removed")
+}
+
+// ## Work
+// A student sees their own, and a teacher sees that of everyone who is still in their class.
+
+fn Seat.covers(self, db: State, key: WorkKey) -> Bool {
+  (class_id, _, student_id) = key
+  class_id == @class_id and match @side {
+    :student => student_id == @user_id
+    :teacher => db.enrollments.get((class_id, student_id)) == :enrolled
+  }
+}
+
+// Refuses an assignment that has gone, or a student whose work the user may not see.
+pub fn Seat.work_key(self, db: State, assignment_id: Str, student_id: Str) -> WorkKey {
+  _ = @assignment(db, assignment_id)
+  key: WorkKey = (@class_id, assignment_id, student_id)
+  if not @covers(db, key) { fail calls.not_found("That student isn't in this class.") }
+  key
+}
+
+pub fn Seat.hand_in(self, db: State, key: WorkKey) -> HandIn? {
+  if @covers(db, key) { db.hand_ins.get(key) } else { none }
+}
+
+pub fn Seat.text(self, db: State, key: WorkKey) -> WorkText? {
+  claim if result is not none {
+    key.2 == @user_id or (@side is :teacher and key.0 == @class_id)
+  }
+
+  if @covers(db, key) { opened(db.texts.get(key)) } else { none }
+}
+
+pub fn Seat.self_marks(self, db: State, key: WorkKey) -> Marksheet? {
+  claim if result is not none {
+    key.2 == @user_id
+      or (@side is :teacher and key.0 == @class_id and db.hand_ins.row(key)?.stage == :released)
+  }
+
+  if @sees_marks_by(:student, db, key) { opened(db.self_marks.get(key))?.sheet } else { none }
+}
+
+// Each side always sees its own marks, and the other's once they're released.
+fn Seat.sees_marks_by(self, marker: Side, db: State, key: WorkKey) -> Bool {
+  @covers(db, key) and (@side == marker or db.stage(key) == :released)
+}
+
+// main.stet lists the functions that may use this.
+fn opened<T: Copy + Owned>(stored: Private<T>?) -> T? {
+  row = try stored
+  copy try row.read(private_rows.read_as(row.owner))
 }

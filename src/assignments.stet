@@ -63,5 +63,9 @@ export mutation delete(
   seen: Seen<Assignment>,
 ) {
   seen.check_unchanged(Assignment(access.teacher_seat(db, user, class_id).assignment(db, id)))
+  if db.hand_ins.count_under((class_id, id)) > 0 {
+    fail calls.invalid("Work has been handed in for this assignment, so it can't be deleted.")
+  }
+
   db.assignments.remove((class_id, id))
 }

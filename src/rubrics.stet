@@ -10,9 +10,21 @@ export query of_class(user: User, db: State, class_id: Text) -> Rubric {
   access.seat(db, user, class_id).rubric(db)
 }
 
+// Whether its qualities and levels are fixed.
+export query is_in_use(user: User, db: State, class_id: Text) -> Bool {
+  db.hand_ins.count_under(access.teacher_seat(db, user, class_id).class_id) > 0
+}
+
 export mutation change(user: User, edit db: State, class_id: Text, rubric: Edit<Rubric>) -> Rubric {
   var class = access.own_class(db, user, class_id)
-  class.rubric = rubric.over(class.rubric)
+  edited = rubric.over(class.rubric)
+  if edited.outline() != class.rubric.outline() and db.hand_ins.count_under(class_id) > 0 {
+    fail calls.invalid(
+      "Work has been handed in with this rubric, so only the descriptions can change."
+    )
+  }
+
+  class.rubric = edited
   db.classes.put(class_id, class)
   class.rubric
 }

@@ -1,8 +1,11 @@
 // What the scenes share: a class, the people in it, and the steps that they take.
+import calls { Edit, ExportCall, Seen }
 import server/scenarios { TestClient }
+import ../share/marks { sheet_of, Level }
 import ./classes
 import ./people { invited }
 import ./templates
+import ./work { Entry, Work, WorkText }
 import ./assignments
 
 pub data TestClass { id: Text, code: Text, teacher: TestClient }
@@ -30,3 +33,39 @@ pub fn TestClass.assign(self, title: classes.Title, due: Moment? = none) -> Test
 }
 
 pub fn TestAssignment.address(self) -> Text { "/classes/{@class.id}/assignments/{@id}" }
+
+pub fn TestAssignment.delete(self) {
+  seen = @class.teacher.send(Server.assignments.one(@class.id, @id))
+  @class.teacher.send(Server.assignments.delete(@class.id, @id, Seen.of(seen)))
+}
+
+// A name that ends in -ing gives the call, for the scene to send as it likes.
+pub fn TestAssignment.handing_in(
+  self,
+  levels: [Level],
+  text: WorkText = "My essay.",
+) -> ExportCall<()> {
+  entry = Entry { text, sheet: sheet_of(levels) }
+  Server.work.hand_in(@class.id, @id, Seen.of(templates.essay.outline()), entry)
+}
+
+pub fn TestAssignment.hand_in(
+  self,
+  student: TestStudent,
+  levels: [Level],
+  text: WorkText = "My essay.",
+) {
+  student.client.send(@handing_in(levels, text: text))
+}
+
+pub fn TestAssignment.changing_marks(
+  self,
+  from: [Level],
+  to: [Level],
+) -> ExportCall<marks.Marksheet> {
+  Server.work.change_marks(@class.id, @id, Edit.of(sheet_of(from), sheet_of(to)))
+}
+
+pub fn TestAssignment.as_seen_by(self, student: TestStudent) -> Work {
+  student.client.send(Server.work.mine(@class.id, @id)) else panic("they haven't handed it in")
+}

@@ -1,10 +1,13 @@
 // What the server saves, and the rules that it follows. Rows are held in memory, and each change is
 // synced to a log on disk before the reply is sent.
-part rules
+part class_rules
+part work_rules
 
 import server/members
+import server/private_rows { Private }
 import server/saved_state
 import server/store
+import ../share/marks { Marksheet }
 import ../share/rubric { Rubric }
 import ./roles { Role }
 
@@ -39,6 +42,20 @@ pub type Instructions = Text where it.char_count() <= 5_000, "Keep this to 5,000
 
 pub data Assignment { title: Title, instructions: Instructions, due: Moment? }
 
+// The ids of a piece of work's class, assignment and student.
+pub type WorkKey = (Text, Text, Text)
+
+pub type Stage = handed_in | marked | released
+
+// What both sides may know of a piece of work. `revision` goes up when its text changes.
+pub data HandIn { at: Moment, revision: Int, stage: Stage }
+
+pub type WorkText = Text
+  where not it.is_blank() and it.char_count() <= 50_000,
+    "Enter your work, in up to 50,000 characters."
+
+pub data SelfMarks { sheet: Marksheet }
+
 pub type State {
   // By user id. Show these to others, and not email addresses.
   pub names: store.Table<Text, UserName> = store.Table(),
@@ -50,6 +67,11 @@ pub type State {
 
   // By class and id.
   pub assignments: store.Table<(Text, Text), Assignment> = store.Table(),
+
+  // Each secret has a table of its own, and only access.stet can look inside its rows.
+  pub hand_ins: store.Table<WorkKey, HandIn> = store.Table(),
+  pub texts: store.Table<WorkKey, Private<WorkText>> = store.Table(),
+  pub self_marks: store.Table<WorkKey, Private<SelfMarks>> = store.Table(),
 }
 
 pub State is store.Tables
@@ -60,6 +82,9 @@ pub fn State.is_teacher_of(self, class_id: Str, user_id: Str) -> Bool {
 
   @classes.get(class_id)?.teacher_id == user_id
 }
+
+// Returns none if the work hasn't been handed in.
+pub fn State.stage(self, key: WorkKey) -> Stage? { @hand_ins.get(key)?.stage }
 
 pub const database = saved_state.Database<State>.new()
 
@@ -73,6 +98,9 @@ pub const store_options: saved_state.Options = saved_state.Options {
   },
 }
 
+// `by` is the id of the user who made the change.
+type Change { before: read State, after: read State, by: Text }
+
 pub State is saved_state.Stored {
   keeps_members = true
   keeps_jobs = true
@@ -82,7 +110,16 @@ pub State is saved_state.Stored {
   // nothing is saved. Each `proved require` has `stet prove` show that no mutation breaks it.
   fn rules(before: State, after: State, edit tx: saved_state.Tx) {
     // A new table won't compile until it's listed here, as a reminder to give it a rule.
-    State { names, classes: _, enrollments: _, assignments: _ } = after
+    State {
+      names,
+      classes: _,
+      enrollments: _,
+      assignments: _,
+      hand_ins: _,
+      texts: _,
+      self_marks: _,
+    } = after
+
     change = Change { before, after, by: tx.user_id }
     is_staff = tx.role >= Role.teacher.rank()
 
@@ -102,5 +139,33 @@ pub State is saved_state.Stored {
     own_assignments =
       tx.keeps_rule("only a class's teacher sets its assignments", change.is_to_own_assignments())
     proved require own_assignments
+
+    fixed_rubrics = tx.keeps_rule(
+      "a rubric's qualities and levels are fixed once work is handed in",
+      change.keeps_used_rubrics(),
+    )
+    proved require fixed_rubrics
+
+    kept_work = tx.keeps_rule("work is never deleted, nor its assignment", change.keeps_work())
+    proved require kept_work
+
+    own_work =
+      tx.keeps_rule("students hand in their own work, with their marks", change.hands_in_own_work())
+    proved require own_work
+
+    own_text = tx.keeps_rule(
+      "only its student changes a text, and not once it's marked",
+      change.edits_own_unmarked_text(),
+    )
+    proved require own_text
+
+    own_marks = tx.keeps_rule("students choose their own marks", change.is_to_own_self_marks())
+    proved require own_marks
+
+    fixed_marks = tx.keeps_rule("released marks are fixed", change.leaves_released_marks_alone())
+    proved require fixed_marks
+
+    marks_fit = tx.keeps_rule("marks fit the rubric", change.saves_marks_that_fit())
+    proved require marks_fit
   }
 }

@@ -1,5 +1,6 @@
 // These tests break each rule in `State.rules` on purpose. The mutations never do, so nothing else
 // would notice if a rule were weakened or removed.
+import ../share/marks { sheet_of, Level }
 import ./templates
 
 const zoos = Assignment { title: "Zoos", instructions: "", due: none }
@@ -11,7 +12,29 @@ fn sample_state() -> State {
   for id in ["ann", "bo"] { db.enrollments.insert(("english", id), :enrolled) }
   db.enrollments.insert(("english", "cy"), :removed)
   db.assignments.insert(("english", "zoos"), zoos)
+  for stage in Stage.all {
+    db.assignments.insert(("english", stage.name), zoos)
+    add_work(edit db, anns(stage), stage)
+  }
+
   db
+}
+
+// Ann has a piece of work at each stage, and nobody has handed in Zoos.
+fn anns(stage: Stage) -> WorkKey { ("english", stage.name, "ann") }
+
+fn add_work(edit db: State, key: WorkKey, stage: Stage) {
+  set_stage(edit db, key, stage)
+  db.texts.put(key, Private(key.2, "My essay."))
+  set_self_marks(edit db, key, [1, 1, 1, 1])
+}
+
+fn set_stage(edit db: State, key: WorkKey, stage: Stage) {
+  db.hand_ins.put(key, HandIn { at: Moment.epoch(), revision: 1, stage })
+}
+
+fn set_self_marks(edit db: State, key: WorkKey, levels: [Level]) {
+  db.self_marks.put(key, Private(key.2, SelfMarks { sheet: sheet_of(levels) }))
 }
 
 fn class_of(teacher_id: Str) -> Class {
@@ -60,4 +83,44 @@ test "only a class's teacher sets its assignments" {
   rule = "only a class's teacher sets its assignments"
   expect broken_by("tess", db => db.assignments.put(("english", "new"), zoos)) == ""
   expect broken_by(each("ann", "uma"), db => db.assignments.put(("english", "new"), zoos)) == rule
+}
+
+test "a rubric's qualities and levels are fixed once work is handed in" {
+  rule = "a rubric's qualities and levels are fixed once work is handed in"
+  changed = Class { ..class_of("tess"), rubric: templates.lab_report }
+  expect broken_by("tess", db => db.classes.put("english", changed)) == rule
+}
+
+test "work is never deleted, nor its assignment" {
+  rule = "work is never deleted, nor its assignment"
+  expect broken_by("tess", db => db.assignments.remove(("english", "zoos"))) == ""
+  expect broken_by("tess", db => db.assignments.remove(("english", "marked"))) == rule
+  expect broken_by(each("ann", "tess"), db => db.hand_ins.remove(anns(:released))) == rule
+}
+
+test "students hand in their own work, with their marks" {
+  rule = "students hand in their own work, with their marks"
+  expect broken_by("bo", db => add_work(edit db, ("english", "zoos", "bo"), :handed_in)) == ""
+  expect broken_by("ann", db => add_work(edit db, ("english", "zoos", "bo"), :handed_in)) == rule
+  expect broken_by("cy", db => add_work(edit db, ("english", "zoos", "cy"), :handed_in)) == rule
+  expect broken_by("bo", db => add_work(edit db, ("english", "gone", "bo"), :handed_in)) == rule
+  expect broken_by("bo", db => set_stage(edit db, ("english", "zoos", "bo"), :handed_in)) == rule
+}
+
+test "only its student changes a text, and not once it's marked" {
+  rule = "only its student changes a text, and not once it's marked"
+  (user_id, stage) =
+    (each("ann", "bo", "tess"), each(Stage.handed_in, Stage.marked, Stage.released))
+  expected = if user_id == "ann" and stage is :handed_in { "" } else { rule }
+  expect broken_by(user_id, db => db.texts.put(anns(stage), Private("ann", "Better."))) == expected
+}
+
+test "students choose their own marks, which fit the rubric and are fixed at release" {
+  expect broken_by("ann", db => set_self_marks(edit db, anns(:marked), [2, 2, 2, 2])) == ""
+  expect broken_by(each("bo", "tess"), db => set_self_marks(edit db, anns(:marked), [2, 2, 2, 2]))
+    == "students choose their own marks"
+  expect broken_by("ann", db => set_self_marks(edit db, anns(:marked), [2, 2, 2, 5]))
+    == "marks fit the rubric"
+  expect broken_by("ann", db => set_self_marks(edit db, anns(:released), [2, 2, 2, 2]))
+    == "released marks are fixed"
 }

@@ -1,10 +1,5 @@
-// The tests that `State.rules` puts every change to.
+// The tests that `State.rules` puts to changes of classes, enrollments and assignments.
 part of state
-
-// `by` is the id of the user who made the change.
-type Change { before: read State, after: read State, by: Text }
-
-// ## Classes
 
 fn Change.leaves_classes_alone(self) -> Bool {
   @after.classes.all_changes(@before.classes, (_, _, _) => false)

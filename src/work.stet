@@ -1,0 +1,116 @@
+// What a student does with an assignment: hand in their text and marks, and change them.
+import calls { Edit, Seen }
+import server/backend { Tx, User }
+import server/private_rows { Private }
+import ../share/marks { Marksheet }
+import ../share/rubric { Outline, Rubric }
+import ./access { Seat }
+import ./state { HandIn, SelfMarks, State, WorkKey }
+
+pub type Stage = state.Stage
+pub type WorkText = state.WorkText
+
+// A piece of work, with whichever marks its reader may see.
+pub data Work {
+  text: WorkText,
+  revision: Int,
+  handed_in_at: Moment,
+  stage: Stage,
+  self_marks: Marksheet?,
+}
+
+// Returns none if nothing has been handed in.
+pub fn find(db: State, seat: Seat, key: WorkKey) -> Work? {
+  hand_in = try seat.hand_in(db, key)
+  Work {
+    text: try seat.text(db, key),
+    revision: hand_in.revision,
+    handed_in_at: hand_in.at,
+    stage: hand_in.stage,
+    self_marks: seat.self_marks(db, key),
+  }
+}
+
+export query mine(user: User, db: State, class_id: Text, assignment_id: Text) -> Work? {
+  find(db, access.seat(db, user, class_id), (class_id, assignment_id, user.id))
+}
+
+pub data Entry { text: WorkText, sheet: Marksheet }
+
+// `outline` is the one that the student marked by, which the teacher may have changed since.
+export mutation hand_in(
+  user: User,
+  edit db: State,
+  edit tx: Tx,
+  class_id: Text,
+  assignment_id: Text,
+  outline: Seen<Outline>,
+  entry: Entry,
+) {
+  seat = access.student_seat(db, user, class_id)
+  key = seat.work_key(db, assignment_id, user.id)
+  if db.hand_ins.has(key) { fail calls.invalid("You've already handed this in.") }
+
+  rubric = seat.rubric(db)
+  outline.check_unchanged(
+    rubric.outline(),
+    message: "Your teacher has just changed the rubric. Check your marks, and hand in again.",
+  )
+  check_fits(entry.sheet, rubric)
+  db.hand_ins.insert(key, HandIn { at: tx.now, revision: 1, stage: :handed_in })
+  db.texts.put(key, Private(user.id, entry.text))
+  db.self_marks.put(key, Private(user.id, SelfMarks { sheet: entry.sheet }))
+}
+
+// A new text counts as handed in now, so a placeholder can't be used to beat the due date.
+export mutation change_text(
+  user: User,
+  edit db: State,
+  edit tx: Tx,
+  class_id: Text,
+  assignment_id: Text,
+  text: Edit<WorkText>,
+) -> WorkText {
+  seat = access.student_seat(db, user, class_id)
+  key = seat.work_key(db, assignment_id, user.id)
+  work = find(db, seat, key) else fail not_handed_in()
+  if work.stage is not :handed_in {
+    fail calls.invalid("Your teacher has marked this, so its text can't change now.")
+  }
+
+  new_text = text.over(work.text)
+  if new_text != work.text {
+    db.hand_ins.put(key, HandIn { at: tx.now, revision: work.revision + 1, stage: :handed_in })
+    db.texts.put(key, Private(user.id, new_text))
+  }
+
+  new_text
+}
+
+// This changes nothing that the teacher can see, so they can't tell that it happened.
+export mutation change_marks(
+  user: User,
+  edit db: State,
+  class_id: Text,
+  assignment_id: Text,
+  sheet: Edit<Marksheet>,
+) -> Marksheet {
+  seat = access.student_seat(db, user, class_id)
+  key = seat.work_key(db, assignment_id, user.id)
+  if db.stage(key) == :released {
+    fail calls.invalid("Your result has been released, so your marks are fixed.")
+  }
+
+  new_sheet = sheet.over(seat.self_marks(db, key) else fail not_handed_in())
+  check_fits(new_sheet, seat.rubric(db))
+  db.self_marks.put(key, Private(user.id, SelfMarks { sheet: new_sheet }))
+  new_sheet
+}
+
+pub fn check_fits(sheet: Marksheet, rubric: Rubric) {
+  if not sheet.fits(rubric) {
+    fail calls.invalid("Choose one of the rubric's levels for each quality.")
+  }
+}
+
+pub fn not_handed_in() -> calls.CallError { calls.not_found("That work hasn't been handed in.") }

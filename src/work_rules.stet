@@ -1,0 +1,56 @@
+// The tests that `State.rules` puts to changes of work and marks.
+part of state
+
+// Marking and releasing leave the time and the revision alone, so a change to those is a hand-in.
+fn Change.hands_in_own_work(self) -> Bool {
+  @after.hand_ins.all_changes(@before.hand_ins, (key, was, now) => {
+    (class_id, assignment_id, student_id) = key
+    if was?.at == now?.at and was?.revision == now?.revision { return true }
+    student_id == @by
+      and @before.enrollments.get((class_id, student_id)) == :enrolled
+      and @after.assignments.has((class_id, assignment_id))
+      and (was is not none or (@after.texts.has(key) and @after.self_marks.has(key)))
+  })
+}
+
+fn Change.edits_own_unmarked_text(self) -> Bool {
+  @after.texts.all_changes(@before.texts, (key, _, now) => {
+    key.2 == @by and now is not none and @after.stage(key) == :handed_in
+  })
+}
+
+fn Change.is_to_own_self_marks(self) -> Bool {
+  @after.self_marks.all_changes(
+    @before.self_marks,
+    (key, _, now) => key.2 == @by and now is not none,
+  )
+}
+
+fn Change.leaves_released_marks_alone(self) -> Bool {
+  @after.self_marks.all_changes(@before.self_marks, (key, _, _) => @before.stage(key) != :released)
+}
+
+fn Change.keeps_work(self) -> Bool {
+  @after.hand_ins.all_changes(@before.hand_ins, (_, _, now) => now is not none)
+    and @after.assignments.all_changes(@before.assignments, (key, _, now) => {
+      now is not none or @after.hand_ins.count_under(key) == 0
+    })
+}
+
+fn Change.keeps_used_rubrics(self) -> Bool {
+  @after.classes.all_changes(@before.classes, (class_id, was, now) => {
+    (some(old_class), some(new_class)) = (was, now) else return true
+    old_class.rubric.outline() == new_class.rubric.outline()
+      or @after.hand_ins.count_under(class_id) == 0
+  })
+}
+
+fn Change.saves_marks_that_fit(self) -> Bool {
+  @after.self_marks.all_changes(@before.self_marks, (key, _, now) => {
+    now is some(row) and @fits(key, row.read(private_rows.read_as(row.owner))?.sheet)
+  })
+}
+
+fn Change.fits(self, key: WorkKey, sheet: Marksheet?) -> Bool {
+  sheet is some(marks) and @after.classes.get(key.0) is some(class) and marks.fits(class.rubric)
+}
