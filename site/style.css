@@ -7,6 +7,20 @@
   --font-heading: "Iowan Old Style", Charter, "Palatino Linotype", Georgia, serif;
 }
 
+/* Each side marks in an ink of its own. */
+.by-student { --marker: var(--primary-text); --marker-soft: var(--selected) }
+.by-teacher { --marker: var(--success); --marker-soft: var(--success-soft) }
+
+/* The work lies beside its marks, and stays in view while those scroll. */
+.desk { display: grid; gap: 2rem; grid-template-columns: minmax(0, 1fr); align-items: start; max-width: none }
+@media screen and (min-width: 64rem) {
+  .desk { grid-template-columns: minmax(0, 4fr) minmax(0, 5fr) }
+  .paper { position: sticky; top: 5rem; max-height: calc(100dvh - 6rem); overflow-y: auto }
+}
+.marking { gap: 1.5rem; max-width: none }
+.work-text { font: 1.0625rem/1.65 var(--font-heading) }
+textarea.work-text { width: 100%; min-height: 24rem; max-height: 60dvh }
+
 /* A main column with a narrow one beside it, or below it on a phone. */
 .with-aside { display: grid; gap: 2rem; grid-template-columns: minmax(0, 1fr); align-items: start }
 @media (min-width: 56rem) { .with-aside { grid-template-columns: minmax(0, 1fr) 20rem } }

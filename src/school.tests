@@ -1,5 +1,6 @@
 // What the scenes share: a class, the people in it, and the steps that they take.
 import calls { Edit, ExportCall, Seen }
+import test_tabs { BrowserTab }
 import server/scenarios { TestClient }
 import ../share/marks { sheet_of, Level }
 import ./classes
@@ -68,4 +69,11 @@ pub fn TestAssignment.changing_marks(
 
 pub fn TestAssignment.as_seen_by(self, student: TestStudent) -> Work {
   student.client.send(Server.work.mine(@class.id, @id)) else panic("they haven't handed it in")
+}
+
+// Presses these levels, for the first qualities in a form of marks.
+pub fn choose(tab: BrowserTab, levels: [Level]) {
+  for i, level in levels {
+    tab.click("{templates.essay.qualities[i].name}: {level} {templates.essay.levels[level - 1]}")
+  }
 }

@@ -1,7 +1,9 @@
+import test_tabs { css }
+import time
 import server/scenarios { kill, start, wait }
 import ../share/marks { sheet_of }
 import ./main { play }
-import ./school { new_class }
+import ./school { choose, new_class }
 import ./templates
 import ./rubrics
 
@@ -99,4 +101,85 @@ test "only a new text moves the time of a hand-in, and it can be of the greatest
 
 fn longest_text(character: Str) -> WorkText {
   WorkText.of(character.repeat(50_000)) else panic("it just fits")
+}
+
+// ## Through the page
+
+test "a student hands in, but not before marking every quality, and then changes both"
+    with test_tabs {
+  play(() => {
+    class = new_class()
+    (ann, essay) = (class.enroll("Ann"), class.assign("Zoos"))
+    tab = ann.client.open_tab(essay.address())
+    tab.type("Your work", "Zoos  are\nprisons.")
+    expect tab.is_visible("3 words")
+    choose(tab, [4, 3, 2])
+    tab.click("Hand in")
+    expect tab.texts(css(".field-error")) == ["This is required."]
+    expect ann.client.send(Server.work.mine(class.id, essay.id)) is none
+
+    choose(tab, [4, 3, 2, 1])
+    tab.type("Note on Style", "It's rushed.")
+    tab.click("Hand in")
+    expect tab.texts(css(".chosen b")) == ["4", "3", "2", "1"] and tab.is_visible("It's rushed.")
+
+    tab.click("Change my marks")
+    tab.press_in("Argument: 4 Excellent", "left")
+    tab.press("left")
+    tab.click("Save my marks")
+    tab.click("Change my text")
+    tab.type("Your work", "Zoos are arks.")
+    tab.click("Save my text")
+    expect tab.texts(css(".chosen b")) == ["2", "3", "2", "1"] and tab.is_visible("Zoos are arks.")
+  })
+}
+
+test "a draft lasts through a reload, and is handed in once whatever the network does"
+    with test_tabs {
+  play(() => {
+    class = new_class()
+    (ann, essay) = (class.enroll("Ann"), class.assign("Zoos"))
+    tab = ann.client.open_tab(essay.address())
+    tab.type("Your work", "Zoos are arks.")
+    choose(tab, [4, 3, 2, 1])
+    tab.reload()
+    tab.set_network(each(:lost_request(1), :lost_reply(1), :repeat(5s)))
+    tab.click("Hand in")
+    wait(45s)
+    expect tab.texts(css(".chosen b")) == ["4", "3", "2", "1"] and tab.is_visible("Zoos are arks.")
+    expect not tab.has_text(css("body"), "already handed")
+  })
+}
+
+test "work is taken after its due date, and is then called late" with test_tabs {
+  play(() => {
+    class = new_class()
+    (ann, essay) =
+      (class.enroll("Ann"), class.assign("Zoos", due: time.parse("2027-03-01T10:00:00Z")))
+    is_late = each(false, true)
+    if is_late { wait(1h) }
+    essay.hand_in(ann, [1, 1, 1, 1])
+    expect ann.client.open_tab(essay.address()).is_visible("Late") == is_late
+  })
+}
+
+test "if a quality is removed while a student is marking, they keep their text and mark again"
+    with test_tabs {
+  play(() => {
+    class = new_class()
+    (ann, essay) = (class.enroll("Ann"), class.assign("Zoos"))
+    tab = ann.client.open_tab(essay.address())
+    tab.type("Your work", "Zoos are arks.")
+    choose(tab, [4, 3, 2, 1])
+    shorter = Rubric { ..templates.essay, qualities: templates.essay.qualities[..3] }
+    _ = class.teacher.send(Server.rubrics.change(class.id, Edit.of(templates.essay, shorter)))
+    wait(5s)
+    expect not tab.is_checked("Argument: 4 Excellent")
+
+    choose(tab, [1, 2, 3])
+    tab.click("Hand in")
+    expect tab.has_text(css("body"), "has changed since")
+    tab.click("Hand in")
+    expect tab.texts(css(".chosen b")) == ["1", "2", "3"] and tab.is_visible("Zoos are arks.")
+  })
 }

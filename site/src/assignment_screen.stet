@@ -4,8 +4,12 @@ import router
 import widgets/dialog
 import ../../src/assignments { Assignment }
 import ../../src/classes
+import ../../src/rubrics
+import ../../src/work
 import ./assignment_forms { EditAssignmentDialog }
 import ./class_layout { ClassLayout }
+import ./hand_in_form { HandInForm }
+import ./own_work { OwnWork }
 import ./wording
 
 view AssignmentScreen(
@@ -14,6 +18,8 @@ view AssignmentScreen(
 ) at "/classes/{class_id}/assignments/{id}" in ClassLayout {
   live class = await Server.classes.one(class_id)
   live assignment = await Server.assignments.one(class_id, id)
+  live rubric = await Server.rubrics.of_class(class_id)
+  live my_work = await Server.work.mine(class_id, id)
 
   <title>{@assignment.title}</title>
   <header>
@@ -27,6 +33,18 @@ view AssignmentScreen(
   </header>
   if not @assignment.instructions.is_blank() {
     <p class="written instructions">{@assignment.instructions}</p>
+  }
+  if @class.side is :student {
+    match @my_work {
+      none => <HandInForm class_id={class_id} assignment_id={id} rubric={@rubric}/>
+      some(mine) => <OwnWork
+        class_id={class_id}
+        assignment_id={id}
+        rubric={@rubric}
+        work={mine}
+        due={@assignment.due}
+      />
+    }
   }
 }
 

@@ -1,6 +1,79 @@
 // A quality's levels are drawn as a row of tiles, wherever they're read, chosen or compared.
+import editing { Draft }
+import ../../share/marks { Mark, Marksheet }
+import ../../share/rubric { Quality, Rubric }
 
 pub view LevelText(number: Int, name: Str, description: Str) {
   <span class="level-name"><b>"{number}"</b>" {name}"</span>
   <span class="level-description">{description}</span>
+}
+
+// Gives the sheet an unchosen mark for each quality.
+pub fn start_afresh(edit sheet: Draft<Marksheet>, rubric: Rubric) {
+  sheet.marks.clear()
+  for _ in rubric.qualities { _ = sheet.marks.add() }
+}
+
+// The fields in which a student or a teacher marks. `prompt` asks for each quality's note.
+pub view MarkFields(rubric: Rubric, edit sheet: Draft<Marksheet>, prompt: Str) {
+  // Until the first hand-in, the teacher can add or remove a quality while this is open.
+  task follow_rubric {
+    run while @sheet.marks.size != rubric.qualities.size
+
+    start_afresh(edit @sheet, rubric)
+  }
+
+  for i, quality in rubric.qualities if i < @sheet.marks.size {
+    <div class="quality">
+      <h3>{quality.name}</h3>
+      <LevelChoice rubric={rubric} quality={quality} mark={edit @sheet.marks[i]}/>
+      <textarea
+        class="note-field"
+        rows="1"
+        aria-label="Note on {quality.name}"
+        placeholder={prompt}
+        value={edit @sheet.marks[i].note}
+      ></textarea>
+    </div>
+  }
+}
+
+view LevelChoice(rubric: Rubric, quality: Quality, edit mark: Draft<Mark>) {
+  <div class="levels" role="radiogroup" aria-label={quality.name}>
+    for i, name in rubric.levels key i {
+      <label class="level">
+        <input
+          type="radio"
+          name="level-{quality.id}"
+          aria-label="{quality.name}: {i + 1} {name}"
+          aria-description={quality.descriptions[i]}
+          value={i + 1}
+          checked={edit @mark.level}
+        />
+        <LevelText number={i + 1} name={name} description={quality.descriptions[i]}/>
+      </label>
+    }
+  </div>
+}
+
+// One person's marks, to read.
+pub view ChosenLevels(rubric: Rubric, sheet: Marksheet) {
+  for i, quality in rubric.qualities {
+    mark = sheet.marks.get(i) else continue
+    <div class="quality">
+      <h3>{quality.name}</h3>
+      <div class="levels">
+        for at, name in rubric.levels key at {
+          <div
+            class="level"
+            class.chosen={mark.level == at + 1}
+            aria-current={if mark.level == at + 1 { "true" }}
+          >
+            <LevelText number={at + 1} name={name} description={quality.descriptions[at]}/>
+          </div>
+        }
+      </div>
+      if not mark.note.is_blank() { <p class="written muted">{mark.note}</p> }
+    </div>
+  }
 }
