@@ -7,7 +7,7 @@ import ../share/marks { Marksheet }
 import ../share/rubric { Rubric }
 import ./account
 import ./roles { Role }
-import ./state { Assignment, Class, HandIn, State, WorkKey, WorkText }
+import ./state { Assignment, Class, HandIn, State, TeacherMarks, WorkKey, WorkText }
 
 pub type Side = teacher | student
 
@@ -111,6 +111,13 @@ fn Seat.covers(self, db: State, key: WorkKey) -> Bool {
   }
 }
 
+// The students whose work the user may see.
+pub fn Seat.student_ids(self, db: State) -> List<Text> {
+  if @side is :student { return [@user_id] }
+  rows = db.enrollments.all().under(@class_id).to_list()
+  rows.filter(((_, enrollment)) => enrollment is :enrolled).map(((key, _)) => key.1)
+}
+
 // Refuses an assignment that has gone, or a student whose work the user may not see.
 pub fn Seat.work_key(self, db: State, assignment_id: Str, student_id: Str) -> WorkKey {
   _ = @assignment(db, assignment_id)
@@ -138,6 +145,15 @@ pub fn Seat.self_marks(self, db: State, key: WorkKey) -> Marksheet? {
   }
 
   if @sees_marks_by(:student, db, key) { opened(db.self_marks.get(key))?.sheet } else { none }
+}
+
+pub fn Seat.teacher_marks(self, db: State, key: WorkKey) -> TeacherMarks? {
+  claim if result is not none {
+    (@side is :teacher and key.0 == @class_id)
+      or (key.2 == @user_id and db.hand_ins.row(key)?.stage == :released)
+  }
+
+  if @sees_marks_by(:teacher, db, key) { opened(db.teacher_marks.get(key)) } else { none }
 }
 
 // Each side always sees its own marks, and the other's once they're released.

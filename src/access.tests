@@ -5,7 +5,8 @@ import ./account { joined, signed_in }
 import ./classes
 import ./main { play }
 import ./people { invited }
-import ./school { new_class }
+import ./school { new_class, TestClass, TestStudent }
+import ./work
 import ./roster
 
 // These two find each export by themselves. They fail if someone can see or change what's
@@ -65,12 +66,25 @@ fn set_up_class(name: Str) -> Customer {
   class =
     new_class(teacher_name: name, name: classes.Title.of("{name}'s class") else panic("it's short"))
   (student, leaver) = (class.enroll("student-{name}"), class.enroll("left-{name}"))
+  add_work_at_each_stage(class, [student, leaver], name)
   Customer {
     people: [class.teacher, student.client],
     refused: [(student.client, only_for_teachers)],
     leavers: [
       (leaver.client, class.teacher.new_call(Server.roster.set_removed(class.id, leaver.id, true))),
     ],
+  }
+}
+
+fn add_work_at_each_stage(class: TestClass, students: [TestStudent], name: Str) {
+  text = work.WorkText.of("An essay for {name}") else panic("it's short")
+  for stage in work.Stage.all {
+    essay = class.assign("Zoos")
+    for student in students {
+      essay.hand_in(student, [1, 2, 3, 4], text: text)
+      if stage is not :handed_in { essay.mark(student, [2, 2, 2, 2]) }
+      if stage is :released { essay.release(student) }
+    }
   }
 }
 

@@ -21,6 +21,7 @@ import ./state { database }
 claim never uses private_rows.read_as except [
   access.Seat.text,
   access.Seat.self_marks,
+  access.Seat.teacher_marks,
   state.State.rules,
 ]
 

@@ -5,6 +5,7 @@ import ./account
 import ./account_mail
 import ./assignments
 import ./classes
+import ./marking
 import ./people
 import ./reset
 import ./roster
@@ -24,6 +25,7 @@ pub fn add(edit router: backend.Router) {
   account.add_routes(edit router)
   assignments.add_routes(edit router)
   classes.add_routes(edit router)
+  marking.add_routes(edit router)
   people.add_routes(edit router)
   reset.add_routes(edit router)
   roster.add_routes(edit router)

@@ -4,9 +4,10 @@ import test_tabs { BrowserTab }
 import server/scenarios { TestClient }
 import ../share/marks { sheet_of, Level }
 import ./classes
+import ./marking { Release }
 import ./people { invited }
 import ./templates
-import ./work { Entry, Work, WorkText }
+import ./work { Entry, Feedback, Work, WorkText }
 import ./assignments
 
 pub data TestClass { id: Text, code: Text, teacher: TestClient }
@@ -76,4 +77,50 @@ pub fn choose(tab: BrowserTab, levels: [Level]) {
   for i, level in levels {
     tab.click("{templates.essay.qualities[i].name}: {level} {templates.essay.levels[level - 1]}")
   }
+}
+
+pub fn TestAssignment.changing_text(self, to: WorkText) -> ExportCall<WorkText> {
+  Server.work.change_text(@class.id, @id, Edit.of("My essay.", to))
+}
+
+// A new class, in which Ann has handed in Zoos with these marks.
+pub fn one_hand_in(levels: [Level]) -> (TestAssignment, TestStudent) {
+  class = new_class()
+  (essay, ann) = (class.assign("Zoos"), class.enroll("Ann"))
+  essay.hand_in(ann, levels)
+  (essay, ann)
+}
+
+// ## The teacher's steps
+
+pub fn TestAssignment.as_teacher_sees(self, student: TestStudent) -> Work {
+  @class.teacher.send(Server.marking.work_of(@class.id, @id, student.id)).work
+}
+
+// The call goes by what the teacher sees now, so it's out of date if it's sent after a change.
+pub fn TestAssignment.marking(
+  self,
+  student: TestStudent,
+  levels: [Level],
+) -> ExportCall<Feedback?> {
+  seen = @as_teacher_sees(student)
+  feedback = Edit.of(seen.feedback, some(Feedback { sheet: sheet_of(levels), comment: "" }))
+  Server.marking.save(@class.id, @id, student.id, Seen.of(seen.revision), feedback)
+}
+
+pub fn TestAssignment.mark(self, student: TestStudent, levels: [Level]) {
+  _ = @class.teacher.send(@marking(student, levels))
+}
+
+pub fn TestAssignment.releasing(self, students: [TestStudent]) -> ExportCall<()> {
+  seen = students.map(student => Release {
+    student_id: student.id,
+    levels: @as_teacher_sees(student).feedback?.sheet.levels() else [],
+  })
+
+  Server.marking.release(@class.id, @id, Seen.of(seen))
+}
+
+pub fn TestAssignment.release(self, student: TestStudent) {
+  @class.teacher.send(@releasing([student]))
 }

@@ -54,7 +54,10 @@ pub type WorkText = Text
   where not it.is_blank() and it.char_count() <= 50_000,
     "Enter your work, in up to 50,000 characters."
 
+pub type Comment = Text where it.char_count() <= 3_000, "Keep this to 3,000 characters."
+
 pub data SelfMarks { sheet: Marksheet }
+pub data TeacherMarks { sheet: Marksheet, comment: Comment }
 
 pub type State {
   // By user id. Show these to others, and not email addresses.
@@ -72,6 +75,7 @@ pub type State {
   pub hand_ins: store.Table<WorkKey, HandIn> = store.Table(),
   pub texts: store.Table<WorkKey, Private<WorkText>> = store.Table(),
   pub self_marks: store.Table<WorkKey, Private<SelfMarks>> = store.Table(),
+  pub teacher_marks: store.Table<WorkKey, Private<TeacherMarks>> = store.Table(),
 }
 
 pub State is store.Tables
@@ -118,6 +122,7 @@ pub State is saved_state.Stored {
       hand_ins: _,
       texts: _,
       self_marks: _,
+      teacher_marks: _,
     } = after
 
     change = Change { before, after, by: tx.user_id }
@@ -161,6 +166,16 @@ pub State is saved_state.Stored {
 
     own_marks = tx.keeps_rule("students choose their own marks", change.is_to_own_self_marks())
     proved require own_marks
+
+    by_teacher =
+      tx.keeps_rule("only the class's teacher marks and releases", change.marks_own_class())
+    proved require by_teacher
+
+    in_order = tx.keeps_rule(
+      "work is marked before it's released, and neither is undone",
+      change.moves_work_forward(),
+    )
+    proved require in_order
 
     fixed_marks = tx.keeps_rule("released marks are fixed", change.leaves_released_marks_alone())
     proved require fixed_marks

@@ -27,6 +27,7 @@ fn add_work(edit db: State, key: WorkKey, stage: Stage) {
   set_stage(edit db, key, stage)
   db.texts.put(key, Private(key.2, "My essay."))
   set_self_marks(edit db, key, [1, 1, 1, 1])
+  if stage is not :handed_in { set_teacher_marks(edit db, key, [1, 1, 1, 1]) }
 }
 
 fn set_stage(edit db: State, key: WorkKey, stage: Stage) {
@@ -35,6 +36,10 @@ fn set_stage(edit db: State, key: WorkKey, stage: Stage) {
 
 fn set_self_marks(edit db: State, key: WorkKey, levels: [Level]) {
   db.self_marks.put(key, Private(key.2, SelfMarks { sheet: sheet_of(levels) }))
+}
+
+fn set_teacher_marks(edit db: State, key: WorkKey, levels: [Level]) {
+  db.teacher_marks.put(key, Private("tess", TeacherMarks { sheet: sheet_of(levels), comment: "" }))
 }
 
 fn class_of(teacher_id: Str) -> Class {
@@ -123,4 +128,29 @@ test "students choose their own marks, which fit the rubric and are fixed at rel
     == "marks fit the rubric"
   expect broken_by("ann", db => set_self_marks(edit db, anns(:released), [2, 2, 2, 2]))
     == "released marks are fixed"
+}
+
+test "only the class's teacher marks and releases" {
+  (rule, other) = ("only the class's teacher marks and releases", each("ann", "uma"))
+  expect broken_by("tess", db => set_stage(edit db, anns(:marked), :released)) == ""
+  expect broken_by(other, db => set_stage(edit db, anns(:marked), :released)) == rule
+  expect broken_by(other, db => set_teacher_marks(edit db, anns(:marked), [4, 4, 4, 4])) == rule
+}
+
+test "a teacher's marks fit the rubric, and are fixed at release" {
+  expect broken_by("tess", db => set_teacher_marks(edit db, anns(:marked), [2, 2, 2, 2])) == ""
+  expect broken_by("tess", db => set_teacher_marks(edit db, anns(:marked), [2]))
+    == "marks fit the rubric"
+  expect broken_by("tess", db => set_teacher_marks(edit db, anns(:released), [2, 2, 2, 2]))
+    == "released marks are fixed"
+}
+
+test "work is marked before it's released, and neither is undone" {
+  rule = "work is marked before it's released, and neither is undone"
+  expect broken_by("tess", db => set_stage(edit db, anns(:handed_in), each(:marked, :released)))
+    == rule
+  expect broken_by("tess", db => set_stage(edit db, anns(:marked), :handed_in)) == rule
+  expect broken_by("tess", db => set_stage(edit db, anns(:released), each(:handed_in, :marked)))
+    == rule
+  expect broken_by("tess", db => set_teacher_marks(edit db, anns(:handed_in), [2, 2, 2, 2])) == rule
 }

@@ -2,13 +2,15 @@
 import calls { Edit, Seen }
 import server/backend { Tx, User }
 import server/private_rows { Private }
-import ../share/marks { Marksheet }
+import ../share/marks { Grade, Marksheet }
 import ../share/rubric { Outline, Rubric }
 import ./access { Seat }
-import ./state { HandIn, SelfMarks, State, WorkKey }
+import ./state { Comment, HandIn, SelfMarks, State, WorkKey }
 
 pub type Stage = state.Stage
 pub type WorkText = state.WorkText
+
+pub data Feedback { sheet: Marksheet, comment: Comment }
 
 // A piece of work, with whichever marks its reader may see.
 pub data Work {
@@ -17,6 +19,8 @@ pub data Work {
   handed_in_at: Moment,
   stage: Stage,
   self_marks: Marksheet?,
+  feedback: Feedback?,
+  grade: Grade?,
 }
 
 // Returns none if nothing has been handed in.
@@ -28,7 +32,20 @@ pub fn find(db: State, seat: Seat, key: WorkKey) -> Work? {
     handed_in_at: hand_in.at,
     stage: hand_in.stage,
     self_marks: seat.self_marks(db, key),
+    feedback: feedback(db, seat, key),
+    grade: grade(db, seat, key),
   }
+}
+
+pub fn feedback(db: State, seat: Seat, key: WorkKey) -> Feedback? {
+  given = try seat.teacher_marks(db, key)
+  Feedback { sheet: given.sheet, comment: given.comment }
+}
+
+// Every grade that the server sends comes from here.
+pub fn grade(db: State, seat: Seat, key: WorkKey) -> Grade? {
+  given = try seat.teacher_marks(db, key)
+  marks.grade(seat.rubric(db), given.sheet)
 }
 
 export query mine(user: User, db: State, class_id: Text, assignment_id: Text) -> Work? {

@@ -26,8 +26,36 @@ fn Change.is_to_own_self_marks(self) -> Bool {
   )
 }
 
+fn Change.marks_own_class(self) -> Bool {
+  @after.teacher_marks.all_changes(
+    @before.teacher_marks,
+    (key, _, _) => @before.is_teacher_of(key.0, @by),
+  )
+    and @after.hand_ins.all_changes(@before.hand_ins, (key, was, now) => {
+      now?.stage == (was?.stage else :handed_in) or @before.is_teacher_of(key.0, @by)
+    })
+}
+
+fn Change.moves_work_forward(self) -> Bool {
+  @after.hand_ins.all_changes(@before.hand_ins, (key, was, now) => {
+    was?.stage == now?.stage or match now?.stage {
+      some(:handed_in) => was is none
+      some(:marked) => was?.stage == :handed_in and @after.teacher_marks.has(key)
+      some(:released) => @before.teacher_marks.has(key)
+      none => false
+    }
+  })
+    and @after.teacher_marks.all_changes(@before.teacher_marks, (key, _, _) => {
+      @after.stage(key) is some(:marked | :released)
+    })
+}
+
 fn Change.leaves_released_marks_alone(self) -> Bool {
   @after.self_marks.all_changes(@before.self_marks, (key, _, _) => @before.stage(key) != :released)
+    and @after.teacher_marks.all_changes(
+      @before.teacher_marks,
+      (key, _, _) => @before.stage(key) != :released,
+    )
 }
 
 fn Change.keeps_work(self) -> Bool {
@@ -49,6 +77,9 @@ fn Change.saves_marks_that_fit(self) -> Bool {
   @after.self_marks.all_changes(@before.self_marks, (key, _, now) => {
     now is some(row) and @fits(key, row.read(private_rows.read_as(row.owner))?.sheet)
   })
+    and @after.teacher_marks.all_changes(@before.teacher_marks, (key, _, now) => {
+      now is some(row) and @fits(key, row.read(private_rows.read_as(row.owner))?.sheet)
+    })
 }
 
 fn Change.fits(self, key: WorkKey, sheet: Marksheet?) -> Bool {

@@ -1,0 +1,111 @@
+// What a teacher does with an assignment: mark each piece of work, and release the results.
+import calls { Edit, Seen }
+import server/backend { User }
+import server/private_rows { Private }
+import ../share/marks { Grade, Level }
+import ./access { Seat }
+import ./account
+import ./state { HandIn, State, TeacherMarks, WorkKey }
+import ./work { Feedback, Stage, Work }
+
+pub data StudentWork { student_name: Text, work: Work }
+
+export query work_of(
+  user: User,
+  db: State,
+  class_id: Text,
+  assignment_id: Text,
+  student_id: Text,
+) -> StudentWork {
+  seat = access.teacher_seat(db, user, class_id)
+  found =
+    work.find(db, seat, seat.work_key(db, assignment_id, student_id)) else fail work.not_handed_in()
+  StudentWork { student_name: account.name_of(db, student_id), work: found }
+}
+
+// How far one student's work has got. `levels` are the teacher's own, and empty until it's marked.
+pub data Progress {
+  key student_id: Text,
+  name: Text,
+  stage: Stage?,
+  handed_in_at: Moment?,
+  levels: List<Level>,
+  grade: Grade?,
+}
+
+export query progress(
+  user: User,
+  db: State,
+  class_id: Text,
+  assignment_id: Text,
+) -> List<Progress> {
+  seat = access.teacher_seat(db, user, class_id)
+  seat.student_ids(db)
+    .map(student_id => progress_of(db, seat, (class_id, assignment_id, student_id)))
+}
+
+fn progress_of(db: State, seat: Seat, key: WorkKey) -> Progress {
+  hand_in = seat.hand_in(db, key)
+  Progress {
+    student_id: key.2,
+    name: account.name_of(db, key.2),
+    stage: hand_in?.stage,
+    handed_in_at: hand_in?.at,
+    levels: seat.teacher_marks(db, key)?.sheet.levels() else [],
+    grade: work.grade(db, seat, key),
+  }
+}
+
+// `revision` is that of the text which the teacher read. `feedback` begins as none.
+export mutation save(
+  user: User,
+  edit db: State,
+  class_id: Text,
+  assignment_id: Text,
+  student_id: Text,
+  revision: Seen<Int>,
+  feedback: Edit<Feedback?>,
+) -> Feedback? {
+  seat = access.teacher_seat(db, user, class_id)
+  key = seat.work_key(db, assignment_id, student_id)
+  hand_in = seat.hand_in(db, key) else fail work.not_handed_in()
+  if hand_in.stage is :released {
+    fail calls.invalid("This result has been released, so its marks are fixed.")
+  }
+
+  revision.check_unchanged(
+    hand_in.revision,
+    message: "The student has just changed their text. Read it again before you save.",
+  )
+  Feedback { sheet, comment } = feedback.over(work.feedback(db, seat, key))
+    else fail calls.invalid("Marks can be changed, but not taken away.")
+  work.check_fits(sheet, seat.rubric(db))
+  db.teacher_marks.put(key, Private(user.id, TeacherMarks { sheet, comment }))
+  db.hand_ins.put(key, HandIn { ..hand_in, stage: :marked })
+  Feedback { sheet, comment }
+}
+
+// A result that the teacher chose to release, with their marks as they saw them.
+pub data Release { student_id: Text, levels: List<Level> }
+
+// Releases all of them or none. It can't be undone, so it refuses marks that have changed since.
+export mutation release(
+  user: User,
+  edit db: State,
+  class_id: Text,
+  assignment_id: Text,
+  seen: Seen<List<Release>>,
+) {
+  seat = access.teacher_seat(db, user, class_id)
+  var saved = List<Release>()
+  for Release { student_id, .. } in seen.value {
+    key = seat.work_key(db, assignment_id, student_id)
+    hand_in = seat.hand_in(db, key) else fail work.not_handed_in()
+    given =
+      seat.teacher_marks(db, key) else fail calls.invalid("Mark the work before you release it.")
+    db.hand_ins.put(key, HandIn { ..hand_in, stage: :released })
+    saved.push(Release { student_id, levels: given.sheet.levels() })
+  }
+
+  seen.check_unchanged(saved)
+}

@@ -1,0 +1,123 @@
+import tasks
+import server/scenarios
+import ../share/marks { sheet_of }
+import ./account { signed_in }
+import ./main { play }
+import ./school { new_class, one_hand_in }
+
+with scenarios
+
+test "each side gets the other's marks at release, and not before" {
+  play(() => {
+    (essay, ann) = one_hand_in([4, 3, 2, 1])
+    essay.mark(ann, [2, 2, 2, 3])
+    (hers, teachers) = (essay.as_seen_by(ann), essay.as_teacher_sees(ann))
+    expect hers.stage is :marked and hers.feedback is none and hers.grade is none
+    expect teachers.self_marks is none and teachers.feedback?.sheet == sheet_of([2, 2, 2, 3])
+
+    essay.release(ann)
+    both = essay.as_seen_by(ann)
+    expect both == essay.as_teacher_sees(ann)
+    expect both.self_marks == sheet_of([4, 3, 2, 1])
+      and both.feedback?.sheet == sheet_of([2, 2, 2, 3])
+    expect both.grade == Grade { points: 9, out_of: 16 }
+  })
+}
+
+test "marking fixes the text, and release fixes both sets of marks" {
+  play(() => {
+    (essay, ann) = one_hand_in([1, 1, 1, 1])
+    essay.mark(ann, [2, 2, 2, 2])
+    expect ann.client.send(essay.changing_text("Better.")) fails e
+      and e.message.contains("its text can't change now")
+    _ = ann.client.send(essay.changing_marks([1, 1, 1, 1], [3, 3, 3, 3]))
+
+    essay.release(ann)
+    expect ann.client.send(essay.changing_marks([3, 3, 3, 3], [2, 2, 2, 2])) fails e
+      and e.message == "Your result has been released, so your marks are fixed."
+    expect essay.mark(ann, [3, 3, 3, 3]) fails e
+      and e.message == "This result has been released, so its marks are fixed."
+  })
+}
+
+test "marks are refused if they don't fit, or if the text or the marks have changed meanwhile" {
+  play(() => {
+    (essay, ann) = one_hand_in([1, 1, 1, 1])
+    expect essay.mark(ann, [2, 2, 2, 5]) fails e and e.message.contains("rubric's levels")
+
+    by_old_text = essay.marking(ann, [2, 2, 2, 2])
+    _ = ann.client.send(essay.changing_text("Better."))
+    expect essay.class.teacher.send(by_old_text) fails e
+      and e.message.contains("has just changed their text")
+
+    on_laptop = essay.marking(ann, [2, 2, 2, 2])
+    essay.mark(ann, [3, 3, 3, 3])
+    expect essay.class.teacher.send(on_laptop) fails e and e.code == "changed_elsewhere"
+  })
+}
+
+test "nothing is released if any of it is unmarked, or has been marked again meanwhile" {
+  play(() => {
+    (essay, ann) = one_hand_in([1, 1, 1, 1])
+    (teacher, bo) = (essay.class.teacher, essay.class.enroll("Bo"))
+    essay.hand_in(bo, [1, 1, 1, 1])
+    essay.mark(ann, [2, 2, 2, 2])
+    expect teacher.send(essay.releasing([ann, bo])) fails e
+      and e.message == "Mark the work before you release it."
+
+    out_of_date = essay.releasing([ann])
+    essay.mark(ann, [3, 3, 3, 3])
+    expect teacher.send(out_of_date) fails e and e.code == "changed_elsewhere"
+    expect essay.as_seen_by(ann).stage is :marked
+  })
+}
+
+test "only the class's teacher can read, mark or release a student's work" {
+  play(() => {
+    (essay, ann) = one_hand_in([1, 1, 1, 1])
+    essay.mark(ann, [2, 2, 2, 2])
+    (classmate, other_teacher) =
+      (essay.class.enroll("Bo").client, new_class(teacher_name: "Uma").teacher)
+    for client in [ann.client, classmate, other_teacher, signed_in("admin")] {
+      expect client.send(Server.marking.work_of(essay.class.id, essay.id, ann.id)) fails e
+        and e.kind is :forbidden | :not_found
+      expect client.send(Server.marking.progress(essay.class.id, essay.id)) fails e
+        and e.kind is :forbidden | :not_found
+      expect client.send(essay.marking(ann, [4, 4, 4, 4])) fails e
+        and e.kind is :forbidden | :not_found
+      expect client.send(essay.releasing([ann])) fails e and e.kind is :forbidden | :not_found
+    }
+  })
+}
+
+test "marks that race with their release are either saved before it or refused" {
+  play(() => {
+    simulate(only: [], () => {
+      (essay, ann) = one_hand_in([1, 1, 1, 1])
+      essay.mark(ann, [2, 2, 2, 2])
+      (changing, releasing) =
+        (essay.changing_marks([1, 1, 1, 1], [3, 3, 3, 3]), essay.releasing([ann]))
+      marks_seen = tasks.map_index(2, i => if i == 0 {
+        is_saved = ann.client.post_call(changing).status() == 200
+        some(sheet_of(if is_saved { [3, 3, 3, 3] } else { [1, 1, 1, 1] }))
+      } else {
+        essay.class.teacher.send(releasing)
+        essay.as_teacher_sees(ann).self_marks
+      })
+
+      expect marks_seen.all(sheet => sheet == essay.as_seen_by(ann).self_marks)
+    })
+  })
+}
+
+test "a release reaches everyone or nobody, even if the server crashes or its disk fails" {
+  play(() => {
+    (essay, ann) = one_hand_in([1, 1, 1, 1])
+    bo = essay.class.enroll("Bo")
+    essay.hand_in(bo, [1, 1, 1, 1])
+    for student in [ann, bo] { essay.mark(student, [2, 2, 2, 2]) }
+    releasing = essay.releasing([ann, bo])
+    _ = simulate(() => essay.class.teacher.post_call(releasing))
+    expect essay.as_seen_by(ann).stage == essay.as_seen_by(bo).stage
+  })
+}
