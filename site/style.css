@@ -11,6 +11,13 @@
 .by-student { --marker: var(--primary-text); --marker-soft: var(--selected) }
 .by-teacher { --marker: var(--success); --marker-soft: var(--success-soft) }
 
+/* Neither direction is worse than the other, so they aren't red and green. */
+.over { --gap-mark: light-dark(#d9771c, #f0a04b); --gap-text: light-dark(#8f4700, #ffc489) }
+.under { --gap-mark: light-dark(#2383c4, #5fb2ea); --gap-text: light-dark(#0d5b91, #a3d5fa) }
+.badge:is(.over, .under) {
+  background: color-mix(in srgb, var(--gap-mark) 16%, transparent); color: var(--gap-text);
+}
+
 /* The work lies beside its marks, and stays in view while those scroll. */
 .desk { display: grid; gap: 2rem; grid-template-columns: minmax(0, 1fr); align-items: start; max-width: none }
 @media screen and (min-width: 64rem) {

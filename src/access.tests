@@ -66,7 +66,7 @@ fn set_up_class(name: Str) -> Customer {
   class =
     new_class(teacher_name: name, name: classes.Title.of("{name}'s class") else panic("it's short"))
   (student, leaver) = (class.enroll("student-{name}"), class.enroll("left-{name}"))
-  add_work_at_each_stage(class, [student, leaver], name)
+  add_work_at_each_stage(class, student, name)
   Customer {
     people: [class.teacher, student.client],
     refused: [(student.client, only_for_teachers)],
@@ -76,15 +76,17 @@ fn set_up_class(name: Str) -> Customer {
   }
 }
 
-fn add_work_at_each_stage(class: TestClass, students: [TestStudent], name: Str) {
+// The test takes these requests as its examples.
+fn add_work_at_each_stage(class: TestClass, student: TestStudent, name: Str) {
+  class.assign("A mistake").delete()
   text = work.WorkText.of("An essay for {name}") else panic("it's short")
   for stage in work.Stage.all {
     essay = class.assign("Zoos")
-    for student in students {
-      essay.hand_in(student, [1, 2, 3, 4], text: text)
-      if stage is not :handed_in { essay.mark(student, [2, 2, 2, 2]) }
-      if stage is :released { essay.release(student) }
-    }
+    essay.hand_in(student, [1, 2, 3, 4], text: text)
+    _ = student.client.send(essay.changing_marks([1, 2, 3, 4], [1, 2, 3, 4]))
+    if stage is not :handed_in { essay.mark(student, [2, 2, 2, 2]) }
+    if stage is :released { essay.release(student) }
+    _ = essay.as_seen_by(student)
   }
 }
 

@@ -3,7 +3,7 @@ import time
 import server/scenarios { kill, start, wait }
 import ../share/marks { sheet_of }
 import ./main { play }
-import ./school { choose, new_class }
+import ./school { choose, new_class, one_hand_in }
 import ./templates
 import ./rubrics
 
@@ -181,5 +181,45 @@ test "if a quality is removed while a student is marking, they keep their text a
     expect tab.has_text(css("body"), "has changed since")
     tab.click("Hand in")
     expect tab.texts(css(".chosen b")) == ["1", "2", "3"] and tab.is_visible("Zoos are arks.")
+  })
+}
+
+test "a student's open page shows nothing of the teacher's marks, and then both sets at release"
+    with test_tabs {
+  play(() => {
+    (essay, ann) = one_hand_in([4, 3, 2, 1])
+    tab = ann.client.open_tab(essay.address())
+    essay.mark(ann, [2, 2, 2, 3])
+    wait(5s)
+    expect tab.has_text(css("main"), "Marked, and waiting for release.")
+    expect not tab.is_visible("Change my text") and not tab.is_visible("Grade")
+
+    essay.release(ann)
+    wait(5s)
+    expect tab.texts(css(".level.by-student b")) == ["4", "3", "2", "1"]
+    expect tab.texts(css(".level.by-teacher b")) == ["2", "2", "2", "3"]
+    expect tab.texts(css(".pin"))
+      == ["Teacher", "You", "Teacher", "You", "You", "Teacher", "You", "Teacher"]
+    expect tab.texts(css(".gap")) == ["+2 Overrated", "+1 Overrated", "Agreed", "−2 Underrated"]
+    expect tab.texts(css(".stats dt + dd")) == ["9 / 16", "10 / 16", "1 of 4"]
+    expect tab.is_visible("56%, from the teacher's marks alone")
+    expect not tab.is_visible("Change my marks")
+  })
+}
+
+test "marks that arrive just after their release are refused, and the student is told why"
+    with test_tabs {
+  play(() => {
+    (essay, ann) = one_hand_in([4, 3, 2, 1])
+    essay.mark(ann, [2, 2, 2, 3])
+    tab = ann.client.open_tab(essay.address())
+    tab.click("Change my marks")
+    choose(tab, [2])
+    tab.set_network(:late_request(2s))
+    tab.click("Save my marks")
+    essay.release(ann)
+    wait(5s)
+    expect tab.has_text(css("body"), "Your result has been released, so your marks are fixed.")
+    expect tab.texts(css(".level.by-student b")) == ["4", "3", "2", "1"]
   })
 }

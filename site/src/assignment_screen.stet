@@ -10,6 +10,7 @@ import ./assignment_forms { EditAssignmentDialog }
 import ./class_layout { ClassLayout }
 import ./hand_in_form { HandInForm }
 import ./own_work { OwnWork }
+import ./result { ReleasedResult }
 import ./wording
 
 view AssignmentScreen(
@@ -37,6 +38,12 @@ view AssignmentScreen(
   if @class.side is :student {
     match @my_work {
       none => <HandInForm class_id={class_id} assignment_id={id} rubric={@rubric}/>
+      some(mine) if mine.stage is :released => <ReleasedResult
+        rubric={@rubric}
+        work={mine}
+        due={@assignment.due}
+        reader={:student}
+      />
       some(mine) => <OwnWork
         class_id={class_id}
         assignment_id={id}

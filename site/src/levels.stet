@@ -26,6 +26,7 @@ pub view MarkFields(rubric: Rubric, edit sheet: Draft<Marksheet>, prompt: Str) {
   for i, quality in rubric.qualities if i < @sheet.marks.size {
     <div class="quality">
       <h3>{quality.name}</h3>
+      // allow(old-index): marks stay in the rubric's order, and a choice is written at once.
       <LevelChoice rubric={rubric} quality={quality} mark={edit @sheet.marks[i]}/>
       <textarea
         class="note-field"
