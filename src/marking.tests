@@ -1,9 +1,10 @@
 import tasks
-import server/scenarios
+import test_tabs { css }
+import server/scenarios { wait }
 import ../share/marks { sheet_of }
 import ./account { signed_in }
 import ./main { play }
-import ./school { new_class, one_hand_in }
+import ./school { choose, new_class, one_hand_in }
 
 with scenarios
 
@@ -119,5 +120,71 @@ test "a release reaches everyone or nobody, even if the server crashes or its di
     releasing = essay.releasing([ann, bo])
     _ = simulate(() => essay.class.teacher.post_call(releasing))
     expect essay.as_seen_by(ann).stage == essay.as_seen_by(bo).stage
+  })
+}
+
+// ## Through the page
+
+test "a teacher marks each piece in turn, and releases them together" with test_tabs {
+  play(() => {
+    (essay, ann) = one_hand_in([4, 3, 2, 1])
+    (bo, _) = (essay.class.enroll("Bo"), essay.class.enroll("Cy"))
+    essay.hand_in(bo, [1, 1, 1, 1], text: "Bo's essay.")
+    tab = essay.class.teacher.open_tab(essay.address())
+    expect tab.texts(css(".stats dt")) == ["To mark", "Marked", "Released", "Not handed in"]
+    expect tab.texts(css(".stats dd")) == ["2", "0", "0", "1"]
+
+    tab.click("Start marking")
+    tab.click("Save and mark the next")
+    expect tab.count(css(".field-error")) == 4
+    choose(tab, [2, 2, 2, 3])
+    tab.type("Note on Evidence", "Quote a source.")
+    tab.type("Overall comment (optional)", "A good start.")
+    expect tab.is_visible("Grade: 9 / 16")
+    tab.click("Save and mark the next")
+    expect tab.is_visible("Bo's essay.") and tab.count(css("input:checked")) == 0
+    choose(tab, [4, 4, 4, 3])
+    tab.click("Save marks")
+    expect tab.texts(css(".status")) == ["Marked", "Marked", "Not handed in"]
+    expect tab.texts(css(".grade")) == ["9 / 16", "15 / 16"]
+
+    tab.click("Release 2 results")
+    tab.click("Release now")
+    expect tab.texts(css(".stats dd")) == ["0", "0", "2", "1"]
+    tab.click("Ann")
+    expect tab.texts(css(".pin"))[..2] == ["You", "Student"]
+    expect ann.client.open_tab(essay.address()).texts(css(".remark"))
+      == ["Teacher: A good start.", "Teacher: Quote a source."]
+  })
+}
+
+test "a teacher corrects one student's marks, and releases only those" with test_tabs {
+  play(() => {
+    (essay, ann) = one_hand_in([4, 3, 2, 1])
+    bo = essay.class.enroll("Bo")
+    essay.hand_in(bo, [1, 1, 1, 1])
+    for student in [ann, bo] { essay.mark(student, [2, 2, 2, 2]) }
+    tab = essay.class.teacher.open_tab("{essay.address()}/{bo.id}")
+    choose(tab, [4])
+    tab.click("Save marks")
+    tab.click("Release Bo's result")
+    tab.click("Release now")
+    expect tab.texts(css(".status")) == ["Marked", "Released"]
+    expect essay.as_seen_by(bo).grade?.points == 10 and essay.as_seen_by(ann).grade is none
+  })
+}
+
+test "a teacher is stopped once if the text changes while they're marking it" with test_tabs {
+  play(() => {
+    (essay, ann) = one_hand_in([4, 3, 2, 1])
+    tab = essay.class.teacher.open_tab("{essay.address()}/{ann.id}")
+    choose(tab, [2, 2, 2, 3])
+    _ = ann.client.send(essay.changing_text("Quite different."))
+    wait(5s)
+    tab.click("Save marks")
+    expect tab.is_visible("Quite different.") and tab.has_text(css("body"), "has changed since")
+    expect essay.as_seen_by(ann).stage is :handed_in
+    tab.click("Save marks")
+    expect essay.as_seen_by(ann).stage is :marked
   })
 }

@@ -9,6 +9,7 @@ import ../../src/work
 import ./assignment_forms { EditAssignmentDialog }
 import ./class_layout { ClassLayout }
 import ./hand_in_form { HandInForm }
+import ./hand_in_table { HandIns }
 import ./own_work { OwnWork }
 import ./result { ReleasedResult }
 import ./wording
@@ -35,7 +36,9 @@ view AssignmentScreen(
   if not @assignment.instructions.is_blank() {
     <p class="written instructions">{@assignment.instructions}</p>
   }
-  if @class.side is :student {
+  if @class.side is :teacher {
+    <HandIns class_id={class_id} assignment_id={id} due={@assignment.due}/>
+  } else {
     match @my_work {
       none => <HandInForm class_id={class_id} assignment_id={id} rubric={@rubric}/>
       some(mine) if mine.stage is :released => <ReleasedResult

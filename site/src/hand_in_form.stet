@@ -43,7 +43,7 @@ pub view HandInForm(class_id: Text, assignment_id: Text, rubric: Rubric) {
           "Say what you really think. Your teacher marks without seeing this, and it can't change your grade."
         </p>
       </hgroup>
-      <MarkFields rubric={rubric} sheet={edit @draft.sheet} prompt="Why this level? (optional)"/>
+      <MarkFields rubric={rubric} sheet={edit @draft.sheet}/>
       <div><button class="primary">"Hand in"</button></div>
     </div>
   </form>

@@ -14,8 +14,8 @@ pub fn start_afresh(edit sheet: Draft<Marksheet>, rubric: Rubric) {
   for _ in rubric.qualities { _ = sheet.marks.add() }
 }
 
-// The fields in which a student or a teacher marks. `prompt` asks for each quality's note.
-pub view MarkFields(rubric: Rubric, edit sheet: Draft<Marksheet>, prompt: Str) {
+// The fields in which a student or a teacher marks.
+pub view MarkFields(rubric: Rubric, edit sheet: Draft<Marksheet>) {
   // Until the first hand-in, the teacher can add or remove a quality while this is open.
   task follow_rubric {
     run while @sheet.marks.size != rubric.qualities.size
@@ -32,7 +32,7 @@ pub view MarkFields(rubric: Rubric, edit sheet: Draft<Marksheet>, prompt: Str) {
         class="note-field"
         rows="1"
         aria-label="Note on {quality.name}"
-        placeholder={prompt}
+        placeholder="Why this level? (optional)"
         value={edit @sheet.marks[i].note}
       ></textarea>
     </div>

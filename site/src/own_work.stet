@@ -96,7 +96,7 @@ view MarksEditor(class_id: Text, assignment_id: Text, rubric: Rubric, sheet: Mar
       on.close()
     }
   >
-    <MarkFields rubric={rubric} sheet={edit @draft} prompt="Why this level? (optional)"/>
+    <MarkFields rubric={rubric} sheet={edit @draft}/>
     <FormButtons submit="Save my marks" on.cancel={on.close()}/>
   </form>
 }

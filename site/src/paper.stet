@@ -8,9 +8,7 @@ pub view Paper(title: Str, work: Work, due: Moment?, children: view()) {
   <article class="card stack paper" tabindex="0">
     <div class="row">
       <h2>{title}</h2>
-      if due is some(deadline) and work.handed_in_at > deadline {
-        <span class="badge warning">"Late"</span>
-      }
+      <LateBadge handed_in_at={work.handed_in_at} due={due}/>
       children()
     </div>
     <small class="muted">
@@ -18,4 +16,8 @@ pub view Paper(title: Str, work: Work, due: Moment?, children: view()) {
     </small>
     <p class="written work-text">{work.text}</p>
   </article>
+}
+
+pub view LateBadge(handed_in_at: Moment, due: Moment?) {
+  if due is some(deadline) and handed_in_at > deadline { <span class="badge danger">"Late"</span> }
 }

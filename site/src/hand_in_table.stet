@@ -1,0 +1,168 @@
+// A teacher's view of an assignment: how far each student's work has got, and what can be released.
+import avatar { Avatar }
+import calls
+import fields
+import locale
+import extra/data_table
+import widgets/dialog
+import ../../src/marking { Progress, Release }
+import ../../src/work { Stage }
+import ./paper { LateBadge }
+
+// In the order that they need the teacher's attention.
+table Status | label: Str      | tone: Literal {
+  to_mark    | "To mark"       | "warning"
+  marked     | "Marked"        | "primary"
+  released   | "Released"      | "success"
+  missing    | "Not handed in" | "muted"
+}
+
+table status_of(stage: Stage?) -> Status {
+  some(:handed_in) => :to_mark
+  some(:marked)    => :marked
+  some(:released)  => :released
+  none             => :missing
+}
+
+// The table sorts by these fields.
+data Row { id: Text, name: Text, status: Status, handed_in_at: Moment?, points: Int?, out_of: Int }
+Row is fields.Fields
+
+fn Row.new(progress: Progress) -> Row {
+  Row {
+    id: progress.student_id,
+    name: progress.name,
+    status: status_of(progress.stage),
+    handed_in_at: progress.handed_in_at,
+    points: progress.grade?.points,
+    out_of: progress.grade?.out_of else 0,
+  }
+}
+
+// The unmarked work that has waited longest.
+pub fn next_to_mark(everyone: [Progress]) -> Text? {
+  waiting = everyone.filter(progress => progress.stage == :handed_in)
+  waiting.min_by(progress => progress.handed_in_at else Moment.epoch())?.student_id
+}
+
+fn ready_to_release(everyone: [Progress]) -> List<Release> {
+  everyone
+    .filter(progress => progress.stage == :marked)
+    .map(progress => Release { student_id: progress.student_id, levels: progress.levels })
+}
+
+pub view HandIns(class_id: Text, assignment_id: Text, due: Moment?) {
+  live loaded = Server.marking.progress(class_id, assignment_id)
+
+  everyone = @loaded else return
+  ready = ready_to_release(everyone)
+  next = next_to_mark(everyone)
+
+  <dl class="stats">
+    for status in Status.all key status {
+      <div>
+        <dt>{status.label}</dt>
+        <dd>"{everyone.count(progress => status_of(progress.stage) == status)}"</dd>
+      </div>
+    }
+  </dl>
+  <div class="row">
+    <p class="muted">"You'll see a student's own marks once you release their result."</p>
+    <div class="row end">
+      if not ready.is_empty() {
+        results = ready.size.with_noun("result", "results")
+        <ReleaseButton
+          class_id={class_id}
+          assignment_id={assignment_id}
+          releases={ready}
+          what={results}
+          class.primary={next is none}
+        >
+          "Release {results}"
+        </ReleaseButton>
+      }
+      if next is some(student_id) {
+        <a
+          class="button primary"
+          href="/classes/{class_id}/assignments/{assignment_id}/{student_id}"
+        >
+          "Start marking"
+        </a>
+      }
+    </div>
+  </div>
+  <HandInTable class_id={class_id} assignment_id={assignment_id} due={due} everyone={everyone}/>
+}
+
+view HandInTable(class_id: Text, assignment_id: Text, due: Moment?, everyone: List<Progress>) {
+  live columns = [
+    data_table.column("name", "Student"),
+    data_table.column("status", "Status"),
+    data_table.column("handed_in_at", "Handed in"),
+    data_table.column("points", "Grade"),
+    data_table.actions_column("Actions", 110),
+  ]
+  live rows = everyone.map(progress => Row(progress))
+  live table =
+    data_table.table(@rows, row => row.id, @columns, default_sort: "name", is_paged: false)
+
+  <data_table.Table table={@table} label="Hand-ins" empty="Nobody has joined this class yet.">
+    view cell(row, field) {
+      match field {
+        "name" => <span class="person">
+          <Avatar name={row.name}/>
+          if row.status is :missing {
+            <span>{row.name}</span>
+          } else {
+            <a href="/classes/{class_id}/assignments/{assignment_id}/{row.id}">{row.name}</a>
+          }
+        </span>
+        "status" => <span class="status {row.status.tone}">{row.status.label}</span>
+        "handed_in_at" => if row.handed_in_at is some(moment) {
+          "{locale.date_time(moment)} "
+          <LateBadge handed_in_at={moment} due={due}/>
+        }
+        "points" => if row.points is some(points) {
+          <span class="grade">"{points} / {row.out_of}"</span>
+        }
+        else => if row.status is :marked {
+          theirs = ready_to_release(everyone).filter(release => release.student_id == row.id)
+          <ReleaseButton
+            class_id={class_id}
+            assignment_id={assignment_id}
+            releases={theirs}
+            what="{row.name}'s result"
+            class="small"
+            aria-label="Release {row.name}'s result"
+          >
+            "Release"
+          </ReleaseButton>
+        }
+      }
+    }
+  </data_table.Table>
+}
+
+view ReleaseButton(
+  class_id: Text,
+  assignment_id: Text,
+  releases: List<Release>,
+  what: Text,
+  children: view(),
+  ...button,
+) {
+  live decision = calls.deciding_on(releases)
+
+  <button
+    on.click={
+      detail =
+        "Each side then sees the other's marks, and neither can change them. This can't be undone."
+      if await dialog.confirm("Release {what}?", detail: detail, accept: "Release now") {
+        await Server.marking.release(class_id, assignment_id, @decision.seen)
+      }
+    }
+    ...
+  >
+    children()
+  </button>
+}

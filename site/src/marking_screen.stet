@@ -1,0 +1,95 @@
+// Where a teacher reads and marks one student's work, and later sees how the two sets compare.
+import calls
+import drafts
+import editing { Draft }
+import router
+import widgets/toasts
+import ../../share/marks
+import ../../share/rubric { Rubric }
+import ../../src/assignments
+import ../../src/marking
+import ../../src/rubrics
+import ../../src/work { Work }
+import ./class_layout { ClassLayout }
+import ./hand_in_table
+import ./levels { MarkFields }
+import ./paper { Paper }
+import ./result { ReleasedResult }
+
+view MarkingScreen(
+  class_id: Text,
+  id: Text,
+  student_id: Text,
+) at "/classes/{class_id}/assignments/{id}/{student_id}" in ClassLayout {
+  live assignment = await Server.assignments.one(class_id, id)
+  live rubric = await Server.rubrics.of_class(class_id)
+  live theirs = await Server.marking.work_of(class_id, id, student_id)
+  live everyone = await Server.marking.progress(class_id, id)
+  live others = @everyone.filter(progress => progress.student_id != student_id)
+
+  <title>"{@theirs.student_name}: {@assignment.title}"</title>
+  <hgroup>
+    <h1>{@theirs.student_name}</h1>
+    <p><a href="/classes/{class_id}/assignments/{id}">{@assignment.title}</a></p>
+  </hgroup>
+  if @theirs.work.stage is :released {
+    <ReleasedResult rubric={@rubric} work={@theirs.work} due={@assignment.due} reader={:teacher}/>
+  } else {
+    <div class="desk">
+      <Paper title="Their work" work={@theirs.work} due={@assignment.due}/>
+      <MarkingForm
+        class_id={class_id}
+        id={id}
+        student_id={student_id}
+        rubric={@rubric}
+        work={@theirs.work}
+        next_id={hand_in_table.next_to_mark(@others)}
+      />
+    </div>
+  }
+}
+
+// `next_id` is the student to go on to.
+view MarkingForm(
+  class_id: Text,
+  id: Text,
+  student_id: Text,
+  rubric: Rubric,
+  work: Work,
+  next_id: Text?,
+) {
+  live decision = calls.deciding_on(work.revision)
+  var draft = Draft.of(work.feedback).preset((edit feedback) => if work.feedback is none {
+    feedback.switch(true)
+    levels.start_afresh(edit feedback.sheet, rubric)
+  })
+
+  <form
+    class="marking by-teacher"
+    edits={edit @draft}
+    key={student_id}
+    on.submit={
+      await Server.marking.save(class_id, id, student_id, @decision.seen, form)
+      toasts.show("Marks saved. They stay hidden until you release them.", kind: :success)
+      match next_id {
+        some(next) => router.push("/classes/{class_id}/assignments/{id}/{next}")
+        none => router.push("/classes/{class_id}/assignments/{id}")
+      }
+    }
+  >
+    <MarkFields rubric={rubric} sheet={edit @draft.sheet}/>
+    <div>
+      <label>"Overall comment (optional)" <textarea value={edit @draft.comment}></textarea></label>
+    </div>
+    <drafts.Autosave name="marks"/>
+    <footer>
+      <button class="primary">
+        if next_id is none { "Save marks" } else { "Save and mark the next" }
+      </button>
+      if @draft.sheet.value() is some(sheet) {
+        grade = marks.grade(rubric, sheet)
+        <output class="end">"Grade: {grade.points} / {grade.out_of}"</output>
+      }
+    </footer>
+  </form>
+}
