@@ -8,6 +8,7 @@ import ./classes
 import ./marking
 import ./people
 import ./reset
+import ./results
 import ./roster
 import ./rubrics
 import ./state { database }
@@ -28,6 +29,7 @@ pub fn add(edit router: backend.Router) {
   marking.add_routes(edit router)
   people.add_routes(edit router)
   reset.add_routes(edit router)
+  results.add_routes(edit router)
   roster.add_routes(edit router)
   rubrics.add_routes(edit router)
   work.add_routes(edit router)

@@ -124,3 +124,10 @@ pub fn TestAssignment.releasing(self, students: [TestStudent]) -> ExportCall<()>
 pub fn TestAssignment.release(self, student: TestStudent) {
   @class.teacher.send(@releasing([student]))
 }
+
+// Takes a piece of work all the way from its hand-in to its release.
+pub fn TestAssignment.finish(self, student: TestStudent, own: [Level], given: [Level]) {
+  @hand_in(student, own)
+  @mark(student, given)
+  @release(student)
+}

@@ -1,0 +1,62 @@
+// What a run of gaps says about someone's judgment.
+import ./marks { Gap }
+
+// Averages are in tenths of a level, which is how they're shown. A verdict goes by the same rounded
+// figure, so the two never disagree.
+pub const whole_level = 10
+const half_level = 5
+
+// Which way the gaps lean, and how far. Those in opposite directions cancel out.
+pub fn average_gap(gaps: [Gap]) -> Int { in_tenths(gaps.sum(gap => Int(gap)), gaps.size) }
+
+// How far off the marks were, in either direction.
+pub fn average_distance(gaps: [Gap]) -> Int { in_tenths(gaps.sum(gap => gap.abs()), gaps.size) }
+
+// A half is rounded away from zero, so that neither direction is favored.
+fn in_tenths(total: Int, count: Size) -> Int {
+  claim if count > 0 { 2 * (result * count - 10 * total).abs() <= count }
+  claim (total >= 0 and result >= 0) or (total < 0 and result <= 0)
+
+  if count == 0 { return 0 }
+  tenths = (20 * total.abs() + count) / (2 * count)
+  if total < 0 { -tenths } else { tenths }
+}
+
+// Someone who is `uneven` is often off, but in no one direction.
+pub type Tendency = overrates | underrates | uneven | accurate
+
+pub fn tendency(gaps: [Gap]) -> Tendency {
+  // Nobody is told of a habit that they've never shown.
+  claim if result is :overrates {
+    any gap in gaps { gap > 0 }
+  }
+
+  claim if result is :underrates {
+    any gap in gaps { gap < 0 }
+  }
+
+  claim if every gap in gaps { gap == 0 } { result is :accurate }
+
+  average = average_gap(gaps)
+  if average >= half_level { return :overrates }
+  if average <= -half_level { return :underrates }
+  if average_distance(gaps) >= half_level { :uneven } else { :accurate }
+}
+
+test "averages are rounded to the nearest tenth" {
+  expect average_gap([2, 0, 0]) == 7 and average_gap([1, 0, 0]) == 3
+  expect average_gap([1, 0, 0, 0]) == 3 and average_gap([-1, 0, 0, 0]) == -3
+  expect average_gap([2, -2]) == 0 and average_distance([2, -2]) == 20
+}
+
+test "half a level makes a tendency, and misses that cancel out aren't called accurate" {
+  expect tendency([1, 0]) is :overrates and tendency([-1, 0]) is :underrates
+  expect tendency([1, 0, 0]) is :accurate and tendency([]) is :accurate
+  expect tendency([2, -2]) is :uneven and tendency([1, -1, 0, 0]) is :uneven
+}
+
+test "overrating and underrating are treated alike" (gaps: List<Gap>) {
+  mirrored: List<Gap> = gaps.map(gap => -gap)
+  expect average_gap(mirrored) == -average_gap(gaps)
+  expect (tendency(mirrored) is :overrates) == (tendency(gaps) is :underrates)
+}
