@@ -1,3 +1,4 @@
+import test_tabs { css }
 import server/scenarios
 import ./main { play }
 import ./roster
@@ -47,5 +48,59 @@ test "a removed student's results leave the class's, and come back with them" {
       class.teacher.send(Server.roster.set_removed(class.id, bo.id, is_removed))
       expect class.teacher.send(Server.results.released(class.id)).outcomes().size == count
     }
+  })
+}
+
+// ## Through the page
+
+test "a student's charts have their gaps, averages and tendencies" with test_tabs {
+  play(() => {
+    (class, ann, _) = a_term()
+    tab = ann.client.open_tab("/classes/{class.id}")
+    tab.click("Judgment")
+    expect tab.is_visible("You tend to overrate Argument, and to underrate Evidence.")
+    expect tab.texts(css(".tendency .value")) == ["+1", "−0.7", "0", "+0.3"]
+    expect tab.texts(css(".verdict")) == ["Overrated", "Underrated", "Off both ways", "Well judged"]
+    expect tab.texts(css(".figures dd")) == ["3", "5 of 12", "0.7"]
+    expect tab.texts(css(".heading")) == ["Zoos", "Exams", "Phones"]
+    expect tab.texts(css(".column .value")).join(" ") == "+2 +1 0 −1 −1 0 +1 −1 0 0 0 +1"
+    expect tab.texts(css(".miss")) == ["1", "0.8", "0.3"]
+  })
+}
+
+test "the bars point the right way, and are as long as their gaps" with test_tabs {
+  play(() => {
+    (class, ann, _) = a_term()
+    tab = ann.client.open_tab("/classes/{class.id}/judgment")
+
+    // These run up from the middle, and reach the edge at two levels.
+    (columns, bars) = (
+      tab.bounding_boxes(css(".column")),
+      tab.bounding_boxes(css(".column:is(.over, .under) .bar")),
+    )
+    for bar, (column, gap) in [
+      (0, 2.0), (1, 1.0), (3, -1.0), (4, -1.0), (6, 1.0), (7, -1.0), (11, 1.0),
+    ] {
+      (middle, level) =
+        (columns[column].y + columns[column].height / 2.0, columns[column].height / 4.0)
+      expect is_near(bars[bar].y, middle - max(gap, 0.0) * level)
+      expect is_near(bars[bar].height, gap.abs() * level)
+    }
+
+    // These run across, and reach the edge at one level.
+    (track, across) = (tab.bounding_boxes(css(".track"))[0], tab.bounding_boxes(css(".track .bar")))
+    half = track.width / 2.0
+    expect is_near(across[0].x, track.x + half) and is_near(across[0].width, half)
+    expect is_near(across[1].x, track.x + 0.3 * half) and is_near(across[1].width, 0.7 * half)
+  })
+}
+
+fn is_near(pixels: F64, expected: F64) -> Bool { (pixels - expected).abs() < 1.0 }
+
+test "a student with no results is told what will be there" with test_tabs {
+  play(() => {
+    (class, _, _) = a_term()
+    tab = class.enroll("Cy").client.open_tab("/classes/{class.id}/judgment")
+    expect tab.is_visible("Nothing to compare yet")
   })
 }

@@ -7,6 +7,7 @@ import ./account_screen
 import ./assignment_screen
 import ./assignments_screen
 import ./home_screen
+import ./judgment_screen
 import ./marking_screen
 import ./people_screen
 import ./reset_screens

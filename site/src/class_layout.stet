@@ -19,6 +19,12 @@ pub view ClassLayout(class_id: Text, children: view()) at "/classes/{class_id}" 
         is_current={@section == "assignments"}
       />
       <NavLink
+        href="/classes/{class_id}/judgment"
+        label="Judgment"
+        icon={icons.scale}
+        is_current={@section == "judgment"}
+      />
+      <NavLink
         href="/classes/{class_id}/rubric"
         label="Rubric"
         icon={icons.list_checks}

@@ -1,0 +1,92 @@
+// Where judgment is off. A student sees their own, and a teacher the class's or any one student's.
+import icons
+import locale
+import ../../share/history { History }
+import ../../share/judgment { Tendency }
+import ../../share/rubric { Rubric }
+import ../../src/classes
+import ../../src/results
+import ../../src/rubrics
+import ./charts { GapChart, TendencyChart }
+import ./class_layout { ClassLayout }
+import ./layout { Empty }
+import ./wording
+
+view JudgmentScreen(class_id: Text) at "/classes/{class_id}/judgment" in ClassLayout {
+  live class = await Server.classes.one(class_id)
+  live rubric = await Server.rubrics.of_class(class_id)
+  live released = await Server.results.released(class_id)
+  live title = if @class.side is :teacher { "The class's judgment" } else { "Your judgment" }
+
+  <title>{@title}</title>
+  <h1>{@title}</h1>
+  <Report
+    rubric={@rubric}
+    released={@released}
+    subject={if @class.side is :teacher { "Your students" } else { "You" }}
+  >
+    view heading(id, name) { <a href="/classes/{class_id}/assignments/{id}">{name}</a> }
+  </Report>
+}
+
+// `heading` draws an assignment's title, given that and its id.
+view Report(rubric: Rubric, released: History, subject: Str, heading: view(Text, Text)) {
+  if released.assignments.is_empty() {
+    <Empty icon={icons.scale} title="Nothing to compare yet">
+      "Once a result is released, this shows which qualities were overrated or underrated."
+    </Empty>
+    return
+  }
+
+  gaps = history.all_gaps(released.outcomes())
+
+  <div class="with-aside">
+    <div class="card stack">
+      <h2 class="summary">{summary(rubric, released, subject)}</h2>
+      <TendencyChart rubric={rubric} results={released}/>
+    </div>
+    <dl class="figures">
+      <div>
+        <dt>"Results so far"</dt>
+        <dd>"{released.outcomes().size}"</dd>
+      </div>
+      <div>
+        <dt>"Marks that matched the teacher's"</dt>
+        <dd>"{gaps.count(gap => gap == 0)} of {gaps.size}"</dd>
+      </div>
+      <div>
+        <dt>"Average miss, in levels"</dt>
+        <dd>{wording.tenths(judgment.average_distance(gaps))}</dd>
+      </div>
+    </dl>
+  </div>
+  <div class="card stack">
+    <hgroup>
+      <h2>"Assignment by assignment"</h2>
+      <p>"A gap is the student's level minus the teacher's. It never affects a grade."</p>
+    </hgroup>
+    <GapChart rubric={rubric} results={released} heading={heading}/>
+  </div>
+}
+
+fn summary(rubric: Rubric, released: History, subject: Str) -> Text {
+  var habits = List<Text>()
+  for (tendency, verb) in [(Tendency.overrates, "overrate"), (Tendency.underrates, "underrate")] {
+    names = qualities_with(tendency, rubric, released)
+    if not names.is_empty() { habits.push("to {verb} {locale.list(names)}") }
+  }
+
+  if habits.is_empty() { return "{subject} don't lean far either way on any quality." }
+  "{subject} tend {habits.join(", and ")}."
+}
+
+fn qualities_with(tendency: Tendency, rubric: Rubric, released: History) -> List<Text> {
+  var names = List<Text>()
+  for i, quality in rubric.qualities {
+    if judgment.tendency(history.gaps_on(released.outcomes(), i)) == tendency {
+      names.push(quality.name)
+    }
+  }
+
+  names
+}
