@@ -104,3 +104,21 @@ test "a student with no results is told what will be there" with test_tabs {
     expect tab.is_visible("Nothing to compare yet")
   })
 }
+
+test "a teacher sees the class's averages, each student's, and then one student's charts"
+    with test_tabs {
+  play(() => {
+    (class, ann, bo) = a_term()
+    tab = class.teacher.open_tab("/classes/{class.id}/judgment")
+    expect tab.texts(css(".tendency .value")) == ["+0.8", "−1", "0", "+0.2"]
+    expect tab.texts(css(".column .value")).join(" ")
+      == "+1 +1 +0.5 −1.5 −1 −0.5 +0.5 −1 0 0 0 +0.5"
+    expect tab.texts(css("tbody :is(th, td)")).join(" ").trim()
+      == "Ann +1 −0.7 0 +0.3 0.7 Bo +0.5 −1.5 0 0 0.5"
+
+    tab.click("Bo")
+    expect tab.texts(css(".column .value")).join(" ") == "0 +1 −2 −1 0 0 0 0"
+    anns_tab = ann.client.open_tab("/classes/{class.id}/judgment/{bo.id}")
+    expect anns_tab.is_visible("That's only for the class's teacher.")
+  })
+}

@@ -17,6 +17,14 @@ export query students(user: User, db: State, class_id: Text) -> List<Student> {
   })
 }
 
+export query student_name(user: User, db: State, class_id: Text, student_id: Text) -> Text {
+  if not access.teacher_seat(db, user, class_id).student_ids(db).has(student_id) {
+    fail calls.not_found("That student isn't in this class.")
+  }
+
+  account.name_of(db, student_id)
+}
+
 // Their work is kept, and comes back with them.
 export mutation set_removed(
   user: User,

@@ -6,10 +6,12 @@ import ../../share/judgment { Tendency }
 import ../../share/rubric { Rubric }
 import ../../src/classes
 import ../../src/results
+import ../../src/roster
 import ../../src/rubrics
 import ./charts { GapChart, TendencyChart }
 import ./class_layout { ClassLayout }
 import ./layout { Empty }
+import ./student_gaps { StudentGaps }
 import ./wording
 
 view JudgmentScreen(class_id: Text) at "/classes/{class_id}/judgment" in ClassLayout {
@@ -26,6 +28,26 @@ view JudgmentScreen(class_id: Text) at "/classes/{class_id}/judgment" in ClassLa
     subject={if @class.side is :teacher { "Your students" } else { "You" }}
   >
     view heading(id, name) { <a href="/classes/{class_id}/assignments/{id}">{name}</a> }
+  </Report>
+  if @class.side is :teacher and not @released.assignments.is_empty() {
+    <StudentGaps class_id={class_id} rubric={@rubric} released={@released}/>
+  }
+}
+
+view StudentJudgmentScreen(
+  class_id: Text,
+  student_id: Text,
+) at "/classes/{class_id}/judgment/{student_id}" in ClassLayout {
+  live name = await Server.roster.student_name(class_id, student_id)
+  live rubric = await Server.rubrics.of_class(class_id)
+  live released = await Server.results.released(class_id)
+
+  <title>"{@name}'s judgment"</title>
+  <h1>"{@name}'s judgment"</h1>
+  <Report rubric={@rubric} released={@released.of_student(student_id)} subject="They">
+    view heading(id, title) {
+      <a href="/classes/{class_id}/assignments/{id}/{student_id}">{title}</a>
+    }
   </Report>
 }
 
