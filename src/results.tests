@@ -122,3 +122,25 @@ test "a teacher sees the class's averages, each student's, and then one student'
     expect anns_tab.is_visible("That's only for the class's teacher.")
   })
 }
+
+test "a teacher's grades have only released results, on the screen and in the download"
+    with test_tabs {
+  play(() => {
+    (class, _, _) = a_term()
+    _ = class.enroll("Al")
+    class.teacher.send(Server.roster.set_removed(class.id, class.enroll("Di").id, true))
+    tab = class.teacher.open_tab("/classes/{class.id}/grades")
+    cells = tab.texts(css("tbody :is(th, td)")).filter(text => not text.is_empty())
+    expect cells.chunks(5).map(row => row.join(", "))
+      == ["Al, –, –, –, –", "Ann, 67%, 8 / 16, 11 / 16, 13 / 16", "Bo, 59%, 12 / 16, –, 7 / 16"]
+
+    tab.click("Download as CSV")
+    expect tab.downloads()[0].body.starts_with("\u{feff}")
+    expect tab.downloads()[0].text().lines() == [
+      "Student,Overall %,Zoos (out of 16),Exams (out of 16),Phones (out of 16)",
+      "Al,,,,",
+      "Ann,67,8,11,13",
+      "Bo,59,12,,7",
+    ]
+  })
+}

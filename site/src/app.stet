@@ -6,6 +6,7 @@ import ./layout { Layout }
 import ./account_screen
 import ./assignment_screen
 import ./assignments_screen
+import ./grades_screen
 import ./home_screen
 import ./judgment_screen
 import ./marking_screen

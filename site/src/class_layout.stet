@@ -32,6 +32,12 @@ pub view ClassLayout(class_id: Text, children: view()) at "/classes/{class_id}" 
       />
       if @class.side is :teacher {
         <NavLink
+          href="/classes/{class_id}/grades"
+          label="Grades"
+          icon={icons.graduation_cap}
+          is_current={@section == "grades"}
+        />
+        <NavLink
           href="/classes/{class_id}/students"
           label="Students"
           icon={icons.users}

@@ -1,0 +1,117 @@
+// A teacher's list of every released grade, which they can take to a spreadsheet.
+import browser
+import csv
+import fields
+import icons { Icon }
+import extra/data_table
+import ../../share/history { AssignmentOutcomes, History }
+import ../../share/marks { Grade }
+import ../../src/results
+import ../../src/roster { Student }
+import ./class_layout { ClassLayout }
+
+// `percent` is over the student's released results, and is none if they have none.
+data Row { id: Text, name: Text, percent: Int? }
+Row is fields.Fields
+
+fn Row.new(student: Student, released: History) -> Row {
+  grades = released.of_student(student.id).outcomes().map(outcome => outcome.grade)
+  total = Grade {
+    points: grades.sum(grade => grade.points),
+    out_of: grades.sum(grade => grade.out_of),
+  }
+
+  Row {
+    id: student.id,
+    name: student.name,
+    percent: if grades.is_empty() { none } else { total.percent() },
+  }
+}
+
+view GradesScreen(class_id: Text) at "/classes/{class_id}/grades" in ClassLayout {
+  live students = await Server.roster.students(class_id)
+  live released = await Server.results.released(class_id)
+  live rows =
+    @students.filter(student => not student.is_removed).map(student => Row(student, @released))
+  live columns = columns_for(@released)
+  live table =
+    data_table.table(@rows, row => row.id, @columns, default_sort: "name", is_paged: false)
+
+  <title>"Grades"</title>
+  <header>
+    <hgroup>
+      <h1>"Grades"</h1>
+      <p>"These come from your marks alone. Only released results are counted."</p>
+    </hgroup>
+    <button
+      on.click={Files.download(
+        File([spreadsheet(@table.matching_rows(), @released)], "grades.csv")
+      )}
+    >
+      <Icon name={icons.download}/>"Download as CSV"
+    </button>
+  </header>
+  <data_table.Table
+    table={@table}
+    label="Grades"
+    cards={false}
+    class="pin-first"
+    empty="Nobody has joined this class yet."
+  >
+    view cell(row, field) {
+      if field == "name" {
+        {row.name}
+      } else if field == "percent" and row.percent is some(percent) {
+        <b>"{percent}%"</b>
+      } else if @released.assignments.first_where(it => it.id == field) is some(assignment)
+          and grade_of(assignment, row.id) is some(grade) {
+        <a href="/classes/{class_id}/assignments/{assignment.id}/{row.id}">
+          "{grade.points} / {grade.out_of}"
+        </a>
+      } else {
+        <span class="muted">"–"</span>
+      }
+    }
+  </data_table.Table>
+}
+
+fn grade_of(assignment: AssignmentOutcomes, student_id: Str) -> Grade? {
+  assignment.outcomes.first_where(outcome => outcome.student_id == student_id)?.grade
+}
+
+fn columns_for(released: History) -> List<data_table.Column> {
+  [data_table.column("name", "Student"), data_table.column("percent", "Overall")]
+    + released.assignments.map(
+      assignment => data_table.column(
+        assignment.id,
+        assignment.title,
+        numeric: true,
+        has_data: false,
+      )
+    )
+}
+
+fn spreadsheet(rows: [Row], released: History) -> Text {
+  var sheet = csv.Writer.for_people(',', [:words])
+  for title in ["Student", "Overall %"] { sheet.write_cell(title) }
+  for assignment in released.assignments {
+    sheet.write_cell("{assignment.title} (out of {assignment.outcomes[0].grade.out_of})")
+  }
+
+  sheet.end_row()
+  for row in rows {
+    sheet.write_cell(row.name)
+    sheet.write_cell(number_or_blank(row.percent))
+    for assignment in released.assignments {
+      sheet.write_cell(number_or_blank(grade_of(assignment, row.id)?.points))
+    }
+
+    sheet.end_row()
+  }
+
+  "\u{feff}{sheet.take_text()}"  // Excel needs this mark to read the file as UTF-8.
+}
+
+fn number_or_blank(number: Int?) -> Text {
+  if number is some(value) { "{value}" } else { "" }
+}
