@@ -1,8 +1,10 @@
 // The assignments that a teacher sets.
 import calls { Edit, Seen }
 import server/backend { Tx, User }
-import ./access
+import ../share/marks { Grade }
+import ./access { Seat }
 import ./state { Instructions, State, Title }
+import ./work
 
 pub data Assignment { title: Title, instructions: Instructions, due: Moment? }
 
@@ -14,7 +16,27 @@ fn Assignment.to_row(self) -> state.Assignment {
   state.Assignment { title: @title, instructions: @instructions, due: @due }
 }
 
-pub data ListedAssignment { key id: Text, title: Text, due: Moment? }
+// How many students' work is at each stage. A student's counts are of their own work alone.
+pub data Counts { missing: Int, handed_in: Int, marked: Int, released: Int }
+
+pub fn Counts.new(db: State, seat: Seat, assignment_id: Str) -> Counts {
+  stages =
+    seat.student_ids(db).map(id => seat.hand_in(db, (seat.class_id, assignment_id, id))?.stage)
+  Counts {
+    missing: stages.count(stage => stage is none),
+    handed_in: stages.count(stage => stage == :handed_in),
+    marked: stages.count(stage => stage == :marked),
+    released: stages.count(stage => stage == :released),
+  }
+}
+
+pub data ListedAssignment {
+  key id: Text,
+  title: Text,
+  due: Moment?,
+  counts: Counts,
+  own_grade: Grade?,
+}
 
 // The newest comes first.
 export query list(user: User, db: State, class_id: Text) -> List<ListedAssignment> {
@@ -23,6 +45,8 @@ export query list(user: User, db: State, class_id: Text) -> List<ListedAssignmen
     id,
     title: assignment.title,
     due: assignment.due,
+    counts: Counts(db, seat, id),
+    own_grade: work.grade(db, seat, (class_id, id, user.id)),
   })
 }
 

@@ -1,6 +1,8 @@
 import test_tabs { css }
-import server/scenarios { becomes_true }
+import time
+import server/scenarios { becomes_true, wait }
 import ./main { play }
+import ./results { a_term }
 import ./school { new_class }
 
 with scenarios
@@ -45,5 +47,28 @@ test "a student can't set, edit or delete an assignment" with test_tabs {
       and e.kind is :forbidden
     expect ann.send(Server.assignments.delete(class.id, essay.id, Seen.of(seen))) fails e
       and e.kind is :forbidden
+  })
+}
+
+test "each person's lists say what's waiting for them" with test_tabs {
+  play(() => {
+    (class, ann, bo) = a_term()
+    class.assign("Sport", due: time.parse("2027-03-01T09:10:00Z")).hand_in(bo, [1, 1, 1, 1])
+
+    teachers = class.teacher.open_tab("/classes/{class.id}")
+    expect teachers.texts(css(".badge")).join(", ")
+      == "1 to mark, 1 of 2 handed in, 1 to release, 1 of 2 handed in, 2 released, 2 of 2 handed in, "
+        + "1 to release, 1 released, 2 of 2 handed in, 2 released, 2 of 2 handed in"
+
+    anns = ann.client.open_tab("/classes/{class.id}")
+    expect anns.texts(css(".badge"))
+      == ["To do", "Handed in", "Released: 13 / 16", "Released: 11 / 16", "Released: 8 / 16"]
+    wait(11m)
+    expect anns.texts(css(".badge"))[0] == "Overdue"
+
+    _ = class.assign("Music")
+    for tab in [teachers, anns] { tab.visit("/") }
+    expect teachers.texts(css(".badge")) == ["1 to mark"]
+      and anns.texts(css(".badge")) == ["2 to hand in"]
   })
 }

@@ -3,16 +3,17 @@ import calls { Edit }
 import server/backend { Staff, Tx, User }
 import ../share/rubric { Rubric }
 import ./access { Seat }
+import ./assignments { Counts }
 import ./join_codes
 import ./state { Class, State }
 
 pub type Side = access.Side
 pub type Title = state.Title
 
-pub data ClassCard { key id: Text, name: Title, teacher_name: Text, side: Side }
+pub data ClassSummary { id: Text, name: Title, teacher_name: Text, side: Side }
 
-fn ClassCard.new(db: State, seat: Seat) -> ClassCard {
-  ClassCard {
+fn ClassSummary.new(db: State, seat: Seat) -> ClassSummary {
+  ClassSummary {
     id: seat.class_id,
     name: seat.class_name(db),
     teacher_name: seat.teacher_name(db),
@@ -20,12 +21,19 @@ fn ClassCard.new(db: State, seat: Seat) -> ClassCard {
   }
 }
 
-export query mine(user: User, db: State) -> List<ClassCard> {
-  access.seats(db, user).map(seat => ClassCard(db, seat))
+// `to_do` is how many pieces of work the user has yet to hand in, or to mark.
+pub data ListedClass { class: ClassSummary, to_do: Int }
+
+export query mine(user: User, db: State) -> List<ListedClass> {
+  access.seats(db, user).map(seat => {
+    counts = seat.assignments(db).map(((id, _)) => Counts(db, seat, id))
+    to_do = counts.sum(it => if seat.side is :teacher { it.handed_in } else { it.missing })
+    ListedClass { class: ClassSummary(db, seat), to_do }
+  })
 }
 
-export query one(user: User, db: State, class_id: Text) -> ClassCard {
-  ClassCard(db, access.seat(db, user, class_id))
+export query one(user: User, db: State, class_id: Text) -> ClassSummary {
+  ClassSummary(db, access.seat(db, user, class_id))
 }
 
 export mutation start(_: Staff, edit db: State, edit tx: Tx, name: Title, rubric: Rubric) -> Text {

@@ -52,7 +52,7 @@ test "joining twice is harmless, and a teacher can join any class but their own"
   play(() => {
     (class, (uma, _)) = (new_class(), invited("Uma", :teacher))
     for _ in 0..2 { expect uma.send(Server.classes.join(class.code)) == class.id }
-    expect uma.send(Server.classes.mine()).map(card => card.side) == [:student]
+    expect uma.send(Server.classes.mine()).map(listed => listed.class.side) == [:student]
     expect class.teacher.send(Server.classes.join(class.code)) fails e
       and e.message == "You teach that class, so you can't be a student in it."
   })

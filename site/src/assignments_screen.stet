@@ -1,6 +1,6 @@
 // A class's first screen lists its assignments.
 import icons
-import ../../src/assignments { ListedAssignment }
+import ../../src/assignments { Counts, ListedAssignment }
 import ../../src/classes
 import ./assignment_forms { NewAssignmentDialog }
 import ./class_layout { ClassLayout }
@@ -32,7 +32,7 @@ view AssignmentsScreen(class_id: Text) at "/classes/{class_id}" in ClassLayout {
   }
   <div class="assignments">
     for assignment in @listed {
-      <AssignmentCard class_id={class_id} assignment={assignment}/>
+      <AssignmentCard class_id={class_id} assignment={assignment} side={@class.side}/>
     }
   </div>
   if @is_adding {
@@ -40,11 +40,52 @@ view AssignmentsScreen(class_id: Text) at "/classes/{class_id}" in ClassLayout {
   }
 }
 
-view AssignmentCard(class_id: Text, assignment: ListedAssignment) {
+view AssignmentCard(class_id: Text, assignment: ListedAssignment, side: classes.Side) {
   <a class="card assignment" href="/classes/{class_id}/assignments/{assignment.id}">
     <div>
       <h2>{assignment.title}</h2>
       <small class="muted">{wording.due(assignment.due)}</small>
     </div>
+    if side is :teacher {
+      <ClassStatus counts={assignment.counts}/>
+    } else {
+      <OwnStatus assignment={assignment}/>
+    }
   </a>
+}
+
+view ClassStatus(counts: Counts) {
+  received = counts.handed_in + counts.marked + counts.released
+
+  if counts.handed_in > 0 {
+    <span class="badge warning">"{counts.handed_in} to mark"</span>
+  }
+  if counts.marked > 0 {
+    <span class="badge primary">"{counts.marked} to release"</span>
+  }
+  if counts.released > 0 {
+    <span class="badge success">"{counts.released} released"</span>
+  }
+  <span class="badge">"{received} of {received + counts.missing} handed in"</span>
+}
+
+view OwnStatus(assignment: ListedAssignment) {
+  var now = Clock.now()
+
+  task keep_time {
+    loop {
+      await sleep(1m)
+      @now = Clock.now()
+    }
+  }
+
+  if assignment.own_grade is some(grade) {
+    <span class="badge success">"Released: {grade.points} / {grade.out_of}"</span>
+  } else if assignment.counts.missing == 0 {
+    <span class="badge primary">"Handed in"</span>
+  } else if assignment.due is some(due) and due < @now {
+    <span class="badge danger">"Overdue"</span>
+  } else {
+    <span class="badge warning">"To do"</span>
+  }
 }

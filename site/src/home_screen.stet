@@ -3,13 +3,13 @@ import icons
 import router
 import widgets/dialog
 import ../../src/account
-import ../../src/classes { ClassCard }
+import ../../src/classes { ClassSummary }
 import ../../src/rubrics
 import ./layout { Empty, Field, FormButtons, HomeLayout }
 
 view HomeScreen() at "/" in HomeLayout {
   live is_staff = await Server.account.is_staff()
-  live cards = await Server.classes.mine()
+  live listed = await Server.classes.mine()
   var is_joining = false
   var is_starting = false
 
@@ -21,7 +21,7 @@ view HomeScreen() at "/" in HomeLayout {
       <button class="primary" on.click={@is_starting = true}>"Start a class"</button>
     }
   </header>
-  if @cards.is_empty() {
+  if @listed.is_empty() {
     <Empty icon={icons.library} title="No classes yet">
       if @is_staff {
         "Start a class, check its rubric, and give your students its code."
@@ -31,18 +31,22 @@ view HomeScreen() at "/" in HomeLayout {
     </Empty>
   }
   <div class="class-cards">
-    for card in @cards { <Card card={card}/> }
+    for it in @listed key it.class.id { <ClassCard summary={it.class} to_do={it.to_do}/> }
   </div>
   if @is_joining { <JoinDialog on.close={@is_joining = false}/> }
   if @is_starting { <StartDialog on.close={@is_starting = false}/> }
 }
 
-view Card(card: ClassCard) {
-  <a class="card class-card" href="/classes/{card.id}">
-    <h2>{card.name}</h2>
-    <p class="muted">
-      if card.side is :teacher { "You teach this class" } else { "Taught by {card.teacher_name}" }
-    </p>
+view ClassCard(summary: ClassSummary, to_do: Int) {
+  <a class="card class-card" href="/classes/{summary.id}">
+    <h2>{summary.name}</h2>
+    if summary.side is :teacher {
+      <p class="muted">"You teach this class"</p>
+      if to_do > 0 { <span class="badge warning">"{to_do} to mark"</span> }
+    } else {
+      <p class="muted">"Taught by {summary.teacher_name}"</p>
+      if to_do > 0 { <span class="badge warning">"{to_do} to hand in"</span> }
+    }
   </a>
 }
 
