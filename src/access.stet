@@ -3,7 +3,7 @@
 import calls
 import server/backend { User }
 import server/private_rows { Private }
-import ../share/marks { Marksheet }
+import ../share/marks { Marksheet, Note }
 import ../share/rubric { Rubric }
 import ./account
 import ./roles { Role }
@@ -159,6 +159,11 @@ pub fn Seat.teacher_marks(self, db: State, key: WorkKey) -> TeacherMarks? {
 // Each side always sees its own marks, and the other's once they're released.
 fn Seat.sees_marks_by(self, marker: Side, db: State, key: WorkKey) -> Bool {
   @covers(db, key) and (@side == marker or db.stage(key) == :released)
+}
+
+// Not even their teacher may read this.
+pub fn Seat.own_reminder(self, db: State) -> Note {
+  opened(db.reminders.get((@class_id, @user_id))) else ""
 }
 
 // main.stet lists the functions that may use this.

@@ -59,6 +59,7 @@ const only_for_teachers = """
   /_calls/* except /_calls/account/* /_calls/reset/* /_calls/session /_calls/sign_out
   /_calls/classes/mine /_calls/classes/one /_calls/classes/join /_calls/rubrics/of_class
   /_calls/assignments/list /_calls/assignments/one /_calls/work/* /_calls/results/released
+  /_calls/reminders/*
   """
 
 // This is called for each of two classes, on one server.

@@ -17,11 +17,12 @@ import ./people
 import ./routes
 import ./state { database }
 
-// Only these can look inside a private row. Each of Seat's has a claim about whom it reads for.
+// Only these can look inside a private row.
 claim never uses private_rows.read_as except [
   access.Seat.text,
   access.Seat.self_marks,
   access.Seat.teacher_marks,
+  access.Seat.own_reminder,
   state.State.rules,
 ]
 

@@ -7,7 +7,7 @@ import server/members
 import server/private_rows { Private }
 import server/saved_state
 import server/store
-import ../share/marks { Marksheet }
+import ../share/marks { Marksheet, Note }
 import ../share/rubric { Rubric }
 import ./roles { Role }
 
@@ -76,6 +76,9 @@ pub type State {
   pub texts: store.Table<WorkKey, Private<WorkText>> = store.Table(),
   pub self_marks: store.Table<WorkKey, Private<SelfMarks>> = store.Table(),
   pub teacher_marks: store.Table<WorkKey, Private<TeacherMarks>> = store.Table(),
+
+  // Students' notes to themselves, by class and student.
+  pub reminders: store.Table<(Text, Text), Private<Note>> = store.Table(),
 }
 
 pub State is store.Tables
@@ -123,6 +126,7 @@ pub State is saved_state.Stored {
       texts: _,
       self_marks: _,
       teacher_marks: _,
+      reminders: _,
     } = after
 
     change = Change { before, after, by: tx.user_id }
@@ -182,5 +186,9 @@ pub State is saved_state.Stored {
 
     marks_fit = tx.keeps_rule("marks fit the rubric", change.saves_marks_that_fit())
     proved require marks_fit
+
+    own_reminders =
+      tx.keeps_rule("students write their own reminders", change.is_to_own_reminders())
+    proved require own_reminders
   }
 }

@@ -154,3 +154,10 @@ test "work is marked before it's released, and neither is undone" {
     == rule
   expect broken_by("tess", db => set_teacher_marks(edit db, anns(:handed_in), [2, 2, 2, 2])) == rule
 }
+
+test "students write their own reminders" {
+  user_id = each("ann", "bo", "tess")
+  expected = if user_id == "ann" { "" } else { "students write their own reminders" }
+  expect broken_by(user_id, db => db.reminders.put(("english", "ann"), Private("ann", "Plan.")))
+    == expected
+}

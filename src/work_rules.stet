@@ -85,3 +85,7 @@ fn Change.saves_marks_that_fit(self) -> Bool {
 fn Change.fits(self, key: WorkKey, sheet: Marksheet?) -> Bool {
   sheet is some(marks) and @after.classes.get(key.0) is some(class) and marks.fits(class.rubric)
 }
+
+fn Change.is_to_own_reminders(self) -> Bool {
+  @after.reminders.all_changes(@before.reminders, (key, _, _) => key.1 == @by)
+}

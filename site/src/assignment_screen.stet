@@ -11,6 +11,7 @@ import ./class_layout { ClassLayout }
 import ./hand_in_form { HandInForm }
 import ./hand_in_table { HandIns }
 import ./own_work { OwnWork }
+import ./reminder { ReminderCard }
 import ./result { ReleasedResult }
 import ./wording
 
@@ -46,7 +47,9 @@ view AssignmentScreen(
         work={mine}
         due={@assignment.due}
         reader={:student}
-      />
+      >
+        <ReminderCard class_id={class_id}/>
+      </ReleasedResult>
       some(mine) => <OwnWork
         class_id={class_id}
         assignment_id={id}

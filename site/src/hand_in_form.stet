@@ -6,6 +6,7 @@ import widgets/toasts
 import ../../share/rubric { Rubric }
 import ../../src/work { Entry }
 import ./levels { MarkFields }
+import ./reminder { LookBack }
 import ./wording
 
 pub view HandInForm(class_id: Text, assignment_id: Text, rubric: Rubric) {
@@ -43,6 +44,7 @@ pub view HandInForm(class_id: Text, assignment_id: Text, rubric: Rubric) {
           "Say what you really think. Your teacher marks without seeing this, and it can't change your grade."
         </p>
       </hgroup>
+      <LookBack class_id={class_id} rubric={rubric}/>
       <MarkFields rubric={rubric} sheet={edit @draft.sheet}/>
       <div><button class="primary">"Hand in"</button></div>
     </div>

@@ -1,8 +1,7 @@
 // Where judgment is off. A student sees their own, and a teacher the class's or any one student's.
 import icons
-import locale
 import ../../share/history { History }
-import ../../share/judgment { Tendency }
+import ../../share/judgment
 import ../../share/rubric { Rubric }
 import ../../src/classes
 import ../../src/results
@@ -64,7 +63,7 @@ view Report(rubric: Rubric, released: History, subject: Str, heading: view(Text,
 
   <div class="with-aside">
     <div class="card stack">
-      <h2 class="summary">{summary(rubric, released, subject)}</h2>
+      <h2 class="summary">{wording.habits(rubric, released, subject)}</h2>
       <TendencyChart rubric={rubric} results={released}/>
     </div>
     <dl class="figures">
@@ -89,26 +88,4 @@ view Report(rubric: Rubric, released: History, subject: Str, heading: view(Text,
     </hgroup>
     <GapChart rubric={rubric} results={released} heading={heading}/>
   </div>
-}
-
-fn summary(rubric: Rubric, released: History, subject: Str) -> Text {
-  var habits = List<Text>()
-  for (tendency, verb) in [(Tendency.overrates, "overrate"), (Tendency.underrates, "underrate")] {
-    names = qualities_with(tendency, rubric, released)
-    if not names.is_empty() { habits.push("to {verb} {locale.list(names)}") }
-  }
-
-  if habits.is_empty() { return "{subject} don't lean far either way on any quality." }
-  "{subject} tend {habits.join(", and ")}."
-}
-
-fn qualities_with(tendency: Tendency, rubric: Rubric, released: History) -> List<Text> {
-  var names = List<Text>()
-  for i, quality in rubric.qualities {
-    if judgment.tendency(history.gaps_on(released.outcomes(), i)) == tendency {
-      names.push(quality.name)
-    }
-  }
-
-  names
 }

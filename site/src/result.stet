@@ -6,7 +6,8 @@ import ../../src/work { Work }
 import ./levels { LevelText }
 import ./paper { Paper }
 
-pub view ReleasedResult(rubric: Rubric, work: Work, due: Moment?, reader: Side) {
+// `children` is drawn below the marks.
+pub view ReleasedResult(rubric: Rubric, work: Work, due: Moment?, reader: Side, children: view()) {
   (some(own), some(feedback), some(grade)) =
     (work.self_marks, work.feedback, work.grade) else return
   gaps = marks.gaps(own, feedback.sheet)
@@ -48,6 +49,7 @@ pub view ReleasedResult(rubric: Rubric, work: Work, due: Moment?, reader: Side) 
           reader={reader}
         />
       }
+      children()
     </div>
   </div>
 }
