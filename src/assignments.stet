@@ -79,6 +79,10 @@ export mutation change(
   edited
 }
 
+export query can_delete(user: User, db: State, class_id: Text, id: Text) -> Bool {
+  db.hand_ins.count_under((access.teacher_seat(db, user, class_id).class_id, id)) == 0
+}
+
 export mutation delete(
   user: User,
   edit db: State,
@@ -87,7 +91,7 @@ export mutation delete(
   seen: Seen<Assignment>,
 ) {
   seen.check_unchanged(Assignment(access.teacher_seat(db, user, class_id).assignment(db, id)))
-  if db.hand_ins.count_under((class_id, id)) > 0 {
+  if not can_delete(user, db, class_id, id) {
     fail calls.invalid("Work has been handed in for this assignment, so it can't be deleted.")
   }
 

@@ -1,5 +1,5 @@
 import test_tabs { css }
-import server/scenarios
+import server/scenarios { wait }
 import ./main { play }
 import ./school { new_class }
 
@@ -63,5 +63,24 @@ test "a student can't change the rubric" with test_tabs {
     expect not ann.open_tab("/classes/{class.id}/rubric").is_visible("Edit the rubric")
     changing = Server.rubrics.change(class.id, Edit.of(templates.essay, templates.lab_report))
     expect ann.send(changing) fails e and e.kind is :forbidden
+  })
+}
+
+test "once work is handed in, the page offers only what's still allowed" with test_tabs {
+  play(() => {
+    class = new_class()
+    essay = class.assign("Zoos")
+    tab = class.teacher.open_tab("/classes/{class.id}/rubric/edit")
+    tab.click("Remove quality 2")
+    essay.hand_in(class.enroll("Ann"), [1, 1, 1, 1])
+    wait(5s)
+    expect not tab.is_visible("Add a quality") and not tab.is_visible("Add a level")
+    tab.type("Quality 2 at level 1", "No sources.")
+    tab.click("Save the rubric")
+    expect tab.texts(css(".quality h2"))[1] == "Evidence"
+    expect tab.texts(css(".level-description"))[4] == "No sources."
+
+    tab.visit(essay.address())
+    expect tab.is_visible("Edit") and not tab.is_visible("Delete")
   })
 }

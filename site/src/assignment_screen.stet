@@ -63,24 +63,19 @@ view AssignmentScreen(
 
 view TeacherButtons(class_id: Text, id: Text, assignment: Assignment) {
   live decision = calls.deciding_on(assignment)
+  live can_delete = Server.assignments.can_delete(class_id, id)
   var is_editing = false
 
-  <button class="ghost" on.click={@is_editing = true}>"Edit"</button>
-  <button
-    class="ghost"
-    on.click={
-      if await dialog.confirm(
-        "Delete “{assignment.title}”?",
-        accept: "Delete it",
-        is_destructive: true,
-      ) {
-        await Server.assignments.delete(class_id, id, @decision.seen)
-        router.replace("/classes/{class_id}")
-      }
+  fn delete() {
+    question = "Delete “{assignment.title}”?"
+    if await dialog.confirm(question, accept: "Delete it", is_destructive: true) {
+      await Server.assignments.delete(class_id, id, @decision.seen)
+      router.replace("/classes/{class_id}")
     }
-  >
-    "Delete"
-  </button>
+  }
+
+  <button on.click={@is_editing = true}>"Edit"</button>
+  if @can_delete == true { <button on.click={await delete()}>"Delete"</button> }
   if @is_editing {
     <EditAssignmentDialog
       class_id={class_id}

@@ -10,22 +10,44 @@ import ./layout { Field, FormButtons }
 
 view RubricEditor(class_id: Text) at "/classes/{class_id}/rubric/edit" in ClassLayout {
   live saved = await Server.rubrics.of_class(class_id)
+  live is_in_use = await Server.rubrics.is_in_use(class_id)
   var draft = Draft.of(@saved)
 
   fn close() { router.push("/classes/{class_id}/rubric") }
 
   <title>"Edit the rubric"</title>
-  <h1>"Edit the rubric"</h1>
+  <hgroup>
+    <h1>"Edit the rubric"</h1>
+    <p>
+      if @is_in_use {
+        "Work has been handed in, so only the descriptions can change."
+      } else {
+        "The qualities and levels are fixed once anyone hands in work. Descriptions can always change."
+      }
+    </p>
+  </hgroup>
+
+  // The draft starts over at the first hand-in, since it may hold changes that can't be undone
+  // then.
   <form
     edits={edit @draft}
-    key={class_id}
+    key={@is_in_use}
     on.submit={
       await Server.rubrics.change(class_id, form)
       close()
     }
   >
-    <LevelFields draft={edit @draft}/>
-    <QualityList draft={edit @draft}/>
+    if @is_in_use {
+      for i, quality in @draft.qualities {
+        <div class="quality">
+          <h2>{quality.name.text()}</h2>
+          <DescriptionFields quality={edit @draft.qualities[i]} number={i + 1}/>
+        </div>
+      }
+    } else {
+      <LevelFields draft={edit @draft}/>
+      <QualityList draft={edit @draft}/>
+    }
     <FormButtons submit="Save the rubric" on.cancel={close()}/>
   </form>
 }
@@ -60,7 +82,7 @@ view LevelFields(edit draft: Draft<Rubric>) {
       <Icon name={icons.plus}/>"Add a level"
     </button>
   </div>
-  <div class="card quality">
+  <div class="quality">
     <div class="levels">
       for i in 0..@draft.levels.size key i {
         <Field label="Level {i + 1}" value={edit @draft.levels[i]} required/>
@@ -139,16 +161,21 @@ view QualityFields(edit quality: Draft<Quality>, number: Int, children: view()) 
       </div>
       children()
     </div>
-    <div class="levels">
-      for i in 0..@quality.descriptions.size key i {
-        <div>
-          <textarea
-            aria-label="Quality {number} at level {i + 1}"
-            placeholder="What level {i + 1} looks like"
-            value={edit @quality.descriptions[i]}
-          ></textarea>
-        </div>
-      }
-    </div>
+    <DescriptionFields quality={edit @quality} number={number}/>
+  </div>
+}
+
+view DescriptionFields(edit quality: Draft<Quality>, number: Int) {
+  <div class="levels">
+    for i in 0..@quality.descriptions.size key i {
+      <div>
+        <small class="muted">"Level {i + 1}"</small>
+        <textarea
+          aria-label="Quality {number} at level {i + 1}"
+          placeholder="What the work is like"
+          value={edit @quality.descriptions[i]}
+        ></textarea>
+      </div>
+    }
   </div>
 }
