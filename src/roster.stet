@@ -4,16 +4,20 @@ import fields
 import server/backend { User }
 import ./access
 import ./account
-import ./state { State }
+import ./state { database, State }
 
-pub data Student { key id: Text, name: Text, is_removed: Bool }
+// Anyone can type any name, so the teacher also gets the address, which has been confirmed.
+pub data Student { key id: Text, name: Text, email: Text, is_removed: Bool }
 pub Student is fields.Fields
 
-export query students(user: User, db: State, class_id: Text) -> List<Student> {
+export query students(user: User, class_id: Text) -> List<Student> {
+  db = database.state()
   seat = access.teacher_seat(db, user, class_id)
   db.enrollments.all().under(seat.class_id).map(row => {
     (_, id) = row.key()
-    Student { id, name: account.name_of(db, id), is_removed: row.value() is :removed }
+    email =
+      database.members().get(id)?.name else panic("an account that has been used is never removed")
+    Student { id, name: account.name_of(db, id), email, is_removed: row.value() is :removed }
   })
 }
 

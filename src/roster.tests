@@ -13,7 +13,7 @@ test "a removed student is shut out until the teacher lets them back in" with te
     (_, ann) = (class.enroll("Bo"), class.enroll("Ann"))
     tab = class.teacher.open_tab("/classes/{class.id}/students")
     expect tab.texts(css(".person > :nth-child(2)")) == ["Ann", "Bo"]
-    expect tab.is_visible("2 students in this class")
+    expect tab.is_visible("2 students in this class") and tab.is_visible("ann@example.com")
 
     anns_tab = ann.client.open_tab("/classes/{class.id}")
     tab.click("Remove Ann")

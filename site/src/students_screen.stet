@@ -30,7 +30,11 @@ view StudentsScreen(class_id: Text) at "/classes/{class_id}/students" in ClassLa
 }
 
 view StudentTable(class_id: Text, students: List<Student>) {
-  live columns = [data_table.column("name", "Name"), data_table.actions_column("Actions", 130)]
+  live columns = [
+    data_table.column("name", "Name"),
+    data_table.column("email", "Email"),
+    data_table.actions_column("Actions", 130),
+  ]
   live table = data_table.table(
     students,
     student => student.id,
@@ -42,7 +46,6 @@ view StudentTable(class_id: Text, students: List<Student>) {
   <data_table.Table
     table={@table}
     label="Students"
-    cards={false}
     empty="Nobody has joined yet. Give your students the code."
   >
     view cell(student, field) {
@@ -52,6 +55,8 @@ view StudentTable(class_id: Text, students: List<Student>) {
           <span>{student.name}</span>
           if student.is_removed { <span class="badge">"Removed"</span> }
         </span>
+      } else if field == "email" {
+        {student.email}
       } else {
         verb = if student.is_removed { "Let back in" } else { "Remove" }
         <button
