@@ -34,12 +34,23 @@ textarea.work-text { width: 100%; min-height: 24rem; max-height: 60dvh }
 
 /* A quality's levels sit side by side where there's room, and otherwise one above another. */
 .quality { display: grid; gap: .6rem; container-type: inline-size; break-inside: avoid }
-.levels { display: grid; gap: .5rem }
-@container (min-width: 30rem) { .levels { grid-template-columns: repeat(auto-fit, minmax(7rem, 1fr)) } }
+.levels { display: flex; flex-wrap: wrap; gap: .5rem }
+.levels > * { flex: 1 1 100%; min-width: 0; margin: 0 }
+@container (min-width: 30rem) { .levels:not(:has(> :nth-of-type(5))) > :is(div, label) { flex-basis: 0 } }
+@container (min-width: 48rem) { .levels > :is(div, label) { flex-basis: 0 } }
 .level {
   position: relative; display: flex; flex-direction: column; gap: .3rem; align-items: stretch;
   padding: .65rem .75rem; border: 1px solid var(--border); border-radius: var(--radius);
   background: var(--card); overflow-wrap: anywhere;
+}
+.level:is(.chosen, .by-student, .by-teacher, :has(:checked)) {
+  border-color: var(--marker); box-shadow: 0 0 0 1px var(--marker); background: var(--marker-soft);
+}
+.pins { display: flex; flex-wrap: wrap; gap: .25rem; margin-top: auto }
+.pins:not(:has(.pin)) { display: none }
+.pin {
+  padding: .05rem .5rem; border-radius: 1rem; background: var(--marker); color: var(--background);
+  font-size: .75rem; font-weight: 600; print-color-adjust: exact;
 }
 .level-name { font-size: .875rem; font-weight: 600 }
 .level-name b { color: var(--primary-text); margin-inline-end: .15rem }
@@ -47,10 +58,12 @@ textarea.work-text { width: 100%; min-height: 24rem; max-height: 60dvh }
 
 /* Text that someone typed keeps its line breaks. */
 .written { white-space: pre-wrap; overflow-wrap: anywhere }
-.instructions { max-width: 46rem }
+.instructions { max-width: 46rem; font-size: 1rem }
 
+main.flow > :is(form, .stats, .desk, .quality, .with-aside, .card, .row) { margin-top: 1.75rem }
+.pin-first thead :is(th, th *) { white-space: normal; vertical-align: bottom }
 dialog.roomy { width: 38rem }
-.person { display: inline-flex; gap: .6rem; align-items: center }
+.person { display: flex; gap: .6rem; align-items: center; padding-block: .25rem }
 .short-form { max-width: 28rem }
 
 .sign-in { width: 100%; max-width: 24rem; margin-inline: auto }

@@ -39,7 +39,7 @@
 .heading { align-self: end; padding: 0 .3rem .6rem; font-size: .8125rem; overflow-wrap: break-word }
 .miss, .strip:last-child > b { padding-top: .7rem; font-weight: 600; color: var(--muted-foreground) }
 .column {
-  position: relative; height: 4rem; margin-block: 1.4rem;
+  position: relative; height: 5.5rem; margin-block: 1.3rem;
   background: linear-gradient(var(--input), var(--input)) center / 100% 1px no-repeat;
 }
 .column .bar { left: calc(50% - 1.1rem); bottom: 50%; width: 2.2rem; border-radius: 5px 5px 0 0 }

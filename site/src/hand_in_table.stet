@@ -98,7 +98,7 @@ view HandInTable(class_id: Text, assignment_id: Text, due: Moment?, everyone: Li
   live columns = [
     data_table.column("name", "Student"),
     data_table.column("status", "Status"),
-    data_table.column("handed_in_at", "Handed in"),
+    data_table.column("handed_in_at", "Handed in", cell_class: "wide-only"),
     data_table.column("points", "Grade"),
     data_table.actions_column("Actions", 110),
   ]
@@ -117,11 +117,11 @@ view HandInTable(class_id: Text, assignment_id: Text, due: Moment?, everyone: Li
             <a href="/classes/{class_id}/assignments/{assignment_id}/{row.id}">{row.name}</a>
           }
         </span>
-        "status" => <span class="status {row.status.tone}">{row.status.label}</span>
-        "handed_in_at" => if row.handed_in_at is some(moment) {
-          "{locale.date_time(moment)} "
-          <LateBadge handed_in_at={moment} due={due}/>
-        }
+        "status" => <span class="row">
+          <span class="status {row.status.tone}">{row.status.label}</span>
+          if row.handed_in_at is some(moment) { <LateBadge handed_in_at={moment} due={due}/> }
+        </span>
+        "handed_in_at" => if row.handed_in_at is some(moment) { "{locale.date_time(moment)}" }
         "points" => if row.points is some(points) {
           <span class="grade">"{points} / {row.out_of}"</span>
         }

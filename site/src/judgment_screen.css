@@ -3,4 +3,4 @@
 .figures > div { display: grid; align-content: center; gap: .2rem; padding-block: .75rem }
 .figures > div + div { border-top: 1px solid var(--border) }
 .figures dt { color: var(--muted-foreground); font-weight: 400 }
-.figures dd { margin: 0; font-size: 1.75rem; font-weight: 600 }
+.figures dd { margin: 0; font: 600 1.875rem var(--font-heading) }

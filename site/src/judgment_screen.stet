@@ -20,7 +20,7 @@ view JudgmentScreen(class_id: Text) at "/classes/{class_id}/judgment" in ClassLa
   live title = if @class.side is :teacher { "The class's judgment" } else { "Your judgment" }
 
   <title>{@title}</title>
-  <h1>{@title}</h1>
+  <header><h1>{@title}</h1></header>
   <Report
     rubric={@rubric}
     released={@released}
@@ -29,7 +29,9 @@ view JudgmentScreen(class_id: Text) at "/classes/{class_id}/judgment" in ClassLa
     view heading(id, name) { <a href="/classes/{class_id}/assignments/{id}">{name}</a> }
   </Report>
   if @class.side is :teacher and not @released.assignments.is_empty() {
-    <StudentGaps class_id={class_id} rubric={@rubric} released={@released}/>
+    <div class="card stack">
+      <StudentGaps class_id={class_id} rubric={@rubric} released={@released}/>
+    </div>
   }
 }
 
@@ -42,7 +44,7 @@ view StudentJudgmentScreen(
   live released = await Server.results.released(class_id)
 
   <title>"{@name}'s judgment"</title>
-  <h1>"{@name}'s judgment"</h1>
+  <header><h1>"{@name}'s judgment"</h1></header>
   <Report rubric={@rubric} released={@released.of_student(student_id)} subject="They">
     view heading(id, title) {
       <a href="/classes/{class_id}/assignments/{id}/{student_id}">{title}</a>

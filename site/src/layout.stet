@@ -87,8 +87,8 @@ pub view Empty(icon: icons.Drawing, title: Str, children: view()) {
 // The end of a form that can be left without saving.
 pub view FormButtons(submit: Str, on.cancel) {
   <footer>
-    <button class="primary">{submit}</button>
     <button type="button" on.click={on.cancel()}>"Cancel"</button>
+    <button class="primary">{submit}</button>
   </footer>
 }
 

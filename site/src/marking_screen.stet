@@ -82,7 +82,7 @@ view MarkingForm(
       <label>"Overall comment (optional)" <textarea value={edit @draft.comment}></textarea></label>
     </div>
     <drafts.Autosave name="marks"/>
-    <footer>
+    <footer class="row">
       <button class="primary">
         if next_id is none { "Save marks" } else { "Save and mark the next" }
       </button>

@@ -32,10 +32,10 @@ view ReminderForm(class_id: Text, note: Note) {
     <p class="muted">
       "Only you can read this note. You'll be shown it when you next mark yourself."
     </p>
-    <footer>
+    <div class="row">
       <button>"Save my note"</button>
       <a class="end" href="/classes/{class_id}/judgment">"See your judgment over time"</a>
-    </footer>
+    </div>
   </form>
 }
 
