@@ -3,16 +3,43 @@ import server/backend { User }
 import ../share/history { AssignmentOutcomes, History, Outcome }
 import ../share/marks
 import ./access { Seat }
-import ./state { State, WorkKey }
+import ./state { Assignment, State, WorkKey }
 import ./work
 
 // A student gets their own, and a teacher the whole class's.
 export query released(user: User, db: State, class_id: Text) -> History {
   seat = access.seat(db, user, class_id)
-  student_ids = seat.student_ids(db)
-  History(seat.assignments(db).map(((id, assignment)) => {
-    found = student_ids.map(student_id => outcome(db, seat, (class_id, id, student_id)))
-    AssignmentOutcomes { id, title: assignment.title, outcomes: found.filter_map(it => it) }
+  assignments = seat.assignments(db)
+  keys = work_keys(class_id, assignments, seat.student_ids(db))
+
+  // The marks are all read in one `map`, which is a shape that secrecy.stet's proof can follow.
+  by_assignment(assignments, keys, keys.map(key => outcome(db, seat, key)))
+}
+
+fn work_keys(
+  class_id: Str,
+  assignments: [(Text, Assignment)],
+  student_ids: [Text],
+) -> List<WorkKey> {
+  var keys = List<WorkKey>()
+  for (id, _) in assignments {
+    for student_id in student_ids { keys.push((class_id, id, student_id)) }
+  }
+
+  keys
+}
+
+// `found` has an entry for each of `keys`.
+fn by_assignment(assignments: [(Text, Assignment)], keys: [WorkKey], found: [Outcome?]) -> History {
+  var groups = Map<Text, List<Outcome>>()
+  for i, (_, assignment_id, _) in keys {
+    if found[i] is some(it) { groups.get_or_insert(assignment_id, []).push(it) }
+  }
+
+  History(assignments.map(((id, assignment)) => AssignmentOutcomes {
+    id,
+    title: assignment.title,
+    outcomes: groups.get(id) else [],
   }))
 }
 
