@@ -61,6 +61,7 @@ textarea.work-text { width: 100%; min-height: 24rem; max-height: 60dvh }
 .instructions { max-width: 46rem; font-size: 1rem }
 
 main.flow > :is(form, .stats, .desk, .quality, .with-aside, .card, .row) { margin-top: 1.75rem }
+@media screen { .pin-first { max-height: 75dvh } }
 .pin-first thead :is(th, th *) { white-space: normal; vertical-align: bottom }
 dialog.roomy { width: 38rem }
 .person { display: flex; gap: .6rem; align-items: center; padding-block: .25rem }
