@@ -18,10 +18,14 @@ pub data Rubric { levels: List<Name>, qualities: List<Quality> }
   where min_levels <= levels.size <= max_levels
     and 1 <= qualities.size <= max_qualities
     and qualities.all(quality => quality.descriptions.size == levels.size)
+    and qualities.all(quality => qualities.count(other => other.id == quality.id) == 1)
 
 // The part of a rubric that gives marks their meaning, which is all but its descriptions.
 pub data Outline { levels: List<Name>, qualities: List<Name> }
 
 pub fn Rubric.outline(self) -> Outline {
+  claim result.levels == @levels and result.qualities.size == @qualities.size
+  claim every i in 0..@qualities.size { result.qualities[i] == @qualities[i].name }
+
   Outline { levels: @levels, qualities: @qualities.map(quality => quality.name) }
 }

@@ -84,3 +84,20 @@ test "once work is handed in, the page offers only what's still allowed" with te
     expect tab.is_visible("Edit") and not tab.is_visible("Delete")
   })
 }
+
+test "a rubric that the page couldn't draw is refused, even from a direct call" {
+  play(() => {
+    (qualities, status) = each(
+      (`{"id":1,"name":"A","descriptions":["",""]}`, 200),
+      ("", 400),
+      (`{"id":1,"name":"A","descriptions":[""]}`, 400),
+      (
+        `{"id":1,"name":"A","descriptions":["",""]},{"id":1,"name":"B","descriptions":["",""]}`,
+        400,
+      ),
+    )
+    body = `{"name":"Art","rubric":{"levels":["Low","High"],"qualities":[` + qualities + "]}}"
+    teacher = new_class().teacher.with_header("idempotency-key", "start")
+    expect teacher.post("/_calls/classes/start", body).status() == status
+  })
+}

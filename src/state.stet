@@ -91,7 +91,11 @@ pub fn State.is_teacher_of(self, class_id: Str, user_id: Str) -> Bool {
 }
 
 // Returns none if the work hasn't been handed in.
-pub fn State.stage(self, key: WorkKey) -> Stage? { @hand_ins.get(key)?.stage }
+pub fn State.stage(self, key: WorkKey) -> Stage? {
+  claim result == @hand_ins.row(key)?.stage
+
+  @hand_ins.get(key)?.stage
+}
 
 pub const database = saved_state.Database<State>.new()
 
