@@ -1,5 +1,6 @@
 import tasks
 import test_tabs { css }
+import time
 import server/scenarios { wait }
 import ../share/marks { sheet_of }
 import ./account { signed_in }
@@ -186,5 +187,33 @@ test "a teacher is stopped once if the text changes while they're marking it" wi
     expect essay.as_seen_by(ann).stage is :handed_in
     tab.click("Save marks")
     expect essay.as_seen_by(ann).stage is :marked
+  })
+}
+
+test "a teacher sees whose work was late" with test_tabs {
+  play(() => {
+    class = new_class()
+    essay = class.assign("Zoos", due: time.parse("2027-03-01T10:00:00Z"))
+    essay.hand_in(class.enroll("Ann"), [1, 1, 1, 1])
+    wait(1h)
+    essay.hand_in(class.enroll("Bo"), [1, 1, 1, 1])
+    expect class.teacher.open_tab(essay.address()).texts(css("tr:has(.badge) a")) == ["Bo"]
+  })
+}
+
+test "a student's note reaches the teacher's browser only at release" with test_tabs {
+  play(() => {
+    (essay, ann) = one_hand_in([4, 3, 2, 1])
+    anns_tab = ann.client.open_tab(essay.address())
+    anns_tab.click("Change my marks")
+    anns_tab.type("Note on Style", "I rushed it.")
+    anns_tab.click("Save my marks")
+    essay.mark(ann, [2, 2, 2, 2])
+    tab = essay.class.teacher.open_tab("{essay.address()}/{ann.id}")
+    expect not tab.received_text().contains("I rushed it.")
+
+    essay.release(ann)
+    wait(5s)
+    expect tab.texts(css(".remark")) == ["Student: I rushed it."]
   })
 }
