@@ -12,7 +12,7 @@ The brief is silent on these. Each says what the app does today.
 ### Who may see and do what
 - **A visitor** can create an account and sign in, and sees nothing else.
 - **A student** joins a class with its code. There they see the rubric, the assignments, and their own work and results. They never see a classmate's name, work or marks.
-- **A teacher** starts classes. In their own, they write the rubric, set assignments, remove students, mark work and release results. They see nothing of another teacher's class, unless they join it as a student.
+- **A teacher** starts classes. In their own, they write the rubric, set assignments, remove students, mark work and release results. They see nothing of another teacher's class, unless they join it as a student. They can see every account's name and address, and invite or disable any student.
 - **An admin** is a teacher who also gives out roles. That opens nobody else's class to them.
 - Nobody is a student in a class that they teach.
 
@@ -27,4 +27,20 @@ The brief is silent on these. Each says what the app does today.
 - All of a class's assignments share its rubric, whose qualities and levels don't change once work has been handed in.
 - The gap on a quality is my level minus my teacher's.
 - My grade comes from my teacher's marks alone. Nothing that I choose can raise or lower it.
+- Nobody else can read my note to myself, not even my teacher.
 - Work that has been handed in is never deleted, and nor is its assignment.
+
+## Other rules
+- A rubric has 1 to 10 qualities, which share 2 to 6 levels, numbered from 1.
+- A grade is the teacher's levels added up, out of the top level on every quality. A percentage is rounded to the nearest whole number.
+- A student's overall grade covers only their released results, so missing work doesn't count as zero.
+- A student can change their text until it's marked, and their marks until release. They're told when it has been marked.
+- A text can have up to 50,000 characters. Until it's handed in, its draft is kept only on the student's device.
+- Work is taken after its due date and labeled late, which doesn't affect the grade. A changed text counts as handed in when it was changed.
+- Either side can add a note to each mark, and the teacher an overall comment. Those are hidden and fixed along with the marks.
+- A teacher can release one result, or all that are marked. Classmates can still hand in afterward.
+- A quality is "overrated" or "underrated" if its average gap, to the nearest tenth, is half a level or more. Otherwise it's "off both ways" if the average miss is that large, and else "well judged".
+- Charts have only released results, in the order that the assignments were set.
+- A student has one note to themselves for each class, which they can change from any released result.
+- A removed student sees nothing of the class, and the code doesn't let them back in. Their work leaves the teacher's lists and charts, and comes back if the teacher lets them back in.
+- A teacher who loses the role loses their classes, until it's given back.
