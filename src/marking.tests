@@ -94,11 +94,11 @@ test "only the class's teacher can read, mark or release a student's work" {
 
 test "marks that race with their release are either saved before it or refused" {
   play(() => {
+    (essay, ann) = one_hand_in([1, 1, 1, 1])
+    essay.mark(ann, [2, 2, 2, 2])
+    changing = essay.changing_marks([1, 1, 1, 1], [3, 3, 3, 3])
+    releasing = essay.releasing([ann])
     simulate(only: [], () => {
-      (essay, ann) = one_hand_in([1, 1, 1, 1])
-      essay.mark(ann, [2, 2, 2, 2])
-      (changing, releasing) =
-        (essay.changing_marks([1, 1, 1, 1], [3, 3, 3, 3]), essay.releasing([ann]))
       marks_seen = tasks.map_index(2, i => if i == 0 {
         is_saved = ann.client.post_call(changing).status() == 200
         some(sheet_of(if is_saved { [3, 3, 3, 3] } else { [1, 1, 1, 1] }))
