@@ -23,6 +23,7 @@ The brief is silent on these. Each says what the app does today.
 - Only my teacher can mark my work and release the result, and they can't release it unmarked.
 - Once my result is released, my marks never change. Nor do my teacher's, and the release is never taken back.
 - The text that my teacher marked is the text that's kept.
+- The time of my hand-in is when its text was last saved, so it's fixed once the work is marked.
 - Every set of marks has one of the rubric's levels for each of its qualities.
 - All of a class's assignments share its rubric, whose qualities and levels don't change once work has been handed in.
 - The gap on a quality is my level minus my teacher's.

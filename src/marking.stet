@@ -99,6 +99,11 @@ export mutation release(
   seat = access.teacher_seat(db, user, class_id)
   var saved = List<Release>()
   for Release { student_id, .. } in seen.value {
+    invariant every other: WorkKey {
+      db.hand_ins.row(other)?.at == (old db).hand_ins.row(other)?.at
+        and db.hand_ins.row(other)?.revision == (old db).hand_ins.row(other)?.revision
+    }
+
     key = seat.work_key(db, assignment_id, student_id)
     hand_in = seat.hand_in(db, key) else fail work.not_handed_in()
     given =

@@ -109,8 +109,8 @@ pub const store_options: saved_state.Options = saved_state.Options {
   },
 }
 
-// `by` is the id of the user who made the change.
-type Change { before: read State, after: read State, by: Text }
+// `by` is the id of the user who made the change, and `at` is when.
+type Change { before: read State, after: read State, by: Text, at: Moment }
 
 pub State is saved_state.Stored {
   keeps_members = true
@@ -133,7 +133,7 @@ pub State is saved_state.Stored {
       reminders: _,
     } = after
 
-    change = Change { before, after, by: tx.user_id }
+    change = Change { before, after, by: tx.user_id, at: tx.now }
     is_staff = tx.role >= Role.teacher.rank()
 
     only_own_name = names.all_changes(before.names, (member_id, _, _) => member_id == tx.user_id)
@@ -171,6 +171,16 @@ pub State is saved_state.Stored {
       change.edits_own_unmarked_text(),
     )
     proved require own_text
+
+    revised_text =
+      tx.keeps_rule("a changed text gets a later revision", change.revises_changed_texts())
+    proved require revised_text
+
+    dated_by_text = tx.keeps_rule(
+      "a hand-in's time and revision are those of its latest text",
+      change.dates_work_by_its_text(),
+    )
+    proved require dated_by_text
 
     own_marks = tx.keeps_rule("students choose their own marks", change.is_to_own_self_marks())
     proved require own_marks

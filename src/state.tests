@@ -5,6 +5,10 @@ import ./templates
 
 const zoos = Assignment { title: "Zoos", instructions: "", due: none }
 
+// The sample's work was handed in yesterday, and each change is made today.
+const yesterday = Moment.epoch()
+const today = yesterday + 24h
+
 // Tess teaches English to Ann and Bo, and has removed Cy.
 fn sample_state() -> State {
   var db = State {}
@@ -14,7 +18,7 @@ fn sample_state() -> State {
   db.assignments.insert(("english", "zoos"), zoos)
   for stage in Stage.all {
     db.assignments.insert(("english", stage.name), zoos)
-    add_work(edit db, anns(stage), stage)
+    add_work(edit db, anns(stage), stage, at: yesterday)
   }
 
   db
@@ -23,15 +27,24 @@ fn sample_state() -> State {
 // Ann has a piece of work at each stage, and nobody has handed in Zoos.
 fn anns(stage: Stage) -> WorkKey { ("english", stage.name, "ann") }
 
-fn add_work(edit db: State, key: WorkKey, stage: Stage) {
-  set_stage(edit db, key, stage)
+fn add_work(edit db: State, key: WorkKey, stage: Stage, at: Moment = today) {
+  db.hand_ins.put(key, HandIn { at, revision: 1, stage })
   db.texts.put(key, Private(key.2, "My essay."))
   set_self_marks(edit db, key, [1, 1, 1, 1])
   if stage is not :handed_in { set_teacher_marks(edit db, key, [1, 1, 1, 1]) }
 }
 
 fn set_stage(edit db: State, key: WorkKey, stage: Stage) {
-  db.hand_ins.put(key, HandIn { at: Moment.epoch(), revision: 1, stage })
+  db.hand_ins.put(key, HandIn { at: yesterday, revision: 1, stage })
+}
+
+fn restamp(edit db: State, key: WorkKey, at: Moment, revision: Int) {
+  _ = db.hand_ins.update(key, hand_in => { (hand_in.at, hand_in.revision) = (at, revision) })
+}
+
+fn rewrite(edit db: State, key: WorkKey, at: Moment, revision: Int) {
+  db.texts.put(key, Private(key.2, "Better."))
+  restamp(edit db, key, at, revision)
 }
 
 fn set_self_marks(edit db: State, key: WorkKey, levels: [Level]) {
@@ -50,7 +63,7 @@ fn class_of(teacher_id: Str) -> Class {
 fn broken_by(user_id: Str, make_edit: fn(edit State)) -> Text {
   role: Role = if user_id is "tess" | "uma" { :teacher } else { :student }
   before = sample_state()
-  var after = copy before, tx = saved_state.fake_tx(user_id, Moment.epoch(), role.rank())
+  var after = copy before, tx = saved_state.fake_tx(user_id, today, role.rank())
   make_edit(edit after)
   saved_state.run_rules(before, after, edit tx)
   if tx.broken_rule is some(rule) { "{rule.text()}" } else { "" }
@@ -116,8 +129,33 @@ test "only its student changes a text, and not once it's marked" {
   rule = "only its student changes a text, and not once it's marked"
   (user_id, stage) =
     (each("ann", "bo", "tess"), each(Stage.handed_in, Stage.marked, Stage.released))
-  expected = if user_id == "ann" and stage is :handed_in { "" } else { rule }
-  expect broken_by(user_id, db => db.texts.put(anns(stage), Private("ann", "Better."))) == expected
+  if user_id == "ann" and stage is :handed_in {
+    expect broken_by(user_id, db => rewrite(edit db, anns(stage), today, 2)) == ""
+  } else {
+    expect broken_by(user_id, db => db.texts.put(anns(stage), Private("ann", "Better."))) == rule
+  }
+
+  expect broken_by("ann", db => rewrite(edit db, anns(:marked), today, 2)) == rule
+}
+
+test "a changed text gets a later revision" {
+  expect broken_by("ann", db => rewrite(edit db, anns(:handed_in), today, each(0, 1)))
+    == "a changed text gets a later revision"
+}
+
+test "work can't be backdated or postdated" {
+  rule = "a hand-in's time and revision are those of its latest text"
+  at = each(yesterday, today - 1ms, today + 1ms)
+  expect broken_by("ann", db => rewrite(edit db, anns(:handed_in), at, 2)) == rule
+  expect broken_by("bo", db => add_work(edit db, ("english", "zoos", "bo"), :handed_in, at: at))
+    == rule
+}
+
+test "without a new text, a hand-in keeps its time and revision at every stage" {
+  rule = "a hand-in's time and revision are those of its latest text"
+  key = anns(each(Stage.handed_in, Stage.marked, Stage.released))
+  expect broken_by("ann", db => restamp(edit db, key, today, 1)) == rule
+  expect broken_by("ann", db => restamp(edit db, key, yesterday, each(0, 2))) == rule
 }
 
 test "students choose their own marks, which fit the rubric and are fixed at release" {

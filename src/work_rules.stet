@@ -19,6 +19,29 @@ fn Change.edits_own_unmarked_text(self) -> Bool {
   })
 }
 
+// A teacher's marks name the revision that they read, so no two texts may share one.
+fn Change.revises_changed_texts(self) -> Bool {
+  @after.texts.all_changes(@before.texts, (key, _, _) => {
+    @after.hand_ins.get(key) is some(now)
+      and now.revision > (@before.hand_ins.get(key)?.revision else 0)
+  })
+}
+
+// A marked text can't change, so this also fixes the time and the revision of marked work.
+fn Change.dates_work_by_its_text(self) -> Bool {
+  @after.texts.all_changes(@before.texts, (key, _, _) => @after.hand_ins.get(key)?.at == @at)
+    and @after.hand_ins.all_changes(@before.hand_ins, (key, was, now) => {
+      if was is none { return now?.at == @at }
+      (was?.at == now?.at and was?.revision == now?.revision)
+        or @before.saved_text(key) != @after.saved_text(key)
+    })
+}
+
+fn State.saved_text(self, key: WorkKey) -> WorkText? {
+  row = try @texts.get(key)
+  copy try row.read(private_rows.read_as(row.owner))
+}
+
 fn Change.is_to_own_self_marks(self) -> Bool {
   @after.self_marks.all_changes(
     @before.self_marks,
