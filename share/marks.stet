@@ -44,4 +44,10 @@ pub fn grade(rubric: Rubric, sheet: Marksheet) -> Grade {
 }
 
 // To the nearest whole number, with a half rounded up.
-pub fn Grade.percent(self) -> Int { (200 * @points + @out_of) / (2 * @out_of) }
+pub fn Grade.percent(self) -> Int {
+  require 0 <= @points <= @out_of and @out_of > 0
+  claim -@out_of < 2 * (result * @out_of - 100 * @points) <= @out_of
+  claim 0 <= result <= 100
+
+  (200 * @points + @out_of) / (2 * @out_of)
+}
