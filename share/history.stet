@@ -14,6 +14,9 @@ pub fn History.new(assignments: [AssignmentOutcomes]) -> History {
 }
 
 pub fn History.of_student(self, student_id: Str) -> History {
+  claim result.assignments.flat_map(it => it.outcomes)
+    == @assignments.flat_map(it => it.outcomes).filter(it => it.student_id == student_id)
+
   History(@assignments.map(assignment => AssignmentOutcomes {
     ..assignment,
     outcomes: assignment.outcomes.filter(outcome => outcome.student_id == student_id),
@@ -24,8 +27,28 @@ pub fn History.outcomes(self) -> List<Outcome> {
   @assignments.flat_map(assignment => assignment.outcomes)
 }
 
+// It covers only released results, so missing work doesn't count as zero.
+pub fn History.overall_grade(self, student_id: Str) -> Grade? {
+  spec theirs = @assignments.flat_map(it => it.outcomes).filter(it => it.student_id == student_id)
+  claim (result is none) == theirs.is_empty()
+  claim if result is some(total) {
+    total.points == theirs.sum(it => it.grade.points)
+      and total.out_of == theirs.sum(it => it.grade.out_of)
+  }
+
+  results = @of_student(student_id).outcomes()
+  if results.is_empty() { return none }
+  Grade {
+    points: results.sum(outcome => outcome.grade.points),
+    out_of: results.sum(outcome => outcome.grade.out_of),
+  }
+}
+
 // `quality` is its position in the rubric.
 pub fn gaps_on(outcomes: [Outcome], quality: Int) -> List<Gap> {
+  claim result.size == outcomes.size
+  claim every i in 0..result.size { outcomes[i].gaps.get(quality) == result[i] }
+
   outcomes.map(outcome => outcome.gaps[quality])
 }
 

@@ -15,17 +15,7 @@ data Row { id: Text, name: Text, percent: Int? }
 Row is fields.Fields
 
 fn Row.new(student: Student, released: History) -> Row {
-  grades = released.of_student(student.id).outcomes().map(outcome => outcome.grade)
-  total = Grade {
-    points: grades.sum(grade => grade.points),
-    out_of: grades.sum(grade => grade.out_of),
-  }
-
-  Row {
-    id: student.id,
-    name: student.name,
-    percent: if grades.is_empty() { none } else { total.percent() },
-  }
+  Row { id: student.id, name: student.name, percent: released.overall_grade(student.id)?.percent() }
 }
 
 view GradesScreen(class_id: Text) at "/classes/{class_id}/grades" in ClassLayout {
