@@ -89,6 +89,10 @@ pub fn Seat.rubric(self, db: State) -> Rubric { @class(db).rubric }
 
 // By id, in the order that they were set.
 pub fn Seat.assignments(self, db: State) -> List<(Text, Assignment)> {
+  claim every id: Text {
+    db.assignments.row((@class_id, id)) is none or any listed in result { listed.0 == id }
+  }
+
   db.assignments.all().under(@class_id).map(row => (row.key().1, row.value()))
 }
 
@@ -113,8 +117,20 @@ fn Seat.covers(self, db: State, key: WorkKey) -> Bool {
 
 // The students whose work the user may see.
 pub fn Seat.student_ids(self, db: State) -> List<Text> {
+  claim every id: Text {
+    result.has(id) == match @side {
+      :student => id == @user_id
+      :teacher => db.enrollments.row((@class_id, id)) == :enrolled
+    }
+  }
+
   if @side is :student { return [@user_id] }
   rows = db.enrollments.all().under(@class_id).to_list()
+  prove every row in rows { row.0.0 == @class_id and db.enrollments.row(row.0) == row.1 }
+  prove every id: Text {
+    db.enrollments.row((@class_id, id)) is none or any row in rows { row.0 == (@class_id, id) }
+  }
+
   rows.filter(((_, enrollment)) => enrollment is :enrolled).map(((key, _)) => key.1)
 }
 

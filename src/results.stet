@@ -21,6 +21,11 @@ fn work_keys(
   assignments: [(Text, Assignment)],
   student_ids: [Text],
 ) -> List<WorkKey> {
+  claim every key in result { key.0 == class_id }
+  claim every assignment in assignments {
+    every student_id in student_ids { result.has((class_id, assignment.0, student_id)) }
+  }
+
   var keys = List<WorkKey>()
   for (id, _) in assignments {
     for student_id in student_ids { keys.push((class_id, id, student_id)) }
@@ -31,8 +36,31 @@ fn work_keys(
 
 // `found` has an entry for each of `keys`.
 fn by_assignment(assignments: [(Text, Assignment)], keys: [WorkKey], found: [Outcome?]) -> History {
+  require found.size == keys.size
+  claim every assignment in result.assignments {
+    every sent in assignment.outcomes {
+      any i in 0..keys.size { keys[i].1 == assignment.id and found[i] == sent }
+    }
+  }
+
+  claim every i in 0..keys.size {
+    if found[i] is some(it) and any assignment in assignments { assignment.0 == keys[i].1 } {
+      any sent in result.assignments { sent.id == keys[i].1 and sent.outcomes.has(it) }
+    }
+  }
+
   var groups = Map<Text, List<Outcome>>()
   for i, (_, assignment_id, _) in keys {
+    invariant every id, group in groups {
+      every sent in group {
+        any j in 0..i { keys[j].1 == id and found[j] == sent }
+      }
+    }
+
+    invariant every j in 0..i {
+      if found[j] is some(it) { groups.get(keys[j].1) is some(group) and group.has(it) }
+    }
+
     if found[i] is some(it) { groups.get_or_insert(assignment_id, []).push(it) }
   }
 

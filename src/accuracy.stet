@@ -1,0 +1,188 @@
+// Proofs that the marks, grades and gaps in a reply are those of the saved work. Nothing calls
+// these functions. Each runs a query and holds its reply against the tables, without the help of
+// access.stet or share/, or a mistake there would change the rule along with the code.
+import server/backend { User }
+import server/private_rows { Private }
+import ../share/history { History, Outcome }
+import ../share/marks { Grade, Marksheet }
+import ./assignments
+import ./marking
+import ./results
+import ./roles { Role }
+import ./state { State, TeacherMarks, WorkKey, WorkText }
+import ./work { Work }
+
+// ## What's saved
+
+spec fn saved_text(db: State, key: WorkKey) -> WorkText? {
+  row = try db.texts.row(key)
+  try row.read(private_rows.read_as(row.owner))
+}
+
+spec fn saved_self_marks(db: State, key: WorkKey) -> Marksheet? {
+  row = try db.self_marks.row(key)
+  row.read(private_rows.read_as(row.owner))?.sheet
+}
+
+spec fn saved_teacher_marks(db: State, key: WorkKey) -> TeacherMarks? {
+  row = try db.teacher_marks.row(key)
+  try row.read(private_rows.read_as(row.owner))
+}
+
+spec fn is_handed_in(db: State, key: WorkKey) -> Bool {
+  db.assignments.row((key.0, key.1)) is not none
+    and db.hand_ins.row(key) is not none
+    and saved_text(db, key) is not none
+}
+
+spec fn is_released(db: State, key: WorkKey) -> Bool { db.hand_ins.row(key)?.stage == :released }
+
+spec fn is_student(db: State, class_id: Text, user: User) -> Bool {
+  db.enrollments.row((class_id, user.id)) == :enrolled
+    and db.classes.row(class_id)?.teacher_id != user.id
+}
+
+spec fn teaches(db: State, user: User, key: WorkKey) -> Bool {
+  db.classes.row(key.0)?.teacher_id == user.id
+    and user.role >= Role.teacher.rank()
+    and db.enrollments.row((key.0, key.2)) == :enrolled
+}
+
+// Unmarked work has no grade.
+spec fn is_grade_of(grade: Grade?, db: State, key: WorkKey) -> Bool {
+  given = saved_teacher_marks(db, key) else return grade is none
+  grade is some(sent)
+    and db.classes.row(key.0) is some(class)
+    and sent.points == given.sheet.marks.sum(mark => mark.level)
+    and sent.out_of == class.rubric.qualities.size * class.rubric.levels.size
+}
+
+spec fn has_text_of(sent: Work, db: State, key: WorkKey) -> Bool {
+  db.hand_ins.row(key) is some(hand_in)
+    and (sent.handed_in_at, sent.revision, sent.stage)
+      == (hand_in.at, hand_in.revision, hand_in.stage)
+    and saved_text(db, key) == sent.text
+}
+
+spec fn has_teacher_marks_of(sent: Work, db: State, key: WorkKey) -> Bool {
+  given = saved_teacher_marks(db, key)
+  sent.feedback?.sheet == given?.sheet
+    and sent.feedback?.comment == given?.comment
+    and is_grade_of(sent.grade, db, key)
+}
+
+spec fn is_outcome_of(sent: Outcome, db: State, key: WorkKey) -> Bool {
+  saved_self_marks(db, key) is some(own)
+    and saved_teacher_marks(db, key) is some(given)
+    and sent.gaps.size == own.marks.size
+    and sent.gaps.size == given.sheet.marks.size
+    and every i in 0..sent.gaps.size {
+      sent.gaps[i] == own.marks[i].level - given.sheet.marks[i].level
+    }
+    and is_grade_of(sent.grade, db, key)
+}
+
+// ## What's sent
+
+// A student always gets their work, and their teacher's marks and their grade from its release on.
+pub fn own_work_is_as_saved(db: State, user: User, class_id: Text, assignment_id: Text) -> Work? {
+  spec key = (class_id, assignment_id, user.id)
+  claim if is_student(db, class_id, user) {
+    succeeds and (result is none) == (db.hand_ins.row(key) is none or saved_text(db, key) is none)
+  }
+
+  claim if is_student(db, class_id, user) and succeeds and result is some(sent) {
+    has_text_of(sent, db, key)
+      and sent.self_marks == saved_self_marks(db, key)
+      and if is_released(db, key) {
+        has_teacher_marks_of(sent, db, key)
+      } else {
+        sent.feedback is none and sent.grade is none
+      }
+  }
+
+  work.mine(user, db, class_id, assignment_id)
+}
+
+pub fn student_work_is_as_saved(db: State, user: User, key: WorkKey) -> Work {
+  claim if teaches(db, user, key) and is_handed_in(db, key) { succeeds }
+  claim if succeeds {
+    has_text_of(result, db, key)
+      and has_teacher_marks_of(result, db, key)
+      and if is_released(db, key) { result.self_marks == saved_self_marks(db, key) }
+  }
+
+  marking.work_of(user, db, key.0, key.1, key.2).work
+}
+
+pub fn progress_is_as_saved(
+  db: State,
+  user: User,
+  class_id: Text,
+  assignment_id: Text,
+) -> List<marking.Progress> {
+  claim every id: Text {
+    if teaches(db, user, (class_id, assignment_id, id)) {
+      succeeds and any sent in result { sent.student_id == id }
+    }
+  }
+
+  claim if succeeds {
+    every sent in result {
+      key = (class_id, assignment_id, sent.student_id)
+      is_grade_of(sent.grade, db, key)
+        and sent.levels
+          == (saved_teacher_marks(db, key)?.sheet.marks.map(mark => mark.level) else [])
+    }
+  }
+
+  marking.progress(user, db, class_id, assignment_id)
+}
+
+pub fn listed_grades_are_as_saved(
+  db: State,
+  user: User,
+  class_id: Text,
+) -> List<assignments.ListedAssignment> {
+  claim if is_student(db, class_id, user) {
+    succeeds and every sent in result {
+      key = (class_id, sent.id, user.id)
+      if is_released(db, key) {
+        is_grade_of(sent.own_grade, db, key)
+      } else {
+        sent.own_grade is none
+      }
+    }
+  }
+
+  assignments.list(user, db, class_id)
+}
+
+// The charts and the list of grades are drawn from these.
+pub fn results_are_as_saved(db: State, user: User, class_id: Text) -> History {
+  claim if succeeds {
+    every assignment in result.assignments {
+      every sent in assignment.outcomes {
+        key = (class_id, assignment.id, sent.student_id)
+        is_released(db, key) and is_outcome_of(sent, db, key)
+      }
+    }
+  }
+
+  results.released(user, db, class_id)
+}
+
+// An empty reply would pass the proof above.
+pub fn no_result_is_left_out(db: State, user: User, key: WorkKey) -> History {
+  spec is_theirs = (is_student(db, key.0, user) and key.2 == user.id) or teaches(db, user, key)
+  spec is_whole = is_handed_in(db, key)
+    and saved_self_marks(db, key) is not none
+    and saved_teacher_marks(db, key) is not none
+  claim if is_theirs and is_whole and is_released(db, key) {
+    succeeds and any assignment in result.assignments {
+      assignment.id == key.1 and any sent in assignment.outcomes { sent.student_id == key.2 }
+    }
+  }
+
+  results.released(user, db, key.0)
+}
