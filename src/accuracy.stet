@@ -1,16 +1,19 @@
-// Proofs that the marks, grades and gaps in a reply are those of the saved work. Nothing calls
-// these functions. Each runs a query and holds its reply against the tables, without the help of
-// access.stet or share/, or a mistake there would change the rule along with the code.
-import server/backend { User }
+// Proofs that work and marks are saved as they were given, and that the marks, grades and gaps in a
+// reply are those of the saved work. Nothing calls these functions. Each runs an export and holds
+// it against the tables, without the help of access.stet or of the sums in share/, or a mistake
+// there would change the rule along with the code.
+import calls { Edit, Seen }
+import server/backend { Tx, User }
 import server/private_rows { Private }
 import ../share/history { History, Outcome }
 import ../share/marks { Grade, Marksheet }
+import ../share/rubric { Outline }
 import ./assignments
-import ./marking
+import ./marking { Release }
 import ./results
 import ./roles { Role }
 import ./state { State, TeacherMarks, WorkKey, WorkText }
-import ./work { Work }
+import ./work { Entry, Feedback, Work }
 
 // ## What's saved
 
@@ -185,4 +188,90 @@ pub fn no_result_is_left_out(db: State, user: User, key: WorkKey) -> History {
   }
 
   results.released(user, db, key.0)
+}
+
+// ## What's given
+
+pub fn entry_is_saved(
+  edit db: State,
+  edit tx: Tx,
+  user: User,
+  class_id: Text,
+  assignment_id: Text,
+  outline: Seen<Outline>,
+  entry: Entry,
+) {
+  spec key = (class_id, assignment_id, user.id)
+  claim if succeeds {
+    saved_text(db, key) == entry.text and saved_self_marks(db, key) == entry.sheet
+  }
+
+  work.hand_in(user, edit db, edit tx, class_id, assignment_id, outline, entry)
+}
+
+pub fn new_text_is_saved(
+  edit db: State,
+  edit tx: Tx,
+  user: User,
+  class_id: Text,
+  assignment_id: Text,
+  was: WorkText,
+  now: WorkText,
+) {
+  claim if succeeds { saved_text(db, (class_id, assignment_id, user.id)) == now }
+
+  _ = work.change_text(user, edit db, edit tx, class_id, assignment_id, Edit.of(was, now))
+}
+
+pub fn new_self_marks_are_saved(
+  edit db: State,
+  user: User,
+  class_id: Text,
+  assignment_id: Text,
+  was: Marksheet,
+  now: Marksheet,
+) {
+  claim if succeeds {
+    saved_self_marks(db, (class_id, assignment_id, user.id)) == now
+  }
+
+  _ = work.change_marks(user, edit db, class_id, assignment_id, Edit.of(was, now))
+}
+
+// So the student's marks play no part in them. `revision` is that of the text which was read.
+pub fn teacher_marks_are_saved(
+  edit db: State,
+  user: User,
+  key: WorkKey,
+  revision: Int,
+  was: Feedback?,
+  now: Feedback?,
+) {
+  claim if succeeds {
+    now is some(given)
+      and saved_teacher_marks(db, key) is some(saved)
+      and saved.sheet == given.sheet
+      and saved.comment == given.comment
+      and db.hand_ins.row(key)?.revision == revision
+  }
+
+  _ = marking.save(user, edit db, key.0, key.1, key.2, Seen.of(revision), Edit.of(was, now))
+}
+
+pub fn only_chosen_results_are_released(
+  edit db: State,
+  user: User,
+  class_id: Text,
+  assignment_id: Text,
+  seen: Seen<List<Release>>,
+) {
+  claim identical(db.teacher_marks, old db.teacher_marks)
+  claim if succeeds {
+    every key: WorkKey {
+      is_chosen = any it in seen.value { key == (class_id, assignment_id, it.student_id) }
+      is_released(db, key) == (is_chosen or is_released(old db, key))
+    }
+  }
+
+  marking.release(user, edit db, class_id, assignment_id, seen)
 }
