@@ -1,30 +1,40 @@
-// Proofs that hidden marks stay hidden. Nothing calls these functions. Each runs a query, swaps a
-// set of marks for any other, and runs it again, and `stet prove` shows that the replies always
-// agree. There's one for each query that reads marks, so add one with any new query that does.
+// Proofs that marks, texts and students' notes to themselves stay hidden from those who may not see
+// them. Nothing calls these functions. Each runs a query, swaps a secret for any other, and runs it
+// again, and `stet prove` shows that the replies always agree. There's one for each query that
+// reads a secret, so add one with any new query that does.
 import server/backend { User }
 import server/private_rows { Private }
+import ../share/marks { Note }
 import ./access { Seat }
 import ./assignments
 import ./marking
+import ./reminders
 import ./results
-import ./state { SelfMarks, State, TeacherMarks, WorkKey }
+import ./state { SelfMarks, State, TeacherMarks, WorkKey, WorkText }
 import ./work
 
-pub type Marks = by_student(Private<SelfMarks>) | by_teacher(Private<TeacherMarks>)
-
-// Other marks, to put in place of one side's on one piece of work.
-pub data Swap { key: WorkKey, marks: Marks }
+// Another value, to put in place of one secret.
+pub type Swap =
+  | self_marks(WorkKey, Private<SelfMarks>)
+  | teacher_marks(WorkKey, Private<TeacherMarks>)
+  | text(WorkKey, Private<WorkText>)
+  | reminder(class_id: Text, student_id: Text, note: Private<Note>)
 
 // This doesn't ask access.stet, or a mistake there would change the rule along with the code.
 fn Swap.is_hidden_from(self, user: User, db: State) -> Bool {
-  is_student = @key.2 == user.id
-  is_teacher = db.classes.get(@key.0)?.teacher_id == user.id
-  is_released = db.hand_ins.get(@key)?.stage == :released
-  match @marks {
-    :by_student(_) => not (is_student or (is_teacher and is_released))
-    :by_teacher(_) => not (is_teacher or (is_student and is_released))
+  not match self {
+    :self_marks(key, _) => key.2 == user.id or (teaches(db, user, key) and is_released(db, key))
+    :teacher_marks(key, _) => teaches(db, user, key) or (key.2 == user.id and is_released(db, key))
+    :text(key, _) => key.2 == user.id or teaches(db, user, key)
+    :reminder(_, student_id, _) => student_id == user.id
   }
 }
+
+fn teaches(db: State, user: User, key: WorkKey) -> Bool {
+  db.classes.get(key.0)?.teacher_id == user.id
+}
+
+fn is_released(db: State, key: WorkKey) -> Bool { db.hand_ins.get(key)?.stage == :released }
 
 // A refusal could give a secret away too, so those are compared as well.
 type Reply<T, E> = answered(T) | refused(E)
@@ -43,14 +53,24 @@ fn is_unaffected<T: Owned, E: Owned>(
   before = reply(db, query)
 
   // Each arm does its own comparing, so that the prover can take one table at a time.
-  match swap.marks {
-    :by_student(row) => {
-      db.self_marks.put(swap.key, row)
+  match swap {
+    :self_marks(key, row) => {
+      db.self_marks.put(key, row)
       after = reply(db, query)
       proof_only(identical(before, after))
     }
-    :by_teacher(row) => {
-      db.teacher_marks.put(swap.key, row)
+    :teacher_marks(key, row) => {
+      db.teacher_marks.put(key, row)
+      after = reply(db, query)
+      proof_only(identical(before, after))
+    }
+    :text(key, row) => {
+      db.texts.put(key, row)
+      after = reply(db, query)
+      proof_only(identical(before, after))
+    }
+    :reminder(class_id, student_id, row) => {
+      db.reminders.put((class_id, student_id), row)
       after = reply(db, query)
       proof_only(identical(before, after))
     }
@@ -106,6 +126,17 @@ pub fn results_keep_secret(
   claim result
 
   is_unaffected(edit db, user, swap, it => results.released(user, it, class_id))
+}
+
+pub fn reminder_keeps_secret(
+  edit db: State,
+  user: User,
+  swap: Swap,
+  class_id: Text,
+) -> ProofOnly<Bool> fails nothing {
+  claim result
+
+  is_unaffected(edit db, user, swap, it => reminders.mine(user, it, class_id))
 }
 
 // Released or not, a student's marks make no difference to any grade.
