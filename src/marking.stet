@@ -2,6 +2,7 @@
 import calls { Edit, Seen }
 import server/backend { User }
 import server/private_rows { Private }
+import server/store
 import ../share/marks { Grade, Level }
 import ./access { Seat }
 import ./account
@@ -97,20 +98,34 @@ export mutation release(
   seen: Seen<List<Release>>,
 ) {
   seat = access.teacher_seat(db, user, class_id)
-  var saved = List<Release>()
-  for Release { student_id, .. } in seen.value {
-    invariant every other: WorkKey {
-      db.hand_ins.row(other)?.at == (old db).hand_ins.row(other)?.at
-        and db.hand_ins.row(other)?.revision == (old db).hand_ins.row(other)?.revision
+  saved = seen.value.map(chosen => ready_to_release(db, seat, assignment_id, chosen.student_id))
+  seen.check_unchanged(saved)
+  set_released(edit db.hand_ins, class_id, assignment_id, saved)
+}
+
+fn ready_to_release(db: State, seat: Seat, assignment_id: Str, student_id: Str) -> Release {
+  key = seat.work_key(db, assignment_id, student_id)
+  if seat.hand_in(db, key) is none { fail work.not_handed_in() }
+  given =
+    seat.teacher_marks(db, key) else fail calls.invalid("Mark the work before you release it.")
+  Release { student_id, levels: given.sheet.levels() }
+}
+
+// This is given just one table, so that secrecy.stet's proof can tell that its loop reads no marks.
+fn set_released(
+  edit hand_ins: store.Table<WorkKey, HandIn>,
+  class_id: Str,
+  assignment_id: Str,
+  releases: [Release],
+) {
+  for Release { student_id, .. } in releases {
+    invariant every key: WorkKey {
+      hand_ins.row(key)?.at == (old hand_ins).row(key)?.at
+        and hand_ins.row(key)?.revision == (old hand_ins).row(key)?.revision
     }
 
-    key = seat.work_key(db, assignment_id, student_id)
-    hand_in = seat.hand_in(db, key) else fail work.not_handed_in()
-    given =
-      seat.teacher_marks(db, key) else fail calls.invalid("Mark the work before you release it.")
-    db.hand_ins.put(key, HandIn { ..hand_in, stage: :released })
-    saved.push(Release { student_id, levels: given.sheet.levels() })
+    _ = hand_ins.update((class_id, assignment_id, student_id), hand_in => {
+      hand_in.stage = :released
+    })
   }
-
-  seen.check_unchanged(saved)
 }

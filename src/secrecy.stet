@@ -1,17 +1,19 @@
 // Proofs that marks, texts and students' notes to themselves stay hidden from those who may not see
-// them. Nothing calls these functions. Each runs a query, swaps a secret for any other, and runs it
-// again, and `stet prove` shows that the replies always agree. There's one for each query that
-// reads a secret, so add one with any new query that does.
-import server/backend { User }
+// them. Nothing calls these functions. Each runs an export twice, the second time with a secret
+// swapped for any other, and `stet prove` shows that the two runs always agree. There's one for
+// each export that reads or writes a secret, so add one with any new export that does.
+import calls { Edit, Seen }
+import server/backend { Tx, User }
 import server/private_rows { Private }
-import ../share/marks { Note }
+import ../share/marks { Marksheet, Note }
+import ../share/rubric { Outline }
 import ./access { Seat }
 import ./assignments
-import ./marking
+import ./marking { Release }
 import ./reminders
 import ./results
 import ./state { SelfMarks, State, TeacherMarks, WorkKey, WorkText }
-import ./work
+import ./work { Entry, Feedback }
 
 // Another value, to put in place of one secret.
 pub type Swap =
@@ -38,6 +40,8 @@ fn is_released(db: State, key: WorkKey) -> Bool { db.hand_ins.get(key)?.stage ==
 
 // A refusal could give a secret away too, so those are compared as well.
 type Reply<T, E> = answered(T) | refused(E)
+
+// ## Queries
 
 fn reply<T: Owned, E: Owned>(db: State, query: fn(State) -> T fails E) -> Reply<T, E> {
   :answered(query(db) catch refusal { return :refused(refusal) })
@@ -138,6 +142,166 @@ pub fn reminder_keeps_secret(
 
   is_unaffected(edit db, user, swap, it => reminders.mine(user, it, class_id))
 }
+
+// ## Mutations
+
+fn Swap.apply(self, edit db: State) {
+  match self {
+    :self_marks(key, row) => db.self_marks.put(key, row)
+    :teacher_marks(key, row) => db.teacher_marks.put(key, row)
+    :text(key, row) => db.texts.put(key, row)
+    :reminder(class_id, student_id, row) => db.reminders.put((class_id, student_id), row)
+  }
+}
+
+fn reply_to_change<T: Owned, E: Owned>(
+  edit db: State,
+  change: fn(edit State) -> T fails E,
+) -> Reply<T, E> {
+  :answered(change(edit db) catch refusal { return :refused(refusal) })
+}
+
+spec fn have_same_rows(a: State, b: State) -> Bool {
+  // A new table won't compile until it's listed here.
+  State {
+    names,
+    classes,
+    enrollments,
+    assignments,
+    hand_ins,
+    texts,
+    self_marks,
+    teacher_marks,
+    reminders,
+  } = a
+
+  every id: Text {
+    identical(names.row(id), b.names.row(id)) and identical(classes.row(id), b.classes.row(id))
+  }
+    and every key: (Text, Text) {
+      identical(enrollments.row(key), b.enrollments.row(key))
+        and identical(assignments.row(key), b.assignments.row(key))
+        and identical(reminders.row(key), b.reminders.row(key))
+    }
+    and every key: WorkKey {
+      identical(hand_ins.row(key), b.hand_ins.row(key))
+        and identical(texts.row(key), b.texts.row(key))
+        and identical(self_marks.row(key), b.self_marks.row(key))
+        and identical(teacher_marks.row(key), b.teacher_marks.row(key))
+    }
+}
+
+// The reply is the same in both worlds, and so is every row but the secret, which therefore isn't
+// copied to where a query could show it.
+fn is_blind<T: Owned, E: Owned>(
+  edit db: State,
+  user: User,
+  swap: Swap,
+  change: fn(edit State) -> T fails E,
+) -> ProofOnly<Bool> fails nothing {
+  if not swap.is_hidden_from(user, db) { return proof_only(true) }
+  var other = copy db
+
+  // allow(lost-edit): the second world is only for comparing.
+  swap.apply(edit other)
+  first = reply_to_change(edit db, change)
+  second = reply_to_change(edit other, change)
+  swap.apply(edit db)
+  proof_only(identical(first, second) and have_same_rows(db, other))
+}
+
+pub fn changing_text_keeps_secret(
+  edit db: State,
+  edit tx: Tx,
+  user: User,
+  swap: Swap,
+  asked: WorkKey,
+  text: Edit<WorkText>,
+) -> ProofOnly<Bool> fails nothing {
+  claim result
+
+  is_blind(
+    edit db,
+    user,
+    swap,
+    it => work.change_text(user, edit it, edit tx, asked.0, asked.1, text),
+  )
+}
+
+pub fn handing_in_keeps_secret(
+  edit db: State,
+  edit tx: Tx,
+  user: User,
+  swap: Swap,
+  asked: WorkKey,
+  outline: Seen<Outline>,
+  entry: Entry,
+) -> ProofOnly<Bool> fails nothing {
+  claim result
+
+  is_blind(
+    edit db,
+    user,
+    swap,
+    it => work.hand_in(user, edit it, edit tx, asked.0, asked.1, outline, entry),
+  )
+}
+
+pub fn changing_marks_keeps_secret(
+  edit db: State,
+  user: User,
+  swap: Swap,
+  asked: WorkKey,
+  sheet: Edit<Marksheet>,
+) -> ProofOnly<Bool> fails nothing {
+  claim result
+
+  is_blind(edit db, user, swap, it => work.change_marks(user, edit it, asked.0, asked.1, sheet))
+}
+
+pub fn marking_keeps_secret(
+  edit db: State,
+  user: User,
+  swap: Swap,
+  asked: WorkKey,
+  revision: Seen<Int>,
+  feedback: Edit<Feedback?>,
+) -> ProofOnly<Bool> fails nothing {
+  claim result
+
+  is_blind(
+    edit db,
+    user,
+    swap,
+    it => marking.save(user, edit it, asked.0, asked.1, asked.2, revision, feedback),
+  )
+}
+
+pub fn releasing_keeps_secret(
+  edit db: State,
+  user: User,
+  swap: Swap,
+  asked: WorkKey,
+  seen: Seen<List<Release>>,
+) -> ProofOnly<Bool> fails nothing {
+  claim result
+
+  is_blind(edit db, user, swap, it => marking.release(user, edit it, asked.0, asked.1, seen))
+}
+
+pub fn changing_reminder_keeps_secret(
+  edit db: State,
+  user: User,
+  swap: Swap,
+  class_id: Text,
+  note: Edit<Note>,
+) -> ProofOnly<Bool> fails nothing {
+  claim result
+
+  is_blind(edit db, user, swap, it => reminders.change(user, edit it, class_id, note))
+}
+
+// ## Grades
 
 // Released or not, a student's marks make no difference to any grade.
 pub fn grade_ignores_self_marks(
