@@ -1,16 +1,33 @@
-// The proofs cover the queries that they name. These play a scene twice, with only a secret
+// The proofs cover the exports that they name. These play a scene twice, with only a secret
 // changed, and then try every route, failing if an outsider is sent anything different.
 import calls { Edit }
-import server/scenarios
+import server/scenarios { TestClient }
 import server/two_worlds
 import ./account { signed_in }
 import ./main { play }
-import ./school { one_hand_in }
+import ./marking { Release }
+import ./school { one_hand_in, TestAssignment, TestStudent }
+import ./roster
 
 with scenarios
 
+// two_worlds can't try every combination of ids, so this asks with the ones that would find a
+// secret.
+fn ask_about(essay: TestAssignment, student: TestStudent, outsider: TestClient) {
+  class_id = essay.class.id
+  _ = outsider.post_call(Server.assignments.one(class_id, essay.id))
+  _ = outsider.post_call(Server.assignments.can_delete(class_id, essay.id))
+  _ = outsider.post_call(Server.marking.progress(class_id, essay.id))
+  _ = outsider.post_call(Server.marking.work_of(class_id, essay.id, student.id))
+  _ = outsider.post_call(Server.roster.student_name(class_id, student.id))
+  _ = outsider.post_call(Server.work.mine(class_id, essay.id))
+  _ = outsider.post_call(essay.changing_text("Better."))
+}
+
 test "before release, nobody else can tell what a student's marks are, or that they've changed" {
   set_time_limit(10m)
+
+  // Releasing Ann's result is meant to tell, so the scene sends the releases that aren't.
   two_worlds.run(play, except: ["POST /_calls/marking/release"], worlds => {
     (essay, ann) = one_hand_in([2, 2, 2, 2])
     (teacher, bo) = (essay.class.teacher, essay.class.enroll("Bo"))
@@ -23,6 +40,35 @@ test "before release, nobody else can tell what a student's marks are, or that t
     essay.mark(ann, [2, 2, 2, 2])
     _ = essay.as_teacher_sees(ann)
     _ = bo.client.post_call(essay.changing_marks([2, 2, 2, 2], [1, 1, 1, 1]))
+
+    // The first holds a guess at Ann's marks, and the second gets past Ann before Bo stops it.
+    essay.hand_in(bo, [1, 1, 1, 1])
+    guess: List<Release> = [Release { student_id: ann.id, levels: [4, 3, 1, 4] }]
+    expect teacher.send(Server.marking.release(essay.class.id, essay.id, Seen.of(guess))) fails e
+      and e.code == "changed_elsewhere"
+    expect teacher.send(essay.releasing([ann, bo])) fails e and e.kind is :invalid
+    expect bo.client.send(essay.releasing([ann])) fails e and e.kind is :forbidden
+
+    essay.mark(bo, [2, 2, 2, 2])
+    essay.release(bo)
+    for outsider in [teacher, bo.client] { ask_about(essay, ann, outsider) }
+  })
+}
+
+test "while work is unmarked, no release tells its teacher what the student's marks are" {
+  set_time_limit(10m)
+  two_worlds.run(play, worlds => {
+    (essay, ann) = one_hand_in([2, 2, 2, 2])
+    teacher = essay.class.teacher
+    _ = worlds.secretly(
+      owner: ann.client,
+      outsiders: [teacher],
+      () => ann.client.post_call(essay.changing_marks([2, 2, 2, 2], [4, 3, 1, 4])),
+    )
+
+    essay.class.assign("Exams").finish(ann, own: [1, 1, 1, 1], given: [2, 2, 2, 2])
+    expect teacher.send(essay.releasing([ann])) fails e and e.kind is :invalid
+    ask_about(essay, ann, teacher)
   })
 }
 
@@ -43,7 +89,7 @@ test "before release, nobody else can tell what a teacher's marks are" {
     _ = ann.client.post_call(marking_again)
     _ = ann.client.post_call(releasing)
     _ = ann.client.post_call(essay.changing_marks([2, 2, 2, 2], [4, 3, 1, 4]))
-    _ = ann.client.post_call(Server.marking.work_of(essay.class.id, essay.id, ann.id))
+    ask_about(essay, ann, ann.client)
   })
 }
 
@@ -62,7 +108,7 @@ test "even after release, nobody else can tell what a student's note is, or that
     )
 
     for outsider in outsiders {
-      _ = outsider.post_call(Server.marking.work_of(class.id, essay.id, ann.id))
+      ask_about(essay, ann, outsider)
 
       // An edit says what it replaces, and each of these guesses is right in just one world.
       guesses: List<Note> = ["Plan first.", ""]
