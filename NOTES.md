@@ -6,6 +6,7 @@ The brief is silent on these. Each says what the app does today.
 - **May a teacher correct their marks after release?** No. By then they have seen the student's marks, so a correction could let the gap affect the grade. The cost is that a slip can't be mended, so the page asks before it releases.
 - **May the rubric change partway through a course?** Only its descriptions. Its qualities and levels are fixed by the first hand-in, or the chart would compare unlike things.
 - **Who takes over when a teacher leaves?** Nobody. Their students keep what was released, and the rest stays unreleased.
+- **Should a draft outlast a sign-out?** No. It holds hidden marks, which the next person at a shared computer could read with the browser's tools. The cost is that a half-written essay goes too, even on a student's own laptop, so the page asks first. It can't ask when a session runs out, 30 days after its sign-in, and a draft can be lost then too.
 
 ## Rules that must always hold
 
@@ -29,6 +30,7 @@ The brief is silent on these. Each says what the app does today.
 - The gap on a quality is my level minus my teacher's.
 - My grade comes from my teacher's marks alone. Nothing that I choose can raise or lower it.
 - Nobody else can read my note to myself, not even my teacher.
+- Once I sign out, nothing that I typed or chose is left in the page or its storage for the next person.
 - Work that has been handed in is never deleted, and nor is its assignment.
 
 ## Other rules
@@ -37,6 +39,7 @@ The brief is silent on these. Each says what the app does today.
 - A student's overall grade covers only their released results, so missing work doesn't count as zero.
 - A student can change their text until it's marked, and their marks until release. They're told when it has been marked.
 - A text can have up to 50,000 characters. Until it's handed in, its draft is kept only on the student's device.
+- Signing out asks first if there's a draft of a hand-in or of a teacher's marks. Other unsaved typing goes without a question, and so does a draft when someone else signs in.
 - Work is taken after its due date and labeled late, which doesn't affect the grade. A changed text counts as handed in when it was changed.
 - Either side can add a note to each mark, and the teacher an overall comment. Those are hidden and fixed along with the marks.
 - A teacher can release one result, or all that are marked. Classmates can still hand in afterward.

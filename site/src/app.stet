@@ -16,8 +16,8 @@ import ./rubric_screen
 import ./students_screen
 import ./welcome { Welcome }
 
-// The page's settings, which an ordinary app leaves as they are.
-const config = site.Config {}
+// A draft holds hidden marks, which the next person at a shared computer could dig out.
+const config = site.Config { erase_unsent_at_sign_out: true }
 
 // This takes a screen's place if there's no such address, or if a query that the screen awaits is
 // refused.

@@ -59,7 +59,7 @@ pub view Frame(user_name: Str, links: view(), children: view()) {
       <nav>links()</nav>
       <div class="row">
         <a href="/account" aria-label="Your account"><Avatar name={user_name}/></a>
-        <button class="ghost small" on.click={Server.sign_out("/")}>"Sign out"</button>
+        <button class="ghost small" on.click={await sign_out()}>"Sign out"</button>
       </div>
     </header>
     <main class="flow">
@@ -67,6 +67,17 @@ pub view Frame(user_name: Str, links: view(), children: view()) {
       <drafts.UnsavedDrafts/>
     </main>
   </div>
+}
+
+// Signing out erases drafts, and one of those may be a whole essay.
+fn sign_out() {
+  may_erase = drafts.all.is_empty() or await dialog.confirm(
+    "Erase your unsaved work?",
+    detail: "You've begun work or marks that you haven't handed in or saved. Signing out erases them, so that the next person at this computer can't read them.",
+    accept: "Erase and sign out",
+    is_destructive: true,
+  )
+  if may_erase { Server.sign_out("/") }
 }
 
 pub view NavLink(label: Str, icon: icons.Drawing, is_current: Bool, ...a) {

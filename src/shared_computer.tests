@@ -1,0 +1,148 @@
+// Schools share computers, and an unsaved form can hold what the next person mustn't see.
+import test_tabs { css, open_tab, BrowserTab, TabStorageArea }
+import server/scenarios { wait }
+import ./account { sign_in_by_form, signed_in }
+import ./main { play }
+import ./people
+import ./school { choose, new_class, one_hand_in }
+
+with scenarios, test_tabs
+
+const secret = "Nobody else may read this."
+
+fn sit_down(tab: BrowserTab, name: Str, address: Str) {
+  sign_in_by_form(tab, name, "a-password")
+  tab.visit(address)
+}
+
+fn begin_marking(tab: BrowserTab) {
+  choose(tab, [4, 3, 2, 1])
+  tab.type("Note on Style", secret)
+  wait(5s)
+  expect is_stored(tab)
+}
+
+// A test only sees what's stored for whoever is signed in, though a browser's developer tools show
+// everyone's. So to learn that a draft has left the device, a scene brings its author back.
+fn is_stored(tab: BrowserTab) -> Bool {
+  TabStorageArea.all.any(
+    area => tab.stored_keys(area).any(key => tab.stored(area, key)?.contains(secret) == true)
+  )
+}
+
+fn expect_no_trace(tab: BrowserTab) {
+  expect not tab.screen().contains(secret) and tab.count(css("input:checked")) == 0
+  expect not is_stored(tab)
+}
+
+fn sign_out_and_erase(tab: BrowserTab) {
+  tab.click("Sign out")
+  tab.click("Erase and sign out")
+}
+
+test "a student's draft of their marks leaves the computer when they sign out" {
+  set_time_limit(2m)
+  play(() => {
+    class = new_class()
+    (essay, _, _) = (class.assign("Zoos"), class.enroll("Ann"), class.enroll("Bo"))
+    tab = open_tab("/")
+    sit_down(tab, "Ann", essay.address())
+    begin_marking(tab)
+    sign_out_and_erase(tab)
+    tab.back()
+    expect_no_trace(tab)
+
+    for name in ["Tess", "Bo", "Ann"] {
+      sit_down(tab, name, essay.address())
+      expect_no_trace(tab)
+      tab.click("Sign out")
+    }
+  })
+}
+
+test "a teacher's draft of their marks does too, even if they sign out from another tab" {
+  set_time_limit(2m)
+  play(() => {
+    (essay, ann) = one_hand_in([2, 2, 2, 2])
+    (tab, marking_address) = (open_tab("/"), "{essay.address()}/{ann.id}")
+    sit_down(tab, "Tess", marking_address)
+    begin_marking(tab)
+    sign_out_and_erase(if each(false, true) { open_tab("/") } else { tab })
+    wait(5s)
+    expect_no_trace(tab)
+
+    for name in ["Ann", "Tess"] {
+      sit_down(tab, name, marking_address)
+      expect_no_trace(tab)
+      tab.visit(essay.address())
+      expect_no_trace(tab)
+      tab.click("Sign out")
+    }
+  })
+}
+
+test "so does an unsaved change to a student's marks, or to their note to themselves" {
+  set_time_limit(2m)
+  play(() => {
+    (essay, ann) = one_hand_in([2, 2, 2, 2])
+    essay.mark(ann, [2, 2, 2, 2])
+    is_released = each(false, true)
+    if is_released { essay.release(ann) }
+    tab = open_tab("/")
+    sit_down(tab, "Ann", essay.address())
+    if is_released {
+      tab.type("What will you check next time?", secret)
+    } else {
+      tab.click("Change my marks")
+      tab.type("Note on Style", secret)
+    }
+
+    tab.reload()
+    expect tab.screen().contains(secret)
+    for name in ["Tess", "Ann"] {
+      tab.click("Sign out")
+      sit_down(tab, name, essay.address())
+      expect_no_trace(tab)
+    }
+  })
+}
+
+test "if a session just ends, its draft is hidden, and goes when someone else signs in" {
+  play(() => {
+    class = new_class()
+    (essay, ann, _) = (class.assign("Zoos"), class.enroll("Ann"), class.enroll("Bo"))
+    tab = open_tab("/")
+    sit_down(tab, "Ann", essay.address())
+    begin_marking(tab)
+    for is_disabled in [true, false] {
+      class.teacher.send(Server.people.set_disabled(ann.id, is_disabled))
+    }
+
+    wait(1m)
+    expect tab.is_visible("Your session has ended.") and not tab.screen().contains(secret)
+    for name in ["Bo", "Ann"] {
+      sit_down(tab, name, essay.address())
+      expect_no_trace(tab)
+      tab.click("Sign out")
+    }
+  })
+}
+
+test "signing out asks first while there's a draft to lose, and not once it's handed in" {
+  play(() => {
+    class = new_class()
+    (essay, ann) = (class.assign("Zoos"), class.enroll("Ann"))
+    tab = ann.client.open_tab(essay.address())
+    tab.type("Your work", "Zoos are arks.")
+    begin_marking(tab)
+    tab.visit("/")
+    tab.click("Sign out")
+    tab.click("Cancel")
+    tab.visit(essay.address())
+    tab.click("Hand in")
+    expect essay.as_seen_by(ann).text == "Zoos are arks."
+
+    tab.click("Sign out")
+    expect tab.is_visible("Sign in")
+  })
+}
