@@ -112,6 +112,24 @@ test "marks that race with their release are either saved before it or refused" 
   })
 }
 
+test "if a new text races with its marking, just one is saved, so the marked text is the one read" {
+  play(() => {
+    (essay, ann) = one_hand_in([1, 1, 1, 1])
+    marking_first_text = essay.marking(ann, [2, 2, 2, 2])
+    simulate(only: [], () => {
+      is_saved = tasks.map_index(2, i => if i == 0 {
+        ann.client.post_call(essay.changing_text("Better.")).status() == 200
+      } else {
+        essay.class.teacher.post_call(marking_first_text).status() == 200
+      })
+
+      kept = essay.as_seen_by(ann)
+      expect is_saved[0] != is_saved[1]
+      expect (kept.text == "Better.") == is_saved[0] and (kept.stage is :marked) == is_saved[1]
+    })
+  })
+}
+
 test "a release reaches everyone or nobody, even if the server crashes or its disk fails" {
   play(() => {
     (essay, ann) = one_hand_in([1, 1, 1, 1])
