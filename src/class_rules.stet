@@ -12,8 +12,9 @@ fn Change.is_to_own_classes(self) -> Bool {
 }
 
 fn Change.enrolls_properly(self) -> Bool {
-  @after.enrollments.all_changes(@before.enrollments, (key, was, _) => {
+  @after.enrollments.all_changes(@before.enrollments, (key, was, now) => {
     (class_id, student_id) = key
+    if now is none { return false }  // The code would let them back in.
     is_teacher = @before.is_teacher_of(class_id, @by)
     if was is none { student_id == @by and not is_teacher } else { is_teacher }
   })

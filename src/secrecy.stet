@@ -12,6 +12,7 @@ import ./assignments
 import ./marking { Release }
 import ./reminders
 import ./results
+import ./roles { Role }
 import ./state { SelfMarks, State, TeacherMarks, WorkKey, WorkText }
 import ./work { Entry, Feedback }
 
@@ -25,16 +26,27 @@ pub type Swap =
 // This doesn't ask access.stet, or a mistake there would change the rule along with the code.
 fn Swap.is_hidden_from(self, user: User, db: State) -> Bool {
   not match self {
-    :self_marks(key, _) => key.2 == user.id or (teaches(db, user, key) and is_released(db, key))
-    :teacher_marks(key, _) => teaches(db, user, key) or (key.2 == user.id and is_released(db, key))
-    :text(key, _) => key.2 == user.id or teaches(db, user, key)
+    :self_marks(key, _) =>
+      is_author(db, user, key) or (teaches(db, user, key) and is_released(db, key))
+    :teacher_marks(key, _) =>
+      teaches(db, user, key) or (is_author(db, user, key) and is_released(db, key))
+    :text(key, _) => is_author(db, user, key) or teaches(db, user, key)
     :reminder(_, student_id, _) => student_id == user.id
   }
 }
 
+fn is_author(db: State, user: User, key: WorkKey) -> Bool {
+  key.2 == user.id and is_in_class(db, key)
+}
+
 fn teaches(db: State, user: User, key: WorkKey) -> Bool {
   db.classes.get(key.0)?.teacher_id == user.id
+    and user.role >= Role.teacher.rank()
+    and is_in_class(db, key)
 }
+
+// A removed student's work is hidden from both sides.
+fn is_in_class(db: State, key: WorkKey) -> Bool { db.enrollments.get((key.0, key.2)) == :enrolled }
 
 fn is_released(db: State, key: WorkKey) -> Bool { db.hand_ins.get(key)?.stage == :released }
 

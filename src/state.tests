@@ -95,6 +95,7 @@ test "students join by themselves, and only their teacher removes them or lets t
   expect broken_by("tess", db => db.enrollments.put(("english", "tess"), :enrolled)) == rule
   expect broken_by("cy", db => db.enrollments.put(("english", "cy"), :enrolled)) == rule
   expect broken_by("uma", db => db.enrollments.put(("english", "ann"), :removed)) == rule
+  expect broken_by(each("cy", "tess"), db => db.enrollments.remove(("english", "cy"))) == rule
 }
 
 test "only a class's teacher sets its assignments" {
@@ -166,6 +167,16 @@ test "students choose their own marks, which fit the rubric and are fixed at rel
     == "marks fit the rubric"
   expect broken_by("ann", db => set_self_marks(edit db, anns(:released), [2, 2, 2, 2]))
     == "released marks are fixed"
+}
+
+// The rubric is only fixed by a hand-in, so marks without one could be left not fitting it.
+test "a student's marks are only saved with their work, and neither is taken away" {
+  rule = "students choose their own marks"
+  expect broken_by("bo", db => set_self_marks(edit db, ("english", "zoos", "bo"), [2, 2, 2, 2]))
+    == rule
+  expect broken_by("ann", db => db.self_marks.remove(anns(:handed_in))) == rule
+  expect broken_by("ann", db => db.texts.remove(anns(:handed_in)))
+    == "only its student changes a text, and not once it's marked"
 }
 
 test "only the class's teacher marks and releases" {

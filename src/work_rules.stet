@@ -45,7 +45,9 @@ fn State.saved_text(self, key: WorkKey) -> WorkText? {
 fn Change.is_to_own_self_marks(self) -> Bool {
   @after.self_marks.all_changes(
     @before.self_marks,
-    (key, _, now) => key.2 == @by and now is not none,
+    (key, was, now) => key.2 == @by
+      and now is not none
+      and (was is not none or @after.hand_ins.has(key)),
   )
 }
 

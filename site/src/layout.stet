@@ -71,12 +71,13 @@ pub view Frame(user_name: Str, links: view(), children: view()) {
 
 // Signing out erases drafts, and one of those may be a whole essay.
 fn sign_out() {
-  may_erase = drafts.all.is_empty() or await dialog.confirm(
-    "Erase your unsaved work?",
-    detail: "You've begun work or marks that you haven't handed in or saved. Signing out erases them, so that the next person at this computer can't read them.",
-    accept: "Erase and sign out",
-    is_destructive: true,
-  )
+  may_erase = drafts.all.is_empty()
+    or await dialog.confirm(
+      "Erase your unsaved work?",
+      detail: "You've begun work or marks that you haven't handed in or saved. Signing out erases them, so that the next person at this computer can't read them.",
+      accept: "Erase and sign out",
+      is_destructive: true,
+    )
   if may_erase { Server.sign_out("/") }
 }
 
