@@ -14,29 +14,47 @@ Open http://127.0.0.1:8080, sign in as that admin, and start a class, or make ot
 ## What's proved
 For every change that the server can save (`State.rules`, in src/state.stet):
 - Once a result is released, neither set of marks changes, and the release isn't undone.
-- Only a student hands in their work and chooses their marks, and work can't be handed in without them.
-- Only the class's teacher changes its rubric, sets its assignments, marks and releases. Unmarked work can't be released.
-- A text doesn't change once it's marked. Work is never deleted, and nor is its assignment.
+- Only a student hands in their work and chooses their marks, and neither is first saved without the other. Only they write their note to themselves.
+- Only the class's teacher changes its rubric, sets its assignments, removes its students or lets them back in, marks and releases. Unmarked work can't be released.
+- A changed text gets a later revision, and the time of that change. Nothing else moves a hand-in's time or revision, and all three are fixed once it's marked.
+- Work is never deleted, and nor is its assignment.
 - Saved marks have one of the rubric's levels for each quality, and those qualities and levels don't change once there's work.
 
-For the five queries that read marks (src/secrecy.stet):
-- Before release, one side's marks make no difference to what the other side is sent, including any refusal. They never make a difference to what anyone else is sent.
+For the six queries and six mutations that touch marks, texts or students' notes (src/secrecy.stet):
+- Before release, one side's marks make no difference to what the other side is sent, including any refusal.
+- A piece of work's marks and text make no difference to what's sent to anyone but its student and their teacher, nor to those two while the student is removed.
+- A student's note to themselves, and whether they have one, makes no difference to what anyone else is sent.
+- What's hidden from someone also makes no difference to what their mutations save.
 
-For the functions that do the sums (share/ and `work.grade`):
-- A gap is the student's level minus the teacher's.
-- A grade is a set of levels added up, and a student's own marks make no difference to it.
-- Gaps aren't called overrating unless one of them is positive, or underrating unless one is negative.
+For the five mutations and five queries that save or send work (src/accuracy.stet):
+- A text or a set of marks that's accepted is saved as it was given. A teacher's marks are only accepted if they name the text's current revision.
+- A release opens just the results that were chosen, and changes none of the teacher's marks.
+- A student gets their own saved text and marks, and their teacher that text and the teacher's marks. From release on, each gets the other's marks too.
+- The grade that either is sent is the teacher's saved levels for that piece of work added up, out of the top level on every quality.
+- A result's gaps are that student's saved levels minus the teacher's, quality by quality. The results have every released piece that their reader may see, and no unreleased one.
 
-The proofs take Stet's store and its sign-in on trust.
+For the sums that the page does on those results (share/):
+- An average gap or miss is the nearest tenth, and a percentage the nearest whole number.
+- A quality is called overrated, underrated, off both ways or well judged exactly as NOTES.md says. Nobody is told of a habit that they've never shown, or that they judge well when every mark missed.
+- An overall grade adds up that student's results, and nobody else's.
+
+### Where the proofs stop
+- They take Stet's store and its sign-in on trust, and say nothing of a call that panics, or of how long one takes.
+- The rules cover changes, so they don't test rows that an earlier release or a backup left.
+- src/secrecy.stet and src/accuracy.stet cover only the exports that they name, so a new one needs its own proofs.
+- They end at an export's result or a sum's answer. Nothing that the page sends, draws or stores is proved.
+
+## What's checked at run time
+At every change, and with no proof: that only someone with a teacher's role starts or changes a class, and that only staff set someone else's name.
 
 ## What's only tested
-- That what's allowed does work, and that each side gets the other's marks after release.
-- That those sums are given the right marks, and that each figure, list and chart shows their answers. Nothing about the page is proved.
-- That the other queries and the mutations give no marks away, and that classes, accounts and students' reminders are kept apart.
-- That only someone with a teacher's role has a class, which is also checked at every change.
-- Screens that are out of date, a change that races with its release, lost replies, crashes, and the largest inputs.
+- That a change that's allowed is accepted, and that each result is listed once and in order. src/model.tests compares the server with a plain model on generated steps.
+- That the page sends what was entered and the revision that it showed, gives those sums the right results, and shows their answers in each figure, list and chart.
+- That the other routes give no marks or notes away (src/secrecy.tests, which can't try every argument), and that classes and accounts are kept apart.
+- That the next person at a computer finds nothing of the last one's unsaved marks, once they've signed out (src/shared_computer.tests).
+- Screens that are out of date, marks that race with their release, a text that races with its marking, lost replies, crashes, and the largest inputs.
 
-Whoever can read the server's data folder can read all the marks.
+Whoever can read the server's data folder can read all the marks. Someone who leaves a computer without signing out stays signed in there for up to 30 days.
 
 ## The code
 Start at src/state.stet, which has the data and its rules, and src/access.stet, which says who may see what. The other files in src/ export what the screens in site/src/ call, and both sides use share/.
