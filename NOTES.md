@@ -35,6 +35,7 @@ The brief is silent on these. Each says what the app does today.
 
 ## Other rules
 - A rubric has 1 to 10 qualities, which share 2 to 6 levels, numbered from 1.
+- If the rubric changes under a student's draft, they're told, and each note and level stays with its quality. A level has to be chosen again if its quality was renamed or the levels changed. A removed quality's note goes with it.
 - A grade is the teacher's levels added up, out of the top level on every quality. A percentage is rounded to the nearest whole number.
 - A student's overall grade covers only their released results, so missing work doesn't count as zero.
 - A student can change their text until it's marked, and their marks until release. They're told when it has been marked.

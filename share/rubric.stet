@@ -20,12 +20,16 @@ pub data Rubric { levels: List<Name>, qualities: List<Quality> }
     and qualities.all(quality => quality.descriptions.size == levels.size)
     and qualities.all(quality => qualities.count(other => other.id == quality.id) == 1)
 
+pub data Heading { id: Int, name: Name }
+
 // The part of a rubric that gives marks their meaning, which is all but its descriptions.
-pub data Outline { levels: List<Name>, qualities: List<Name> }
+pub data Outline { levels: List<Name>, qualities: List<Heading> }
 
 pub fn Rubric.outline(self) -> Outline {
   claim result.levels == @levels and result.qualities.size == @qualities.size
-  claim every i in 0..@qualities.size { result.qualities[i] == @qualities[i].name }
+  claim every i in 0..@qualities.size {
+    result.qualities[i].id == @qualities[i].id and result.qualities[i].name == @qualities[i].name
+  }
 
-  Outline { levels: @levels, qualities: @qualities.map(quality => quality.name) }
+  Outline { levels: @levels, qualities: @qualities.map(it => Heading { id: it.id, name: it.name }) }
 }

@@ -7,7 +7,6 @@ import server/backend { Tx, User }
 import server/private_rows { Private }
 import ../share/history { History, Outcome }
 import ../share/marks { Grade, Marksheet }
-import ../share/rubric { Outline }
 import ./assignments
 import ./marking { Release }
 import ./results
@@ -198,7 +197,6 @@ pub fn entry_is_saved(
   user: User,
   class_id: Text,
   assignment_id: Text,
-  outline: Seen<Outline>,
   entry: Entry,
 ) {
   spec key = (class_id, assignment_id, user.id)
@@ -206,7 +204,9 @@ pub fn entry_is_saved(
     saved_text(db, key) == entry.text and saved_self_marks(db, key) == entry.sheet
   }
 
-  work.hand_in(user, edit db, edit tx, class_id, assignment_id, outline, entry)
+  claim if succeeds { db.classes.row(class_id)?.rubric.outline() == entry.outline }
+
+  work.hand_in(user, edit db, edit tx, class_id, assignment_id, entry)
 }
 
 pub fn new_text_is_saved(

@@ -110,6 +110,7 @@ test "a student who hasn't begun just gets the new rubric" {
     (ann, essay) = (class.enroll("Ann"), class.assign("Zoos"))
     tab = ann.client.open_tab(essay.address())
     change_rubric(class, Change.remove.rubric())
+    expect not tab.has_text(css("main"), "has changed the rubric")
     tab.type("Your work", "Zoos are arks.")
     for name in ["Evidence", "Structure", "Style"] { tab.click("{name}: 3 Secure") }
     tab.click("Hand in")

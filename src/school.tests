@@ -47,8 +47,8 @@ pub fn TestAssignment.handing_in(
   levels: [Level],
   text: WorkText = "My essay.",
 ) -> ExportCall<()> {
-  entry = Entry { text, sheet: sheet_of(levels) }
-  Server.work.hand_in(@class.id, @id, Seen.of(templates.essay.outline()), entry)
+  entry = Entry { text, sheet: sheet_of(levels), outline: templates.essay.outline() }
+  Server.work.hand_in(@class.id, @id, entry)
 }
 
 pub fn TestAssignment.hand_in(

@@ -6,7 +6,6 @@ import calls { Edit, Seen }
 import server/backend { Tx, User }
 import server/private_rows { Private }
 import ../share/marks { Marksheet, Note }
-import ../share/rubric { Outline }
 import ./access { Seat }
 import ./assignments
 import ./marking { Release }
@@ -246,7 +245,6 @@ pub fn handing_in_keeps_secret(
   user: User,
   swap: Swap,
   asked: WorkKey,
-  outline: Seen<Outline>,
   entry: Entry,
 ) -> ProofOnly<Bool> fails nothing {
   claim result
@@ -255,7 +253,7 @@ pub fn handing_in_keeps_secret(
     edit db,
     user,
     swap,
-    it => work.hand_in(user, edit it, edit tx, asked.0, asked.1, outline, entry),
+    it => work.hand_in(user, edit it, edit tx, asked.0, asked.1, entry),
   )
 }
 

@@ -1,5 +1,5 @@
 // What a student does with an assignment: hand in their text and marks, and change them.
-import calls { Edit, Seen }
+import calls { Edit }
 import server/backend { Tx, User }
 import server/private_rows { Private }
 import ../share/marks { Grade, Marksheet }
@@ -52,16 +52,15 @@ export query mine(user: User, db: State, class_id: Text, assignment_id: Text) ->
   find(db, access.seat(db, user, class_id), (class_id, assignment_id, user.id))
 }
 
-pub data Entry { text: WorkText, sheet: Marksheet }
-
 // `outline` is the one that the student marked by, which the teacher may have changed since.
+pub data Entry { text: WorkText, sheet: Marksheet, outline: Outline }
+
 export mutation hand_in(
   user: User,
   edit db: State,
   edit tx: Tx,
   class_id: Text,
   assignment_id: Text,
-  outline: Seen<Outline>,
   entry: Entry,
 ) {
   seat = access.student_seat(db, user, class_id)
@@ -69,10 +68,12 @@ export mutation hand_in(
   if db.hand_ins.has(key) { fail calls.invalid("You've already handed this in.") }
 
   rubric = seat.rubric(db)
-  outline.check_unchanged(
-    rubric.outline(),
-    message: "Your teacher has just changed the rubric. Check your marks, and hand in again.",
-  )
+  if entry.outline != rubric.outline() {
+    fail calls.invalid(
+      "Your teacher has just changed the rubric. Check your marks, and hand in again."
+    )
+  }
+
   check_fits(entry.sheet, rubric)
   db.hand_ins.insert(key, HandIn { at: tx.now, revision: 1, stage: :handed_in })
   db.texts.put(key, Private(user.id, entry.text))

@@ -163,27 +163,6 @@ test "work is taken after its due date, and is then called late" with test_tabs 
   })
 }
 
-test "if a quality is removed while a student is marking, they keep their text and mark again"
-    with test_tabs {
-  play(() => {
-    class = new_class()
-    (ann, essay) = (class.enroll("Ann"), class.assign("Zoos"))
-    tab = ann.client.open_tab(essay.address())
-    tab.type("Your work", "Zoos are arks.")
-    choose(tab, [4, 3, 2, 1])
-    shorter = Rubric { ..templates.essay, qualities: templates.essay.qualities[..3] }
-    _ = class.teacher.send(Server.rubrics.change(class.id, Edit.of(templates.essay, shorter)))
-    wait(5s)
-    expect not tab.is_checked("Argument: 4 Excellent")
-
-    choose(tab, [1, 2, 3])
-    tab.click("Hand in")
-    expect tab.has_text(css("body"), "has changed since")
-    tab.click("Hand in")
-    expect tab.texts(css(".chosen b")) == ["1", "2", "3"] and tab.is_visible("Zoos are arks.")
-  })
-}
-
 test "a student's open page shows nothing of the teacher's marks, and then both sets at release"
     with test_tabs {
   play(() => {

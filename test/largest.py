@@ -79,22 +79,20 @@ def teach_a_year():
     new_client()("reset/set_password", code=code, password=PASSWORD)
     ann = signed_in("ann@example.com")
 
-    outline = {"levels": [longest(40)] * 6, "qualities": [longest(40)] * 10}
-    qualities = [
-        {"id": number, "name": name, "descriptions": [longest(300)] * 6}
-        for number, name in enumerate(outline["qualities"])
-    ]
+    headings = [{"id": number, "name": longest(40)} for number in range(10)]
+    outline = {"levels": [longest(40)] * 6, "qualities": headings}
+    qualities = [heading | {"descriptions": [longest(300)] * 6} for heading in headings]
     class_id = tess("classes/start", name=longest(80), rubric=outline | {"qualities": qualities})
     ann("classes/join", code=tess("classes/code_to_join", class_id=class_id))
     ann_id = tess("roster/students", class_id=class_id)[0]["id"]
 
     assignment = {"title": longest(80), "instructions": longest(5_000), "due": None}
-    entry = {"text": longest(50_000), "sheet": sheet(6)}
+    entry = {"text": longest(50_000), "sheet": sheet(6), "outline": outline}
     feedback = {"was": None, "now": {"sheet": sheet(1), "comment": longest(3_000)}}
     for _ in range(ASSIGNMENTS):
         assignment_id = tess("assignments/add", class_id=class_id, assignment=assignment)
         ids = {"class_id": class_id, "assignment_id": assignment_id}
-        ann("work/hand_in", **ids, outline=outline, entry=entry)
+        ann("work/hand_in", **ids, entry=entry)
         tess("marking/save", **ids, student_id=ann_id, revision=1, feedback=feedback)
         tess("marking/release", **ids, seen=[{"student_id": ann_id, "levels": [1] * 10}])
     return class_id

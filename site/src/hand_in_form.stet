@@ -1,25 +1,37 @@
 // Where a student enters their text, marks it and hands both in.
-import calls
 import drafts
 import editing { Draft }
+import form_state
 import widgets/toasts
-import ../../share/rubric { Rubric }
+import ../../share/rubric { Outline, Rubric }
 import ../../src/work { Entry }
 import ./levels { MarkFields }
 import ./reminder { LookBack }
 import ./wording
 
 pub view HandInForm(class_id: Text, assignment_id: Text, rubric: Rubric) {
-  live decision = calls.deciding_on(rubric.outline())
-  var draft =
-    Draft<Entry>.blank().preset((edit entry) => levels.start_afresh(edit entry.sheet, rubric))
+  var draft = Draft<Entry>.blank().preset((edit entry) => {
+    entry.outline.set(rubric.outline())
+    levels.start_afresh(edit entry.sheet, rubric)
+  })
+  var is_rubric_changed = false
+
+  // Until the first hand-in, the teacher can change the rubric under an open form or a kept draft.
+  // A form that hasn't been touched follows its preset by itself.
+  task follow_rubric {
+    run while form_state.is_dirty("hand-in") and @draft.outline.value() != rubric.outline()
+
+    carry_marks_over(edit @draft, rubric.outline())
+    @is_rubric_changed = true
+  }
 
   <form
+    id="hand-in"
     class="desk"
     edits={edit @draft}
     key={assignment_id}
     on.submit={
-      await Server.work.hand_in(class_id, assignment_id, @decision.seen, form)
+      await Server.work.hand_in(class_id, assignment_id, form)
       toasts.show("Your work has been handed in.", kind: :success)
     }
   >
@@ -45,8 +57,28 @@ pub view HandInForm(class_id: Text, assignment_id: Text, rubric: Rubric) {
         </p>
       </hgroup>
       <LookBack class_id={class_id} rubric={rubric}/>
+      if @is_rubric_changed {
+        <p class="alert warning" role="alert">"Your teacher has changed the rubric since you began. Check your marks."</p>
+      }
       <MarkFields rubric={rubric} sheet={edit @draft.sheet}/>
       <div><button class="primary">"Hand in"</button></div>
     </div>
   </form>
+}
+
+// A note stays with its quality. So does a level, unless it may now mean something else.
+fn carry_marks_over(edit entry: Draft<Entry>, to: Outline) {
+  from = entry.outline.value() else panic("only this file sets it")
+  earlier = copy entry.sheet.marks
+  entry.sheet.marks.clear()
+  for quality in to.qualities {
+    edit mark = entry.sheet.marks.add()
+    at = from.qualities.find_where(it => it.id == quality.id) else continue
+    editing.enter(edit mark.note, earlier[at].note.text())
+    if from.qualities[at] == quality and from.levels == to.levels {
+      editing.enter(edit mark.level, earlier[at].level.text())
+    }
+  }
+
+  entry.outline.set(to)
 }

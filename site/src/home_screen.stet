@@ -97,7 +97,7 @@ view StartDialog(on.close) {
       }
       if @chosen is some(point) {
         <p class="muted">
-          "{point.rubric.outline().qualities.join(", ")}. You can change any of it next."
+          "{point.rubric.qualities.map(it => it.name).join(", ")}. You can change any of it next."
         </p>
         <FormButtons submit="Start" on.cancel={on.close()}/>
       }

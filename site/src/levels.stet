@@ -16,13 +16,6 @@ pub fn start_afresh(edit sheet: Draft<Marksheet>, rubric: Rubric) {
 
 // The fields in which a student or a teacher marks.
 pub view MarkFields(rubric: Rubric, edit sheet: Draft<Marksheet>) {
-  // Until the first hand-in, the teacher can add or remove a quality while this is open.
-  task follow_rubric {
-    run while @sheet.marks.size != rubric.qualities.size
-
-    start_afresh(edit @sheet, rubric)
-  }
-
   for i, quality in rubric.qualities if i < @sheet.marks.size {
     <div class="quality">
       <h3>{quality.name}</h3>
