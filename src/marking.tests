@@ -208,6 +208,19 @@ test "a teacher is stopped once if the text changes while they're marking it" wi
   })
 }
 
+test "marks that were drafted for one text aren't saved for the next" with test_tabs {
+  play(() => {
+    (essay, ann) = one_hand_in([4, 3, 2, 1])
+    tab = essay.class.teacher.open_tab("{essay.address()}/{ann.id}")
+    choose(tab, [4, 4, 4, 4])
+    tab.visit("/")
+    _ = ann.client.send(essay.changing_text("Quite different."))
+    tab.visit("{essay.address()}/{ann.id}")
+    tab.click("Save marks")
+    expect essay.as_seen_by(ann).stage is :handed_in
+  })
+}
+
 test "a teacher sees whose work was late" with test_tabs {
   play(() => {
     class = new_class()
