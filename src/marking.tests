@@ -221,6 +221,43 @@ test "marks that were drafted for one text aren't saved for the next" with test_
   })
 }
 
+type Absence = link | back | closed_tab | reload
+
+test "however a teacher comes back to a draft, it's only filled in for the text that they read"
+    with test_tabs {
+  set_time_limit(2m)
+  play(() => {
+    (essay, ann) = one_hand_in([4, 3, 2, 1])
+    (teacher, address) = (essay.class.teacher, "{essay.address()}/{ann.id}")
+    var tab = teacher.open_tab(address)
+    choose(tab, [4, 4, 4, 4])
+    tab.type("Overall comment (optional)", "A fine ending.")
+    wait(5s)
+
+    (absence, is_changed) = (Absence.all[each(0..Absence.all.size)], each(false, true))
+    match absence {
+      :link | :back => tab.click("Zoos")
+      :closed_tab => tab.close()
+      :reload => {}
+    }
+
+    if is_changed { _ = ann.client.send(essay.changing_text("Quite different.")) }
+    wait(5s)
+    match absence {
+      :link => tab.click("Ann")
+      :back => tab.back()
+      :closed_tab => tab = teacher.open_tab(address)
+      :reload => tab.reload()
+    }
+
+    expect tab.screen().contains("A fine ending.")
+    expect tab.count(css("input:checked")) == if is_changed { 0 } else { 4 }
+    expect tab.has_text(css("main"), "has changed their text") == is_changed
+    tab.click("Save marks")
+    expect (essay.as_seen_by(ann).stage is :handed_in) == is_changed
+  })
+}
+
 test "a teacher sees whose work was late" with test_tabs {
   play(() => {
     class = new_class()
