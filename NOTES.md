@@ -39,6 +39,7 @@ The brief is silent on these. Each says what the app does today.
 - A grade is the teacher's levels added up, out of the top level on every quality. A percentage is rounded to the nearest whole number.
 - A student's overall grade covers only their released results, so missing work doesn't count as zero.
 - A student can change their text until it's marked, and their marks until release. They're told when it has been marked.
+- If a text changes while its teacher is marking it, their next save is stopped once. If they had left the screen, their draft is listed for them to read, and they mark again.
 - A text can have up to 50,000 characters. Until it's handed in, its draft is kept only on the student's device.
 - Signing out asks first if there's a draft of a hand-in or of a teacher's marks. Other unsaved typing goes without a question, and so does a draft when someone else signs in.
 - Work is taken after its due date and labeled late, which doesn't affect the grade. A changed text counts as handed in when it was changed.

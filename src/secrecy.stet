@@ -249,12 +249,7 @@ pub fn handing_in_keeps_secret(
 ) -> ProofOnly<Bool> fails nothing {
   claim result
 
-  is_blind(
-    edit db,
-    user,
-    swap,
-    it => work.hand_in(user, edit it, edit tx, asked.0, asked.1, entry),
-  )
+  is_blind(edit db, user, swap, it => work.hand_in(user, edit it, edit tx, asked.0, asked.1, entry))
 }
 
 pub fn changing_marks_keeps_secret(

@@ -14,6 +14,7 @@ pub view HandInForm(class_id: Text, assignment_id: Text, rubric: Rubric) {
     entry.outline.set(rubric.outline())
     levels.start_afresh(edit entry.sheet, rubric)
   })
+
   var is_rubric_changed = false
 
   // Until the first hand-in, the teacher can change the rubric under an open form or a kept draft.
@@ -58,7 +59,9 @@ pub view HandInForm(class_id: Text, assignment_id: Text, rubric: Rubric) {
       </hgroup>
       <LookBack class_id={class_id} rubric={rubric}/>
       if @is_rubric_changed {
-        <p class="alert warning" role="alert">"Your teacher has changed the rubric since you began. Check your marks."</p>
+        <p class="alert warning" role="alert">
+          "Your teacher has changed the rubric since you began. Check your marks."
+        </p>
       }
       <MarkFields rubric={rubric} sheet={edit @draft.sheet}/>
       <div><button class="primary">"Hand in"</button></div>

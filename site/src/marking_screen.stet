@@ -64,6 +64,11 @@ view MarkingForm(
     levels.start_afresh(edit feedback.sheet, rubric)
   })
 
+  // `decision` only knows of a change while this is open. So each text has a draft of its own, and
+  // one for an earlier text is listed, and not filled in.
+  var first_read = work.revision
+  live has_earlier_draft = any revision in 1..@first_read { drafts.exists(draft_name(revision)) }
+
   <form
     class="marking by-teacher"
     edits={edit @draft}
@@ -77,11 +82,16 @@ view MarkingForm(
       }
     }
   >
+    if @has_earlier_draft {
+      <p class="alert warning" role="alert">
+        "The student has changed their text since you began marking it, so read it again. What you had entered is below."
+      </p>
+    }
     <MarkFields rubric={rubric} sheet={edit @draft.sheet}/>
     <div>
       <label>"Overall comment (optional)" <textarea value={edit @draft.comment}></textarea></label>
     </div>
-    <drafts.Autosave name="marks"/>
+    <drafts.Autosave name={draft_name(@first_read)}/>
     <footer class="row">
       <button class="primary">
         if next_id is none { "Save marks" } else { "Save and mark the next" }
@@ -93,3 +103,5 @@ view MarkingForm(
     </footer>
   </form>
 }
+
+fn draft_name(revision: Int) -> Text { "marks for text {revision}" }
