@@ -1,9 +1,10 @@
 // Schools share computers, and an unsaved form can hold what the next person mustn't see.
 import test_tabs { css, open_tab, BrowserTab, TabStorageArea }
-import server/scenarios { wait }
-import ./account { sign_in_by_form, signed_in }
+import server/scenarios { anonymous, checkpoint, wait }
+import ./account { mailed_code, sign_in_by_form, signed_in }
 import ./main { play }
 import ./people
+import ./reset
 import ./school { choose, new_class, one_hand_in }
 
 with scenarios, test_tabs
@@ -144,5 +145,24 @@ test "signing out asks first while there's a draft to lose, and not once it's ha
 
     tab.click("Sign out")
     expect tab.is_visible("Sign in")
+  })
+}
+
+test "choosing a password by a link asks too, before it signs out whoever has a draft" {
+  play(() => {
+    class = new_class()
+    (essay, ann) = (class.assign("Zoos"), class.enroll("Ann"))
+    tab = ann.client.open_tab(essay.address())
+    begin_marking(tab)
+
+    since = checkpoint()
+    anonymous().send(Server.reset.send_link("tess@example.com"))
+    tab.visit("/reset#{mailed_code("Tess", since)}")
+    tab.type("Password", "another-password")
+    tab.click("Set password")
+    tab.click("Sign in with it")
+    tab.click("Cancel")
+    tab.visit(essay.address())
+    expect tab.value("Note on Style") == secret
   })
 }
