@@ -19,6 +19,9 @@ import ./welcome { Welcome }
 // A draft holds hidden marks, which the next person at a shared computer could dig out.
 const config = site.Config { erase_unsent_at_sign_out: true }
 
+// This one asks before it erases them.
+claim never uses Server.sign_out except [layout.sign_out]
+
 // This takes a screen's place if there's no such address, or if a query that the screen awaits is
 // refused.
 view ErrorPage(error: CallError) at else in Layout {

@@ -70,7 +70,7 @@ pub view Frame(user_name: Str, links: view(), children: view()) {
 }
 
 // Signing out erases drafts, and one of those may be a whole essay.
-fn sign_out() {
+pub fn sign_out() {
   may_erase = drafts.all.is_empty()
     or await dialog.confirm(
       "Erase your unsaved work?",
