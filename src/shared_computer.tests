@@ -158,6 +158,7 @@ test "choosing a password by a link asks too, before it signs out whoever has a 
     since = checkpoint()
     anonymous().send(Server.reset.send_link("tess@example.com"))
     tab.visit("/reset#{mailed_code("Tess", since)}")
+    expect tab.has_text(css("main"), "There's unsaved work on this computer.")
     tab.type("Password", "another-password")
     tab.click("Set password")
     tab.click("Sign in with it")

@@ -1,4 +1,5 @@
 // A form that asks for a link by email, and the form that a reset link or an invitation opens.
+import drafts
 import router
 import ../../src/reset
 import ./layout { Field, VisitorLayout }
@@ -36,7 +37,7 @@ view ChoosePassword() at "/reset" in VisitorLayout {
   if @is_set and router.fragment().is_empty() {
     <p role="status">"Your password has been set."</p>
     // Someone else may be signed in on this browser.
-    <button class="primary" autofocus on.click={Server.sign_out("/")}>"Sign in with it"</button>
+    <button class="primary" autofocus on.click={await layout.sign_out()}>"Sign in with it"</button>
   } else {
     <form
       class="card"
@@ -46,6 +47,12 @@ view ChoosePassword() at "/reset" in VisitorLayout {
         router.replace("/reset")
       }
     >
+      // A new password ends its owner's session, after which it's too late to save anything.
+      if not drafts.all.is_empty() {
+        <p class="alert warning">
+          "There's unsaved work on this computer. If it's yours, save it or hand it in first, or it will be erased."
+        </p>
+      }
       <Field label="Password" name="password" type="password" required autocomplete="new-password"/>
       <button class="primary">"Set password"</button>
       <a href="/forgot-password">"Get a new link"</a>
