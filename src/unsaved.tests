@@ -1,8 +1,8 @@
 // Nothing long that someone has typed is lost before they save it or throw it away.
-import test_tabs { css }
-import server/scenarios { wait }
+import test_tabs { BrowserTab }
+import server/scenarios { wait, TestClient }
 import ./main { play }
-import ./school { one_hand_in }
+import ./school { choose, one_hand_in }
 
 with scenarios, test_tabs
 
@@ -16,5 +16,85 @@ test "a rewrite of work that's been handed in is still there after a weekend" {
     tab.close()
     wait(48h)
     expect ann.client.open_tab(essay.address()).screen().contains("A long rewrite.")
+  })
+}
+
+// Every form that has a textarea. `opener` is the button that shows it, if it needs one.
+table LongForm    | opener: Str         | field: Str                       | submit: Str {
+  hand_in         | ""                  | "Your work"                      | "Hand in"
+  new_text        | "Change my text"    | "Your work"                      | "Save my text"
+  new_marks       | "Change my marks"   | "Note on Style"                  | "Save my marks"
+  reminder        | ""                  | "What will you check next time?" | "Save my note"
+  marking         | ""                  | "Overall comment (optional)"     | "Save marks"
+  rubric          | ""                  | "Quality 1 at level 1"           | "Save the rubric"
+  new_assignment  | "Set an assignment" | "Instructions"                   | "Set it"
+  edit_assignment | "Edit"              | "Instructions"                   | "Save"
+}
+
+// Sets up a class, and returns whose form this is, and the address of its screen.
+fn LongForm.set_up(self) -> (TestClient, Text) {
+  (essay, ann) = one_hand_in([2, 2, 2, 2])
+  class = essay.class
+  if self is :reminder {
+    essay.mark(ann, [2, 2, 2, 2])
+    essay.release(ann)
+  }
+
+  match self {
+    :hand_in => (ann.client, class.assign("Exams").address())
+    :new_text | :new_marks | :reminder => (ann.client, essay.address())
+    :marking => (class.teacher, "{essay.address()}/{ann.id}")
+    :rubric => (class.teacher, "/classes/{class.id}/rubric/edit")
+    :new_assignment => (class.teacher, "/classes/{class.id}")
+    :edit_assignment => (class.teacher, essay.address())
+  }
+}
+
+const typed = "Some hours of work."
+
+fn LongForm.begin(self, tab: BrowserTab) {
+  if not @opener.is_empty() { tab.click(@opener) }
+  if self is :hand_in | :marking { choose(tab, [1, 1, 1, 1]) }
+  if self is :new_assignment { tab.type("Title", "Exams") }
+  tab.type(@field, typed)
+  wait(5s)
+}
+
+test "each long form keeps its draft until it's saved, and signing out asks until then" {
+  set_time_limit(5m)
+  play(() => {
+    form = LongForm.all[each(0..LongForm.all.size)]
+    (client, address) = form.set_up()
+    first = client.open_tab(address)
+    form.begin(first)
+    first.press("escape")
+    first.close()
+    wait(48h)
+
+    home = client.open_tab("/")
+    home.click("Sign out")
+    expect home.is_visible("Erase and sign out")
+    home.close()
+
+    tab = client.open_tab(address)
+    expect tab.value(form.field) == typed
+    tab.click(form.submit)
+    tab.click("Sign out")
+    expect tab.is_visible("Sign in")
+  })
+}
+
+test "Cancel throws a draft away" {
+  set_time_limit(5m)
+  play(() => {
+    form: LongForm = each(:new_text, :new_marks, :rubric, :new_assignment, :edit_assignment)
+    (client, address) = form.set_up()
+    tab = client.open_tab(address)
+    form.begin(tab)
+    tab.click("Cancel")
+    tab.visit(address)
+    expect not tab.screen().contains(typed)
+    tab.click("Sign out")
+    expect tab.is_visible("Sign in")
   })
 }
