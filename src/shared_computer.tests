@@ -100,10 +100,11 @@ test "so does an unsaved change to a student's marks, or to their note to themse
 
     tab.reload()
     expect tab.screen().contains(secret)
+    sign_out_and_erase(tab)
     for name in ["Tess", "Ann"] {
-      tab.click("Sign out")
       sit_down(tab, name, essay.address())
       expect_no_trace(tab)
+      tab.click("Sign out")
     }
   })
 }

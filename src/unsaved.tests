@@ -2,7 +2,8 @@
 import test_tabs { BrowserTab }
 import server/scenarios { wait, TestClient }
 import ./main { play }
-import ./school { choose, one_hand_in }
+import ./rubrics
+import ./school { choose, new_class, one_hand_in }
 
 with scenarios, test_tabs
 
@@ -96,5 +97,29 @@ test "Cancel throws a draft away" {
     expect not tab.screen().contains(typed)
     tab.click("Sign out")
     expect tab.is_visible("Sign in")
+  })
+}
+
+test "a rubric's draft keeps its new qualities, and is only listed once a hand-in rules them out" {
+  set_time_limit(2m)
+  play(() => {
+    class = new_class()
+    address = "/classes/{class.id}/rubric/edit"
+    tab = class.teacher.open_tab(address)
+    tab.click("Add a quality")
+    tab.type("Quality 5", "Voice")
+    tab.visit("/")
+    is_in_use = each(false, true)
+    if is_in_use {
+      class.assign("Zoos").hand_in(class.enroll("Ann"), [1, 1, 1, 1])
+    }
+
+    tab.visit(address)
+    expect tab.screen().contains("Voice")
+    tab.type("Quality 1 at level 1", typed)
+    tab.click("Save the rubric")
+    saved = class.teacher.send(Server.rubrics.of_class(class.id))
+    expect saved.qualities[0].descriptions[0] == typed
+    expect saved.qualities.size == if is_in_use { 4 } else { 5 }
   })
 }

@@ -1,9 +1,16 @@
 // The dialogs in which a teacher sets an assignment and edits one.
+import drafts
 import editing { Draft }
 import router
 import widgets/dialog
 import ../../src/assignments { Assignment }
 import ./layout { Field, FormButtons }
+
+// A draft belongs to its screen, so the two dialogs can use one name.
+const draft_name = "assignment"
+
+// If so, this screen's dialog should start out open.
+pub fn has_draft() -> Bool { drafts.exists(draft_name) }
 
 pub view NewAssignmentDialog(class_id: Text, on.close) {
   var draft = Draft<Assignment>.blank()
@@ -19,7 +26,14 @@ pub view NewAssignmentDialog(class_id: Text, on.close) {
     >
       <h2>"New assignment"</h2>
       <AssignmentFields assignment={edit @draft}/>
-      <FormButtons submit="Set it" on.cancel={on.close()}/>
+      <drafts.Autosave name={draft_name}/>
+      <FormButtons
+        submit="Set it"
+        on.click={
+          form.reset()
+          on.close()
+        }
+      />
     </form>
   </dialog.AlertDialog>
 }
@@ -38,7 +52,14 @@ pub view EditAssignmentDialog(class_id: Text, id: Text, saved: Assignment, on.cl
     >
       <h2>"Edit the assignment"</h2>
       <AssignmentFields assignment={edit @draft}/>
-      <FormButtons submit="Save" on.cancel={on.close()}/>
+      <drafts.Autosave name={draft_name}/>
+      <FormButtons
+        submit="Save"
+        on.click={
+          form.reset()
+          on.close()
+        }
+      />
     </form>
   </dialog.AlertDialog>
 }

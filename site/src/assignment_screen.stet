@@ -64,7 +64,7 @@ view AssignmentScreen(
 view TeacherButtons(class_id: Text, id: Text, assignment: Assignment) {
   live decision = calls.deciding_on(assignment)
   live can_delete = Server.assignments.can_delete(class_id, id)
-  var is_editing = false
+  var is_editing = assignment_forms.has_draft()
 
   fn delete() {
     question = "Delete “{assignment.title}”?"

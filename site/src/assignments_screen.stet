@@ -10,7 +10,7 @@ import ./wording
 view AssignmentsScreen(class_id: Text) at "/classes/{class_id}" in ClassLayout {
   live class = await Server.classes.one(class_id)
   live listed = await Server.assignments.list(class_id)
-  var is_adding = false
+  var is_adding = assignment_forms.has_draft()
 
   <title>{@class.name}</title>
   <header>

@@ -67,7 +67,7 @@ view JoinDialog(on.close) {
         required
         autofocus
       />
-      <FormButtons submit="Join" on.cancel={on.close()}/>
+      <FormButtons submit="Join" on.click={on.close()}/>
     </form>
   </dialog.Dialog>
 }
@@ -99,7 +99,7 @@ view StartDialog(on.close) {
         <p class="muted">
           "{point.rubric.qualities.map(it => it.name).join(", ")}. You can change any of it next."
         </p>
-        <FormButtons submit="Start" on.cancel={on.close()}/>
+        <FormButtons submit="Start" on.click={on.close()}/>
       }
     </form>
   </dialog.Dialog>

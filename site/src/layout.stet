@@ -96,10 +96,10 @@ pub view Empty(icon: icons.Drawing, title: Str, children: view()) {
   </div>
 }
 
-// The end of a form that can be left without saving.
-pub view FormButtons(submit: Str, on.cancel) {
+// The end of a form that can be left without saving. `on.click` is for its Cancel button.
+pub view FormButtons(submit: Str, ...button) {
   <footer>
-    <button type="button" on.click={on.cancel()}>"Cancel"</button>
+    <button type="button" ...>"Cancel"</button>
     <button class="primary">{submit}</button>
   </footer>
 }

@@ -1,4 +1,5 @@
 // A student's work between handing it in and its release, when they can still change their mind.
+import drafts
 import editing { Draft }
 import icons { Icon }
 import ../../share/marks { Marksheet }
@@ -8,9 +9,12 @@ import ./layout { FormButtons }
 import ./levels { ChosenLevels, MarkFields }
 import ./paper { Paper }
 
+const text_draft = "new text"
+const marks_draft = "new marks"
+
 pub view OwnWork(class_id: Text, assignment_id: Text, rubric: Rubric, work: Work, due: Moment?) {
-  var is_editing_text = false
-  var is_editing_marks = false
+  var is_editing_text = drafts.exists(text_draft) and work.stage is :handed_in
+  var is_editing_marks = drafts.exists(marks_draft)
 
   sheet = work.self_marks else return
 
@@ -80,7 +84,14 @@ view TextEditor(class_id: Text, assignment_id: Text, text: WorkText, on.close) {
       autofocus
     ></textarea>
     <p class="muted">"A new text counts as handed in when you save it."</p>
-    <FormButtons submit="Save my text" on.cancel={on.close()}/>
+    <drafts.Autosave name={text_draft}/>
+    <FormButtons
+      submit="Save my text"
+      on.click={
+        form.reset()
+        on.close()
+      }
+    />
   </form>
 }
 
@@ -97,6 +108,13 @@ view MarksEditor(class_id: Text, assignment_id: Text, rubric: Rubric, sheet: Mar
     }
   >
     <MarkFields rubric={rubric} sheet={edit @draft}/>
-    <FormButtons submit="Save my marks" on.cancel={on.close()}/>
+    <drafts.Autosave name={marks_draft}/>
+    <FormButtons
+      submit="Save my marks"
+      on.click={
+        form.reset()
+        on.close()
+      }
+    />
   </form>
 }

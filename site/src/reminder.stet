@@ -1,4 +1,5 @@
 // Carries what a student has learned from one result to the next time that they mark.
+import drafts
 import editing { Draft }
 import icons { Icon }
 import widgets/toasts
@@ -32,6 +33,7 @@ view ReminderForm(class_id: Text, note: Note) {
     <p class="muted">
       "Only you can read this note. You'll be shown it when you next mark yourself."
     </p>
+    <drafts.Autosave name="note"/>
     <div class="row">
       <button>"Save my note"</button>
       <a class="end" href="/classes/{class_id}/judgment">"See your judgment over time"</a>

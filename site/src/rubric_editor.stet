@@ -1,4 +1,5 @@
 // Where a teacher changes the rubric.
+import drafts
 import editing { Draft }
 import icons { Icon }
 import router
@@ -48,7 +49,14 @@ view RubricEditor(class_id: Text) at "/classes/{class_id}/rubric/edit" in ClassL
       <LevelFields draft={edit @draft}/>
       <QualityList draft={edit @draft}/>
     }
-    <FormButtons submit="Save the rubric" on.cancel={close()}/>
+    <drafts.Autosave name={if @is_in_use { "descriptions" } else { "rubric" }}/>
+    <FormButtons
+      submit="Save the rubric"
+      on.click={
+        form.reset()
+        close()
+      }
+    />
   </form>
 }
 
