@@ -1,7 +1,8 @@
 // Nothing long that someone has typed is lost before they save it or throw it away.
-import test_tabs { BrowserTab }
+import test_tabs { css, BrowserTab }
 import server/scenarios { wait, TestClient }
 import ./main { play }
+import ./roster
 import ./rubrics
 import ./school { choose, new_class, one_hand_in }
 
@@ -121,5 +122,27 @@ test "a rubric's draft keeps its new qualities, and is only listed once a hand-i
     saved = class.teacher.send(Server.rubrics.of_class(class.id))
     expect saved.qualities[0].descriptions[0] == typed
     expect saved.qualities.size == if is_in_use { 4 } else { 5 }
+  })
+}
+
+test "a student can find their draft, and throw it away, when its assignment or their place has gone" {
+  play(() => {
+    class = new_class()
+    (ann, essay) = (class.enroll("Ann"), class.assign("Zoos"))
+    tab = ann.client.open_tab(essay.address())
+    LongForm.hand_in.begin(tab)
+    tab.visit("/")
+    if each(true, false) {
+      essay.delete()
+    } else {
+      class.teacher.send(Server.roster.set_removed(class.id, ann.id, true))
+    }
+
+    wait(5s)
+    tab.click(css("a[href='{essay.address()}']"))
+    expect tab.screen().contains(typed)
+    tab.click("Discard")
+    tab.visit("/")
+    expect tab.count(css("a[href='{essay.address()}']")) == 0
   })
 }
