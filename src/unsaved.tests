@@ -62,7 +62,7 @@ fn LongForm.begin(self, tab: BrowserTab) {
   wait(5s)
 }
 
-test "each long form keeps its draft until it's saved, and signing out asks until then" {
+test "each long form keeps its draft until it's saved, with a link to it and a question at sign-out" {
   set_time_limit(5m)
   play(() => {
     form = LongForm.all[each(0..LongForm.all.size)]
@@ -74,6 +74,7 @@ test "each long form keeps its draft until it's saved, and signing out asks unti
     wait(48h)
 
     home = client.open_tab("/")
+    expect home.count(css(".unsaved a[href='{address}']")) == 1
     home.click("Sign out")
     expect home.is_visible("Erase and sign out")
     home.close()
