@@ -41,7 +41,7 @@ The brief is silent on these. Each says what the app does today.
 - A student can change their text until it's marked, and their marks until release. They're told when it has been marked.
 - If a text changes while its teacher is marking it, their next save is stopped once. If they had left the screen, their draft is listed for them to read, and they mark again.
 - A text can have up to 50,000 characters. Until it's handed in, its draft is kept only on the student's device.
-- A text, marks, a note, a rubric or an assignment is kept on the device as a draft until it's saved or canceled. Signing out asks before it erases one. A draft goes without a question when someone else signs in.
+- A text, marks, a note, a rubric or an assignment is kept on the device as a draft until it's saved or canceled. Every screen links to it, even if its assignment has gone. Signing out asks before it erases one. A draft goes without a question when someone else signs in.
 - Work is taken after its due date and labeled late, which doesn't affect the grade. A changed text counts as handed in when it was changed.
 - Either side can add a note to each mark, and the teacher an overall comment. Those are hidden and fixed along with the marks.
 - A teacher can release one result, or all that are marked. Classmates can still hand in afterward.

@@ -65,7 +65,12 @@ main.flow > :is(form, .stats, .desk, .quality, .with-aside, .card, .row) { margi
 .pin-first thead :is(th, th *) { white-space: normal; vertical-align: bottom }
 dialog.roomy { width: 38rem }
 .person { display: flex; gap: .6rem; align-items: center; padding-block: .25rem }
+.unsaved { flex-wrap: wrap }
 .short-form { max-width: 28rem }
+
+/* A draft whose form has gone follows the screen, which mustn't push it out of sight. */
+.shell { min-height: 0 }
+.leftovers { max-width: 53rem; margin-inline: auto; padding-inline: 1rem }
 
 .sign-in { width: 100%; max-width: 24rem; margin-inline: auto }
 .signed-out { visibility: hidden }

@@ -122,6 +122,7 @@ test "if a session just ends, its draft is hidden, and goes when someone else si
 
     wait(1m)
     expect tab.is_visible("Your session has ended.") and not tab.screen().contains(secret)
+    expect not open_tab(essay.address()).screen().contains(secret)
     for name in ["Bo", "Ann"] {
       sit_down(tab, name, essay.address())
       expect_no_trace(tab)

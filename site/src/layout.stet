@@ -16,6 +16,9 @@ pub view Layout(children: view()) {
   // An invisible screen keeps its typing and its scroll position.
   <div class.signed-out={Server.session_ended}>
     children()
+
+    // This is outside Frame, which isn't drawn for a student who has been removed.
+    <div class="leftovers"><drafts.UnsavedDrafts/></div>
     <dialog.ConfirmDialog/>
     <toasts.ToastList/>
   </div>
@@ -63,10 +66,22 @@ pub view Frame(user_name: Str, links: view(), children: view()) {
       </div>
     </header>
     <main class="flow">
+      <DraftLinks/>
       children()
-      <drafts.UnsavedDrafts/>
     </main>
   </div>
+}
+
+// Nothing else leads to a draft whose assignment has gone.
+view DraftLinks() {
+  live others = drafts.on_other_screens()
+
+  if not @others.is_empty() {
+    <p class="alert warning unsaved">
+      "You have unsaved work on this computer."
+      for i, draft in @others key draft.id { <a href={safe_href(draft.path)}>"Draft {i + 1}"</a> }
+    </p>
+  }
 }
 
 // Signing out erases drafts, and one of those may be a whole essay.
