@@ -1,5 +1,7 @@
+import calls { Edit }
 import test_tabs { css }
 import server/scenarios
+import ./account
 import ./main { play }
 import ./roster
 import ./school { new_class, TestClass, TestStudent }
@@ -142,5 +144,19 @@ test "a teacher's grades have only released results, on the screen and in the do
       "Ann,67,8,11,13",
       "Bo,59,12,,7",
     ]
+  })
+}
+
+test "whatever students call themselves, the list of grades says whose each one is" with test_tabs {
+  play(() => {
+    (class, ann, bo) = a_term()
+    _ = bo.client.send(Server.account.rename(Edit.of("Bo", "Ann")))
+    _ = ann.client.send(Server.account.rename(Edit.of("Ann", each("Ann", "Bo"))))
+    tab = class.teacher.open_tab("/classes/{class.id}/grades")
+    tab.click("Download as CSV")
+    for (email, percent) in [("ann@example.com", 67), ("bo@example.com", 59)] {
+      expect tab.downloads()[0].text().replace("\"", "").contains("{email},{percent},")
+      expect tab.has_text(css("tbody tr", text: email), "{percent}%")
+    }
   })
 }
