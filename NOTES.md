@@ -38,6 +38,7 @@ The brief is silent on these. Each says what the app does today.
 - If the rubric changes under a student's draft, they're told, and each note and level stays with its quality. A level has to be chosen again if its quality was renamed or the levels changed. A removed quality's note goes with it.
 - A grade is the teacher's levels added up, out of the top level on every quality. A percentage is rounded to the nearest whole number.
 - A student's overall grade covers only their released results, so missing work doesn't count as zero.
+- Anyone can change their name, so the roster and the list of grades also have each student's confirmed address.
 - A student can change their text until it's marked, and their marks until release. They're told when it has been marked.
 - If a text changes while its teacher is marking it, their next save is stopped once. If they had left the screen, their draft is listed for them to read, and they mark again.
 - A text can have up to 50,000 characters. Until it's handed in, its draft is kept only on the student's device.

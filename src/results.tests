@@ -133,16 +133,19 @@ test "a teacher's grades have only released results, on the screen and in the do
     class.teacher.send(Server.roster.set_removed(class.id, class.enroll("Di").id, true))
     tab = class.teacher.open_tab("/classes/{class.id}/grades")
     cells = tab.texts(css("tbody :is(th, td)")).filter(text => not text.is_empty())
-    expect cells.chunks(5).map(row => row.join(", "))
-      == ["Al, –, –, –, –", "Ann, 67%, 8 / 16, 11 / 16, 13 / 16", "Bo, 59%, 12 / 16, –, 7 / 16"]
+    expect cells.chunks(6).map(row => row.join(", ")) == [
+      "Al, al@example.com, –, –, –, –",
+      "Ann, ann@example.com, 67%, 8 / 16, 11 / 16, 13 / 16",
+      "Bo, bo@example.com, 59%, 12 / 16, –, 7 / 16",
+    ]
 
     tab.click("Download as CSV")
     expect tab.downloads()[0].body.starts_with("\u{feff}")
     expect tab.downloads()[0].text().lines() == [
-      "Student,Overall %,Zoos (out of 16),Exams (out of 16),Phones (out of 16)",
-      "Al,,,,",
-      "Ann,67,8,11,13",
-      "Bo,59,12,,7",
+      "Student,Email,Overall %,Zoos (out of 16),Exams (out of 16),Phones (out of 16)",
+      `Al,"al@example.com","","","",""`,
+      `Ann,"ann@example.com","67","8","11","13"`,
+      `Bo,"bo@example.com","59","12","","7"`,
     ]
   })
 }
@@ -156,7 +159,7 @@ test "whatever students call themselves, the list of grades says whose each one 
     tab.click("Download as CSV")
     for (email, percent) in [("ann@example.com", 67), ("bo@example.com", 59)] {
       expect tab.downloads()[0].text().replace("\"", "").contains("{email},{percent},")
-      expect tab.has_text(css("tbody tr", text: email), "{percent}%")
+      expect tab.has_text(css("tbody tr", showing: email), "{percent}%")
     }
   })
 }

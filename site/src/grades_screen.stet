@@ -10,12 +10,18 @@ import ../../src/results
 import ../../src/roster { Student }
 import ./class_layout { ClassLayout }
 
-// `percent` is over the student's released results, and is none if they have none.
-data Row { id: Text, name: Text, percent: Int? }
+// `percent` is over the student's released results, and is none if they have none. A name
+// is whatever its student typed, so only `email` says whose grade it is.
+data Row { id: Text, name: Text, email: Text, percent: Int? }
 Row is fields.Fields
 
 fn Row.new(student: Student, released: History) -> Row {
-  Row { id: student.id, name: student.name, percent: released.overall_grade(student.id)?.percent() }
+  Row {
+    id: student.id,
+    name: student.name,
+    email: student.email,
+    percent: released.overall_grade(student.id)?.percent(),
+  }
 }
 
 view GradesScreen(class_id: Text) at "/classes/{class_id}/grades" in ClassLayout {
@@ -51,6 +57,8 @@ view GradesScreen(class_id: Text) at "/classes/{class_id}/grades" in ClassLayout
     view cell(row, field) {
       if field == "name" {
         {row.name}
+      } else if field == "email" {
+        {row.email}
       } else if field == "percent" and row.percent is some(percent) {
         <b>"{percent}%"</b>
       } else if @released.assignments.first_where(it => it.id == field) is some(assignment)
@@ -70,7 +78,10 @@ fn grade_of(assignment: AssignmentOutcomes, student_id: Str) -> Grade? {
 }
 
 fn columns_for(released: History) -> List<data_table.Column> {
-  [data_table.column("name", "Student"), data_table.column("percent", "Overall")]
+  [
+    data_table.column("name", "Student"), data_table.column("email", "Email"),
+    data_table.column("percent", "Overall"),
+  ]
     + released.assignments.map(
       assignment => data_table.column(
         assignment.id,
@@ -82,8 +93,8 @@ fn columns_for(released: History) -> List<data_table.Column> {
 }
 
 fn spreadsheet(rows: [Row], released: History) -> Text {
-  var sheet = csv.Writer.for_people(',', [:words])
-  for title in ["Student", "Overall %"] { sheet.write_cell(title) }
+  var sheet = csv.Writer.for_people(',', [:words, :words])
+  for title in ["Student", "Email", "Overall %"] { sheet.write_cell(title) }
   for assignment in released.assignments {
     sheet.write_cell("{assignment.title} (out of {assignment.outcomes[0].grade.out_of})")
   }
@@ -91,6 +102,7 @@ fn spreadsheet(rows: [Row], released: History) -> Text {
   sheet.end_row()
   for row in rows {
     sheet.write_cell(row.name)
+    sheet.write_cell(row.email)
     sheet.write_cell(number_or_blank(row.percent))
     for assignment in released.assignments {
       sheet.write_cell(number_or_blank(grade_of(assignment, row.id)?.points))
