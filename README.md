@@ -25,6 +25,7 @@ For the six queries and six mutations that touch marks, texts or students' notes
 - A piece of work's marks and text make no difference to what's sent to anyone but its student and their teacher, nor to those two while the student is removed.
 - A student's note to themselves, and whether they have one, makes no difference to what anyone else is sent.
 - What's hidden from someone also makes no difference to what their mutations save.
+- Saving marks, a text or a note puts nothing of them in any other row, where someone else might be sent it. Only the fact that work was handed in, rewritten or marked shows there.
 
 For the five mutations and five queries that save or send work (src/accuracy.stet):
 - A text or a set of marks that's accepted is saved as it was given. A teacher's marks are only accepted if they name the text's current revision.

@@ -306,6 +306,154 @@ pub fn changing_reminder_keeps_secret(
   is_blind(edit db, user, swap, it => reminders.change(user, edit it, class_id, note))
 }
 
+// ## A caller's own secrets
+// The proofs above say nothing of what a caller gives or may see, so they'd let a hand-in keep a
+// total of the student's marks in a row that the teacher is sent.
+
+// Two calls that succeed save the same rows, whatever they were given and whichever secret differs.
+// `own` has the rows that they're meant to write, which are overwritten before the comparison.
+fn save_alike<E: Owned>(
+  edit db: State,
+  swap: Swap,
+  own: (Swap, Swap?),
+  first: fn(edit State) fails E,
+  second: fn(edit State) fails E,
+) -> ProofOnly<Bool> fails nothing {
+  var other = copy db
+
+  // allow(lost-edit): the second world is only for comparing.
+  swap.apply(edit other)
+  first(edit db) catch _ { return proof_only(true) }
+  second(edit other) catch _ { return proof_only(true) }
+  swap.apply(edit db)
+  own.0.apply(edit db)
+  own.0.apply(edit other)
+  if own.1 is some(row) {
+    row.apply(edit db)
+    row.apply(edit other)
+  }
+
+  proof_only(have_same_rows(db, other))
+}
+
+pub fn entry_is_not_copied(
+  edit db: State,
+  edit tx: Tx,
+  edit other_tx: Tx,
+  user: User,
+  swap: Swap,
+  asked: WorkKey,
+  entries: (Entry, Entry),
+) -> ProofOnly<Bool> fails nothing {
+  claim result
+
+  if tx.now != other_tx.now { return proof_only(true) }
+  key: WorkKey = (asked.0, asked.1, user.id)
+  Entry { text, sheet, .. } = entries.0
+  save_alike(
+    edit db,
+    swap,
+    (
+      Swap.text(key, Private(user.id, text)),
+      some(Swap.self_marks(key, Private(user.id, SelfMarks { sheet }))),
+    ),
+    it => work.hand_in(user, edit it, edit tx, key.0, key.1, entries.0),
+    it => work.hand_in(user, edit it, edit other_tx, key.0, key.1, entries.1),
+  )
+}
+
+// A teacher may know that a text has changed, so this compares two calls that both change it.
+pub fn new_text_is_not_copied(
+  edit db: State,
+  edit tx: Tx,
+  edit other_tx: Tx,
+  user: User,
+  swap: Swap,
+  asked: WorkKey,
+  was: (WorkText, WorkText),
+  now: (WorkText, WorkText),
+) -> ProofOnly<Bool> fails nothing {
+  claim result
+
+  if tx.now != other_tx.now or was.0 == now.0 or was.1 == now.1 { return proof_only(true) }
+  save_alike(
+    edit db,
+    swap,
+    (Swap.text((asked.0, asked.1, user.id), Private(user.id, now.0)), none),
+    it => {
+      _ = work.change_text(user, edit it, edit tx, asked.0, asked.1, Edit.of(was.0, now.0))
+    },
+    it => {
+      _ = work.change_text(user, edit it, edit other_tx, asked.0, asked.1, Edit.of(was.1, now.1))
+    },
+  )
+}
+
+pub fn new_self_marks_are_not_copied(
+  edit db: State,
+  user: User,
+  swap: Swap,
+  asked: WorkKey,
+  sheets: (Edit<Marksheet>, Edit<Marksheet>),
+  any_marks: Private<SelfMarks>,
+) -> ProofOnly<Bool> fails nothing {
+  claim result
+
+  save_alike(
+    edit db,
+    swap,
+    (Swap.self_marks((asked.0, asked.1, user.id), any_marks), none),
+    it => {
+      _ = work.change_marks(user, edit it, asked.0, asked.1, sheets.0)
+    },
+    it => {
+      _ = work.change_marks(user, edit it, asked.0, asked.1, sheets.1)
+    },
+  )
+}
+
+pub fn teacher_marks_are_not_copied(
+  edit db: State,
+  user: User,
+  swap: Swap,
+  key: WorkKey,
+  revision: Seen<Int>,
+  feedback: (Edit<Feedback?>, Edit<Feedback?>),
+  any_marks: Private<TeacherMarks>,
+) -> ProofOnly<Bool> fails nothing {
+  claim result
+
+  save_alike(
+    edit db,
+    swap,
+    (Swap.teacher_marks(key, any_marks), none),
+    it => {
+      _ = marking.save(user, edit it, key.0, key.1, key.2, revision, feedback.0)
+    },
+    it => {
+      _ = marking.save(user, edit it, key.0, key.1, key.2, revision, feedback.1)
+    },
+  )
+}
+
+pub fn reminder_is_not_copied(
+  edit db: State,
+  user: User,
+  swap: Swap,
+  class_id: Text,
+  notes: (Edit<Note>, Edit<Note>),
+) -> ProofOnly<Bool> fails nothing {
+  claim result
+
+  save_alike(
+    edit db,
+    swap,
+    (Swap.reminder(class_id, user.id, Private<Note>(user.id, "")), none),
+    it => { _ = reminders.change(user, edit it, class_id, notes.0) },
+    it => { _ = reminders.change(user, edit it, class_id, notes.1) },
+  )
+}
+
 // ## Grades
 
 // Released or not, a student's marks make no difference to any grade.
