@@ -14,10 +14,13 @@ import server/private_rows
 import server/saved_state
 import ./access
 import ./accuracy  // so that its claims are proved
+import ./marking
 import ./people
+import ./reminders
 import ./routes
 import ./secrecy  // so that its claims are proved
 import ./state { database }
+import ./work
 
 // Only these can look inside a private row.
 claim never uses private_rows.read_as except [
@@ -26,6 +29,15 @@ claim never uses private_rows.read_as except [
   access.Seat.teacher_marks,
   access.Seat.own_reminder,
   state.State.rules,
+]
+
+// A private row can be compared with `==`, so any code that could make one could test a guess.
+claim never uses private_rows.Private.new except [
+  work.hand_in,
+  work.change_text,
+  work.change_marks,
+  marking.save,
+  reminders.change,
 ]
 
 fn main() {

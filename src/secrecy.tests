@@ -7,7 +7,10 @@ import ./account { signed_in }
 import ./main { play }
 import ./marking { Release }
 import ./school { one_hand_in, TestAssignment, TestStudent }
+import ./people
 import ./roster
+import ./rubrics
+import ./templates
 
 with scenarios
 
@@ -22,6 +25,8 @@ fn ask_about(essay: TestAssignment, student: TestStudent, outsider: TestClient) 
   _ = outsider.post_call(Server.roster.student_name(class_id, student.id))
   _ = outsider.post_call(Server.work.mine(class_id, essay.id))
   _ = outsider.post_call(essay.changing_text("Better."))
+  _ = outsider.post_call(Server.people.withdraw(student.id))
+  _ = outsider.post_call(Server.rubrics.change(class_id, Edit.of(templates.essay, templates.essay)))
 }
 
 test "before release, nobody else can tell what a student's marks are, or that they've changed" {
