@@ -133,6 +133,8 @@ pub fn progress_is_as_saved(
     every sent in result {
       key = (class_id, assignment_id, sent.student_id)
       is_grade_of(sent.grade, db, key)
+        and sent.stage == db.hand_ins.row(key)?.stage
+        and sent.handed_in_at == db.hand_ins.row(key)?.at
         and sent.levels
           == (saved_teacher_marks(db, key)?.sheet.marks.map(mark => mark.level) else [])
     }
@@ -270,6 +272,13 @@ pub fn only_chosen_results_are_released(
     every key: WorkKey {
       is_chosen = any it in seen.value { key == (class_id, assignment_id, it.student_id) }
       is_released(db, key) == (is_chosen or is_released(old db, key))
+    }
+  }
+
+  claim if succeeds {
+    every it in seen.value {
+      saved_teacher_marks(old db, (class_id, assignment_id, it.student_id)) is some(given)
+        and given.sheet.marks.map(mark => mark.level) == it.levels
     }
   }
 
