@@ -4,9 +4,12 @@
 The brief is silent on these. Each says what the app does today.
 
 - **May a teacher correct their marks after release?** No. By then they have seen the student's marks, so a correction could let the gap affect the grade. The cost is that a slip can't be mended, so the page asks before it releases.
-- **May the rubric change partway through a course?** Only its descriptions. Its qualities and levels are fixed by the first hand-in, or the chart would compare unlike things.
+- **May the rubric change partway through a course?** Only its descriptions. Its qualities and levels are fixed by the first hand-in, or the chart would compare unlike things. So a typo in a name stays, and a new description also shows on results that were released before it.
 - **Who takes over when a teacher leaves?** Nobody. Their students keep what was released, and the rest stays unreleased.
-- **Should a draft outlast a sign-out?** No. It holds hidden marks, which the next person at a shared computer could read with the browser's tools. The cost is that a half-written essay goes too, even on a student's own laptop, so the page asks first. It can't ask when a session runs out, 30 days after its sign-in, and a draft can be lost then too.
+- **Should a draft outlast a sign-out?** No. It holds hidden marks, which the next person at a shared computer could read with the browser's tools. The cost is that a half-written essay goes too, even on a student's own laptop, so the page asks first. It can't ask when a session ends by itself, and a draft is lost then too: 30 days after its sign-in, or when the account's password is reset or the account is disabled. Keeping drafts on the server would avoid both harms.
+- **Should an idle session end sooner?** It lasts 30 days, so at a shared computer, the next person has the account of a teacher who didn't sign out. An idle timeout would close that, but would also erase drafts.
+- **May any teacher disable or enable any student?** Yes, even one in another teacher's class, or one whom an admin disabled. That could be left to admins.
+- **Should there be a limit on how much an account saves?** There's none beyond Stet's 100,000 saves a day. Each one's reply is kept on the disk for a day, so a student's script that kept saving the longest text could take up to 20 GB.
 
 ## Rules that must always hold
 

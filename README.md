@@ -25,11 +25,11 @@ For the six queries and six mutations that touch marks, texts or students' notes
 - A piece of work's marks and text make no difference to what's sent to anyone but its student and their teacher, nor to those two while the student is removed.
 - A student's note to themselves, and whether they have one, makes no difference to what anyone else is sent.
 - What's hidden from someone also makes no difference to what their mutations save.
-- Saving marks, a text or a note puts nothing of them in any other row, where someone else might be sent it. Only the fact that work was handed in, rewritten or marked shows there.
+- Saving marks, a text or a note puts nothing of them in any row but their own. Other rows only show that work was handed in, rewritten or marked.
 
 For the five mutations and five queries that save or send work (src/accuracy.stet):
-- A text or a set of marks that's accepted is saved as it was given. A teacher's marks are only accepted if they name the text's current revision.
-- A release opens just the results that were chosen, and changes none of the teacher's marks.
+- A text or a set of marks that's accepted is saved as it was given. A teacher's marks are only accepted if they name the text's current revision, and a hand-in if it names the rubric's current qualities and levels.
+- A release opens just the results that were chosen, and only if it names the teacher's saved levels, which it doesn't change.
 - A student gets their own saved text and marks, and their teacher that text and the teacher's marks. From release on, each gets the other's marks too.
 - The grade that either is sent is the teacher's saved levels for that piece of work added up, out of the top level on every quality.
 - A result's gaps are that student's saved levels minus the teacher's, quality by quality. The results have every released piece that their reader may see, and no unreleased one.
@@ -42,7 +42,7 @@ For the sums that the page does on those results (share/):
 ### Where the proofs stop
 - They take Stet's store and its sign-in on trust, and say nothing of a call that panics, or of how long one takes.
 - The rules cover changes, so they don't test rows that an earlier release or a backup left.
-- src/secrecy.stet and src/accuracy.stet cover only the exports that they name, so a new one needs its own proofs.
+- src/secrecy.stet and src/accuracy.stet cover only the exports that they name, so a new one needs its own proofs. The compiler stops any other from opening a hidden row or making one to compare with it, but not from comparing two saved rows, or from copying what its own caller may see.
 - They end at an export's result or a sum's answer. Nothing that the page sends, draws or stores is proved.
 
 ## What's checked at run time
@@ -51,6 +51,7 @@ At every change, and with no proof: that only someone with a teacher's role star
 ## What's only tested
 - That a change that's allowed is accepted, and that each result is listed once and in order. src/model.tests compares the server with a plain model on generated steps.
 - That the page sends what was entered and the revision that it showed, gives those sums the right results, and shows their answers in each figure, list and chart.
+- That a draft's marks stay with the qualities and the text that they were chosen for, and that a draft lasts and can be found (src/changed_rubric.tests, src/marking.tests, src/unsaved.tests).
 - That the other routes give no marks or notes away (src/secrecy.tests, which can't try every argument), and that classes and accounts are kept apart.
 - That the next person at a computer finds nothing of the last one's unsaved marks, once they've signed out (src/shared_computer.tests).
 - Screens that are out of date, marks that race with their release, a text that races with its marking, lost replies, crashes, and the largest inputs.
