@@ -1,31 +1,27 @@
 # Notes
 
 ## Open questions
-The brief is silent on these. Each says what the app does today.
-
-- **May a teacher correct their marks after release?** No. By then they have seen the student's marks, so a correction could let the gap affect the grade. The cost is that a slip can't be mended, so the page asks before it releases.
-- **May the rubric change partway through a course?** Only its descriptions. Its qualities and levels are fixed by the first hand-in, or the chart would compare unlike things. So a typo in a name stays, and a new description also shows on results that were released before it.
-- **Who takes over when a teacher leaves?** Nobody. Their students keep what was released, and the rest stays unreleased.
-- **Should a draft outlast a sign-out?** No. It holds hidden marks, which the next person at a shared computer could read with the browser's tools. The cost is that a half-written essay goes too, even on a student's own laptop, so the page asks first. It can't ask when a session ends by itself, and a draft is lost then too: 30 days after its sign-in, or when the account's password is reset or the account is disabled. Keeping drafts on the server would avoid both harms.
-- **Should an idle session end sooner?** It lasts 30 days, so at a shared computer, the next person has the account of a teacher who didn't sign out. An idle timeout would close that, but would also erase drafts.
-- **May any teacher disable or enable any student?** Yes, even one in another teacher's class, or one whom an admin disabled. That could be left to admins.
-- **Should there be a limit on how much an account saves?** There's none beyond Stet's 100,000 saves a day. Each one's reply is kept on the disk for a day, so a student's script that kept saving the longest text could take up to 20 GB.
+None.
 
 ## Rules that must always hold
 
 ### Who may see and do what
 - **A visitor** can create an account and sign in, and sees nothing else.
 - **A student** joins a class with its code. There they see the rubric, the assignments, and their own work and results. They never see a classmate's name, work or marks.
-- **A teacher** starts classes. In their own, they write the rubric, set assignments, remove students, mark work and release results. They see nothing of another teacher's class, unless they join it as a student. They can see every account's name and address, and invite or disable any student.
-- **An admin** is a teacher who also gives out roles. That opens nobody else's class to them.
+- **A teacher** starts classes. In their own, they write the rubric, set assignments, remove students, mark work and release results. They see nothing of another teacher's class, unless they join it as a student. They can see every account's name and address, invite students, and withdraw a student's invitation unless it's disabled.
+- **An admin** is a teacher who also gives out roles, disables and enables accounts, and withdraws disabled invitations. That opens nobody else's class to them.
 - Nobody is a student in a class that they teach.
+- Nobody takes over a departed teacher's class. Its students keep what was released, and the rest stays unreleased.
+- An account that an admin has disabled stays disabled until an admin says otherwise.
+- Everyone's sign-in ends after 30 minutes without use, give or take two. Typing and clicking are use, and a page that only shows other people's changes isn't.
+- One student's saves leave under 1 GB on the disk in a day, in a class with 40 assignments.
 
 ### Marks
 - My teacher can't see my marks until they release my result.
 - I can't see my teacher's marks, or my grade, until they release it.
 - Only I can hand in my work and choose my marks, and I can't hand it in without them.
 - Only my teacher can mark my work and release the result, and they can't release it unmarked.
-- Once my result is released, my marks never change. Nor do my teacher's, and the release is never taken back.
+- Once my result is released, my marks never change. Nor do my teacher's, even to mend a slip, and the release is never taken back.
 - The text that my teacher marked is the text that's kept.
 - The time of my hand-in is when its text was last saved, so it's fixed once the work is marked.
 - Every set of marks has one of the rubric's levels for each of its qualities.
@@ -36,16 +32,25 @@ The brief is silent on these. Each says what the app does today.
 - Once I sign out, nothing that I typed or chose is left in the page or its storage for the next person.
 - Work that has been handed in is never deleted, and nor is its assignment.
 
+### Unfinished texts
+- What I type before a hand-in, or during a rewrite, is kept with my account. It outlasts a sign-out and a restart.
+- Once the page says that my unfinished text is saved, only I can change or remove it. It goes only when I hand it in or discard it.
+- My unfinished text makes no difference to anything that anyone else sees or can do, even my teacher or an admin.
+- It isn't a hand-in. It changes no handed-in text, time or revision, doesn't fix the rubric, and doesn't stop its assignment being deleted.
+
 ## Other rules
-- A rubric has 1 to 10 qualities, which share 2 to 6 levels, numbered from 1.
+- A rubric has 1 to 10 qualities, which share 2 to 6 levels, numbered from 1. Its descriptions can change at any time, and a new one also shows on earlier results.
 - If the rubric changes under a student's draft, they're told, and each note and level stays with its quality. A level has to be chosen again if its quality was renamed or the levels changed. A removed quality's note goes with it.
 - A grade is the teacher's levels added up, out of the top level on every quality. A percentage is rounded to the nearest whole number.
 - A student's overall grade covers only their released results, so missing work doesn't count as zero.
 - Anyone can change their name, so the roster and the list of grades also have each student's confirmed address.
 - A student can change their text until it's marked, and their marks until release. They're told when it has been marked.
 - If a text changes while its teacher is marking it, their next save is stopped once. If they had left the screen, their draft is listed for them to read, and they mark again.
-- A text can have up to 50,000 characters. Until it's handed in, its draft is kept only on the student's device.
-- A text, marks, a note, a rubric or an assignment is kept on the device as a draft until it's saved or canceled. Every screen links to it, even if its assignment has gone. Signing out asks before it erases one. A draft goes without a question when someone else signs in.
+- A text can have up to 50,000 characters. So can an unfinished one, which saves itself within five seconds of typing.
+- If two devices change an unfinished text, the later one is shown both, and chooses.
+- A student can still find, copy and discard an unfinished text once its assignment is deleted, their work is marked or they're removed.
+- When a sign-in ends, the page hides itself and asks for another. The same person carries on there with what they had typed.
+- A set of marks, a note, a rubric or an assignment is kept on the device as a draft until it's saved or canceled. Every screen links to it, even if its assignment has gone. Signing out asks only if it would erase one, or a text that isn't saved yet. A draft goes without a question when someone else signs in.
 - Work is taken after its due date and labeled late, which doesn't affect the grade. A changed text counts as handed in when it was changed.
 - Either side can add a note to each mark, and the teacher an overall comment. Those are hidden and fixed along with the marks.
 - A teacher can release one result, or all that are marked. Classmates can still hand in afterward.
