@@ -163,3 +163,18 @@ test "whatever students call themselves, the list of grades says whose each one 
     }
   })
 }
+
+test "the headings of the list of grades end on one line, whether or not a title wraps"
+    with test_tabs {
+  play(() => {
+    (class, ann, _) = a_term()
+    class.assign(each("Art", "Should phones be allowed in class, and who should decide?"))
+      .finish(ann, own: [1, 1, 1, 1], given: [2, 2, 2, 2])
+    tab = class.teacher.open_tab("/classes/{class.id}/grades")
+    headings = tab.bounding_boxes(css("thead th span"))
+    expect headings.size == 7 and is_near(headings[3].y, headings[0].y)
+    for it in headings {
+      expect is_near(it.y + it.height, headings[0].y + headings[0].height)
+    }
+  })
+}
