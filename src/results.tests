@@ -164,17 +164,25 @@ test "whatever students call themselves, the list of grades says whose each one 
   })
 }
 
-test "the headings of the list of grades end on one line, whether or not a title wraps"
+test "each table's headings end on one line, on a laptop or a phone, even if a title wraps"
     with test_tabs {
   play(() => {
     (class, ann, _) = a_term()
     class.assign(each("Art", "Should phones be allowed in class, and who should decide?"))
       .finish(ann, own: [1, 1, 1, 1], given: [2, 2, 2, 2])
-    tab = class.teacher.open_tab("/classes/{class.id}/grades")
-    headings = tab.bounding_boxes(css("thead th span"))
-    expect headings.size == 7 and is_near(headings[3].y, headings[0].y)
-    for it in headings {
-      expect is_near(it.y + it.height, headings[0].y + headings[0].height)
+    tab = class.teacher.open_tab("/")
+    if each(false, true) {
+      tab.resize(390, 800)
+      tab.add_touch_screen()
+    }
+
+    for (screen, count) in [("grades", 7), ("judgment", 6)] {
+      tab.visit("/classes/{class.id}/{screen}")
+      headings = tab.bounding_boxes(css("thead th span"))
+      expect headings.size == count
+      for it in headings {
+        expect is_near(it.y + it.height, headings[0].y + headings[0].height)
+      }
     }
   })
 }
