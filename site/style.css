@@ -62,7 +62,12 @@ textarea.work-text { width: 100%; min-height: 24rem; max-height: 60dvh }
 
 main.flow > :is(form, .stats, .desk, .quality, .with-aside, .card, .row) { margin-top: 1.75rem }
 @media screen { .pin-first { max-height: 75dvh } }
+
+/* Headings wrap upward from one line, so a plain one gets the room that a sorting button has. */
 .pin-first thead :is(th, th *) { white-space: normal; vertical-align: bottom }
+.pin-first thead th > button { height: auto; padding-block: .3rem; border-block-width: 0 }
+.pin-first thead th > span { display: inline-block; margin-block: .3rem }
+
 dialog.roomy { width: 38rem }
 .person { display: flex; gap: .6rem; align-items: center; padding-block: .25rem }
 .unsaved { flex-wrap: wrap }

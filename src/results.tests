@@ -1,5 +1,5 @@
 import calls { Edit }
-import test_tabs { css }
+import test_tabs { css, open_blank_tab }
 import server/scenarios
 import ./account
 import ./main { play }
@@ -170,12 +170,14 @@ test "each table's headings end on one line, on a laptop or a phone, even if a t
     (class, ann, _) = a_term()
     class.assign(each("Art", "Should phones be allowed in class, and who should decide?"))
       .finish(ann, own: [1, 1, 1, 1], given: [2, 2, 2, 2])
-    tab = class.teacher.open_tab("/")
+    tab = open_blank_tab()
     if each(false, true) {
       tab.resize(390, 800)
       tab.add_touch_screen()
     }
 
+    tab.visit("/")
+    account.sign_in_by_form(tab, "Tess", "a-password")
     for (screen, count) in [("grades", 7), ("judgment", 6)] {
       tab.visit("/classes/{class.id}/{screen}")
       headings = tab.bounding_boxes(css("thead th span"))
