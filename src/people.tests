@@ -1,10 +1,11 @@
-import test_tabs { open_tab }
+import test_tabs { css, open_tab }
 import server/scenarios { TestClient, anonymous, checkpoint }
 import ./account { email_of, mailed_code, signed_in }
 import ./main { play }
 import ./people
 import ./reset
 import ./roles { Role }
+import ./school { new_class }
 
 // Returns someone whom the admin has invited, and their account's id.
 pub fn invited(name: Str, role: Role = :student) -> (TestClient, Text) {
@@ -58,5 +59,66 @@ test "an admin can disable another, even the first, but not themselves" with sce
     ann.send(Server.people.set_disabled(id_of(ann, "admin"), true))
     expect first.send(Server.people.list()) fails e and e.kind is :signed_out
     expect ann.send(Server.people.set_disabled(ann_id, true)) fails e and e.kind is :forbidden
+  })
+}
+
+fn can_sign_in(name: Str) -> Bool {
+  anonymous().post_call(Server.account.sign_in(email_of(name), "a-password")).status() == 200
+}
+
+test "no teacher disables a student or enables them, not even their own" with scenarios {
+  play(() => {
+    class = new_class()
+    (ann, (otto, _), admin) = (class.enroll("Ann"), invited("Otto", :teacher), signed_in("admin"))
+    for is_disabled in [true, false] {
+      changing = Server.people.set_disabled(ann.id, is_disabled)
+      for teacher in [class.teacher, otto] {
+        expect teacher.send(changing) fails e and e.kind is :forbidden
+      }
+
+      expect can_sign_in("Ann") == is_disabled
+      admin.send(changing)
+      expect can_sign_in("Ann") != is_disabled
+    }
+  })
+}
+
+// Tess invites Cy and Di, and the admin disables Cy. Returns Otto, another teacher, and the admin.
+fn two_invitations() -> (TestClient, TestClient) {
+  ((tess, _), (otto, _)) = (invited("Tess", :teacher), invited("Otto", :teacher))
+  admin = signed_in("admin")
+  for name in ["Cy", "Di"] {
+    tess.send(Server.people.invite(name, email_of(name), :student))
+  }
+
+  admin.send(Server.people.set_disabled(id_of(admin, "Cy"), true))
+  (otto, admin)
+}
+
+test "a teacher withdraws any student's invitation but a disabled one" with scenarios {
+  play(() => {
+    (otto, admin) = two_invitations()
+    withdrawing_cy = Server.people.withdraw(id_of(otto, "Cy"))
+    otto.send(Server.people.withdraw(id_of(otto, "Di")))
+    expect otto.send(withdrawing_cy) fails e and e.kind is :forbidden
+    expect otto.send(Server.people.invite("Cy", email_of("Cy"), :student)) fails _
+    left = admin.send(Server.people.list()).filter(it => it.role is :student)
+    expect left.size == 1 and left[0].name == "Cy" and left[0].is_disabled
+
+    admin.send(withdrawing_cy)
+    expect admin.send(Server.people.list()).all(it => it.role is not :student)
+  })
+}
+
+test "a teacher is only offered to withdraw an invitation that isn't disabled"
+    with scenarios, test_tabs {
+  play(() => {
+    ((otto, _), _) = (two_invitations(), invited("Ann"))
+    tab = otto.open_tab("/people")
+    expect tab.count(css("button[aria-label^='Change ']")) == 1
+    tab.click("Change di@example.com")
+    expect tab.texts(test_tabs.role(:menuitem)) == ["Withdraw the invitation"]
+    tab.click("Withdraw the invitation")
+    expect tab.is_visible("cy@example.com") and not tab.is_visible("di@example.com")
   })
 }
