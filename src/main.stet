@@ -10,6 +10,7 @@ import server/compression
 import server/config
 import server/earlier_pages
 import server/http
+import server/members
 import server/private_rows
 import server/saved_state
 import ./access
@@ -39,6 +40,12 @@ claim never uses private_rows.Private.new except [
   marking.save,
   reminders.change,
 ]
+
+// These two have claims about who may call them. Removing an account would free its address.
+claim never uses members.disable except [people.set_disabled]
+claim never uses members.enable except [people.set_disabled]
+claim never uses members.withdraw_invitation except [people.withdraw]
+claim never uses members.remove_account except [people.withdraw]
 
 fn main() {
   system.private_file_modes()  // so that this machine's other users can't read what it saves

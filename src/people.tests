@@ -1,5 +1,5 @@
 import test_tabs { css, open_tab }
-import server/scenarios { TestClient, anonymous, checkpoint }
+import server/scenarios { TestClient, anonymous, checkpoint, kill, start }
 import ./account { email_of, mailed_code, signed_in }
 import ./main { play }
 import ./people
@@ -120,5 +120,46 @@ test "a teacher is only offered to withdraw an invitation that isn't disabled"
     expect tab.texts(test_tabs.role(:menuitem)) == ["Withdraw the invitation"]
     tab.click("Withdraw the invitation")
     expect tab.is_visible("cy@example.com") and not tab.is_visible("di@example.com")
+  })
+}
+
+// What anyone but an admin could try, to get Cy back in.
+type Attempt = enable | withdraw | invite | invite_in_capitals | set_role | use_link | restart
+type Attempts = List<Attempt> where it.size <= 6
+
+test "whatever others try, a disabled account stays disabled" (
+  has_accepted: Bool,
+  attempts: Attempts,
+) with scenarios {
+  set_time_limit(2m)
+  play(() => {
+    ((otto, _), admin, since) = (invited("Otto", :teacher), signed_in("admin"), checkpoint())
+    inviting = Server.people.invite("Cy", email_of("Cy"), :student)
+    otto.send(inviting)
+    accepting = Server.reset.set_password(mailed_code("Cy", since), "a-password")
+    if has_accepted { anonymous().send(accepting) }
+    id = id_of(admin, "Cy")
+    admin.send(Server.people.set_disabled(id, true))
+
+    for attempt in attempts {
+      match attempt {
+        :enable => _ = otto.post_call(Server.people.set_disabled(id, false))
+        :withdraw => _ = otto.post_call(Server.people.withdraw(id))
+        :invite => _ = otto.post_call(inviting)
+        :invite_in_capitals =>
+          _ = otto.post_call(Server.people.invite("Cy", "CY@example.com", :student))
+        :set_role => _ = otto.post_call(Server.people.set_role(id, :student))
+        :use_link => _ = anonymous().post_call(accepting)
+        :restart => {
+          kill()
+          start([])
+        }
+      }
+
+      students = admin.send(Server.people.list()).filter(it => it.role is :student)
+      expect students.size == 1 and students[0].is_disabled
+    }
+
+    expect not can_sign_in("Cy")
   })
 }
