@@ -117,7 +117,7 @@ test "if a session just ends, its draft is hidden, and goes when someone else si
     sit_down(tab, "Ann", essay.address())
     begin_marking(tab)
     for is_disabled in [true, false] {
-      class.teacher.send(Server.people.set_disabled(ann.id, is_disabled))
+      signed_in("admin").send(Server.people.set_disabled(ann.id, is_disabled))
     }
 
     wait(1m)

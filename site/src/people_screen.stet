@@ -55,9 +55,11 @@ view PersonMenu(person: Person, is_admin: Bool) {
         "Make {role.name}"
       </menus.MenuItem>
     }
-    <menus.MenuItem on.click={await Server.people.set_disabled(person.id, not person.is_disabled)}>
-      if person.is_disabled { "Enable" } else { "Disable" }
-    </menus.MenuItem>
+    if is_admin {
+      <menus.MenuItem on.click={await Server.people.set_disabled(person.id, not person.is_disabled)}>
+        if person.is_disabled { "Enable" } else { "Disable" }
+      </menus.MenuItem>
+    }
     if person.is_invited {
       <menus.MenuItem on.click={await Server.people.withdraw(person.id)}>
         "Withdraw the invitation"
