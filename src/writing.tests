@@ -1,6 +1,6 @@
 // A student writes on the page, which keeps their unfinished text with their account.
 import test_tabs { open_tab, BrowserTab }
-import server/scenarios { wait }
+import server/scenarios { kill, start, wait }
 import ./account { sign_in_by_form, signed_in }
 import ./main { play }
 import ./people
@@ -40,5 +40,29 @@ test "half an essay is still there after its sign-in has ended and the page is r
     laptop.reload()
     sign_in_by_form(laptop, "Ann", "a-password")
     expect laptop.value("Your work") == "Half an essay"
+  })
+}
+
+type Leaving = sign_out | close | link | session_end
+
+test "however a student leaves a text or a rewrite, it's on another device after a restart" {
+  set_time_limit(5m)
+  play(() => {
+    (essay, ann, laptop) = begin_writing(each(false, true))
+    laptop.type("Your work", " Zoos are\n\narks. 🦓 ")
+    wait(5s)
+    match Leaving.all[each(0..Leaving.all.size)] {
+      :sign_out => {
+        laptop.click("Sign out")
+        expect laptop.is_visible("Sign in")
+      }
+      :close => laptop.close()
+      :link => laptop.click("Classes")
+      :session_end => end_sessions(ann)
+    }
+
+    kill()
+    start([])
+    expect on_device("phone", "Ann", essay.address()).value("Your work") == " Zoos are\n\narks. 🦓 "
   })
 }
