@@ -7,7 +7,7 @@ import ../share/marks { Marksheet, Note }
 import ../share/rubric { Rubric }
 import ./account
 import ./roles { Role }
-import ./state { Assignment, Class, HandIn, State, TeacherMarks, WorkKey, WorkText }
+import ./state { Assignment, Class, HandIn, State, TeacherMarks, Unfinished, WorkKey, WorkText }
 
 pub type Side = teacher | student
 
@@ -180,6 +180,19 @@ fn Seat.sees_marks_by(self, marker: Side, db: State, key: WorkKey) -> Bool {
 // Not even their teacher may read this.
 pub fn Seat.own_reminder(self, db: State) -> Note {
   opened(db.reminders.get((@class_id, @user_id))) else ""
+}
+
+// ## What a student keeps even without a place in the class
+
+pub fn own_unfinished(db: State, user: User, class_id: Str, assignment_id: Str) -> Unfinished {
+  opened(db.unfinished.get((user.id, class_id, assignment_id)))
+    else Unfinished { saved: calls.SavedText {}, exists: false }
+}
+
+// Returns none unless they're still in the class.
+pub fn assignment_title(db: State, user: User, class_id: Str, assignment_id: Str) -> Text? {
+  found = try find_seat(db, user, class_id)
+  Text((try db.assignments.get((found.class_id, assignment_id))).title)
 }
 
 // main.stet lists the functions that may use this.

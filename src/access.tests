@@ -6,6 +6,7 @@ import ./classes
 import ./main { play }
 import ./people { invited }
 import ./school { new_class, TestClass, TestStudent }
+import ./unfinished
 import ./work
 import ./roster
 
@@ -58,7 +59,7 @@ const only_for_teachers = """
   /_calls/* except /_calls/account/* /_calls/reset/* /_calls/session /_calls/sign_out
   /_calls/classes/mine /_calls/classes/one /_calls/classes/join /_calls/rubrics/of_class
   /_calls/assignments/list /_calls/assignments/one /_calls/work/* /_calls/results/released
-  /_calls/reminders/*
+  /_calls/reminders/* /_calls/unfinished/*
   """
 
 // This is called for each of two classes, on one server.
@@ -87,6 +88,10 @@ fn add_work_at_each_stage(class: TestClass, student: TestStudent, name: Str) {
     if stage is not :handed_in { essay.mark(student, [2, 2, 2, 2]) }
     if stage is :released { essay.release(student) }
     _ = essay.as_seen_by(student)
+    student.client.send(unfinished.typing(essay, "A rewrite for {name}"))
+    if stage is :released {
+      student.client.send(unfinished.discarding(essay, unfinished.kept(essay, student).text))
+    }
   }
 }
 

@@ -21,6 +21,7 @@ import ./reminders
 import ./routes
 import ./secrecy  // so that its claims are proved
 import ./state { database }
+import ./unfinished
 import ./work
 
 // Only these can look inside a private row.
@@ -29,6 +30,7 @@ claim never uses private_rows.read_as except [
   access.Seat.self_marks,
   access.Seat.teacher_marks,
   access.Seat.own_reminder,
+  access.own_unfinished,
   state.State.rules,
 ]
 
@@ -39,6 +41,8 @@ claim never uses private_rows.Private.new except [
   work.change_marks,
   marking.save,
   reminders.change,
+  unfinished.write,
+  unfinished.discard,
 ]
 
 // These two have claims about who may call them. Removing an account would free its address.

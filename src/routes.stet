@@ -13,6 +13,7 @@ import ./results
 import ./roster
 import ./rubrics
 import ./state { database }
+import ./unfinished
 import ./work
 
 // To keep one user from filling the server, add `calls_per_tenant` (`stet doc OVERLOAD`).
@@ -34,6 +35,7 @@ pub fn add(edit router: backend.Router) {
   results.add_routes(edit router)
   roster.add_routes(edit router)
   rubrics.add_routes(edit router)
+  unfinished.add_routes(edit router)
   work.add_routes(edit router)
   backend.add_sign_out(edit router, database)
   router.background(() => account_mail.send_codes(database))

@@ -184,6 +184,7 @@ spec fn have_same_rows(a: State, b: State) -> Bool {
     self_marks,
     teacher_marks,
     reminders,
+    unfinished,
   } = a
 
   every id: Text {
@@ -199,6 +200,7 @@ spec fn have_same_rows(a: State, b: State) -> Bool {
         and identical(texts.row(key), b.texts.row(key))
         and identical(self_marks.row(key), b.self_marks.row(key))
         and identical(teacher_marks.row(key), b.teacher_marks.row(key))
+        and identical(unfinished.row(key), b.unfinished.row(key))
     }
 }
 

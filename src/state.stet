@@ -3,6 +3,7 @@
 part class_rules
 part work_rules
 
+import calls { SavedText }
 import server/members
 import server/private_rows { Private }
 import server/saved_state
@@ -59,6 +60,10 @@ pub type Comment = Text where it.char_count() <= 3_000, "Keep this to 3,000 char
 pub data SelfMarks { sheet: Marksheet }
 pub data TeacherMarks { sheet: Marksheet, comment: Comment }
 
+// A row stays once its text has gone, with `exists` false, so that its revision never starts again
+// and a device that's behind can always be told from one that isn't.
+pub data Unfinished { saved: SavedText, exists: Bool }
+
 pub type State {
   // By user id. Show these to others, and not email addresses.
   pub names: store.Table<Text, UserName> = store.Table(),
@@ -79,6 +84,9 @@ pub type State {
 
   // Students' notes to themselves, by class and student.
   pub reminders: store.Table<(Text, Text), Private<Note>> = store.Table(),
+
+  // By student, class and assignment. A row can outlast its assignment.
+  pub unfinished: store.Table<(Text, Text, Text), Private<Unfinished>> = store.Table(),
 }
 
 pub State is store.Tables
@@ -131,6 +139,7 @@ pub State is saved_state.Stored {
       self_marks: _,
       teacher_marks: _,
       reminders: _,
+      unfinished: _,
     } = after
 
     change = Change { before, after, by: tx.user_id, at: tx.now }
@@ -204,5 +213,9 @@ pub State is saved_state.Stored {
     own_reminders =
       tx.keeps_rule("students write their own reminders", change.is_to_own_reminders())
     proved require own_reminders
+
+    own_unfinished =
+      tx.keeps_rule("only its author changes an unfinished text", change.is_to_own_unfinished())
+    proved require own_unfinished
   }
 }

@@ -21,7 +21,13 @@ fn sample_state() -> State {
     add_work(edit db, anns(stage), stage, at: yesterday)
   }
 
+  set_unfinished(edit db, "Zoos are")
   db
+}
+
+fn set_unfinished(edit db: State, text: Text) {
+  row = Unfinished { saved: SavedText { text }, exists: true }
+  db.unfinished.put(("ann", "english", "zoos"), Private("ann", row))
 }
 
 // Ann has a piece of work at each stage, and nobody has handed in Zoos.
@@ -209,4 +215,12 @@ test "students write their own reminders" {
   expected = if user_id == "ann" { "" } else { "students write their own reminders" }
   expect broken_by(user_id, db => db.reminders.put(("english", "ann"), Private("ann", "Plan.")))
     == expected
+}
+
+test "only its author changes an unfinished text" {
+  rule = "only its author changes an unfinished text"
+  user_id = each("ann", "bo", "tess", "")
+  expect broken_by(user_id, db => set_unfinished(edit db, ""))
+    == if user_id == "ann" { "" } else { rule }
+  expect broken_by(user_id, db => db.unfinished.remove(("ann", "english", "zoos"))) == rule
 }

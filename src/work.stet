@@ -6,6 +6,7 @@ import ../share/marks { Grade, Marksheet }
 import ../share/rubric { Outline, Rubric }
 import ./access { Seat }
 import ./state { Comment, HandIn, SelfMarks, State, WorkKey }
+import ./unfinished
 
 pub type Stage = state.Stage
 pub type WorkText = state.WorkText
@@ -78,6 +79,7 @@ export mutation hand_in(
   db.hand_ins.insert(key, HandIn { at: tx.now, revision: 1, stage: :handed_in })
   db.texts.put(key, Private(user.id, entry.text))
   db.self_marks.put(key, Private(user.id, SelfMarks { sheet: entry.sheet }))
+  unfinished.clear(edit db, user, class_id, assignment_id, entry.text)
 }
 
 // A new text counts as handed in now, so a placeholder can't be used to beat the due date.
@@ -102,6 +104,7 @@ export mutation change_text(
     db.texts.put(key, Private(user.id, new_text))
   }
 
+  unfinished.clear(edit db, user, class_id, assignment_id, new_text)
   new_text
 }
 

@@ -114,3 +114,10 @@ fn Change.fits(self, key: WorkKey, sheet: Marksheet?) -> Bool {
 fn Change.is_to_own_reminders(self) -> Bool {
   @after.reminders.all_changes(@before.reminders, (key, _, _) => key.1 == @by)
 }
+
+fn Change.is_to_own_unfinished(self) -> Bool {
+  @after.unfinished.all_changes(
+    @before.unfinished,
+    (key, _, now) => key.0 == @by and now is not none,
+  )
+}
