@@ -46,7 +46,10 @@ export mutation write(
 
   // Once a text is begun, nothing that the teacher does stops its last words from being saved.
   if not row.exists {
-    _ = access.student_seat(db, user, class_id).assignment(db, assignment_id)
+    seat = access.student_seat(db, user, class_id)
+
+    // A rewrite starts from the handed-in text, so deleting all of that is a change.
+    row.saved.text = seat.text(db, seat.work_key(db, assignment_id, user.id)) else ""
   }
 
   if typed.text.char_count() > 50_000 {
@@ -67,8 +70,10 @@ export mutation discard(
   assignment_id: Text,
   seen: Seen<Text>,
 ) {
+  row = access.own_unfinished(db, user, class_id, assignment_id)
+  if not row.exists { return }
   seen.check_unchanged(
-    access.own_unfinished(db, user, class_id, assignment_id).saved.text,
+    row.saved.text,
     message: "You've changed this on another device. Read it again before you discard it.",
   )
   clear(edit db, user, class_id, assignment_id, seen.value)

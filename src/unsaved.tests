@@ -21,10 +21,10 @@ test "a rewrite of work that's been handed in is still there after a weekend" {
   })
 }
 
-// Every form that has a textarea. `opener` is the button that shows it, if it needs one.
+// Every form that keeps a textarea on the device, which is all but a student's text
+// (writing.tests). `opener` is the button that shows it, if it needs one.
 table LongForm    | opener: Str         | field: Str                       | submit: Str {
-  hand_in         | ""                  | "Your work"                      | "Hand in"
-  new_text        | "Change my text"    | "Your work"                      | "Save my text"
+  hand_in         | ""                  | "Note on Style"                  | "Hand in"
   new_marks       | "Change my marks"   | "Note on Style"                  | "Save my marks"
   reminder        | ""                  | "What will you check next time?" | "Save my note"
   marking         | ""                  | "Overall comment (optional)"     | "Save marks"
@@ -44,7 +44,7 @@ fn LongForm.set_up(self) -> (TestClient, Text) {
 
   match self {
     :hand_in => (ann.client, class.assign("Exams").address())
-    :new_text | :new_marks | :reminder => (ann.client, essay.address())
+    :new_marks | :reminder => (ann.client, essay.address())
     :marking => (class.teacher, "{essay.address()}/{ann.id}")
     :rubric => (class.teacher, "/classes/{class.id}/rubric/edit")
     :new_assignment => (class.teacher, "/classes/{class.id}")
@@ -57,6 +57,7 @@ const typed = "Some hours of work."
 fn LongForm.begin(self, tab: BrowserTab) {
   if not @opener.is_empty() { tab.click(@opener) }
   if self is :hand_in | :marking { choose(tab, [1, 1, 1, 1]) }
+  if self is :hand_in { tab.type("Your work", "Exams are fair.") }
   if self is :new_assignment { tab.type("Title", "Exams") }
   tab.type(@field, typed)
   wait(5s)
@@ -90,7 +91,7 @@ test "each long form keeps its draft until it's saved, with a link to it and a q
 test "Cancel throws a draft away" {
   set_time_limit(5m)
   play(() => {
-    form: LongForm = each(:new_text, :new_marks, :rubric, :new_assignment, :edit_assignment)
+    form: LongForm = each(:new_marks, :rubric, :new_assignment, :edit_assignment)
     (client, address) = form.set_up()
     tab = client.open_tab(address)
     form.begin(tab)

@@ -1,10 +1,11 @@
 // A student writes on the page, which keeps their unfinished text with their account.
-import test_tabs { open_tab, BrowserTab }
+import test_tabs { css, open_tab, BrowserTab, TabStorageArea }
 import server/scenarios { kill, start, wait }
 import ./account { sign_in_by_form, signed_in }
 import ./main { play }
 import ./people
-import ./school { new_class, TestAssignment, TestStudent }
+import ./school { choose, new_class, TestAssignment, TestStudent }
+import ./unfinished { kept }
 
 with scenarios, test_tabs
 
@@ -64,5 +65,161 @@ test "however a student leaves a text or a rewrite, it's on another device after
     kill()
     start([])
     expect on_device("phone", "Ann", essay.address()).value("Your work") == " Zoos are\n\narks. 🦓 "
+  })
+}
+
+const saved = "Saved. Only you can see it."
+const not_saved = "Not saved yet."
+
+fn hand_in(tab: BrowserTab, is_rewrite: Bool) {
+  if not is_rewrite { choose(tab, [3, 3, 2, 2]) }
+  tab.click(if is_rewrite { "Save my text" } else { "Hand in" })
+}
+
+// A test can see that a save is waiting on the device, but not what's in it.
+fn may_have(tab: BrowserTab, text: Str) -> Bool {
+  not tab.stored_keys(:unsent).is_empty()
+    or TabStorageArea.all.any(
+      area => tab.stored_keys(area).any(key => tab.stored(area, key)?.contains(text) == true)
+    )
+}
+
+test "a text that's begun at school leaves nothing there, and is handed in from home" {
+  play(() => {
+    is_rewrite = each(false, true)
+    (essay, ann, laptop) = begin_writing(is_rewrite)
+    laptop.type("Your work", "Zoos are arks.")
+    expect laptop.is_visible("Saving…") and may_have(laptop, "arks")
+    wait(5s)
+    expect laptop.is_visible(saved) and not may_have(laptop, "arks")
+    laptop.click("Sign out")
+    expect laptop.is_visible("Sign in") and not may_have(laptop, "arks")
+
+    kill()
+    start([])
+    phone = on_device("phone", "Ann", essay.address())
+    hand_in(phone, is_rewrite)
+    expect essay.as_seen_by(ann).text == "Zoos are arks."
+    for tab in [phone, on_device("laptop", "Ann", essay.address())] {
+      expect tab.is_visible("Change my text") and tab.count(css("textarea")) == 0
+      tab.click("Sign out")
+      expect tab.is_visible("Sign in")
+    }
+
+    expect ann.client.send(Server.unfinished.list()).is_empty()
+  })
+}
+
+test "typing that never pauses is still saved within five seconds, and at most every three" {
+  play(() => {
+    (essay, ann, laptop) = begin_writing(false)
+    for count in 1..=40 {
+      laptop.type("Your work", "a".repeat(count))
+      wait(500ms)
+      expect kept(essay, ann).text.size > count - 10
+    }
+
+    expect kept(essay, ann).revision <= 7
+  })
+}
+
+test "signing out just after typing saves the text, and doesn't ask" {
+  play(() => {
+    (essay, ann, laptop) = begin_writing(false)
+    leaving_from = if each(false, true) { open_tab("/", browser: "laptop") } else { laptop }
+    laptop.type("Your work", "The bell rang.")
+    leaving_from.click("Sign out")
+    wait(3s)
+    expect leaving_from.is_visible("Sign in") and kept(essay, ann).text == "The bell rang."
+  })
+}
+
+test "handing in just after typing leaves no unfinished text, whatever the network does" {
+  set_time_limit(5m)
+  play(() => {
+    is_rewrite = each(false, true)
+    (essay, ann, laptop) = begin_writing(is_rewrite)
+    laptop.type("Your work", "Zoos")
+    wait(5s)
+    laptop.set_network(each(:lost_request(1), :lost_reply(1), :late_request(5s), :repeat(5s)))
+    laptop.type("Your work", "Zoos are arks.")
+    hand_in(laptop, is_rewrite)
+    wait(45s)
+    expect essay.as_seen_by(ann).text == "Zoos are arks." and laptop.is_visible("Change my text")
+    expect ann.client.send(Server.unfinished.list()).is_empty()
+  })
+}
+
+test "the later of two devices is shown both texts, and the one that's chosen is kept" {
+  set_time_limit(5m)
+  play(() => {
+    is_rewrite = each(false, true)
+    (essay, ann, laptop) = begin_writing(is_rewrite)
+    laptop.type("Your work", "Zoos")
+    wait(5s)
+    phone = on_device("phone", "Ann", essay.address())
+    laptop.set_network(:offline)
+    laptop.type("Your work", "Zoos are arks.")
+    wait(5s)
+    expect laptop.is_visible(not_saved)
+    laptop.click("Sign out")
+    laptop.click(css("dialog button", text: "Cancel"))
+
+    phone.type("Your work", "Zoos are prisons.")
+    wait(5s)
+    expect phone.is_visible(saved)
+    laptop.set_network(:ok)
+    wait(5s)
+    expect laptop.value("Your work") == "Zoos are arks." and laptop.is_visible("Zoos are prisons.")
+    hand_in(laptop, is_rewrite)
+    expect laptop.has_text(css("main"), "it hasn't been handed in")
+
+    (button, chosen) = each(("Keep mine", "Zoos are arks."), ("Use theirs", "Zoos are prisons."))
+    laptop.click(button)
+    wait(5s)
+    expect kept(essay, ann).text == chosen
+    for tab in [laptop, phone] {
+      expect tab.value("Your work") == chosen and tab.is_visible(saved)
+    }
+  })
+}
+
+test "a text that's too long stays in its field, and is saved once it's cut" {
+  play(() => {
+    (essay, ann, laptop) = begin_writing(false)
+    laptop.paste("Your work", "a".repeat(50_001))
+    wait(5s)
+    expect laptop.is_visible(not_saved) and laptop.has_text(css("main"), "50,000 characters")
+    expect laptop.value("Your work").size == 50_001
+    laptop.press_in("Your work", "backspace")
+    wait(5s)
+    expect laptop.is_visible(saved) and kept(essay, ann).text.size == 50_000
+  })
+}
+
+test "a rewrite can start from nothing, and is only discarded after a question" {
+  play(() => {
+    (essay, ann, laptop) = begin_writing(true)
+    laptop.click("Cancel")
+    laptop.click("Change my text")
+    laptop.type("Your work", "")
+    wait(5s)
+    expect laptop.value("Your work") == ""
+
+    laptop.type("Your work", "Second.")
+    laptop.click("Discard")
+    laptop.click("Keep it")
+    expect laptop.value("Your work") == "Second."
+    wait(each(1s, 5s))
+    laptop.click("Discard")
+    laptop.click("Discard it")
+    wait(5s)
+    expect laptop.is_visible("My essay.") and kept(essay, ann).text == ""
+
+    laptop.click("Change my text")
+    expect laptop.value("Your work") == "My essay."
+    laptop.type("Your work", "Third.")
+    wait(5s)
+    expect laptop.is_visible(saved) and kept(essay, ann).text == "Third."
   })
 }

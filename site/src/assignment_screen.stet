@@ -5,6 +5,7 @@ import widgets/dialog
 import ../../src/assignments { Assignment }
 import ../../src/classes
 import ../../src/rubrics
+import ../../src/unfinished
 import ../../src/work
 import ./assignment_forms { EditAssignmentDialog }
 import ./class_layout { ClassLayout }
@@ -14,6 +15,7 @@ import ./own_work { OwnWork }
 import ./reminder { ReminderCard }
 import ./result { ReleasedResult }
 import ./wording
+import ./writing { Writing }
 
 view AssignmentScreen(
   class_id: Text,
@@ -23,6 +25,8 @@ view AssignmentScreen(
   live assignment = await Server.assignments.one(class_id, id)
   live rubric = await Server.rubrics.of_class(class_id)
   live my_work = await Server.work.mine(class_id, id)
+  live kept = await Server.unfinished.mine(class_id, id)
+  live my_writing = Writing(class_id, id, @kept, start: @my_work?.text else "")
 
   <title>{@assignment.title}</title>
   <header>
@@ -41,7 +45,7 @@ view AssignmentScreen(
     <HandIns class_id={class_id} assignment_id={id} due={@assignment.due}/>
   } else {
     match @my_work {
-      none => <HandInForm class_id={class_id} assignment_id={id} rubric={@rubric}/>
+      none => <HandInForm rubric={@rubric} writing={@my_writing}/>
       some(mine) if mine.stage is :released => <ReleasedResult
         rubric={@rubric}
         work={mine}
@@ -56,6 +60,7 @@ view AssignmentScreen(
         rubric={@rubric}
         work={mine}
         due={@assignment.due}
+        writing={@my_writing}
       />
     }
   }

@@ -3,14 +3,19 @@ import drafts
 import editing { Draft }
 import form_state
 import widgets/toasts
+import ../../share/marks { Marksheet }
 import ../../share/rubric { Outline, Rubric }
 import ../../src/work { Entry }
 import ./levels { MarkFields }
 import ./reminder { LookBack }
 import ./wording
+import ./writing { Writing, WritingField }
 
-pub view HandInForm(class_id: Text, assignment_id: Text, rubric: Rubric) {
-  var draft = Draft<Entry>.blank().preset((edit entry) => {
+// The part of an Entry that's kept on the device.
+data Choices { sheet: Marksheet, outline: Outline }
+
+pub view HandInForm(rubric: Rubric, writing: Writing) {
+  var draft = Draft<Choices>.blank().preset((edit entry) => {
     entry.outline.set(rubric.outline())
     levels.start_afresh(edit entry.sheet, rubric)
   })
@@ -26,29 +31,28 @@ pub view HandInForm(class_id: Text, assignment_id: Text, rubric: Rubric) {
     @is_rubric_changed = true
   }
 
+  fn hand_in(choices: Choices) {
+    entry = Entry { text: await writing.finish(), sheet: choices.sheet, outline: choices.outline }
+    await Server.work.hand_in(writing.class_id, writing.assignment_id, entry)
+  }
+
   <form
     id="hand-in"
     class="desk"
     edits={edit @draft}
-    key={assignment_id}
+    key={writing.assignment_id}
     on.submit={
-      await Server.work.hand_in(class_id, assignment_id, form)
+      await hand_in(form)
+      form.reset()
       toasts.show("Your work has been handed in.", kind: :success)
     }
   >
     <div class="card stack paper">
       <div class="row">
         <h2>"1. Your work"</h2>
-        <small class="muted end">{wording.word_count(@draft.text.text())}</small>
+        <small class="muted end">{wording.word_count(writing.text())}</small>
       </div>
-      <textarea
-        class="work-text"
-        aria-label="Your work"
-        placeholder="Write or paste your work here."
-        value={edit @draft.text}
-        required
-      ></textarea>
-      <drafts.Autosave name="hand-in"/>
+      <WritingField writing={writing}/>
     </div>
     <div class="stack marking by-student">
       <hgroup>
@@ -57,20 +61,21 @@ pub view HandInForm(class_id: Text, assignment_id: Text, rubric: Rubric) {
           "Say what you really think. Your teacher marks without seeing this, and it can't change your grade."
         </p>
       </hgroup>
-      <LookBack class_id={class_id} rubric={rubric}/>
+      <LookBack class_id={writing.class_id} rubric={rubric}/>
       if @is_rubric_changed {
         <p class="alert warning" role="alert">
           "Your teacher has changed the rubric since you began. Check your marks."
         </p>
       }
       <MarkFields rubric={rubric} sheet={edit @draft.sheet}/>
+      <drafts.Autosave name="first marks"/>
       <div><button class="primary">"Hand in"</button></div>
     </div>
   </form>
 }
 
 // A note stays with its quality. So does a level, unless it may now mean something else.
-fn carry_marks_over(edit entry: Draft<Entry>, to: Outline) {
+fn carry_marks_over(edit entry: Draft<Choices>, to: Outline) {
   from = entry.outline.value() else panic("only this file sets it")
   earlier = copy entry.sheet.marks
   entry.sheet.marks.clear()

@@ -7,6 +7,7 @@ import widgets/dialog
 import widgets/toasts
 import ../../src/account
 import ./sign_in { SignInAgain }
+import ./writing
 
 // Goes around every screen.
 pub view Layout(children: view()) {
@@ -18,7 +19,7 @@ pub view Layout(children: view()) {
     children()
 
     // This is outside Frame, which isn't drawn for a student who has been removed.
-    <div class="leftovers"><drafts.UnsavedDrafts/></div>
+    <div class="leftovers"><drafts.UnsavedDrafts/><writing.RefusedTexts/></div>
     <dialog.ConfirmDialog/>
     <toasts.ToastList/>
   </div>
@@ -84,9 +85,9 @@ view DraftLinks() {
   }
 }
 
-// Signing out erases drafts, and one of those may be a whole essay.
+// Signing out erases drafts, and any typing that hasn't reached the server.
 pub fn sign_out() {
-  may_erase = drafts.all.is_empty()
+  may_erase = (await writing.save_all() and drafts.all.is_empty())
     or await dialog.confirm(
       "Erase your unsaved work?",
       detail: "You've begun work or marks that you haven't handed in or saved. Signing out erases them, so that the next person at this computer can't read them.",

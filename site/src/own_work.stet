@@ -1,4 +1,5 @@
 // A student's work between handing it in and its release, when they can still change their mind.
+import calls { Edit }
 import drafts
 import editing { Draft }
 import icons { Icon }
@@ -8,12 +9,19 @@ import ../../src/work { Work, WorkText }
 import ./layout { FormButtons }
 import ./levels { ChosenLevels, MarkFields }
 import ./paper { Paper }
+import ./writing { Writing, WritingField }
 
-const text_draft = "new text"
 const marks_draft = "new marks"
 
-pub view OwnWork(class_id: Text, assignment_id: Text, rubric: Rubric, work: Work, due: Moment?) {
-  var is_editing_text = drafts.exists(text_draft) and work.stage is :handed_in
+pub view OwnWork(
+  class_id: Text,
+  assignment_id: Text,
+  rubric: Rubric,
+  work: Work,
+  due: Moment?,
+  writing: Writing,
+) {
+  var is_editing_text = false
   var is_editing_marks = drafts.exists(marks_draft)
 
   sheet = work.self_marks else return
@@ -27,13 +35,8 @@ pub view OwnWork(class_id: Text, assignment_id: Text, rubric: Rubric, work: Work
     }
   </p>
   <div class="desk">
-    if @is_editing_text {
-      <TextEditor
-        class_id={class_id}
-        assignment_id={assignment_id}
-        text={work.text}
-        on.close={@is_editing_text = false}
-      />
+    if work.stage is :handed_in and (@is_editing_text or writing.is_begun()) {
+      <TextEditor writing={writing} handed_in={work.text} on.close={@is_editing_text = false}/>
     } else {
       <Paper title="Your work" work={work} due={due}>
         if work.stage is :handed_in {
@@ -63,35 +66,28 @@ pub view OwnWork(class_id: Text, assignment_id: Text, rubric: Rubric, work: Work
   </div>
 }
 
-view TextEditor(class_id: Text, assignment_id: Text, text: WorkText, on.close) {
-  var draft = Draft.of(text)
-
+view TextEditor(writing: Writing, handed_in: WorkText, on.close) {
   <form
     class="card paper"
-    edits={edit @draft}
-    key={assignment_id}
     on.submit={
-      await Server.work.change_text(class_id, assignment_id, form)
+      change = Edit.of(handed_in, await writing.finish())
+      _ = await Server.work.change_text(writing.class_id, writing.assignment_id, change)
       on.close()
     }
   >
     <h2>"Your work"</h2>
-    <textarea
-      class="work-text"
-      aria-label="Your work"
-      value={edit @draft}
-      required
-      autofocus
-    ></textarea>
-    <p class="muted">"A new text counts as handed in when you save it."</p>
-    <drafts.Autosave name={text_draft}/>
-    <FormButtons
-      submit="Save my text"
-      on.click={
-        form.reset()
-        on.close()
+    <WritingField writing={writing} autofocus/>
+    <p class="muted">"A new text only counts as handed in when you press “Save my text”."</p>
+    <footer>
+      if writing.is_begun() {
+        <button type="button" on.click={if await writing.discard() { on.close() }}>
+          "Discard"
+        </button>
+      } else {
+        <button type="button" on.click={on.close()}>"Cancel"</button>
       }
-    />
+      <button class="primary">"Save my text"</button>
+    </footer>
   </form>
 }
 

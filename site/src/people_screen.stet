@@ -56,7 +56,9 @@ view PersonMenu(person: Person, is_admin: Bool) {
       </menus.MenuItem>
     }
     if is_admin {
-      <menus.MenuItem on.click={await Server.people.set_disabled(person.id, not person.is_disabled)}>
+      <menus.MenuItem
+        on.click={await Server.people.set_disabled(person.id, not person.is_disabled)}
+      >
         if person.is_disabled { "Enable" } else { "Disable" }
       </menus.MenuItem>
     }

@@ -1,0 +1,130 @@
+// A student's unfinished text, which is saved with their account as they type.
+import calls { SavedText, Seen }
+import typing
+import widgets/dialog
+import ../../src/unfinished { Unfinished }
+import ../../src/work { WorkText }
+
+const save_interval = 3s
+
+live texts = typing.saver("unfinished", send_delay: save_interval)
+
+task keep_saving {
+  await @texts.keep_saving((field, typed) => {
+    (class_id, some(assignment_id)) = field.cut('/') else panic("Writing.field names each one")
+    await Server.unfinished.write(class_id, assignment_id, typed)
+  })
+}
+
+// The saver waits for a pause, which a steady typist may not make.
+task save_without_a_pause {
+  run while @texts.has_unsent and not Server.session_ended
+
+  loop {
+    await sleep(save_interval)
+    _ = await save_within(100ms)
+  }
+}
+
+// One assignment's text, as the server last sent it.
+pub data Writing { class_id: Text, assignment_id: Text, saved: SavedText, exists: Bool }
+
+// A rewrite starts from the text that was handed in.
+pub fn Writing.new(
+  class_id: Str,
+  assignment_id: Str,
+  kept: Unfinished,
+  start: Str = "",
+) -> Writing {
+  saved = if kept.exists { kept.saved } else { SavedText { ..kept.saved, text: start } }
+  Writing { class_id, assignment_id, saved, exists: kept.exists }
+}
+
+fn Writing.field(self) -> Text { "{@class_id}/{@assignment_id}" }
+
+// This includes whatever has been typed here since.
+pub fn Writing.text(self) -> Text { writing.texts.get(@field(), @saved) }
+
+fn Writing.is_saved(self) -> Bool { @text() == @saved.text }
+
+pub fn Writing.is_begun(self) -> Bool { @exists or not @is_saved() }
+
+pub view WritingField(writing: Writing, autofocus: Bool = false) {
+  <SaveStatus writing={writing}/>
+  <textarea
+    class="work-text"
+    aria-label="Your work"
+    placeholder="Write or paste your work here."
+    value={writing.text()}
+    on.input={@texts.set(writing.field(), writing.saved, value)}
+    data-never-store=""
+    required
+    autofocus={autofocus}
+  ></textarea>
+  <typing.Problem texts={@texts} field={writing.field()} saved={writing.saved}/>
+}
+
+view SaveStatus(writing: Writing) {
+  <p class="save-status muted">
+    if writing.is_saved() {
+      if writing.exists { "Saved. Only you can see it." }
+    } else if @texts.last_failure is none and @texts.refusal(writing.field()) is none {
+      "Saving…"
+    } else {
+      <span class="danger">"Not saved yet."</span>
+    }
+  </p>
+}
+
+// Shows any text that couldn't be saved, and whose field isn't on the screen.
+pub view RefusedTexts() {
+  if not @texts.refusals_elsewhere().is_empty() { <typing.Status texts={@texts}/> }
+}
+
+// Sends what's waiting, and returns whether it was all saved in that time.
+fn save_within(time: Duration, prefix: Text = "") -> Bool {
+  await race(
+    () => await @texts.finish_saving(prefix: prefix),
+    () => {
+      await sleep(time)
+      false
+    },
+  )
+}
+
+pub fn save_all() -> Bool { await save_within(3s) }
+
+// The text to hand in. It's saved first, since that finds any change from another device, and the
+// server only clears an unfinished text that's the same.
+pub fn Writing.finish(self) -> WorkText {
+  text =
+    WorkText.of(@text()) else fail calls.invalid("Enter your work, in up to 50,000 characters.")
+  if not await save_within(30s, prefix: @field()) {
+    fail calls.invalid(
+      "Your text isn't saved, so it hasn't been handed in. See the message under it."
+    )
+  }
+
+  text
+}
+
+// Asks first, and returns whether they agreed.
+pub fn Writing.discard(self) -> Bool {
+  shown = @text()
+  is_sure = await dialog.confirm(
+    "Discard your unfinished text?",
+    detail: "It will be gone on every device. Anything that you've handed in stays as it is.",
+    accept: "Discard it",
+    decline: "Keep it",
+    is_destructive: true,
+  )
+  if not is_sure { return false }
+
+  // A save that's on its way can't be called back, so let it arrive.
+  saved = if await save_within(3s, prefix: @field()) { shown } else { @saved.text }
+
+  // allow(unchecked-edit): both are from before the question, so a later change is refused.
+  await Server.unfinished.discard(@class_id, @assignment_id, Seen.of(saved))
+  writing.texts.discard(@field())
+  true
+}
