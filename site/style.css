@@ -27,7 +27,7 @@
 .marking { gap: 1.5rem; max-width: none }
 .work-text { font: 1.0625rem/1.65 var(--font-heading) }
 textarea.work-text { width: 100%; min-height: 24rem; max-height: 60dvh }
-.save-status { min-height: 1lh }
+.save-status { min-height: 1lh; margin: 0 }
 :is(.typing-problem, .typing-status) blockquote { max-height: 16rem; overflow-y: auto; white-space: pre-wrap; overflow-wrap: anywhere }
 
 /* A main column with a narrow one beside it, or below it on a phone. */

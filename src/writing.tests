@@ -1,10 +1,16 @@
 // A student writes on the page, which keeps their unfinished text with their account.
+import calls { Edit }
 import test_tabs { css, open_tab, BrowserTab, TabStorageArea }
+import time
 import server/scenarios { kill, start, wait }
+import ../share/rubric { Quality, Rubric }
 import ./account { sign_in_by_form, signed_in }
 import ./main { play }
 import ./people
+import ./roster
+import ./rubrics
 import ./school { choose, new_class, TestAssignment, TestStudent }
+import ./templates
 import ./unfinished { kept }
 
 with scenarios, test_tabs
@@ -68,7 +74,7 @@ test "however a student leaves a text or a rewrite, it's on another device after
   })
 }
 
-const saved = "Saved. Only you can see it."
+const saved = "Saved, but not handed in. Only you can see it."
 const not_saved = "Not saved yet."
 
 fn hand_in(tab: BrowserTab, is_rewrite: Bool) {
@@ -204,7 +210,8 @@ test "a rewrite can start from nothing, and is only discarded after a question" 
     laptop.click("Change my text")
     laptop.type("Your work", "")
     wait(5s)
-    expect laptop.value("Your work") == ""
+    laptop.click("The text that you handed in")
+    expect laptop.value("Your work") == "" and laptop.is_visible("My essay.")
 
     laptop.type("Your work", "Second.")
     laptop.click("Discard")
@@ -221,5 +228,119 @@ test "a rewrite can start from nothing, and is only discarded after a question" 
     laptop.type("Your work", "Third.")
     wait(5s)
     expect laptop.is_visible(saved) and kept(essay, ann).text == "Third."
+  })
+}
+
+// ## Texts that can no longer be handed in
+
+fn copy_and_discard(tab: BrowserTab, text: Str) {
+  expect tab.is_visible(text)
+  tab.click("Copy")
+  expect tab.copied() == text
+  tab.click("Discard")
+  tab.click("Discard it")
+  expect not tab.screen().contains(text)
+}
+
+test "a late rewrite that's never handed in changes no result, and its author can still copy it" {
+  play(() => {
+    class = new_class()
+    (ann, essay) =
+      (class.enroll("Ann"), class.assign("Zoos", due: time.parse("2027-03-01T09:05:00Z")))
+    essay.hand_in(ann, [3, 3, 3, 3], text: "First.")
+    (before, marking) = (essay.as_teacher_sees(ann), essay.marking(ann, [2, 2, 2, 2]))
+    wait(6m)
+    laptop = on_device("laptop", "Ann", essay.address())
+    laptop.click("Change my text")
+    laptop.type("Your work", "Second.")
+
+    // With no wait, the marks come before the rewrite's first save.
+    wait(each(5s, 0s))
+    expect essay.as_teacher_sees(ann) == before
+    _ = class.teacher.send(marking)
+    wait(5s)
+    expect laptop.texts(css(".work-text")) == ["Second.", "First."]
+    essay.release(ann)
+
+    phone = on_device("phone", "Ann", "/")
+    phone.click("Zoos")
+    expect phone.is_visible("First.")
+      and phone.is_visible("8 / 16")
+      and not phone.is_visible("Late")
+    copy_and_discard(phone, "Second.")
+    wait(5s)
+    expect laptop.texts(css(".work-text")) == ["First."]
+  })
+}
+
+test "students find their texts from the first screen when the assignment or their place has gone" {
+  set_time_limit(2m)
+  play(() => {
+    (essay, _, anns_tab) = begin_writing(false)
+    (class, bo) = (essay.class, essay.class.enroll("Bo"))
+    anns_tab.type("Your work", "Ann's words.")
+    on_device("library", "Bo", essay.address()).type("Your work", "Bo's words.")
+    wait(5s)
+
+    voice = Quality { id: 5, name: "Voice", descriptions: ["", "", "", ""] }
+    longer = Rubric { ..templates.essay, qualities: templates.essay.qualities + [voice] }
+    _ = class.teacher.send(Server.rubrics.change(class.id, Edit.of(templates.essay, longer)))
+    class.teacher.send(Server.roster.set_removed(class.id, bo.id, true))
+    expect bo.client.send(Server.unfinished.list())[0].title is none
+    essay.delete()
+
+    for name in ["Ann", "Bo"] {
+      tab = on_device("{name}s-phone", name, "/")
+      expect tab.texts(css(".unfinished-list small")) == ["{name}'s words."]
+      tab.click("For an assignment that you no longer have")
+      expect tab.received_text().contains("English") == (name == "Ann")
+      copy_and_discard(tab, "{name}'s words.")
+      tab.click("Classes")
+      expect tab.count(css(".unfinished-list")) == 0
+    }
+  })
+}
+
+test "words that are typed just as the assignment is deleted aren't lost" {
+  play(() => {
+    (essay, ann, laptop) = begin_writing(false)
+    is_begun = each(true, false)
+    if is_begun { laptop.type("Your work", "Zoos") }
+    wait(5s)
+    laptop.type("Your work", "Zoos are arks.")
+    essay.delete()
+    wait(5s)
+    if is_begun {
+      expect kept(essay, ann).text == "Zoos are arks."
+    } else {
+      laptop.visit("/")
+      expect laptop.screen().contains("Zoos are arks.")
+      laptop.click("Sign out")
+      expect laptop.is_visible("Erase and sign out")
+    }
+  })
+}
+
+test "a device that was offline can keep its words after another has handed in or discarded" {
+  set_time_limit(2m)
+  play(() => {
+    is_rewrite = each(false, true)
+    (essay, ann, laptop) = begin_writing(is_rewrite)
+    laptop.type("Your work", "Zoos")
+    wait(5s)
+    laptop.set_network(:offline)
+    laptop.type("Your work", "Zoos are arks.")
+    if is_rewrite {
+      ann.client.send(unfinished.discarding(essay, "Zoos"))
+    } else {
+      essay.hand_in(ann, [2, 2, 2, 2], text: "Zoos")
+    }
+
+    laptop.set_network(:ok)
+    wait(5s)
+    expect laptop.value("Your work") == "Zoos are arks." and kept(essay, ann).text == ""
+    laptop.click("Keep mine")
+    wait(5s)
+    expect kept(essay, ann).text == "Zoos are arks." and essay.as_seen_by(ann).revision == 1
   })
 }

@@ -14,6 +14,7 @@ import ./reset_screens
 import ./rubric_editor
 import ./rubric_screen
 import ./students_screen
+import ./unfinished_texts
 import ./welcome { Welcome }
 
 // A draft holds hidden marks, which the next person at a shared computer could dig out.

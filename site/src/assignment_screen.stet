@@ -14,6 +14,7 @@ import ./hand_in_table { HandIns }
 import ./own_work { OwnWork }
 import ./reminder { ReminderCard }
 import ./result { ReleasedResult }
+import ./unfinished_texts { LeftoverText }
 import ./wording
 import ./writing { Writing }
 
@@ -44,6 +45,9 @@ view AssignmentScreen(
   if @class.side is :teacher {
     <HandIns class_id={class_id} assignment_id={id} due={@assignment.due}/>
   } else {
+    if @my_work?.stage is some(:marked | :released) and @my_writing.is_begun() {
+      <LeftoverText writing={@my_writing} title="A rewrite that you didn't hand in"/>
+    }
     match @my_work {
       none => <HandInForm rubric={@rubric} writing={@my_writing}/>
       some(mine) if mine.stage is :released => <ReleasedResult

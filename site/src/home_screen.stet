@@ -5,11 +5,14 @@ import widgets/dialog
 import ../../src/account
 import ../../src/classes { ClassSummary }
 import ../../src/rubrics
+import ../../src/unfinished
 import ./layout { Empty, Field, FormButtons, HomeLayout }
+import ./unfinished_texts { UnfinishedList }
 
 view HomeScreen() at "/" in HomeLayout {
   live is_staff = await Server.account.is_staff()
   live listed = await Server.classes.mine()
+  live texts = await Server.unfinished.list()
   var is_joining = false
   var is_starting = false
 
@@ -33,6 +36,7 @@ view HomeScreen() at "/" in HomeLayout {
   <div class="class-cards">
     for it in @listed key it.class.id { <ClassCard summary={it.class} to_do={it.to_do}/> }
   </div>
+  <UnfinishedList listed={@texts}/>
   if @is_joining { <JoinDialog on.close={@is_joining = false}/> }
   if @is_starting { <StartDialog on.close={@is_starting = false}/> }
 }

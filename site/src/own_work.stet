@@ -78,6 +78,10 @@ view TextEditor(writing: Writing, handed_in: WorkText, on.close) {
     <h2>"Your work"</h2>
     <WritingField writing={writing} autofocus/>
     <p class="muted">"A new text only counts as handed in when you press “Save my text”."</p>
+    <details>
+      <summary>"The text that you handed in"</summary>
+      <p class="written work-text">{handed_in}</p>
+    </details>
     <footer>
       if writing.is_begun() {
         <button type="button" on.click={if await writing.discard() { on.close() }}>

@@ -61,19 +61,24 @@ pub view WritingField(writing: Writing, autofocus: Bool = false) {
     required
     autofocus={autofocus}
   ></textarea>
-  <typing.Problem texts={@texts} field={writing.field()} saved={writing.saved}/>
+  <SaveProblem writing={writing}/>
 }
 
-view SaveStatus(writing: Writing) {
+pub view SaveStatus(writing: Writing) {
   <p class="save-status muted">
     if writing.is_saved() {
-      if writing.exists { "Saved. Only you can see it." }
+      if writing.exists { "Saved, but not handed in. Only you can see it." }
     } else if @texts.last_failure is none and @texts.refusal(writing.field()) is none {
       "Saving…"
     } else {
       <span class="danger">"Not saved yet."</span>
     }
   </p>
+}
+
+// Says why a save was refused. If another device has changed the text, this shows that one too.
+pub view SaveProblem(writing: Writing) {
+  <typing.Problem texts={@texts} field={writing.field()} saved={writing.saved}/>
 }
 
 // Shows any text that couldn't be saved, and whose field isn't on the screen.
