@@ -1,8 +1,9 @@
 // A sign-in ends after 30 minutes without use, give or take two.
 import test_tabs { css, BrowserTab }
-import server/scenarios { wait }
+import server/scenarios { kill, start, wait }
 import ./account { sign_in_by_form }
 import ./main { play }
+import ./roster
 import ./school { choose, one_hand_in, TestAssignment }
 
 with scenarios, test_tabs
@@ -41,5 +42,86 @@ test "a teacher who walks away is signed out, and then carries on with what they
     wait(1m)
     expect tab.value(comment) == "A fine ending." and tab.count(css("input:checked")) == 4
     expect tab.is_visible("Grade: 10 / 16")
+  })
+}
+
+// None of these is use, though some make the page call the server.
+type Meanwhile = nothing | hidden | closed | offline | offline_briefly | server_restart
+
+test "whatever else happens to an unused page, it's hidden and its sign-in ends on time" {
+  set_time_limit(5m)
+  play(() => {
+    (essay, tab) = begin_marking()
+    meanwhile = Meanwhile.all[each(0..Meanwhile.all.size)]
+    wait(20m)
+    match meanwhile {
+      :nothing => {}
+      :hidden => tab.hide()
+      :closed => tab.close()
+      :offline | :offline_briefly => tab.set_network(:offline)
+      :server_restart => kill()
+    }
+
+    wait(1m)
+    if meanwhile is :offline_briefly { tab.set_network(:ok) }
+    if meanwhile is :server_restart { start([]) }
+    wait(7m)
+    expect meanwhile is :closed or tab.is_visible("My essay.")
+    wait(4m)
+    expect meanwhile is :closed or (is_locked(tab) and not tab.screen().contains("My essay."))
+    expect essay.class.teacher.send(Server.account.my_name()) fails e and e.kind is :signed_out
+    if meanwhile is :closed { return }
+
+    if meanwhile is :offline { tab.set_network(:ok) }
+    if meanwhile is :hidden { tab.show() }
+    sign_in_by_form(tab, "Tess", "a-password")
+    wait(1m)
+    expect tab.is_visible("My essay.") and tab.value(comment) == "A fine ending."
+  })
+}
+
+test "so is a screen that polls, one with a dialog open, and one that only lists a draft" {
+  set_time_limit(10m)
+  play(() => {
+    (essay, tab) = begin_marking()
+    class = essay.class
+    match each("students", "dialog", "refusal") {
+      "students" => tab.click("Students")
+      "dialog" => {
+        tab.visit(essay.address())
+        tab.click("Edit")
+        tab.type("Instructions", "A fine ending.")
+      }
+      else => {
+        ann = class.teacher.send(Server.roster.students(class.id))[0]
+        class.teacher.send(Server.roster.set_removed(class.id, ann.id, true))
+      }
+    }
+
+    secrets = ["ann@example.com", "A fine ending."]
+    wait(28m)
+    expect secrets.any(it => tab.screen().contains(it))
+    wait(4m)
+    expect is_locked(tab) and not secrets.any(it => tab.screen().contains(it))
+    expect class.teacher.send(Server.account.my_name()) fails e and e.kind is :signed_out
+  })
+}
+
+type Use = typing | clicking | clicking_in_another_tab
+
+test "typing or clicking keeps a sign-in for two hours, though nothing is saved" {
+  set_time_limit(10m)
+  play(() => {
+    (essay, tab) = begin_marking()
+    (use, pause) = each((Use.typing, 10m), (Use.clicking, 28m), (Use.clicking_in_another_tab, 28m))
+    used = if use is :clicking_in_another_tab { essay.class.teacher.open_tab("/") } else { tab }
+    for count in 1..=2h.ms().ceil_div(pause.ms()) {
+      wait(pause)
+      if use is :typing { used.type(comment, "word ".repeat(count)) } else { used.click(css("h1")) }
+    }
+
+    expect not is_locked(tab)
+    tab.click("Save marks")
+    expect tab.is_visible("10 / 16")
   })
 }
