@@ -18,6 +18,8 @@ test "each route keeps classes apart" with scenarios {
     // A code works for whoever has it, so the test's leaver would join the teacher's other classes,
     // and rightly still see those. classes.tests and roster.tests try this route.
     :untested("/_calls/classes/join"),
+    // A removed student keeps their own texts. writing.tests checks that they get nothing else.
+    :outlives_removal("/_calls/unfinished/*"),
     :untested("/_calls/account/* /_calls/reset/* /_calls/people/*"),  // The next test has these.
   ])
 }
