@@ -1,6 +1,7 @@
 // Joining, signing in, and a user's own account.
 import calls { Edit }
-import server/backend { Password, Session, User }
+import server/backend { Password, Session, Tx, User }
+import server/members
 import ../share/joining { anyone_may_join }
 import ./account_mail
 import ./roles { Role }
@@ -47,6 +48,16 @@ export mutation sign_in(edit session: Session, email: Text, password: Password) 
   safe to repeat
 
   backend.sign_in(edit session, email, password, database)
+}
+
+// Returns none for a visitor. Like any other call, this keeps the session from ending as idle.
+export query session_id(user: User?) -> Text? by anyone {
+  database.members().list_sessions((try user).actor()).first_where(it => it.is_current)?.id
+}
+
+// Unlike a sign-out, this leaves the page as it is, for the same person to carry on in.
+export mutation end_session(user: User, edit _db: State, edit tx: Tx, id: Text) {
+  members.end_session(edit tx, user.id, id, database)
 }
 
 export mutation change_password(

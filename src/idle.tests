@@ -1,10 +1,11 @@
 // A sign-in ends after 30 minutes without use, give or take two.
-import test_tabs { css, BrowserTab }
+import test_tabs { css, open_tab, BrowserTab }
 import server/scenarios { kill, start, wait }
-import ./account { sign_in_by_form }
+import ./account { sign_in_by_form, signed_in }
 import ./main { play }
 import ./roster
 import ./school { choose, one_hand_in, TestAssignment }
+import ./unfinished
 
 with scenarios, test_tabs
 
@@ -104,6 +105,9 @@ test "so is a screen that polls, one with a dialog open, and one that only lists
     wait(4m)
     expect is_locked(tab) and not secrets.any(it => tab.screen().contains(it))
     expect class.teacher.send(Server.account.my_name()) fails e and e.kind is :signed_out
+    sign_in_by_form(tab, "Tess", "a-password")
+    wait(1m)
+    expect secrets.any(it => tab.screen().contains(it))
   })
 }
 
@@ -123,5 +127,44 @@ test "typing or clicking keeps a sign-in for two hours, though nothing is saved"
     expect not is_locked(tab)
     tab.click("Save marks")
     expect tab.is_visible("10 / 16")
+  })
+}
+
+test "a text that was typed offline is saved once its author has signed in again" {
+  set_time_limit(2m)
+  play(() => {
+    (essay, ann) = one_hand_in([2, 2, 2, 2])
+    tab = ann.client.open_tab(essay.address())
+    tab.click("Change my text")
+    tab.set_network(:offline)
+    tab.type("Your work", "Second.")
+    wait(35m)
+    tab.set_network(:ok)
+    wait(10s)
+    expect is_locked(tab) and not tab.screen().contains("Second.")
+    sign_in_by_form(tab, "Ann", "a-password")
+    wait(5s)
+    expect signed_in("Ann").send(Server.unfinished.mine(essay.class.id, essay.id)).saved.text
+      == "Second."
+  })
+}
+
+test "a visitor's page is never hidden" {
+  play(() => {
+    tab = open_tab("/")
+    wait(35m)
+    expect tab.is_visible("How good was it, really?") and not is_locked(tab)
+  })
+}
+
+test "ending a sign-in leaves that person's others, and nobody can end someone else's" {
+  play(() => {
+    (essay, ann) = one_hand_in([2, 2, 2, 2])
+    id = ann.client.send(Server.account.session_id()) else panic("she's signed in")
+    essay.class.teacher.send(Server.account.end_session(id))
+    at_home = signed_in("Ann")
+    ann.client.send(Server.account.end_session(id))
+    expect ann.client.send(Server.account.my_name()) fails e and e.kind is :signed_out
+    expect at_home.send(Server.account.my_name()) == "Ann"
   })
 }

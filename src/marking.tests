@@ -261,9 +261,9 @@ test "however a teacher comes back to a draft, it's only filled in for the text 
 test "a teacher sees whose work was late" with test_tabs {
   play(() => {
     class = new_class()
-    essay = class.assign("Zoos", due: time.parse("2027-03-01T10:00:00Z"))
+    essay = class.assign("Zoos", due: time.parse("2027-03-01T09:20:00Z"))
     essay.hand_in(class.enroll("Ann"), [1, 1, 1, 1])
-    wait(1h)
+    wait(20m)
     essay.hand_in(class.enroll("Bo"), [1, 1, 1, 1])
     expect class.teacher.open_tab(essay.address()).texts(css("tr:has(.badge) a")) == ["Bo"]
   })

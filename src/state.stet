@@ -10,6 +10,7 @@ import server/saved_state
 import server/store
 import ../share/marks { Marksheet, Note }
 import ../share/rubric { Rubric }
+import ../share/sessions
 import ./roles { Role }
 
 // A form shows the message that follows each `where`.
@@ -112,6 +113,8 @@ pub const store_options: saved_state.Options = saved_state.Options {
   members: members.Options {
     token_transport: :cookie,
     names: :confirmed_emails,
+    // An open page ends its own session on time, and only reports use every half minute.
+    idle_timeout: sessions.idle_limit + 1m,
     // So that an admin who leaves can be removed by another.
     top_role: Role.admin.rank(),
   },

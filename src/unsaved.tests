@@ -1,6 +1,7 @@
 // Nothing long that someone has typed is lost before they save it or throw it away.
 import test_tabs { css, BrowserTab }
 import server/scenarios { wait, TestClient }
+import ./account { signed_in }
 import ./main { play }
 import ./roster
 import ./rubrics
@@ -17,7 +18,7 @@ test "a rewrite of work that's been handed in is still there after a weekend" {
     wait(5s)
     tab.close()
     wait(48h)
-    expect ann.client.open_tab(essay.address()).screen().contains("A long rewrite.")
+    expect signed_in("Ann").open_tab(essay.address()).screen().contains("A long rewrite.")
   })
 }
 
@@ -72,7 +73,7 @@ test "each long form keeps its draft until it's saved, with a link to it and a q
     form.begin(first)
     first.press("escape")
     first.close()
-    wait(48h)
+    wait(25m)
 
     home = client.open_tab("/")
     expect home.count(css(".unsaved a[href='{address}']")) == 1

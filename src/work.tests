@@ -90,12 +90,12 @@ test "only a new text moves the time of a hand-in, and it can be of the greatest
     (first, second) = (longest_text("🦓"), longest_text("🦒"))
     essay.hand_in(ann, [1, 1, 1, 1], text: first)
     handed_in_at = essay.as_seen_by(ann).handed_in_at
-    wait(1h)
+    wait(20m)
     _ = ann.client.send(essay.changing_marks([1, 1, 1, 1], [2, 2, 2, 2]))
     _ = ann.client.send(Server.work.change_text(class.id, essay.id, Edit.of(first, first)))
     expect essay.as_seen_by(ann).handed_in_at == handed_in_at
     _ = ann.client.send(Server.work.change_text(class.id, essay.id, Edit.of(first, second)))
-    expect essay.as_seen_by(ann).handed_in_at >= handed_in_at + 1h
+    expect essay.as_seen_by(ann).handed_in_at >= handed_in_at + 20m
   })
 }
 
@@ -155,9 +155,9 @@ test "work is taken after its due date, and is then called late" with test_tabs 
   play(() => {
     class = new_class()
     (ann, essay) =
-      (class.enroll("Ann"), class.assign("Zoos", due: time.parse("2027-03-01T10:00:00Z")))
+      (class.enroll("Ann"), class.assign("Zoos", due: time.parse("2027-03-01T09:20:00Z")))
     is_late = each(false, true)
-    if is_late { wait(1h) }
+    if is_late { wait(20m) }
     essay.hand_in(ann, [1, 1, 1, 1])
     expect ann.client.open_tab(essay.address()).is_visible("Late") == is_late
   })

@@ -6,16 +6,17 @@ import router
 import widgets/dialog
 import widgets/toasts
 import ../../src/account
+import ./idle
 import ./sign_in { SignInAgain }
 import ./writing
 
 // Goes around every screen.
 pub view Layout(children: view()) {
   <title>"Mark Yourself First"</title>
-  if Server.session_ended { <SignInAgain/> }
+  if idle.is_locked { <SignInAgain/> }
 
   // An invisible screen keeps its typing and its scroll position.
-  <div class.signed-out={Server.session_ended}>
+  <div class.signed-out={idle.is_locked}>
     children()
 
     // This is outside Frame, which isn't drawn for a student who has been removed.
@@ -25,7 +26,7 @@ pub view Layout(children: view()) {
   </div>
 
   // The last title wins, and the screen's may be private.
-  if Server.session_ended { <title>"Sign in again"</title> }
+  if idle.is_locked { <title>"Sign in again"</title> }
 }
 
 // Goes around the screens that need no account.
