@@ -1,0 +1,67 @@
+#!/usr/bin/env python3
+"""A student repeats every kind of save, at its largest, until it's refused, in a class with 40
+assignments. Together they have to leave under half of 1 GB, since any 24 hours can have two days'
+limits. It takes a few minutes. Run it after `stet build`."""
+import itertools
+import os
+import pathlib
+import sys
+import tempfile
+
+PROJECT = pathlib.Path(__file__).resolve().parent.parent
+sys.path.append(str(PROJECT / "test"))
+from school import ASSIGNMENTS, is_saved, megabytes_on_disk, start_class, with_server
+
+
+def costliest(characters, count):
+    """A text that's different for each count, and takes six bytes a character in JSON."""
+    return str(count).ljust(characters, "\x01")
+
+
+def sheet(count):
+    return {"marks": [{"level": 1, "note": costliest(1_000, count)}] * 10}
+
+
+def save_everything():
+    tess, ann, class_id, _, outline = start_class()
+    zoos = {"title": "Zoos", "instructions": "", "due": None}
+    entry = {"text": costliest(50_000, 0), "sheet": sheet(0), "outline": outline}
+    places = []
+    for _ in range(ASSIGNMENTS):
+        assignment_id = tess("assignments/add", class_id=class_id, assignment=zoos)
+        places.append({"class_id": class_id, "assignment_id": assignment_id})
+        ann("work/hand_in", **places[-1], entry=entry)
+    ann("reminders/change", class_id=class_id, note={"was": "", "now": costliest(1_000, 0)})
+    ann("account/rename", name={"was": "Ann", "now": costliest(100, 0)})
+
+    def edit(characters, count):
+        return {"was": costliest(characters, count - 1), "now": costliest(characters, count)}
+
+    def typed(count):
+        edit_id = {"run_id": "script", "number": count}
+        return {"text": costliest(50_000, count), "id": edit_id, "revision": 0, "typed_over": []}
+
+    saves = {
+        "work/change_text": lambda n: places[0] | {"text": edit(50_000, n)},
+        "work/change_marks": lambda n: places[0] | {"sheet": {"was": sheet(n - 1), "now": sheet(n)}},
+        "reminders/change": lambda n: {"class_id": class_id, "note": edit(1_000, n)},
+        "unfinished/write": lambda n: places[n % ASSIGNMENTS] | {"typed": typed(n)},
+        "account/rename": lambda n: {"name": edit(100, n)},
+    }
+    for export, arguments in saves.items():
+        most = megabytes_on_disk()
+        for count in itertools.count(1):
+            if not is_saved(ann, export, **arguments(count)):
+                break
+            if count % 50 == 0:
+                most = max(most, megabytes_on_disk())
+                assert most < 500, f"{most} MB after {count} calls of {export}"
+        print(f"{export}: {count - 1} saved, with at most {most} MB on the disk", flush=True)
+
+
+os.environ.setdefault("PROGRAM", str(PROJECT / "tmp/main"))
+os.environ["URL"] = f"http://127.0.0.1:{os.environ.setdefault('PORT', '8391')}"
+with tempfile.TemporaryDirectory() as folder:
+    os.chdir(folder)
+    os.environ["DATA"] = "data"
+    with_server(save_everything)
