@@ -189,6 +189,11 @@ pub fn own_unfinished(db: State, user: User, class_id: Str, assignment_id: Str) 
     else Unfinished { saved: calls.SavedText {}, exists: false }
 }
 
+pub fn own_save_count(db: State, user: User, kind: Str, day: Int) -> Int {
+  counted = opened(db.save_counts.get((user.id, kind))) else return 0
+  if counted.day == day { counted.count } else { 0 }
+}
+
 // Returns none unless they're still in the class.
 pub fn assignment_title(db: State, user: User, class_id: Str, assignment_id: Str) -> Text? {
   found = try find_seat(db, user, class_id)

@@ -3,7 +3,7 @@
 // it against the tables, without the help of access.stet or of the sums in share/, or a mistake
 // there would change the rule along with the code.
 import calls { Edit, Seen }
-import server/backend { Tx, User }
+import server/backend { Now, Tx, User }
 import server/private_rows { Private }
 import ../share/history { History, Outcome }
 import ../share/marks { Grade, Marksheet }
@@ -227,6 +227,7 @@ pub fn new_text_is_saved(
 
 pub fn new_self_marks_are_saved(
   edit db: State,
+  at: Now,
   user: User,
   class_id: Text,
   assignment_id: Text,
@@ -237,7 +238,7 @@ pub fn new_self_marks_are_saved(
     saved_self_marks(db, (class_id, assignment_id, user.id)) == now
   }
 
-  _ = work.change_marks(user, edit db, class_id, assignment_id, Edit.of(was, now))
+  _ = work.change_marks(user, edit db, at, class_id, assignment_id, Edit.of(was, now))
 }
 
 // So the student's marks play no part in them. `revision` is that of the text which was read.

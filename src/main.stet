@@ -31,6 +31,7 @@ claim never uses private_rows.read_as except [
   access.Seat.teacher_marks,
   access.Seat.own_reminder,
   access.own_unfinished,
+  access.own_save_count,
   state.State.rules,
 ]
 

@@ -3,7 +3,7 @@
 // swapped for any other, and `stet prove` shows that the two runs always agree. There's one for
 // each export that reads or writes a secret, so add one with any new export that does.
 import calls { Edit, Seen }
-import server/backend { Tx, User }
+import server/backend { Now, Tx, User }
 import server/private_rows { Private }
 import ../share/marks { Marksheet, Note }
 import ./access { Seat }
@@ -185,6 +185,7 @@ spec fn have_same_rows(a: State, b: State) -> Bool {
     teacher_marks,
     reminders,
     unfinished,
+    save_counts,
   } = a
 
   every id: Text {
@@ -194,6 +195,7 @@ spec fn have_same_rows(a: State, b: State) -> Bool {
       identical(enrollments.row(key), b.enrollments.row(key))
         and identical(assignments.row(key), b.assignments.row(key))
         and identical(reminders.row(key), b.reminders.row(key))
+        and identical(save_counts.row(key), b.save_counts.row(key))
     }
     and every key: WorkKey {
       identical(hand_ins.row(key), b.hand_ins.row(key))
@@ -256,6 +258,7 @@ pub fn handing_in_keeps_secret(
 
 pub fn changing_marks_keeps_secret(
   edit db: State,
+  now: Now,
   user: User,
   swap: Swap,
   asked: WorkKey,
@@ -263,7 +266,12 @@ pub fn changing_marks_keeps_secret(
 ) -> ProofOnly<Bool> fails nothing {
   claim result
 
-  is_blind(edit db, user, swap, it => work.change_marks(user, edit it, asked.0, asked.1, sheet))
+  is_blind(
+    edit db,
+    user,
+    swap,
+    it => work.change_marks(user, edit it, now, asked.0, asked.1, sheet),
+  )
 }
 
 pub fn marking_keeps_secret(
@@ -298,6 +306,7 @@ pub fn releasing_keeps_secret(
 
 pub fn changing_reminder_keeps_secret(
   edit db: State,
+  now: Now,
   user: User,
   swap: Swap,
   class_id: Text,
@@ -305,7 +314,7 @@ pub fn changing_reminder_keeps_secret(
 ) -> ProofOnly<Bool> fails nothing {
   claim result
 
-  is_blind(edit db, user, swap, it => reminders.change(user, edit it, class_id, note))
+  is_blind(edit db, user, swap, it => reminders.change(user, edit it, now, class_id, note))
 }
 
 // ## A caller's own secrets
@@ -393,6 +402,7 @@ pub fn new_text_is_not_copied(
 
 pub fn new_self_marks_are_not_copied(
   edit db: State,
+  now: Now,
   user: User,
   swap: Swap,
   asked: WorkKey,
@@ -406,10 +416,10 @@ pub fn new_self_marks_are_not_copied(
     swap,
     (Swap.self_marks((asked.0, asked.1, user.id), any_marks), none),
     it => {
-      _ = work.change_marks(user, edit it, asked.0, asked.1, sheets.0)
+      _ = work.change_marks(user, edit it, now, asked.0, asked.1, sheets.0)
     },
     it => {
-      _ = work.change_marks(user, edit it, asked.0, asked.1, sheets.1)
+      _ = work.change_marks(user, edit it, now, asked.0, asked.1, sheets.1)
     },
   )
 }
@@ -440,6 +450,7 @@ pub fn teacher_marks_are_not_copied(
 
 pub fn reminder_is_not_copied(
   edit db: State,
+  now: Now,
   user: User,
   swap: Swap,
   class_id: Text,
@@ -451,8 +462,8 @@ pub fn reminder_is_not_copied(
     edit db,
     swap,
     (Swap.reminder(class_id, user.id, Private<Note>(user.id, "")), none),
-    it => { _ = reminders.change(user, edit it, class_id, notes.0) },
-    it => { _ = reminders.change(user, edit it, class_id, notes.1) },
+    it => { _ = reminders.change(user, edit it, now, class_id, notes.0) },
+    it => { _ = reminders.change(user, edit it, now, class_id, notes.1) },
   )
 }
 

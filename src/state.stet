@@ -65,6 +65,9 @@ pub data TeacherMarks { sheet: Marksheet, comment: Comment }
 // and a device that's behind can always be told from one that isn't.
 pub data Unfinished { saved: SavedText, exists: Bool }
 
+// `day` counts from 1970.
+pub data SaveCount { day: Int, count: Int }
+
 pub type State {
   // By user id. Show these to others, and not email addresses.
   pub names: store.Table<Text, UserName> = store.Table(),
@@ -88,6 +91,9 @@ pub type State {
 
   // By student, class and assignment. A row can outlast its assignment.
   pub unfinished: store.Table<(Text, Text, Text), Private<Unfinished>> = store.Table(),
+
+  // By student and kind of save. These would show that someone is writing, or changing their marks.
+  pub save_counts: store.Table<(Text, Text), Private<SaveCount>> = store.Table(),
 }
 
 pub State is store.Tables
@@ -143,6 +149,7 @@ pub State is saved_state.Stored {
       teacher_marks: _,
       reminders: _,
       unfinished: _,
+      save_counts: _,
     } = after
 
     change = Change { before, after, by: tx.user_id, at: tx.now }
@@ -220,5 +227,9 @@ pub State is saved_state.Stored {
     own_unfinished =
       tx.keeps_rule("only its author changes an unfinished text", change.is_to_own_unfinished())
     proved require own_unfinished
+
+    own_counts =
+      tx.keeps_rule("only a student's own saves count against them", change.is_to_own_save_counts())
+    proved require own_counts
   }
 }

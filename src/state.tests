@@ -224,3 +224,9 @@ test "only its author changes an unfinished text" {
     == if user_id == "ann" { "" } else { rule }
   expect broken_by(user_id, db => db.unfinished.remove(("ann", "english", "zoos"))) == rule
 }
+
+test "only a student's own saves count against them" {
+  (user_id, row) = (each("ann", "bo", "tess"), Private("ann", SaveCount { day: 1, count: 1 }))
+  expected = if user_id == "ann" { "" } else { "only a student's own saves count against them" }
+  expect broken_by(user_id, db => db.save_counts.put(("ann", "change"), row)) == expected
+}

@@ -1,9 +1,10 @@
 // What a student has typed and not yet handed in, which only they can know of. It's theirs and not
 // the class's, so they need no Seat to read or discard it.
 import calls { SavedText, Seen, TextEdit }
-import server/backend { User }
+import server/backend { Now, User }
 import server/private_rows { Private }
 import ./access
+import ./daily_limits
 import ./state { State }
 
 // `exists` is false before the first save, and once the text is handed in or discarded.
@@ -36,6 +37,7 @@ fn listed(db: State, user: User, class_id: Str, assignment_id: Str) -> ListedTex
 export mutation write(
   user: User,
   edit db: State,
+  now: Now,
   class_id: Text,
   assignment_id: Text,
   typed: TextEdit,
@@ -59,6 +61,7 @@ export mutation write(
   revision = row.saved.revision
   row.saved.apply(typed)
   if row.saved.revision == revision { return }  // It was a repeat, or has been overtaken.
+  daily_limits.spend(edit db, user, :typing, now)
   row.exists = true
   db.unfinished.put((user.id, class_id, assignment_id), Private(user.id, row))
 }

@@ -1,10 +1,11 @@
 // What a student does with an assignment: hand in their text and marks, and change them.
 import calls { Edit }
-import server/backend { Tx, User }
+import server/backend { Now, Tx, User }
 import server/private_rows { Private }
 import ../share/marks { Grade, Marksheet }
 import ../share/rubric { Outline, Rubric }
 import ./access { Seat }
+import ./daily_limits
 import ./state { Comment, HandIn, SelfMarks, State, WorkKey }
 import ./unfinished
 
@@ -99,6 +100,7 @@ export mutation change_text(
   }
 
   new_text = text.over(work.text)
+  daily_limits.spend(edit db, user, :change, tx.now)
   if new_text != work.text {
     db.hand_ins.put(key, HandIn { at: tx.now, revision: work.revision + 1, stage: :handed_in })
     db.texts.put(key, Private(user.id, new_text))
@@ -112,6 +114,7 @@ export mutation change_text(
 export mutation change_marks(
   user: User,
   edit db: State,
+  now: Now,
   class_id: Text,
   assignment_id: Text,
   sheet: Edit<Marksheet>,
@@ -124,6 +127,7 @@ export mutation change_marks(
 
   new_sheet = sheet.over(seat.self_marks(db, key) else fail not_handed_in())
   check_fits(new_sheet, seat.rubric(db))
+  daily_limits.spend(edit db, user, :change, now)
   db.self_marks.put(key, Private(user.id, SelfMarks { sheet: new_sheet }))
   new_sheet
 }

@@ -121,3 +121,7 @@ fn Change.is_to_own_unfinished(self) -> Bool {
     (key, _, now) => key.0 == @by and now is not none,
   )
 }
+
+fn Change.is_to_own_save_counts(self) -> Bool {
+  @after.save_counts.all_changes(@before.save_counts, (key, _, _) => key.0 == @by)
+}

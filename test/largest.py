@@ -9,10 +9,12 @@ def teach_a_year():
     assignment = {"title": longest(80), "instructions": longest(5_000), "due": None}
     entry = {"text": longest(50_000), "sheet": sheet(6), "outline": outline}
     feedback = {"was": None, "now": {"sheet": sheet(1), "comment": longest(3_000)}}
+    rewrite = {"text": "🦒" * 50_000, "id": {"run_id": "laptop", "number": 1}, "revision": 0}
     for _ in range(ASSIGNMENTS):
         assignment_id = tess("assignments/add", class_id=class_id, assignment=assignment)
         ids = {"class_id": class_id, "assignment_id": assignment_id}
         ann("work/hand_in", **ids, entry=entry)
+        ann("unfinished/write", **ids, typed=rewrite)
         tess("marking/save", **ids, student_id=ann_id, revision=1, feedback=feedback)
         tess("marking/release", **ids, seen=[{"student_id": ann_id, "levels": [1] * 10}])
     return class_id
@@ -23,3 +25,5 @@ history = with_server(lambda: signed_in("ann@example.com")("results/released", c
 outcomes = [outcome for it in history["assignments"] for outcome in it["outcomes"]]
 assert [it["gaps"] for it in outcomes] == [[5] * 10] * ASSIGNMENTS
 assert [it["grade"] for it in outcomes] == [{"points": 10, "out_of": 60}] * ASSIGNMENTS
+unfinished = with_server(lambda: signed_in("ann@example.com")("unfinished/list"))
+assert [it["beginning"] for it in unfinished] == ["🦒" * 50] * ASSIGNMENTS

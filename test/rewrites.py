@@ -1,5 +1,6 @@
 #!/usr/bin/env python3
-"""A student's script tries 10,000 changes of the longest text, which mustn't fill the disk."""
+"""A student's script tries 10,000 changes of the longest text, which mustn't fill the disk, and a
+classmate then does a day's hard writing, which mustn't be refused."""
 from school import enroll, is_saved, longest, megabytes_on_disk, sheet, start_class, with_server
 
 
@@ -19,7 +20,26 @@ def rewrite_without_end():
         if count % 100 == 0:
             assert megabytes_on_disk() < 1_000, f"over 1 GB after {count} changes"
 
-    enroll(tess, class_id, "Bo")("work/hand_in", **ids, entry=entry)
+    bo = enroll(tess, class_id, "Bo")
+    bo("work/hand_in", **ids, entry=entry)
+    write_for_eight_hours(bo, ids, entry)
+
+
+def write_for_eight_hours(student, ids, entry):
+    """Saves as often as the page does, every three seconds, through 20 changes of text and marks."""
+    text, marks = entry["text"], entry["sheet"]
+    for rewrite in range(1, 21):
+        saved = student("unfinished/mine", **ids)["saved"]
+        seen = [saved["last_edit"]] if saved.get("last_edit") else []
+        for count in range(1, 8 * 3_600 // 3 // 20 + 1):
+            new_text = f"{rewrite} " * count
+            typed = {"text": new_text, "id": {"run_id": f"rewrite {rewrite}", "number": count}}
+            typed |= {"revision": saved["revision"], "typed_over": seen}
+            student("unfinished/write", **ids, typed=typed)
+        text = student("work/change_text", **ids, text={"was": text, "now": new_text})
+        new_marks = sheet(1 + rewrite % 6)
+        marks = student("work/change_marks", **ids, sheet={"was": marks, "now": new_marks})
+    assert student("unfinished/list") == []
 
 
 with_server(rewrite_without_end)
