@@ -2,7 +2,7 @@
 // reply are those of the saved work. Nothing calls these functions. Each runs an export and holds
 // it against the tables, without the help of access.stet or of the sums in share/, or a mistake
 // there would change the rule along with the code.
-import calls { Edit, Seen }
+import calls { Edit, SavedText, Seen, TextEdit }
 import server/backend { Now, Tx, User }
 import server/private_rows { Private }
 import ../share/history { History, Outcome }
@@ -12,6 +12,7 @@ import ./marking { Release }
 import ./results
 import ./roles { Role }
 import ./state { State, TeacherMarks, WorkKey, WorkText }
+import ./unfinished
 import ./work { Entry, Feedback, Work }
 
 // ## What's saved
@@ -29,6 +30,24 @@ spec fn saved_self_marks(db: State, key: WorkKey) -> Marksheet? {
 spec fn saved_teacher_marks(db: State, key: WorkKey) -> TeacherMarks? {
   row = try db.teacher_marks.row(key)
   try row.read(private_rows.read_as(row.owner))
+}
+
+// Returns none if there's no such text.
+spec fn saved_unfinished(db: State, key: WorkKey) -> SavedText? {
+  row = try db.unfinished.row((key.2, key.0, key.1))
+  kept = try row.read(private_rows.read_as(row.owner))
+  if kept.exists { kept.saved } else { none }
+}
+
+// The unfinished text goes if it's this one, and no other changes.
+spec fn clears_only(before: State, after: State, key: WorkKey, text: Text) -> Bool {
+  was = saved_unfinished(before, key)
+  after.unfinished.differs_only_at(before.unfinished, (key.2, key.0, key.1))
+    and if was?.text == text {
+      saved_unfinished(after, key) is none
+    } else {
+      saved_unfinished(after, key) == was
+    }
 }
 
 spec fn is_handed_in(db: State, key: WorkKey) -> Bool {
@@ -191,6 +210,50 @@ pub fn no_result_is_left_out(db: State, user: User, key: WorkKey) -> History {
   results.released(user, db, key.0)
 }
 
+// It makes no difference what has become of the class, the assignment or the work.
+pub fn unfinished_text_is_as_saved(
+  db: State,
+  user: User,
+  class_id: Text,
+  assignment_id: Text,
+) -> unfinished.Unfinished {
+  spec kept = saved_unfinished(db, (class_id, assignment_id, user.id))
+  claim succeeds and if result.exists { kept == result.saved } else { kept is none }
+
+  unfinished.mine(user, db, class_id, assignment_id)
+}
+
+pub fn only_own_unfinished_texts_are_listed(db: State, user: User) -> List<unfinished.ListedText> {
+  claim succeeds and every sent in result {
+    saved_unfinished(db, (sent.class_id, sent.assignment_id, user.id)) is some(kept)
+      and sent.beginning == kept.text.trim().first_bytes(200)
+      and if sent.title is some(title) {
+        db.assignments.row((sent.class_id, sent.assignment_id)) is some(assignment)
+          and assignment.title == title
+          and (db.enrollments.row((sent.class_id, user.id)) == :enrolled
+            or db.classes.row(sent.class_id)?.teacher_id == user.id)
+      }
+  }
+
+  unfinished.list(user, db)
+}
+
+pub fn no_unfinished_text_is_left_out(
+  db: State,
+  user: User,
+  class_id: Text,
+  assignment_id: Text,
+) -> List<unfinished.ListedText> {
+  claim if saved_unfinished(db, (class_id, assignment_id, user.id)) is some(kept)
+      and not kept.text.is_blank() {
+    succeeds and any sent in result {
+      sent.class_id == class_id and sent.assignment_id == assignment_id
+    }
+  }
+
+  unfinished.list(user, db)
+}
+
 // ## What's given
 
 pub fn entry_is_saved(
@@ -207,6 +270,7 @@ pub fn entry_is_saved(
   }
 
   claim if succeeds { db.classes.row(class_id)?.rubric.outline() == entry.outline }
+  claim if succeeds { clears_only(old db, db, key, entry.text) }
 
   work.hand_in(user, edit db, edit tx, class_id, assignment_id, entry)
 }
@@ -221,8 +285,42 @@ pub fn new_text_is_saved(
   now: WorkText,
 ) {
   claim if succeeds { saved_text(db, (class_id, assignment_id, user.id)) == now }
+  claim if succeeds {
+    clears_only(old db, db, (class_id, assignment_id, user.id), now)
+  }
 
   _ = work.change_text(user, edit db, edit tx, class_id, assignment_id, Edit.of(was, now))
+}
+
+// A save that's a repeat, or that a later one has overtaken, is accepted and changes nothing.
+pub fn typing_is_saved(
+  edit db: State,
+  at: Now,
+  user: User,
+  class_id: Text,
+  assignment_id: Text,
+  typed: TextEdit,
+) {
+  spec key = (class_id, assignment_id, user.id)
+  spec was = saved_unfinished(old db, key)
+  claim saved_unfinished(db, key)?.text == typed.text or saved_unfinished(db, key) == was
+  claim if was is some(kept) and kept.conflicts_with(typed) { fails }
+
+  unfinished.write(user, edit db, at, class_id, assignment_id, typed)
+}
+
+pub fn only_the_text_that_was_seen_is_discarded(
+  edit db: State,
+  user: User,
+  class_id: Text,
+  assignment_id: Text,
+  seen: Seen<Text>,
+) {
+  claim if succeeds {
+    clears_only(old db, db, (class_id, assignment_id, user.id), seen.value)
+  }
+
+  unfinished.discard(user, edit db, class_id, assignment_id, seen)
 }
 
 pub fn new_self_marks_are_saved(

@@ -46,6 +46,9 @@ claim never uses private_rows.Private.new except [
   unfinished.discard,
 ]
 
+// accuracy.stet shows that these only clear the text that's handed in or discarded.
+claim never uses unfinished.clear except [work.hand_in, work.change_text, unfinished.discard]
+
 // These two have claims about who may call them. Removing an account would free its address.
 claim never uses members.disable except [people.set_disabled]
 claim never uses members.enable except [people.set_disabled]

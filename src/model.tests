@@ -9,6 +9,7 @@ import ./marking { Release }
 import ./results
 import ./roster
 import ./school { new_class, TestAssignment, TestStudent }
+import ./unfinished
 import ./work { Feedback, WorkText }
 
 type Student = ann | bo
@@ -16,7 +17,18 @@ type Essay = zoos | exams
 type EssayLevel = Int where 1 <= it <= 4
 type Levels = (EssayLevel, EssayLevel, EssayLevel, EssayLevel)
 
-type Action = hand_in | change_text | change_marks | mark | release | remove | let_back_in | restart
+type Action =
+  | hand_in
+  | change_text
+  | change_marks
+  | write
+  | discard
+  | mark
+  | release
+  | remove
+  | let_back_in
+  | restart
+
 data Step { student: Student, essay: Essay, action: Action, levels: Levels }
 type Steps = List<Step> where it.size <= 12
 
@@ -27,6 +39,7 @@ data Piece {
   revision: Int = 1,
   own: List<Level> = [],
   given: List<Level> = [],
+  unfinished: Text = "",
   is_released: Bool = false,
   is_removed: Bool = false,
 }
@@ -38,7 +51,8 @@ fn Piece.allows(self, action: Action) -> Bool {
     :change_text => is_open and @given.is_empty()
     :change_marks | :mark => is_open
     :release => not @is_removed and not @given.is_empty()
-    :remove | :let_back_in | :restart => true
+    :write => not @is_removed or not @unfinished.is_empty()
+    :discard | :remove | :let_back_in | :restart => true
   }
 }
 
@@ -55,6 +69,10 @@ fn Piece.attempt(self, action: Action, levels: [Level]) -> Bool {
       )
     )
     :change_marks => client.post_call(@essay.changing_marks(@own, levels))
+    :write => client.post_call(
+      unfinished.typing(@essay, @typed(levels), over: unfinished.kept(@essay, @student))
+    )
+    :discard => client.post_call(unfinished.discarding(@essay, @unfinished))
     :mark => class.teacher.post_call(
       Server.marking.save(
         class.id,
@@ -81,6 +99,12 @@ fn Piece.attempt(self, action: Action, levels: [Level]) -> Bool {
   reply.status() == 200
 }
 
+// Half of the time, this is the text that they'll next hand in.
+fn Piece.typed(self, levels: [Level]) -> Text {
+  if levels[0] > 2 { return "Notes {levels[1]}" }
+  text_at(if @own.is_empty() { 1 } else { @revision + 1 })
+}
+
 fn text_at(revision: Int) -> WorkText { WorkText.of("Draft {revision}") else panic("it's short") }
 
 fn feedback_of(levels: [Level]) -> Feedback? {
@@ -98,6 +122,8 @@ fn take_step(edit pieces: List<Piece>, step: Step) {
   match step.action {
     :hand_in | :change_marks => pieces[at].own = levels
     :change_text => pieces[at].revision += 1
+    :write => pieces[at].unfinished = pieces[at].typed(levels)
+    :discard => pieces[at].unfinished = ""
     :mark => pieces[at].given = levels
     :release => pieces[at].is_released = true
     :remove | :let_back_in => for essay in Essay.all {
@@ -105,9 +131,15 @@ fn take_step(edit pieces: List<Piece>, step: Step) {
     }
     :restart => {}
   }
+
+  if step.action is :hand_in | :change_text
+      and pieces[at].unfinished == text_at(pieces[at].revision) {
+    pieces[at].unfinished = ""
+  }
 }
 
 fn Piece.expect_each_sides_view(self) {
+  expect unfinished.kept(@essay, @student).text == @unfinished
   if @is_removed or @own.is_empty() {
     expect @essay.as_teacher_sees(@student) fails e and e.kind is :not_found
     return
@@ -156,6 +188,8 @@ const opening = [
   Step { student: :bo, essay: :exams, action: :hand_in, levels: (1, 1, 4, 2) },
   Step { student: :bo, essay: :exams, action: :mark, levels: (3, 1, 2, 4) },
   Step { student: :ann, essay: :zoos, action: :hand_in, levels: (2, 4, 1, 3) },
+  Step { student: :ann, essay: :zoos, action: :write, levels: (1, 1, 1, 1) },
+  Step { student: :bo, essay: :zoos, action: :write, levels: (1, 1, 1, 1) },
 ]
 
 test "the server agrees with a plain model of a class" (steps: Steps) with scenarios {

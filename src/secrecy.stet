@@ -2,17 +2,21 @@
 // them. Nothing calls these functions. Each runs an export twice, the second time with a secret
 // swapped for any other, and `stet prove` shows that the two runs always agree. There's one for
 // each export that reads or writes a secret, so add one with any new export that does.
-import calls { Edit, Seen }
+import calls { Edit, Seen, TextEdit }
 import server/backend { Now, Tx, User }
 import server/private_rows { Private }
 import ../share/marks { Marksheet, Note }
+import ../share/rubric { Rubric }
 import ./access { Seat }
-import ./assignments
+import ./assignments { Assignment }
 import ./marking { Release }
 import ./reminders
 import ./results
 import ./roles { Role }
-import ./state { SelfMarks, State, TeacherMarks, WorkKey, WorkText }
+import ./roster
+import ./rubrics
+import ./state { SaveCount, SelfMarks, State, TeacherMarks, Unfinished, WorkKey, WorkText }
+import ./unfinished
 import ./work { Entry, Feedback }
 
 // Another value, to put in place of one secret.
@@ -21,6 +25,8 @@ pub type Swap =
   | teacher_marks(WorkKey, Private<TeacherMarks>)
   | text(WorkKey, Private<WorkText>)
   | reminder(class_id: Text, student_id: Text, note: Private<Note>)
+  | unfinished((Text, Text, Text), Private<Unfinished>)
+  | save_count((Text, Text), Private<SaveCount>)
 
 // This doesn't ask access.stet, or a mistake there would change the rule along with the code.
 fn Swap.is_hidden_from(self, user: User, db: State) -> Bool {
@@ -31,6 +37,8 @@ fn Swap.is_hidden_from(self, user: User, db: State) -> Bool {
       teaches(db, user, key) or (is_author(db, user, key) and is_released(db, key))
     :text(key, _) => is_author(db, user, key) or teaches(db, user, key)
     :reminder(_, student_id, _) => student_id == user.id
+    :unfinished(key, _) => key.0 == user.id
+    :save_count(key, _) => key.0 == user.id
   }
 }
 
@@ -86,6 +94,16 @@ fn is_unaffected<T: Owned, E: Owned>(
     }
     :reminder(class_id, student_id, row) => {
       db.reminders.put((class_id, student_id), row)
+      after = reply(db, query)
+      proof_only(identical(before, after))
+    }
+    :unfinished(key, row) => {
+      db.unfinished.put(key, row)
+      after = reply(db, query)
+      proof_only(identical(before, after))
+    }
+    :save_count(key, row) => {
+      db.save_counts.put(key, row)
       after = reply(db, query)
       proof_only(identical(before, after))
     }
@@ -154,6 +172,20 @@ pub fn reminder_keeps_secret(
   is_unaffected(edit db, user, swap, it => reminders.mine(user, it, class_id))
 }
 
+pub fn unfinished_text_keeps_secret(
+  edit db: State,
+  user: User,
+  swap: Swap,
+  asked: WorkKey,
+) -> ProofOnly<Bool> fails nothing {
+  claim result
+
+  is_unaffected(edit db, user, swap, it => unfinished.mine(user, it, asked.0, asked.1))
+}
+
+// `unfinished.list` walks the secret's table, and a proof can't compare two such walks. Instead,
+// accuracy.stet shows that it lists all of its caller's texts, and nothing else.
+
 // ## Mutations
 
 fn Swap.apply(self, edit db: State) {
@@ -162,6 +194,8 @@ fn Swap.apply(self, edit db: State) {
     :teacher_marks(key, row) => db.teacher_marks.put(key, row)
     :text(key, row) => db.texts.put(key, row)
     :reminder(class_id, student_id, row) => db.reminders.put((class_id, student_id), row)
+    :unfinished(key, row) => db.unfinished.put(key, row)
+    :save_count(key, row) => db.save_counts.put(key, row)
   }
 }
 
@@ -317,6 +351,74 @@ pub fn changing_reminder_keeps_secret(
   is_blind(edit db, user, swap, it => reminders.change(user, edit it, now, class_id, note))
 }
 
+pub fn typing_keeps_secret(
+  edit db: State,
+  now: Now,
+  user: User,
+  swap: Swap,
+  asked: WorkKey,
+  typed: TextEdit,
+) -> ProofOnly<Bool> fails nothing {
+  claim result
+
+  is_blind(edit db, user, swap, it => unfinished.write(user, edit it, now, asked.0, asked.1, typed))
+}
+
+pub fn discarding_keeps_secret(
+  edit db: State,
+  user: User,
+  swap: Swap,
+  asked: WorkKey,
+  seen: Seen<Text>,
+) -> ProofOnly<Bool> fails nothing {
+  claim result
+
+  is_blind(edit db, user, swap, it => unfinished.discard(user, edit it, asked.0, asked.1, seen))
+}
+
+// These three read no secret, but they're where an unfinished text might get in a teacher's way.
+
+pub fn deleting_keeps_secret(
+  edit db: State,
+  user: User,
+  swap: Swap,
+  asked: WorkKey,
+  seen: Seen<Assignment>,
+) -> ProofOnly<Bool> fails nothing {
+  claim result
+
+  is_blind(edit db, user, swap, it => assignments.delete(user, edit it, asked.0, asked.1, seen))
+}
+
+pub fn changing_rubric_keeps_secret(
+  edit db: State,
+  user: User,
+  swap: Swap,
+  class_id: Text,
+  change: Edit<Rubric>,
+) -> ProofOnly<Bool> fails nothing {
+  claim result
+
+  is_blind(edit db, user, swap, it => rubrics.change(user, edit it, class_id, change))
+}
+
+pub fn removing_keeps_secret(
+  edit db: State,
+  user: User,
+  swap: Swap,
+  asked: WorkKey,
+  is_removed: Bool,
+) -> ProofOnly<Bool> fails nothing {
+  claim result
+
+  is_blind(
+    edit db,
+    user,
+    swap,
+    it => roster.set_removed(user, edit it, asked.0, asked.2, is_removed),
+  )
+}
+
 // ## A caller's own secrets
 // The proofs above say nothing of what a caller gives or may see, so they'd let a hand-in keep a
 // total of the student's marks in a row that the teacher is sent.
@@ -326,7 +428,7 @@ pub fn changing_reminder_keeps_secret(
 fn save_alike<E: Owned>(
   edit db: State,
   swap: Swap,
-  own: (Swap, Swap?),
+  own: (Swap, Swap?, Swap?),
   first: fn(edit State) fails E,
   second: fn(edit State) fails E,
 ) -> ProofOnly<Bool> fails nothing {
@@ -337,14 +439,18 @@ fn save_alike<E: Owned>(
   first(edit db) catch _ { return proof_only(true) }
   second(edit other) catch _ { return proof_only(true) }
   swap.apply(edit db)
-  own.0.apply(edit db)
-  own.0.apply(edit other)
-  if own.1 is some(row) {
-    row.apply(edit db)
-    row.apply(edit other)
-  }
 
+  // A count goes up from whatever it was.
+  if swap is :save_count(_, _) { swap.apply(edit other) }
+  own.0.apply_to_both(edit db, edit other)
+  if own.1 is some(row) { row.apply_to_both(edit db, edit other) }
+  if own.2 is some(row) { row.apply_to_both(edit db, edit other) }
   proof_only(have_same_rows(db, other))
+}
+
+fn Swap.apply_to_both(self, edit db: State, edit other: State) {
+  @apply(edit db)
+  @apply(edit other)
 }
 
 pub fn entry_is_not_copied(
@@ -355,6 +461,7 @@ pub fn entry_is_not_copied(
   swap: Swap,
   asked: WorkKey,
   entries: (Entry, Entry),
+  any_unfinished: Private<Unfinished>,
 ) -> ProofOnly<Bool> fails nothing {
   claim result
 
@@ -367,6 +474,7 @@ pub fn entry_is_not_copied(
     (
       Swap.text(key, Private(user.id, text)),
       some(Swap.self_marks(key, Private(user.id, SelfMarks { sheet }))),
+      some(Swap.unfinished((user.id, key.0, key.1), any_unfinished)),
     ),
     it => work.hand_in(user, edit it, edit tx, key.0, key.1, entries.0),
     it => work.hand_in(user, edit it, edit other_tx, key.0, key.1, entries.1),
@@ -383,6 +491,7 @@ pub fn new_text_is_not_copied(
   asked: WorkKey,
   was: (WorkText, WorkText),
   now: (WorkText, WorkText),
+  any_unfinished: Private<Unfinished>,
 ) -> ProofOnly<Bool> fails nothing {
   claim result
 
@@ -390,7 +499,11 @@ pub fn new_text_is_not_copied(
   save_alike(
     edit db,
     swap,
-    (Swap.text((asked.0, asked.1, user.id), Private(user.id, now.0)), none),
+    (
+      Swap.text((asked.0, asked.1, user.id), Private(user.id, now.0)),
+      some(Swap.unfinished((user.id, asked.0, asked.1), any_unfinished)),
+      none,
+    ),
     it => {
       _ = work.change_text(user, edit it, edit tx, asked.0, asked.1, Edit.of(was.0, now.0))
     },
@@ -414,7 +527,7 @@ pub fn new_self_marks_are_not_copied(
   save_alike(
     edit db,
     swap,
-    (Swap.self_marks((asked.0, asked.1, user.id), any_marks), none),
+    (Swap.self_marks((asked.0, asked.1, user.id), any_marks), none, none),
     it => {
       _ = work.change_marks(user, edit it, now, asked.0, asked.1, sheets.0)
     },
@@ -438,7 +551,7 @@ pub fn teacher_marks_are_not_copied(
   save_alike(
     edit db,
     swap,
-    (Swap.teacher_marks(key, any_marks), none),
+    (Swap.teacher_marks(key, any_marks), none, none),
     it => {
       _ = marking.save(user, edit it, key.0, key.1, key.2, revision, feedback.0)
     },
@@ -461,10 +574,24 @@ pub fn reminder_is_not_copied(
   save_alike(
     edit db,
     swap,
-    (Swap.reminder(class_id, user.id, Private<Note>(user.id, "")), none),
+    (Swap.reminder(class_id, user.id, Private<Note>(user.id, "")), none, none),
     it => { _ = reminders.change(user, edit it, now, class_id, notes.0) },
     it => { _ = reminders.change(user, edit it, now, class_id, notes.1) },
   )
+}
+
+pub fn typing_is_not_copied(edit db: State, now: Now, user: User, asked: WorkKey, typed: TextEdit) {
+  spec key = (user.id, asked.0, asked.1)
+  claim identical(db, State { ..old db, unfinished: db.unfinished, save_counts: db.save_counts })
+  claim db.unfinished.differs_only_at(old db.unfinished, key)
+
+  unfinished.write(user, edit db, now, asked.0, asked.1, typed)
+}
+
+pub fn discarded_text_is_not_copied(edit db: State, user: User, asked: WorkKey, seen: Seen<Text>) {
+  claim identical(db, State { ..old db, unfinished: db.unfinished })
+
+  unfinished.discard(user, edit db, asked.0, asked.1, seen)
 }
 
 // ## Grades

@@ -11,6 +11,7 @@ import ./people
 import ./roster
 import ./rubrics
 import ./templates
+import ./unfinished
 
 with scenarios
 
@@ -121,5 +122,30 @@ test "even after release, nobody else can tell what a student's note is, or that
         _ = outsider.post_call(Server.reminders.change(class.id, Edit.of(guess, "Mine.")))
       }
     }
+  })
+}
+
+test "nobody else can tell that a student has an unfinished text, or a rewrite" {
+  set_time_limit(10m)
+  is_rewrite = each(false, true)
+  two_worlds.run(play, worlds => {
+    (zoos, ann) = one_hand_in([2, 2, 2, 2])
+    (class, bo) = (zoos.class, zoos.class.enroll("Bo"))
+    essay = if is_rewrite { zoos } else { class.assign("Exams") }
+    outsiders = [class.teacher, bo.client, signed_in("admin")]
+    _ = worlds.secretly(
+      owner: ann.client,
+      outsiders: outsiders,
+      () => ann.client.post_call(unfinished.typing(essay, "Zoos are arks.")),
+    )
+
+    for outsider in outsiders {
+      ask_about(essay, ann, outsider)
+      _ = outsider.post_call(Server.unfinished.mine(class.id, essay.id))
+      _ = outsider.post_call(unfinished.discarding(essay, "Zoos are arks."))
+      _ = outsider.post_call(unfinished.typing(essay, "Mine."))
+    }
+
+    if is_rewrite { essay.mark(ann, [2, 2, 2, 2]) } else { essay.delete() }
   })
 }

@@ -23,13 +23,13 @@ export query list(user: User, db: State) -> List<ListedText> {
 }
 
 fn listed(db: State, user: User, class_id: Str, assignment_id: Str) -> ListedText? {
-  text = access.own_unfinished(db, user, class_id, assignment_id).saved.text
-  if text.is_blank() { return none }
+  row = access.own_unfinished(db, user, class_id, assignment_id)
+  if not row.exists or row.saved.text.is_blank() { return none }
   ListedText {
     class_id,
     assignment_id,
     title: access.assignment_title(db, user, class_id, assignment_id),
-    beginning: text.trim().first_bytes(200),
+    beginning: row.saved.text.trim().first_bytes(200),
   }
 }
 
