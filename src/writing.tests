@@ -231,6 +231,17 @@ test "a rewrite can start from nothing, and is only discarded after a question" 
   })
 }
 
+test "the screen for choosing a password warns of a text that couldn't be saved" {
+  play(() => {
+    (_, _, laptop) = begin_writing(false)
+    size = each(50_000, 50_001)
+    laptop.paste("Your work", "a".repeat(size))
+    wait(5s)
+    laptop.visit("/reset#code")
+    expect laptop.has_text(css("main"), "There's unsaved work") == (size > 50_000)
+  })
+}
+
 // ## Texts that can no longer be handed in
 
 fn copy_and_discard(tab: BrowserTab, text: Str) {

@@ -3,6 +3,7 @@ import drafts
 import router
 import ../../src/reset
 import ./layout { Field, VisitorLayout }
+import ./writing
 
 view ForgotPassword() at "/forgot-password" in VisitorLayout {
   var is_sent = false
@@ -48,7 +49,7 @@ view ChoosePassword() at "/reset" in VisitorLayout {
       }
     >
       // A new password ends its owner's session, after which it's too late to save anything.
-      if not drafts.all.is_empty() {
+      if not drafts.all.is_empty() or writing.has_unsaved {
         <p class="alert warning">
           "There's unsaved work on this computer. If it's yours, save it or hand it in first, or it will be erased."
         </p>

@@ -9,6 +9,8 @@ const save_interval = 3s
 
 live texts = typing.saver("unfinished", send_delay: save_interval)
 
+pub live has_unsaved = @texts.has_loaded and not @texts.is_saved
+
 task keep_saving {
   await @texts.keep_saving((field, typed) => {
     (class_id, some(assignment_id)) = field.cut('/') else panic("Writing.field names each one")
@@ -105,9 +107,7 @@ pub fn Writing.finish(self) -> WorkText {
   text =
     WorkText.of(@text()) else fail calls.invalid("Enter your work, in up to 50,000 characters.")
   if not await save_within(30s, prefix: @field()) {
-    fail calls.invalid(
-      "Your text isn't saved, so it hasn't been handed in. See the message under it."
-    )
+    fail calls.invalid("Your text isn't saved yet, so it hasn't been handed in.")
   }
 
   text
