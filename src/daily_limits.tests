@@ -46,3 +46,6 @@ test "a student's 101st change in a day is refused in plain words, and stops not
     _ = signed_in("Ann").send(same_text)
   })
 }
+
+// The page saves at most every three seconds, so not even a whole day of typing is refused.
+expect 3s * Save.typing.per_day >= 24h

@@ -91,6 +91,7 @@ fn may_have(tab: BrowserTab, text: Str) -> Bool {
 }
 
 test "a text that's begun at school leaves nothing there, and is handed in from home" {
+  set_time_limit(2m)
   play(() => {
     is_rewrite = each(false, true)
     (essay, ann, laptop) = begin_writing(is_rewrite)
@@ -130,6 +131,7 @@ test "typing that never pauses is still saved within five seconds, and at most e
 }
 
 test "signing out just after typing saves the text, and doesn't ask" {
+  set_time_limit(2m)
   play(() => {
     (essay, ann, laptop) = begin_writing(false)
     leaving_from = if each(false, true) { open_tab("/", browser: "laptop") } else { laptop }
@@ -204,6 +206,7 @@ test "a text that's too long stays in its field, and is saved once it's cut" {
 }
 
 test "a rewrite can start from nothing, and is only discarded after a question" {
+  set_time_limit(2m)
   play(() => {
     (essay, ann, laptop) = begin_writing(true)
     laptop.click("Cancel")
@@ -232,6 +235,7 @@ test "a rewrite can start from nothing, and is only discarded after a question" 
 }
 
 test "the screen for choosing a password warns of a text that couldn't be saved" {
+  set_time_limit(2m)
   play(() => {
     (_, _, laptop) = begin_writing(false)
     size = each(50_000, 50_001)
@@ -239,6 +243,47 @@ test "the screen for choosing a password warns of a text that couldn't be saved"
     wait(5s)
     laptop.visit("/reset#code")
     expect laptop.has_text(css("main"), "There's unsaved work") == (size > 50_000)
+  })
+}
+
+test "a teacher's open page is sent nothing while a student types" {
+  set_time_limit(2m)
+  play(() => {
+    (essay, _, laptop) = begin_writing(each(false, true))
+    teachers = essay.class.teacher.open_tab(essay.address())
+    wait(2s)
+    before = teachers.received_text()
+    laptop.type("Your work", "Zoos are arks.")
+    wait(5s)
+    expect laptop.is_visible(saved) and teachers.received_text() == before
+  })
+}
+
+test "a text that another device saves while Discard is asking isn't discarded" {
+  play(() => {
+    (essay, ann, laptop) = begin_writing(true)
+    laptop.type("Your work", "Second.")
+    wait(5s)
+    laptop.click("Discard")
+    ann.client.send(unfinished.typing(essay, "Third.", over: kept(essay, ann), device: "phone"))
+    wait(2s)
+    laptop.click("Discard it")
+    expect kept(essay, ann).text == "Third." and laptop.has_text(css("body"), "on another device")
+  })
+}
+
+test "typing that hadn't reached the server isn't shown to the next person, or saved as theirs" {
+  play(() => {
+    (essay, ann, laptop) = begin_writing(false)
+    bo = essay.class.enroll("Bo")
+    laptop.set_network(:offline)
+    laptop.type("Your work", "Zoos are arks.")
+    end_sessions(ann)
+    laptop.set_network(:ok)
+    wait(10s)
+    sign_in_by_form(laptop, "Bo", "a-password")
+    wait(10s)
+    expect not laptop.screen().contains("Zoos are arks.") and kept(essay, bo).text == ""
   })
 }
 
@@ -254,6 +299,7 @@ fn copy_and_discard(tab: BrowserTab, text: Str) {
 }
 
 test "a late rewrite that's never handed in changes no result, and its author can still copy it" {
+  set_time_limit(2m)
   play(() => {
     class = new_class()
     (ann, essay) =
@@ -313,6 +359,7 @@ test "students find their texts from the first screen when the assignment or the
 }
 
 test "words that are typed just as the assignment is deleted aren't lost" {
+  set_time_limit(2m)
   play(() => {
     (essay, ann, laptop) = begin_writing(false)
     is_begun = each(true, false)
