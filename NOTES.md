@@ -1,7 +1,7 @@
 # Notes
 
 ## Open questions
-None.
+- **Does the 1 GB have to cover the store's spare room in a large school?** Today it doesn't. The store drops overwritten texts only once they're several times all of its data, so the more that others have saved, the further one student's saves can swell the folder for a while. With 29 classmates' longest plain texts on all 40 assignments, it grew by at most 0.6 GB. With four-byte characters (273 MB) it grew by 1.35 GB, and then fell back to 0.34 GB more. Ruling that out takes a limit that a long text's steady typist could meet, or saving only the part that changed.
 
 ## Rules that must always hold
 
@@ -49,7 +49,10 @@ None.
 - A text can have up to 50,000 characters. So can an unfinished one, which saves itself within five seconds of typing.
 - If two devices change an unfinished text, the later one is shown both, and chooses.
 - A student can still find, copy and discard an unfinished text once its assignment is deleted, their work is marked or they're removed.
+- Discarding asks first. A text is only handed in once it's saved, so two devices' texts have to be chosen between first.
+- The list of unfinished texts leaves out a blank one, and gives no title once the assignment or the student's place has gone. If that happens before a text's first save, the text is only kept on the device.
 - When a sign-in ends, the page hides itself and asks for another. The same person carries on there with what they had typed.
+- Using any of a browser's tabs keeps its sign-in, and so does opening a page. If an unused page reconnects and is then closed, the 30 minutes count from the reconnection.
 - A set of marks, a note, a rubric or an assignment is kept on the device as a draft until it's saved or canceled. Every screen links to it, even if its assignment has gone. Signing out asks only if it would erase one, or a text that isn't saved yet. A draft goes without a question when someone else signs in.
 - Work is taken after its due date and labeled late, which doesn't affect the grade. A changed text counts as handed in when it was changed.
 - Either side can add a note to each mark, and the teacher an overall comment. Those are hidden and fixed along with the marks.

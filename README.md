@@ -9,30 +9,45 @@ Students mark their own work against a rubric before they see their teacher's ma
 
 Open http://127.0.0.1:8080, sign in as that admin, and start a class, or make other people teachers on the People screen. Students create an account, and join with the code on the class's Students screen. `SMTP=log` prints each mail, such as the code for a new account, instead of sending it. With no settings the server starts, but nobody can sign in.
 
-`stet run --watch` serves it while you edit. A change has to pass `stet prove --thorough` and `stet test --thorough --scripts`, which need Node 22.15 or later, Chromium and Python 3.
+`stet run --watch` serves it while you edit. A change has to pass `stet prove --thorough` and `stet test --thorough --scripts`, which need Node 22.15 or later, Chromium and Python 3. After a change to what students save, also run `stet build` and `slow/every_save.py`.
+
+## On shared computers
+- **A student's unfinished text is kept with their account.** It saves itself within five seconds, and only they can see it. The first screen lists each one until it's handed in or discarded.
+- **A sign-in ends after 30 minutes without typing or clicking.** The page then hides itself, even offline, and the same person can sign in there and carry on with what they had typed.
+- **Other drafts stay on the device, and may be lost if that page is closed or reloaded first.** Those are marks, notes, comments, rubrics and assignments, and any typing that the page says isn't saved.
+- **Signing out is still safer than walking away.** A hidden page has its contents until it's closed, and the browser's developer tools can read them.
+- **Each day, a student can make 100 changes to their handed-in texts, marks and notes, and 30,000 saves of unfinished texts,** which is more than 24 hours of typing. A day starts at midnight UTC, and a first hand-in doesn't count.
 
 ## What's proved
 For every change that the server can save (`State.rules`, in src/state.stet):
 - Once a result is released, neither set of marks changes, and the release isn't undone.
 - Only a student hands in their work and chooses their marks, and neither is first saved without the other. Only they write their note to themselves.
+- Only its author changes an unfinished text, and only a student's own saves count toward their limits.
 - Only the class's teacher changes its rubric, sets its assignments, removes its students or lets them back in, marks and releases. Unmarked work can't be released.
 - A changed text gets a later revision, and the time of that change. Nothing else moves a hand-in's time or revision, and all three are fixed once it's marked.
 - Work is never deleted, and nor is its assignment.
 - Saved marks have one of the rubric's levels for each quality, and those qualities and levels don't change once there's work.
 
-For the six queries and six mutations that touch marks, texts or students' notes (src/secrecy.stet):
+For seven queries and eight mutations that touch marks, texts or students' notes, and for deleting an assignment, changing a rubric and removing a student (src/secrecy.stet):
 - Before release, one side's marks make no difference to what the other side is sent, including any refusal.
 - A piece of work's marks and text make no difference to what's sent to anyone but its student and their teacher, nor to those two while the student is removed.
 - A student's note to themselves, and whether they have one, makes no difference to what anyone else is sent.
+- Nor does their unfinished text, whether they have one, or how often they've saved.
 - What's hidden from someone also makes no difference to what their mutations save.
-- Saving marks, a text or a note puts nothing of them in any row but their own. Other rows only show that work was handed in, rewritten or marked.
+- Saving marks, a text or a note puts nothing of them in any row but their own. Other rows only show that work was handed in, rewritten or marked, apart from the student's own count of saves, and the unfinished text that a hand-in clears.
+- Saving or discarding an unfinished text changes no table but those two, so it's never a hand-in.
 
-For the five mutations and five queries that save or send work (src/accuracy.stet):
+For the seven mutations and seven queries that save or send work (src/accuracy.stet):
 - A text or a set of marks that's accepted is saved as it was given. A teacher's marks are only accepted if they name the text's current revision, and a hand-in if it names the rubric's current qualities and levels.
 - A release opens just the results that were chosen, and only if it names the teacher's saved levels, which it doesn't change.
 - A student gets their own saved text and marks, and their teacher that text and the teacher's marks. From release on, each gets the other's marks too.
 - The grade that either is sent is the teacher's saved levels for that piece of work added up, out of the top level on every quality.
 - A result's gaps are that student's saved levels minus the teacher's, quality by quality. The results have every released piece that their reader may see, and no unreleased one.
+- A save leaves an unfinished text as it was typed or as it was, and is refused if it would replace one that its device hadn't seen. A hand-in or a discard clears it only if it's the very text that they name.
+- A student gets their unfinished text as it was saved, whatever has become of its class or assignment. Their list has each one that isn't blank, nobody else's, and no title from a class that they aren't in.
+
+For accounts (src/people.stet):
+- Only an admin can disable or enable an account, or withdraw a disabled invitation. No other export can do those.
 
 For the sums that the page does on those results (share/):
 - An average gap or miss is the nearest tenth, and a percentage the nearest whole number.
@@ -52,16 +67,20 @@ At every change, and with no proof: that only someone with a teacher's role star
 - That a change that's allowed is accepted, and that each result is listed once and in order. src/model.tests compares the server with a plain model on generated steps.
 - That the page sends what was entered and the revision that it showed, gives those sums the right results, and shows their answers in each figure, list and chart.
 - That a draft's marks stay with the qualities and the text that they were chosen for, and that a draft lasts and can be found (src/changed_rubric.tests, src/marking.tests, src/unsaved.tests).
-- That the other routes give no marks or notes away (src/secrecy.tests, which can't try every argument), and that classes and accounts are kept apart.
+- That the other routes give no marks, notes or unfinished texts away (src/secrecy.tests, which can't try every argument), and that classes and accounts are kept apart.
+- That an unfinished text is saved in time, that the page says so truly, and that two devices' texts are both shown (src/writing.tests).
+- That a sign-in ends on time, and not while it's used (src/idle.tests).
+- That inviting a disabled address again, or using its link, doesn't enable it (src/people.tests).
+- The daily limits, and the disk that they allow (src/daily_limits.tests, test/rewrites.py, slow/every_save.py).
 - That the next person at a computer finds nothing of the last one's unsaved marks, once they've signed out (src/shared_computer.tests).
 - Screens that are out of date, marks that race with their release, a text that races with its marking, lost replies, crashes, and the largest inputs.
 
-Whoever can read the server's data folder can read all the marks. Someone who leaves a computer without signing out stays signed in there for up to 30 days.
+Whoever can read the server's data folder can read all the marks and unfinished texts.
 
 ## The code
 Start at src/state.stet, which has the data and its rules, and src/access.stet, which says who may see what. The other files in src/ export what the screens in site/src/ call, and both sides use share/.
 
-The page uses Stet's look, data tables, sortable list, dialogs, menus, toasts and icons. It leaves out tabs, since a class's sections are links with addresses of their own, and resizable panes, since a text and its marks scroll as one page and stack on a phone. It has no tooltips, since each bar shows its number, and no shortcuts, since levels are radio buttons that already take the arrow keys. The rubric is rows of tiles and not a data table, since the same tiles are what people press to mark. Stet has no part for charts, so those are drawn with CSS.
+The page uses Stet's look, data tables, sortable list, dialogs, menus, toasts and icons, and its drafts and its saver of typing. It leaves out tabs, since a class's sections are links with addresses of their own, and resizable panes, since a text and its marks scroll as one page and stack on a phone. It has no tooltips, since each bar shows its number, and no shortcuts, since levels are radio buttons that already take the arrow keys. The rubric is rows of tiles and not a data table, since the same tiles are what people press to mark. Stet has no part for charts, so those are drawn with CSS.
 
 ## Putting it online
 Stet's pages are experimental.
@@ -69,6 +88,6 @@ Stet's pages are experimental.
 For a hosting service, run `stet release --verify --target x86_64-linux-gnu` and then `stet deploy docker`, which adds a Dockerfile and out/backup. Ship everything in out/, and give it these settings. `stet doc DEPLOY BACKUPS` has the rest.
 - HOST=0.0.0.0 serves other machines, and PORT is 8080 by default. HOSTS lists the names that people call it by, separated by commas, such as notes.example.com or a router's nas.lan or nas.fritz.box. The server refuses any other, apart from an address or a local name such as localhost.
 - STET_BEHIND_PROXY=https says that a proxy in front of it handles TLS. With no proxy, as on a local network, set it to `none`. Passwords and cookies then travel unencrypted.
-- DATA is the folder that it saves in, which has to be on a disk that lasts. After the first start, set DATA_THERE=1, so that it won't start empty if that disk is missing. Back it up with `out/backup --from FOLDER --to NEW_FOLDER`, and never with cp.
+- DATA is the folder that it saves in, which has to be on a disk that lasts. After the first start, set DATA_THERE=1, so that it won't start empty if that disk is missing. Back it up with `out/backup --from FOLDER --to NEW_FOLDER`, and never with cp. Give it room for twelve times the school's data, since the store only drops overwritten rows once they're several times that. In a class with 40 assignments and no other work, a student who used up every limit took the folder to about 220 MB.
 - ADMIN_EMAIL and ADMIN_PASSWORD add an admin. Use an address that's yours, since its mail can reset the password. If no admin can sign in, a new address adds another. Any admin can demote or disable the others.
 - SMTP is the mail relay's HOST:PORT, and SMTP_LOGIN is user:password@HOST if it needs a login. MAIL_FROM is the sender's address, and SITE_URL is where a mail's links lead.
