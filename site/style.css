@@ -81,9 +81,10 @@ dialog.roomy { width: 38rem }
 
 .sign-in { width: 100%; max-width: 24rem; margin-inline: auto }
 .signed-out { visibility: hidden }
-body:has(.signed-out) #notices { display: none } /* A notice may quote what was typed. */
 .sign-in-again { width: 26rem; border: 0; background: none; box-shadow: none }
 .sign-in-again[open] { display: grid; gap: 1rem }
 .sign-in-again > .row { order: -1 }
 .sign-in-again::backdrop { background: var(--background) }
+/* Notices move into the open dialog, and one may quote what was typed. */
+.sign-in-again #notices { display: none }
 fieldset[name=code] { display: contents }

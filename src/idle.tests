@@ -138,7 +138,10 @@ test "a text that was typed offline is saved once its author has signed in again
     tab.click("Change my text")
     tab.set_network(:offline)
     tab.type("Your work", "Second.")
-    wait(35m)
+    wait(1m)
+    expect tab.screen().contains("couldn't be brought up to date")
+    wait(34m)
+    expect not tab.screen().contains("couldn't be brought up to date")  // Notices are hidden too.
     tab.set_network(:ok)
     wait(10s)
     expect is_locked(tab) and not tab.screen().contains("Second.")
