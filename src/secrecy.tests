@@ -25,6 +25,7 @@ fn ask_about(essay: TestAssignment, student: TestStudent, outsider: TestClient) 
   _ = outsider.post_call(Server.marking.work_of(class_id, essay.id, student.id))
   _ = outsider.post_call(Server.roster.student_name(class_id, student.id))
   _ = outsider.post_call(Server.work.mine(class_id, essay.id))
+  _ = outsider.post_call(Server.unfinished.mine(class_id, essay.id))
   _ = outsider.post_call(essay.changing_text("Better."))
   _ = outsider.post_call(Server.people.withdraw(student.id))
   _ = outsider.post_call(Server.rubrics.change(class_id, Edit.of(templates.essay, templates.essay)))
@@ -141,7 +142,6 @@ test "nobody else can tell that a student has an unfinished text, or a rewrite" 
 
     for outsider in outsiders {
       ask_about(essay, ann, outsider)
-      _ = outsider.post_call(Server.unfinished.mine(class.id, essay.id))
       _ = outsider.post_call(unfinished.discarding(essay, "Zoos are arks."))
       _ = outsider.post_call(unfinished.typing(essay, "Mine."))
     }
