@@ -35,7 +35,7 @@ For seven queries and eight mutations that touch marks, texts or students' notes
 - Nor does their unfinished text, whether they have one, or how often they've saved.
 - What's hidden from someone also makes no difference to what their mutations save.
 - Saving marks, a text or a note puts nothing of them in any row but their own. Other rows only show that work was handed in, rewritten or marked, apart from the student's own count of saves, and the unfinished text that a hand-in clears.
-- Saving or discarding an unfinished text changes no table but those two, so it's never a hand-in.
+- Saving or discarding an unfinished text changes nothing else but the count of saves, so it's never a hand-in.
 
 For the seven mutations and seven queries that save or send work (src/accuracy.stet):
 - A text or a set of marks that's accepted is saved as it was given. A teacher's marks are only accepted if they name the text's current revision, and a hand-in if it names the rubric's current qualities and levels.
