@@ -30,7 +30,7 @@ def save_everything():
     for _ in range(ASSIGNMENTS):
         assignment_id = tess("assignments/add", class_id=class_id, assignment=zoos)
         places.append({"class_id": class_id, "assignment_id": assignment_id})
-        ann("work/hand_in", **places[-1], entry=entry)
+        ann("work/hand_in", **places[-1], attempt=1, entry=entry)
     ann("reminders/change", class_id=class_id, note={"was": "", "now": costliest(1_000, 0)})
     ann("account/rename", name={"was": "Ann", "now": costliest(100, 0)})
 
@@ -41,9 +41,10 @@ def save_everything():
         edit_id = {"run_id": "script", "number": count}
         return {"text": costliest(50_000, count), "id": edit_id, "revision": 0, "typed_over": []}
 
+    first = places[0] | {"attempt": 1}
     saves = {
-        "work/change_text": lambda n: places[0] | {"text": edit(50_000, n)},
-        "work/change_marks": lambda n: places[0] | {"sheet": {"was": sheet(n - 1), "now": sheet(n)}},
+        "work/change_text": lambda n: first | {"text": edit(50_000, n)},
+        "work/change_marks": lambda n: first | {"sheet": {"was": sheet(n - 1), "now": sheet(n)}},
         "reminders/change": lambda n: {"class_id": class_id, "note": edit(1_000, n)},
         "unfinished/write": lambda n: places[n % ASSIGNMENTS] | {"typed": typed(n)},
         "account/rename": lambda n: {"name": edit(100, n)},

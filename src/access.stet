@@ -108,7 +108,7 @@ fn Seat.class(self, db: State) -> Class {
 // A student sees their own, and a teacher sees that of everyone who is still in their class.
 
 fn Seat.covers(self, db: State, key: WorkKey) -> Bool {
-  (class_id, _, student_id) = key
+  (class_id, _, student_id, _) = key
   class_id == @class_id and match @side {
     :student => student_id == @user_id
     :teacher => db.enrollments.get((class_id, student_id)) == :enrolled
@@ -135,9 +135,15 @@ pub fn Seat.student_ids(self, db: State) -> List<Text> {
 }
 
 // Refuses an assignment that has gone, or a student whose work the user may not see.
-pub fn Seat.work_key(self, db: State, assignment_id: Str, student_id: Str) -> WorkKey {
+pub fn Seat.work_key(
+  self,
+  db: State,
+  assignment_id: Str,
+  student_id: Str,
+  attempt: Int,
+) -> WorkKey {
   _ = @assignment(db, assignment_id)
-  key: WorkKey = (@class_id, assignment_id, student_id)
+  key: WorkKey = (@class_id, assignment_id, student_id, attempt)
   if not @covers(db, key) { fail calls.not_found("That student isn't in this class.") }
   key
 }

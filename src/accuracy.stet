@@ -32,15 +32,18 @@ spec fn saved_teacher_marks(db: State, key: WorkKey) -> TeacherMarks? {
   try row.read(private_rows.read_as(row.owner))
 }
 
+// The ids of a class, an assignment and a student, which all of their attempts share.
+pub type Place = (Text, Text, Text)
+
 // Returns none if there's no such text.
-spec fn saved_unfinished(db: State, key: WorkKey) -> SavedText? {
+spec fn saved_unfinished(db: State, key: Place) -> SavedText? {
   row = try db.unfinished.row((key.2, key.0, key.1))
   kept = try row.read(private_rows.read_as(row.owner))
   if kept.exists { kept.saved } else { none }
 }
 
 // The unfinished text goes if it's this one, and no other changes.
-spec fn clears_only(before: State, after: State, key: WorkKey, text: Text) -> Bool {
+spec fn clears_only(before: State, after: State, key: Place, text: Text) -> Bool {
   was = saved_unfinished(before, key)
   after.unfinished.differs_only_at(before.unfinished, (key.2, key.0, key.1))
     and if was?.text == text {
@@ -107,7 +110,7 @@ spec fn is_outcome_of(sent: Outcome, db: State, key: WorkKey) -> Bool {
 
 // A student always gets their work, and their teacher's marks and their grade from its release on.
 pub fn own_work_is_as_saved(db: State, user: User, class_id: Text, assignment_id: Text) -> Work? {
-  spec key = (class_id, assignment_id, user.id)
+  spec key = (class_id, assignment_id, user.id, 1)
   claim if is_student(db, class_id, user) {
     succeeds and (result is none) == (db.hand_ins.row(key) is none or saved_text(db, key) is none)
   }
@@ -125,7 +128,8 @@ pub fn own_work_is_as_saved(db: State, user: User, class_id: Text, assignment_id
   work.mine(user, db, class_id, assignment_id)
 }
 
-pub fn student_work_is_as_saved(db: State, user: User, key: WorkKey) -> Work {
+pub fn student_work_is_as_saved(db: State, user: User, place: Place) -> Work {
+  spec key = (place.0, place.1, place.2, 1)
   claim if teaches(db, user, key) and is_handed_in(db, key) { succeeds }
   claim if succeeds {
     has_text_of(result, db, key)
@@ -133,7 +137,7 @@ pub fn student_work_is_as_saved(db: State, user: User, key: WorkKey) -> Work {
       and if is_released(db, key) { result.self_marks == saved_self_marks(db, key) }
   }
 
-  marking.work_of(user, db, key.0, key.1, key.2).work
+  marking.work_of(user, db, place.0, place.1, place.2).work
 }
 
 pub fn progress_is_as_saved(
@@ -143,14 +147,14 @@ pub fn progress_is_as_saved(
   assignment_id: Text,
 ) -> List<marking.Progress> {
   claim every id: Text {
-    if teaches(db, user, (class_id, assignment_id, id)) {
+    if teaches(db, user, (class_id, assignment_id, id, 1)) {
       succeeds and any sent in result { sent.student_id == id }
     }
   }
 
   claim if succeeds {
     every sent in result {
-      key = (class_id, assignment_id, sent.student_id)
+      key = (class_id, assignment_id, sent.student_id, 1)
       is_grade_of(sent.grade, db, key)
         and sent.stage == db.hand_ins.row(key)?.stage
         and sent.handed_in_at == db.hand_ins.row(key)?.at
@@ -169,7 +173,7 @@ pub fn listed_grades_are_as_saved(
 ) -> List<assignments.ListedAssignment> {
   claim if is_student(db, class_id, user) {
     succeeds and every sent in result {
-      key = (class_id, sent.id, user.id)
+      key = (class_id, sent.id, user.id, 1)
       if is_released(db, key) {
         is_grade_of(sent.own_grade, db, key)
       } else {
@@ -186,7 +190,7 @@ pub fn results_are_as_saved(db: State, user: User, class_id: Text) -> History {
   claim if succeeds {
     every assignment in result.assignments {
       every sent in assignment.outcomes {
-        key = (class_id, assignment.id, sent.student_id)
+        key = (class_id, assignment.id, sent.student_id, 1)
         is_released(db, key) and is_outcome_of(sent, db, key)
       }
     }
@@ -201,7 +205,7 @@ pub fn no_result_is_left_out(db: State, user: User, key: WorkKey) -> History {
   spec is_whole = is_handed_in(db, key)
     and saved_self_marks(db, key) is not none
     and saved_teacher_marks(db, key) is not none
-  claim if is_theirs and is_whole and is_released(db, key) {
+  claim if key.3 == 1 and is_theirs and is_whole and is_released(db, key) {
     succeeds and any assignment in result.assignments {
       assignment.id == key.1 and any sent in assignment.outcomes { sent.student_id == key.2 }
     }
@@ -262,17 +266,20 @@ pub fn entry_is_saved(
   user: User,
   class_id: Text,
   assignment_id: Text,
+  attempt: Int,
   entry: Entry,
 ) {
-  spec key = (class_id, assignment_id, user.id)
+  spec key = (class_id, assignment_id, user.id, attempt)
   claim if succeeds {
     saved_text(db, key) == entry.text and saved_self_marks(db, key) == entry.sheet
   }
 
   claim if succeeds { db.classes.row(class_id)?.rubric.outline() == entry.outline }
-  claim if succeeds { clears_only(old db, db, key, entry.text) }
+  claim if succeeds {
+    clears_only(old db, db, (class_id, assignment_id, user.id), entry.text)
+  }
 
-  work.hand_in(user, edit db, edit tx, class_id, assignment_id, entry)
+  work.hand_in(user, edit db, edit tx, class_id, assignment_id, attempt, entry)
 }
 
 pub fn new_text_is_saved(
@@ -281,15 +288,19 @@ pub fn new_text_is_saved(
   user: User,
   class_id: Text,
   assignment_id: Text,
+  attempt: Int,
   was: WorkText,
   now: WorkText,
 ) {
-  claim if succeeds { saved_text(db, (class_id, assignment_id, user.id)) == now }
+  claim if succeeds {
+    saved_text(db, (class_id, assignment_id, user.id, attempt)) == now
+  }
+
   claim if succeeds {
     clears_only(old db, db, (class_id, assignment_id, user.id), now)
   }
 
-  _ = work.change_text(user, edit db, edit tx, class_id, assignment_id, Edit.of(was, now))
+  _ = work.change_text(user, edit db, edit tx, class_id, assignment_id, attempt, Edit.of(was, now))
 }
 
 // A save that's a repeat, or that a later one has overtaken, is accepted and changes nothing.
@@ -329,14 +340,15 @@ pub fn new_self_marks_are_saved(
   user: User,
   class_id: Text,
   assignment_id: Text,
+  attempt: Int,
   was: Marksheet,
   now: Marksheet,
 ) {
   claim if succeeds {
-    saved_self_marks(db, (class_id, assignment_id, user.id)) == now
+    saved_self_marks(db, (class_id, assignment_id, user.id, attempt)) == now
   }
 
-  _ = work.change_marks(user, edit db, at, class_id, assignment_id, Edit.of(was, now))
+  _ = work.change_marks(user, edit db, at, class_id, assignment_id, attempt, Edit.of(was, now))
 }
 
 // So the student's marks play no part in them. `revision` is that of the text which was read.
@@ -356,7 +368,7 @@ pub fn teacher_marks_are_saved(
       and db.hand_ins.row(key)?.revision == revision
   }
 
-  _ = marking.save(user, edit db, key.0, key.1, key.2, Seen.of(revision), Edit.of(was, now))
+  _ = marking.save(user, edit db, key.0, key.1, key.2, key.3, Seen.of(revision), Edit.of(was, now))
 }
 
 pub fn only_chosen_results_are_released(
@@ -369,14 +381,18 @@ pub fn only_chosen_results_are_released(
   claim identical(db.teacher_marks, old db.teacher_marks)
   claim if succeeds {
     every key: WorkKey {
-      is_chosen = any it in seen.value { key == (class_id, assignment_id, it.student_id) }
+      is_chosen = any it in seen.value {
+        key == (class_id, assignment_id, it.student_id, it.attempt)
+      }
+
       is_released(db, key) == (is_chosen or is_released(old db, key))
     }
   }
 
   claim if succeeds {
     every it in seen.value {
-      saved_teacher_marks(old db, (class_id, assignment_id, it.student_id)) is some(given)
+      saved_teacher_marks(old db, (class_id, assignment_id, it.student_id, it.attempt))
+          is some(given)
         and given.sheet.marks.map(mark => mark.level) == it.levels
     }
   }

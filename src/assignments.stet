@@ -21,7 +21,7 @@ pub data Counts { missing: Int, handed_in: Int, marked: Int, released: Int }
 
 pub fn Counts.new(db: State, seat: Seat, assignment_id: Str) -> Counts {
   stages =
-    seat.student_ids(db).map(id => seat.hand_in(db, (seat.class_id, assignment_id, id))?.stage)
+    seat.student_ids(db).map(id => seat.hand_in(db, (seat.class_id, assignment_id, id, 1))?.stage)
   Counts {
     missing: stages.count(stage => stage is none),
     handed_in: stages.count(stage => stage == :handed_in),
@@ -46,7 +46,7 @@ export query list(user: User, db: State, class_id: Text) -> List<ListedAssignmen
     title: assignment.title,
     due: assignment.due,
     counts: Counts(db, seat, id),
-    own_grade: work.grade(db, seat, (class_id, id, user.id)),
+    own_grade: work.grade(db, seat, (class_id, id, user.id, 1)),
   })
 }
 

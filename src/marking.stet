@@ -19,8 +19,8 @@ export query work_of(
   student_id: Text,
 ) -> StudentWork {
   seat = access.teacher_seat(db, user, class_id)
-  found =
-    work.find(db, seat, seat.work_key(db, assignment_id, student_id)) else fail work.not_handed_in()
+  found = work.find(db, seat, seat.work_key(db, assignment_id, student_id, 1))
+    else fail work.not_handed_in()
   StudentWork { student_name: account.name_of(db, student_id), work: found }
 }
 
@@ -28,6 +28,7 @@ export query work_of(
 pub data Progress {
   key student_id: Text,
   name: Text,
+  attempt: Int,
   stage: Stage?,
   handed_in_at: Moment?,
   levels: List<Level>,
@@ -42,7 +43,7 @@ export query progress(
 ) -> List<Progress> {
   seat = access.teacher_seat(db, user, class_id)
   seat.student_ids(db)
-    .map(student_id => progress_of(db, seat, (class_id, assignment_id, student_id)))
+    .map(student_id => progress_of(db, seat, (class_id, assignment_id, student_id, 1)))
 }
 
 fn progress_of(db: State, seat: Seat, key: WorkKey) -> Progress {
@@ -50,6 +51,7 @@ fn progress_of(db: State, seat: Seat, key: WorkKey) -> Progress {
   Progress {
     student_id: key.2,
     name: account.name_of(db, key.2),
+    attempt: key.3,
     stage: hand_in?.stage,
     handed_in_at: hand_in?.at,
     levels: seat.teacher_marks(db, key)?.sheet.levels() else [],
@@ -64,11 +66,12 @@ export mutation save(
   class_id: Text,
   assignment_id: Text,
   student_id: Text,
+  attempt: Int,
   revision: Seen<Int>,
   feedback: Edit<Feedback?>,
 ) -> Feedback? {
   seat = access.teacher_seat(db, user, class_id)
-  key = seat.work_key(db, assignment_id, student_id)
+  key = seat.work_key(db, assignment_id, student_id, attempt)
   hand_in = seat.hand_in(db, key) else fail work.not_handed_in()
   if hand_in.stage is :released {
     fail calls.invalid("This result has been released, so its marks are fixed.")
@@ -87,7 +90,7 @@ export mutation save(
 }
 
 // A result that the teacher chose to release, with their marks as they saw them.
-pub data Release { student_id: Text, levels: List<Level> }
+pub data Release { student_id: Text, attempt: Int, levels: List<Level> }
 
 // Releases all of them or none. It can't be undone, so it refuses marks that have changed since.
 export mutation release(
@@ -98,17 +101,17 @@ export mutation release(
   seen: Seen<List<Release>>,
 ) {
   seat = access.teacher_seat(db, user, class_id)
-  saved = seen.value.map(chosen => ready_to_release(db, seat, assignment_id, chosen.student_id))
+  saved = seen.value.map(chosen => ready_to_release(db, seat, assignment_id, chosen))
   seen.check_unchanged(saved)
   set_released(edit db.hand_ins, class_id, assignment_id, saved)
 }
 
-fn ready_to_release(db: State, seat: Seat, assignment_id: Str, student_id: Str) -> Release {
-  key = seat.work_key(db, assignment_id, student_id)
+fn ready_to_release(db: State, seat: Seat, assignment_id: Str, chosen: Release) -> Release {
+  key = seat.work_key(db, assignment_id, chosen.student_id, chosen.attempt)
   if seat.hand_in(db, key) is none { fail work.not_handed_in() }
   given =
     seat.teacher_marks(db, key) else fail calls.invalid("Mark the work before you release it.")
-  Release { student_id, levels: given.sheet.levels() }
+  Release { ..chosen, levels: given.sheet.levels() }
 }
 
 // This is given just one table, so that secrecy.stet's proof can tell that its loop reads no marks.
@@ -118,13 +121,13 @@ fn set_released(
   assignment_id: Str,
   releases: [Release],
 ) {
-  for Release { student_id, .. } in releases {
+  for Release { student_id, attempt, .. } in releases {
     invariant every key: WorkKey {
       hand_ins.row(key)?.at == (old hand_ins).row(key)?.at
         and hand_ins.row(key)?.revision == (old hand_ins).row(key)?.revision
     }
 
-    _ = hand_ins.update((class_id, assignment_id, student_id), hand_in => {
+    _ = hand_ins.update((class_id, assignment_id, student_id, attempt), hand_in => {
       hand_in.stage = :released
     })
   }

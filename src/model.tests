@@ -65,6 +65,7 @@ fn Piece.attempt(self, action: Action, levels: [Level]) -> Bool {
       Server.work.change_text(
         class.id,
         @essay.id,
+        @essay.attempt,
         Edit.of(text_at(@revision), text_at(@revision + 1)),
       )
     )
@@ -78,12 +79,15 @@ fn Piece.attempt(self, action: Action, levels: [Level]) -> Bool {
         class.id,
         @essay.id,
         @student.id,
+        @essay.attempt,
         Seen.of(@revision),
         Edit.of(feedback_of(@given), feedback_of(levels)),
       )
     )
     :release => {
-      chosen: List<Release> = [Release { student_id: @student.id, levels: @given }]
+      chosen: List<Release> = [
+        Release { student_id: @student.id, attempt: @essay.attempt, levels: @given },
+      ]
       class.teacher.post_call(Server.marking.release(class.id, @essay.id, Seen.of(chosen)))
     }
     :remove | :let_back_in =>

@@ -23,12 +23,12 @@ fn work_keys(
 ) -> List<WorkKey> {
   claim every key in result { key.0 == class_id }
   claim every assignment in assignments {
-    every student_id in student_ids { result.has((class_id, assignment.0, student_id)) }
+    every student_id in student_ids { result.has((class_id, assignment.0, student_id, 1)) }
   }
 
   var keys = List<WorkKey>()
   for (id, _) in assignments {
-    for student_id in student_ids { keys.push((class_id, id, student_id)) }
+    for student_id in student_ids { keys.push((class_id, id, student_id, 1)) }
   }
 
   keys
@@ -50,7 +50,7 @@ fn by_assignment(assignments: [(Text, Assignment)], keys: [WorkKey], found: [Out
   }
 
   var groups = Map<Text, List<Outcome>>()
-  for i, (_, assignment_id, _) in keys {
+  for i, (_, assignment_id, _, _) in keys {
     invariant every id, group in groups {
       every sent in group {
         any j in 0..i { keys[j].1 == id and found[j] == sent }

@@ -27,7 +27,8 @@ pub fn TestClass.enroll(self, name: Str) -> TestStudent {
   TestStudent { id, client }
 }
 
-pub data TestAssignment { class: TestClass, id: Text }
+// Its steps are all for one attempt.
+pub data TestAssignment { class: TestClass, id: Text, attempt: Int = 1 }
 
 pub fn TestClass.assign(self, title: classes.Title, due: Moment? = none) -> TestAssignment {
   assignment = assignments.Assignment { title, instructions: "", due }
@@ -48,7 +49,7 @@ pub fn TestAssignment.handing_in(
   text: WorkText = "My essay.",
 ) -> ExportCall<()> {
   entry = Entry { text, sheet: sheet_of(levels), outline: templates.essay.outline() }
-  Server.work.hand_in(@class.id, @id, entry)
+  Server.work.hand_in(@class.id, @id, @attempt, entry)
 }
 
 pub fn TestAssignment.hand_in(
@@ -65,7 +66,7 @@ pub fn TestAssignment.changing_marks(
   from: [Level],
   to: [Level],
 ) -> ExportCall<marks.Marksheet> {
-  Server.work.change_marks(@class.id, @id, Edit.of(sheet_of(from), sheet_of(to)))
+  Server.work.change_marks(@class.id, @id, @attempt, Edit.of(sheet_of(from), sheet_of(to)))
 }
 
 pub fn TestAssignment.as_seen_by(self, student: TestStudent) -> Work {
@@ -80,7 +81,7 @@ pub fn choose(tab: BrowserTab, levels: [Level]) {
 }
 
 pub fn TestAssignment.changing_text(self, to: WorkText) -> ExportCall<WorkText> {
-  Server.work.change_text(@class.id, @id, Edit.of("My essay.", to))
+  Server.work.change_text(@class.id, @id, @attempt, Edit.of("My essay.", to))
 }
 
 // A new class, in which Ann has handed in Zoos with these marks.
@@ -105,7 +106,7 @@ pub fn TestAssignment.marking(
 ) -> ExportCall<Feedback?> {
   seen = @as_teacher_sees(student)
   feedback = Edit.of(seen.feedback, some(Feedback { sheet: sheet_of(levels), comment: "" }))
-  Server.marking.save(@class.id, @id, student.id, Seen.of(seen.revision), feedback)
+  Server.marking.save(@class.id, @id, student.id, @attempt, Seen.of(seen.revision), feedback)
 }
 
 pub fn TestAssignment.mark(self, student: TestStudent, levels: [Level]) {
@@ -115,6 +116,7 @@ pub fn TestAssignment.mark(self, student: TestStudent, levels: [Level]) {
 pub fn TestAssignment.releasing(self, students: [TestStudent]) -> ExportCall<()> {
   seen = students.map(student => Release {
     student_id: student.id,
+    attempt: @attempt,
     levels: @as_teacher_sees(student).feedback?.sheet.levels() else [],
   })
 

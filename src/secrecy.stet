@@ -236,8 +236,8 @@ spec fn have_same_rows(a: State, b: State) -> Bool {
         and identical(texts.row(key), b.texts.row(key))
         and identical(self_marks.row(key), b.self_marks.row(key))
         and identical(teacher_marks.row(key), b.teacher_marks.row(key))
-        and identical(unfinished.row(key), b.unfinished.row(key))
     }
+    and every key: (Text, Text, Text) { identical(unfinished.row(key), b.unfinished.row(key)) }
 }
 
 // The reply is the same in both worlds, and so is every row but the secret, which therefore isn't
@@ -273,7 +273,7 @@ pub fn changing_text_keeps_secret(
     edit db,
     user,
     swap,
-    it => work.change_text(user, edit it, edit tx, asked.0, asked.1, text),
+    it => work.change_text(user, edit it, edit tx, asked.0, asked.1, asked.3, text),
   )
 }
 
@@ -287,7 +287,12 @@ pub fn handing_in_keeps_secret(
 ) -> ProofOnly<Bool> fails nothing {
   claim result
 
-  is_blind(edit db, user, swap, it => work.hand_in(user, edit it, edit tx, asked.0, asked.1, entry))
+  is_blind(
+    edit db,
+    user,
+    swap,
+    it => work.hand_in(user, edit it, edit tx, asked.0, asked.1, asked.3, entry),
+  )
 }
 
 pub fn changing_marks_keeps_secret(
@@ -304,7 +309,7 @@ pub fn changing_marks_keeps_secret(
     edit db,
     user,
     swap,
-    it => work.change_marks(user, edit it, now, asked.0, asked.1, sheet),
+    it => work.change_marks(user, edit it, now, asked.0, asked.1, asked.3, sheet),
   )
 }
 
@@ -322,7 +327,7 @@ pub fn marking_keeps_secret(
     edit db,
     user,
     swap,
-    it => marking.save(user, edit it, asked.0, asked.1, asked.2, revision, feedback),
+    it => marking.save(user, edit it, asked.0, asked.1, asked.2, asked.3, revision, feedback),
   )
 }
 
@@ -466,7 +471,7 @@ pub fn entry_is_not_copied(
   claim result
 
   if tx.now != other_tx.now { return proof_only(true) }
-  key: WorkKey = (asked.0, asked.1, user.id)
+  key: WorkKey = (asked.0, asked.1, user.id, asked.3)
   Entry { text, sheet, .. } = entries.0
   save_alike(
     edit db,
@@ -476,8 +481,8 @@ pub fn entry_is_not_copied(
       some(Swap.self_marks(key, Private(user.id, SelfMarks { sheet }))),
       some(Swap.unfinished((user.id, key.0, key.1), any_unfinished)),
     ),
-    it => work.hand_in(user, edit it, edit tx, key.0, key.1, entries.0),
-    it => work.hand_in(user, edit it, edit other_tx, key.0, key.1, entries.1),
+    it => work.hand_in(user, edit it, edit tx, key.0, key.1, key.3, entries.0),
+    it => work.hand_in(user, edit it, edit other_tx, key.0, key.1, key.3, entries.1),
   )
 }
 
@@ -500,15 +505,23 @@ pub fn new_text_is_not_copied(
     edit db,
     swap,
     (
-      Swap.text((asked.0, asked.1, user.id), Private(user.id, now.0)),
+      Swap.text((asked.0, asked.1, user.id, asked.3), Private(user.id, now.0)),
       some(Swap.unfinished((user.id, asked.0, asked.1), any_unfinished)),
       none,
     ),
     it => {
-      _ = work.change_text(user, edit it, edit tx, asked.0, asked.1, Edit.of(was.0, now.0))
+      _ = work.change_text(user, edit it, edit tx, asked.0, asked.1, asked.3, Edit.of(was.0, now.0))
     },
     it => {
-      _ = work.change_text(user, edit it, edit other_tx, asked.0, asked.1, Edit.of(was.1, now.1))
+      _ = work.change_text(
+        user,
+        edit it,
+        edit other_tx,
+        asked.0,
+        asked.1,
+        asked.3,
+        Edit.of(was.1, now.1),
+      )
     },
   )
 }
@@ -527,12 +540,12 @@ pub fn new_self_marks_are_not_copied(
   save_alike(
     edit db,
     swap,
-    (Swap.self_marks((asked.0, asked.1, user.id), any_marks), none, none),
+    (Swap.self_marks((asked.0, asked.1, user.id, asked.3), any_marks), none, none),
     it => {
-      _ = work.change_marks(user, edit it, now, asked.0, asked.1, sheets.0)
+      _ = work.change_marks(user, edit it, now, asked.0, asked.1, asked.3, sheets.0)
     },
     it => {
-      _ = work.change_marks(user, edit it, now, asked.0, asked.1, sheets.1)
+      _ = work.change_marks(user, edit it, now, asked.0, asked.1, asked.3, sheets.1)
     },
   )
 }
@@ -553,10 +566,10 @@ pub fn teacher_marks_are_not_copied(
     swap,
     (Swap.teacher_marks(key, any_marks), none, none),
     it => {
-      _ = marking.save(user, edit it, key.0, key.1, key.2, revision, feedback.0)
+      _ = marking.save(user, edit it, key.0, key.1, key.2, key.3, revision, feedback.0)
     },
     it => {
-      _ = marking.save(user, edit it, key.0, key.1, key.2, revision, feedback.1)
+      _ = marking.save(user, edit it, key.0, key.1, key.2, key.3, revision, feedback.1)
     },
   )
 }

@@ -50,7 +50,7 @@ test "before release, nobody else can tell what a student's marks are, or that t
 
     // The first holds a guess at Ann's marks, and the second gets past Ann before Bo stops it.
     essay.hand_in(bo, [1, 1, 1, 1])
-    guess: List<Release> = [Release { student_id: ann.id, levels: [4, 3, 1, 4] }]
+    guess: List<Release> = [Release { student_id: ann.id, attempt: 1, levels: [4, 3, 1, 4] }]
     expect teacher.send(Server.marking.release(essay.class.id, essay.id, Seen.of(guess))) fails e
       and e.code == "changed_elsewhere"
     expect teacher.send(essay.releasing([ann, bo])) fails e and e.kind is :invalid

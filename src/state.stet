@@ -44,8 +44,8 @@ pub type Instructions = Text where it.char_count() <= 5_000, "Keep this to 5,000
 
 pub data Assignment { title: Title, instructions: Instructions, due: Moment? }
 
-// The ids of a piece of work's class, assignment and student.
-pub type WorkKey = (Text, Text, Text)
+// The ids of a piece of work's class, assignment and student, and which attempt it is, from 1.
+pub type WorkKey = (Text, Text, Text, Int)
 
 pub type Stage = handed_in | marked | released
 
@@ -96,7 +96,15 @@ pub type State {
   pub save_counts: store.Table<(Text, Text), Private<SaveCount>> = store.Table(),
 }
 
-pub State is store.Tables
+pub State is store.Tables {
+  hand_ins as store.key_version(2, by: to_first_attempt)
+  texts as store.key_version(2, by: to_first_attempt)
+  self_marks as store.key_version(2, by: to_first_attempt)
+  teacher_marks as store.key_version(2, by: to_first_attempt)
+}
+
+// For work that was saved before there were redrafts.
+fn to_first_attempt(key: (Text, Text, Text)) -> WorkKey? { (key.0, key.1, key.2, 1) }
 
 pub fn State.is_teacher_of(self, class_id: Str, user_id: Str) -> Bool {
   // The rules and the code both call this, so only its own claim would notice a mistake in it.

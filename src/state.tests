@@ -31,7 +31,7 @@ fn set_unfinished(edit db: State, text: Text) {
 }
 
 // Ann has a piece of work at each stage, and nobody has handed in Zoos.
-fn anns(stage: Stage) -> WorkKey { ("english", stage.name, "ann") }
+fn anns(stage: Stage) -> WorkKey { ("english", stage.name, "ann", 1) }
 
 fn add_work(edit db: State, key: WorkKey, stage: Stage, at: Moment = today) {
   db.hand_ins.put(key, HandIn { at, revision: 1, stage })
@@ -125,11 +125,11 @@ test "work is never deleted, nor its assignment" {
 
 test "students hand in their own work, with their marks" {
   rule = "students hand in their own work, with their marks"
-  expect broken_by("bo", db => add_work(edit db, ("english", "zoos", "bo"), :handed_in)) == ""
-  expect broken_by("ann", db => add_work(edit db, ("english", "zoos", "bo"), :handed_in)) == rule
-  expect broken_by("cy", db => add_work(edit db, ("english", "zoos", "cy"), :handed_in)) == rule
-  expect broken_by("bo", db => add_work(edit db, ("english", "gone", "bo"), :handed_in)) == rule
-  expect broken_by("bo", db => set_stage(edit db, ("english", "zoos", "bo"), :handed_in)) == rule
+  expect broken_by("bo", db => add_work(edit db, ("english", "zoos", "bo", 1), :handed_in)) == ""
+  expect broken_by("ann", db => add_work(edit db, ("english", "zoos", "bo", 1), :handed_in)) == rule
+  expect broken_by("cy", db => add_work(edit db, ("english", "zoos", "cy", 1), :handed_in)) == rule
+  expect broken_by("bo", db => add_work(edit db, ("english", "gone", "bo", 1), :handed_in)) == rule
+  expect broken_by("bo", db => set_stage(edit db, ("english", "zoos", "bo", 1), :handed_in)) == rule
 }
 
 test "only its student changes a text, and not once it's marked" {
@@ -154,7 +154,7 @@ test "work can't be backdated or postdated" {
   rule = "a hand-in's time and revision are those of its latest text"
   at = each(yesterday, today - 1ms, today + 1ms)
   expect broken_by("ann", db => rewrite(edit db, anns(:handed_in), at, 2)) == rule
-  expect broken_by("bo", db => add_work(edit db, ("english", "zoos", "bo"), :handed_in, at: at))
+  expect broken_by("bo", db => add_work(edit db, ("english", "zoos", "bo", 1), :handed_in, at: at))
     == rule
 }
 
@@ -178,7 +178,7 @@ test "students choose their own marks, which fit the rubric and are fixed at rel
 // The rubric is only fixed by a hand-in, so marks without one could be left not fitting it.
 test "a student's marks are only saved with their work, and neither is taken away" {
   rule = "students choose their own marks"
-  expect broken_by("bo", db => set_self_marks(edit db, ("english", "zoos", "bo"), [2, 2, 2, 2]))
+  expect broken_by("bo", db => set_self_marks(edit db, ("english", "zoos", "bo", 1), [2, 2, 2, 2]))
     == rule
   expect broken_by("ann", db => db.self_marks.remove(anns(:handed_in))) == rule
   expect broken_by("ann", db => db.texts.remove(anns(:handed_in)))

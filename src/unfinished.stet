@@ -51,7 +51,7 @@ export mutation write(
     seat = access.student_seat(db, user, class_id)
 
     // A rewrite starts from the handed-in text, so deleting all of that is a change.
-    row.saved.text = seat.text(db, seat.work_key(db, assignment_id, user.id)) else ""
+    row.saved.text = seat.text(db, seat.work_key(db, assignment_id, user.id, 1)) else ""
   }
 
   if typed.text.char_count() > 50_000 {

@@ -1,4 +1,5 @@
-// What a student does with an assignment: hand in their text and marks, and change them.
+// What a student does with an assignment: hand in their text and marks, and change them. Each
+// mutation names its attempt, so one from a page that's out of date can't land on another.
 import calls { Edit }
 import server/backend { Now, Tx, User }
 import server/private_rows { Private }
@@ -14,8 +15,9 @@ pub type WorkText = state.WorkText
 
 pub data Feedback { sheet: Marksheet, comment: Comment }
 
-// A piece of work, with whichever marks its reader may see.
+// One attempt, with whichever marks its reader may see.
 pub data Work {
+  key attempt: Int,
   text: WorkText,
   revision: Int,
   handed_in_at: Moment,
@@ -29,6 +31,7 @@ pub data Work {
 pub fn find(db: State, seat: Seat, key: WorkKey) -> Work? {
   hand_in = try seat.hand_in(db, key)
   Work {
+    attempt: key.3,
     text: try seat.text(db, key),
     revision: hand_in.revision,
     handed_in_at: hand_in.at,
@@ -51,7 +54,7 @@ pub fn grade(db: State, seat: Seat, key: WorkKey) -> Grade? {
 }
 
 export query mine(user: User, db: State, class_id: Text, assignment_id: Text) -> Work? {
-  find(db, access.seat(db, user, class_id), (class_id, assignment_id, user.id))
+  find(db, access.seat(db, user, class_id), (class_id, assignment_id, user.id, 1))
 }
 
 // `outline` is the one that the student marked by, which the teacher may have changed since.
@@ -63,11 +66,15 @@ export mutation hand_in(
   edit tx: Tx,
   class_id: Text,
   assignment_id: Text,
+  attempt: Int,
   entry: Entry,
 ) {
   seat = access.student_seat(db, user, class_id)
-  key = seat.work_key(db, assignment_id, user.id)
+  key = seat.work_key(db, assignment_id, user.id, attempt)
   if db.hand_ins.has(key) { fail calls.invalid("You've already handed this in.") }
+  if attempt != 1 {
+    fail calls.invalid("Your teacher isn't asking for this redraft.")
+  }
 
   rubric = seat.rubric(db)
   if entry.outline != rubric.outline() {
@@ -90,10 +97,11 @@ export mutation change_text(
   edit tx: Tx,
   class_id: Text,
   assignment_id: Text,
+  attempt: Int,
   text: Edit<WorkText>,
 ) -> WorkText {
   seat = access.student_seat(db, user, class_id)
-  key = seat.work_key(db, assignment_id, user.id)
+  key = seat.work_key(db, assignment_id, user.id, attempt)
   work = find(db, seat, key) else fail not_handed_in()
   if work.stage is not :handed_in {
     fail calls.invalid("Your teacher has marked this, so its text can't change now.")
@@ -117,10 +125,11 @@ export mutation change_marks(
   now: Now,
   class_id: Text,
   assignment_id: Text,
+  attempt: Int,
   sheet: Edit<Marksheet>,
 ) -> Marksheet {
   seat = access.student_seat(db, user, class_id)
-  key = seat.work_key(db, assignment_id, user.id)
+  key = seat.work_key(db, assignment_id, user.id, attempt)
   if db.stage(key) == :released {
     fail calls.invalid("Your result has been released, so your marks are fixed.")
   }

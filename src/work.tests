@@ -92,9 +92,9 @@ test "only a new text moves the time of a hand-in, and it can be of the greatest
     handed_in_at = essay.as_seen_by(ann).handed_in_at
     wait(20m)
     _ = ann.client.send(essay.changing_marks([1, 1, 1, 1], [2, 2, 2, 2]))
-    _ = ann.client.send(Server.work.change_text(class.id, essay.id, Edit.of(first, first)))
+    _ = ann.client.send(Server.work.change_text(class.id, essay.id, 1, Edit.of(first, first)))
     expect essay.as_seen_by(ann).handed_in_at == handed_in_at
-    _ = ann.client.send(Server.work.change_text(class.id, essay.id, Edit.of(first, second)))
+    _ = ann.client.send(Server.work.change_text(class.id, essay.id, 1, Edit.of(first, second)))
     expect essay.as_seen_by(ann).handed_in_at >= handed_in_at + 20m
   })
 }

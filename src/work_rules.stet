@@ -4,7 +4,7 @@ part of state
 // Marking and releasing leave the time and the revision alone, so a change to those is a hand-in.
 fn Change.hands_in_own_work(self) -> Bool {
   @after.hand_ins.all_changes(@before.hand_ins, (key, was, now) => {
-    (class_id, assignment_id, student_id) = key
+    (class_id, assignment_id, student_id, _) = key
     if was?.at == now?.at and was?.revision == now?.revision { return true }
     student_id == @by
       and @before.enrollments.get((class_id, student_id)) == :enrolled

@@ -13,10 +13,10 @@ def teach_a_year():
     for _ in range(ASSIGNMENTS):
         assignment_id = tess("assignments/add", class_id=class_id, assignment=assignment)
         ids = {"class_id": class_id, "assignment_id": assignment_id}
-        ann("work/hand_in", **ids, entry=entry)
+        ann("work/hand_in", **ids, attempt=1, entry=entry)
         ann("unfinished/write", **ids, typed=rewrite)
-        tess("marking/save", **ids, student_id=ann_id, revision=1, feedback=feedback)
-        tess("marking/release", **ids, seen=[{"student_id": ann_id, "levels": [1] * 10}])
+        tess("marking/save", **ids, student_id=ann_id, attempt=1, revision=1, feedback=feedback)
+        tess("marking/release", **ids, seen=[{"student_id": ann_id, "attempt": 1, "levels": [1] * 10}])
     return class_id
 
 

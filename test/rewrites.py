@@ -11,17 +11,17 @@ def rewrite_without_end():
     ids = {"class_id": class_id, "assignment_id": assignment_id}
     text = longest(50_000)
     entry = {"text": text, "sheet": sheet(1), "outline": outline}
-    ann("work/hand_in", **ids, entry=entry)
+    ann("work/hand_in", **ids, attempt=1, entry=entry)
 
     for count in range(1, 10_001):
         new_text = chr(0x20000 + count) * 50_000
-        if is_saved(ann, "work/change_text", **ids, text={"was": text, "now": new_text}):
+        if is_saved(ann, "work/change_text", **ids, attempt=1, text={"was": text, "now": new_text}):
             text = new_text
         if count % 100 == 0:
             assert megabytes_on_disk() < 1_000, f"over 1 GB after {count} changes"
 
     bo = enroll(tess, class_id, "Bo")
-    bo("work/hand_in", **ids, entry=entry)
+    bo("work/hand_in", **ids, attempt=1, entry=entry)
     write_for_eight_hours(bo, ids, entry)
 
 
@@ -36,9 +36,10 @@ def write_for_eight_hours(student, ids, entry):
             typed = {"text": new_text, "id": {"run_id": f"rewrite {rewrite}", "number": count}}
             typed |= {"revision": saved["revision"], "typed_over": seen}
             student("unfinished/write", **ids, typed=typed)
-        text = student("work/change_text", **ids, text={"was": text, "now": new_text})
+        text = student("work/change_text", **ids, attempt=1, text={"was": text, "now": new_text})
         new_marks = sheet(1 + rewrite % 6)
-        marks = student("work/change_marks", **ids, sheet={"was": marks, "now": new_marks})
+        change = {"was": marks, "now": new_marks}
+        marks = student("work/change_marks", **ids, attempt=1, sheet=change)
     assert student("unfinished/list") == []
 
 

@@ -33,7 +33,7 @@ pub view HandInForm(rubric: Rubric, writing: Writing) {
 
   fn hand_in(choices: Choices) {
     entry = Entry { text: await writing.finish(), sheet: choices.sheet, outline: choices.outline }
-    await Server.work.hand_in(writing.class_id, writing.assignment_id, entry)
+    await Server.work.hand_in(writing.class_id, writing.assignment_id, 1, entry)
   }
 
   <form

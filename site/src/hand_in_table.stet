@@ -46,9 +46,11 @@ pub fn next_to_mark(everyone: [Progress]) -> Text? {
 }
 
 fn ready_to_release(everyone: [Progress]) -> List<Release> {
-  everyone
-    .filter(progress => progress.stage == :marked)
-    .map(progress => Release { student_id: progress.student_id, levels: progress.levels })
+  everyone.filter(progress => progress.stage == :marked).map(progress => Release {
+    student_id: progress.student_id,
+    attempt: progress.attempt,
+    levels: progress.levels,
+  })
 }
 
 pub view HandIns(class_id: Text, assignment_id: Text, due: Moment?) {

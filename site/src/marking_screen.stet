@@ -38,6 +38,7 @@ view MarkingScreen(
     <div class="desk">
       <Paper title="Their work" work={@theirs.work} due={@assignment.due}/>
       <MarkingForm
+        key={@theirs.work.attempt}
         class_id={class_id}
         id={id}
         student_id={student_id}
@@ -74,7 +75,7 @@ view MarkingForm(
     edits={edit @draft}
     key={student_id}
     on.submit={
-      await Server.marking.save(class_id, id, student_id, @decision.seen, form)
+      await Server.marking.save(class_id, id, student_id, work.attempt, @decision.seen, form)
       toasts.show("Marks saved. They stay hidden until you release them.", kind: :success)
       match next_id {
         some(next) => router.push("/classes/{class_id}/assignments/{id}/{next}")

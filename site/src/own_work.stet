@@ -5,7 +5,7 @@ import editing { Draft }
 import icons { Icon }
 import ../../share/marks { Marksheet }
 import ../../share/rubric { Rubric }
-import ../../src/work { Work, WorkText }
+import ../../src/work { Work }
 import ./layout { FormButtons }
 import ./levels { ChosenLevels, MarkFields }
 import ./paper { Paper }
@@ -36,7 +36,7 @@ pub view OwnWork(
   </p>
   <div class="desk">
     if work.stage is :handed_in and (@is_editing_text or writing.is_begun()) {
-      <TextEditor writing={writing} handed_in={work.text} on.close={@is_editing_text = false}/>
+      <TextEditor writing={writing} work={work} on.close={@is_editing_text = false}/>
     } else {
       <Paper title="Your work" work={work} due={due}>
         if work.stage is :handed_in {
@@ -55,6 +55,7 @@ pub view OwnWork(
         <MarksEditor
           class_id={class_id}
           assignment_id={assignment_id}
+          attempt={work.attempt}
           rubric={rubric}
           sheet={sheet}
           on.close={@is_editing_marks = false}
@@ -66,12 +67,14 @@ pub view OwnWork(
   </div>
 }
 
-view TextEditor(writing: Writing, handed_in: WorkText, on.close) {
+view TextEditor(writing: Writing, work: Work, on.close) {
   <form
     class="card paper"
     on.submit={
-      change = Edit.of(handed_in, await writing.finish())
-      _ = await Server.work.change_text(writing.class_id, writing.assignment_id, change)
+      change = Edit.of(work.text, await writing.finish())
+      _ = await Server.work.change_text(
+        writing.class_id, writing.assignment_id, work.attempt, change,
+      )
       on.close()
     }
   >
@@ -80,7 +83,7 @@ view TextEditor(writing: Writing, handed_in: WorkText, on.close) {
     <p class="muted">"A new text only counts as handed in when you press “Save my text”."</p>
     <details>
       <summary>"The text that you handed in"</summary>
-      <p class="written work-text">{handed_in}</p>
+      <p class="written work-text">{work.text}</p>
     </details>
     <footer>
       if writing.is_begun() {
@@ -95,7 +98,14 @@ view TextEditor(writing: Writing, handed_in: WorkText, on.close) {
   </form>
 }
 
-view MarksEditor(class_id: Text, assignment_id: Text, rubric: Rubric, sheet: Marksheet, on.close) {
+view MarksEditor(
+  class_id: Text,
+  assignment_id: Text,
+  attempt: Int,
+  rubric: Rubric,
+  sheet: Marksheet,
+  on.close,
+) {
   var draft = Draft.of(sheet)
 
   <form
@@ -103,7 +113,7 @@ view MarksEditor(class_id: Text, assignment_id: Text, rubric: Rubric, sheet: Mar
     edits={edit @draft}
     key={assignment_id}
     on.submit={
-      await Server.work.change_marks(class_id, assignment_id, form)
+      await Server.work.change_marks(class_id, assignment_id, attempt, form)
       on.close()
     }
   >
