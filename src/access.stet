@@ -7,7 +7,7 @@ import ../share/marks { Marksheet, Note }
 import ../share/rubric { Rubric }
 import ./account
 import ./roles { Role }
-import ./state { Assignment, Class, HandIn, State, TeacherMarks, Unfinished, WorkKey, WorkText }
+import ./state { Assignment, Class, HandIn, Place, Request, State, TeacherMarks, Unfinished, WorkKey, WorkText }
 
 pub type Side = teacher | student
 
@@ -135,17 +135,22 @@ pub fn Seat.student_ids(self, db: State) -> List<Text> {
 }
 
 // Refuses an assignment that has gone, or a student whose work the user may not see.
-pub fn Seat.work_key(
-  self,
-  db: State,
-  assignment_id: Str,
-  student_id: Str,
-  attempt: Int,
-) -> WorkKey {
+pub fn Seat.place(self, db: State, assignment_id: Str, student_id: Str) -> Place {
   _ = @assignment(db, assignment_id)
-  key: WorkKey = (@class_id, assignment_id, student_id, attempt)
-  if not @covers(db, key) { fail calls.not_found("That student isn't in this class.") }
-  key
+  found: Place = (@class_id, assignment_id, student_id)
+  if not @covers(db, state.attempt_key(found, 1)) {
+    fail calls.not_found("That student isn't in this class.")
+  }
+
+  found
+}
+
+pub fn Seat.work_key(self, db: State, assignment_id: Str, student_id: Str, attempt: Int) -> WorkKey {
+  state.attempt_key(@place(db, assignment_id, student_id), attempt)
+}
+
+pub fn Seat.request(self, db: State, key: WorkKey) -> Request? {
+  if @covers(db, key) { db.requests.get(key) } else { none }
 }
 
 pub fn Seat.hand_in(self, db: State, key: WorkKey) -> HandIn? {

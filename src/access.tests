@@ -93,6 +93,10 @@ fn add_work_at_each_stage(class: TestClass, student: TestStudent, name: Str) {
     student.client.send(unfinished.typing(essay, "A rewrite for {name}"))
     if stage is :released {
       student.client.send(unfinished.discarding(essay, unfinished.kept(essay, student).text))
+      redraft = essay.ask_to_redraft(student)
+      class.teacher.send(redraft.withdrawing(student))
+      _ = class.teacher.send(essay.asking_everyone())
+      redraft.hand_in(student, [1, 2, 3, 4], text: text)
     }
   }
 }

@@ -11,9 +11,9 @@ import ./assignments
 import ./marking { Release }
 import ./results
 import ./roles { Role }
-import ./state { State, TeacherMarks, WorkKey, WorkText }
+import ./state { Place, State, TeacherMarks, WorkKey, WorkText }
 import ./unfinished
-import ./work { Entry, Feedback, Work }
+import ./work { Attempts, Entry, Feedback, Work }
 
 // ## What's saved
 
@@ -32,8 +32,9 @@ spec fn saved_teacher_marks(db: State, key: WorkKey) -> TeacherMarks? {
   try row.read(private_rows.read_as(row.owner))
 }
 
-// The ids of a class, an assignment and a student, which all of their attempts share.
-pub type Place = (Text, Text, Text)
+spec fn saved_due(db: State, key: WorkKey) -> Moment? {
+  if key.3 == 1 { db.assignments.row((key.0, key.1))?.due } else { db.requests.row(key)?.due }
+}
 
 // Returns none if there's no such text.
 spec fn saved_unfinished(db: State, key: Place) -> SavedText? {
@@ -86,6 +87,7 @@ spec fn has_text_of(sent: Work, db: State, key: WorkKey) -> Bool {
     and (sent.handed_in_at, sent.revision, sent.stage)
       == (hand_in.at, hand_in.revision, hand_in.stage)
     and saved_text(db, key) == sent.text
+    and sent.due == saved_due(db, key)
 }
 
 spec fn has_teacher_marks_of(sent: Work, db: State, key: WorkKey) -> Bool {
@@ -108,36 +110,53 @@ spec fn is_outcome_of(sent: Outcome, db: State, key: WorkKey) -> Bool {
 
 // ## What's sent
 
-// A student always gets their work, and their teacher's marks and their grade from its release on.
-pub fn own_work_is_as_saved(db: State, user: User, class_id: Text, assignment_id: Text) -> Work? {
-  spec key = (class_id, assignment_id, user.id, 1)
+// A student gets their teacher's marks and their grade for an attempt from its release on.
+pub fn own_work_is_as_saved(db: State, user: User, class_id: Text, assignment_id: Text) -> Attempts {
   claim if is_student(db, class_id, user) {
-    succeeds and (result is none) == (db.hand_ins.row(key) is none or saved_text(db, key) is none)
-  }
-
-  claim if is_student(db, class_id, user) and succeeds and result is some(sent) {
-    has_text_of(sent, db, key)
-      and sent.self_marks == saved_self_marks(db, key)
-      and if is_released(db, key) {
-        has_teacher_marks_of(sent, db, key)
-      } else {
-        sent.feedback is none and sent.grade is none
-      }
+    succeeds and every sent in result.handed_in {
+      key = (class_id, assignment_id, user.id, sent.attempt)
+      has_text_of(sent, db, key)
+        and sent.self_marks == saved_self_marks(db, key)
+        and if is_released(db, key) {
+          has_teacher_marks_of(sent, db, key)
+        } else {
+          sent.feedback is none and sent.grade is none
+        }
+    }
   }
 
   work.mine(user, db, class_id, assignment_id)
 }
 
-pub fn student_work_is_as_saved(db: State, user: User, place: Place) -> Work {
-  spec key = (place.0, place.1, place.2, 1)
-  claim if teaches(db, user, key) and is_handed_in(db, key) { succeeds }
-  claim if succeeds {
-    has_text_of(result, db, key)
-      and has_teacher_marks_of(result, db, key)
-      and if is_released(db, key) { result.self_marks == saved_self_marks(db, key) }
+// Whatever has been asked for or handed in since.
+pub fn no_attempt_is_hidden_from_its_student(db: State, user: User, key: WorkKey) -> Attempts {
+  spec is_saved = db.hand_ins.row(key) is not none and saved_text(db, key) is not none
+  claim if is_student(db, key.0, user) and key.2 == user.id and 1 <= key.3 <= 3 and is_saved {
+    succeeds and any sent in result.handed_in { sent.attempt == key.3 }
   }
 
-  marking.work_of(user, db, place.0, place.1, place.2).work
+  work.mine(user, db, key.0, key.1)
+}
+
+pub fn student_work_is_as_saved(db: State, user: User, place: Place) -> Attempts {
+  claim if succeeds {
+    every sent in result.handed_in {
+      key = (place.0, place.1, place.2, sent.attempt)
+      has_text_of(sent, db, key)
+        and has_teacher_marks_of(sent, db, key)
+        and if is_released(db, key) { sent.self_marks == saved_self_marks(db, key) }
+    }
+  }
+
+  marking.work_of(user, db, place.0, place.1, place.2).attempts
+}
+
+pub fn no_attempt_is_hidden_from_its_teacher(db: State, user: User, key: WorkKey) -> Attempts {
+  claim if teaches(db, user, key) and 1 <= key.3 <= 3 and is_handed_in(db, key) {
+    succeeds and any sent in result.handed_in { sent.attempt == key.3 }
+  }
+
+  marking.work_of(user, db, key.0, key.1, key.2).attempts
 }
 
 pub fn progress_is_as_saved(

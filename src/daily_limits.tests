@@ -35,7 +35,11 @@ test "a student's 101st change in a day is refused in plain words, and stops not
     tab.click("Save my text")
     expect tab.has_text(css("form"), refusal) and kept(essay, ann).text == "Better."
     tab.close()
-    class.assign("Exams").hand_in(ann, [1, 1, 1, 1])
+    exams = class.assign("Exams")
+    exams.finish(ann, own: [1, 1, 1, 1], given: [2, 2, 2, 2])
+    redraft = exams.ask_to_redraft(ann)
+    redraft.hand_in(ann, [1, 1, 1, 1])
+    expect ann.client.send(redraft.changing_text("Better.")) fails e and e.message == refusal
     essay.hand_in(bo, [1, 1, 1, 1])
     _ = bo.client.send(same_text)
 

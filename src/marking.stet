@@ -7,9 +7,9 @@ import ../share/marks { Grade, Level }
 import ./access { Seat }
 import ./account
 import ./state { HandIn, State, TeacherMarks, WorkKey }
-import ./work { Feedback, Stage, Work }
+import ./work { Attempts, Feedback, Stage }
 
-pub data StudentWork { student_name: Text, work: Work }
+pub data StudentWork { student_name: Text, attempts: Attempts }
 
 export query work_of(
   user: User,
@@ -19,9 +19,9 @@ export query work_of(
   student_id: Text,
 ) -> StudentWork {
   seat = access.teacher_seat(db, user, class_id)
-  found = work.find(db, seat, seat.work_key(db, assignment_id, student_id, 1))
-    else fail work.not_handed_in()
-  StudentWork { student_name: account.name_of(db, student_id), work: found }
+  attempts = work.attempts(db, seat, seat.place(db, assignment_id, student_id))
+  if attempts.handed_in.is_empty() { fail work.not_handed_in() }
+  StudentWork { student_name: account.name_of(db, student_id), attempts }
 }
 
 // How far one student's work has got. `levels` are the teacher's own, and empty until it's marked.

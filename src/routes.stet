@@ -7,6 +7,7 @@ import ./assignments
 import ./classes
 import ./marking
 import ./people
+import ./redrafts
 import ./reminders
 import ./reset
 import ./results
@@ -30,6 +31,7 @@ pub fn add(edit router: backend.Router) {
   classes.add_routes(edit router)
   marking.add_routes(edit router)
   people.add_routes(edit router)
+  redrafts.add_routes(edit router)
   reminders.add_routes(edit router)
   reset.add_routes(edit router)
   results.add_routes(edit router)

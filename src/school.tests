@@ -6,8 +6,9 @@ import ../share/marks { sheet_of, Level }
 import ./classes
 import ./marking { Release }
 import ./people { invited }
+import ./redrafts
 import ./templates
-import ./work { Entry, Feedback, Work, WorkText }
+import ./work { Entry, Feedback, OpenRequest, Work, WorkText }
 import ./assignments
 
 pub data TestClass { id: Text, code: Text, teacher: TestClient }
@@ -70,7 +71,7 @@ pub fn TestAssignment.changing_marks(
 }
 
 pub fn TestAssignment.as_seen_by(self, student: TestStudent) -> Work {
-  student.client.send(Server.work.mine(@class.id, @id)) else panic("they haven't handed it in")
+  student.client.send(Server.work.mine(@class.id, @id)).handed_in[@attempt - 1]
 }
 
 // Presses these levels, for the first qualities in a form of marks.
@@ -95,7 +96,7 @@ pub fn one_hand_in(levels: [Level]) -> (TestAssignment, TestStudent) {
 // ## The teacher's steps
 
 pub fn TestAssignment.as_teacher_sees(self, student: TestStudent) -> Work {
-  @class.teacher.send(Server.marking.work_of(@class.id, @id, student.id)).work
+  @class.teacher.send(Server.marking.work_of(@class.id, @id, student.id)).attempts.handed_in[@attempt - 1]
 }
 
 // The call goes by what the teacher sees now, so it's out of date if it's sent after a change.
@@ -125,6 +126,29 @@ pub fn TestAssignment.releasing(self, students: [TestStudent]) -> ExportCall<()>
 
 pub fn TestAssignment.release(self, student: TestStudent) {
   @class.teacher.send(@releasing([student]))
+}
+
+pub fn TestAssignment.next_attempt(self) -> TestAssignment {
+  TestAssignment { ..self, attempt: @attempt + 1 }
+}
+
+pub fn TestAssignment.asking(self, student: TestStudent, due: Moment? = none) -> ExportCall<()> {
+  Server.redrafts.ask(@class.id, @id, student.id, @attempt, due)
+}
+
+pub fn TestAssignment.asking_everyone(self) -> ExportCall<Int> {
+  Server.redrafts.ask_everyone(@class.id, @id, none)
+}
+
+// Asks for the next attempt, and returns that.
+pub fn TestAssignment.ask_to_redraft(self, student: TestStudent, due: Moment? = none) -> TestAssignment {
+  @class.teacher.send(@next_attempt().asking(student, due: due))
+  @next_attempt()
+}
+
+pub fn TestAssignment.withdrawing(self, student: TestStudent) -> ExportCall<()> {
+  seen = Seen.of(OpenRequest { attempt: @attempt, due: none })
+  Server.redrafts.withdraw(@class.id, @id, student.id, seen)
 }
 
 // Takes a piece of work all the way from its hand-in to its release.

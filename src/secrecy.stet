@@ -217,6 +217,7 @@ spec fn have_same_rows(a: State, b: State) -> Bool {
     texts,
     self_marks,
     teacher_marks,
+    requests,
     reminders,
     unfinished,
     save_counts,
@@ -236,6 +237,7 @@ spec fn have_same_rows(a: State, b: State) -> Bool {
         and identical(texts.row(key), b.texts.row(key))
         and identical(self_marks.row(key), b.self_marks.row(key))
         and identical(teacher_marks.row(key), b.teacher_marks.row(key))
+        and identical(requests.row(key), b.requests.row(key))
     }
     and every key: (Text, Text, Text) { identical(unfinished.row(key), b.unfinished.row(key)) }
 }

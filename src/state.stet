@@ -47,6 +47,16 @@ pub data Assignment { title: Title, instructions: Instructions, due: Moment? }
 // The ids of a piece of work's class, assignment and student, and which attempt it is, from 1.
 pub type WorkKey = (Text, Text, Text, Int)
 
+// The ids that all of a student's attempts at an assignment share.
+pub type Place = (Text, Text, Text)
+
+pub fn attempt_key(place: Place, attempt: Int) -> WorkKey { (place.0, place.1, place.2, attempt) }
+
+pub const max_attempts = 3
+
+// A teacher's request for a redraft. It's open until that's handed in, and then keeps its due date.
+pub data Request { due: Moment? }
+
 pub type Stage = handed_in | marked | released
 
 // What both sides may know of a piece of work. `revision` goes up when its text changes.
@@ -86,6 +96,9 @@ pub type State {
   pub self_marks: store.Table<WorkKey, Private<SelfMarks>> = store.Table(),
   pub teacher_marks: store.Table<WorkKey, Private<TeacherMarks>> = store.Table(),
 
+  // By the attempt that's asked for.
+  pub requests: store.Table<WorkKey, Request> = store.Table(),
+
   // Students' notes to themselves, by class and student.
   pub reminders: store.Table<(Text, Text), Private<Note>> = store.Table(),
 
@@ -118,6 +131,21 @@ pub fn State.stage(self, key: WorkKey) -> Stage? {
   claim result == @hand_ins.row(key)?.stage
 
   @hand_ins.get(key)?.stage
+}
+
+// The attempt that a student is on is the last one asked for, whether or not it's handed in.
+pub fn State.current_attempt(self, place: Place) -> WorkKey {
+  for attempt in reverse 2..=max_attempts {
+    key = attempt_key(place, attempt)
+    if @requests.has(key) { return key }
+  }
+
+  attempt_key(place, 1)
+}
+
+// A redraft goes by its request's date alone, even if that has none.
+pub fn State.due(self, key: WorkKey) -> Moment? {
+  if key.3 == 1 { @assignments.get((key.0, key.1))?.due } else { @requests.get(key)?.due }
 }
 
 pub const database = saved_state.Database<State>.new()
@@ -155,6 +183,7 @@ pub State is saved_state.Stored {
       texts: _,
       self_marks: _,
       teacher_marks: _,
+      requests: _,
       reminders: _,
       unfinished: _,
       save_counts: _,
@@ -227,6 +256,24 @@ pub State is saved_state.Stored {
 
     marks_fit = tx.keeps_rule("marks fit the rubric", change.saves_marks_that_fit())
     proved require marks_fit
+
+    own_requests =
+      tx.keeps_rule("only the class's teacher asks for a redraft", change.is_to_own_requests())
+    proved require own_requests
+
+    timely_requests = tx.keeps_rule(
+      "a second or third attempt is asked for after a release, and that's fixed once it's handed in",
+      change.asks_between_attempts(),
+    )
+    proved require timely_requests
+
+    asked_for = tx.keeps_rule("a redraft has to be asked for", change.takes_only_asked_redrafts())
+    proved require asked_for
+
+    // The rules above should add up to this one, which is here in case they don't.
+    fixed_attempts =
+      tx.keeps_rule("a released attempt never changes", change.leaves_released_attempts_alone())
+    proved require fixed_attempts
 
     own_reminders =
       tx.keeps_rule("students write their own reminders", change.is_to_own_reminders())

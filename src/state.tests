@@ -21,6 +21,14 @@ fn sample_state() -> State {
     add_work(edit db, anns(stage), stage, at: yesterday)
   }
 
+  // Ann has also had three attempts released on Exams, and been asked to redraft Phones.
+  for id in ["exams", "phones"] { db.assignments.insert(("english", id), zoos) }
+  for key in [exams(1), exams(2), exams(3), phones(1)] {
+    add_work(edit db, key, :released, at: yesterday)
+  }
+
+  for key in [exams(2), exams(3), phones(2)] { ask(edit db, key) }
+
   set_unfinished(edit db, "Zoos are")
   db
 }
@@ -32,6 +40,14 @@ fn set_unfinished(edit db: State, text: Text) {
 
 // Ann has a piece of work at each stage, and nobody has handed in Zoos.
 fn anns(stage: Stage) -> WorkKey { ("english", stage.name, "ann", 1) }
+
+fn exams(attempt: Int) -> WorkKey { ("english", "exams", "ann", attempt) }
+
+fn phones(attempt: Int) -> WorkKey { ("english", "phones", "ann", attempt) }
+
+fn redraft_of(key: WorkKey) -> WorkKey { (key.0, key.1, key.2, key.3 + 1) }
+
+fn ask(edit db: State, key: WorkKey, due: Moment? = none) { db.requests.put(key, Request { due }) }
 
 fn add_work(edit db: State, key: WorkKey, stage: Stage, at: Moment = today) {
   db.hand_ins.put(key, HandIn { at, revision: 1, stage })
@@ -208,6 +224,48 @@ test "work is marked before it's released, and neither is undone" {
   expect broken_by("tess", db => set_stage(edit db, anns(:released), each(:handed_in, :marked)))
     == rule
   expect broken_by("tess", db => set_teacher_marks(edit db, anns(:handed_in), [2, 2, 2, 2])) == rule
+}
+
+test "only the class's teacher asks for a redraft, or withdraws that" {
+  user_id = each("tess", "uma", "ann")
+  expected = if user_id == "tess" { "" } else { "only the class's teacher asks for a redraft" }
+  expect broken_by(user_id, db => ask(edit db, redraft_of(anns(:released)))) == expected
+  expect broken_by(user_id, db => db.requests.remove(phones(2))) == expected
+}
+
+test "a second or third attempt is asked for after a release, and that's fixed once it's handed in" {
+  rule =
+    "a second or third attempt is asked for after a release, and that's fixed once it's handed in"
+  for key in [redraft_of(anns(:handed_in)), redraft_of(anns(:marked)), phones(3), exams(4)] {
+    expect broken_by("tess", db => ask(edit db, key)) == rule
+  }
+
+  expect broken_by("tess", db => ask(edit db, ("english", "zoos", "ann", each(1, 2)))) == rule
+  expect broken_by("tess", db => ask(edit db, exams(3), due: today)) == rule
+  expect broken_by("tess", db => db.requests.remove(exams(3))) == rule
+}
+
+test "a redraft has to be asked for" {
+  expect broken_by("ann", db => add_work(edit db, phones(2), :handed_in)) == ""
+  for key in [redraft_of(anns(:released)), phones(0), phones(3), exams(4)] {
+    expect broken_by("ann", db => add_work(edit db, key, :handed_in))
+      == "a redraft has to be asked for"
+  }
+}
+
+// An earlier rule stops each of these first, so this asks the rule itself.
+test "a released attempt never changes" {
+  before = sample_state()
+  var after = copy before
+  match each("text", "time", "release", "own marks", "given marks") {
+    "text" => after.texts.put(phones(1), Private("ann", "Better."))
+    "time" => restamp(edit after, phones(1), today, 1)
+    "release" => set_stage(edit after, phones(1), :marked)
+    "own marks" => set_self_marks(edit after, phones(1), [2, 2, 2, 2])
+    else => set_teacher_marks(edit after, phones(1), [2, 2, 2, 2])
+  }
+
+  expect not Change { before, after, by: "ann", at: today }.leaves_released_attempts_alone()
 }
 
 test "students write their own reminders" {

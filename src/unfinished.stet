@@ -3,9 +3,9 @@
 import calls { SavedText, Seen, TextEdit }
 import server/backend { Now, User }
 import server/private_rows { Private }
-import ./access
+import ./access { Seat }
 import ./daily_limits
-import ./state { State }
+import ./state { Place, State }
 
 // `exists` is false before the first save, and once the text is handed in or discarded.
 pub data Unfinished { saved: SavedText, exists: Bool }
@@ -50,8 +50,8 @@ export mutation write(
   if not row.exists {
     seat = access.student_seat(db, user, class_id)
 
-    // A rewrite starts from the handed-in text, so deleting all of that is a change.
-    row.saved.text = seat.text(db, seat.work_key(db, assignment_id, user.id, 1)) else ""
+    // A rewrite or a redraft starts from the last text handed in, so deleting all that is a change.
+    row.saved.text = last_text(db, seat, seat.place(db, assignment_id, user.id))
   }
 
   if typed.text.char_count() > 50_000 {
@@ -64,6 +64,14 @@ export mutation write(
   daily_limits.spend(edit db, user, :typing, now)
   row.exists = true
   db.unfinished.put((user.id, class_id, assignment_id), Private(user.id, row))
+}
+
+fn last_text(db: State, seat: Seat, place: Place) -> Text {
+  for attempt in reverse 1..=state.max_attempts {
+    if seat.text(db, state.attempt_key(place, attempt)) is some(text) { return text }
+  }
+
+  ""
 }
 
 export mutation discard(

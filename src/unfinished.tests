@@ -102,7 +102,7 @@ test "even if the server crashes or its disk fails, a text is either handed in o
     (essay, ann) = (class.assign("Zoos"), class.enroll("Ann"))
     ann.client.send(typing(essay, "My essay."))
     _ = simulate(() => ann.client.post_call(essay.handing_in([2, 2, 2, 2])))
-    handed_in = ann.client.send(Server.work.mine(class.id, essay.id))
-    expect kept(essay, ann).text == if handed_in is none { "My essay." } else { "" }
+    handed_in = ann.client.send(Server.work.mine(class.id, essay.id)).handed_in
+    expect kept(essay, ann).text == if handed_in.is_empty() { "My essay." } else { "" }
   })
 }

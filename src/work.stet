@@ -7,7 +7,7 @@ import ../share/marks { Grade, Marksheet }
 import ../share/rubric { Outline, Rubric }
 import ./access { Seat }
 import ./daily_limits
-import ./state { Comment, HandIn, SelfMarks, State, WorkKey }
+import ./state { Comment, HandIn, Place, SelfMarks, State, WorkKey }
 import ./unfinished
 
 pub type Stage = state.Stage
@@ -21,6 +21,7 @@ pub data Work {
   text: WorkText,
   revision: Int,
   handed_in_at: Moment,
+  due: Moment?,
   stage: Stage,
   self_marks: Marksheet?,
   feedback: Feedback?,
@@ -35,6 +36,7 @@ pub fn find(db: State, seat: Seat, key: WorkKey) -> Work? {
     text: try seat.text(db, key),
     revision: hand_in.revision,
     handed_in_at: hand_in.at,
+    due: db.due(key),
     stage: hand_in.stage,
     self_marks: seat.self_marks(db, key),
     feedback: feedback(db, seat, key),
@@ -53,8 +55,31 @@ pub fn grade(db: State, seat: Seat, key: WorkKey) -> Grade? {
   marks.grade(seat.rubric(db), given.sheet)
 }
 
-export query mine(user: User, db: State, class_id: Text, assignment_id: Text) -> Work? {
-  find(db, access.seat(db, user, class_id), (class_id, assignment_id, user.id, 1))
+// A redraft that has been asked for, and hasn't been handed in.
+pub data OpenRequest { attempt: Int, due: Moment? }
+
+pub fn open_request(db: State, seat: Seat, key: WorkKey) -> OpenRequest? {
+  request = try seat.request(db, key)
+  if seat.hand_in(db, key) is none {
+    OpenRequest { attempt: key.3, due: request.due }
+  } else {
+    none
+  }
+}
+
+// All of one student's work for an assignment. Their first attempt comes first.
+pub data Attempts { handed_in: List<Work>, request: OpenRequest? }
+
+pub fn attempts(db: State, seat: Seat, place: Place) -> Attempts {
+  keys = List.filled_by(state.max_attempts, i => state.attempt_key(place, i + 1))
+  Attempts {
+    handed_in: keys.filter_map(key => find(db, seat, key)),
+    request: open_request(db, seat, db.current_attempt(place)),
+  }
+}
+
+export query mine(user: User, db: State, class_id: Text, assignment_id: Text) -> Attempts {
+  attempts(db, access.seat(db, user, class_id), (class_id, assignment_id, user.id))
 }
 
 // `outline` is the one that the student marked by, which the teacher may have changed since.
@@ -72,7 +97,7 @@ export mutation hand_in(
   seat = access.student_seat(db, user, class_id)
   key = seat.work_key(db, assignment_id, user.id, attempt)
   if db.hand_ins.has(key) { fail calls.invalid("You've already handed this in.") }
-  if attempt != 1 {
+  if attempt != 1 and seat.request(db, key) is none {
     fail calls.invalid("Your teacher isn't asking for this redraft.")
   }
 

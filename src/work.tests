@@ -116,7 +116,7 @@ test "a student hands in, but not before marking every quality, and then changes
     choose(tab, [4, 3, 2])
     tab.click("Hand in")
     expect tab.texts(css(".field-error")) == ["This is required."]
-    expect ann.client.send(Server.work.mine(class.id, essay.id)) is none
+    expect ann.client.send(Server.work.mine(class.id, essay.id)).handed_in.is_empty()
 
     choose(tab, [4, 3, 2, 1])
     tab.type("Note on Style", "It's rushed.")

@@ -111,6 +111,33 @@ fn Change.fits(self, key: WorkKey, sheet: Marksheet?) -> Bool {
   sheet is some(marks) and @after.classes.get(key.0) is some(class) and marks.fits(class.rubric)
 }
 
+fn Change.is_to_own_requests(self) -> Bool {
+  @after.requests.all_changes(@before.requests, (key, _, _) => @before.is_teacher_of(key.0, @by))
+}
+
+fn Change.asks_between_attempts(self) -> Bool {
+  @after.requests.all_changes(@before.requests, (key, _, now) => {
+    if @after.hand_ins.has(key) { return false }
+    now is none or (key.3 is 2 | 3 and @before.stage((key.0, key.1, key.2, key.3 - 1)) == :released)
+  })
+}
+
+fn Change.takes_only_asked_redrafts(self) -> Bool {
+  @after.hand_ins.all_changes(
+    @before.hand_ins,
+    (key, was, _) => was is not none or key.3 == 1 or @before.requests.has(key),
+  )
+}
+
+fn Change.leaves_released_attempts_alone(self) -> Bool {
+  @after.hand_ins.all_changes(
+    @before.hand_ins,
+    (_, was, now) => was?.stage != :released or was == now,
+  )
+    and @after.texts.all_changes(@before.texts, (key, _, _) => @before.stage(key) != :released)
+    and @leaves_released_marks_alone()
+}
+
 fn Change.is_to_own_reminders(self) -> Bool {
   @after.reminders.all_changes(@before.reminders, (key, _, _) => key.1 == @by)
 }

@@ -22,7 +22,7 @@ def read_old_work():
     tess, ann, bo, cy = (signed_in(f"{name}@example.com") for name in ["tess", "ann", "bo", "cy"])
     zoos = find_zoos(tess)
     assert results(tess, zoos) == results(ann, zoos) == [([0, 0, 0, 0], 11), ([2, 1, 0, 0], 8)]
-    hers, his = ann("work/mine", **zoos), bo("work/mine", **zoos)
+    [hers], [his] = (student("work/mine", **zoos)["handed_in"] for student in [ann, bo])
     assert (hers["attempt"], hers["handed_in_at"]) == (1, "2027-01-08T10:48:03.420Z")
     assert hers["text"] == "Zoos are arks.\nThey are nice."
     assert (his["stage"], his.get("feedback")) == ("marked", None)

@@ -25,7 +25,8 @@ view AssignmentScreen(
   live class = await Server.classes.one(class_id)
   live assignment = await Server.assignments.one(class_id, id)
   live rubric = await Server.rubrics.of_class(class_id)
-  live my_work = await Server.work.mine(class_id, id)
+  live attempts = await Server.work.mine(class_id, id)
+  live my_work = copy @attempts.handed_in.last()
   live kept = await Server.unfinished.mine(class_id, id)
   live my_writing = Writing(class_id, id, @kept, start: @my_work?.text else "")
 
@@ -53,7 +54,6 @@ view AssignmentScreen(
       some(mine) if mine.stage is :released => <ReleasedResult
         rubric={@rubric}
         work={mine}
-        due={@assignment.due}
         reader={:student}
       >
         <ReminderCard class_id={class_id}/>
@@ -63,7 +63,6 @@ view AssignmentScreen(
         assignment_id={id}
         rubric={@rubric}
         work={mine}
-        due={@assignment.due}
         writing={@my_writing}
       />
     }

@@ -27,23 +27,25 @@ view MarkingScreen(
   live everyone = await Server.marking.progress(class_id, id)
   live others = @everyone.filter(progress => progress.student_id != student_id)
 
+  latest = @theirs.attempts.handed_in.last() else return
+
   <title>"{@theirs.student_name}: {@assignment.title}"</title>
   <hgroup>
     <h1>{@theirs.student_name}</h1>
     <p><a href="/classes/{class_id}/assignments/{id}">{@assignment.title}</a></p>
   </hgroup>
-  if @theirs.work.stage is :released {
-    <ReleasedResult rubric={@rubric} work={@theirs.work} due={@assignment.due} reader={:teacher}/>
+  if latest.stage is :released {
+    <ReleasedResult rubric={@rubric} work={latest} reader={:teacher}/>
   } else {
     <div class="desk">
-      <Paper title="Their work" work={@theirs.work} due={@assignment.due}/>
+      <Paper title="Their work" work={latest}/>
       <MarkingForm
-        key={@theirs.work.attempt}
+        key={latest.attempt}
         class_id={class_id}
         id={id}
         student_id={student_id}
         rubric={@rubric}
-        work={@theirs.work}
+        work={latest}
         next_id={hand_in_table.next_to_mark(@others)}
       />
     </div>

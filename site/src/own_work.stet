@@ -18,7 +18,6 @@ pub view OwnWork(
   assignment_id: Text,
   rubric: Rubric,
   work: Work,
-  due: Moment?,
   writing: Writing,
 ) {
   var is_editing_text = false
@@ -38,7 +37,7 @@ pub view OwnWork(
     if work.stage is :handed_in and (@is_editing_text or writing.is_begun()) {
       <TextEditor writing={writing} work={work} on.close={@is_editing_text = false}/>
     } else {
-      <Paper title="Your work" work={work} due={due}>
+      <Paper title="Your work" work={work}>
         if work.stage is :handed_in {
           <button class="small end" on.click={@is_editing_text = true}>"Change my text"</button>
         }

@@ -4,11 +4,11 @@ import ../../src/work { Work }
 import ./wording
 
 // `children` is drawn at the end of the heading's row.
-pub view Paper(title: Str, work: Work, due: Moment?, children: view()) {
+pub view Paper(title: Str, work: Work, children: view()) {
   <article class="card stack paper" tabindex="0">
     <div class="row">
       <h2>{title}</h2>
-      <LateBadge handed_in_at={work.handed_in_at} due={due}/>
+      <LateBadge handed_in_at={work.handed_in_at} due={work.due}/>
       children()
     </div>
     <small class="muted">

@@ -7,7 +7,7 @@ import ./levels { LevelText }
 import ./paper { Paper }
 
 // `children` is drawn below the marks.
-pub view ReleasedResult(rubric: Rubric, work: Work, due: Moment?, reader: Side, children: view()) {
+pub view ReleasedResult(rubric: Rubric, work: Work, reader: Side, children: view()) {
   (some(own), some(feedback), some(grade)) =
     (work.self_marks, work.feedback, work.grade) else return
   gaps = marks.gaps(own, feedback.sheet)
@@ -35,7 +35,6 @@ pub view ReleasedResult(rubric: Rubric, work: Work, due: Moment?, reader: Side, 
     <Paper
       title={if reader is :student { "Your work" } else { "Their work" }}
       work={work}
-      due={due}
     />
     <div class="stack marking">
       <Remark marker={:teacher} reader={reader} text={feedback.comment}/>

@@ -1,0 +1,71 @@
+// A teacher asks students for another attempt at an assignment, or withdraws that request.
+import calls { Seen }
+import server/backend { User }
+import ./access
+import ./state { max_attempts, Place, Request, State, WorkKey }
+import ./work { OpenRequest }
+
+// The attempt that a student can be asked for now, if there is one.
+pub fn next_attempt(db: State, place: Place) -> WorkKey? {
+  current = db.current_attempt(place)
+  if db.stage(current) != :released or current.3 == max_attempts { return none }
+  state.attempt_key(place, current.3 + 1)
+}
+
+// `attempt` is the one that's asked for.
+export mutation ask(
+  user: User,
+  edit db: State,
+  class_id: Text,
+  assignment_id: Text,
+  student_id: Text,
+  attempt: Int,
+  due: Moment?,
+) {
+  place = access.teacher_seat(db, user, class_id).place(db, assignment_id, student_id)
+  key = state.attempt_key(place, attempt)
+  if attempt > max_attempts {
+    fail calls.invalid("A student has {max_attempts} attempts at most.")
+  }
+
+  if db.requests.has(key) { fail calls.invalid("You've already asked for this redraft.") }
+  if next_attempt(db, place) != key {
+    fail calls.invalid("You can only ask for a redraft once their latest attempt is released.")
+  }
+
+  db.requests.put(key, Request { due })
+}
+
+// Asks each student who can be asked, and returns how many that was.
+export mutation ask_everyone(
+  user: User,
+  edit db: State,
+  class_id: Text,
+  assignment_id: Text,
+  due: Moment?,
+) -> Int {
+  seat = access.teacher_seat(db, user, class_id)
+  _ = seat.assignment(db, assignment_id)
+  keys = seat.student_ids(db).filter_map(id => next_attempt(db, (class_id, assignment_id, id)))
+  for key in keys { db.requests.put(key, Request { due }) }
+  keys.size
+}
+
+export mutation withdraw(
+  user: User,
+  edit db: State,
+  class_id: Text,
+  assignment_id: Text,
+  student_id: Text,
+  seen: Seen<OpenRequest>,
+) {
+  seat = access.teacher_seat(db, user, class_id)
+  key = seat.work_key(db, assignment_id, student_id, seen.value.attempt)
+  if seat.hand_in(db, key) is not none {
+    fail calls.invalid("This redraft has been handed in, so its request can't be withdrawn.")
+  }
+
+  request = work.open_request(db, seat, key) else return
+  seen.check_unchanged(request)
+  db.requests.remove(key)
+}
