@@ -1,8 +1,18 @@
 // A class's released results, as far as their reader may see them.
 import ./marks { Gap, Grade }
 
-// `gaps` has one for each quality, in the rubric's order.
-pub data Outcome { student_id: Text, gaps: List<Gap>, grade: Grade }
+// A student has one of these for an assignment, however many attempts they've made.
+pub data Outcome {
+  student_id: Text,
+
+  // One for each quality, in the rubric's order. They're the first attempt's, since someone who has
+  // seen the teacher's marks isn't judging unaided.
+  gaps: List<Gap>,
+
+  // The latest attempt that's released, and its grade.
+  graded_attempt: Int,
+  grade: Grade,
+}
 
 pub data AssignmentOutcomes { key id: Text, title: Text, outcomes: List<Outcome> }
 

@@ -9,6 +9,7 @@ fn history_of(term: [Map<Student, Points>], gap: Gap) -> History {
     outcomes: term[i].map((student, points) => Outcome {
       student_id: student.name,
       gaps: List.filled(4, gap),
+      graded_attempt: 1,
       grade: Grade { points, out_of: 16 },
     }),
   }))

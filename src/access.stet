@@ -7,7 +7,9 @@ import ../share/marks { Marksheet, Note }
 import ../share/rubric { Rubric }
 import ./account
 import ./roles { Role }
-import ./state { Assignment, Class, HandIn, Place, Request, State, TeacherMarks, Unfinished, WorkKey, WorkText }
+import ./state {
+  Assignment, Class, HandIn, Place, Request, State, TeacherMarks, Unfinished, WorkKey, WorkText,
+}
 
 pub type Side = teacher | student
 
@@ -145,7 +147,13 @@ pub fn Seat.place(self, db: State, assignment_id: Str, student_id: Str) -> Place
   found
 }
 
-pub fn Seat.work_key(self, db: State, assignment_id: Str, student_id: Str, attempt: Int) -> WorkKey {
+pub fn Seat.work_key(
+  self,
+  db: State,
+  assignment_id: Str,
+  student_id: Str,
+  attempt: Int,
+) -> WorkKey {
   state.attempt_key(@place(db, assignment_id, student_id), attempt)
 }
 

@@ -62,6 +62,26 @@ spec fn is_handed_in(db: State, key: WorkKey) -> Bool {
 
 spec fn is_released(db: State, key: WorkKey) -> Bool { db.hand_ins.row(key)?.stage == :released }
 
+// A student is on the last attempt that they've been asked for.
+spec fn current_key(db: State, place: Place) -> WorkKey {
+  (class_id, id, student_id) = place
+  if db.requests.row((class_id, id, student_id, 3)) is not none {
+    return (class_id, id, student_id, 3)
+  }
+
+  if db.requests.row((class_id, id, student_id, 2)) is not none {
+    return (class_id, id, student_id, 2)
+  }
+
+  (class_id, id, student_id, 1)
+}
+
+spec fn is_latest_released(db: State, key: WorkKey) -> Bool {
+  1 <= key.3 <= 3
+    and is_released(db, key)
+    and every later in key.3 + 1..=3 { not is_released(db, (key.0, key.1, key.2, later)) }
+}
+
 spec fn is_student(db: State, class_id: Text, user: User) -> Bool {
   db.enrollments.row((class_id, user.id)) == :enrolled
     and db.classes.row(class_id)?.teacher_id != user.id
@@ -82,6 +102,18 @@ spec fn is_grade_of(grade: Grade?, db: State, key: WorkKey) -> Bool {
     and sent.out_of == class.rubric.qualities.size * class.rubric.levels.size
 }
 
+// There's no grade for an assignment until an attempt is released.
+spec fn is_standing_grade(grade: Grade?, db: State, place: Place) -> Bool {
+  if every attempt in 1..=3 { not is_released(db, (place.0, place.1, place.2, attempt)) } {
+    return grade is none
+  }
+
+  any attempt in 1..=3 {
+    key = (place.0, place.1, place.2, attempt)
+    is_latest_released(db, key) and is_grade_of(grade, db, key)
+  }
+}
+
 spec fn has_text_of(sent: Work, db: State, key: WorkKey) -> Bool {
   db.hand_ins.row(key) is some(hand_in)
     and (sent.handed_in_at, sent.revision, sent.stage)
@@ -97,7 +129,7 @@ spec fn has_teacher_marks_of(sent: Work, db: State, key: WorkKey) -> Bool {
     and is_grade_of(sent.grade, db, key)
 }
 
-spec fn is_outcome_of(sent: Outcome, db: State, key: WorkKey) -> Bool {
+spec fn has_gaps_of(sent: Outcome, db: State, key: WorkKey) -> Bool {
   saved_self_marks(db, key) is some(own)
     and saved_teacher_marks(db, key) is some(given)
     and sent.gaps.size == own.marks.size
@@ -105,13 +137,17 @@ spec fn is_outcome_of(sent: Outcome, db: State, key: WorkKey) -> Bool {
     and every i in 0..sent.gaps.size {
       sent.gaps[i] == own.marks[i].level - given.sheet.marks[i].level
     }
-    and is_grade_of(sent.grade, db, key)
 }
 
 // ## What's sent
 
 // A student gets their teacher's marks and their grade for an attempt from its release on.
-pub fn own_work_is_as_saved(db: State, user: User, class_id: Text, assignment_id: Text) -> Attempts {
+pub fn own_work_is_as_saved(
+  db: State,
+  user: User,
+  class_id: Text,
+  assignment_id: Text,
+) -> Attempts {
   claim if is_student(db, class_id, user) {
     succeeds and every sent in result.handed_in {
       key = (class_id, assignment_id, user.id, sent.attempt)
@@ -173,8 +209,11 @@ pub fn progress_is_as_saved(
 
   claim if succeeds {
     every sent in result {
-      key = (class_id, assignment_id, sent.student_id, 1)
-      is_grade_of(sent.grade, db, key)
+      key = current_key(db, (class_id, assignment_id, sent.student_id))
+      sent.attempt == key.3
+        and is_grade_of(sent.grade, db, key)
+        and is_standing_grade(sent.standing_grade, db, (class_id, assignment_id, sent.student_id))
+        and sent.due == saved_due(db, key)
         and sent.stage == db.hand_ins.row(key)?.stage
         and sent.handed_in_at == db.hand_ins.row(key)?.at
         and sent.levels
@@ -192,12 +231,7 @@ pub fn listed_grades_are_as_saved(
 ) -> List<assignments.ListedAssignment> {
   claim if is_student(db, class_id, user) {
     succeeds and every sent in result {
-      key = (class_id, sent.id, user.id, 1)
-      if is_released(db, key) {
-        is_grade_of(sent.own_grade, db, key)
-      } else {
-        sent.own_grade is none
-      }
+      is_standing_grade(sent.own_grade, db, (class_id, sent.id, user.id))
     }
   }
 
@@ -209,8 +243,12 @@ pub fn results_are_as_saved(db: State, user: User, class_id: Text) -> History {
   claim if succeeds {
     every assignment in result.assignments {
       every sent in assignment.outcomes {
-        key = (class_id, assignment.id, sent.student_id, 1)
-        is_released(db, key) and is_outcome_of(sent, db, key)
+        first = (class_id, assignment.id, sent.student_id, 1)
+        graded = (class_id, assignment.id, sent.student_id, sent.graded_attempt)
+        is_released(db, first)
+          and has_gaps_of(sent, db, first)
+          and is_latest_released(db, graded)
+          and is_grade_of(sent.grade, db, graded)
       }
     }
   }
@@ -219,18 +257,23 @@ pub fn results_are_as_saved(db: State, user: User, class_id: Text) -> History {
 }
 
 // An empty reply would pass the proof above.
-pub fn no_result_is_left_out(db: State, user: User, key: WorkKey) -> History {
+pub fn no_result_is_left_out(db: State, user: User, place: Place) -> History {
+  spec key = (place.0, place.1, place.2, 1)
   spec is_theirs = (is_student(db, key.0, user) and key.2 == user.id) or teaches(db, user, key)
   spec is_whole = is_handed_in(db, key)
     and saved_self_marks(db, key) is not none
-    and saved_teacher_marks(db, key) is not none
-  claim if key.3 == 1 and is_theirs and is_whole and is_released(db, key) {
+    and every attempt in 1..=3 {
+      it = (place.0, place.1, place.2, attempt)
+      if is_released(db, it) { saved_teacher_marks(db, it) is not none }
+    }
+
+  claim if is_theirs and is_whole and is_released(db, key) {
     succeeds and any assignment in result.assignments {
       assignment.id == key.1 and any sent in assignment.outcomes { sent.student_id == key.2 }
     }
   }
 
-  results.released(user, db, key.0)
+  results.released(user, db, place.0)
 }
 
 // It makes no difference what has become of the class, the assignment or the work.

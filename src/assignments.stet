@@ -16,20 +16,33 @@ fn Assignment.to_row(self) -> state.Assignment {
   state.Assignment { title: @title, instructions: @instructions, due: @due }
 }
 
-// How many students' work is at each stage. A student's counts are of their own work alone.
-pub data Counts { missing: Int, handed_in: Int, marked: Int, released: Int }
-
-pub fn Counts.new(db: State, seat: Seat, assignment_id: Str) -> Counts {
-  stages =
-    seat.student_ids(db).map(id => seat.hand_in(db, (seat.class_id, assignment_id, id, 1))?.stage)
-  Counts {
-    missing: stages.count(stage => stage is none),
-    handed_in: stages.count(stage => stage == :handed_in),
-    marked: stages.count(stage => stage == :marked),
-    released: stages.count(stage => stage == :released),
-  }
+// How many students are at each stage of the attempt that they're on. A student's counts are of
+// their own work alone. `missing` is for first attempts, and `asked` for redrafts.
+pub data Counts {
+  missing: Int = 0,
+  asked: Int = 0,
+  handed_in: Int = 0,
+  marked: Int = 0,
+  released: Int = 0,
 }
 
+pub fn Counts.new(db: State, seat: Seat, assignment_id: Str) -> Counts {
+  var counts = Counts {}
+  for id in seat.student_ids(db) {
+    key = db.current_attempt((seat.class_id, assignment_id, id))
+    match seat.hand_in(db, key)?.stage {
+      none if key.3 == 1 => counts.missing += 1
+      none => counts.asked += 1
+      some(:handed_in) => counts.handed_in += 1
+      some(:marked) => counts.marked += 1
+      some(:released) => counts.released += 1
+    }
+  }
+
+  counts
+}
+
+// For a student, `due` is that of the attempt that they're on.
 pub data ListedAssignment {
   key id: Text,
   title: Text,
@@ -44,9 +57,9 @@ export query list(user: User, db: State, class_id: Text) -> List<ListedAssignmen
   seat.assignments(db).reversed().map(((id, assignment)) => ListedAssignment {
     id,
     title: assignment.title,
-    due: assignment.due,
+    due: db.due(db.current_attempt((class_id, id, user.id))),
     counts: Counts(db, seat, id),
-    own_grade: work.grade(db, seat, (class_id, id, user.id, 1)),
+    own_grade: work.standing_grade(db, seat, (class_id, id, user.id)),
   })
 }
 

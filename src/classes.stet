@@ -27,7 +27,8 @@ pub data ListedClass { class: ClassSummary, to_do: Int }
 export query mine(user: User, db: State) -> List<ListedClass> {
   access.seats(db, user).map(seat => {
     counts = seat.assignments(db).map(((id, _)) => Counts(db, seat, id))
-    to_do = counts.sum(it => if seat.side is :teacher { it.handed_in } else { it.missing })
+    to_do =
+      counts.sum(it => if seat.side is :teacher { it.handed_in } else { it.missing + it.asked })
     ListedClass { class: ClassSummary(db, seat), to_do }
   })
 }

@@ -6,8 +6,9 @@ import server/store
 import ../share/marks { Grade, Level }
 import ./access { Seat }
 import ./account
-import ./state { HandIn, State, TeacherMarks, WorkKey }
-import ./work { Attempts, Feedback, Stage }
+import ./redrafts
+import ./state { HandIn, Place, State, TeacherMarks, WorkKey }
+import ./work { Attempts, Feedback, OpenRequest, Stage }
 
 pub data StudentWork { student_name: Text, attempts: Attempts }
 
@@ -24,15 +25,20 @@ export query work_of(
   StudentWork { student_name: account.name_of(db, student_id), attempts }
 }
 
-// How far one student's work has got. `levels` are the teacher's own, and empty until it's marked.
+// How far a student has got with the attempt that they're on. `levels` are the teacher's own, and
+// empty until it's marked.
 pub data Progress {
   key student_id: Text,
   name: Text,
   attempt: Int,
   stage: Stage?,
   handed_in_at: Moment?,
+  due: Moment?,
   levels: List<Level>,
   grade: Grade?,
+  standing_grade: Grade?,
+  request: OpenRequest?,
+  can_ask: Bool,
 }
 
 export query progress(
@@ -43,10 +49,11 @@ export query progress(
 ) -> List<Progress> {
   seat = access.teacher_seat(db, user, class_id)
   seat.student_ids(db)
-    .map(student_id => progress_of(db, seat, (class_id, assignment_id, student_id, 1)))
+    .map(student_id => progress_of(db, seat, (class_id, assignment_id, student_id)))
 }
 
-fn progress_of(db: State, seat: Seat, key: WorkKey) -> Progress {
+fn progress_of(db: State, seat: Seat, place: Place) -> Progress {
+  key = db.current_attempt(place)
   hand_in = seat.hand_in(db, key)
   Progress {
     student_id: key.2,
@@ -54,8 +61,12 @@ fn progress_of(db: State, seat: Seat, key: WorkKey) -> Progress {
     attempt: key.3,
     stage: hand_in?.stage,
     handed_in_at: hand_in?.at,
+    due: db.due(key),
     levels: seat.teacher_marks(db, key)?.sheet.levels() else [],
     grade: work.grade(db, seat, key),
+    standing_grade: work.standing_grade(db, seat, place),
+    request: work.open_request(db, seat, key),
+    can_ask: redrafts.next_attempt(db, place) is not none,
   }
 }
 

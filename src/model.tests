@@ -4,6 +4,7 @@ import calls { Edit, Seen }
 import server/scenarios { kill, start }
 import ../share/history { History, Outcome }
 import ../share/marks { sheet_of, Gap, Grade, Level }
+import ./assignments { Counts }
 import ./main { play }
 import ./marking { Release }
 import ./results
@@ -25,51 +26,87 @@ type Action =
   | discard
   | mark
   | release
+  | ask
+  | ask_everyone
+  | withdraw
   | remove
   | let_back_in
   | restart
 
-data Step { student: Student, essay: Essay, action: Action, levels: Levels }
+// Most steps name the attempt that the student is on, and the rest the one before or after.
+type Aim = Int where 0 <= it <= 7
+
+table attempts_off(aim: Aim) -> Int {
+  6    => -1
+  7    => 1
+  else => 0
+}
+
+data Step {
+  student: Student,
+  essay: Essay,
+  action: Action,
+  levels: Levels = (1, 1, 1, 1),
+  aim: Aim = 0,
+}
+
 type Steps = List<Step> where it.size <= 12
 
-// One student's work for one essay. A set of levels is empty until it's given.
-data Piece {
-  student: TestStudent,
-  essay: TestAssignment,
+// A set of levels is empty until it's given.
+data Attempt {
   revision: Int = 1,
   own: List<Level> = [],
   given: List<Level> = [],
-  unfinished: Text = "",
   is_released: Bool = false,
+}
+
+// One student's work for one essay. Asking for a redraft adds an attempt with nothing in it.
+data Piece {
+  student: TestStudent,
+  essay: TestAssignment,
+  attempts: List<Attempt> = [Attempt {}],
+  unfinished: Text = "",
   is_removed: Bool = false,
 }
 
-fn Piece.allows(self, action: Action) -> Bool {
-  is_open = not @is_removed and not @own.is_empty() and not @is_released
+fn Piece.current(self) -> Attempt { @attempts[@attempts.size - 1] }
+
+fn Piece.can_be_asked(self) -> Bool {
+  not @is_removed and @current().is_released and @attempts.size < 3
+}
+
+fn Piece.allows(self, action: Action, number: Int) -> Bool {
+  named = @attempts.get(number - 1) else Attempt {}
+  is_open = not @is_removed and not named.own.is_empty() and not named.is_released
   match action {
-    :hand_in => not @is_removed and @own.is_empty()
-    :change_text => is_open and @given.is_empty()
+    :hand_in => not @is_removed and number == @attempts.size and named.own.is_empty()
+    :change_text => is_open and named.given.is_empty()
     :change_marks | :mark => is_open
-    :release => not @is_removed and not @given.is_empty()
+    :release => not @is_removed and not named.given.is_empty()
+    :ask => @can_be_asked() and number == @attempts.size
+    :withdraw => not @is_removed and named.own.is_empty()
     :write => not @is_removed or not @unfinished.is_empty()
-    :discard | :remove | :let_back_in | :restart => true
+    :ask_everyone | :discard | :remove | :let_back_in | :restart => true
   }
 }
 
 // Returns whether the server took it.
-fn Piece.attempt(self, action: Action, levels: [Level]) -> Bool {
+fn Piece.send(self, action: Action, number: Int, levels: [Level]) -> Bool {
   (class, client) = (@essay.class, @student.client)
+  essay = TestAssignment { ..@essay, attempt: number }
+  named = @attempts.get(number - 1) else Attempt {}
+  Attempt { revision, own, given, .. } = named
   reply = match action {
-    :hand_in => client.post_call(@essay.handing_in(levels, text: text_at(1)))
+    :hand_in => client.post_call(essay.handing_in(levels, text: text_at(number, 1)))
     :change_text => client.post_call(
       Server.work.change_text(
         class.id,
-        @essay.id,
-        @essay.attempt,
-        Edit.of(text_at(@revision), text_at(@revision + 1)),
+        essay.id,
+        number,
+        Edit.of(text_at(number, revision), text_at(number, revision + 1)),
       )
     )
-    :change_marks => client.post_call(@essay.changing_marks(@own, levels))
+    :change_marks => client.post_call(essay.changing_marks(own, levels))
     :write => client.post_call(
       unfinished.typing(@essay, @typed(levels), over: unfinished.kept(@essay, @student))
     )
@@ -79,17 +116,18 @@ fn Piece.attempt(self, action: Action, levels: [Level]) -> Bool {
         class.id,
         @essay.id,
         @student.id,
-        @essay.attempt,
-        Seen.of(@revision),
-        Edit.of(feedback_of(@given), feedback_of(levels)),
+        number,
+        Seen.of(revision),
+        Edit.of(feedback_of(given), feedback_of(levels)),
       )
     )
     :release => {
-      chosen: List<Release> = [
-        Release { student_id: @student.id, attempt: @essay.attempt, levels: @given },
-      ]
+      chosen: List<Release> = [Release { student_id: @student.id, attempt: number, levels: given }]
       class.teacher.post_call(Server.marking.release(class.id, @essay.id, Seen.of(chosen)))
     }
+    :ask => class.teacher.post_call(essay.next_attempt().asking(@student))
+    :ask_everyone => class.teacher.post_call(essay.asking_everyone())
+    :withdraw => class.teacher.post_call(essay.withdrawing(@student))
     :remove | :let_back_in =>
       class.teacher.post_call(Server.roster.set_removed(class.id, @student.id, action is :remove))
     :restart => {
@@ -106,10 +144,12 @@ fn Piece.attempt(self, action: Action, levels: [Level]) -> Bool {
 // Half of the time, this is the text that they'll next hand in.
 fn Piece.typed(self, levels: [Level]) -> Text {
   if levels[0] > 2 { return "Notes {levels[1]}" }
-  text_at(if @own.is_empty() { 1 } else { @revision + 1 })
+  text_at(@attempts.size, if @current().own.is_empty() { 1 } else { @current().revision + 1 })
 }
 
-fn text_at(revision: Int) -> WorkText { WorkText.of("Draft {revision}") else panic("it's short") }
+fn text_at(attempt: Int, revision: Int) -> WorkText {
+  WorkText.of("Draft {attempt}.{revision}") else panic("it's short")
+}
 
 fn feedback_of(levels: [Level]) -> Feedback? {
   if levels.is_empty() { none } else { Feedback { sheet: sheet_of(levels), comment: "" } }
@@ -119,17 +159,26 @@ fn take_step(edit pieces: List<Piece>, step: Step) {
   (a, b, c, d) = step.levels
   levels: List<Level> = [a, b, c, d]
   at = 2 * Int(step.essay) + Int(step.student)
-  is_allowed = pieces[at].allows(step.action)
-  expect pieces[at].attempt(step.action, levels) == is_allowed
+  number = pieces[at].attempts.size + attempts_off(step.aim)
+  is_allowed = pieces[at].allows(step.action, number)
+  expect pieces[at].send(step.action, number, levels) == is_allowed
   if not is_allowed { return }
 
   match step.action {
-    :hand_in | :change_marks => pieces[at].own = levels
-    :change_text => pieces[at].revision += 1
+    :hand_in | :change_marks => pieces[at].attempts[number - 1].own = levels
+    :change_text => pieces[at].attempts[number - 1].revision += 1
     :write => pieces[at].unfinished = pieces[at].typed(levels)
     :discard => pieces[at].unfinished = ""
-    :mark => pieces[at].given = levels
-    :release => pieces[at].is_released = true
+    :mark => pieces[at].attempts[number - 1].given = levels
+    :release => pieces[at].attempts[number - 1].is_released = true
+    :ask => pieces[at].attempts.push(Attempt {})
+    :ask_everyone => for student in Student.all {
+      edit piece = pieces[2 * Int(step.essay) + Int(student)]
+      if piece.can_be_asked() { piece.attempts.push(Attempt {}) }
+    }
+    :withdraw => if number > 1 and number == pieces[at].attempts.size {
+      _ = pieces[at].attempts.pop()
+    }
     :remove | :let_back_in => for essay in Essay.all {
       pieces[2 * Int(essay) + Int(step.student)].is_removed = step.action is :remove
     }
@@ -137,37 +186,67 @@ fn take_step(edit pieces: List<Piece>, step: Step) {
   }
 
   if step.action is :hand_in | :change_text
-      and pieces[at].unfinished == text_at(pieces[at].revision) {
+      and pieces[at].unfinished == text_at(number, pieces[at].current().revision) {
     pieces[at].unfinished = ""
   }
 }
 
 fn Piece.expect_each_sides_view(self) {
   expect unfinished.kept(@essay, @student).text == @unfinished
-  if @is_removed or @own.is_empty() {
-    expect @essay.as_teacher_sees(@student) fails e and e.kind is :not_found
+  (class, handed_in) = (@essay.class, @attempts.filter(it => not it.own.is_empty()))
+  reading = Server.marking.work_of(class.id, @essay.id, @student.id)
+  if @is_removed or handed_in.is_empty() {
+    expect class.teacher.send(reading) fails e and e.kind is :not_found
     return
   }
 
-  (students, teachers) = (@essay.as_seen_by(@student), @essay.as_teacher_sees(@student))
-  expect students.text == text_at(@revision) and teachers.text == text_at(@revision)
-  expect students.self_marks == sheet_of(@own) and teachers.feedback == feedback_of(@given)
-  if @is_released {
-    expect students == teachers
-  } else {
-    expect students.feedback is none and students.grade is none and teachers.self_marks is none
+  views = [
+    @student.client.send(Server.work.mine(class.id, @essay.id)),
+    class.teacher.send(reading).attempts,
+  ]
+  for sent in views {
+    expect sent.handed_in.size == handed_in.size
+    expect (sent.request?.attempt else handed_in.size) == @attempts.size
+  }
+
+  for i, attempt in handed_in {
+    (students, teachers) = (views[0].handed_in[i], views[1].handed_in[i])
+    expect students.text == text_at(i + 1, attempt.revision) and teachers.text == students.text
+    expect students.self_marks == sheet_of(attempt.own)
+      and teachers.feedback == feedback_of(attempt.given)
+    if attempt.is_released {
+      expect students == teachers
+    } else {
+      expect students.feedback is none and students.grade is none and teachers.self_marks is none
+    }
   }
 }
 
 fn expect_results(sent: History, pieces: [Piece]) {
-  released = pieces.filter(piece => piece.is_released and not piece.is_removed)
+  released = pieces.filter(piece => piece.attempts[0].is_released and not piece.is_removed)
   expect sent.assignments.flat_map(it => it.outcomes.map(_ => it.id))
     == released.map(piece => piece.essay.id)
-  expect sent.outcomes() == released.map(piece => Outcome {
-    student_id: piece.student.id,
-    gaps: List<Gap>.filled_by(4, i => piece.own[i] - piece.given[i]),
-    grade: Grade { points: piece.given.sum(), out_of: 16 },
+  expect sent.outcomes() == released.map(piece => {
+    (first, count) = (piece.attempts[0], piece.attempts.count(it => it.is_released))
+    Outcome {
+      student_id: piece.student.id,
+      gaps: List<Gap>.filled_by(4, i => first.own[i] - first.given[i]),
+      graded_attempt: count,
+      grade: Grade { points: piece.attempts[count - 1].given.sum(), out_of: 16 },
+    }
   })
+}
+
+fn counts_of(pieces: [Piece]) -> Counts {
+  Counts {
+    missing: pieces.count(it => it.attempts[0].own.is_empty()),
+    asked: pieces.count(it => it.attempts.size > 1 and it.current().own.is_empty()),
+    handed_in: pieces.count(
+      it => not it.current().own.is_empty() and it.current().given.is_empty()
+    ),
+    marked: pieces.count(it => not it.current().given.is_empty() and not it.current().is_released),
+    released: pieces.count(it => it.current().is_released),
+  }
 }
 
 fn expect_agreement(pieces: [Piece]) {
@@ -175,6 +254,11 @@ fn expect_agreement(pieces: [Piece]) {
   asking = Server.results.released(class.id)
   for piece in pieces { piece.expect_each_sides_view() }
   expect_results(class.teacher.send(asking), pieces)
+  for listed in class.teacher.send(Server.assignments.list(class.id)) {
+    expect listed.counts
+      == counts_of(pieces.filter(it => it.essay.id == listed.id and not it.is_removed))
+  }
+
   for Piece { student, is_removed, .. } in pieces[..2] {
     if is_removed {
       expect student.client.send(asking) fails e and e.kind is :not_found
@@ -196,6 +280,18 @@ const opening = [
   Step { student: :bo, essay: :zoos, action: :write, levels: (1, 1, 1, 1) },
 ]
 
+// This goes on to a third attempt that's asked for, and a second that's marked.
+const redrafting = [
+  Step { student: :bo, essay: :exams, action: :release },
+  Step { student: :bo, essay: :exams, action: :ask_everyone },
+  Step { student: :bo, essay: :exams, action: :hand_in, levels: (2, 2, 3, 3) },
+  Step { student: :bo, essay: :exams, action: :mark, levels: (4, 4, 3, 3) },
+  Step { student: :ann, essay: :exams, action: :hand_in, levels: (3, 3, 3, 3) },
+  Step { student: :ann, essay: :exams, action: :mark, levels: (1, 2, 1, 2) },
+  Step { student: :ann, essay: :exams, action: :release },
+  Step { student: :ann, essay: :exams, action: :ask },
+]
+
 test "the server agrees with a plain model of a class" (steps: Steps) with scenarios {
   set_time_limit(5m)
   play(() => {
@@ -204,6 +300,11 @@ test "the server agrees with a plain model of a class" (steps: Steps) with scena
     essays = [class.assign("Zoos"), class.assign("Exams")]
     var pieces = essays.flat_map(essay => students.map(student => Piece { student, essay }))
     for step in opening { take_step(edit pieces, step) }
+    if each(false, true) {
+      for step in redrafting { take_step(edit pieces, step) }
+    }
+
+    expect_agreement(pieces)
     for step in steps {
       take_step(edit pieces, step)
       expect_agreement(pieces)

@@ -3,39 +3,35 @@ import server/backend { User }
 import ../share/history { AssignmentOutcomes, History, Outcome }
 import ../share/marks
 import ./access { Seat }
-import ./state { Assignment, State, WorkKey }
+import ./state { Assignment, Place, State }
 import ./work
 
 // A student gets their own, and a teacher the whole class's.
 export query released(user: User, db: State, class_id: Text) -> History {
   seat = access.seat(db, user, class_id)
   assignments = seat.assignments(db)
-  keys = work_keys(class_id, assignments, seat.student_ids(db))
+  keys = places(class_id, assignments, seat.student_ids(db))
 
   // The marks are all read in one `map`, which is a shape that secrecy.stet's proof can follow.
   by_assignment(assignments, keys, keys.map(key => outcome(db, seat, key)))
 }
 
-fn work_keys(
-  class_id: Str,
-  assignments: [(Text, Assignment)],
-  student_ids: [Text],
-) -> List<WorkKey> {
+fn places(class_id: Str, assignments: [(Text, Assignment)], student_ids: [Text]) -> List<Place> {
   claim every key in result { key.0 == class_id }
   claim every assignment in assignments {
-    every student_id in student_ids { result.has((class_id, assignment.0, student_id, 1)) }
+    every student_id in student_ids { result.has((class_id, assignment.0, student_id)) }
   }
 
-  var keys = List<WorkKey>()
+  var keys = List<Place>()
   for (id, _) in assignments {
-    for student_id in student_ids { keys.push((class_id, id, student_id, 1)) }
+    for student_id in student_ids { keys.push((class_id, id, student_id)) }
   }
 
   keys
 }
 
 // `found` has an entry for each of `keys`.
-fn by_assignment(assignments: [(Text, Assignment)], keys: [WorkKey], found: [Outcome?]) -> History {
+fn by_assignment(assignments: [(Text, Assignment)], keys: [Place], found: [Outcome?]) -> History {
   require found.size == keys.size
   claim every assignment in result.assignments {
     every sent in assignment.outcomes {
@@ -50,7 +46,7 @@ fn by_assignment(assignments: [(Text, Assignment)], keys: [WorkKey], found: [Out
   }
 
   var groups = Map<Text, List<Outcome>>()
-  for i, (_, assignment_id, _, _) in keys {
+  for i, (_, assignment_id, _) in keys {
     invariant every id, group in groups {
       every sent in group {
         any j in 0..i { keys[j].1 == id and found[j] == sent }
@@ -72,11 +68,14 @@ fn by_assignment(assignments: [(Text, Assignment)], keys: [WorkKey], found: [Out
 }
 
 // Nobody may see both sets of marks before their release, so until then this is none.
-fn outcome(db: State, seat: Seat, key: WorkKey) -> Outcome? {
-  (own, given) = (try seat.self_marks(db, key), try seat.teacher_marks(db, key))
+fn outcome(db: State, seat: Seat, place: Place) -> Outcome? {
+  first = state.attempt_key(place, 1)
+  (own, given) = (try seat.self_marks(db, first), try seat.teacher_marks(db, first))
+  graded = try db.graded_attempt(place)
   Outcome {
-    student_id: key.2,
+    student_id: place.2,
     gaps: marks.gaps(own, given.sheet),
-    grade: try work.grade(db, seat, key),
+    graded_attempt: graded.3,
+    grade: try work.grade(db, seat, graded),
   }
 }

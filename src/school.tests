@@ -96,7 +96,9 @@ pub fn one_hand_in(levels: [Level]) -> (TestAssignment, TestStudent) {
 // ## The teacher's steps
 
 pub fn TestAssignment.as_teacher_sees(self, student: TestStudent) -> Work {
-  @class.teacher.send(Server.marking.work_of(@class.id, @id, student.id)).attempts.handed_in[@attempt - 1]
+  @class.teacher.send(
+    Server.marking.work_of(@class.id, @id, student.id)
+  ).attempts.handed_in[@attempt - 1]
 }
 
 // The call goes by what the teacher sees now, so it's out of date if it's sent after a change.
@@ -141,7 +143,11 @@ pub fn TestAssignment.asking_everyone(self) -> ExportCall<Int> {
 }
 
 // Asks for the next attempt, and returns that.
-pub fn TestAssignment.ask_to_redraft(self, student: TestStudent, due: Moment? = none) -> TestAssignment {
+pub fn TestAssignment.ask_to_redraft(
+  self,
+  student: TestStudent,
+  due: Moment? = none,
+) -> TestAssignment {
   @class.teacher.send(@next_attempt().asking(student, due: due))
   @next_attempt()
 }

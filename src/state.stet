@@ -143,6 +143,16 @@ pub fn State.current_attempt(self, place: Place) -> WorkKey {
   attempt_key(place, 1)
 }
 
+// The attempt that gives a student their grade, which is the latest that's released.
+pub fn State.graded_attempt(self, place: Place) -> WorkKey? {
+  for attempt in reverse 1..=max_attempts {
+    key = attempt_key(place, attempt)
+    if @stage(key) == :released { return key }
+  }
+
+  none
+}
+
 // A redraft goes by its request's date alone, even if that has none.
 pub fn State.due(self, key: WorkKey) -> Moment? {
   if key.3 == 1 { @assignments.get((key.0, key.1))?.due } else { @requests.get(key)?.due }

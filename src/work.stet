@@ -55,6 +55,11 @@ pub fn grade(db: State, seat: Seat, key: WorkKey) -> Grade? {
   marks.grade(seat.rubric(db), given.sheet)
 }
 
+// A student's grade for the assignment, which stands until another attempt is released.
+pub fn standing_grade(db: State, seat: Seat, place: Place) -> Grade? {
+  grade(db, seat, try db.graded_attempt(place))
+}
+
 // A redraft that has been asked for, and hasn't been handed in.
 pub data OpenRequest { attempt: Int, due: Moment? }
 

@@ -32,10 +32,7 @@ pub view ReleasedResult(rubric: Rubric, work: Work, reader: Side, children: view
     </div>
   </dl>
   <div class="desk marks-first">
-    <Paper
-      title={if reader is :student { "Your work" } else { "Their work" }}
-      work={work}
-    />
+    <Paper title={if reader is :student { "Your work" } else { "Their work" }} work={work}/>
     <div class="stack marking">
       <Remark marker={:teacher} reader={reader} text={feedback.comment}/>
       for i, quality in rubric.qualities {
