@@ -81,11 +81,22 @@ view OwnStatus(assignment: ListedAssignment) {
 
   if assignment.own_grade is some(grade) {
     <span class="badge success">"Released: {grade.points} / {grade.out_of}"</span>
-  } else if assignment.counts.missing == 0 {
-    <span class="badge primary">"Handed in"</span>
+  }
+  if assignment.counts.released > 0 { return }
+
+  is_redraft = assignment.own_grade is not none
+
+  if assignment.counts.missing + assignment.counts.asked == 0 {
+    <span class="badge primary">
+      if is_redraft { "Redraft handed in" } else { "Handed in" }
+    </span>
   } else if assignment.due is some(due) and due < @now {
-    <span class="badge danger">"Overdue"</span>
+    <span class="badge danger">
+      if is_redraft { "Redraft overdue" } else { "Overdue" }
+    </span>
   } else {
-    <span class="badge warning">"To do"</span>
+    <span class="badge warning">
+      if is_redraft { "Redraft to do" } else { "To do" }
+    </span>
   }
 }

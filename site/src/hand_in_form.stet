@@ -14,7 +14,8 @@ import ./writing { Writing, WritingField }
 // The part of an Entry that's kept on the device.
 data Choices { sheet: Marksheet, outline: Outline }
 
-pub view HandInForm(rubric: Rubric, writing: Writing) {
+// `children` is drawn just above the button.
+pub view HandInForm(attempt: Int, rubric: Rubric, writing: Writing, children: view()) {
   var draft = Draft<Choices>.blank().preset((edit entry) => {
     entry.outline.set(rubric.outline())
     levels.start_afresh(edit entry.sheet, rubric)
@@ -33,14 +34,14 @@ pub view HandInForm(rubric: Rubric, writing: Writing) {
 
   fn hand_in(choices: Choices) {
     entry = Entry { text: await writing.finish(), sheet: choices.sheet, outline: choices.outline }
-    await Server.work.hand_in(writing.class_id, writing.assignment_id, 1, entry)
+    await Server.work.hand_in(writing.class_id, writing.assignment_id, attempt, entry)
   }
 
   <form
     id="hand-in"
     class="desk"
     edits={edit @draft}
-    key={writing.assignment_id}
+    key="{writing.assignment_id}/{attempt}"
     on.submit={
       await hand_in(form)
       form.reset()
@@ -53,6 +54,13 @@ pub view HandInForm(rubric: Rubric, writing: Writing) {
         <small class="muted end">{wording.word_count(writing.text())}</small>
       </div>
       <WritingField writing={writing}/>
+      if attempt > 1 and writing.is_begun() {
+        <div>
+          <button type="button" class="small" on.click={_ = await writing.discard()}>
+            "Start again from attempt {attempt - 1}"
+          </button>
+        </div>
+      }
     </div>
     <div class="stack marking by-student">
       <hgroup>
@@ -68,7 +76,8 @@ pub view HandInForm(rubric: Rubric, writing: Writing) {
         </p>
       }
       <MarkFields rubric={rubric} sheet={edit @draft.sheet}/>
-      <drafts.Autosave name="first marks"/>
+      <drafts.Autosave name={levels.draft_name("first marks", attempt)}/>
+      children()
       <div><button class="primary">"Hand in"</button></div>
     </div>
   </form>

@@ -14,6 +14,12 @@ pub fn start_afresh(edit sheet: Draft<Marksheet>, rubric: Rubric) {
   for _ in rubric.qualities { _ = sheet.marks.add() }
 }
 
+// Each attempt's marks have a draft of their own, so they're never filled in for another. A first
+// attempt's has no number, like those that devices kept before there were redrafts.
+pub fn draft_name(form_name: Str, attempt: Int) -> Text {
+  if attempt == 1 { form_name } else { "{form_name} of attempt {attempt}" }
+}
+
 // The fields in which a student or a teacher marks.
 pub view MarkFields(rubric: Rubric, edit sheet: Draft<Marksheet>) {
   for i, quality in rubric.qualities if i < @sheet.marks.size {

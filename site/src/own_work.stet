@@ -11,7 +11,7 @@ import ./levels { ChosenLevels, MarkFields }
 import ./paper { Paper }
 import ./writing { Writing, WritingField }
 
-const marks_draft = "new marks"
+fn marks_draft(attempt: Int) -> Text { levels.draft_name("new marks", attempt) }
 
 pub view OwnWork(
   class_id: Text,
@@ -21,7 +21,7 @@ pub view OwnWork(
   writing: Writing,
 ) {
   var is_editing_text = false
-  var is_editing_marks = drafts.exists(marks_draft)
+  var is_editing_marks = drafts.exists(marks_draft(work.attempt))
 
   sheet = work.self_marks else return
 
@@ -110,14 +110,14 @@ view MarksEditor(
   <form
     class="marking"
     edits={edit @draft}
-    key={assignment_id}
+    key="{assignment_id}/{attempt}"
     on.submit={
       await Server.work.change_marks(class_id, assignment_id, attempt, form)
       on.close()
     }
   >
     <MarkFields rubric={rubric} sheet={edit @draft}/>
-    <drafts.Autosave name={marks_draft}/>
+    <drafts.Autosave name={marks_draft(attempt)}/>
     <FormButtons
       submit="Save my marks"
       on.click={

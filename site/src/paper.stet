@@ -8,6 +8,7 @@ pub view Paper(title: Str, work: Work, children: view()) {
   <article class="card stack paper" tabindex="0">
     <div class="row">
       <h2>{title}</h2>
+      if work.attempt > 1 { <span class="badge">"Attempt {work.attempt}"</span> }
       <LateBadge handed_in_at={work.handed_in_at} due={work.due}/>
       children()
     </div>

@@ -3,3 +3,5 @@
 
 /* On a phone the marks come first, since the text is already familiar. */
 @media (width < 64rem) { .marks-first > .marking { order: -1 } }
+
+.earlier-attempts :is(.stats, .desk) { margin-block: 1.25rem }

@@ -50,6 +50,25 @@ pub view ReleasedResult(rubric: Rubric, work: Work, reader: Side, children: view
   </div>
 }
 
+// The results of the attempts before the one that the screen is about. Each opens in place, so a
+// form above keeps what's in it.
+pub view EarlierAttempts(rubric: Rubric, handed_in: List<Work>, before: Int, reader: Side) {
+  if before == 1 { return }
+
+  <section class="earlier-attempts">
+    <h2>"Earlier attempts"</h2>
+    for work in handed_in if work.attempt < before {
+      <details>
+        <summary>
+          "Attempt {work.attempt}"
+          if work.grade is some(grade) { ": {grade.points} / {grade.out_of}" }
+        </summary>
+        <ReleasedResult rubric={rubric} work={work} reader={reader}/>
+      </details>
+    }
+  </section>
+}
+
 view Comparison(
   rubric: Rubric,
   quality: Quality,
