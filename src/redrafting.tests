@@ -1,11 +1,12 @@
 // Redrafts, through the page.
-import test_tabs { css }
+import test_tabs { css, BrowserTab }
 import time
 import server/scenarios { wait }
+import ../share/marks { sheet_of }
 import ./account { signed_in }
 import ./main { play }
 import ./redrafts { first_text, second_text, two_results }
-import ./school { choose }
+import ./school { choose, new_class, one_hand_in, TestAssignment, TestStudent }
 import ./unfinished
 
 with scenarios, test_tabs
@@ -136,5 +137,192 @@ test "a student's list only calls a redraft overdue after its request's date" {
     _ = zoos.ask_to_redraft(ann, due: time.parse(due))
     wait(10m)
     expect ann.client.open_tab("/classes/{zoos.class.id}").texts(css(".badge"))[1] == status
+  })
+}
+
+// ## A teacher's screens
+
+test "a teacher asks one student, withdraws that and asks everyone, and each is counted once" {
+  set_time_limit(2m)
+  play(() => {
+    (zoos, ann) = two_results()
+    (teacher, bo, _) = (zoos.class.teacher, zoos.class.enroll("Bo"), zoos.class.enroll("Cy"))
+    zoos.hand_in(bo, [1, 1, 1, 1])
+    zoos.mark(bo, [3, 3, 3, 3])
+    tab = teacher.open_tab(zoos.address())
+    expect not tab.is_visible("Ask Bo to redraft") and not tab.is_visible("Ask Cy to redraft")
+    tab.click("Ask Ann to redraft")
+    tab.type("Due (optional)", "2027-03-05T12:00")
+    tab.click("Ask")
+    expect tab.texts(css(".status")) == ["Asked to redraft", "Marked", "Not handed in"]
+    expect tab.texts(css(".attempt")) == ["2", "1", "1"]
+    expect tab.texts(css(".grade")) == ["8 / 16", "12 / 16"]
+    expect tab.texts(css(".stats dd")) == ["0", "1", "0", "1", "1"]
+    expect tab.has_text(css("tbody"), "Due Mar 5, 2027, 12:00")
+
+    tab.click("Withdraw request to Ann")
+    expect tab.texts(css(".attempt")) == ["1", "1", "1"]
+    expect tab.texts(css(".stats dd")) == ["0", "1", "1", "1"]
+
+    tab.click("Ask everyone to redraft")
+    tab.click("Ask")
+    expect tab.is_visible("1 student was asked to redraft.")
+      and tab.has_text(css("tbody"), "No due date")
+    expect not tab.is_visible("Ask everyone to redraft")
+    expect teacher.open_tab("/classes/{zoos.class.id}").texts(css(".badge"))[..3]
+      == ["1 to release", "1 asked to redraft", "1 of 3 handed in"]
+
+    wait(5m)  // Zoos itself is now past its due date.
+    zoos.next_attempt().hand_in(ann, [3, 3, 3, 3])
+    wait(5s)
+    expect tab.texts(css(".stats dd")) == ["1", "1", "0", "1"] and not tab.is_visible("Late")
+    expect not tab.is_visible("Withdraw request to Ann")
+    expect teacher.open_tab("/").texts(css(".badge")) == ["1 to mark"]
+  })
+}
+
+test "a teacher marks each redraft afresh beside the earlier ones, and isn't offered a fourth" {
+  set_time_limit(2m)
+  play(() => {
+    (zoos, ann) = two_results()
+    tab = zoos.class.teacher.open_tab(zoos.address())
+    for redraft in [zoos.next_attempt(), zoos.next_attempt().next_attempt()] {
+      tab.click("Ann")
+      tab.click("Ask Ann to redraft")
+      tab.click("Ask")
+      expect tab.is_visible("You've asked for attempt {redraft.attempt}. No due date.")
+      redraft.hand_in(ann, [3, 3, 3, 3], text: second_text)
+      wait(5s)
+      expect tab.count(css("input:checked")) == 0 and tab.value("Note on Style") == ""
+
+      choose(tab, if redraft.attempt == 2 { [3, 4, 3, 2] } else { [1, 2, 2, 2] })
+      tab.type("Note on Style", "Plain.")
+      tab.click("Attempt 1: 8 / 16")
+      expect tab.texts(css("details[open] .level.by-student b")) == ["4", "3", "2", "2"]
+      tab.click("Save marks")
+      tab.click("Release Ann's result")
+      tab.click("Release now")
+    }
+
+    expect tab.texts(css(".attempt, .status, .grade")) == ["3", "Released", "7 / 16"]
+    expect not tab.screen().contains("to redraft")
+    tab.click("Ann")
+    expect tab.texts(css("summary")) == ["Attempt 1: 8 / 16", "Attempt 2: 12 / 16"]
+    expect not tab.screen().contains("to redraft")
+  })
+}
+
+// ## Pages that are out of date
+
+// On other devices, attempt 1 is released, and attempt 2 gets just the same marks.
+fn move_on(zoos: TestAssignment, ann: TestStudent) -> TestAssignment {
+  zoos.release(ann)
+  redraft = zoos.ask_to_redraft(ann)
+  redraft.hand_in(ann, [4, 3, 2, 2])
+  redraft.mark(ann, [2, 2, 2, 2])
+  redraft
+}
+
+fn expect_marks_unchanged(zoos: TestAssignment, ann: TestStudent) {
+  for it in [zoos, zoos.next_attempt()] {
+    expect it.as_seen_by(ann).self_marks == sheet_of([4, 3, 2, 2])
+    expect it.as_teacher_sees(ann).feedback?.sheet == sheet_of([2, 2, 2, 2])
+  }
+
+  expect zoos.next_attempt().as_seen_by(ann).stage is :marked
+}
+
+table OldPage   | button: Str {
+  release       | "Release now"
+  teacher_marks | "Save marks"
+  own_marks     | "Save my marks"
+}
+
+// Does all but press the last button.
+fn OldPage.begin(self, zoos: TestAssignment, ann: TestStudent) -> BrowserTab {
+  client = if self is :own_marks { ann.client } else { zoos.class.teacher }
+  tab = client.open_tab(zoos.address())
+  tab.click(match self {
+    :release => "Release Ann's result"
+    :teacher_marks => "Ann"
+    :own_marks => "Change my marks"
+  })
+
+  if self is not :release {
+    choose(tab, [1, 1, 1, 1])
+    tab.type("Note on Style", "For attempt 1.")
+  }
+
+  tab
+}
+
+test "a page that was offline since attempt 1 neither marks nor releases attempt 2" {
+  set_time_limit(5m)
+  play(() => {
+    (zoos, ann) = one_hand_in([4, 3, 2, 2])
+    zoos.mark(ann, [2, 2, 2, 2])
+    page = OldPage.all[each(0..OldPage.all.size)]
+    tab = page.begin(zoos, ann)
+    tab.set_network(:offline)
+    _ = move_on(zoos, ann)
+
+    is_pressed_offline = each(true, false)
+    if is_pressed_offline { tab.click(page.button) }
+    tab.set_network(:ok)
+    wait(35s)
+    if not is_pressed_offline and page is not :own_marks { tab.click(page.button) }
+    expect not tab.is_visible("Save my marks")
+    expect_marks_unchanged(zoos, ann)
+  })
+}
+
+test "marks that were left on a device for attempt 1 are listed, and not filled in for attempt 2" {
+  set_time_limit(2m)
+  play(() => {
+    (zoos, ann) = one_hand_in([4, 3, 2, 2])
+    zoos.mark(ann, [2, 2, 2, 2])
+    page: OldPage = each(:teacher_marks, :own_marks)
+    tab = page.begin(zoos, ann)
+    address = tab.address()
+    tab.visit("/")
+    _ = move_on(zoos, ann)
+
+    tab.visit(address)
+    expect tab.has_text(css(".leftovers"), "For attempt 1.")
+    if page is :own_marks { tab.click("Change my marks") }
+    expect tab.value("Note on Style") == "" and not tab.is_visible("Continue here")
+    tab.click(page.button)
+    expect_marks_unchanged(zoos, ann)
+  })
+}
+
+test "nor is a form of first marks that was left open, or left in a closed page" {
+  set_time_limit(2m)
+  play(() => {
+    class = new_class()
+    (zoos, ann) = (class.assign("Zoos"), class.enroll("Ann"))
+    (is_teachers, is_closed) = (each(false, true), each(false, true))
+    if is_teachers { zoos.hand_in(ann, [4, 3, 2, 2]) }
+    (client, address) = if is_teachers {
+      (class.teacher, "{zoos.address()}/{ann.id}")
+    } else {
+      (ann.client, zoos.address())
+    }
+
+    var tab = client.open_tab(address)
+    choose(tab, [1, 1, 1, 1])
+    tab.type("Note on Style", "For attempt 1.")
+    wait(5s)
+    if is_closed { tab.close() } else { tab.set_network(:offline) }
+
+    if not is_teachers { zoos.hand_in(ann, [4, 3, 2, 2]) }
+    zoos.mark(ann, [2, 2, 2, 2])
+    zoos.release(ann)
+    redraft = zoos.ask_to_redraft(ann)
+    if is_teachers { redraft.hand_in(ann, [4, 3, 2, 2]) }
+    if is_closed { tab = client.open_tab(address) } else { tab.set_network(:ok) }
+    wait(35s)
+    expect tab.count(css("input:checked")) == 0 and tab.value("Note on Style") == ""
+    expect tab.has_text(css(".leftovers"), "For attempt 1.")
   })
 }

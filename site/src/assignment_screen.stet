@@ -8,7 +8,7 @@ import ../../src/assignments { Assignment }
 import ../../src/classes
 import ../../src/rubrics
 import ../../src/unfinished
-import ../../src/work { Attempts }
+import ../../src/work { Attempts, Work }
 import ./assignment_forms { EditAssignmentDialog }
 import ./class_layout { ClassLayout }
 import ./hand_in_form { HandInForm }
@@ -45,7 +45,7 @@ view AssignmentScreen(
     <p class="written instructions">{@assignment.instructions}</p>
   }
   if @class.side is :teacher {
-    <HandIns class_id={class_id} assignment_id={id} due={@assignment.due}/>
+    <HandIns class_id={class_id} assignment_id={id}/>
   } else {
     <OwnAttempts rubric={@rubric} attempts={@attempts} writing={@my_writing}/>
   }
@@ -58,9 +58,9 @@ fn own_due(assignment: Assignment, attempts: Attempts) -> Moment? {
 }
 
 view OwnAttempts(rubric: Rubric, attempts: Attempts, writing: Writing) {
-  latest = attempts.handed_in.last()
+  latest: read Work? = attempts.handed_in.last()
   attempt = attempts.request?.attempt else latest?.attempt else 1
-  current = attempts.handed_in.get(attempt - 1)
+  current: read Work? = attempts.handed_in.get(attempt - 1)
 
   if current?.stage is some(:marked | :released) and writing.is_begun() {
     <LeftoverText writing={writing} title="A rewrite that you didn't hand in"/>

@@ -66,7 +66,8 @@ view ClassStatus(counts: Counts) {
   if counts.released > 0 {
     <span class="badge success">"{counts.released} released"</span>
   }
-  <span class="badge">"{received} of {received + counts.missing} handed in"</span>
+  if counts.asked > 0 { <span class="badge">"{counts.asked} asked to redraft"</span> }
+  <span class="badge">"{received} of {received + counts.missing + counts.asked} handed in"</span>
 }
 
 view OwnStatus(assignment: ListedAssignment) {

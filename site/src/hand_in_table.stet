@@ -8,34 +8,50 @@ import widgets/dialog
 import ../../src/marking { Progress, Release }
 import ../../src/work { Stage }
 import ./paper { LateBadge }
+import ./redraft_requests { AskEveryoneDialog, AskStudentDialog, RedraftButton }
+import ./wording
 
 // In the order that they need the teacher's attention.
-table Status | label: Str      | tone: Literal {
-  to_mark    | "To mark"       | "warning"
-  marked     | "Marked"        | "primary"
-  released   | "Released"      | "success"
-  missing    | "Not handed in" | "muted"
+table Status | label: Str         | tone: Literal {
+  to_mark    | "To mark"          | "warning"
+  marked     | "Marked"           | "primary"
+  released   | "Released"         | "success"
+  missing    | "Not handed in"    | "muted"
+  asked      | "Asked to redraft" | "muted"
 }
 
-table status_of(stage: Stage?) -> Status {
-  some(:handed_in) => :to_mark
-  some(:marked)    => :marked
-  some(:released)  => :released
-  none             => :missing
+table status_of(stage: Stage?, attempt: Int) -> Status {
+  some(:handed_in) | _ => :to_mark
+  some(:marked)    | _ => :marked
+  some(:released)  | _ => :released
+  none             | 1 => :missing
+  none             | _ => :asked
 }
 
 // The table sorts by these fields.
-data Row { id: Text, name: Text, status: Status, handed_in_at: Moment?, points: Int?, out_of: Int }
+data Row {
+  id: Text,
+  name: Text,
+  attempt: Int,
+  status: Status,
+  handed_in_at: Moment?,
+  points: Int?,
+  out_of: Int,
+}
+
 Row is fields.Fields
 
 fn Row.new(progress: Progress) -> Row {
+  // Until a redraft is marked, its row has the grade of the attempt before.
+  grade = if progress.grade is none { progress.standing_grade } else { progress.grade }
   Row {
     id: progress.student_id,
     name: progress.name,
-    status: status_of(progress.stage),
+    attempt: progress.attempt,
+    status: status_of(progress.stage, progress.attempt),
     handed_in_at: progress.handed_in_at,
-    points: progress.grade?.points,
-    out_of: progress.grade?.out_of else 0,
+    points: grade?.points,
+    out_of: grade?.out_of else 0,
   }
 }
 
@@ -53,8 +69,9 @@ fn ready_to_release(everyone: [Progress]) -> List<Release> {
   })
 }
 
-pub view HandIns(class_id: Text, assignment_id: Text, due: Moment?) {
+pub view HandIns(class_id: Text, assignment_id: Text) {
   live loaded = Server.marking.progress(class_id, assignment_id)
+  var is_asking = false
 
   everyone = @loaded else return
   ready = ready_to_release(everyone)
@@ -62,15 +79,20 @@ pub view HandIns(class_id: Text, assignment_id: Text, due: Moment?) {
 
   <dl class="stats">
     for status in Status.all key status {
+      count = everyone.count(it => status_of(it.stage, it.attempt) == status)
+      if status is :asked and count == 0 { continue }
       <div>
         <dt>{status.label}</dt>
-        <dd>"{everyone.count(progress => status_of(progress.stage) == status)}"</dd>
+        <dd>"{count}"</dd>
       </div>
     }
   </dl>
   <div class="row">
     <p class="muted">"You'll see a student's own marks once you release their result."</p>
     <div class="row end">
+      if everyone.any(progress => progress.can_ask) {
+        <button on.click={@is_asking = true}>"Ask everyone to redraft"</button>
+      }
       if not ready.is_empty() {
         results = ready.size.with_noun("result", "results")
         <ReleaseButton
@@ -93,23 +115,33 @@ pub view HandIns(class_id: Text, assignment_id: Text, due: Moment?) {
       }
     </div>
   </div>
-  <HandInTable class_id={class_id} assignment_id={assignment_id} due={due} everyone={everyone}/>
+  <HandInTable class_id={class_id} assignment_id={assignment_id} everyone={everyone}/>
+  if @is_asking {
+    <AskEveryoneDialog
+      class_id={class_id}
+      assignment_id={assignment_id}
+      on.close={@is_asking = false}
+    />
+  }
 }
 
-view HandInTable(class_id: Text, assignment_id: Text, due: Moment?, everyone: List<Progress>) {
+view HandInTable(class_id: Text, assignment_id: Text, everyone: List<Progress>) {
   live columns = [
     data_table.column("name", "Student"),
+    data_table.column("attempt", "Attempt"),
     data_table.column("status", "Status"),
     data_table.column("handed_in_at", "Handed in", cell_class: "wide-only"),
     data_table.column("points", "Grade"),
-    data_table.actions_column("Actions", 110),
+    data_table.actions_column("Actions", 170),
   ]
   live rows = everyone.map(progress => Row(progress))
   live table =
     data_table.table(@rows, row => row.id, @columns, default_sort: "name", is_paged: false)
+  var asking: Progress? = none
 
   <data_table.Table table={@table} label="Hand-ins" empty="Nobody has joined this class yet.">
     view cell(row, field) {
+      student = everyone.first_where(it => it.student_id == row.id) else return
       match field {
         "name" => <span class="person">
           <Avatar name={row.name}/>
@@ -119,13 +151,23 @@ view HandInTable(class_id: Text, assignment_id: Text, due: Moment?, everyone: Li
             <a href="/classes/{class_id}/assignments/{assignment_id}/{row.id}">{row.name}</a>
           }
         </span>
+        "attempt" => <span class="attempt">"{row.attempt}"</span>
         "status" => <span class="row">
           <span class="status {row.status.tone}">{row.status.label}</span>
-          if row.handed_in_at is some(moment) { <LateBadge handed_in_at={moment} due={due}/> }
+          if row.handed_in_at is some(moment) {
+            <LateBadge handed_in_at={moment} due={student.due}/>
+          }
         </span>
-        "handed_in_at" => if row.handed_in_at is some(moment) { "{locale.date_time(moment)}" }
+        "handed_in_at" => if row.handed_in_at is some(moment) {
+          "{locale.date_time(moment)}"
+        } else if row.status is :asked {
+          <span class="muted">{wording.due(student.due)}</span>
+        }
         "points" => if row.points is some(points) {
           <span class="grade">"{points} / {row.out_of}"</span>
+          if student.grade is none {
+            <small class="muted">" for attempt {row.attempt - 1}"</small>
+          }
         }
         else => if row.status is :marked {
           theirs = ready_to_release(everyone).filter(release => release.student_id == row.id)
@@ -139,10 +181,25 @@ view HandInTable(class_id: Text, assignment_id: Text, due: Moment?, everyone: Li
           >
             "Release"
           </ReleaseButton>
+        } else {
+          <RedraftButton
+            class_id={class_id}
+            assignment_id={assignment_id}
+            student={student}
+            on.ask={@asking = student}
+          />
         }
       }
     }
   </data_table.Table>
+  if @asking is some(student) {
+    <AskStudentDialog
+      class_id={class_id}
+      assignment_id={assignment_id}
+      student={student}
+      on.close={@asking = none}
+    />
+  }
 }
 
 view ReleaseButton(

@@ -7,14 +7,16 @@ import widgets/toasts
 import ../../share/marks
 import ../../share/rubric { Rubric }
 import ../../src/assignments
-import ../../src/marking
+import ../../src/marking { Progress }
 import ../../src/rubrics
 import ../../src/work { Work }
 import ./class_layout { ClassLayout }
 import ./hand_in_table
 import ./levels { MarkFields }
 import ./paper { Paper }
-import ./result { ReleasedResult }
+import ./redraft_requests { AskStudentDialog, RedraftButton }
+import ./result { EarlierAttempts, ReleasedResult }
+import ./wording
 
 view MarkingScreen(
   class_id: Text,
@@ -26,14 +28,30 @@ view MarkingScreen(
   live theirs = await Server.marking.work_of(class_id, id, student_id)
   live everyone = await Server.marking.progress(class_id, id)
   live others = @everyone.filter(progress => progress.student_id != student_id)
+  var asking: Progress? = none
 
   latest = @theirs.attempts.handed_in.last() else return
 
   <title>"{@theirs.student_name}: {@assignment.title}"</title>
-  <hgroup>
-    <h1>{@theirs.student_name}</h1>
-    <p><a href="/classes/{class_id}/assignments/{id}">{@assignment.title}</a></p>
-  </hgroup>
+  <header>
+    <hgroup>
+      <h1>{@theirs.student_name}</h1>
+      <p><a href="/classes/{class_id}/assignments/{id}">{@assignment.title}</a></p>
+    </hgroup>
+    if @everyone.first_where(progress => progress.student_id == student_id) is some(student) {
+      <RedraftButton
+        class_id={class_id}
+        assignment_id={id}
+        student={student}
+        on.ask={@asking = student}
+      />
+    }
+  </header>
+  if @theirs.attempts.request is some(request) {
+    <p class="alert primary" role="status">
+      "You've asked for attempt {request.attempt}. {wording.due(request.due)}."
+    </p>
+  }
   if latest.stage is :released {
     <ReleasedResult rubric={@rubric} work={latest} reader={:teacher}/>
   } else {
@@ -49,6 +67,20 @@ view MarkingScreen(
         next_id={hand_in_table.next_to_mark(@others)}
       />
     </div>
+  }
+  <EarlierAttempts
+    rubric={@rubric}
+    handed_in={@theirs.attempts.handed_in}
+    before={latest.attempt}
+    reader={:teacher}
+  />
+  if @asking is some(student) {
+    <AskStudentDialog
+      class_id={class_id}
+      assignment_id={id}
+      student={student}
+      on.close={@asking = none}
+    />
   }
 }
 
@@ -70,12 +102,14 @@ view MarkingForm(
   // `decision` only knows of a change while this is open. So each text has a draft of its own, and
   // one for an earlier text is listed, and not filled in.
   var first_read = work.revision
-  live has_earlier_draft = any revision in 1..@first_read { drafts.exists(draft_name(revision)) }
+  live has_earlier_draft = any revision in 1..@first_read {
+    drafts.exists(draft_name(work.attempt, revision))
+  }
 
   <form
     class="marking by-teacher"
     edits={edit @draft}
-    key={student_id}
+    key="{student_id}/{work.attempt}"
     on.submit={
       await Server.marking.save(class_id, id, student_id, work.attempt, @decision.seen, form)
       toasts.show("Marks saved. They stay hidden until you release them.", kind: :success)
@@ -94,7 +128,7 @@ view MarkingForm(
     <div>
       <label>"Overall comment (optional)" <textarea value={edit @draft.comment}></textarea></label>
     </div>
-    <drafts.Autosave name={draft_name(@first_read)}/>
+    <drafts.Autosave name={draft_name(work.attempt, @first_read)}/>
     <footer class="row">
       <button class="primary">
         if next_id is none { "Save marks" } else { "Save and mark the next" }
@@ -107,4 +141,6 @@ view MarkingForm(
   </form>
 }
 
-fn draft_name(revision: Int) -> Text { "marks for text {revision}" }
+fn draft_name(attempt: Int, revision: Int) -> Text {
+  levels.draft_name("marks for text {revision}", attempt)
+}
