@@ -32,6 +32,15 @@ pub fn gaps(student: Marksheet, teacher: Marksheet) -> List<Gap> {
   List<Gap>.filled_by(student.marks.size, i => student.marks[i].level - teacher.marks[i].level)
 }
 
+// How far the level on each quality rose from one attempt to the next.
+pub fn moves(before: Marksheet, after: Marksheet) -> List<Int> {
+  require before.marks.size == after.marks.size
+  claim result.size == after.marks.size
+  claim every i in 0..result.size { before.marks[i].level + result[i] == after.marks[i].level }
+
+  List.filled_by(after.marks.size, i => after.marks[i].level - before.marks[i].level)
+}
+
 pub data Grade { points: Int, out_of: Int }
 
 // Each quality counts the same, and earns its level's number in points.

@@ -26,6 +26,7 @@
 }
 .marking { gap: 1.5rem; max-width: none }
 .work-text { font: 1.0625rem/1.65 var(--font-heading) }
+.work-text mark { background: light-dark(#fdeea8, #5a4a12); color: inherit; print-color-adjust: exact }
 textarea.work-text { width: 100%; min-height: 24rem; max-height: 60dvh }
 .save-status { min-height: 1lh; margin: 0 }
 :is(.typing-problem, .typing-status) blockquote { max-height: 16rem; overflow-y: auto; white-space: pre-wrap; overflow-wrap: anywhere }

@@ -212,6 +212,46 @@ test "a teacher marks each redraft afresh beside the earlier ones, and isn't off
   })
 }
 
+// ## Results
+
+test "both sides see which paragraphs changed, and then how the teacher's levels moved" {
+  set_time_limit(2m)
+  play(() => {
+    (zoos, ann) = two_results()
+    tab = if each(true, false) {
+      ann.client.open_tab(zoos.address())
+    } else {
+      zoos.class.teacher.open_tab("{zoos.address()}/{ann.id}")
+    }
+
+    second = zoos.ask_to_redraft(ann)
+    second.hand_in(ann, [3, 3, 3, 3], text: second_text)
+    second.mark(ann, [3, 4, 3, 2])
+    wait(5s)
+    expect tab.texts(css("mark")) == ["They saved the condor."] and not tab.is_visible("Unchanged")
+    expect tab.texts(css("main > .desk .work-text")) == ["Zoos are arks. They saved the condor."]
+    expect tab.count(css(".move")) == 0
+
+    second.release(ann)
+    wait(5s)
+    expect tab.texts(css("main > .desk .gap"))
+      == ["Agreed", "−1 Underrated", "Agreed", "+1 Overrated"]
+    expect tab.texts(css(".move b")) == ["+1", "+2", "+1", "hasn't moved"]
+
+    third = second.ask_to_redraft(ann)
+    third.hand_in(ann, [3, 3, 3, 3], text: second_text)
+    wait(5s)
+    expect tab.is_visible("Unchanged") and tab.count(css("main > .desk mark")) == 0
+    third.mark(ann, [1, 2, 2, 2])
+    third.release(ann)
+    wait(5s)
+    expect tab.texts(css("main > .desk .move b")) == ["−2", "−2", "−1", "hasn't moved"]
+    tab.click("Attempt 2: 12 / 16")
+    expect tab.texts(css("details mark")) == ["They saved the condor."]
+    expect tab.texts(css("details .move b")) == ["+1", "+2", "+1", "hasn't moved"]
+  })
+}
+
 // ## Pages that are out of date
 
 // On other devices, attempt 1 is released, and attempt 2 gets just the same marks.

@@ -58,9 +58,9 @@ fn own_due(assignment: Assignment, attempts: Attempts) -> Moment? {
 }
 
 view OwnAttempts(rubric: Rubric, attempts: Attempts, writing: Writing) {
-  latest: read Work? = attempts.handed_in.last()
-  attempt = attempts.request?.attempt else latest?.attempt else 1
+  attempt = attempts.request?.attempt else attempts.handed_in.last()?.attempt else 1
   current: read Work? = attempts.handed_in.get(attempt - 1)
+  previous: read Work? = attempts.handed_in.get(attempt - 2)
 
   if current?.stage is some(:marked | :released) and writing.is_begun() {
     <LeftoverText writing={writing} title="A rewrite that you didn't hand in"/>
@@ -73,7 +73,7 @@ view OwnAttempts(rubric: Rubric, attempts: Attempts, writing: Writing) {
   }
   match current {
     none => <HandInForm key={attempt} attempt={attempt} rubric={rubric} writing={writing}>
-      if latest?.grade is some(grade) {
+      if previous?.grade is some(grade) {
         <p class="alert warning">
           "Once this redraft is released, its grade replaces your {grade.points} / {grade.out_of}, even if it's lower."
         </p>
@@ -82,6 +82,7 @@ view OwnAttempts(rubric: Rubric, attempts: Attempts, writing: Writing) {
     some(mine) if mine.stage is :released => <ReleasedResult
       rubric={rubric}
       work={mine}
+      previous={previous}
       reader={:student}
     >
       <ReminderCard class_id={writing.class_id}/>
@@ -92,6 +93,7 @@ view OwnAttempts(rubric: Rubric, attempts: Attempts, writing: Writing) {
       assignment_id={writing.assignment_id}
       rubric={rubric}
       work={mine}
+      previous={previous}
       writing={writing}
     />
   }

@@ -31,6 +31,7 @@ view MarkingScreen(
   var asking: Progress? = none
 
   latest = @theirs.attempts.handed_in.last() else return
+  previous: read Work? = @theirs.attempts.handed_in.get(latest.attempt - 2)
 
   <title>"{@theirs.student_name}: {@assignment.title}"</title>
   <header>
@@ -53,10 +54,10 @@ view MarkingScreen(
     </p>
   }
   if latest.stage is :released {
-    <ReleasedResult rubric={@rubric} work={latest} reader={:teacher}/>
+    <ReleasedResult rubric={@rubric} work={latest} previous={previous} reader={:teacher}/>
   } else {
     <div class="desk">
-      <Paper title="Their work" work={latest}/>
+      <Paper title="Their work" work={latest} previous={previous}/>
       <MarkingForm
         key={latest.attempt}
         class_id={class_id}

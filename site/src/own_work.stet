@@ -8,7 +8,7 @@ import ../../share/rubric { Rubric }
 import ../../src/work { Work }
 import ./layout { FormButtons }
 import ./levels { ChosenLevels, MarkFields }
-import ./paper { Paper }
+import ./paper { HandedInText, Paper }
 import ./writing { Writing, WritingField }
 
 fn marks_draft(attempt: Int) -> Text { levels.draft_name("new marks", attempt) }
@@ -18,6 +18,7 @@ pub view OwnWork(
   assignment_id: Text,
   rubric: Rubric,
   work: Work,
+  previous: read Work?,
   writing: Writing,
 ) {
   var is_editing_text = false
@@ -35,9 +36,14 @@ pub view OwnWork(
   </p>
   <div class="desk">
     if work.stage is :handed_in and (@is_editing_text or writing.is_begun()) {
-      <TextEditor writing={writing} work={work} on.close={@is_editing_text = false}/>
+      <TextEditor
+        writing={writing}
+        work={work}
+        previous={previous}
+        on.close={@is_editing_text = false}
+      />
     } else {
-      <Paper title="Your work" work={work}>
+      <Paper title="Your work" work={work} previous={previous}>
         if work.stage is :handed_in {
           <button class="small end" on.click={@is_editing_text = true}>"Change my text"</button>
         }
@@ -66,7 +72,7 @@ pub view OwnWork(
   </div>
 }
 
-view TextEditor(writing: Writing, work: Work, on.close) {
+view TextEditor(writing: Writing, work: Work, previous: read Work?, on.close) {
   <form
     class="card paper"
     on.submit={
@@ -82,7 +88,7 @@ view TextEditor(writing: Writing, work: Work, on.close) {
     <p class="muted">"A new text only counts as handed in when you press “Save my text”."</p>
     <details>
       <summary>"The text that you handed in"</summary>
-      <p class="written work-text">{work.text}</p>
+      <HandedInText text={work.text} previous={previous}/>
     </details>
     <footer>
       if writing.is_begun() {

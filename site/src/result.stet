@@ -6,11 +6,22 @@ import ../../src/work { Work }
 import ./levels { LevelText }
 import ./paper { Paper }
 
-// `children` is drawn below the marks.
-pub view ReleasedResult(rubric: Rubric, work: Work, reader: Side, children: view()) {
+// `previous` is the attempt before, if there is one. `children` is drawn below the marks.
+pub view ReleasedResult(
+  rubric: Rubric,
+  work: Work,
+  previous: read Work?,
+  reader: Side,
+  children: view(),
+) {
   (some(own), some(feedback), some(grade)) =
     (work.self_marks, work.feedback, work.grade) else return
   gaps = marks.gaps(own, feedback.sheet)
+  moves = if previous?.feedback is some(before) {
+    marks.moves(before.sheet, feedback.sheet)
+  } else {
+    List<Int>()
+  }
 
   <dl class="stats">
     <div>
@@ -32,7 +43,11 @@ pub view ReleasedResult(rubric: Rubric, work: Work, reader: Side, children: view
     </div>
   </dl>
   <div class="desk marks-first">
-    <Paper title={if reader is :student { "Your work" } else { "Their work" }} work={work}/>
+    <Paper
+      title={if reader is :student { "Your work" } else { "Their work" }}
+      work={work}
+      previous={previous}
+    />
     <div class="stack marking">
       <Remark marker={:teacher} reader={reader} text={feedback.comment}/>
       for i, quality in rubric.qualities {
@@ -43,7 +58,11 @@ pub view ReleasedResult(rubric: Rubric, work: Work, reader: Side, children: view
           teacher={feedback.sheet.marks[i]}
           gap={gaps[i]}
           reader={reader}
-        />
+        >
+          if moves.get(i) is some(levels) {
+            <Move levels={levels} since={work.attempt - 1} reader={reader}/>
+          }
+        </Comparison>
       }
       children()
     </div>
@@ -63,12 +82,18 @@ pub view EarlierAttempts(rubric: Rubric, handed_in: List<Work>, before: Int, rea
           "Attempt {work.attempt}"
           if work.grade is some(grade) { ": {grade.points} / {grade.out_of}" }
         </summary>
-        <ReleasedResult rubric={rubric} work={work} reader={reader}/>
+        <ReleasedResult
+          rubric={rubric}
+          work={work}
+          previous={handed_in.get(work.attempt - 2)}
+          reader={reader}
+        />
       </details>
     }
   </section>
 }
 
+// `children` is drawn beside the quality's name.
 view Comparison(
   rubric: Rubric,
   quality: Quality,
@@ -76,9 +101,10 @@ view Comparison(
   teacher: Mark,
   gap: Gap,
   reader: Side,
+  children: view(),
 ) {
   <div class="quality">
-    <div class="row"><h3>{quality.name}</h3><GapBadge gap={gap}/></div>
+    <div class="row"><h3>{quality.name}</h3>children()<GapBadge gap={gap}/></div>
     <div class="levels">
       for i, name in rubric.levels key i {
         (is_students, is_teachers) = (student.level == i + 1, teacher.level == i + 1)
@@ -104,6 +130,16 @@ view GapBadge(gap: Gap) {
   <span class="badge gap end" class.over={gap > 0} class.under={gap < 0}>
     if gap > 0 { "+{gap} Overrated" } else if gap < 0 { "−{-gap} Underrated" } else { "Agreed" }
   </span>
+}
+
+view Move(levels: Int, since: Int, reader: Side) {
+  <small class="muted move">
+    if reader is :student { "Teacher's level " } else { "Your level " }
+    <b>
+      if levels > 0 { "+{levels}" } else if levels < 0 { "−{-levels}" } else { "hasn't moved" }
+    </b>
+    " since attempt {since}"
+  </small>
 }
 
 view Remark(marker: Side, reader: Side, text: Str) {
