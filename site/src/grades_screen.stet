@@ -4,8 +4,7 @@ import csv
 import fields
 import icons { Icon }
 import extra/data_table
-import ../../share/history { AssignmentOutcomes, History }
-import ../../share/marks { Grade }
+import ../../share/history { AssignmentOutcomes, History, Outcome }
 import ../../src/results
 import ../../src/roster { Student }
 import ./class_layout { ClassLayout }
@@ -37,7 +36,9 @@ view GradesScreen(class_id: Text) at "/classes/{class_id}/grades" in ClassLayout
   <header>
     <hgroup>
       <h1>"Grades"</h1>
-      <p>"These come from your marks alone. Only released results are counted."</p>
+      <p>
+        "These come from your marks alone. Only the latest released attempt at each assignment is counted."
+      </p>
     </hgroup>
     <button
       on.click={Files.download(
@@ -62,10 +63,13 @@ view GradesScreen(class_id: Text) at "/classes/{class_id}/grades" in ClassLayout
       } else if field == "percent" and row.percent is some(percent) {
         <b>"{percent}%"</b>
       } else if @released.assignments.first_where(it => it.id == field) is some(assignment)
-          and grade_of(assignment, row.id) is some(grade) {
+          and outcome_of(assignment, row.id) is some(outcome) {
         <a href="/classes/{class_id}/assignments/{assignment.id}/{row.id}">
-          "{grade.points} / {grade.out_of}"
+          "{outcome.grade.points} / {outcome.grade.out_of}"
         </a>
+        if outcome.graded_attempt > 1 {
+          <div><small class="muted">"Redraft (attempt {outcome.graded_attempt})"</small></div>
+        }
       } else {
         <span class="muted">"–"</span>
       }
@@ -73,8 +77,8 @@ view GradesScreen(class_id: Text) at "/classes/{class_id}/grades" in ClassLayout
   </data_table.Table>
 }
 
-fn grade_of(assignment: AssignmentOutcomes, student_id: Str) -> Grade? {
-  assignment.outcomes.first_where(outcome => outcome.student_id == student_id)?.grade
+fn outcome_of(assignment: AssignmentOutcomes, student_id: Str) -> read Outcome? {
+  assignment.outcomes.first_where(outcome => outcome.student_id == student_id)
 }
 
 fn columns_for(released: History) -> List<data_table.Column> {
@@ -105,7 +109,7 @@ fn spreadsheet(rows: [Row], released: History) -> Text {
     sheet.write_cell(row.email)
     sheet.write_cell(number_or_blank(row.percent))
     for assignment in released.assignments {
-      sheet.write_cell(number_or_blank(grade_of(assignment, row.id)?.points))
+      sheet.write_cell(number_or_blank(outcome_of(assignment, row.id)?.grade.points))
     }
 
     sheet.end_row()

@@ -20,7 +20,7 @@ view JudgmentScreen(class_id: Text) at "/classes/{class_id}/judgment" in ClassLa
   live title = if @class.side is :teacher { "The class's judgment" } else { "Your judgment" }
 
   <title>{@title}</title>
-  <header><h1>{@title}</h1></header>
+  <Heading title={@title}/>
   <Report
     rubric={@rubric}
     released={@released}
@@ -44,12 +44,23 @@ view StudentJudgmentScreen(
   live released = await Server.results.released(class_id)
 
   <title>"{@name}'s judgment"</title>
-  <header><h1>"{@name}'s judgment"</h1></header>
+  <Heading title="{@name}'s judgment"/>
   <Report rubric={@rubric} released={@released.of_student(student_id)} subject="They">
     view heading(id, title) {
       <a href="/classes/{class_id}/assignments/{id}/{student_id}">{title}</a>
     }
   </Report>
+}
+
+view Heading(title: Str) {
+  <header>
+    <hgroup>
+      <h1>{title}</h1>
+      <p>
+        "This uses first attempts only, since someone who has seen the teacher's marks isn't judging unaided."
+      </p>
+    </hgroup>
+  </header>
 }
 
 // `heading` draws an assignment's title, given that and its id.
