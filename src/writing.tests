@@ -5,11 +5,13 @@ import time
 import server/scenarios { kill, start, wait }
 import ../share/rubric { Quality, Rubric }
 import ./account { sign_in_by_form, signed_in }
+import ./assignments
 import ./main { play }
 import ./people
 import ./roster
 import ./rubrics
 import ./school { choose, new_class, TestAssignment, TestStudent }
+import ./state
 import ./templates
 import ./unfinished { kept }
 
@@ -118,6 +120,7 @@ test "a text that's begun at school leaves nothing there, and is handed in from 
 }
 
 test "typing that never pauses is still saved within five seconds, and at most every three" {
+  set_time_limit(2m)
   play(() => {
     (essay, ann, laptop) = begin_writing(false)
     for count in 1..=40 {
@@ -182,13 +185,44 @@ test "the later of two devices is shown both texts, and the one that's chosen is
     hand_in(laptop, is_rewrite)
     expect laptop.has_text(css("main"), "it hasn't been handed in")
 
-    (button, chosen) = each(("Keep mine", "Zoos are arks."), ("Use theirs", "Zoos are prisons."))
+    (button, chosen) =
+      each(("Keep this device's", "Zoos are arks."), ("Use my other device's", "Zoos are prisons."))
     laptop.click(button)
     wait(5s)
     expect kept(essay, ann).text == chosen
     for tab in [laptop, phone] {
       expect tab.value("Your work") == chosen and tab.is_visible(saved)
     }
+  })
+}
+
+test "the choice between two devices' texts is in sight, however long they and the instructions are" {
+  set_time_limit(5m)
+  play(() => {
+    (essay, ann, tab) = begin_writing(each(false, true))
+    (width, height) = each((1280, 800), (390, 800))
+    tab.resize(width, height)
+    if each(false, true) {
+      was = essay.class.teacher.send(Server.assignments.one(essay.class.id, essay.id))
+      instructions = state.Instructions.of("Read this.\n".repeat(60)) else panic("it fits")
+      longer = Edit.of(was, assignments.Assignment { ..was, instructions })
+      _ = essay.class.teacher.send(Server.assignments.change(essay.class.id, essay.id, longer))
+
+      // With no wait, they only reach the page along with the other text.
+      wait(each(5s, 0s))
+    }
+
+    tab.set_network(:offline)
+    tab.paste("Your work", "Zoos are arks.\n".repeat(100))
+    ann.client.send(unfinished.typing(essay, "Zoos are prisons.\n".repeat(100), device: "phone"))
+    tab.set_network(:ok)
+    wait(10s)
+
+    // The bars at the top and the bottom of the window are under 64 pixels high.
+    choice = tab.bounding_boxes(css("#device-choice"))[0]
+    expect choice.y >= 64.0 and choice.y + choice.height <= F64(height - 64)
+    expect choice.y + choice.height <= tab.bounding_boxes(css("textarea.work-text"))[0].y
+    expect not tab.screen().contains("theirs") and not tab.screen().contains("somewhere else")
   })
 }
 
@@ -397,7 +431,7 @@ test "a device that was offline can keep its words after another has handed in o
     laptop.set_network(:ok)
     wait(5s)
     expect laptop.value("Your work") == "Zoos are arks." and kept(essay, ann).text == ""
-    laptop.click("Keep mine")
+    laptop.click("Keep this device's")
     wait(5s)
     expect kept(essay, ann).text == "Zoos are arks." and essay.as_seen_by(ann).revision == 1
   })

@@ -61,7 +61,7 @@ pub view LeftoverText(writing: Writing, title: Str) {
       <button class="small" on.click={_ = await writing.discard()}>"Discard"</button>
     </div>
     <SaveStatus writing={writing}/>
-    <p class="written work-text" tabindex="0">{writing.text()}</p>
     <SaveProblem writing={writing}/>
+    <p class="written work-text" tabindex="0">{writing.text()}</p>
   </article>
 }

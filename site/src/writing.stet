@@ -53,6 +53,7 @@ pub fn Writing.is_begun(self) -> Bool { @exists or not @is_saved() }
 
 pub view WritingField(writing: Writing, autofocus: Bool = false) {
   <SaveStatus writing={writing}/>
+  <SaveProblem writing={writing}/>
   <textarea
     class="work-text"
     aria-label="Your work"
@@ -63,7 +64,6 @@ pub view WritingField(writing: Writing, autofocus: Bool = false) {
     required
     autofocus={autofocus}
   ></textarea>
-  <SaveProblem writing={writing}/>
 }
 
 pub view SaveStatus(writing: Writing) {
@@ -80,7 +80,46 @@ pub view SaveStatus(writing: Writing) {
 
 // Says why a save was refused. If another device has changed the text, this shows that one too.
 pub view SaveProblem(writing: Writing) {
-  <typing.Problem texts={@texts} field={writing.field()} saved={writing.saved}/>
+  if @texts.has_conflict(writing.field(), writing.saved) {
+    <DeviceChoice writing={writing}/>
+  } else {
+    <typing.Problem texts={@texts} field={writing.field()} saved={writing.saved}/>
+  }
+}
+
+// typing.Problem would speak of the other text as someone else's.
+view DeviceChoice(writing: Writing) {
+  task stand_in_for_notice { await @texts.mark_as_shown(writing.field()) }
+
+  task come_into_sight {
+    Window.scroll_into_view("device-choice")
+
+    // A page that has just come back online is still catching up, which can push this down.
+    await sleep(1s)
+    Window.scroll_into_view("device-choice")
+  }
+
+  <div id="device-choice" class="stack" role="alert">
+    <b>"You've also changed this text on your other device. Which one do you want to keep?"</b>
+    if writing.saved.text.is_blank() {
+      <p>"Your other device's text is empty."</p>
+    } else {
+      <p>"Your other device's text says:"</p>
+      <blockquote class="written" tabindex="0">{writing.saved.text}</blockquote>
+    }
+    <div class="row">
+      <button
+        type="button"
+        class="small"
+        on.click={@texts.keep_mine(writing.field(), writing.saved)}
+      >
+        "Keep this device's"
+      </button>
+      <button type="button" class="small" on.click={@texts.discard(writing.field())}>
+        "Use my other device's"
+      </button>
+    </div>
+  </div>
 }
 
 // Shows any text that couldn't be saved, and whose field isn't on the screen.
