@@ -80,11 +80,12 @@ dialog.roomy { width: 38rem }
 .shell { min-height: 0 }
 .leftovers { max-width: 53rem; margin-inline: auto; padding-inline: 1rem }
 
+.app-name { display: flex; gap: .5rem; align-items: center; color: var(--primary-text); font: 600 1.2rem var(--font-heading) }
 .sign-in { width: 100%; max-width: 24rem; margin-inline: auto }
 .signed-out { visibility: hidden }
 .sign-in-again { width: 26rem; border: 0; background: none; box-shadow: none }
 .sign-in-again[open] { display: grid; gap: 1rem }
-.sign-in-again > .row { order: -1 }
+.sign-in-again > :is(p, button) { margin: 0 }
 .sign-in-again::backdrop { background: var(--background) }
 /* Notices move into the open dialog, and one may quote what was typed. */
 .sign-in-again #notices { display: none }

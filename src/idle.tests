@@ -46,6 +46,22 @@ test "a teacher who walks away is signed out, and then carries on with what they
   })
 }
 
+test "a page whose sign-in has ended names the app, and says what each choice does" {
+  set_time_limit(2m)
+  play(() => {
+    (_, tab) = begin_marking()
+    wait(32m)
+    expect is_locked(tab) and tab.is_visible("Mark Yourself First") and tab.is_focused("Email")
+    expect tab.screen().contains("Sign in here to bring back your page and what you had typed.")
+    expect tab.screen().contains("Leaving clears this page")
+      and not tab.screen().contains("visitor")
+
+    tab.click("Leave for the welcome page")
+    expect tab.is_visible("How good was it, really?") and tab.count(css("textarea")) == 0
+    expect not is_locked(tab) and not tab.screen().contains("A fine ending.")
+  })
+}
+
 // None of these is use, though some make the page call the server.
 type Meanwhile = nothing | hidden | closed | offline | offline_briefly | server_restart
 

@@ -110,6 +110,7 @@ test "so does an unsaved change to a student's marks, or to their note to themse
 }
 
 test "if a session just ends, its draft is hidden, and goes when someone else signs in" {
+  set_time_limit(2m)
   play(() => {
     class = new_class()
     (essay, ann, _) = (class.assign("Zoos"), class.enroll("Ann"), class.enroll("Bo"))

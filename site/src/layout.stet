@@ -26,7 +26,7 @@ pub view Layout(children: view()) {
   </div>
 
   // The last title wins, and the screen's may be private.
-  if idle.is_locked { <title>"Sign in again"</title> }
+  if idle.is_locked { <title>"Sign in again to Mark Yourself First"</title> }
 }
 
 // Goes around the screens that need no account.

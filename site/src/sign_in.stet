@@ -1,5 +1,6 @@
 // Signing in and joining. Either one loads the page afresh, at the same address.
 import calls
+import icons { Icon }
 import ../../share/joining { anyone_may_join }
 import ../../src/account
 import ./layout { Field }
@@ -78,12 +79,17 @@ view JoinForm() {
 pub view SignInAgain() {
   // Escape does nothing, since there's no screen to go back to.
   <dialog aria-label="Sign in again" class="sign-in-again" on.cancel={}>
+    <p class="app-name"><Icon name={icons.pencil_ruler}/>"Mark Yourself First"</p>
+    <p>
+      <b>"Your session has ended."</b>
+      " Sign in here to bring back your page and what you had typed. If someone else signs in or creates an account, anything that you hadn't saved is erased."
+    </p>
     <SignInForm/>
 
     // This follows the form so that it doesn't get the focus, where a typed space would press it.
-    <div class="row">
-      <p>"Your session has ended."</p>
-      <button class="end" on.click={Nav.reload()}>"Continue as a visitor"</button>
-    </div>
+    <button on.click={Nav.reload()}>"Leave for the welcome page"</button>
+    <p class="muted">
+      "Leaving clears this page, and so does “Forgot your password?”. What was saved stays with your account, and anything else may be lost."
+    </p>
   </dialog>
 }

@@ -2,7 +2,6 @@
   display: grid; gap: 2rem 5rem; align-content: center;
   max-width: 64rem; min-height: 100dvh; margin-inline: auto; padding: 2rem 1.25rem;
 }
-.name { display: flex; gap: .5rem; align-items: center; color: var(--primary-text); font: 600 1.2rem var(--font-heading) }
 h1 { font-size: clamp(2rem, 5vw, 3rem); line-height: 1.1 }
 .lead { font-size: 1.1rem; color: var(--muted-foreground) }
 

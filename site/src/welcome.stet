@@ -6,7 +6,7 @@ import ./sign_in { SignInForm }
 pub view Welcome() {
   <main class="welcome">
     <div class="stack">
-      <p class="name"><Icon name={icons.pencil_ruler}/>"Mark Yourself First"</p>
+      <p class="app-name"><Icon name={icons.pencil_ruler}/>"Mark Yourself First"</p>
       <h1>"How good was it, really?"</h1>
       <p class="lead">
         "Mark your own work before you see your teacher's marks, and learn where your judgment is off. What you choose never affects your grade."
