@@ -27,6 +27,9 @@ fn ask_about(essay: TestAssignment, student: TestStudent, outsider: TestClient) 
   _ = outsider.post_call(Server.work.mine(class_id, essay.id))
   _ = outsider.post_call(Server.unfinished.mine(class_id, essay.id))
   _ = outsider.post_call(essay.changing_text("Better."))
+  _ = outsider.post_call(essay.next_attempt().asking(student))
+  _ = outsider.post_call(essay.next_attempt().withdrawing(student))
+  _ = outsider.post_call(essay.asking_everyone())
   _ = outsider.post_call(Server.people.withdraw(student.id))
   _ = outsider.post_call(Server.rubrics.change(class_id, Edit.of(templates.essay, templates.essay)))
 }
@@ -147,5 +150,86 @@ test "nobody else can tell that a student has an unfinished text, or a rewrite" 
     }
 
     if is_rewrite { essay.mark(ann, [2, 2, 2, 2]) } else { essay.delete() }
+  })
+}
+
+// ## Redrafts
+
+fn one_result() -> (TestAssignment, TestStudent) {
+  (essay, ann) = one_hand_in([2, 2, 2, 2])
+  essay.mark(ann, [2, 2, 2, 2])
+  essay.release(ann)
+  (essay, ann)
+}
+
+test "attempt 1's release tells a teacher nothing of the student's marks for attempt 2" {
+  set_time_limit(10m)
+
+  // Releasing attempt 2 is meant to tell, so the scene releases attempt 1 again.
+  two_worlds.run(play, except: ["POST /_calls/marking/release"], worlds => {
+    (essay, ann) = one_result()
+    (teacher, redraft) = (essay.class.teacher, essay.ask_to_redraft(ann))
+    _ = worlds.secretly_either(
+      owner: ann.client,
+      outsiders: [teacher],
+      () => ann.client.post_call(redraft.handing_in([2, 2, 2, 2])),
+      () => ann.client.post_call(redraft.handing_in([3, 4, 3, 2])),
+    )
+
+    redraft.mark(ann, [3, 4, 3, 2])
+    essay.release(ann)
+    ask_about(redraft, ann, teacher)
+  })
+}
+
+test "nor does it tell the student anything of their teacher's marks for attempt 2" {
+  set_time_limit(10m)
+  two_worlds.run(play, worlds => {
+    (essay, ann) = one_result()
+    (teacher, redraft) = (essay.class.teacher, essay.ask_to_redraft(ann))
+    redraft.hand_in(ann, [3, 3, 3, 3])
+    (same, higher) = (redraft.marking(ann, [2, 2, 2, 2]), redraft.marking(ann, [3, 4, 3, 2]))
+    _ = worlds.secretly_either(
+      owner: teacher,
+      outsiders: [ann.client],
+      () => teacher.post_call(same),
+      () => teacher.post_call(higher),
+    )
+
+    _ = ann.client.send(redraft.changing_marks([3, 3, 3, 3], [3, 4, 3, 2]))
+    ask_about(redraft, ann, ann.client)
+  })
+}
+
+test "a student's classmates can't tell that they've been asked to redraft" {
+  set_time_limit(10m)
+  two_worlds.run(play, worlds => {
+    (essay, ann) = one_result()
+    (teacher, bo, cy) = (essay.class.teacher, essay.class.enroll("Bo"), essay.class.enroll("Cy"))
+    essay.hand_in(bo, [1, 1, 1, 1])
+    essay.mark(bo, [2, 2, 2, 2])
+    outsiders = [bo.client, cy.client]
+    _ = worlds.secretly(
+      owner: teacher,
+      outsiders: outsiders,
+      () => teacher.post_call(essay.asking_everyone()),
+    )
+    for outsider in outsiders { ask_about(essay, ann, outsider) }
+  })
+}
+
+test "neither withdrawing a request nor asking again shows that a redraft has been begun" {
+  set_time_limit(10m)
+  two_worlds.run(play, worlds => {
+    (essay, ann) = one_result()
+    (teacher, redraft) = (essay.class.teacher, essay.ask_to_redraft(ann))
+    _ = worlds.secretly(
+      owner: ann.client,
+      outsiders: [teacher],
+      () => ann.client.post_call(unfinished.typing(essay, "Zoos are prisons.")),
+    )
+
+    teacher.send(redraft.withdrawing(ann))
+    ask_about(essay, ann, teacher)
   })
 }
