@@ -9,11 +9,12 @@ import ../share/history { History, Outcome }
 import ../share/marks { Grade, Marksheet }
 import ./assignments
 import ./marking { Release }
+import ./redrafts
 import ./results
 import ./roles { Role }
 import ./state { Place, State, TeacherMarks, WorkKey, WorkText }
 import ./unfinished
-import ./work { Attempts, Entry, Feedback, Work }
+import ./work { Attempts, Entry, Feedback, OpenRequest, Work }
 
 // ## What's saved
 
@@ -52,6 +53,15 @@ spec fn clears_only(before: State, after: State, key: Place, text: Text) -> Bool
     } else {
       saved_unfinished(after, key) == was
     }
+}
+
+// Every other attempt, and every request, stays as it was.
+spec fn changes_only(before: State, after: State, key: WorkKey) -> Bool {
+  after.hand_ins.differs_only_at(before.hand_ins, key)
+    and after.texts.differs_only_at(before.texts, key)
+    and after.self_marks.differs_only_at(before.self_marks, key)
+    and after.teacher_marks.differs_only_at(before.teacher_marks, key)
+    and identical(after.requests, before.requests)
 }
 
 spec fn is_handed_in(db: State, key: WorkKey) -> Bool {
@@ -102,16 +112,14 @@ spec fn is_grade_of(grade: Grade?, db: State, key: WorkKey) -> Bool {
     and sent.out_of == class.rubric.qualities.size * class.rubric.levels.size
 }
 
-// There's no grade for an assignment until an attempt is released.
+// It's the latest released attempt's, and there's none until one is released.
 spec fn is_standing_grade(grade: Grade?, db: State, place: Place) -> Bool {
-  if every attempt in 1..=3 { not is_released(db, (place.0, place.1, place.2, attempt)) } {
-    return grade is none
-  }
-
-  any attempt in 1..=3 {
-    key = (place.0, place.1, place.2, attempt)
-    is_latest_released(db, key) and is_grade_of(grade, db, key)
-  }
+  (class_id, id, student_id) = place
+  (first, second, third) =
+    ((class_id, id, student_id, 1), (class_id, id, student_id, 2), (class_id, id, student_id, 3))
+  if is_released(db, third) { return is_grade_of(grade, db, third) }
+  if is_released(db, second) { return is_grade_of(grade, db, second) }
+  if is_released(db, first) { is_grade_of(grade, db, first) } else { grade is none }
 }
 
 spec fn has_text_of(sent: Work, db: State, key: WorkKey) -> Bool {
@@ -262,9 +270,10 @@ pub fn no_result_is_left_out(db: State, user: User, place: Place) -> History {
   spec is_theirs = (is_student(db, key.0, user) and key.2 == user.id) or teaches(db, user, key)
   spec is_whole = is_handed_in(db, key)
     and saved_self_marks(db, key) is not none
-    and every attempt in 1..=3 {
-      it = (place.0, place.1, place.2, attempt)
-      if is_released(db, it) { saved_teacher_marks(db, it) is not none }
+    and every it: WorkKey {
+      if (it.0, it.1, it.2) == place and is_released(db, it) {
+        saved_teacher_marks(db, it) is not none
+      }
     }
 
   claim if is_theirs and is_whole and is_released(db, key) {
@@ -341,6 +350,8 @@ pub fn entry_is_saved(
     clears_only(old db, db, (class_id, assignment_id, user.id), entry.text)
   }
 
+  claim changes_only(old db, db, key)
+
   work.hand_in(user, edit db, edit tx, class_id, assignment_id, attempt, entry)
 }
 
@@ -361,6 +372,8 @@ pub fn new_text_is_saved(
   claim if succeeds {
     clears_only(old db, db, (class_id, assignment_id, user.id), now)
   }
+
+  claim changes_only(old db, db, (class_id, assignment_id, user.id, attempt))
 
   _ = work.change_text(user, edit db, edit tx, class_id, assignment_id, attempt, Edit.of(was, now))
 }
@@ -410,6 +423,8 @@ pub fn new_self_marks_are_saved(
     saved_self_marks(db, (class_id, assignment_id, user.id, attempt)) == now
   }
 
+  claim changes_only(old db, db, (class_id, assignment_id, user.id, attempt))
+
   _ = work.change_marks(user, edit db, at, class_id, assignment_id, attempt, Edit.of(was, now))
 }
 
@@ -429,6 +444,8 @@ pub fn teacher_marks_are_saved(
       and saved.comment == given.comment
       and db.hand_ins.row(key)?.revision == revision
   }
+
+  claim changes_only(old db, db, key)
 
   _ = marking.save(user, edit db, key.0, key.1, key.2, key.3, Seen.of(revision), Edit.of(was, now))
 }
@@ -460,4 +477,50 @@ pub fn only_chosen_results_are_released(
   }
 
   marking.release(user, edit db, class_id, assignment_id, seen)
+}
+
+// ## Requests for a redraft
+
+pub fn request_is_saved(edit db: State, user: User, key: WorkKey, due: Moment?) {
+  claim identical(db, State { ..old db, requests: db.requests })
+  claim db.requests.differs_only_at(old db.requests, key)
+  claim if succeeds { db.requests.row(key) is some(request) and request.due == due }
+
+  redrafts.ask(user, edit db, key.0, key.1, key.2, key.3, due)
+}
+
+// `student_id` stands for any student at all.
+pub fn everyone_who_can_be_is_asked(
+  edit db: State,
+  user: User,
+  class_id: Text,
+  assignment_id: Text,
+  due: Moment?,
+  student_id: Text,
+) {
+  spec current = current_key(old db, (class_id, assignment_id, student_id))
+  claim identical(db, State { ..old db, requests: db.requests })
+  claim if succeeds
+      and teaches(old db, user, current)
+      and is_released(old db, current)
+      and current.3 < 3 {
+    db.requests.row((class_id, assignment_id, student_id, current.3 + 1)) is some(request)
+      and request.due == due
+  }
+
+  _ = redrafts.ask_everyone(user, edit db, class_id, assignment_id, due)
+}
+
+pub fn only_that_request_is_withdrawn(
+  edit db: State,
+  user: User,
+  place: Place,
+  seen: Seen<OpenRequest>,
+) {
+  spec key = (place.0, place.1, place.2, seen.value.attempt)
+  claim identical(db, State { ..old db, requests: db.requests })
+  claim db.requests.differs_only_at(old db.requests, key)
+  claim if succeeds { db.requests.row(key) is none }
+
+  redrafts.withdraw(user, edit db, place.0, place.1, place.2, seen)
 }

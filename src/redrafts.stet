@@ -1,6 +1,7 @@
 // A teacher asks students for another attempt at an assignment, or withdraws that request.
 import calls { Seen }
 import server/backend { User }
+import server/store
 import ./access
 import ./state { max_attempts, Place, Request, State, WorkKey }
 import ./work { OpenRequest }
@@ -46,9 +47,32 @@ export mutation ask_everyone(
 ) -> Int {
   seat = access.teacher_seat(db, user, class_id)
   _ = seat.assignment(db, assignment_id)
-  keys = seat.student_ids(db).filter_map(id => next_attempt(db, (class_id, assignment_id, id)))
-  for key in keys { db.requests.put(key, Request { due }) }
-  keys.size
+  next = seat.student_ids(db).map(id => next_attempt(db, (class_id, assignment_id, id)))
+  add_requests(edit db.requests, next, due)
+}
+
+// This is given just one table, so that secrecy.stet's proof can tell that its loop reads no
+// secret.
+fn add_requests(
+  edit requests: store.Table<WorkKey, Request>,
+  next: [WorkKey?],
+  due: Moment?,
+) -> Int {
+  claim every key: WorkKey {
+    requests.row(key)
+      == if next.has(some(key)) { some(Request { due }) } else { (old requests).row(key) }
+  }
+
+  for i, found in next {
+    invariant every key: WorkKey {
+      requests.row(key)
+        == if next[..i].has(some(key)) { some(Request { due }) } else { (old requests).row(key) }
+    }
+
+    if found is some(key) { requests.put(key, Request { due }) }
+  }
+
+  next.count(found => found is not none)
 }
 
 export mutation withdraw(

@@ -69,9 +69,10 @@ fn by_assignment(assignments: [(Text, Assignment)], keys: [Place], found: [Outco
 
 // Nobody may see both sets of marks before their release, so until then this is none.
 fn outcome(db: State, seat: Seat, place: Place) -> Outcome? {
-  first = state.attempt_key(place, 1)
+  claim if result is some(it) { it.student_id == place.2 }
+
+  (first, graded) = (state.attempt_key(place, 1), try db.graded_attempt(place))
   (own, given) = (try seat.self_marks(db, first), try seat.teacher_marks(db, first))
-  graded = try db.graded_attempt(place)
   Outcome {
     student_id: place.2,
     gaps: marks.gaps(own, given.sheet),

@@ -10,6 +10,7 @@ import ../share/rubric { Rubric }
 import ./access { Seat }
 import ./assignments { Assignment }
 import ./marking { Release }
+import ./redrafts
 import ./reminders
 import ./results
 import ./roles { Role }
@@ -17,7 +18,7 @@ import ./roster
 import ./rubrics
 import ./state { SaveCount, SelfMarks, State, TeacherMarks, Unfinished, WorkKey, WorkText }
 import ./unfinished
-import ./work { Entry, Feedback }
+import ./work { Entry, Feedback, OpenRequest }
 
 // Another value, to put in place of one secret.
 pub type Swap =
@@ -383,7 +384,7 @@ pub fn discarding_keeps_secret(
   is_blind(edit db, user, swap, it => unfinished.discard(user, edit it, asked.0, asked.1, seen))
 }
 
-// These three read no secret, but they're where an unfinished text might get in a teacher's way.
+// These read no secret, but they're where an unfinished text might get in a teacher's way.
 
 pub fn deleting_keeps_secret(
   edit db: State,
@@ -423,6 +424,52 @@ pub fn removing_keeps_secret(
     user,
     swap,
     it => roster.set_removed(user, edit it, asked.0, asked.2, is_removed),
+  )
+}
+
+pub fn asking_keeps_secret(
+  edit db: State,
+  user: User,
+  swap: Swap,
+  asked: WorkKey,
+  due: Moment?,
+) -> ProofOnly<Bool> fails nothing {
+  claim result
+
+  is_blind(
+    edit db,
+    user,
+    swap,
+    it => redrafts.ask(user, edit it, asked.0, asked.1, asked.2, asked.3, due),
+  )
+}
+
+pub fn asking_everyone_keeps_secret(
+  edit db: State,
+  user: User,
+  swap: Swap,
+  asked: WorkKey,
+  due: Moment?,
+) -> ProofOnly<Bool> fails nothing {
+  claim result
+
+  is_blind(edit db, user, swap, it => redrafts.ask_everyone(user, edit it, asked.0, asked.1, due))
+}
+
+pub fn withdrawing_keeps_secret(
+  edit db: State,
+  user: User,
+  swap: Swap,
+  asked: WorkKey,
+  seen: Seen<OpenRequest>,
+) -> ProofOnly<Bool> fails nothing {
+  claim result
+
+  is_blind(
+    edit db,
+    user,
+    swap,
+    it => redrafts.withdraw(user, edit it, asked.0, asked.1, asked.2, seen),
   )
 }
 

@@ -145,6 +145,17 @@ pub fn State.current_attempt(self, place: Place) -> WorkKey {
 
 // The attempt that gives a student their grade, which is the latest that's released.
 pub fn State.graded_attempt(self, place: Place) -> WorkKey? {
+  claim result
+    == if @stage(attempt_key(place, 3)) == :released {
+      some(attempt_key(place, 3))
+    } else if @stage(attempt_key(place, 2)) == :released {
+      some(attempt_key(place, 2))
+    } else if @stage(attempt_key(place, 1)) == :released {
+      some(attempt_key(place, 1))
+    } else {
+      none
+    }
+
   for attempt in reverse 1..=max_attempts {
     key = attempt_key(place, attempt)
     if @stage(key) == :released { return key }

@@ -76,11 +76,12 @@ pub fn open_request(db: State, seat: Seat, key: WorkKey) -> OpenRequest? {
 pub data Attempts { handed_in: List<Work>, request: OpenRequest? }
 
 pub fn attempts(db: State, seat: Seat, place: Place) -> Attempts {
-  keys = List.filled_by(state.max_attempts, i => state.attempt_key(place, i + 1))
-  Attempts {
-    handed_in: keys.filter_map(key => find(db, seat, key)),
-    request: open_request(db, seat, db.current_attempt(place)),
+  var handed_in = List<Work>()
+  for attempt in 1..=state.max_attempts {
+    if find(db, seat, state.attempt_key(place, attempt)) is some(work) { handed_in.push(work) }
   }
+
+  Attempts { handed_in, request: open_request(db, seat, db.current_attempt(place)) }
 }
 
 export query mine(user: User, db: State, class_id: Text, assignment_id: Text) -> Attempts {

@@ -116,8 +116,8 @@ fn Change.is_to_own_requests(self) -> Bool {
 }
 
 fn Change.asks_between_attempts(self) -> Bool {
-  @after.requests.all_changes(@before.requests, (key, _, now) => {
-    if @after.hand_ins.has(key) { return false }
+  @after.requests.all_changes(@before.requests, (key, was, now) => {
+    if was is not none and @after.hand_ins.has(key) { return false }
     now is none or (key.3 is 2 | 3 and @before.stage((key.0, key.1, key.2, key.3 - 1)) == :released)
   })
 }
