@@ -1,7 +1,7 @@
 #!/usr/bin/env python3
 """A student repeats every kind of save, at its largest, until it's refused, in a class with 40
-assignments. Together they have to leave under half of 1 GB, since any 24 hours can have two days'
-limits. It takes a few minutes. Run it after `stet build`."""
+assignments of three attempts each. Together they have to leave under half of 1 GB, since any 24
+hours can have two days' limits. It takes a few minutes. Run it after `stet build`."""
 import itertools
 import os
 import pathlib
@@ -23,14 +23,21 @@ def sheet(count):
 
 
 def save_everything():
-    tess, ann, class_id, _, outline = start_class()
+    tess, ann, class_id, ann_id, outline = start_class()
     zoos = {"title": "Zoos", "instructions": "", "due": None}
     entry = {"text": costliest(50_000, 0), "sheet": sheet(0), "outline": outline}
+    feedback = {"was": None, "now": {"sheet": sheet(0), "comment": ""}}
     places = []
     for _ in range(ASSIGNMENTS):
         assignment_id = tess("assignments/add", class_id=class_id, assignment=zoos)
         places.append({"class_id": class_id, "assignment_id": assignment_id})
         ann("work/hand_in", **places[-1], attempt=1, entry=entry)
+        for attempt in [1, 2]:
+            whose = {"student_id": ann_id, "attempt": attempt}
+            tess("marking/save", **places[-1], **whose, revision=1, feedback=feedback)
+            tess("marking/release", **places[-1], seen=[whose | {"levels": [1] * 10}])
+            tess("redrafts/ask_everyone", **places[-1], due=None)
+            ann("work/hand_in", **places[-1], attempt=attempt + 1, entry=entry)
     ann("reminders/change", class_id=class_id, note={"was": "", "now": costliest(1_000, 0)})
     ann("account/rename", name={"was": "Ann", "now": costliest(100, 0)})
 
@@ -41,10 +48,10 @@ def save_everything():
         edit_id = {"run_id": "script", "number": count}
         return {"text": costliest(50_000, count), "id": edit_id, "revision": 0, "typed_over": []}
 
-    first = places[0] | {"attempt": 1}
+    third = places[0] | {"attempt": 3}
     saves = {
-        "work/change_text": lambda n: first | {"text": edit(50_000, n)},
-        "work/change_marks": lambda n: first | {"sheet": {"was": sheet(n - 1), "now": sheet(n)}},
+        "work/change_text": lambda n: third | {"text": edit(50_000, n)},
+        "work/change_marks": lambda n: third | {"sheet": {"was": sheet(n - 1), "now": sheet(n)}},
         "reminders/change": lambda n: {"class_id": class_id, "note": edit(1_000, n)},
         "unfinished/write": lambda n: places[n % ASSIGNMENTS] | {"typed": typed(n)},
         "account/rename": lambda n: {"name": edit(100, n)},

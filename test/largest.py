@@ -1,6 +1,6 @@
 #!/usr/bin/env python3
 """Sends the built server the largest rubric, text and marks that it allows, for a year of
-assignments, and reads the results back after killing it."""
+assignments with three attempts each, and reads the results back after killing it."""
 from school import ASSIGNMENTS, longest, sheet, signed_in, start_class, with_server
 
 
@@ -13,10 +13,19 @@ def teach_a_year():
     for _ in range(ASSIGNMENTS):
         assignment_id = tess("assignments/add", class_id=class_id, assignment=assignment)
         ids = {"class_id": class_id, "assignment_id": assignment_id}
-        ann("work/hand_in", **ids, attempt=1, entry=entry)
-        ann("unfinished/write", **ids, typed=rewrite)
-        tess("marking/save", **ids, student_id=ann_id, attempt=1, revision=1, feedback=feedback)
-        tess("marking/release", **ids, seen=[{"student_id": ann_id, "attempt": 1, "levels": [1] * 10}])
+        for attempt in [1, 2, 3]:
+            whose = {"student_id": ann_id, "attempt": attempt}
+            if attempt > 1:
+                tess("redrafts/ask", **ids, **whose, due=None)
+                tess("redrafts/withdraw", **ids, student_id=ann_id, seen={"attempt": attempt})
+                assert tess("redrafts/ask_everyone", **ids, due=None) == 1
+            ann("work/hand_in", **ids, attempt=attempt, entry=entry)
+            ann("unfinished/write", **ids, typed=rewrite)
+            tess("marking/save", **ids, **whose, revision=1, feedback=feedback)
+            tess("marking/release", **ids, seen=[whose | {"levels": [1] * 10}])
+        hers = ann("work/mine", **ids)
+        assert [it["text"] for it in hers["handed_in"]] == [entry["text"]] * 3
+        assert tess("marking/work_of", **ids, student_id=ann_id)["attempts"] == hers
     return class_id
 
 
