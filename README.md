@@ -1,6 +1,6 @@
 # Mark Yourself First
 
-Students mark their own work against a rubric before they see their teacher's marks, and learn where their judgment is off. The teacher marks blind, and then releases the result. Each student sees both sets of marks together, and charts of the qualities that they overrate or underrate, and is reminded of those when they next mark. The teacher gets the same charts for the class, and a list of grades to download. [NOTES.md](NOTES.md) has the rules and the open questions.
+Students mark their own work against a rubric before they see their teacher's marks, and learn where their judgment is off. The teacher marks blind, and then releases the result. Each student sees both sets of marks together, and charts of the qualities that they overrate or underrate, and is reminded of those when they next mark. The teacher gets the same charts for the class, and a list of grades to download. After a release they can ask for a redraft, twice at most, and the latest released attempt gives the grade. [NOTES.md](NOTES.md) has the rules and the open questions.
 
 ## Starting it
 
@@ -20,7 +20,8 @@ Open http://127.0.0.1:8080, sign in as that admin, and start a class, or make ot
 
 ## What's proved
 For every change that the server can save (`State.rules`, in src/state.stet):
-- Once a result is released, neither set of marks changes, and the release isn't undone.
+- Once an attempt is released, its text, its time and both sets of marks never change, and the release isn't undone.
+- Only the class's teacher asks for a redraft, for a second or third attempt, once the one before is released. None is handed in unasked, and after that its request can't be changed or withdrawn.
 - Only a student hands in their work and chooses their marks, and neither is first saved without the other. Only they write their note to themselves.
 - Only its author changes an unfinished text, and only a student's own saves count toward their limits.
 - Only the class's teacher changes its rubric, sets its assignments, removes its students or lets them back in, marks and releases. Unmarked work can't be released.
@@ -28,8 +29,8 @@ For every change that the server can save (`State.rules`, in src/state.stet):
 - Work is never deleted, and nor is its assignment.
 - Saved marks have one of the rubric's levels for each quality, and those qualities and levels don't change once there's work.
 
-For seven queries and eight mutations that touch marks, texts or students' notes, and for deleting an assignment, changing a rubric and removing a student (src/secrecy.stet):
-- Before release, one side's marks make no difference to what the other side is sent, including any refusal.
+For seven queries and eight mutations that touch marks, texts or students' notes, and for deleting an assignment, changing a rubric, removing a student, asking for redrafts and withdrawing a request (src/secrecy.stet):
+- Before an attempt's release, one side's marks for it make no difference to what the other side is sent, including any refusal.
 - A piece of work's marks and text make no difference to what's sent to anyone but its student and their teacher, nor to those two while the student is removed.
 - A student's note to themselves, and whether they have one, makes no difference to what anyone else is sent.
 - Nor does their unfinished text, whether they have one, or how often they've saved.
@@ -37,12 +38,15 @@ For seven queries and eight mutations that touch marks, texts or students' notes
 - Saving marks, a text or a note puts nothing of them in any row but their own. Other rows only show that work was handed in, rewritten or marked, apart from the student's own count of saves, and the unfinished text that a hand-in clears.
 - Saving or discarding an unfinished text changes nothing else but the count of saves, so it's never a hand-in.
 
-For the seven mutations and seven queries that save or send work (src/accuracy.stet):
+For the ten mutations and seven queries that save or send work and requests (src/accuracy.stet):
 - A text or a set of marks that's accepted is saved as it was given. A teacher's marks are only accepted if they name the text's current revision, and a hand-in if it names the rubric's current qualities and levels.
-- A release opens just the results that were chosen, and only if it names the teacher's saved levels, which it doesn't change.
-- A student gets their own saved text and marks, and their teacher that text and the teacher's marks. From release on, each gets the other's marks too.
+- A hand-in, a change of text and either side's marks change only the attempt that they name.
+- Asking and withdrawing change nothing but requests, so they touch no unfinished text. A request is saved with its due date, and asking everyone leaves out nobody who can be asked.
+- A release opens just the attempts that were chosen, and only if it names the teacher's saved levels, which it doesn't change.
+- For each of their attempts, a student gets their own saved text and marks, and their teacher that text and the teacher's marks. From release on, each gets the other's marks too. A handed-in redraft comes with its request's due date, and never the assignment's.
 - The grade that either is sent is the teacher's saved levels for that piece of work added up, out of the top level on every quality.
-- A result's gaps are that student's saved levels minus the teacher's, quality by quality. The results have every released piece that their reader may see, and no unreleased one.
+- An assignment's grade, in a student's list and in the results that Grades is drawn from, is that of their latest released attempt.
+- The gaps that Judgment is drawn from are the first attempt's: that student's saved levels minus the teacher's, quality by quality. The results have every student and assignment with a release that their reader may see, and nothing unreleased.
 - A save leaves an unfinished text as it was typed or as it was, and is refused if it would replace one that its device hadn't seen. A hand-in or a discard clears it only if it's the very text that they name.
 - A student gets their unfinished text as it was saved, whatever has become of its class or assignment. Their list has each one that isn't blank, nobody else's, and no title from a class that they aren't in.
 
@@ -53,6 +57,7 @@ For the sums that the page does on those results (share/):
 - An average gap or miss is the nearest tenth, and a percentage the nearest whole number.
 - A quality is called overrated, underrated, off both ways or well judged exactly as NOTES.md says. Nobody is told of a habit that they've never shown, or that they judge well when every mark missed.
 - An overall grade adds up that student's results, and nobody else's.
+- A line counts as changed just when it isn't blank and isn't one of the other text's, and a level's move is the later one minus the earlier. Giving those the right two attempts is only tested.
 
 ### Where the proofs stop
 - They take Stet's store and its sign-in on trust, and say nothing of a call that panics, or of how long one takes.
@@ -66,21 +71,24 @@ At every change, and with no proof: that only someone with a teacher's role star
 ## What's only tested
 - That a change that's allowed is accepted, and that each result is listed once and in order. src/model.tests compares the server with a plain model on generated steps.
 - That the page sends what was entered and the revision that it showed, gives those sums the right results, and shows their answers in each figure, list and chart.
+- That each list counts a student once, that asking everyone skips removed students and gives the right number, and which text a redraft starts from (src/redrafts.tests, src/redrafting.tests).
+- That the page names the attempt that it showed, and never fills in a draft from another (src/redrafting.tests).
+- That work from before redrafts opens as attempt 1 (test/upgrade.py, on a folder that the earlier build saved).
 - That a draft's marks stay with the qualities and the text that they were chosen for, and that a draft lasts and can be found (src/changed_rubric.tests, src/marking.tests, src/unsaved.tests).
-- That the other routes give no marks, notes or unfinished texts away (src/secrecy.tests, which can't try every argument), and that classes and accounts are kept apart.
+- That the other routes give no marks, notes or unfinished texts away (src/secrecy.tests, which can't try every argument), that classmates can't tell who has been asked to redraft, and that classes and accounts are kept apart.
 - That an unfinished text is saved in time, that the page says so truly, and that two devices' texts are both shown (src/writing.tests).
 - That a sign-in ends on time, and not while it's used (src/idle.tests).
 - That inviting a disabled address again, or using its link, doesn't enable it (src/people.tests).
 - The daily limits, and the disk that they allow (src/daily_limits.tests, test/rewrites.py, slow/every_save.py).
 - That the next person at a computer finds nothing of the last one's unsaved marks, once they've signed out (src/shared_computer.tests).
-- Screens that are out of date, marks that race with their release, a text that races with its marking, lost replies, crashes, and the largest inputs.
+- Screens that are out of date, marks that race with their release, a text that races with its marking, a redraft that races with its withdrawal, lost replies, crashes, and the largest inputs.
 
 Whoever can read the server's data folder can read all the marks and unfinished texts.
 
 ## The code
 Start at src/state.stet, which has the data and its rules, and src/access.stet, which says who may see what. The other files in src/ export what the screens in site/src/ call, and both sides use share/.
 
-The page uses Stet's look, data tables, sortable list, dialogs, menus, toasts and icons, and its drafts and its saver of typing. It leaves out tabs, since a class's sections are links with addresses of their own, and resizable panes, since a text and its marks scroll as one page and stack on a phone. It has no tooltips, since each bar shows its number, and no shortcuts, since levels are radio buttons that already take the arrow keys. The rubric is rows of tiles and not a data table, since the same tiles are what people press to mark. Stet has no part for charts, so those are drawn with CSS.
+The page uses Stet's look, data tables, sortable list, dialogs, menus, toasts and icons, and its drafts and its saver of typing. It leaves out tabs, since a class's sections are links with addresses of their own and earlier attempts unfold below an open form, and resizable panes, since a text and its marks scroll as one page and stack on a phone. It has no tooltips, since each bar shows its number, and no shortcuts, since levels are radio buttons that already take the arrow keys. The rubric is rows of tiles and not a data table, since the same tiles are what people press to mark. It leaves out diff_view, which marks single words and what was removed or moved, since a redraft highlights whole paragraphs. The choice between two devices' texts is the app's own, since the saver's speaks of someone else. Stet has no part for charts, so those are drawn with CSS.
 
 ## Putting it online
 Stet's pages are experimental.
@@ -88,6 +96,7 @@ Stet's pages are experimental.
 For a hosting service, run `stet release --verify --target x86_64-linux-gnu` and then `stet deploy docker`, which adds a Dockerfile and out/backup. Ship everything in out/, and give it these settings. `stet doc DEPLOY BACKUPS` has the rest.
 - HOST=0.0.0.0 serves other machines, and PORT is 8080 by default. HOSTS lists the names that people call it by, separated by commas, such as notes.example.com or a router's nas.lan or nas.fritz.box. The server refuses any other, apart from an address or a local name such as localhost.
 - STET_BEHIND_PROXY=https says that a proxy in front of it handles TLS. With no proxy, as on a local network, set it to `none`. Passwords and cookies then travel unencrypted.
-- DATA is the folder that it saves in, which has to be on a disk that lasts. After the first start, set DATA_THERE=1, so that it won't start empty if that disk is missing. Back it up with `out/backup --from FOLDER --to NEW_FOLDER`, and never with cp. Give it room for twelve times the school's data, since the store only drops overwritten rows once they're several times that. In a class with 40 assignments and no other work, a student who used up every limit took the folder to about 220 MB.
+- DATA is the folder that it saves in, which has to be on a disk that lasts. After the first start, set DATA_THERE=1, so that it won't start empty if that disk is missing. Back it up with `out/backup --from FOLDER --to NEW_FOLDER`, and never with cp. Give it room for twelve times the school's data, since the store only drops overwritten rows once they're several times that. In a class with 40 assignments and no other work, a student who used up every limit and every attempt took the folder to about 300 MB.
+- Back up before upgrading from a build without redrafts, since that build can't open the data afterward. Pages that were open have to be reloaded.
 - ADMIN_EMAIL and ADMIN_PASSWORD add an admin. Use an address that's yours, since its mail can reset the password. If no admin can sign in, a new address adds another. Any admin can demote or disable the others.
 - SMTP is the mail relay's HOST:PORT, and SMTP_LOGIN is user:password@HOST if it needs a login. MAIL_FROM is the sender's address, and SITE_URL is where a mail's links lead.
