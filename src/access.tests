@@ -70,6 +70,7 @@ fn set_up_class(name: Str) -> Customer {
     new_class(teacher_name: name, name: classes.Title.of("{name}'s class") else panic("it's short"))
   (student, leaver) = (class.enroll("student-{name}"), class.enroll("left-{name}"))
   add_work_at_each_stage(class, student, name)
+  add_redrafts(class, student)
   Customer {
     people: [class.teacher, student.client],
     refused: [(student.client, only_for_teachers)],
@@ -93,12 +94,21 @@ fn add_work_at_each_stage(class: TestClass, student: TestStudent, name: Str) {
     student.client.send(unfinished.typing(essay, "A rewrite for {name}"))
     if stage is :released {
       student.client.send(unfinished.discarding(essay, unfinished.kept(essay, student).text))
-      redraft = essay.ask_to_redraft(student)
-      class.teacher.send(redraft.withdrawing(student))
-      _ = class.teacher.send(essay.asking_everyone())
-      redraft.hand_in(student, [1, 2, 3, 4], text: text)
     }
   }
+}
+
+fn add_redrafts(class: TestClass, student: TestStudent) {
+  essays = [class.assign("Exams"), class.assign("Phones")]
+  for essay in essays {
+    essay.finish(student, own: [1, 2, 3, 4], given: [2, 2, 2, 2])
+  }
+
+  _ = class.teacher.send(essays[0].asking_everyone())
+  essays[0].next_attempt().hand_in(student, [1, 2, 3, 4])
+
+  // A call that only works once has to follow the student's last, for them to try it first.
+  class.teacher.send(essays[1].ask_to_redraft(student).withdrawing(student))
 }
 
 // This is called for each of two users, on one server.
