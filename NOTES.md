@@ -1,7 +1,7 @@
 # Notes
 
 ## Open questions
-None.
+- **Is it right that a row which is marked, but not released, has a grade and no figures?** The ticket for "Far off" gives them to each row with a grade, but they would show a teacher their student's marks before release, so they wait for it. A marked redraft's row has that redraft's grade, so it can't keep the earlier attempt's figures either, and it leaves the "Far off" count until its release.
 
 ## Rules that must always hold
 
@@ -42,6 +42,11 @@ Each of these holds for each attempt.
 - A save or a release that was meant for one attempt never lands on another, and nor do marks left unsaved on a device.
 - Judgment's charts, figures and verdicts, and the reminders of them, use first attempts only.
 
+### A teacher's list for an assignment
+- A row's grade, figures and label all come from the same attempt.
+- A row has no figure or label until that attempt is released, and its student's marks make no difference to the order or the counts until then.
+- The "Far off" count is the number of rows with that label.
+
 ### Unfinished texts
 - What I type before a hand-in, or during a rewrite or a redraft, is kept with my account. It outlasts a sign-out and a restart.
 - Once the page says that my unfinished text is saved, only I can change or remove it. It goes only when I hand it in or discard it.
@@ -75,6 +80,9 @@ Each of these holds for each attempt.
 - Handing in a redraft doesn't count toward the day's changes.
 - A handed-in redraft has a highlight on each line that isn't blank and isn't exactly one of the previous attempt's, so a line that only moved has none. Only an identical text is labeled unchanged.
 - A redraft's result shows how the teacher's level on each quality moved from the attempt before. Grades says when a grade is from a redraft, and its download doesn't.
+- In a teacher's list for an assignment, a row's grade is that of the attempt that its student is on, or of the one before until that's marked.
+- A row whose grade is released has two figures for that attempt: the student's levels added up, and their average miss, written as on Judgment. It's labeled "Far off" if any gap is two levels or more, either way. That count is shown even if it's 0.
+- The list opens sorted by name, and can be sorted by either figure, either way. Rows without one come last, and ties go by name.
 - A quality is "overrated" or "underrated" if its average gap, to the nearest tenth, is half a level or more. Otherwise it's "off both ways" if the average miss is that large, and else "well judged".
 - Charts have only released results, in the order that the assignments were set.
 - A student has one note to themselves for each class, which they can change from any released result.
