@@ -1,3 +1,4 @@
+import calls { Edit }
 import server/access_test { Customer }
 import server/scenarios { anonymous }
 import server/two_worlds
@@ -69,8 +70,9 @@ fn set_up_class(name: Str) -> Customer {
   class =
     new_class(teacher_name: name, name: classes.Title.of("{name}'s class") else panic("it's short"))
   (student, leaver) = (class.enroll("student-{name}"), class.enroll("left-{name}"))
+  classmate = class.enroll("classmate-{name}")
   add_work_at_each_stage(class, student, name)
-  add_redrafts(class, student)
+  add_redraft(class, classmate)
   Customer {
     people: [class.teacher, student.client],
     refused: [(student.client, only_for_teachers)],
@@ -80,35 +82,38 @@ fn set_up_class(name: Str) -> Customer {
   }
 }
 
-// The test takes these requests as its examples.
+// The test takes these requests as its examples. The student can only try a call that works once,
+// such as a first save of marks, if it follows all of their own. So the marking comes last.
 fn add_work_at_each_stage(class: TestClass, student: TestStudent, name: Str) {
   class.assign("A mistake").delete()
   text = work.WorkText.of("An essay for {name}") else panic("it's short")
-  for stage in work.Stage.all {
-    essay = class.assign("Zoos")
+  essays = work.Stage.all.map(stage => (stage, class.assign("Zoos")))
+  for (stage, essay) in essays {
     essay.hand_in(student, [1, 2, 3, 4], text: text)
     _ = student.client.send(essay.changing_marks([1, 2, 3, 4], [1, 2, 3, 4]))
-    if stage is not :handed_in { essay.mark(student, [2, 2, 2, 2]) }
-    if stage is :released { essay.release(student) }
+    _ = student.client.send(Server.work.change_text(class.id, essay.id, 1, Edit.of(text, text)))
     _ = essay.as_seen_by(student)
     student.client.send(unfinished.typing(essay, "A rewrite for {name}"))
     if stage is :released {
       student.client.send(unfinished.discarding(essay, unfinished.kept(essay, student).text))
     }
   }
+
+  for (stage, essay) in essays {
+    if stage is not :handed_in { essay.mark(student, [2, 2, 2, 2]) }
+    if stage is :released {
+      essay.release(student)
+      class.teacher.send(essay.ask_to_redraft(student).withdrawing(student))
+    }
+  }
 }
 
-fn add_redrafts(class: TestClass, student: TestStudent) {
-  essays = [class.assign("Exams"), class.assign("Phones")]
-  for essay in essays {
-    essay.finish(student, own: [1, 2, 3, 4], given: [2, 2, 2, 2])
-  }
-
-  _ = class.teacher.send(essays[0].asking_everyone())
-  essays[0].next_attempt().hand_in(student, [1, 2, 3, 4])
-
-  // A call that only works once has to follow the student's last, for them to try it first.
-  class.teacher.send(essays[1].ask_to_redraft(student).withdrawing(student))
+// This is a classmate's, since a redraft can only be handed in after a save of marks.
+fn add_redraft(class: TestClass, classmate: TestStudent) {
+  essay = class.assign("Exams")
+  essay.finish(classmate, own: [1, 2, 3, 4], given: [2, 2, 2, 2])
+  _ = class.teacher.send(essay.asking_everyone())
+  essay.next_attempt().hand_in(classmate, [1, 2, 3, 4])
 }
 
 // This is called for each of two users, on one server.
