@@ -3,7 +3,7 @@ import calls { Edit, Seen }
 import server/backend { User }
 import server/private_rows { Private }
 import server/store
-import ../share/marks { Grade, Level }
+import ../share/marks { Gap, Grade, Level }
 import ./access { Seat }
 import ./account
 import ./redrafts
@@ -25,6 +25,9 @@ export query work_of(
   StudentWork { student_name: account.name_of(db, student_id), attempts }
 }
 
+// A student's own marks for one attempt: their levels added up, and their gap on each quality.
+pub data Comparison { own_points: Int, gaps: List<Gap> }
+
 // How far a student has got with the attempt that they're on. `levels` are the teacher's own, and
 // empty until it's marked.
 pub data Progress {
@@ -37,6 +40,9 @@ pub data Progress {
   levels: List<Level>,
   grade: Grade?,
   standing_grade: Grade?,
+
+  // For the attempt that gives `grade`, or if there's none, `standing_grade`.
+  comparison: Comparison?,
   request: OpenRequest?,
   can_ask: Bool,
 }
@@ -55,6 +61,8 @@ export query progress(
 fn progress_of(db: State, seat: Seat, place: Place) -> Progress {
   key = db.current_attempt(place)
   hand_in = seat.hand_in(db, key)
+  grade = work.grade(db, seat, key)
+  graded = if grade is none { db.graded_attempt(place) } else { some(key) }
   Progress {
     student_id: key.2,
     name: account.name_of(db, key.2),
@@ -63,11 +71,18 @@ fn progress_of(db: State, seat: Seat, place: Place) -> Progress {
     handed_in_at: hand_in?.at,
     due: db.due(key),
     levels: seat.teacher_marks(db, key)?.sheet.levels() else [],
-    grade: work.grade(db, seat, key),
+    grade,
     standing_grade: work.standing_grade(db, seat, place),
+    comparison: if graded is some(it) { compare(db, seat, it) } else { none },
     request: work.open_request(db, seat, key),
     can_ask: redrafts.next_attempt(db, place) is not none,
   }
+}
+
+// A teacher can't see a student's marks before their release, so until then this is none.
+fn compare(db: State, seat: Seat, key: WorkKey) -> Comparison? {
+  (own, given) = (try seat.self_marks(db, key), try seat.teacher_marks(db, key))
+  Comparison { own_points: own.levels().sum(), gaps: marks.gaps(own, given.sheet) }
 }
 
 // `revision` is that of the text which the teacher read. `feedback` begins as none.

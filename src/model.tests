@@ -6,7 +6,7 @@ import ../share/history { History, Outcome }
 import ../share/marks { sheet_of, Gap, Grade, Level }
 import ./assignments { Counts }
 import ./main { play }
-import ./marking { Release }
+import ./marking { Comparison, Release }
 import ./results
 import ./roster
 import ./school { new_class, TestAssignment, TestStudent }
@@ -237,6 +237,24 @@ fn expect_results(sent: History, pieces: [Piece]) {
   })
 }
 
+// A row's grade is the last that its teacher gave, and the student's marks join it on release.
+fn Piece.expect_teachers_row(self) {
+  class = @essay.class
+  rows = class.teacher.send(Server.marking.progress(class.id, @essay.id))
+    .filter(row => row.student_id == @student.id)
+  expect rows.size == if @is_removed { 0 } else { 1 }
+  row = rows.first() else return
+  graded = @attempts.last_where(it => not it.given.is_empty())
+  expect (if row.grade is none { row.standing_grade } else { row.grade })?.points
+    == graded?.given.sum()
+  if graded is some(it) and it.is_released {
+    gaps = List<Gap>.filled_by(4, i => it.own[i] - it.given[i])
+    expect row.comparison == Comparison { own_points: it.own.sum(), gaps }
+  } else {
+    expect row.comparison is none
+  }
+}
+
 fn counts_of(pieces: [Piece]) -> Counts {
   Counts {
     missing: pieces.count(it => it.attempts[0].own.is_empty()),
@@ -252,7 +270,11 @@ fn counts_of(pieces: [Piece]) -> Counts {
 fn expect_agreement(pieces: [Piece]) {
   class = pieces[0].essay.class
   asking = Server.results.released(class.id)
-  for piece in pieces { piece.expect_each_sides_view() }
+  for piece in pieces {
+    piece.expect_each_sides_view()
+    piece.expect_teachers_row()
+  }
+
   expect_results(class.teacher.send(asking), pieces)
   for listed in class.teacher.send(Server.assignments.list(class.id)) {
     expect listed.counts
