@@ -79,6 +79,15 @@ pub fn tendency(gaps: [Gap]) -> Tendency {
   if average_distance(gaps) >= half_level { :uneven } else { :accurate }
 }
 
+const far_off_levels = 2
+
+// One gap is enough, however well the other qualities were judged.
+pub fn is_far_off(gaps: [Gap]) -> Bool {
+  claim result == any gap in gaps { gap >= 2 or gap <= -2 }
+
+  gaps.any(gap => gap.abs() >= far_off_levels)
+}
+
 test "averages are rounded to the nearest tenth" {
   expect average_gap([2, 0, 0]) == 7 and average_gap([1, 0, 0]) == 3
   expect average_gap([1, 0, 0, 0]) == 3 and average_gap([-1, 0, 0, 0]) == -3
@@ -96,6 +105,11 @@ test "a verdict changes just where the figure beside it does" {
     gaps = List<Gap>.filled_by(20, i => if i < misses { 1 } else { 0 })
     expect average_gap(gaps) == figure and tendency(gaps) == verdict
   }
+}
+
+test "it takes one gap of two levels, either way, to be far off" {
+  expect is_far_off([0, 0, 2]) and is_far_off([-2, 0, 0]) and is_far_off([5, -5])
+  expect not is_far_off([1, -1, 1, 1]) and not is_far_off([])
 }
 
 test "overrating and underrating are treated alike" (gaps: List<Gap>) {

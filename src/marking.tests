@@ -150,8 +150,9 @@ test "a teacher marks each piece in turn, and releases them together" with test_
     (bo, _) = (essay.class.enroll("Bo"), essay.class.enroll("Cy"))
     essay.hand_in(bo, [1, 1, 1, 1], text: "Bo's essay.")
     tab = essay.class.teacher.open_tab(essay.address())
-    expect tab.texts(css(".stats dt")) == ["To mark", "Marked", "Released", "Not handed in"]
-    expect tab.texts(css(".stats dd")) == ["2", "0", "0", "1"]
+    expect tab.texts(css(".stats dt"))
+      == ["To mark", "Marked", "Released", "Not handed in", "Far off"]
+    expect tab.texts(css(".stats dd")) == ["2", "0", "0", "1", "0"]
 
     tab.click("Start marking")
     tab.click("Save and mark the next")
@@ -169,7 +170,7 @@ test "a teacher marks each piece in turn, and releases them together" with test_
 
     tab.click("Release 2 results")
     tab.click("Release now")
-    expect tab.texts(css(".stats dd")) == ["0", "0", "2", "1"]
+    expect tab.texts(css(".stats dd")) == ["0", "0", "2", "1", "2"]
     tab.click("Ann")
     expect tab.texts(css(".pin"))[..2] == ["You", "Student"]
     expect ann.client.open_tab(essay.address()).texts(css(".remark"))

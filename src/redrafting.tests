@@ -157,12 +157,12 @@ test "a teacher asks one student, withdraws that and asks everyone, and each is 
     expect tab.texts(css(".status")) == ["Asked to redraft", "Marked", "Not handed in"]
     expect tab.texts(css(".attempt")) == ["2", "1", "1"]
     expect tab.texts(css(".grade")) == ["8 / 16", "12 / 16"]
-    expect tab.texts(css(".stats dd")) == ["0", "1", "0", "1", "1"]
+    expect tab.texts(css(".stats dd")) == ["0", "1", "0", "1", "1", "1"]
     expect tab.has_text(css("tbody"), "Due Mar 5, 2027, 12:00")
 
     tab.click("Withdraw request to Ann")
     expect tab.texts(css(".attempt")) == ["1", "1", "1"]
-    expect tab.texts(css(".stats dd")) == ["0", "1", "1", "1"]
+    expect tab.texts(css(".stats dd")) == ["0", "1", "1", "1", "1"]
 
     tab.click("Ask everyone to redraft")
     tab.click("Ask")
@@ -175,7 +175,7 @@ test "a teacher asks one student, withdraws that and asks everyone, and each is 
     wait(5m)  // Zoos itself is now past its due date.
     zoos.next_attempt().hand_in(ann, [3, 3, 3, 3])
     wait(5s)
-    expect tab.texts(css(".stats dd")) == ["1", "1", "0", "1"] and not tab.is_visible("Late")
+    expect tab.texts(css(".stats dd")) == ["1", "1", "0", "1", "1"] and not tab.is_visible("Late")
     expect not tab.is_visible("Withdraw request to Ann")
     expect teacher.open_tab("/").texts(css(".badge")) == ["1 to mark"]
   })

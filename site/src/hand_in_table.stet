@@ -5,6 +5,7 @@ import fields
 import locale
 import extra/data_table
 import widgets/dialog
+import ../../share/judgment
 import ../../src/marking { Progress, Release }
 import ../../src/work { Stage }
 import ./paper { LateBadge }
@@ -37,6 +38,9 @@ data Row {
   handed_in_at: Moment?,
   points: Int?,
   out_of: Int,
+  own_points: Int?,
+  miss: Int?,
+  is_far_off: Bool,
 }
 
 Row is fields.Fields
@@ -52,6 +56,9 @@ fn Row.new(progress: Progress) -> Row {
     handed_in_at: progress.handed_in_at,
     points: grade?.points,
     out_of: grade?.out_of else 0,
+    own_points: progress.comparison?.own_points,
+    miss: progress.comparison.map(it => judgment.average_distance(it.gaps)),
+    is_far_off: progress.comparison is some(it) and judgment.is_far_off(it.gaps),
   }
 }
 
@@ -86,6 +93,10 @@ pub view HandIns(class_id: Text, assignment_id: Text) {
         <dd>"{count}"</dd>
       </div>
     }
+    <div>
+      <dt>"Far off"</dt>
+      <dd>"{everyone.count(it => Row(it).is_far_off)}"</dd>
+    </div>
   </dl>
   <div class="row">
     <p class="muted">"You'll see a student's own marks once you release their result."</p>
@@ -132,6 +143,8 @@ view HandInTable(class_id: Text, assignment_id: Text, everyone: List<Progress>) 
     data_table.column("status", "Status"),
     data_table.column("handed_in_at", "Handed in", cell_class: "wide-only"),
     data_table.column("points", "Grade"),
+    data_table.column("own_points", "Gave themselves"),
+    data_table.column("miss", "Average miss"),
     data_table.actions_column("Actions", 170),
   ]
   live rows = everyone.map(progress => Row(progress))
@@ -168,6 +181,13 @@ view HandInTable(class_id: Text, assignment_id: Text, everyone: List<Progress>) 
           if student.grade is none {
             <small class="muted">" for attempt {row.attempt - 1}"</small>
           }
+        }
+        "own_points" => if row.own_points is some(points) {
+          <span class="own-points">"{points} / {row.out_of}"</span>
+        }
+        "miss" => if row.miss is some(miss) {
+          <span class="miss">{wording.tenths(miss)}</span>
+          if row.is_far_off { <div><span class="badge warning far-off">"Far off"</span></div> }
         }
         else => if row.status is :marked {
           theirs = ready_to_release(everyone).filter(release => release.student_id == row.id)
