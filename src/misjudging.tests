@@ -23,6 +23,8 @@ fn four_results() -> (TestAssignment, List<TestStudent>) {
   (zoos, [ann, bo, cy, di, ed])
 }
 
+fn names(tab: BrowserTab) -> Text { tab.texts(css(".person > :last-child")).join(" ") }
+
 // Each row's name, grade, figures and label.
 fn rows(tab: BrowserTab) -> List<Text> {
   parts = ".person > :last-child, .grade, .grade + small, .own-points, .miss, .far-off"
@@ -51,6 +53,45 @@ test "each released row has what its student gave themselves, their miss, and an
     expect rows(tab) == first_rows
     expect tab.texts(css(".stats div"))
       == ["To mark 0", "Marked 0", "Released 4", "Not handed in 1", "Far off 2"]
+  })
+}
+
+test "either figure sorts either way, with ties by name and rows without one last" {
+  play(() => {
+    (zoos, _) = four_results()
+    tab = zoos.class.teacher.open_tab(zoos.address())
+    for (heading, smallest_first, largest_first) in [
+      ("Average miss", "Cy Ann Bo Di Ed", "Di Bo Ann Cy Ed"),
+      ("Gave themselves", "Di Ann Cy Bo Ed", "Bo Ann Cy Di Ed"),
+    ] {
+      tab.click(heading)
+      expect names(tab) == smallest_first
+      tab.click(heading)
+      expect names(tab) == largest_first
+    }
+
+    tab.reload()
+    expect names(tab) == "Ann Bo Cy Di Ed"
+  })
+}
+
+test "ties go by name as the list opens, and marks that are hidden don't move a row" {
+  play(() => {
+    class = new_class()
+    zoos = class.assign("Zoos")
+    for name in ["Zed", "dee", "Bo"] {
+      zoos.finish(class.enroll(name), own: [3, 3, 3, 3], given: [2, 2, 2, 2])
+    }
+
+    (_, cy, _) = (class.enroll("Eve"), class.enroll("Cy"), class.enroll("al"))
+    zoos.hand_in(cy, [4, 4, 4, 4])
+    zoos.mark(cy, [1, 1, 1, 1])
+    tab = class.teacher.open_tab(zoos.address())
+    expect names(tab) == "al Bo Cy dee Eve Zed"
+    for heading in ["Average miss", "Average miss", "Gave themselves", "Gave themselves"] {
+      tab.click(heading)
+      expect names(tab) == "Bo dee Zed al Cy Eve"
+    }
   })
 }
 

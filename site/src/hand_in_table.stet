@@ -62,6 +62,13 @@ fn Row.new(progress: Progress) -> Row {
   }
 }
 
+// The table leaves ties in the order that it was given them.
+fn rows_by_name(everyone: [Progress]) -> List<Row> {
+  var rows = everyone.map(progress => Row(progress))
+  locale.sort_by(edit rows, row => row.name)
+  rows
+}
+
 // The unmarked work that has waited longest.
 pub fn next_to_mark(everyone: [Progress]) -> Text? {
   waiting = everyone.filter(progress => progress.stage == :handed_in)
@@ -147,7 +154,7 @@ view HandInTable(class_id: Text, assignment_id: Text, everyone: List<Progress>) 
     data_table.column("miss", "Average miss"),
     data_table.actions_column("Actions", 170),
   ]
-  live rows = everyone.map(progress => Row(progress))
+  live rows = rows_by_name(everyone)
   live table =
     data_table.table(@rows, row => row.id, @columns, default_sort: "name", is_paged: false)
   var asking: Progress? = none
