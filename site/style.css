@@ -67,9 +67,18 @@ main.flow > :is(form, .stats, .desk, .quality, .with-aside, .card, .row) { margi
 @media screen { .pin-first { max-height: 75dvh } }
 
 /* Headings wrap upward from one line, so a plain one gets the room that a sorting button has. */
-.pin-first thead :is(th, th *) { white-space: normal; vertical-align: bottom }
-.pin-first thead th > button { height: auto; padding-block: .3rem; border-block-width: 0 }
+:is(.pin-first, .hand-ins) thead :is(th, th *) { white-space: normal; vertical-align: bottom }
+:is(.pin-first, .hand-ins) thead th > button { height: auto; padding-block: .3rem; border-block-width: 0 }
 .pin-first thead th > span { display: inline-block; margin-block: .3rem }
+
+/* Equal columns would cut off dates and statuses, so each takes what it needs, and wraps if it must. */
+.hand-ins table { table-layout: auto; min-width: 0 }
+.hand-ins thead th > button { text-align: inherit }
+.hand-ins .person { min-width: 9rem; white-space: normal; overflow-wrap: anywhere }
+.hand-ins .when { display: block; min-width: 7rem; white-space: normal; text-wrap: balance }
+
+/* A phone's cards need their padding, which is where they put each heading. */
+@media (min-width: 48rem) { .hand-ins :is(th, td) + :is(th, td) { padding-inline-start: .5rem } }
 
 dialog.roomy { width: 38rem }
 .person { display: flex; gap: .6rem; align-items: center; padding-block: .25rem }

@@ -1,4 +1,5 @@
 // Who misjudged their work, in a teacher's list for an assignment.
+import calls { Edit }
 import test_tabs { css, BrowserTab }
 import time
 import server/scenarios { wait }
@@ -7,6 +8,8 @@ import ./people { invited }
 import ./roster
 import ./school { new_class, TestAssignment, TestStudent }
 import ./marking
+import ./state
+import ./account
 
 with scenarios, test_tabs
 
@@ -166,6 +169,35 @@ test "a removed student leaves the count until they're let back in, and a new as
     tab.visit(class.assign("Exams").address())
     expect rows(tab) == ["Ann", "Bo", "Cy", "Di", "Ed"]
     expect_far_off(tab, 0)
+  })
+}
+
+test "nothing is cut off on a laptop, even a due date beside the longest name" {
+  play(() => {
+    (zoos, students) = four_results()
+    _ = zoos.ask_to_redraft(students[0], due: time.parse("2027-03-05T12:00:00Z"))
+    name = state.UserName.of(each("Bo", "W".repeat(100))) else panic("it fits")
+    _ = students[1].client.send(Server.account.rename(Edit.of("Bo", name)))
+    tab = zoos.class.teacher.open_tab(zoos.address())
+    tab.resize(each(1280, 1024), 800)
+    expect tab.is_visible("Due Mar 5, 2027, 12:00 PM")
+    expect not tab.overflows_horizontally(css("html, .hand-ins, td, th > button span"))
+  })
+}
+
+test "on a phone, each figure and label is in sight beside its heading, and can be sorted by" {
+  play(() => {
+    (zoos, _) = four_results()
+    tab = zoos.class.teacher.open_tab(zoos.address())
+    tab.resize(390, 800)
+    expect rows(tab) == first_rows
+    expect not tab.overflows_horizontally(css("html, .hand-ins, td"))
+    for box in tab.bounding_boxes(css(".own-points, .miss, .far-off")) {
+      expect box.x >= 120.0 and box.x + box.width <= 390.0
+    }
+
+    tab.type("Sort by", "Average miss, descending")
+    expect names(tab) == "Di Bo Ann Cy Ed"
   })
 }
 

@@ -159,7 +159,12 @@ view HandInTable(class_id: Text, assignment_id: Text, everyone: List<Progress>) 
     data_table.table(@rows, row => row.id, @columns, default_sort: "name", is_paged: false)
   var asking: Progress? = none
 
-  <data_table.Table table={@table} label="Hand-ins" empty="Nobody has joined this class yet.">
+  <data_table.Table
+    table={@table}
+    label="Hand-ins"
+    class="hand-ins"
+    empty="Nobody has joined this class yet."
+  >
     view cell(row, field) {
       student = everyone.first_where(it => it.student_id == row.id) else return
       match field {
@@ -179,9 +184,9 @@ view HandInTable(class_id: Text, assignment_id: Text, everyone: List<Progress>) 
           }
         </span>
         "handed_in_at" => if row.handed_in_at is some(moment) {
-          "{locale.date_time(moment)}"
+          <span class="when">{locale.date_time(moment)}</span>
         } else if row.status is :asked {
-          <span class="muted">{wording.due(student.due)}</span>
+          <span class="when muted">{wording.due(student.due)}</span>
         }
         "points" => if row.points is some(points) {
           <span class="grade">"{points} / {row.out_of}"</span>
@@ -194,7 +199,9 @@ view HandInTable(class_id: Text, assignment_id: Text, everyone: List<Progress>) 
         }
         "miss" => if row.miss is some(miss) {
           <span class="miss">{wording.tenths(miss)}</span>
-          if row.is_far_off { <div><span class="badge warning far-off">"Far off"</span></div> }
+          if row.is_far_off {
+            <div><span class="badge warning far-off">"Far off"</span></div>
+          }
         }
         else => if row.status is :marked {
           theirs = ready_to_release(everyone).filter(release => release.student_id == row.id)
