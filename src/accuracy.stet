@@ -5,10 +5,10 @@
 import calls { Edit, SavedText, Seen, TextEdit }
 import server/backend { Now, Tx, User }
 import server/private_rows { Private }
-import ../share/history { History, Outcome }
-import ../share/marks { Grade, Marksheet }
+import ../share/history { History }
+import ../share/marks { Gap, Grade, Marksheet }
 import ./assignments
-import ./marking { Release }
+import ./marking { Comparison, Release }
 import ./redrafts
 import ./results
 import ./roles { Role }
@@ -137,14 +137,21 @@ spec fn has_teacher_marks_of(sent: Work, db: State, key: WorkKey) -> Bool {
     and is_grade_of(sent.grade, db, key)
 }
 
-spec fn has_gaps_of(sent: Outcome, db: State, key: WorkKey) -> Bool {
+spec fn are_gaps_of(gaps: [Gap], db: State, key: WorkKey) -> Bool {
   saved_self_marks(db, key) is some(own)
     and saved_teacher_marks(db, key) is some(given)
-    and sent.gaps.size == own.marks.size
-    and sent.gaps.size == given.sheet.marks.size
-    and every i in 0..sent.gaps.size {
-      sent.gaps[i] == own.marks[i].level - given.sheet.marks[i].level
-    }
+    and gaps.size == own.marks.size
+    and gaps.size == given.sheet.marks.size
+    and every i in 0..gaps.size { gaps[i] == own.marks[i].level - given.sheet.marks[i].level }
+}
+
+// There's none until both sets of marks are released.
+spec fn is_comparison_of(comparison: Comparison?, db: State, key: WorkKey) -> Bool {
+  own = saved_self_marks(db, key) else return comparison is none
+  if saved_teacher_marks(db, key) is none or not is_released(db, key) { return comparison is none }
+  comparison is some(sent)
+    and sent.own_points == own.marks.sum(mark => mark.level)
+    and are_gaps_of(sent.gaps, db, key)
 }
 
 // ## What's sent
@@ -232,6 +239,39 @@ pub fn progress_is_as_saved(
   marking.progress(user, db, class_id, assignment_id)
 }
 
+// A row shows `grade`, or else `standing_grade`. `attempt` stands for any attempt at all.
+pub fn figures_go_with_the_grade(
+  db: State,
+  user: User,
+  class_id: Text,
+  assignment_id: Text,
+  attempt: Int,
+) -> List<marking.Progress> {
+  claim if succeeds {
+    every sent in result {
+      key = (class_id, assignment_id, sent.student_id, attempt)
+      if sent.grade is not none {
+        if attempt == sent.attempt {
+          is_grade_of(sent.grade, db, key) and is_comparison_of(sent.comparison, db, key)
+        }
+      } else if is_latest_released(db, key) {
+        is_grade_of(sent.standing_grade, db, key) and is_comparison_of(sent.comparison, db, key)
+      }
+    }
+  }
+
+  // Nobody is shown to have misjudged work with no grade, or one that's still to be released.
+  claim if succeeds {
+    every sent in result {
+      if sent.comparison is not none {
+        if sent.grade is none { sent.standing_grade is not none } else { sent.stage == :released }
+      }
+    }
+  }
+
+  marking.progress(user, db, class_id, assignment_id)
+}
+
 pub fn listed_grades_are_as_saved(
   db: State,
   user: User,
@@ -254,7 +294,7 @@ pub fn results_are_as_saved(db: State, user: User, class_id: Text) -> History {
         first = (class_id, assignment.id, sent.student_id, 1)
         graded = (class_id, assignment.id, sent.student_id, sent.graded_attempt)
         is_released(db, first)
-          and has_gaps_of(sent, db, first)
+          and are_gaps_of(sent.gaps, db, first)
           and is_latest_released(db, graded)
           and is_grade_of(sent.grade, db, graded)
       }
