@@ -26,6 +26,8 @@ def teach_a_year():
         hers = ann("work/mine", **ids)
         assert [it["text"] for it in hers["handed_in"]] == [entry["text"]] * 3
         assert tess("marking/work_of", **ids, student_id=ann_id)["attempts"] == hers
+        [row] = tess("marking/progress", **ids)
+        assert row["comparison"] == {"own_points": 60, "gaps": [5] * 10}
     return class_id
 
 
