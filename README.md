@@ -1,6 +1,6 @@
 # Mark Yourself First
 
-Students mark their own work against a rubric before they see their teacher's marks, and learn where their judgment is off. The teacher marks blind, and then releases the result. Each student sees both sets of marks together, and charts of the qualities that they overrate or underrate, and is reminded of those when they next mark. The teacher gets the same charts for the class, and a list of grades to download. After a release they can ask for a redraft, twice at most, and the latest released attempt gives the grade. [NOTES.md](NOTES.md) has the rules and the open questions.
+Students mark their own work against a rubric before they see their teacher's marks, and learn where their judgment is off. The teacher marks blind, and then releases the result. Each student sees both sets of marks together, and charts of the qualities that they overrate or underrate, and is reminded of those when they next mark. The teacher gets the same charts for the class, and a list of grades to download, and each assignment's list shows who misjudged their released work. After a release they can ask for a redraft, twice at most, and the latest released attempt gives the grade. [NOTES.md](NOTES.md) has the rules and the open questions.
 
 ## Starting it
 
@@ -46,6 +46,7 @@ For the ten mutations and seven queries that save or send work and requests (src
 - For each of their attempts, a student gets their own saved text and marks, and their teacher that text and the teacher's marks. From release on, each gets the other's marks too. A handed-in redraft comes with its request's due date, and never the assignment's.
 - The grade that either is sent is the teacher's saved levels for that piece of work added up, out of the top level on every quality.
 - An assignment's grade, in a student's list and in the results that Grades is drawn from, is that of their latest released attempt.
+- In a teacher's list for an assignment, a student's own points and gaps are the saved ones of the attempt that gives their row's grade. They're sent once that attempt is released, and not before.
 - The gaps that Judgment is drawn from are the first attempt's: that student's saved levels minus the teacher's, quality by quality. The results have every student and assignment with a release that their reader may see, and nothing unreleased.
 - A save leaves an unfinished text as it was typed or as it was, and is refused if it would replace one that its device hadn't seen. A hand-in or a discard clears it only if it's the very text that they name.
 - A student gets their unfinished text as it was saved, whatever has become of its class or assignment. Their list has each one that isn't blank, nobody else's, and no title from a class that they aren't in.
@@ -56,6 +57,7 @@ For accounts (src/people.stet):
 For the sums that the page does on those results (share/):
 - An average gap or miss is the nearest tenth, and a percentage the nearest whole number.
 - A quality is called overrated, underrated, off both ways or well judged exactly as NOTES.md says. Nobody is told of a habit that they've never shown, or that they judge well when every mark missed.
+- Gaps are called far off just when one of them is two levels or more, in either direction.
 - An overall grade adds up that student's results, and nobody else's.
 - A line counts as changed just when it isn't blank and isn't one of the other text's, and a level's move is the later one minus the earlier. Giving those the right two attempts is only tested.
 
@@ -72,6 +74,7 @@ At every change, and with no proof: that only someone with a teacher's role star
 - That a change that's allowed is accepted, and that each result is listed once and in order. src/model.tests compares the server with a plain model on generated steps.
 - That the page sends what was entered and the revision that it showed, gives those sums the right results, and shows their answers in each figure, list and chart.
 - That each list counts a student once, that asking everyone skips removed students and gives the right number, and which text a redraft starts from (src/redrafts.tests, src/redrafting.tests).
+- That an assignment's list draws each row's figures and label beside the grade that they go with, counts the labels, sorts by the figures, and fits a laptop and a phone (src/misjudging.tests).
 - That the page names the attempt that it showed, and never fills in a draft from another (src/redrafting.tests).
 - That work from before redrafts opens as attempt 1 (test/upgrade.py, on a folder that the earlier build saved).
 - That a draft's marks stay with the qualities and the text that they were chosen for, and that a draft lasts and can be found (src/changed_rubric.tests, src/marking.tests, src/unsaved.tests).
