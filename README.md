@@ -25,34 +25,36 @@ For every change that the server can save (`State.rules`, in src/state.stet):
 - Only a student hands in their work and chooses their marks, and neither is first saved without the other. Only they write their note to themselves.
 - Only its author changes an unfinished text, and only a student's own saves count toward their limits.
 - Only the class's teacher changes its rubric, sets its assignments, removes its students or lets them back in, marks and releases. Unmarked work can't be released.
-- A changed text gets a later revision, and the time of that change. Nothing else moves a hand-in's time or revision, and all three are fixed once it's marked.
+- Changing a handed-in text gives it a higher revision number, and the time of that change. Nothing else moves that number or time, and the text can't change once it's marked.
 - Work is never deleted, and nor is its assignment.
 - Saved marks have one of the rubric's levels for each quality, and those qualities and levels don't change once there's work.
 
-For seven queries and eight mutations that touch marks, texts or students' notes, and for deleting an assignment, changing a rubric, removing a student, asking for redrafts and withdrawing a request (src/secrecy.stet):
+For the calls that read or save marks, texts or students' notes, and those that delete an assignment, change a rubric, remove a student, or ask for a redraft or withdraw that (src/secrecy.stet). The list of a student's unfinished texts isn't one of them, and has its own rule further down.
 - Before an attempt's release, one side's marks for it make no difference to what the other side is sent, including any refusal.
 - A piece of work's marks and text make no difference to what's sent to anyone but its student and their teacher, nor to those two while the student is removed.
 - A student's note to themselves, and whether they have one, makes no difference to what anyone else is sent.
 - Nor does their unfinished text, whether they have one, or how often they've saved.
-- What's hidden from someone also makes no difference to what their mutations save.
+- What's hidden from someone also makes no difference to what their calls save.
 - Saving marks, a text or a note puts nothing of them in any row but their own. Other rows only show that work was handed in, rewritten or marked, apart from the student's own count of saves, and the unfinished text that a hand-in clears.
 - Saving or discarding an unfinished text changes nothing else but the count of saves, so it's never a hand-in.
 
-For the ten mutations and seven queries that save or send work and requests (src/accuracy.stet):
-- A text or a set of marks that's accepted is saved as it was given. A teacher's marks are only accepted if they name the text's current revision, and a hand-in if it names the rubric's current qualities and levels.
+For the calls that save or send work and requests (src/accuracy.stet):
+- A handed-in text or a set of marks that's accepted is saved as it was given.
+- A teacher's marks are only accepted if they name the text's current revision, and a hand-in if it names the rubric's current qualities and levels. The page fills those in, so it isn't proved that the teacher has read that text, or the student that rubric.
 - A hand-in, a change of text and either side's marks change only the attempt that they name.
 - Asking and withdrawing change nothing but requests, so they touch no unfinished text. A request is saved with its due date, and asking everyone leaves out nobody who can be asked.
-- A release opens just the attempts that were chosen, and only if it names the teacher's saved levels, which it doesn't change.
+- A release opens just the attempts that were chosen, and changes none of the teacher's marks. It's refused unless it names their saved levels, but their notes and comment aren't compared.
 - For each of their attempts, a student gets their own saved text and marks, and their teacher that text and the teacher's marks. From release on, each gets the other's marks too. A handed-in redraft comes with its request's due date, and never the assignment's.
 - The grade that either is sent is the teacher's saved levels for that piece of work added up, out of the top level on every quality.
 - An assignment's grade, in a student's list and in the results that Grades is drawn from, is that of their latest released attempt.
-- In a teacher's list for an assignment, a student's own points and gaps are the saved ones of the attempt that gives their row's grade. They're sent once that attempt is released, and not before.
+- In a teacher's list for an assignment, what a student gave themselves and their gaps come from the same attempt as their row's grade. They're sent once that attempt is released, and not before.
 - The gaps that Judgment is drawn from are the first attempt's: that student's saved levels minus the teacher's, quality by quality. The results have every student and assignment with a release that their reader may see, and nothing unreleased.
-- A save leaves an unfinished text as it was typed or as it was, and is refused if it would replace one that its device hadn't seen. A hand-in or a discard clears it only if it's the very text that they name.
+- Saving an unfinished text either stores just what was typed or changes nothing, and is refused if it would replace a text that its device hadn't seen. That it does get stored is only tested.
+- Handing in or discarding a text clears the unfinished one only if the two are the same.
 - A student gets their unfinished text as it was saved, whatever has become of its class or assignment. Their list has each one that isn't blank, nobody else's, and no title from a class that they aren't in.
 
 For accounts (src/people.stet):
-- Only an admin can disable or enable an account, or withdraw a disabled invitation. No other export can do those.
+- The calls that disable or enable an account, or withdraw a disabled invitation, refuse anyone but an admin. It's only tested that an invitation doesn't enable an account, and that a teacher can't give out roles.
 
 For the sums that the page does on those results (share/):
 - An average gap or miss is the nearest tenth, and a percentage the nearest whole number.
@@ -64,16 +66,16 @@ For the sums that the page does on those results (share/):
 ### Where the proofs stop
 - They take Stet's store and its sign-in on trust, and say nothing of a call that panics, or of how long one takes.
 - The rules cover changes, so they don't test rows that an earlier release or a backup left.
-- src/secrecy.stet and src/accuracy.stet cover only the exports that they name, so a new one needs its own proofs. The compiler stops any other from opening a hidden row or making one to compare with it, but not from comparing two saved rows, or from copying what its own caller may see.
-- They end at an export's result or a sum's answer. Nothing that the page sends, draws or stores is proved.
+- src/secrecy.stet and src/accuracy.stet cover only the calls that they name, so a new one needs its own proofs. The compiler stops any other from opening a hidden row or making one to compare with it, but not from comparing two saved rows, or from copying what its own caller may see.
+- They end at the server's reply or a sum's answer. Nothing that the page sends, draws or stores is proved.
 
 ## What's checked at run time
 At every change, and with no proof: that only someone with a teacher's role starts or changes a class, and that only staff set someone else's name.
 
 ## What's only tested
-- That a change that's allowed is accepted, and that each result is listed once and in order. src/model.tests compares the server with a plain model on generated steps.
+- That a change that's allowed is accepted, and that each result is listed once and in order, so that no grade counts twice. src/model.tests compares the server with a plain model on generated steps.
 - That the page sends what was entered and the revision that it showed, gives those sums the right results, and shows their answers in each figure, list and chart.
-- That each list counts a student once, that asking everyone skips removed students and gives the right number, and which text a redraft starts from (src/redrafts.tests, src/redrafting.tests).
+- That each list counts a student once, that a student is shown an open request and its due date, that asking everyone skips removed students and gives the right number, and which text a redraft starts from (src/redrafts.tests, src/redrafting.tests).
 - That an assignment's list draws each row's figures and label beside the grade that they go with, counts the labels, sorts by the figures, and fits a laptop and a phone (src/misjudging.tests).
 - That the page names the attempt that it showed, and never fills in a draft from another (src/redrafting.tests).
 - That work from before redrafts opens as attempt 1 (test/upgrade.py, on a folder that the earlier build saved).
