@@ -161,6 +161,36 @@ test "handing in just after typing leaves no unfinished text, whatever the netwo
   })
 }
 
+test "words that are put back while a slip's save is unanswered aren't called saved until they are" {
+  set_time_limit(2m)
+  play(() => {
+    (essay, ann, laptop) = begin_writing(false)
+    laptop.type("Your work", "Whole essay")
+    wait(5s)
+
+    (slip, does_arrive) = (each("", "x"), each(true, false))
+    laptop.set_network(if does_arrive { :late_request(5s) } else { :lost_request(100) })
+    laptop.type("Your work", slip)
+    wait(4s)
+    laptop.set_network(:offline)
+    wait(10s)
+    expect kept(essay, ann).text == if does_arrive { slip } else { "Whole essay" }
+
+    laptop.type("Your work", "Whole essay")
+    wait(1m)
+    expect laptop.texts(css(".save-status")) == [not_saved]
+    laptop.click("Sign out")
+    wait(3s)
+    expect laptop.is_visible("Erase and sign out")
+    laptop.click(css("dialog button", text: "Cancel"))
+
+    laptop.set_network(:ok)
+    wait(5s)
+    expect laptop.texts(css(".save-status")) == [saved]
+    expect on_device("phone", "Ann", essay.address()).value("Your work") == "Whole essay"
+  })
+}
+
 test "the later of two devices is shown both texts, and the one that's chosen is kept" {
   set_time_limit(5m)
   play(() => {
