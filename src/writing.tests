@@ -1,6 +1,7 @@
 // A student writes on the page, which keeps their unfinished text with their account.
 import calls { Edit }
-import test_tabs { css, open_tab, BrowserTab, TabStorageArea }
+import test_server { NetworkMode }
+import test_tabs { becomes_true, css, open_tab, BrowserTab, TabStorageArea }
 import time
 import server/scenarios { kill, start, wait }
 import ../share/rubric { Quality, Rubric }
@@ -189,6 +190,60 @@ test "words that are put back while a slip's save is unanswered aren't called sa
     expect laptop.texts(css(".save-status")) == [saved]
     expect on_device("phone", "Ann", essay.address()).value("Your work") == "Whole essay"
   })
+}
+
+// With so few, the typing often comes back to a text that was saved before.
+table Words | text: Str {
+  essay     | "Whole essay"
+  nothing   | ""
+  slip      | "x"
+}
+
+type SaveFault = lost_request | lost_reply | late_request | late_reply | repeat
+type Pause = Int where 2 <= it <= 9
+
+// She types, and that save meets a fault. She types again after the pause, perhaps in an outage.
+data Spell { first: Words, fault: SaveFault, pause: Pause, is_cut_off: Bool, second: Words }
+type Spells = List<Spell> where 1 <= it.size <= 4
+
+test "whenever the page says that a text is saved, the account has just those words" (
+  is_rewrite: Bool,
+  spells: Spells,
+) {
+  set_time_limit(5m)
+  play(() => {
+    (essay, ann, laptop) = begin_writing(is_rewrite)
+    laptop.type("Your work", Words.essay.text)
+    wait(5s)
+    for spell in spells {
+      mode: NetworkMode = match spell.fault {
+        :lost_request => :lost_request(100)
+        :lost_reply => :lost_reply(100)
+        :late_request => :late_request(5s)
+        :late_reply => :late_reply(5s)
+        :repeat => :repeat(5s)
+      }
+
+      laptop.set_network(mode, optional: true)
+      laptop.type("Your work", spell.first.text)
+      watch_status(laptop, essay, ann, spell.pause)
+      if spell.is_cut_off { laptop.set_network(:offline) }
+      laptop.type("Your work", spell.second.text)
+      watch_status(laptop, essay, ann, 6)
+
+      laptop.set_network(:ok)
+      watch_status(laptop, essay, ann, 6)
+      expect becomes_true(1m, () => laptop.is_visible(saved))
+      expect kept(essay, ann).text == spell.second.text
+    }
+  })
+}
+
+fn watch_status(tab: BrowserTab, essay: TestAssignment, student: TestStudent, seconds: Int) {
+  for _ in 0..seconds {
+    if tab.is_visible(saved) { expect kept(essay, student).text == tab.value("Your work") }
+    wait(1s)
+  }
 }
 
 test "the later of two devices is shown both texts, and the one that's chosen is kept" {
