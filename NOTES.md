@@ -49,6 +49,7 @@ Each of these holds for each attempt.
 
 ### Unfinished texts
 - What I type before a hand-in, or during a rewrite or a redraft, is kept with my account. It outlasts a sign-out and a restart.
+- When the page says that my text is saved, my account has just those words, unless I've since changed them somewhere else.
 - Once the page says that my unfinished text is saved, only I can change or remove it. It goes only when I hand it in or discard it.
 - My unfinished text makes no difference to anything that anyone else sees or can do, even my teacher or an admin.
 - It isn't a hand-in. It changes no handed-in text, time or revision, doesn't fix the rubric, and doesn't stop its assignment being deleted.

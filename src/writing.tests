@@ -199,7 +199,21 @@ table Words | text: Str {
   slip      | "x"
 }
 
-type SaveFault = lost_request | lost_reply | late_request | late_reply | repeat
+type SaveFault = lost_request | lost_reply | late_request | late_reply | repeat | lost_refresh
+
+fn SaveFault.begin(self, tab: BrowserTab) {
+  mode: NetworkMode = match self {
+    :lost_request | :lost_refresh => :lost_request(100)
+    :lost_reply => :lost_reply(100)
+    :late_request => :late_request(5s)
+    :late_reply => :late_reply(5s)
+    :repeat => :repeat(5s)
+  }
+
+  call = if self is :lost_refresh { "unfinished/mine" } else { "unfinished/write" }
+  tab.set_network(mode, only: call, optional: true)
+}
+
 type Pause = Int where 2 <= it <= 9
 
 // She types, and that save meets a fault. She types again after the pause, perhaps in an outage.
@@ -216,15 +230,7 @@ test "whenever the page says that a text is saved, the account has just those wo
     laptop.type("Your work", Words.essay.text)
     wait(5s)
     for spell in spells {
-      mode: NetworkMode = match spell.fault {
-        :lost_request => :lost_request(100)
-        :lost_reply => :lost_reply(100)
-        :late_request => :late_request(5s)
-        :late_reply => :late_reply(5s)
-        :repeat => :repeat(5s)
-      }
-
-      laptop.set_network(mode, optional: true)
+      spell.fault.begin(laptop)
       laptop.type("Your work", spell.first.text)
       watch_status(laptop, essay, ann, spell.pause)
       if spell.is_cut_off { laptop.set_network(:offline) }
@@ -321,6 +327,17 @@ test "a text that's too long stays in its field, and is saved once it's cut" {
     laptop.press_in("Your work", "backspace")
     wait(5s)
     expect laptop.is_visible(saved) and kept(essay, ann).text.size == 50_000
+  })
+}
+
+test "a rewrite that's typed back to the handed-in text leaves nothing to save or discard" {
+  play(() => {
+    (_, ann, laptop) = begin_writing(true)
+    laptop.type("Your work", "My essay.x")
+    laptop.press("backspace")
+    wait(5s)
+    expect laptop.is_visible("Cancel") and not laptop.is_visible("Saving…")
+    expect ann.client.send(Server.unfinished.list()).is_empty()
   })
 }
 
