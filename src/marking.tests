@@ -3,7 +3,7 @@ import test_tabs { css }
 import time
 import server/scenarios { wait }
 import ../share/marks { sheet_of }
-import ./account { signed_in }
+import ./account { sign_in_by_form, signed_in }
 import ./main { play }
 import ./school { choose, new_class, one_hand_in }
 
@@ -202,10 +202,42 @@ test "a teacher is stopped once if the text changes while they're marking it" wi
     _ = ann.client.send(essay.changing_text("Quite different."))
     wait(5s)
     tab.click("Save marks")
-    expect tab.is_visible("Quite different.") and tab.has_text(css("body"), "has changed since")
+    expect tab.is_visible("Quite different.") and tab.has_text(css("main"), text_changed)
     expect essay.as_seen_by(ann).stage is :handed_in
     tab.click("Save marks")
     expect essay.as_seen_by(ann).stage is :marked
+  })
+}
+
+const text_changed = "The student has changed their text."
+
+test "a teacher who signs in again is stopped once if the text changed while their page was hidden"
+    with test_tabs {
+  set_time_limit(2m)
+  play(() => {
+    (essay, ann) = one_hand_in([4, 3, 2, 1])
+    tab = essay.class.teacher.open_tab("{essay.address()}/{ann.id}")
+    choose(tab, [4, 4, 4, 4])
+    tab.type("Note on Style", "Vivid.")
+    tab.type("Overall comment (optional)", "Lovely.")
+    wait(35m)
+    (anns_phone, is_changed) = (signed_in("Ann"), each(true, false))
+    if is_changed {
+      _ = anns_phone.send(essay.changing_text("Quite another text"))
+    }
+
+    sign_in_by_form(tab, "Tess", "a-password")
+    tab.click("Save marks")
+    if is_changed {
+      expect anns_phone.send(Server.work.mine(essay.class.id, essay.id)).handed_in[0].stage
+        is :handed_in
+      expect tab.has_text(css("main"), text_changed) and tab.is_visible("Quite another text")
+      expect tab.count(css("input:checked")) == 4 and tab.value("Note on Style") == "Vivid."
+      expect tab.value("Overall comment (optional)") == "Lovely."
+      tab.click("Save marks")
+    }
+
+    expect tab.texts(css(".status, .grade")) == ["Marked", "16 / 16"]
   })
 }
 
