@@ -1,11 +1,13 @@
+import calls { Edit }
 import tasks
-import test_tabs { css }
+import test_tabs { becomes_true, css, BrowserTab }
 import time
-import server/scenarios { wait }
+import server/scenarios { kill, start, wait }
 import ../share/marks { sheet_of }
 import ./account { sign_in_by_form, signed_in }
 import ./main { play }
-import ./school { choose, new_class, one_hand_in }
+import ./school { choose, end_sessions, new_class, one_hand_in }
+import ./work { WorkText }
 
 with scenarios
 
@@ -238,6 +240,85 @@ test "a teacher who signs in again is stopped once if the text changed while the
     }
 
     expect tab.texts(css(".status, .grade")) == ["Marked", "16 / 16"]
+  })
+}
+
+// What may come between a teacher's page and the student's change. The page stays open.
+type Interruption = nothing | signed_out | offline | failed_save | lagging | other_tab | restart
+type Press = no_press | click | double_click
+data Round { interruption: Interruption, is_text_changed: Bool, press: Press }
+type Rounds = List<Round> where it.size <= 4
+
+fn Interruption.begin(self, tab: BrowserTab, teacher_id: Str) {
+  match self {
+    :nothing | :restart => {}
+    :signed_out => {
+      end_sessions(teacher_id)
+      tab.click(css("h1"))
+      expect becomes_true(2m, () => tab.is_visible("Your session has ended."))
+    }
+    :offline => tab.set_network(:offline)
+    :failed_save => {
+      tab.set_network(:offline)
+      tab.click("Save marks")
+      wait(40s)
+    }
+    :lagging => tab.set_network(:lost_request(100), only: "marking/work_of", optional: true)
+    :other_tab => tab.hide()
+  }
+}
+
+fn Interruption.end(self, tab: BrowserTab) {
+  match self {
+    :nothing => {}
+    :lagging => return tab.set_network(:ok)  // The press comes before the page has the new text.
+    :signed_out => sign_in_by_form(tab, "Tess", "a-password")
+    :offline | :failed_save => tab.set_network(:ok)
+    :other_tab => tab.show()
+    :restart => {
+      kill()
+      start([])
+    }
+  }
+
+  wait(10s)
+}
+
+test "a press saves marks just when the teacher began them for that text, or has been told of it" (
+  rounds: Rounds,
+) with test_tabs {
+  set_time_limit(5m)
+  play(() => {
+    (essay, ann) = one_hand_in([4, 3, 2, 1])
+    tab = essay.class.teacher.open_tab("{essay.address()}/{ann.id}")
+    choose(tab, [4, 4, 4, 4])
+    tab.type("Overall comment (optional)", "Lovely.")
+    var text: WorkText = "My essay.", known = text
+    last = Round { interruption: :nothing, is_text_changed: false, press: :click }
+    for i, round in rounds + [last, last] {
+      round.interruption.begin(tab, essay.class.teacher_id)
+      if round.is_text_changed {
+        change = Edit.of(text, WorkText.of("Essay {i}.") else panic("it fits"))
+        text = ann.client.send(Server.work.change_text(essay.class.id, essay.id, 1, change))
+      }
+
+      round.interruption.end(tab)
+      match round.press {
+        :no_press => continue
+        :click => tab.click("Save marks")
+        :double_click => tab.double_click("Save marks")
+      }
+
+      wait(5s)
+      expect (essay.as_seen_by(ann).stage is :marked) == (text == known)
+      if text == known { break }
+      expect tab.has_text(css("main"), text_changed) and tab.is_visible(text)
+      expect tab.is_visible("Grade: 16 / 16")
+        and tab.value("Overall comment (optional)") == "Lovely."
+      known = text
+    }
+
+    expect tab.texts(css(".grade")) == ["16 / 16"]
   })
 }
 

@@ -3,6 +3,7 @@ import calls { Edit, ExportCall, Seen }
 import test_tabs { BrowserTab }
 import server/scenarios { TestClient }
 import ../share/marks { sheet_of, Level }
+import ./account { signed_in }
 import ./classes
 import ./marking { Release }
 import ./people { invited }
@@ -11,13 +12,13 @@ import ./templates
 import ./work { Entry, Feedback, OpenRequest, Work, WorkText }
 import ./assignments
 
-pub data TestClass { id: Text, code: Text, teacher: TestClient }
+pub data TestClass { id: Text, code: Text, teacher: TestClient, teacher_id: Text }
 
 // Its rubric has four levels, and the qualities Argument, Evidence, Structure and Style.
 pub fn new_class(teacher_name: Str = "Tess", name: classes.Title = "English") -> TestClass {
-  (teacher, _) = invited(teacher_name, :teacher)
+  (teacher, teacher_id) = invited(teacher_name, :teacher)
   id = teacher.send(Server.classes.start(name, templates.essay))
-  TestClass { id, code: teacher.send(Server.classes.code_to_join(id)), teacher }
+  TestClass { id, code: teacher.send(Server.classes.code_to_join(id)), teacher, teacher_id }
 }
 
 pub data TestStudent { id: Text, client: TestClient }
@@ -26,6 +27,12 @@ pub fn TestClass.enroll(self, name: Str) -> TestStudent {
   (client, id) = invited(name)
   _ = client.send(Server.classes.join(@code))
   TestStudent { id, client }
+}
+
+// Ends each of that person's sign-ins at once, as 30 idle minutes would.
+pub fn end_sessions(user_id: Str) {
+  admin = signed_in("admin")
+  for is_disabled in [true, false] { admin.send(Server.people.set_disabled(user_id, is_disabled)) }
 }
 
 // Its steps are all for one attempt.

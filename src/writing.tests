@@ -11,7 +11,7 @@ import ./main { play }
 import ./people
 import ./roster
 import ./rubrics
-import ./school { choose, new_class, TestAssignment, TestStudent }
+import ./school { choose, end_sessions, new_class, TestAssignment, TestStudent }
 import ./state
 import ./templates
 import ./unfinished { kept }
@@ -34,19 +34,12 @@ fn begin_writing(is_rewrite: Bool) -> (TestAssignment, TestStudent, BrowserTab) 
   (essay, ann, laptop)
 }
 
-fn end_sessions(student: TestStudent) {
-  admin = signed_in("admin")
-  for is_disabled in [true, false] {
-    admin.send(Server.people.set_disabled(student.id, is_disabled))
-  }
-}
-
 test "half an essay is still there after its sign-in has ended and the page is reloaded" {
   play(() => {
     (_, ann, laptop) = begin_writing(false)
     laptop.type("Your work", "Half an essay")
     wait(5s)
-    end_sessions(ann)
+    end_sessions(ann.id)
     laptop.reload()
     sign_in_by_form(laptop, "Ann", "a-password")
     expect laptop.value("Your work") == "Half an essay"
@@ -68,7 +61,7 @@ test "however a student leaves a text or a rewrite, it's on another device after
       }
       :close => laptop.close()
       :link => laptop.click("Classes")
-      :session_end => end_sessions(ann)
+      :session_end => end_sessions(ann.id)
     }
 
     kill()
@@ -414,7 +407,7 @@ test "typing that hadn't reached the server isn't shown to the next person, or s
     bo = essay.class.enroll("Bo")
     laptop.set_network(:offline)
     laptop.type("Your work", "Zoos are arks.")
-    end_sessions(ann)
+    end_sessions(ann.id)
     laptop.set_network(:ok)
     wait(10s)
     sign_in_by_form(laptop, "Bo", "a-password")
