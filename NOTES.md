@@ -24,6 +24,7 @@ Each of these holds for each attempt.
 - Only my teacher can mark my work and release the result, and they can't release it unmarked.
 - Once my result is released, my marks never change. Nor do my teacher's, even to mend a slip, and the release is never taken back.
 - The text that my teacher marked is the text that's kept.
+- Marks that a teacher began for one text are never saved for another until they've been told that it changed.
 - The time of my hand-in is when its text was last saved, so it's fixed once the work is marked.
 - Every set of marks has one of the rubric's levels for each of its qualities.
 - All of a class's assignments share its rubric, whose qualities and levels don't change once work has been handed in.
@@ -62,7 +63,7 @@ Each of these holds for each attempt.
 - A student's overall grade covers only their released results, so missing work doesn't count as zero.
 - Anyone can change their name, so the roster and the list of grades also have each student's confirmed address.
 - A student can change their text until it's marked, and their marks until release. They're told when it has been marked.
-- If a text changes while its teacher is marking it, their next save is stopped once. If they had left the screen, their draft is listed for them to read, and they mark again.
+- If a text changes while its teacher is marking it, their next save is stopped once, and says that the student has changed their text. Their levels, notes and comment stay, even if they've had to sign in again. If they had left the screen, their draft is listed for them to read, and they mark again.
 - A text can have up to 50,000 characters. So can an unfinished one, which saves itself within five seconds of typing.
 - If two devices change an unfinished text, the later one is shown both, and chooses. The choice is brought into sight.
 - A student can still find, copy and discard an unfinished text once its assignment is deleted, their work is marked or they're removed.

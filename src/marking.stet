@@ -105,7 +105,7 @@ export mutation save(
 
   revision.check_unchanged(
     hand_in.revision,
-    message: "The student has just changed their text. Read it again before you save.",
+    message: "The student has changed their text. Read it again before you save.",
   )
   Feedback { sheet, comment } = feedback.over(work.feedback(db, seat, key))
     else fail calls.invalid("Marks can be changed, but not taken away.")

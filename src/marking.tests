@@ -11,6 +11,8 @@ import ./work { WorkText }
 
 with scenarios
 
+const text_changed = "The student has changed their text."
+
 test "each side gets the other's marks at release, and not before" {
   play(() => {
     (essay, ann) = one_hand_in([4, 3, 2, 1])
@@ -51,8 +53,7 @@ test "marks are refused if they don't fit, or if the text or the marks have chan
 
     by_old_text = essay.marking(ann, [2, 2, 2, 2])
     _ = ann.client.send(essay.changing_text("Better."))
-    expect essay.class.teacher.send(by_old_text) fails e
-      and e.message.contains("has just changed their text")
+    expect essay.class.teacher.send(by_old_text) fails e and e.message.contains(text_changed)
 
     on_laptop = essay.marking(ann, [2, 2, 2, 2])
     essay.mark(ann, [3, 3, 3, 3])
@@ -211,8 +212,6 @@ test "a teacher is stopped once if the text changes while they're marking it" wi
   })
 }
 
-const text_changed = "The student has changed their text."
-
 test "a teacher who signs in again is stopped once if the text changed while their page was hidden"
     with test_tabs {
   set_time_limit(2m)
@@ -240,6 +239,19 @@ test "a teacher who signs in again is stopped once if the text changed while the
     }
 
     expect tab.texts(css(".status, .grade")) == ["Marked", "16 / 16"]
+  })
+}
+
+test "a stop that came while the teacher was away is still there when they sign in" with test_tabs {
+  play(() => {
+    (essay, ann) = one_hand_in([4, 3, 2, 1])
+    tab = essay.class.teacher.open_tab("{essay.address()}/{ann.id}")
+    choose(tab, [4, 4, 4, 4])
+    _ = ann.client.send(essay.changing_text("Quite different."))
+    tab.click("Save marks")
+    Interruption.signed_out.begin(tab, essay.class.teacher_id)
+    Interruption.signed_out.end(tab)
+    expect tab.has_text(css("main"), text_changed)
   })
 }
 

@@ -1,5 +1,5 @@
 // Where a teacher reads and marks one student's work, and later sees how the two sets compare.
-import calls
+import calls { Edit, Seen }
 import drafts
 import editing { Draft }
 import router
@@ -9,7 +9,7 @@ import ../../share/rubric { Rubric }
 import ../../src/assignments
 import ../../src/marking { Progress }
 import ../../src/rubrics
-import ../../src/work { Work }
+import ../../src/work { Feedback, Work }
 import ./class_layout { ClassLayout }
 import ./hand_in_table
 import ./levels { MarkFields }
@@ -94,17 +94,34 @@ view MarkingForm(
   work: Work,
   next_id: Text?,
 ) {
-  live decision = calls.deciding_on(work.revision)
   var draft = Draft.of(work.feedback).preset((edit feedback) => if work.feedback is none {
     feedback.switch(true)
     levels.start_afresh(edit feedback.sheet, rubric)
   })
 
-  // `decision` only knows of a change while this is open. So each text has a draft of its own, and
-  // one for an earlier text is listed, and not filled in.
+  // The latest text that the teacher knows of. calls.deciding_on would take a change that comes
+  // with a sign-in for their own.
+  var told_of = work.revision
+
+  // That's forgotten when this closes. So each text has a draft of its own, and one for an earlier
+  // text is listed, and not filled in.
   var first_read = work.revision
   live has_earlier_draft = any revision in 1..@first_read {
     drafts.exists(draft_name(work.attempt, revision))
+  }
+
+  // The server refuses marks for an earlier text, and that refusal is what tells the teacher.
+  fn save(feedback: Edit<Feedback?>) {
+    seen = Seen.of(min(@told_of, work.revision))
+    _ = await Server.marking.save(class_id, id, student_id, work.attempt, seen, feedback) catch error {
+      if error.code == "changed_elsewhere" {
+        // The screen may not have the new text yet.
+        theirs = await Server.marking.work_of(class_id, id, student_id) catch _ { fail error }
+        @told_of = theirs.attempts.handed_in[work.attempt - 1].revision
+      }
+
+      fail error
+    }
   }
 
   <form
@@ -112,7 +129,7 @@ view MarkingForm(
     edits={edit @draft}
     key="{student_id}/{work.attempt}"
     on.submit={
-      await Server.marking.save(class_id, id, student_id, work.attempt, @decision.seen, form)
+      await save(form)
       toasts.show("Marks saved. They stay hidden until you release them.", kind: :success)
       match next_id {
         some(next) => router.push("/classes/{class_id}/assignments/{id}/{next}")
