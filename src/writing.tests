@@ -323,6 +323,30 @@ test "a text that's too long stays in its field, and is saved once it's cut" {
   })
 }
 
+test "a text that's too long is only discarded after a question, from its field or another screen" {
+  set_time_limit(2m)
+  play(() => {
+    (essay, ann, laptop) = begin_writing(false)
+    laptop.type("Your work", "Saved start. ")
+    wait(5s)
+    laptop.paste("Your work", "a".repeat(50_000))
+    wait(5s)
+    has_left = each(false, true)
+    if has_left { laptop.click("Classes") }
+    laptop.click("Discard")
+    laptop.click("Keep it")
+    shown = if has_left { laptop.texts(css("blockquote"))[0] } else { laptop.value("Your work") }
+    expect shown.size == 50_013
+
+    laptop.click("Discard")
+    laptop.click("Discard it")
+    expect not laptop.is_visible("Discard")
+    if has_left { laptop.click("Zoos") }
+    expect laptop.value("Your work") == "Saved start. " and laptop.is_visible(saved)
+    expect kept(essay, ann).text == "Saved start. "
+  })
+}
+
 test "a rewrite that's typed back to the handed-in text leaves nothing to save or discard" {
   play(() => {
     (_, ann, laptop) = begin_writing(true)
@@ -505,6 +529,25 @@ test "words that are typed just as the assignment is deleted aren't lost" {
       laptop.click("Sign out")
       expect laptop.is_visible("Erase and sign out")
     }
+  })
+}
+
+test "a text that was typed offline for a deleted assignment is only discarded after a question" {
+  play(() => {
+    (essay, _, laptop) = begin_writing(false)
+    laptop.set_network(:offline)
+    laptop.type("Your work", "Whole essay")
+    essay.delete()
+    laptop.set_network(:ok)
+    wait(10s)
+    laptop.click("Discard")
+    laptop.click("Keep it")
+    expect laptop.is_visible("Whole essay")
+    expect laptop.texts(css("#notices")).all(notice => notice.is_blank())
+
+    laptop.click("Discard")
+    laptop.click("Discard it")
+    expect not laptop.screen().contains("Whole essay") and not may_have(laptop, "Whole essay")
   })
 }
 
