@@ -574,3 +574,54 @@ test "a device that was offline can keep its words after another has handed in o
     expect kept(essay, ann).text == "Zoos are arks." and essay.as_seen_by(ann).revision == 1
   })
 }
+
+// ## Every Discard
+
+type Fate = reloaded | left_screen | assignment_gone | removed | marked
+
+// A screen may have several, and a click needs a target that matches just one.
+const discard_buttons: [Str] = [
+  "[role=alert] button",
+  "footer button",
+  "button:not([role=alert] *, footer *)",
+]
+
+test "whatever has become of a text, no Discard on the screen erases it unless she agrees" {
+  set_time_limit(5m)
+  play(() => {
+    (is_rewrite, fate) = each(
+      (false, Fate.reloaded),
+      (false, Fate.left_screen),
+      (false, Fate.assignment_gone),
+      (true, Fate.reloaded),
+      (true, Fate.removed),
+      (true, Fate.marked),
+    )
+    (essay, ann, tab) = begin_writing(is_rewrite)
+    if not is_rewrite { choose(tab, [1]) }  // Marks have a draft, with a Discard of its own.
+    tab.type("Your work", "Zoos are arks.")
+    wait(5s)
+    tab.paste("Your work", " Truly.".repeat(each(1, 8_000)))
+    text = tab.value("Your work")
+    wait(5s)
+    match fate {
+      :reloaded => tab.reload()
+      :left_screen => tab.click("Classes")
+      :assignment_gone => essay.delete()
+      :removed => essay.class.teacher.send(Server.roster.set_removed(essay.class.id, ann.id, true))
+      :marked => essay.mark(ann, [2, 2, 2, 2])
+    }
+
+    wait(5s)
+    for selector in discard_buttons {
+      button = css(selector, text: "Discard")
+      if tab.count(button) == 0 { continue }
+      tab.click(button)
+      if tab.is_visible("Keep it") { tab.click("Keep it") }
+      wait(5s)
+    }
+
+    tab.visit("/unfinished/{essay.class.id}/{essay.id}")
+    expect tab.texts(css(".work-text")) == [text]
+  })
+}

@@ -1,6 +1,9 @@
 // The page. Each screen is a view with an address.
 import calls { CallError }
 import site
+import typing
+import widgets/dialog
+import ../../src/unfinished
 import ./layout { Layout }
 import ./account_screen
 import ./assignment_screen
@@ -22,6 +25,11 @@ const config = site.Config { erase_unsent_at_sign_out: true }
 
 // This one asks before it erases them.
 claim never uses Server.sign_out except [layout.sign_out]
+
+// A student is asked before their text is discarded. The saver's own views wouldn't ask.
+claim before Server.unfinished.discard { dialog.confirm returned true }
+claim never uses typing.Problem
+claim never uses typing.Status
 
 // This takes a screen's place if there's no such address, or if a query that the screen awaits is
 // refused.
