@@ -52,6 +52,7 @@ Each of these holds for each attempt.
 - What I type before a hand-in, or during a rewrite or a redraft, is kept with my account. It outlasts a sign-out and a restart.
 - When the page says that my text is saved, my account has just those words, unless I've since changed them somewhere else.
 - Once the page says that my unfinished text is saved, only I can change or remove it. It goes only when I hand it in or discard it.
+- No "Discard" erases my text without asking, even one that couldn't be saved.
 - My unfinished text makes no difference to anything that anyone else sees or can do, even my teacher or an admin.
 - It isn't a hand-in. It changes no handed-in text, time or revision, doesn't fix the rubric, and doesn't stop its assignment being deleted.
 - Neither asking for a redraft nor withdrawing that touches it, or shows that there is one.
@@ -67,7 +68,7 @@ Each of these holds for each attempt.
 - A text can have up to 50,000 characters. So can an unfinished one, which saves itself within five seconds of typing.
 - If two devices change an unfinished text, the later one is shown both, and chooses. The choice is brought into sight.
 - A student can still find, copy and discard an unfinished text once its assignment is deleted, their work is marked or they're removed.
-- Discarding asks first. A text is only handed in once it's saved, so two devices' texts have to be chosen between first.
+- A text is only handed in once it's saved, so two devices' texts have to be chosen between first.
 - The list of unfinished texts leaves out a blank one, and gives no title once the assignment or the student's place has gone. If that happens before a text's first save, the text is only kept on the device.
 - When a sign-in ends, the page hides itself and asks for another, saying what each choice does. The same person carries on there with what they had typed.
 - Using any of a browser's tabs keeps its sign-in, and so does opening a page. If an unused page reconnects and is then closed, the 30 minutes count from the reconnection.

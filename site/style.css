@@ -29,7 +29,6 @@
 .work-text mark { background: light-dark(#fdeea8, #5a4a12); color: inherit; print-color-adjust: exact }
 textarea.work-text { width: 100%; min-height: 24rem; max-height: 60dvh }
 .save-status { min-height: 1lh; margin: 0 }
-:is(.typing-problem, .typing-status) blockquote { max-height: 16rem; overflow-y: auto; white-space: pre-wrap; overflow-wrap: anywhere }
 
 /* A main column with a narrow one beside it, or below it on a phone. */
 .with-aside { display: grid; gap: 2rem; grid-template-columns: minmax(0, 1fr); align-items: start }

@@ -617,7 +617,7 @@ test "whatever has become of a text, no Discard on the screen erases it unless s
       button = css(selector, text: "Discard")
       if tab.count(button) == 0 { continue }
       tab.click(button)
-      if tab.is_visible("Keep it") { tab.click("Keep it") }
+      if tab.is_visible(css("dialog")) { tab.click("Keep it") }
       wait(5s)
     }
 

@@ -4,3 +4,6 @@
   border: 1px solid var(--warning); border-radius: var(--radius); background: var(--warning-soft);
 }
 #device-choice blockquote { max-height: 8rem; margin: 0; overflow-y: auto; color: inherit }
+
+.refused-text { gap: .75rem }
+.refused-text blockquote { max-height: 16rem; margin: 0; overflow-y: auto }

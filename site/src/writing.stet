@@ -1,6 +1,6 @@
 // A student's unfinished text, which is saved with their account as they type.
 import calls { SavedText, Seen }
-import typing
+import typing { Refusal }
 import widgets/dialog
 import ../../src/unfinished { Unfinished }
 import ../../src/work { WorkText }
@@ -81,17 +81,39 @@ pub view SaveStatus(writing: Writing) {
 
 // Says why a save was refused. If another device has changed the text, this shows that one too.
 pub view SaveProblem(writing: Writing) {
+  task stand_in_for_notice { await @texts.mark_as_shown(writing.field()) }
+
   if @texts.has_conflict(writing.field(), writing.saved) {
     <DeviceChoice writing={writing}/>
-  } else {
-    <typing.Problem texts={@texts} field={writing.field()} saved={writing.saved}/>
+  } else if @texts.refusal(writing.field()) is some(refusal) {
+    <RefusedText refusal={refusal}/>
   }
 }
 
-// typing.Problem would speak of the other text as someone else's.
-view DeviceChoice(writing: Writing) {
-  task stand_in_for_notice { await @texts.mark_as_shown(writing.field()) }
+// `children` is drawn above the buttons.
+view RefusedText(refusal: Refusal, children: view()) {
+  fn discard() {
+    is_sure = await dialog.confirm(
+      "Discard the text that wasn't saved?",
+      detail: "This is your only copy of it. Anything that was saved or handed in stays as it is.",
+      accept: "Discard it",
+      decline: "Keep it",
+      is_destructive: true,
+    )
+    if is_sure { @texts.discard(refusal.field) }
+  }
 
+  <div class="refused-text stack" role="alert">
+    <p>"This wasn't saved. {refusal.message}"</p>
+    children()
+    <div class="row">
+      <button type="button" on.click={@texts.retry(refusal.field)}>"Try again"</button>
+      <button type="button" on.click={await discard()}>"Discard"</button>
+    </div>
+  </div>
+}
+
+view DeviceChoice(writing: Writing) {
   task come_into_sight {
     Window.scroll_into_view("device-choice")
 
@@ -125,7 +147,24 @@ view DeviceChoice(writing: Writing) {
 
 // Shows any text that couldn't be saved, and whose field isn't on the screen.
 pub view RefusedTexts() {
-  if not @texts.refusals_elsewhere().is_empty() { <typing.Status texts={@texts}/> }
+  live refusals = @texts.refusals_elsewhere()
+
+  task stand_in_for_notice {
+    run while not @refusals.is_empty()
+
+    await @texts.mark_status_as_shown()
+  }
+
+  if @refusals.is_empty() { return }
+
+  <div class="refused-text stack">
+    <p role="status">"Some of your text isn't saved."</p>
+    for refusal in @refusals key refusal.field {
+      <RefusedText refusal={refusal}>
+        <blockquote class="written" tabindex="0">{refusal.text}</blockquote>
+      </RefusedText>
+    }
+  </div>
 }
 
 // Sends what's waiting, and returns whether it was all saved in that time.
