@@ -44,3 +44,20 @@ test "Grades has each whole address beside its grade, with 6 assignments or 40" 
     }
   })
 }
+
+test "no screen cuts off an address, however long it is and whatever the window's width" {
+  set_time_limit(5m)
+  play(() => {
+    class = namesakes(each("samantha.lee", "w".repeat(60)), each(0, 12))
+    tab = class.teacher.open_tab("/")
+    for screen in ["/classes/{class.id}/grades", "/classes/{class.id}/students", "/people"] {
+      tab.visit(screen)
+      for width in [320, 390, 768, 900, 1280] {
+        tab.resize(width, 800)
+        expect tab.count(css("td", showing: "@example.com")) >= 2
+        expect not tab.overflows_horizontally(css("td, td *", showing: "@example.com"))
+        expect not tab.overflows_horizontally(css("html"))
+      }
+    }
+  })
+}
