@@ -62,7 +62,7 @@ Each of these holds for each attempt.
 - If the rubric changes under a student's draft, they're told, and each note and level stays with its quality. A level has to be chosen again if its quality was renamed or the levels changed. A removed quality's note goes with it.
 - A grade is the teacher's levels added up, out of the top level on every quality. A percentage is rounded to the nearest whole number.
 - A student's overall grade covers only their released results, so missing work doesn't count as zero.
-- Anyone can change their name, so the roster and the list of grades also have each student's confirmed address.
+- Anyone can change their name, so the roster and the list of grades also have each student's whole confirmed address.
 - A student can change their text until it's marked, and their marks until release. They're told when it has been marked.
 - If a text changes while its teacher is marking it, their next save is stopped once, and says that the student has changed their text. Their levels, notes and comment stay, even if they've had to sign in again. If they had left the screen, their draft is listed for them to read, and they mark again.
 - A text can have up to 50,000 characters. So can an unfinished one, which saves itself within five seconds of typing.

@@ -65,6 +65,9 @@ textarea.work-text { width: 100%; min-height: 24rem; max-height: 60dvh }
 main.flow > :is(form, .stats, .desk, .quality, .with-aside, .card, .row) { margin-top: 1.75rem }
 @media screen { .pin-first { max-height: 75dvh } }
 
+/* An address has no spaces to wrap at. */
+td.wrap { overflow-wrap: anywhere }
+
 /* Headings wrap upward from one line, so a plain one gets the room that a sorting button has. */
 :is(.pin-first, .hand-ins) thead :is(th, th *) { white-space: normal; vertical-align: bottom }
 :is(.pin-first, .hand-ins) thead th > button { height: auto; padding-block: .3rem; border-block-width: 0 }

@@ -32,7 +32,7 @@ view StudentsScreen(class_id: Text) at "/classes/{class_id}/students" in ClassLa
 view StudentTable(class_id: Text, students: List<Student>) {
   live columns = [
     data_table.column("name", "Name"),
-    data_table.column("email", "Email"),
+    data_table.column("email", "Email", cell_class: "wrap"),
     data_table.actions_column("Actions", 130),
   ]
   live table = data_table.table(
