@@ -1,9 +1,9 @@
 // What the scenes share: a class, the people in it, and the steps that they take.
 import calls { Edit, ExportCall, Seen }
-import test_tabs { BrowserTab }
+import test_tabs { open_tab, BrowserTab }
 import server/scenarios { TestClient }
 import ../share/marks { sheet_of, Level }
-import ./account { signed_in }
+import ./account { sign_in_by_form, signed_in }
 import ./classes
 import ./marking { Release }
 import ./people { invited }
@@ -27,6 +27,13 @@ pub fn TestClass.enroll(self, name: Str) -> TestStudent {
   (client, id) = invited(name)
   _ = client.send(Server.classes.join(@code))
   TestStudent { id, client }
+}
+
+// Signs them in on a browser of that name, which keeps its own drafts.
+pub fn on_device(device: Str, name: Str, address: Str) -> BrowserTab {
+  tab = open_tab(address, browser: device)
+  sign_in_by_form(tab, name, "a-password")
+  tab
 }
 
 // Ends each of that person's sign-ins at once, as 30 idle minutes would.

@@ -11,18 +11,12 @@ import ./main { play }
 import ./people
 import ./roster
 import ./rubrics
-import ./school { choose, end_sessions, new_class, TestAssignment, TestStudent }
+import ./school { choose, end_sessions, new_class, on_device, TestAssignment, TestStudent }
 import ./state
 import ./templates
 import ./unfinished { kept }
 
 with scenarios, test_tabs
-
-fn on_device(device: Str, name: Str, address: Str) -> BrowserTab {
-  tab = open_tab(address, browser: device)
-  sign_in_by_form(tab, name, "a-password")
-  tab
-}
 
 // Ann opens Zoos on her laptop, ready to type. Before a rewrite she has handed in "My essay."
 fn begin_writing(is_rewrite: Bool) -> (TestAssignment, TestStudent, BrowserTab) {
