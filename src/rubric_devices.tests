@@ -67,3 +67,138 @@ test "a quality from one open editor and a level from another are both saved" {
     expect rubric.qualities[4].descriptions == ["", "", "", "", ""]
   })
 }
+
+// ## Any two sets of changes
+
+type LevelNumber = Int where 1 <= it <= 6
+
+type Change =
+  | name_level(LevelNumber)
+  | describe_argument(LevelNumber)
+  | describe_evidence(LevelNumber)
+  | add_level
+  | remove_level
+  | add_quality
+
+type Changes = List<Change> where 1 <= it.size <= 3
+
+// A plain model of one device's rubric. `texts` goes by row and level, and has the levels' names
+// in the row "".
+data Sheet { level_count: Int, qualities: List<Text>, texts: Map<(Text, Int), Text> }
+
+fn Sheet.new(rubric: Rubric) -> Sheet {
+  var texts = Map<(Text, Int), Text>()
+  for i, name in rubric.levels {
+    texts[("", i + 1)] = name
+    for quality in rubric.qualities { texts[(quality.name, i + 1)] = quality.descriptions[i] }
+  }
+
+  Sheet {
+    level_count: rubric.levels.size,
+    qualities: rubric.qualities.map(it => Text(it.name)),
+    texts,
+  }
+}
+
+fn Sheet.text(self, row: Text, level: Int) -> Text { @texts.get((row, level)) else "" }
+
+// A level that's too high stands for the top one.
+fn Sheet.write(edit self, tab: BrowserTab, row: Text, level: Int, text: Str) {
+  at = min(level, @level_count)
+  @texts[(row, at)] = text
+  match @qualities.find(row) {
+    some(index) => tab.type("Quality {index + 1} at level {at}", text)
+    none => tab.type("Level {at}", text)
+  }
+}
+
+// Makes the changes in an editor, and returns what that should then have.
+fn make(changes: [Change], tab: BrowserTab, device: Str) -> Sheet {
+  var sheet = Sheet(templates.essay)
+  for i, change in changes {
+    text = "{device} {i}"
+    match change {
+      :name_level(level) => sheet.write(tab, "", level, text)
+      :describe_argument(level) => sheet.write(tab, "Argument", level, text)
+      :describe_evidence(level) => sheet.write(tab, "Evidence", level, text)
+      :add_level => if sheet.level_count < 6 {
+        tab.click("Add a level")
+        sheet.level_count += 1
+        sheet.write(tab, "", 6, text)
+      }
+      :remove_level => if sheet.level_count > 2 {
+        tab.click("Remove the top level")
+        sheet.level_count -= 1
+        top = sheet.level_count
+        sheet.texts.retain((key, _) => key.1 <= top)
+      }
+      :add_quality => {
+        tab.click("Add a quality")
+        sheet.qualities.push(text)
+        tab.type("Quality {sheet.qualities.size}", text)
+      }
+    }
+
+    wait(1s)
+  }
+
+  sheet
+}
+
+// Answers each question about something that both devices changed.
+fn keep_mine(tab: BrowserTab) {
+  for level in 1..=6 {
+    for field in ["input", "[aria-label^='Quality 1 ']", "[aria-label^='Quality 2 ']"] {
+      button = css(".levels > :nth-child({level}):has({field}) button", text: "Keep mine")
+      if tab.is_visible(button) { tab.click(button) }
+    }
+  }
+
+  if tab.is_visible("Keep mine") { tab.click("Keep mine") }
+}
+
+test "whatever two devices change, the later save has both, and a description for each level" (
+  at_school: Changes,
+  at_home: Changes,
+  is_left_open: Bool,
+) {
+  set_time_limit(2m)
+  play(() => {
+    (class, first_tab, home) = two_editors()
+    mine = make(at_school, first_tab, "school")
+    if not is_left_open { first_tab.close() }
+    theirs = make(at_home, home, "home")
+    home.click(save)
+    wait(2s)
+
+    before = Sheet(templates.essay)
+    level_count = if mine.level_count == before.level_count {
+      theirs.level_count
+    } else {
+      mine.level_count
+    }
+
+    tab = if is_left_open { first_tab } else { open_tab(editor_address(class), browser: "school") }
+    expect tab.count(css("textarea")) == level_count * tab.count(css(".name input"))
+    tab.click(save)
+    if tab.is_visible(save) {
+      keep_mine(tab)
+      tab.click(save)
+    }
+
+    expect not tab.is_visible(save)
+    after = Sheet(saved(class))
+    expect after.level_count == level_count
+    expect after.qualities.sorted() == (mine.qualities + theirs.qualities[4..]).sorted()
+    for (row, level), text in after.texts {
+      is_mine = level <= mine.level_count and mine.text(row, level) != before.text(row, level)
+      if is_mine {
+        expect text == mine.text(row, level)
+      } else if row == "" and level > theirs.level_count {
+        expect text == "Level {level}"  // She has kept a level above one that was removed.
+      } else {
+        expect text == theirs.text(row, level)
+      }
+    }
+  })
+}
