@@ -83,7 +83,8 @@ fn outcome_of(assignment: AssignmentOutcomes, student_id: Str) -> read Outcome? 
 
 fn columns_for(released: History) -> List<data_table.Column> {
   [
-    data_table.column("name", "Student"), data_table.column("email", "Email", width: 240, cell_class: "wrap"),
+    data_table.column("name", "Student"),
+    data_table.column("email", "Email", width: 240, cell_class: "wrap"),
     data_table.column("percent", "Overall"),
   ]
     + released.assignments.map(

@@ -112,8 +112,11 @@ view MarkingForm(
 
   // The server refuses marks for an earlier text, and that refusal is what tells the teacher.
   fn save(feedback: Edit<Feedback?>) {
+    // allow(unchecked-edit): a refresh doesn't raise `told_of`.
     seen = Seen.of(min(@told_of, work.revision))
-    _ = await Server.marking.save(class_id, id, student_id, work.attempt, seen, feedback) catch error {
+    _ = await Server.marking.save(
+      class_id, id, student_id, work.attempt, seen, feedback,
+    ) catch error {
       if error.code == "changed_elsewhere" {
         // The screen may not have the new text yet.
         theirs = await Server.marking.work_of(class_id, id, student_id) catch _ { fail error }

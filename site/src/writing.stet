@@ -47,7 +47,7 @@ fn Writing.field(self) -> Text { "{@class_id}/{@assignment_id}" }
 // This includes whatever has been typed here since.
 pub fn Writing.text(self) -> Text { writing.texts.get(@field(), @saved) }
 
-// Comparing the text with `saved` wouldn't do, since a save that's unanswered may have replaced that.
+// Comparing the text with `saved` wouldn't do, since an unanswered save may have replaced that.
 fn Writing.is_saved(self) -> Bool { not writing.texts.edited_fields().has(@field()) }
 
 pub fn Writing.is_begun(self) -> Bool { @exists or not @is_saved() }
