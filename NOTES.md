@@ -59,6 +59,8 @@ Each of these holds for each attempt.
 
 ## Other rules
 - A rubric has 1 to 10 qualities, which share 2 to 6 levels, numbered from 1. Its descriptions can change at any time, and a new one also shows on earlier results.
+- In the rubric's editor, each quality has one description for each level. A removed level's descriptions go with it, and an added level's are blank.
+- If a rubric is changed on two devices, the later save has both changes. It asks which to keep where both changed the same name or description, or the number of levels, or one changed a quality that the other removed. Keeping a level above one that was removed brings that one back, with no descriptions and a name such as "Level 4".
 - If the rubric changes under a student's draft, they're told, and each note and level stays with its quality. A level has to be chosen again if its quality was renamed or the levels changed. A removed quality's note goes with it.
 - A grade is the teacher's levels added up, out of the top level on every quality. A percentage is rounded to the nearest whole number.
 - A student's overall grade covers only their released results, so missing work doesn't count as zero.

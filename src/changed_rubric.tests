@@ -1,17 +1,15 @@
 // Until the first hand-in, a teacher can change the rubric that a student has begun to mark by.
-import calls { Edit }
 import test_tabs { css }
 import server/scenarios { wait }
 import ../share/rubric { Quality, Rubric }
 import ./main { play }
-import ./rubrics
 import ./school { choose, new_class, TestClass }
 import ./templates
 
 with scenarios, test_tabs
 
 fn change_rubric(class: TestClass, to: Rubric) {
-  _ = class.teacher.send(Server.rubrics.change(class.id, Edit.of(templates.essay, to)))
+  _ = class.teacher.send(school.changing_rubric(class.id, templates.essay, to))
   wait(5s)
 }
 

@@ -68,6 +68,46 @@ test "a quality from one open editor and a level from another are both saved" {
   })
 }
 
+test "if the two devices' qualities are too many together, she's told so, and can remove one" {
+  set_time_limit(2m)
+  play(() => {
+    (class, school, home) = two_editors()
+    for (tab, count) in [(school, 6), (home, 1)] {
+      for number in 5..5 + count {
+        tab.click("Add a quality")
+        tab.type("Quality {number}", "Q")
+      }
+    }
+
+    home.click(save)
+    wait(2s)
+    school.click(save)
+    expect school.has_text(css("main"), "A rubric needs 1 to 10 qualities.")
+    school.click("Remove quality 1")
+    save_after_a_stop(school)
+    expect saved(class).qualities.size == 10
+  })
+}
+
+test "a description that's too long goes with its level, whichever device removes that" {
+  set_time_limit(2m)
+  play(() => {
+    (class, school, home) = two_editors()
+    school.paste("Quality 1 at level 4", "a".repeat(301))
+    if each(true, false) {
+      school.click("Remove the top level")
+      school.click(save)
+    } else {
+      home.click("Remove the top level")
+      home.click(save)
+      wait(2s)
+      save_after_a_stop(school)
+    }
+
+    expect not school.is_visible(save) and saved(class).levels.size == 3
+  })
+}
+
 // ## Any two sets of changes
 
 type LevelNumber = Int where 1 <= it <= 6

@@ -2,6 +2,7 @@
 import calls { Edit }
 import server/backend { Staff, User }
 import ../share/rubric { Rubric }
+import ../share/rubric_grid { Grid }
 import ./access
 import ./state { State }
 import ./templates
@@ -15,9 +16,9 @@ export query is_in_use(user: User, db: State, class_id: Text) -> Bool {
   db.hand_ins.count_under(access.teacher_seat(db, user, class_id).class_id) > 0
 }
 
-export mutation change(user: User, edit db: State, class_id: Text, rubric: Edit<Rubric>) -> Rubric {
+export mutation change(user: User, edit db: State, class_id: Text, grid: Edit<Grid>) -> Grid {
   var class = access.own_class(db, user, class_id)
-  edited = rubric.over(class.rubric)
+  edited = grid.over(Grid(class.rubric)).rubric()
   if edited.outline() != class.rubric.outline() and db.hand_ins.count_under(class_id) > 0 {
     fail calls.invalid(
       "Work has been handed in with this rubric, so only the descriptions can change."
@@ -26,7 +27,7 @@ export mutation change(user: User, edit db: State, class_id: Text, rubric: Edit<
 
   class.rubric = edited
   db.classes.put(class_id, class)
-  class.rubric
+  Grid(class.rubric)
 }
 
 pub data StartingPoint { title: Text, rubric: Rubric }

@@ -61,7 +61,7 @@ test "a student can't change the rubric" with test_tabs {
     class = new_class()
     ann = class.enroll("Ann").client
     expect not ann.open_tab("/classes/{class.id}/rubric").is_visible("Edit the rubric")
-    changing = Server.rubrics.change(class.id, Edit.of(templates.essay, templates.lab_report))
+    changing = school.changing_rubric(class.id, templates.essay, templates.lab_report)
     expect ann.send(changing) fails e and e.kind is :forbidden
   })
 }

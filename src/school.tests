@@ -3,11 +3,14 @@ import calls { Edit, ExportCall, Seen }
 import test_tabs { open_tab, BrowserTab }
 import server/scenarios { TestClient }
 import ../share/marks { sheet_of, Level }
+import ../share/rubric { Rubric }
+import ../share/rubric_grid { Grid }
 import ./account { sign_in_by_form, signed_in }
 import ./classes
 import ./marking { Release }
 import ./people { invited }
 import ./redrafts
+import ./rubrics
 import ./templates
 import ./work { Entry, Feedback, OpenRequest, Work, WorkText }
 import ./assignments
@@ -19,6 +22,10 @@ pub fn new_class(teacher_name: Str = "Tess", name: classes.Title = "English") ->
   (teacher, teacher_id) = invited(teacher_name, :teacher)
   id = teacher.send(Server.classes.start(name, templates.essay))
   TestClass { id, code: teacher.send(Server.classes.code_to_join(id)), teacher, teacher_id }
+}
+
+pub fn changing_rubric(class_id: Text, from: Rubric, to: Rubric) -> ExportCall<Grid> {
+  Server.rubrics.change(class_id, Edit.of(Grid(from), Grid(to)))
 }
 
 pub data TestStudent { id: Text, client: TestClient }

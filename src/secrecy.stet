@@ -6,7 +6,7 @@ import calls { Edit, Seen, TextEdit }
 import server/backend { Now, Tx, User }
 import server/private_rows { Private }
 import ../share/marks { Marksheet, Note }
-import ../share/rubric { Rubric }
+import ../share/rubric_grid { Grid }
 import ./access { Seat }
 import ./assignments { Assignment }
 import ./marking { Release }
@@ -403,7 +403,7 @@ pub fn changing_rubric_keeps_secret(
   user: User,
   swap: Swap,
   class_id: Text,
-  change: Edit<Rubric>,
+  change: Edit<Grid>,
 ) -> ProofOnly<Bool> fails nothing {
   claim result
 

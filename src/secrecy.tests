@@ -9,7 +9,6 @@ import ./marking { Release }
 import ./school { one_hand_in, TestAssignment, TestStudent }
 import ./people
 import ./roster
-import ./rubrics
 import ./templates
 import ./unfinished
 
@@ -31,7 +30,7 @@ fn ask_about(essay: TestAssignment, student: TestStudent, outsider: TestClient) 
   _ = outsider.post_call(essay.next_attempt().withdrawing(student))
   _ = outsider.post_call(essay.asking_everyone())
   _ = outsider.post_call(Server.people.withdraw(student.id))
-  _ = outsider.post_call(Server.rubrics.change(class_id, Edit.of(templates.essay, templates.essay)))
+  _ = outsider.post_call(school.changing_rubric(class_id, templates.essay, templates.essay))
 }
 
 test "before release, nobody else can tell what a student's marks are, or that they've changed" {

@@ -5,7 +5,6 @@ import ../share/marks { sheet_of }
 import ./main { play }
 import ./school { choose, new_class, one_hand_in }
 import ./templates
-import ./rubrics
 
 with scenarios
 
@@ -52,9 +51,7 @@ test "marks that were chosen by an older rubric are refused" {
   play(() => {
     class = new_class()
     (ann, essay) = (class.enroll("Ann"), class.assign("Zoos"))
-    _ = class.teacher.send(
-      Server.rubrics.change(class.id, Edit.of(templates.essay, templates.lab_report))
-    )
+    _ = class.teacher.send(school.changing_rubric(class.id, templates.essay, templates.lab_report))
     expect ann.client.send(essay.handing_in([1, 2, 3, 4])) fails e
       and e.message.contains("has just changed the rubric")
   })
@@ -69,7 +66,7 @@ test "a hand-in keeps its assignment, and fixes all of the rubric but its descri
 
     saved = templates.essay
     reordered = Rubric { ..saved, qualities: saved.qualities.reversed() }
-    expect class.teacher.send(Server.rubrics.change(class.id, Edit.of(saved, reordered))) fails e
+    expect class.teacher.send(school.changing_rubric(class.id, saved, reordered)) fails e
       and e.message.contains("only the descriptions can change")
     reworded = Rubric {
       ..saved,
@@ -79,7 +76,8 @@ test "a hand-in keeps its assignment, and fixes all of the rubric but its descri
       }),
     }
 
-    expect class.teacher.send(Server.rubrics.change(class.id, Edit.of(saved, reworded))) == reworded
+    expect class.teacher.send(school.changing_rubric(class.id, saved, reworded)).rubric()
+      == reworded
   })
 }
 

@@ -8,9 +8,7 @@ import ../share/rubric { Quality, Rubric }
 import ./account { sign_in_by_form, signed_in }
 import ./assignments
 import ./main { play }
-import ./people
 import ./roster
-import ./rubrics
 import ./school { choose, end_sessions, new_class, on_device, TestAssignment, TestStudent }
 import ./state
 import ./templates
@@ -488,7 +486,7 @@ test "students find their texts from the first screen when the assignment or the
 
     voice = Quality { id: 5, name: "Voice", descriptions: ["", "", "", ""] }
     longer = Rubric { ..templates.essay, qualities: templates.essay.qualities + [voice] }
-    _ = class.teacher.send(Server.rubrics.change(class.id, Edit.of(templates.essay, longer)))
+    _ = class.teacher.send(school.changing_rubric(class.id, templates.essay, longer))
     class.teacher.send(Server.roster.set_removed(class.id, bo.id, true))
     expect bo.client.send(Server.unfinished.list())[0].title is none
     essay.delete()

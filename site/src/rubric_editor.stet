@@ -4,7 +4,8 @@ import editing { Draft }
 import icons { Icon }
 import router
 import extra/sortable { Sortable }
-import ../../share/rubric { max_levels, max_qualities, min_levels, Description, Quality, Rubric }
+import ../../share/rubric { max_levels, max_qualities, min_levels }
+import ../../share/rubric_grid { Grid, GridQuality }
 import ../../src/rubrics
 import ./class_layout { ClassLayout }
 import ./layout { Field, FormButtons }
@@ -12,7 +13,15 @@ import ./layout { Field, FormButtons }
 view RubricEditor(class_id: Text) at "/classes/{class_id}/rubric/edit" in ClassLayout {
   live saved = await Server.rubrics.of_class(class_id)
   live is_in_use = await Server.rubrics.is_in_use(class_id)
-  var draft = Draft.of(@saved)
+  live saved_grid = Grid(@saved)
+  var draft = Draft.of(@saved_grid)
+
+  // A level may go here or on another device.
+  task forget_removed_levels {
+    restart on @draft
+
+    undo_hidden_edits(edit @draft, @saved_grid)
+  }
 
   fn close() { router.push("/classes/{class_id}/rubric") }
 
@@ -42,7 +51,11 @@ view RubricEditor(class_id: Text) at "/classes/{class_id}/rubric/edit" in ClassL
       for i, quality in @draft.qualities {
         <div class="quality">
           <h2>{quality.name.text()}</h2>
-          <DescriptionFields quality={edit @draft.qualities[i]} number={i + 1}/>
+          <DescriptionFields
+            quality={edit @draft.qualities[i]}
+            number={i + 1}
+            level_count={count_levels(@draft)}
+          />
         </div>
       }
     } else {
@@ -60,15 +73,30 @@ view RubricEditor(class_id: Text) at "/classes/{class_id}/rubric/edit" in ClassL
   </form>
 }
 
-view LevelFields(edit draft: Draft<Rubric>) {
-  fn add_level() {
-    _ = @draft.levels.add()
-    for edit quality in @draft.qualities { _ = quality.descriptions.add() }
-  }
+fn count_levels(draft: Draft<Grid>) -> Int {
+  draft.level_count.value() else panic("only the two buttons set it")
+}
 
-  fn remove_level() {
-    _ = @draft.levels.pop()
-    for edit quality in @draft.qualities { _ = quality.descriptions.pop() }
+// An edit that's left above the top level could clash with another device's, or not fit, where
+// nobody can see it.
+fn undo_hidden_edits(edit draft: Draft<Grid>, saved: Grid) {
+  for i in count_levels(draft)..max_levels {
+    draft.levels[i].name.set(saved.levels[i].name)
+    for edit quality in draft.qualities {
+      was: read GridQuality? = saved.qualities.first_where(it => it.id == quality.id.value())
+      quality.descriptions[i].text.set(was?.descriptions[i].text else "")
+    }
+  }
+}
+
+view LevelFields(edit draft: Draft<Grid>) {
+  live count = count_levels(@draft)
+
+  fn add_level() {
+    index = @count
+    editing.enter(edit @draft.levels[index].name, "")
+    for edit quality in @draft.qualities { quality.descriptions[index].text.set("") }
+    @draft.level_count.set(index + 1)
   }
 
   <div class="row">
@@ -76,15 +104,15 @@ view LevelFields(edit draft: Draft<Rubric>) {
     <button
       type="button"
       class="ghost small end"
-      disabled={@draft.levels.size <= min_levels}
-      on.click={remove_level()}
+      disabled={@count <= min_levels}
+      on.click={@draft.level_count.set(@count - 1)}
     >
       <Icon name={icons.minus}/>"Remove the top level"
     </button>
     <button
       type="button"
       class="ghost small"
-      disabled={@draft.levels.size >= max_levels}
+      disabled={@count >= max_levels}
       on.click={add_level()}
     >
       <Icon name={icons.plus}/>"Add a level"
@@ -92,8 +120,8 @@ view LevelFields(edit draft: Draft<Rubric>) {
   </div>
   <div class="quality">
     <div class="levels">
-      for i in 0..@draft.levels.size key i {
-        <Field label="Level {i + 1}" value={edit @draft.levels[i]} required/>
+      for i in 0..@count key i {
+        <Field label="Level {i + 1}" value={edit @draft.levels[i].name} required/>
       }
     </div>
   </div>
@@ -102,7 +130,7 @@ view LevelFields(edit draft: Draft<Rubric>) {
 // A quality as the sortable list knows it. `position` is its place in the draft.
 data Row { id: Int, position: Int, name: Text }
 
-view QualityList(edit draft: Draft<Rubric>) {
+view QualityList(edit draft: Draft<Grid>) {
   live rows = List.filled_by(@draft.qualities.size, position => {
     quality = @draft.qualities[position]
     Row {
@@ -113,9 +141,10 @@ view QualityList(edit draft: Draft<Rubric>) {
   })
 
   fn add_quality() {
-    var quality = Draft<Quality>.blank()
-    quality.id.set(Random.below(1 << 50))
-    quality.descriptions.set(List<Description>.filled(@draft.levels.size, ""))
+    var quality = Draft<GridQuality>.blank()
+    id = Random.below(1 << 50)
+    quality.id.set(id)
+    quality.descriptions.set(rubric_grid.cells(id, []))
     @draft.qualities.push(quality)
   }
 
@@ -134,7 +163,11 @@ view QualityList(edit draft: Draft<Rubric>) {
     on.move={move(value.from.index, value.to.index)}
   >
     view row(row) {
-      <QualityFields quality={edit @draft.qualities[row.position]} number={row.position + 1}>
+      <QualityFields
+        quality={edit @draft.qualities[row.position]}
+        number={row.position + 1}
+        level_count={count_levels(@draft)}
+      >
         if @rows.size > 1 {
           <button
             type="button"
@@ -156,7 +189,12 @@ view QualityList(edit draft: Draft<Rubric>) {
 }
 
 // `children` is drawn beside the quality's name.
-view QualityFields(edit quality: Draft<Quality>, number: Int, children: view()) {
+view QualityFields(
+  edit quality: Draft<GridQuality>,
+  number: Int,
+  level_count: Int,
+  children: view(),
+) {
   <div class="quality">
     <div class="name">
       <div>
@@ -169,19 +207,19 @@ view QualityFields(edit quality: Draft<Quality>, number: Int, children: view()) 
       </div>
       children()
     </div>
-    <DescriptionFields quality={edit @quality} number={number}/>
+    <DescriptionFields quality={edit @quality} number={number} level_count={level_count}/>
   </div>
 }
 
-view DescriptionFields(edit quality: Draft<Quality>, number: Int) {
+view DescriptionFields(edit quality: Draft<GridQuality>, number: Int, level_count: Int) {
   <div class="levels">
-    for i in 0..@quality.descriptions.size key i {
+    for i in 0..level_count key i {
       <div>
         <small class="muted">"Level {i + 1}"</small>
         <textarea
           aria-label="Quality {number} at level {i + 1}"
           placeholder="What the work is like"
-          value={edit @quality.descriptions[i]}
+          value={edit @quality.descriptions[i].text}
         ></textarea>
       </div>
     }
