@@ -1,11 +1,11 @@
 // What someone has to read or press is whole, and in sight.
 import calls { Edit }
-import test_tabs { css }
+import test_tabs { css, BrowserTab }
 import server/scenarios
 import ./account
 import ./classes
 import ./main { play }
-import ./school { new_class, TestClass }
+import ./school { new_class, TestAssignment, TestClass }
 import ./state { UserName }
 
 with scenarios, test_tabs
@@ -58,6 +58,49 @@ test "no screen cuts off an address, however long it is and whatever the window'
         expect not tab.overflows_horizontally(css("td, td *", showing: "@example.com"))
         expect not tab.overflows_horizontally(css("html"))
       }
+    }
+  })
+}
+
+// Ann's result is released, and Bo's is marked.
+fn released_and_marked() -> TestAssignment {
+  class = new_class()
+  (zoos, ann, bo) = (class.assign("Zoos"), class.enroll("Ann"), class.enroll("Bo"))
+  zoos.finish(ann, own: [4, 3, 2, 2], given: [2, 2, 2, 2])
+  zoos.hand_in(bo, [1, 1, 1, 1])
+  zoos.mark(bo, [3, 3, 3, 3])
+  zoos
+}
+
+fn expect_inside(tab: BrowserTab, parts: Str, container: Str) {
+  outer = tab.bounding_box(css(container))
+  for it in tab.bounding_boxes(css("{container} :is({parts})")) {
+    expect it.x >= outer.x and it.x + it.width <= outer.x + outer.width
+    expect it.y >= outer.y and it.y + it.height <= outer.y + outer.height
+  }
+}
+
+fn expect_bar_to_fit(tab: BrowserTab) {
+  expect not tab.overflows_horizontally(css(".shell > header, .brand, nav, nav a"))
+  expect_inside(tab, ".brand, .row > *", ".shell > header")
+  expect tab.bounding_box(css(".brand")).height <= 36.0  // The name is on one line.
+}
+
+fn expect_list_to_fit(tab: BrowserTab) {
+  expect not tab.overflows_horizontally(css("html, .hand-ins, td, th > button span"))
+  expect_inside(tab, ".grade, .own-points, .miss, td button", ".hand-ins")
+}
+
+test "on an upright tablet, a teacher's bar and each row of an assignment's list fit" {
+  play(() => {
+    zoos = released_and_marked()
+    tab = zoos.class.teacher.open_tab(zoos.address())
+    for width in [768, 800, 900] {
+      tab.resize(width, 1024)
+      expect_bar_to_fit(tab)
+      expect_list_to_fit(tab)
+      expect tab.texts(css(".grade, .own-points, .miss, td button"))
+        == ["8 / 16", "11 / 16", "0.8", "Ask to redraft", "12 / 16", "Release"]
     }
   })
 }
