@@ -1,6 +1,7 @@
 // What someone has to read or press is whole, and in sight.
 import calls { Edit }
-import test_tabs { css, BrowserTab }
+import test_tabs { css, open_blank_tab, BrowserTab }
+import time
 import server/scenarios
 import ./account
 import ./classes
@@ -101,6 +102,34 @@ test "on an upright tablet, a teacher's bar and each row of an assignment's list
       expect_list_to_fit(tab)
       expect tab.texts(css(".grade, .own-points, .miss, td button"))
         == ["8 / 16", "11 / 16", "0.8", "Ask to redraft", "12 / 16", "Release"]
+    }
+  })
+}
+
+test "the bar and the fullest list fit every width from a phone to a laptop, with a mouse or a finger" {
+  set_time_limit(5m)
+  play(() => {
+    zoos = released_and_marked()
+    (cy, di, _) =
+      (zoos.class.enroll("W".repeat(60)), zoos.class.enroll("Di"), zoos.class.enroll("Ed"))
+    for student in [cy, di] { zoos.finish(student, own: [4, 4, 4, 4], given: [4, 4, 4, 1]) }
+    _ = zoos.ask_to_redraft(cy, due: time.parse("2027-12-25T12:00:00Z"))
+    zoos.ask_to_redraft(di, due: time.parse("2027-01-01T12:00:00Z")).hand_in(di, [1, 1, 1, 1])
+
+    tab = open_blank_tab()
+    if each(false, true) { tab.add_touch_screen() }
+    tab.visit(zoos.address())
+    account.sign_in_by_form(tab, "Tess", "a-password")
+    tab.click("Gave themselves")  // Its heading gets an arrow.
+
+    // The layout changes at multiples of 16, so this tries each side of some of those.
+    for width in [360, 600, 767, 768, 769, 800, 850, 895, 896, 897, 960, 1023, 1024, 1025, 1280] {
+      tab.resize(width, 2000)
+      expect_bar_to_fit(tab)
+      expect_list_to_fit(tab)
+
+      // A card has each heading to the left of its figure.
+      expect tab.bounding_boxes(css(".grade, .own-points, .miss")).all(it => it.x >= 120.0)
     }
   })
 }
