@@ -80,7 +80,27 @@ td.wrap { overflow-wrap: anywhere }
 .hand-ins .when { display: block; min-width: 7rem; white-space: normal; text-wrap: balance }
 
 /* A phone's cards need their padding, which is where they put each heading. */
-@media (min-width: 48rem) { .hand-ins :is(th, td) + :is(th, td) { padding-inline-start: .5rem } }
+@media (width > 48rem) { .hand-ins :is(th, td) + :is(th, td) { padding-inline-start: .5rem } }
+
+/* An upright tablet gets a laptop's layout, so a teacher's five links and list give up their spare room. */
+@media (48rem < width < 64rem) {
+  .shell:has(nav > :nth-child(5)) {
+    > :is(header, main) { padding-inline: 1rem }
+    > header { column-gap: .75rem }
+    nav a { padding-inline: .5rem; font-size: .875rem }
+    nav svg { display: none }
+  }
+}
+@media (48rem < width < 68rem) {
+  .hand-ins table { font-size: .875rem }
+  .hand-ins :is(th, td):not(:last-child) { padding-inline-end: .25rem }
+  .hand-ins th:last-child { width: 7rem }
+  .hand-ins .avatar { display: none }
+  .hand-ins :is(.person, .when) { min-width: 5.5rem }
+  .hand-ins td :is(.status, small, button) { white-space: normal }
+  .hand-ins td small { display: block; text-wrap: balance }
+  .hand-ins td button { height: auto; margin-block: .25rem; padding-block: .4rem; line-height: 1.2 }
+}
 
 dialog.roomy { width: 38rem }
 .person { display: flex; gap: .6rem; align-items: center; padding-block: .25rem }

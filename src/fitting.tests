@@ -123,7 +123,7 @@ test "the bar and the fullest list fit every width from a phone to a laptop, wit
     tab.click("Gave themselves")  // Its heading gets an arrow.
 
     // The layout changes at multiples of 16, so this tries each side of some of those.
-    for width in [360, 600, 767, 768, 769, 800, 850, 895, 896, 897, 960, 1023, 1024, 1025, 1280] {
+    for width in [360, 600, 767, 768, 769, 800, 850, 900, 960, 1023, 1024, 1087, 1088, 1280] {
       tab.resize(width, 2000)
       expect_bar_to_fit(tab)
       expect_list_to_fit(tab)
