@@ -1,11 +1,29 @@
 #!/usr/bin/env python3
 """Sends the built server the largest rubric, text and marks that it allows, for a year of
 assignments with three attempts each, and reads the results back after killing it."""
-from school import ASSIGNMENTS, longest, sheet, signed_in, start_class, with_server
+from school import ASSIGNMENTS, is_saved, longest, sheet, signed_in, start_class, with_server
+
+
+def grid(description, ids=range(10), cell_count=6):
+    """The largest rubric, as its editor sends it."""
+    levels = [{"number": number, "name": longest(40)} for number in range(1, 7)]
+    qualities = []
+    for id in ids:
+        cells = [{"quality_id": id, "level": i + 1, "text": description} for i in range(cell_count)]
+        qualities.append({"id": id, "name": longest(40), "descriptions": cells})
+    return {"level_count": 6, "levels": levels, "qualities": qualities}
+
+
+def reword_rubric(tess, class_id):
+    was, now = grid(longest(300)), grid("🦒" * 300)
+    for unfit in [grid("", ids=[0, 0]), grid("", ids=range(11)), grid("", cell_count=5)]:
+        assert not is_saved(tess, "rubrics/change", class_id=class_id, grid={"was": was, "now": unfit})
+    assert tess("rubrics/change", class_id=class_id, grid={"was": was, "now": now}) == now
 
 
 def teach_a_year():
     tess, ann, class_id, ann_id, outline = start_class()
+    reword_rubric(tess, class_id)
     assignment = {"title": longest(80), "instructions": longest(5_000), "due": None}
     entry = {"text": longest(50_000), "sheet": sheet(6), "outline": outline}
     feedback = {"was": None, "now": {"sheet": sheet(1), "comment": longest(3_000)}}
