@@ -1,7 +1,7 @@
 # Notes
 
 ## Open questions
-- **Is it right that a row which is marked, but not released, has a grade and no figures?** The ticket for "Far off" gives them to each row with a grade, but they would show a teacher their student's marks before release, so they wait for it. A marked redraft's row has that redraft's grade, so it can't keep the earlier attempt's figures either, and it leaves the "Far off" count until its release.
+None.
 
 ## Rules that must always hold
 
@@ -86,6 +86,7 @@ Each of these holds for each attempt.
 - A handed-in redraft has a highlight on each line that isn't blank and isn't exactly one of the previous attempt's, so a line that only moved has none. Only an identical text is labeled unchanged.
 - A redraft's result shows how the teacher's level on each quality moved from the attempt before. Grades says when a grade is from a redraft, and its download doesn't.
 - In a teacher's list for an assignment, a row's grade is that of the attempt that its student is on, or of the one before until that's marked.
+- A row that's marked but not released has its grade, and no figures or label, and isn't counted as far off. That goes for a redraft too.
 - A row whose grade is released has two figures for that attempt: the student's levels added up, and their average miss, written as on Judgment. It's labeled "Far off" if any gap is two levels or more, either way. That count is shown even if it's 0.
 - The list opens sorted by name, and can be sorted by either figure, either way. Rows without one come last, and ties go by name.
 - A quality is "overrated" or "underrated" if its average gap, to the nearest tenth, is half a level or more. Otherwise it's "off both ways" if the average miss is that large, and else "well judged".

@@ -63,25 +63,32 @@ For the sums that the page does on those results (share/):
 - An overall grade adds up that student's results, and nobody else's.
 - A line counts as changed just when it isn't blank and isn't one of the other text's, and a level's move is the later one minus the earlier. Giving those the right two attempts is only tested.
 
+For the page (site/src/app.stet, share/rubric_grid.stet):
+- It only asks the server to discard a text after a yes to a question, and it doesn't draw the saver's own views, whose "Discard" doesn't ask. Asking before it drops typing that couldn't be saved is only tested.
+- Putting a rubric into the editor's form and taking it out again changes nothing. Merging two devices' changes is only tested.
+
 ### Where the proofs stop
 - They take Stet's store and its sign-in on trust, and say nothing of a call that panics, or of how long one takes.
 - The rules cover changes, so they don't test rows that an earlier release or a backup left.
 - src/secrecy.stet and src/accuracy.stet cover only the calls that they name, so a new one needs its own proofs. The compiler stops any other from opening a hidden row or making one to compare with it, but not from comparing two saved rows, or from copying what its own caller may see.
-- They end at the server's reply or a sum's answer. Nothing that the page sends, draws or stores is proved.
+- They end at the server's reply or a sum's answer. Apart from the two lines above, nothing that the page sends, draws or stores is proved.
 
 ## What's checked at run time
 At every change, and with no proof: that only someone with a teacher's role starts or changes a class, and that only staff set someone else's name.
 
 ## What's only tested
 - That a change that's allowed is accepted, and that each result is listed once and in order, so that no grade counts twice. src/model.tests compares the server with a plain model on generated steps.
-- That the page sends what was entered and the revision that it showed, gives those sums the right results, and shows their answers in each figure, list and chart.
+- That the page sends what was entered, gives those sums the right results, and shows their answers in each figure, list and chart.
+- That a teacher's save names the text that they began with, until they've been stopped and told of another, on generated sign-ins, outages and presses (src/marking.tests).
+- That two devices' changes to a rubric are both saved, with a description for each level. src/rubric_devices.tests compares the editor with a plain model on generated changes.
+- That no address is cut off, and that a teacher's bar and an assignment's list fit from a phone to a laptop (src/fitting.tests).
 - That each list counts a student once, that a student is shown an open request and its due date, that asking everyone skips removed students and gives the right number, and which text a redraft starts from (src/redrafts.tests, src/redrafting.tests).
 - That an assignment's list draws each row's figures and label beside the grade that they go with, counts the labels, sorts by the figures, and fits a laptop and a phone (src/misjudging.tests).
 - That the page names the attempt that it showed, and never fills in a draft from another (src/redrafting.tests).
 - That work from before redrafts opens as attempt 1 (test/upgrade.py, on a folder that the earlier build saved).
 - That a draft's marks stay with the qualities and the text that they were chosen for, and that a draft lasts and can be found (src/changed_rubric.tests, src/marking.tests, src/unsaved.tests).
 - That the other routes give no marks, notes or unfinished texts away (src/secrecy.tests, which can't try every argument), that classmates can't tell who has been asked to redraft, and that classes and accounts are kept apart.
-- That an unfinished text is saved in time, that the page says so truly, and that two devices' texts are both shown (src/writing.tests).
+- That an unfinished text is saved in time, that the page says so truly through generated slips and faults, that each "Discard" asks, and that two devices' texts are both shown (src/writing.tests).
 - That a sign-in ends on time, and not while it's used (src/idle.tests).
 - That inviting a disabled address again, or using its link, doesn't enable it (src/people.tests).
 - The daily limits, and the disk that they allow (src/daily_limits.tests, test/rewrites.py, slow/every_save.py).
@@ -93,7 +100,7 @@ Whoever can read the server's data folder can read all the marks and unfinished 
 ## The code
 Start at src/state.stet, which has the data and its rules, and src/access.stet, which says who may see what. The other files in src/ export what the screens in site/src/ call, and both sides use share/.
 
-The page uses Stet's look, data tables, sortable list, dialogs, menus, toasts and icons, and its drafts and its saver of typing. It leaves out tabs, since a class's sections are links with addresses of their own and earlier attempts unfold below an open form, and resizable panes, since a text and its marks scroll as one page and stack on a phone. It has no tooltips, since each bar shows its number, and no shortcuts, since levels are radio buttons that already take the arrow keys. The rubric is rows of tiles and not a data table, since the same tiles are what people press to mark. It leaves out diff_view, which marks single words and what was removed or moved, since a redraft highlights whole paragraphs. The choice between two devices' texts is the app's own, since the saver's speaks of someone else. Stet has no part for charts, so those are drawn with CSS.
+The page uses Stet's look, data tables, sortable list, dialogs, menus, toasts and icons, and its drafts and its saver of typing. It leaves out tabs, since a class's sections are links with addresses of their own and earlier attempts unfold below an open form, and resizable panes, since a text and its marks scroll as one page and stack on a phone. It has no tooltips, since each bar shows its number, and no shortcuts, since levels are radio buttons that already take the arrow keys. The rubric is rows of tiles and not a data table, since the same tiles are what people press to mark. It leaves out diff_view, which marks single words and what was removed or moved, since a redraft highlights whole paragraphs. The choice between two devices' texts is the app's own, since the saver's speaks of someone else, and so is the notice of a text that couldn't be saved, since the saver's discards it without asking. Stet has no part for charts, so those are drawn with CSS.
 
 ## Putting it online
 Stet's pages are experimental.
@@ -102,6 +109,6 @@ For a hosting service, run `stet release --verify --target x86_64-linux-gnu` and
 - HOST=0.0.0.0 serves other machines, and PORT is 8080 by default. HOSTS lists the names that people call it by, separated by commas, such as notes.example.com or a router's nas.lan or nas.fritz.box. The server refuses any other, apart from an address or a local name such as localhost.
 - STET_BEHIND_PROXY=https says that a proxy in front of it handles TLS. With no proxy, as on a local network, set it to `none`. Passwords and cookies then travel unencrypted.
 - DATA is the folder that it saves in, which has to be on a disk that lasts. After the first start, set DATA_THERE=1, so that it won't start empty if that disk is missing. Back it up with `out/backup --from FOLDER --to NEW_FOLDER`, and never with cp. Give it room for twelve times the school's data, since the store only drops overwritten rows once they're several times that. In a class with 40 assignments and no other work, a student who used up every limit and every attempt took the folder to about 300 MB.
-- Back up before upgrading from a build without redrafts, since that build can't open the data afterward. Pages that were open have to be reloaded.
+- Back up before upgrading from a build without redrafts, since that build can't open the data afterward. Pages that were open have to be reloaded. A rubric that an earlier build left unsaved on a device may be listed in the editor to copy, and not filled in.
 - ADMIN_EMAIL and ADMIN_PASSWORD add an admin. Use an address that's yours, since its mail can reset the password. If no admin can sign in, a new address adds another. Any admin can demote or disable the others.
 - SMTP is the mail relay's HOST:PORT, and SMTP_LOGIN is user:password@HOST if it needs a login. MAIL_FROM is the sender's address, and SITE_URL is where a mail's links lead.
