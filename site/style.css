@@ -102,6 +102,9 @@ td.wrap { overflow-wrap: anywhere }
   .hand-ins td button { height: auto; margin-block: .25rem; padding-block: .4rem; line-height: 1.2 }
 }
 
+/* A phone's bar would cover a refusal at the end of a long form. */
+.form-error { scroll-margin-bottom: 5rem }
+
 dialog.roomy { width: 38rem }
 .person { display: flex; gap: .6rem; align-items: center; padding-block: .25rem }
 .unsaved { flex-wrap: wrap }

@@ -133,3 +133,17 @@ test "the bar and the fullest list fit every width from a phone to a laptop, wit
     }
   })
 }
+
+test "on a phone, a teacher whose save is stopped can read why, above the bar at the bottom" {
+  play(() => {
+    (essay, ann) = school.one_hand_in([1, 1, 1, 1])
+    tab = essay.class.teacher.open_tab("{essay.address()}/{ann.id}")
+    tab.resize(390, 800)
+    school.choose(tab, [4, 4, 4, 4])
+    _ = ann.client.send(essay.changing_text("Quite another text"))
+    scenarios.wait(5s)
+    tab.click("Save marks")
+    reason = tab.bounding_box(css(".form-error"))
+    expect reason.y > 0.0 and reason.y + reason.height <= tab.bounding_box(css("nav")).y
+  })
+}
