@@ -60,3 +60,9 @@ pub fn Grid.rubric(self) -> Rubric {
     }),
   }
 }
+
+// It's sent as just its rubric, so the server never gets what's above the top level.
+pub Grid is StandIn {
+  fn stand_in(self) -> Rubric { @rubric() }
+  fn from_stand_in(take rubric: Rubric) -> Grid? { Grid(rubric) }
+}

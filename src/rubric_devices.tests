@@ -108,6 +108,19 @@ test "a description that's too long goes with its level, whichever device remove
   })
 }
 
+test "a save whose reply is lost leaves no draft behind after a reload" {
+  play(() => {
+    (class, school, _) = two_editors()
+    school.click("Remove the top level")
+    school.set_network(:lost_reply(100))
+    school.click(save)
+    school.set_network(:ok)
+    school.reload()
+    wait(15s)
+    expect saved(class).levels.size == 3 and school.stored_keys(:unsent).is_empty()
+  })
+}
+
 // ## Any two sets of changes
 
 type LevelNumber = Int where 1 <= it <= 6

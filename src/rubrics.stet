@@ -16,9 +16,9 @@ export query is_in_use(user: User, db: State, class_id: Text) -> Bool {
   db.hand_ins.count_under(access.teacher_seat(db, user, class_id).class_id) > 0
 }
 
-export mutation change(user: User, edit db: State, class_id: Text, grid: Edit<Grid>) -> Grid {
+export mutation change(user: User, edit db: State, class_id: Text, rubric: Edit<Grid>) -> Grid {
   var class = access.own_class(db, user, class_id)
-  edited = grid.over(Grid(class.rubric)).rubric()
+  edited = rubric.over(Grid(class.rubric)).rubric()
   if edited.outline() != class.rubric.outline() and db.hand_ins.count_under(class_id) > 0 {
     fail calls.invalid(
       "Work has been handed in with this rubric, so only the descriptions can change."

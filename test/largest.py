@@ -4,21 +4,16 @@ assignments with three attempts each, and reads the results back after killing i
 from school import ASSIGNMENTS, is_saved, longest, sheet, signed_in, start_class, with_server
 
 
-def grid(description, ids=range(10), cell_count=6):
-    """The largest rubric, as its editor sends it."""
-    levels = [{"number": number, "name": longest(40)} for number in range(1, 7)]
-    qualities = []
-    for id in ids:
-        cells = [{"quality_id": id, "level": i + 1, "text": description} for i in range(cell_count)]
-        qualities.append({"id": id, "name": longest(40), "descriptions": cells})
-    return {"level_count": 6, "levels": levels, "qualities": qualities}
-
-
 def reword_rubric(tess, class_id):
-    was, now = grid(longest(300)), grid("🦒" * 300)
-    for unfit in [grid("", ids=[0, 0]), grid("", ids=range(11)), grid("", cell_count=5)]:
-        assert not is_saved(tess, "rubrics/change", class_id=class_id, grid={"was": was, "now": unfit})
-    assert tess("rubrics/change", class_id=class_id, grid={"was": was, "now": now}) == now
+    was = tess("rubrics/of_class", class_id=class_id)
+
+    def described(count):
+        descriptions = {"descriptions": ["🦒" * 300] * count}
+        return was | {"qualities": [it | descriptions for it in was["qualities"]]}
+
+    too_few, change = {"was": was, "now": described(5)}, {"was": was, "now": described(6)}
+    assert not is_saved(tess, "rubrics/change", class_id=class_id, rubric=too_few)
+    assert tess("rubrics/change", class_id=class_id, rubric=change) == change["now"]
 
 
 def teach_a_year():
