@@ -4,7 +4,7 @@ import calls
 
 pub type Role = student | teacher | admin
 
-// The gap is for roles that you add later, since a saved rank can't change its meaning.
+// Ranks are saved with the accounts, so these numbers can't change.
 pub table Role.rank(self) -> Int {
   :student => 0
   :teacher => 1
