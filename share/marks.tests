@@ -1,8 +1,5 @@
+import ./marksheets { sheet_of }
 import ./rubric { Quality }
-
-pub fn sheet_of(levels: [Level]) -> Marksheet {
-  Marksheet { marks: levels.map(level => Mark { level }) }
-}
 
 const two_by_three = Rubric {
   levels: ["Low", "Middle", "High"],

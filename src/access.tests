@@ -2,14 +2,13 @@ import calls { Edit }
 import server/access_test { Customer }
 import server/scenarios { anonymous }
 import server/two_worlds
-import ./account { joined, signed_in }
 import ./classes
+import ./helpers/accounts { invited, joined, signed_in }
+import ./helpers/school { new_class, TestClass, TestStudent }
 import ./main { play }
-import ./people { invited }
-import ./school { new_class, TestClass, TestStudent }
-import ./unfinished
-import ./work
+import ./people
 import ./roster
+import ./work
 
 // These two find each export by themselves. They fail if someone can see or change what's
 // another's, or use what's above their role.
@@ -93,9 +92,9 @@ fn add_work_at_each_stage(class: TestClass, student: TestStudent, name: Str) {
     _ = student.client.send(essay.changing_marks([1, 2, 3, 4], [1, 2, 3, 4]))
     _ = student.client.send(Server.work.change_text(class.id, essay.id, 1, Edit.of(text, text)))
     _ = essay.as_seen_by(student)
-    student.client.send(unfinished.typing(essay, "A rewrite for {name}"))
+    student.client.send(essay.typing("A rewrite for {name}"))
     if stage is :released {
-      student.client.send(unfinished.discarding(essay, unfinished.kept(essay, student).text))
+      student.client.send(essay.discarding(essay.unfinished(student).text))
     }
   }
 

@@ -1,9 +1,9 @@
 import test_tabs { css }
 import time
 import server/scenarios { becomes_true, wait }
+import ./helpers/samples { a_term }
+import ./helpers/school { new_class }
 import ./main { play }
-import ./results { a_term }
-import ./school { new_class }
 
 with scenarios
 

@@ -2,14 +2,15 @@
 import test_tabs { css }
 import server/scenarios { wait }
 import ../share/rubric { Quality, Rubric }
+import ./helpers/browser { choose }
+import ./helpers/school { changing_rubric, new_class, TestClass }
 import ./main { play }
-import ./school { choose, new_class, TestClass }
 import ./templates
 
 with scenarios, test_tabs
 
 fn change_rubric(class: TestClass, to: Rubric) {
-  _ = class.teacher.send(school.changing_rubric(class.id, templates.essay, to))
+  _ = class.teacher.send(changing_rubric(class.id, templates.essay, to))
   wait(5s)
 }
 

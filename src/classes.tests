@@ -1,9 +1,9 @@
 import test_tabs { css }
 import server/scenarios
-import ./account { joined, signed_in }
+import ./helpers/accounts { invited, joined, signed_in }
+import ./helpers/school { new_class }
 import ./main { play }
-import ./people { invited }
-import ./school { new_class }
+import ./people
 import ./templates
 
 with scenarios

@@ -1,11 +1,10 @@
 import calls { Edit }
 import test_tabs { css }
 import server/scenarios { kill, start, wait }
-import ./account { signed_in }
+import ./helpers/accounts { signed_in }
+import ./helpers/samples { one_hand_in }
 import ./main { play }
 import ./reminders
-import ./school { one_hand_in }
-import ./unfinished { kept }
 
 with scenarios
 
@@ -33,7 +32,7 @@ test "a student's 101st change in a day is refused in plain words, and stops not
     tab.click("Change my text")
     tab.type("Your work", "Better.")
     tab.click("Save my text")
-    expect tab.has_text(css("form"), refusal) and kept(essay, ann).text == "Better."
+    expect tab.has_text(css("form"), refusal) and essay.unfinished(ann).text == "Better."
     tab.close()
     exams = class.assign("Exams")
     exams.finish(ann, own: [1, 1, 1, 1], given: [2, 2, 2, 2])

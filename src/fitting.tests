@@ -5,8 +5,11 @@ import time
 import server/scenarios
 import ./account
 import ./classes
+import ./helpers/accounts { sign_in_by_form }
+import ./helpers/browser { choose }
+import ./helpers/samples { one_hand_in }
+import ./helpers/school { new_class, TestAssignment, TestClass }
 import ./main { play }
-import ./school { new_class, TestAssignment, TestClass }
 import ./state { UserName }
 
 with scenarios, test_tabs
@@ -119,7 +122,7 @@ test "the bar and the fullest list fit every width from a phone to a laptop, wit
     tab = open_blank_tab()
     if each(false, true) { tab.add_touch_screen() }
     tab.visit(zoos.address())
-    account.sign_in_by_form(tab, "Tess", "a-password")
+    sign_in_by_form(tab, "Tess", "a-password")
     tab.click("Gave themselves")  // Its heading gets an arrow.
 
     // The layout changes at multiples of 16, so this tries each side of some of those.
@@ -136,10 +139,10 @@ test "the bar and the fullest list fit every width from a phone to a laptop, wit
 
 test "on a phone, a teacher whose save is stopped can read why, above the bar at the bottom" {
   play(() => {
-    (essay, ann) = school.one_hand_in([1, 1, 1, 1])
+    (essay, ann) = one_hand_in([1, 1, 1, 1])
     tab = essay.class.teacher.open_tab("{essay.address()}/{ann.id}")
     tab.resize(390, 800)
-    school.choose(tab, [4, 4, 4, 4])
+    choose(tab, [4, 4, 4, 4])
     _ = ann.client.send(essay.changing_text("Quite another text"))
     scenarios.wait(5s)
     tab.click("Save marks")

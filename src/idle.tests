@@ -1,10 +1,13 @@
 // A sign-in ends after 30 minutes without use, give or take two.
 import test_tabs { css, open_tab, BrowserTab }
 import server/scenarios { kill, start, wait }
-import ./account { sign_in_by_form, signed_in }
+import ./account
+import ./helpers/accounts { sign_in_by_form, signed_in }
+import ./helpers/browser { choose }
+import ./helpers/samples { one_hand_in }
+import ./helpers/school { TestAssignment }
 import ./main { play }
 import ./roster
-import ./school { choose, one_hand_in, TestAssignment }
 import ./unfinished
 
 with scenarios, test_tabs

@@ -3,10 +3,12 @@ import tasks
 import test_tabs { becomes_true, css, BrowserTab }
 import time
 import server/scenarios { kill, start, wait }
-import ../share/marks { sheet_of }
-import ./account { sign_in_by_form, signed_in }
+import ../share/marksheets { sheet_of }
+import ./helpers/accounts { end_sessions, sign_in_by_form, signed_in }
+import ./helpers/browser { choose }
+import ./helpers/samples { one_hand_in }
+import ./helpers/school { new_class }
 import ./main { play }
-import ./school { choose, end_sessions, new_class, one_hand_in }
 import ./work { WorkText }
 
 with scenarios

@@ -3,28 +3,16 @@ import calls { Edit }
 import test_tabs { css, BrowserTab }
 import time
 import server/scenarios { wait }
-import ./main { play }
-import ./people { invited }
-import ./roster
-import ./school { new_class, TestAssignment, TestStudent }
-import ./marking
-import ./state
 import ./account
+import ./helpers/accounts { invited }
+import ./helpers/samples { four_results }
+import ./helpers/school { new_class }
+import ./main { play }
+import ./marking
+import ./roster
+import ./state
 
 with scenarios, test_tabs
-
-// Returns Zoos, and Ann, Bo, Cy, Di and Ed. They join in another order, so that nothing is sorted
-// by name by chance.
-fn four_results() -> (TestAssignment, List<TestStudent>) {
-  class = new_class()
-  (ed, cy, ann) = (class.enroll("Ed"), class.enroll("Cy"), class.enroll("Ann"))
-  (di, bo, zoos) = (class.enroll("Di"), class.enroll("Bo"), class.assign("Zoos"))
-  zoos.finish(ann, own: [4, 3, 2, 2], given: [2, 2, 2, 2])
-  zoos.finish(bo, own: [4, 2, 4, 2], given: [3, 3, 3, 3])
-  zoos.finish(cy, own: [3, 3, 3, 2], given: [3, 3, 3, 2])
-  zoos.finish(di, own: [1, 2, 2, 3], given: [4, 3, 3, 3])
-  (zoos, [ann, bo, cy, di, ed])
-}
 
 fn names(tab: BrowserTab) -> Text { tab.texts(css(".person > :last-child")).join(" ") }
 

@@ -3,14 +3,14 @@
 import calls { Edit, Seen }
 import server/scenarios { kill, start }
 import ../share/history { History, Outcome }
-import ../share/marks { sheet_of, Gap, Grade, Level }
+import ../share/marks { Gap, Grade, Level }
+import ../share/marksheets { sheet_of }
 import ./assignments { Counts }
+import ./helpers/school { new_class, TestAssignment, TestStudent }
 import ./main { play }
 import ./marking { Comparison, Release }
 import ./results
 import ./roster
-import ./school { new_class, TestAssignment, TestStudent }
-import ./unfinished
 import ./work { Feedback, WorkText }
 
 type Student = ann | bo
@@ -107,10 +107,8 @@ fn Piece.send(self, action: Action, number: Int, levels: [Level]) -> Bool {
       )
     )
     :change_marks => client.post_call(essay.changing_marks(own, levels))
-    :write => client.post_call(
-      unfinished.typing(@essay, @typed(levels), over: unfinished.kept(@essay, @student))
-    )
-    :discard => client.post_call(unfinished.discarding(@essay, @unfinished))
+    :write => client.post_call(@essay.typing(@typed(levels), over: @essay.unfinished(@student)))
+    :discard => client.post_call(@essay.discarding(@unfinished))
     :mark => class.teacher.post_call(
       Server.marking.save(
         class.id,
@@ -192,7 +190,7 @@ fn take_step(edit pieces: List<Piece>, step: Step) {
 }
 
 fn Piece.expect_each_sides_view(self) {
-  expect unfinished.kept(@essay, @student).text == @unfinished
+  expect @essay.unfinished(@student).text == @unfinished
   (class, handed_in) = (@essay.class, @attempts.filter(it => not it.own.is_empty()))
   reading = Server.marking.work_of(class.id, @essay.id, @student.id)
   if @is_removed or handed_in.is_empty() {

@@ -1,24 +1,10 @@
-import test_tabs { css, open_tab }
+import test_tabs { css }
 import server/scenarios { TestClient, anonymous, checkpoint, kill, start }
-import ./account { email_of, mailed_code, signed_in }
+import ./helpers/accounts { email_of, id_of, invited, mailed_code, signed_in }
+import ./helpers/school { new_class }
 import ./main { play }
 import ./people
 import ./reset
-import ./roles { Role }
-import ./school { new_class }
-
-// Returns someone whom the admin has invited, and their account's id.
-pub fn invited(name: Str, role: Role = :student) -> (TestClient, Text) {
-  (admin, since) = (signed_in("admin"), checkpoint())
-  admin.send(Server.people.invite(name, email_of(name), role))
-  anonymous().send(Server.reset.set_password(mailed_code(name, since), "a-password"))
-  (signed_in(name), id_of(admin, name))
-}
-
-fn id_of(staff: TestClient, name: Str) -> Text {
-  everyone = staff.send(Server.people.list())
-  copy (everyone.first_where(it => it.email == email_of(name)) else panic("not listed")).id
-}
 
 test "an admin invites someone as a teacher, demotes them, and disables them"
     with scenarios, test_tabs {

@@ -2,12 +2,12 @@
 import test_tabs { css, BrowserTab }
 import time
 import server/scenarios { wait }
-import ../share/marks { sheet_of }
-import ./account { signed_in }
+import ../share/marksheets { sheet_of }
+import ./helpers/accounts { signed_in }
+import ./helpers/browser { choose }
+import ./helpers/samples { first_text, one_hand_in, second_text, two_results }
+import ./helpers/school { new_class, TestAssignment, TestStudent }
 import ./main { play }
-import ./redrafts { first_text, second_text, two_results }
-import ./school { choose, new_class, one_hand_in, TestAssignment, TestStudent }
-import ./unfinished
 
 with scenarios, test_tabs
 
@@ -96,7 +96,7 @@ test "a third attempt starts from the second's text, can be emptied, and can be 
     expect tab.value("Your work") == "My essay."
     tab.type("Your work", first_text)
     wait(5s)
-    expect unfinished.kept(zoos, ann).text == first_text
+    expect zoos.unfinished(ann).text == first_text
   })
 }
 

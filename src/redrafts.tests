@@ -1,30 +1,15 @@
 import tasks
 import time
 import server/scenarios { wait }
-import ../share/marks { sheet_of }
-import ./account { signed_in }
+import ../share/marksheets { sheet_of }
+import ./helpers/accounts { signed_in }
+import ./helpers/samples { one_hand_in, second_text, two_results }
+import ./helpers/school { new_class, TestAssignment }
 import ./main { play }
 import ./roster
-import ./school { new_class, TestAssignment, TestStudent }
 import ./unfinished
-import ./work { WorkText }
 
 with scenarios
-
-pub const first_text: WorkText = "Zoos are arks.\nThey are nice."
-pub const second_text: WorkText = "Zoos are arks.\nThey saved the condor."
-
-// Ann has 11 / 16 for Exams and 8 / 16 for Zoos, which she handed in just before it was due.
-pub fn two_results() -> (TestAssignment, TestStudent) {
-  class = new_class()
-  ann = class.enroll("Ann")
-  class.assign("Exams").finish(ann, own: [3, 3, 3, 2], given: [3, 3, 3, 2])
-  zoos = class.assign("Zoos", due: time.parse("2027-03-01T09:02:00Z"))
-  zoos.hand_in(ann, [4, 3, 2, 2], text: first_text)
-  zoos.mark(ann, [2, 2, 2, 2])
-  zoos.release(ann)
-  (zoos, ann)
-}
 
 test "a redraft is changed, marked blind and released as any work is, and attempt 1 stays as it was" {
   play(() => {
@@ -113,15 +98,15 @@ test "a request is withdrawn until its redraft is handed in, and an unfinished t
   play(() => {
     (zoos, ann) = two_results()
     (teacher, redraft) = (zoos.class.teacher, zoos.ask_to_redraft(ann))
-    ann.client.send(unfinished.typing(zoos, "My essay."))
-    typed = unfinished.kept(zoos, ann)
+    ann.client.send(zoos.typing("My essay."))
+    typed = zoos.unfinished(ann)
     teacher.send(redraft.withdrawing(ann))
     expect redraft.hand_in(ann, [3, 3, 3, 3]) fails e and e.message.contains("isn't asking")
 
     // A withdrawal of the first request doesn't take this one.
     teacher.send(redraft.asking(ann, due: time.parse("2027-03-05T12:00:00Z")))
     expect teacher.send(redraft.withdrawing(ann)) fails e and e.code == "changed_elsewhere"
-    expect typed.text == "My essay." and unfinished.kept(zoos, ann) == typed
+    expect typed.text == "My essay." and zoos.unfinished(ann) == typed
 
     redraft.hand_in(ann, [3, 3, 3, 3])
     expect teacher.send(redraft.withdrawing(ann)) fails e
@@ -132,7 +117,7 @@ test "a request is withdrawn until its redraft is handed in, and an unfinished t
 
 test "calls that were meant for attempt 1 don't land on an attempt 2 that looks just the same" {
   play(() => {
-    (zoos, ann) = school.one_hand_in([4, 3, 2, 2])
+    (zoos, ann) = one_hand_in([4, 3, 2, 2])
     zoos.mark(ann, [2, 2, 2, 2])
     (teacher, releasing, marking) =
       (zoos.class.teacher, zoos.releasing([ann]), zoos.marking(ann, [1, 1, 1, 1]))

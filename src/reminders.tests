@@ -1,7 +1,7 @@
 import test_tabs { css }
 import server/scenarios
+import ./helpers/samples { one_hand_in }
 import ./main { play }
-import ./school { one_hand_in }
 
 test "a student's habits and their own note are put before them when they next mark"
     with scenarios, test_tabs {

@@ -2,36 +2,12 @@ import calls { Edit }
 import test_tabs { css, open_blank_tab }
 import server/scenarios
 import ./account
+import ./helpers/accounts { sign_in_by_form }
+import ./helpers/samples { a_term }
 import ./main { play }
 import ./roster
-import ./school { new_class, TestClass, TestStudent }
 
 with scenarios
-
-// The gaps on Argument, Evidence, Structure and Style are:
-//
-//     Zoos    Ann +2 −1 +1  0     Bo  0 −2  0  0
-//     Exams   Ann +1 −1 −1  0
-//     Phones  Ann  0  0  0 +1     Bo +1 −1  0  0
-//
-// Bo's Exams and Ann's Uniforms have been marked, but not released.
-pub fn a_term() -> (TestClass, TestStudent, TestStudent) {
-  class = new_class()
-  (ann, bo) = (class.enroll("Ann"), class.enroll("Bo"))
-  (zoos, exams) = (class.assign("Zoos"), class.assign("Exams"))
-  (phones, uniforms) = (class.assign("Phones"), class.assign("Uniforms"))
-  phones.finish(ann, own: [3, 3, 4, 4], given: [3, 3, 4, 3])
-  phones.finish(bo, own: [2, 1, 2, 2], given: [1, 2, 2, 2])
-  zoos.finish(ann, own: [4, 1, 3, 2], given: [2, 2, 2, 2])
-  zoos.finish(bo, own: [3, 2, 3, 2], given: [3, 4, 3, 2])
-  exams.finish(ann, own: [3, 2, 2, 3], given: [2, 3, 3, 3])
-  for (essay, student) in [(exams, bo), (uniforms, ann)] {
-    essay.hand_in(student, [1, 4, 1, 1])
-    essay.mark(student, [4, 1, 4, 4])
-  }
-
-  (class, ann, bo)
-}
 
 test "a student gets only their own released results, in the order that the work was set" {
   play(() => {
@@ -177,7 +153,7 @@ test "each table's headings end on one line, on a laptop or a phone, even if a t
     }
 
     tab.visit("/")
-    account.sign_in_by_form(tab, "Tess", "a-password")
+    sign_in_by_form(tab, "Tess", "a-password")
     for (screen, count) in [("grades", 7), ("judgment", 6)] {
       tab.visit("/classes/{class.id}/{screen}")
       headings = tab.bounding_boxes(css("thead th span"))

@@ -1,9 +1,9 @@
 import test_tabs { css }
 import server/scenarios { becomes_true, wait }
-import ./account { joined }
 import ./classes
+import ./helpers/accounts { joined }
+import ./helpers/school { new_class }
 import ./main { play }
-import ./school { new_class }
 
 with scenarios
 

@@ -2,9 +2,10 @@
 import test_tabs { css, open_tab, BrowserTab }
 import server/scenarios { wait }
 import ../share/rubric { Rubric }
+import ./helpers/accounts { on_device }
+import ./helpers/school { new_class, TestClass }
 import ./main { play }
 import ./rubrics
-import ./school { new_class, on_device, TestClass }
 import ./templates
 
 with scenarios, test_tabs

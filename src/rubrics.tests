@@ -1,7 +1,7 @@
 import test_tabs { css }
 import server/scenarios { wait }
+import ./helpers/school { changing_rubric, new_class }
 import ./main { play }
-import ./school { new_class }
 
 with scenarios
 
@@ -61,7 +61,7 @@ test "a student can't change the rubric" with test_tabs {
     class = new_class()
     ann = class.enroll("Ann").client
     expect not ann.open_tab("/classes/{class.id}/rubric").is_visible("Edit the rubric")
-    changing = school.changing_rubric(class.id, templates.essay, templates.lab_report)
+    changing = changing_rubric(class.id, templates.essay, templates.lab_report)
     expect ann.send(changing) fails e and e.kind is :forbidden
   })
 }

@@ -3,10 +3,11 @@
 import calls { Edit }
 import server/scenarios { TestClient }
 import server/two_worlds
-import ./account { signed_in }
+import ./helpers/accounts { signed_in }
+import ./helpers/samples { one_hand_in, one_result }
+import ./helpers/school { changing_rubric, TestAssignment, TestStudent }
 import ./main { play }
 import ./marking { Release }
-import ./school { one_hand_in, TestAssignment, TestStudent }
 import ./people
 import ./roster
 import ./templates
@@ -30,7 +31,7 @@ fn ask_about(essay: TestAssignment, student: TestStudent, outsider: TestClient) 
   _ = outsider.post_call(essay.next_attempt().withdrawing(student))
   _ = outsider.post_call(essay.asking_everyone())
   _ = outsider.post_call(Server.people.withdraw(student.id))
-  _ = outsider.post_call(school.changing_rubric(class_id, templates.essay, templates.essay))
+  _ = outsider.post_call(changing_rubric(class_id, templates.essay, templates.essay))
 }
 
 test "before release, nobody else can tell what a student's marks are, or that they've changed" {
@@ -139,13 +140,13 @@ test "nobody else can tell that a student has an unfinished text, or a rewrite" 
     _ = worlds.secretly(
       owner: ann.client,
       outsiders: outsiders,
-      () => ann.client.post_call(unfinished.typing(essay, "Zoos are arks.")),
+      () => ann.client.post_call(essay.typing("Zoos are arks.")),
     )
 
     for outsider in outsiders {
       ask_about(essay, ann, outsider)
-      _ = outsider.post_call(unfinished.discarding(essay, "Zoos are arks."))
-      _ = outsider.post_call(unfinished.typing(essay, "Mine."))
+      _ = outsider.post_call(essay.discarding("Zoos are arks."))
+      _ = outsider.post_call(essay.typing("Mine."))
     }
 
     if is_rewrite { essay.mark(ann, [2, 2, 2, 2]) } else { essay.delete() }
@@ -153,13 +154,6 @@ test "nobody else can tell that a student has an unfinished text, or a rewrite" 
 }
 
 // ## Redrafts
-
-fn one_result() -> (TestAssignment, TestStudent) {
-  (essay, ann) = one_hand_in([2, 2, 2, 2])
-  essay.mark(ann, [2, 2, 2, 2])
-  essay.release(ann)
-  (essay, ann)
-}
 
 test "attempt 1's release tells a teacher nothing of the student's marks for attempt 2" {
   set_time_limit(10m)
@@ -225,7 +219,7 @@ test "neither withdrawing a request nor asking again shows that a redraft has be
     _ = worlds.secretly(
       owner: ann.client,
       outsiders: [teacher],
-      () => ann.client.post_call(unfinished.typing(essay, "Zoos are prisons.")),
+      () => ann.client.post_call(essay.typing("Zoos are prisons.")),
     )
 
     teacher.send(redraft.withdrawing(ann))

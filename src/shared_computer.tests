@@ -1,11 +1,12 @@
 // Schools share computers, and an unsaved form can hold what the next person mustn't see.
-import test_tabs { css, open_tab, BrowserTab, TabStorageArea }
+import test_tabs { css, open_tab, BrowserTab }
 import server/scenarios { anonymous, checkpoint, wait }
-import ./account { mailed_code, sign_in_by_form, signed_in }
+import ./helpers/accounts { end_sessions, mailed_code, sign_in_by_form }
+import ./helpers/browser { choose, is_stored, may_be_stored }
+import ./helpers/samples { one_hand_in }
+import ./helpers/school { new_class }
 import ./main { play }
-import ./people
 import ./reset
-import ./school { choose, new_class, one_hand_in }
 
 with scenarios, test_tabs
 
@@ -16,24 +17,16 @@ fn sit_down(tab: BrowserTab, name: Str, address: Str) {
   tab.visit(address)
 }
 
-fn begin_marking(tab: BrowserTab) {
+fn draft_secret_marks(tab: BrowserTab) {
   choose(tab, [4, 3, 2, 1])
   tab.type("Note on Style", secret)
   wait(5s)
-  expect is_stored(tab)
-}
-
-// A test only sees what's stored for whoever is signed in, though a browser's developer tools show
-// everyone's. So to learn that a draft has left the device, a scene brings its author back.
-fn is_stored(tab: BrowserTab) -> Bool {
-  TabStorageArea.all.any(
-    area => tab.stored_keys(area).any(key => tab.stored(area, key)?.contains(secret) == true)
-  )
+  expect is_stored(tab, secret)
 }
 
 fn expect_no_trace(tab: BrowserTab) {
   expect not tab.screen().contains(secret) and tab.count(css("input:checked")) == 0
-  expect not is_stored(tab)
+  expect not may_be_stored(tab, secret)
 }
 
 fn sign_out_and_erase(tab: BrowserTab) {
@@ -48,7 +41,7 @@ test "a student's draft of their marks leaves the computer when they sign out" {
     (essay, _, _) = (class.assign("Zoos"), class.enroll("Ann"), class.enroll("Bo"))
     tab = open_tab("/")
     sit_down(tab, "Ann", essay.address())
-    begin_marking(tab)
+    draft_secret_marks(tab)
     sign_out_and_erase(tab)
     tab.back()
     expect_no_trace(tab)
@@ -67,7 +60,7 @@ test "a teacher's draft of their marks does too, even if they sign out from anot
     (essay, ann) = one_hand_in([2, 2, 2, 2])
     (tab, marking_address) = (open_tab("/"), "{essay.address()}/{ann.id}")
     sit_down(tab, "Tess", marking_address)
-    begin_marking(tab)
+    draft_secret_marks(tab)
     sign_out_and_erase(if each(false, true) { open_tab("/") } else { tab })
     wait(5s)
     expect_no_trace(tab)
@@ -116,11 +109,8 @@ test "if a session just ends, its draft is hidden, and goes when someone else si
     (essay, ann, _) = (class.assign("Zoos"), class.enroll("Ann"), class.enroll("Bo"))
     tab = open_tab("/")
     sit_down(tab, "Ann", essay.address())
-    begin_marking(tab)
-    for is_disabled in [true, false] {
-      signed_in("admin").send(Server.people.set_disabled(ann.id, is_disabled))
-    }
-
+    draft_secret_marks(tab)
+    end_sessions(ann.id)
     wait(1m)
     expect tab.is_visible("Your session has ended.") and not tab.screen().contains(secret)
     expect not open_tab(essay.address()).screen().contains(secret)
@@ -138,7 +128,7 @@ test "signing out asks first while there's a draft to lose, and not once it's ha
     (essay, ann) = (class.assign("Zoos"), class.enroll("Ann"))
     tab = ann.client.open_tab(essay.address())
     tab.type("Your work", "Zoos are arks.")
-    begin_marking(tab)
+    draft_secret_marks(tab)
     tab.visit("/")
     tab.click("Sign out")
     tab.click("Cancel")
@@ -156,7 +146,7 @@ test "choosing a password by a link asks too, before it signs out whoever has a 
     class = new_class()
     (essay, ann) = (class.assign("Zoos"), class.enroll("Ann"))
     tab = ann.client.open_tab(essay.address())
-    begin_marking(tab)
+    draft_secret_marks(tab)
 
     since = checkpoint()
     anonymous().send(Server.reset.send_link("tess@example.com"))

@@ -1,6 +1,7 @@
 // These tests break each rule in `State.rules` on purpose. The mutations never do, so nothing else
 // would notice if a rule were weakened or removed.
-import ../share/marks { sheet_of, Level }
+import ../share/marks { Level }
+import ../share/marksheets { sheet_of }
 import ./templates
 
 const zoos = Assignment { title: "Zoos", instructions: "", due: none }

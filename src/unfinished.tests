@@ -1,46 +1,21 @@
-import calls { ExportCall, SavedText, Seen, TextEdit, TextEditId }
 import tasks
 import server/scenarios
-import ./account { signed_in }
+import ./helpers/accounts { signed_in }
+import ./helpers/samples { one_hand_in }
+import ./helpers/school { new_class, TestAssignment }
 import ./main { play }
 import ./roster
-import ./school { new_class, one_hand_in, TestAssignment, TestStudent }
 import ./work
 
 with scenarios
 
-pub fn kept(essay: TestAssignment, student: TestStudent) -> SavedText {
-  student.client.send(Server.unfinished.mine(essay.class.id, essay.id)).saved
-}
-
-// The call from a device that was showing `over`.
-pub fn typing(
-  essay: TestAssignment,
-  text: Str,
-  over: SavedText = SavedText {},
-  device: Str = "laptop",
-) -> ExportCall<()> {
-  typed = TextEdit {
-    text,
-    id: TextEditId { run_id: "{device} {over.revision}", number: 1 },
-    revision: over.revision,
-    typed_over: if over.last_edit is some(last) { [last] } else { [] },
-  }
-
-  Server.unfinished.write(essay.class.id, essay.id, typed)
-}
-
-pub fn discarding(essay: TestAssignment, text: Text) -> ExportCall<()> {
-  Server.unfinished.discard(essay.class.id, essay.id, Seen.of(text))
-}
-
 test "only a student of the class begins a text, for an assignment that it has" {
   play(() => {
     (essay, ann) = one_hand_in([2, 2, 2, 2])
-    writing = typing(essay, "Mine.")
+    writing = essay.typing("Mine.")
     expect essay.class.teacher.send(writing) fails e and e.kind is :forbidden
     expect signed_in("admin").send(writing) fails e and e.kind is :not_found
-    expect ann.client.send(typing(TestAssignment { ..essay, id: "made-up" }, "Mine.")) fails e
+    expect ann.client.send(TestAssignment { ..essay, id: "made-up" }.typing("Mine.")) fails e
       and e.kind is :not_found
     essay.class.teacher.send(Server.roster.set_removed(essay.class.id, ann.id, true))
     expect ann.client.send(writing) fails e and e.kind is :not_found
@@ -50,10 +25,10 @@ test "only a student of the class begins a text, for an assignment that it has" 
 test "an unfinished text can have 50,000 characters, and no more" {
   play(() => {
     (essay, ann) = one_hand_in([2, 2, 2, 2])
-    expect ann.client.send(typing(essay, "a".repeat(50_001))) fails e
+    expect ann.client.send(essay.typing("a".repeat(50_001))) fails e
       and e.message.contains("50,000 characters")
-    ann.client.send(typing(essay, "🦓".repeat(50_000)))
-    expect kept(essay, ann).text == "🦓".repeat(50_000)
+    ann.client.send(essay.typing("🦓".repeat(50_000)))
+    expect essay.unfinished(ann).text == "🦓".repeat(50_000)
   })
 }
 
@@ -65,16 +40,16 @@ test "a text goes when it's handed in or discarded, but not by a device that has
     (essay, ann) = (class.assign("Zoos"), class.enroll("Ann"))
     (ending, typed) = (Ending.all[each(0..Ending.all.size)], each("Arks.", "Arks, and more."))
     if ending is :change_text { essay.hand_in(ann, [2, 2, 2, 2]) }
-    ann.client.send(typing(essay, typed))
+    ann.client.send(essay.typing(typed))
     match ending {
       :hand_in => essay.hand_in(ann, [2, 2, 2, 2], text: "Arks.")
       :change_text => _ = ann.client.send(essay.changing_text("Arks."))
-      :discard => _ = ann.client.post_call(discarding(essay, "Arks."))
+      :discard => _ = ann.client.post_call(essay.discarding("Arks."))
     }
 
     // A save that arrives again doesn't bring it back.
-    _ = ann.client.post_call(typing(essay, typed))
-    expect kept(essay, ann).text == if typed == "Arks." { "" } else { typed }
+    _ = ann.client.post_call(essay.typing(typed))
+    expect essay.unfinished(ann).text == if typed == "Arks." { "" } else { typed }
     expect ann.client.send(Server.unfinished.list()).is_empty() == (typed == "Arks.")
   })
 }
@@ -82,16 +57,16 @@ test "a text goes when it's handed in or discarded, but not by a device that has
 test "if two devices save at once, one is kept and the other is refused" {
   play(() => {
     (essay, ann) = one_hand_in([2, 2, 2, 2])
-    ann.client.send(typing(essay, "Zoos"))
-    (shown, devices) = (kept(essay, ann), ["laptop", "phone"])
+    ann.client.send(essay.typing("Zoos"))
+    (shown, devices) = (essay.unfinished(ann), ["laptop", "phone"])
     simulate(only: [], () => {
       is_saved = tasks.map_index(2, i => {
-        ann.client.post_call(typing(essay, devices[i], over: shown, device: devices[i])).status()
+        ann.client.post_call(essay.typing(devices[i], over: shown, device: devices[i])).status()
           == 200
       })
 
       expect is_saved[0] != is_saved[1]
-      expect kept(essay, ann).text == if is_saved[0] { "laptop" } else { "phone" }
+      expect essay.unfinished(ann).text == if is_saved[0] { "laptop" } else { "phone" }
     })
   })
 }
@@ -100,9 +75,9 @@ test "even if the server crashes or its disk fails, a text is either handed in o
   play(() => {
     class = new_class()
     (essay, ann) = (class.assign("Zoos"), class.enroll("Ann"))
-    ann.client.send(typing(essay, "My essay."))
+    ann.client.send(essay.typing("My essay."))
     _ = simulate(() => ann.client.post_call(essay.handing_in([2, 2, 2, 2])))
     handed_in = ann.client.send(Server.work.mine(class.id, essay.id)).handed_in
-    expect kept(essay, ann).text == if handed_in.is_empty() { "My essay." } else { "" }
+    expect essay.unfinished(ann).text == if handed_in.is_empty() { "My essay." } else { "" }
   })
 }

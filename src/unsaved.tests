@@ -1,11 +1,13 @@
 // Nothing long that someone has typed is lost before they save it or throw it away.
 import test_tabs { css, BrowserTab }
 import server/scenarios { wait, TestClient }
-import ./account { signed_in }
+import ./helpers/accounts { signed_in }
+import ./helpers/browser { choose }
+import ./helpers/samples { one_hand_in }
+import ./helpers/school { new_class }
 import ./main { play }
 import ./roster
 import ./rubrics
-import ./school { choose, new_class, one_hand_in }
 
 with scenarios, test_tabs
 

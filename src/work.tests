@@ -1,9 +1,11 @@
 import test_tabs { css }
 import time
 import server/scenarios { kill, start, wait }
-import ../share/marks { sheet_of }
+import ../share/marksheets { sheet_of }
+import ./helpers/browser { choose }
+import ./helpers/samples { one_hand_in }
+import ./helpers/school { changing_rubric, new_class }
 import ./main { play }
-import ./school { choose, new_class, one_hand_in }
 import ./templates
 
 with scenarios
@@ -51,7 +53,7 @@ test "marks that were chosen by an older rubric are refused" {
   play(() => {
     class = new_class()
     (ann, essay) = (class.enroll("Ann"), class.assign("Zoos"))
-    _ = class.teacher.send(school.changing_rubric(class.id, templates.essay, templates.lab_report))
+    _ = class.teacher.send(changing_rubric(class.id, templates.essay, templates.lab_report))
     expect ann.client.send(essay.handing_in([1, 2, 3, 4])) fails e
       and e.message.contains("has just changed the rubric")
   })
@@ -66,7 +68,7 @@ test "a hand-in keeps its assignment, and fixes all of the rubric but its descri
 
     saved = templates.essay
     reordered = Rubric { ..saved, qualities: saved.qualities.reversed() }
-    expect class.teacher.send(school.changing_rubric(class.id, saved, reordered)) fails e
+    expect class.teacher.send(changing_rubric(class.id, saved, reordered)) fails e
       and e.message.contains("only the descriptions can change")
     reworded = Rubric {
       ..saved,
@@ -76,8 +78,7 @@ test "a hand-in keeps its assignment, and fixes all of the rubric but its descri
       }),
     }
 
-    expect class.teacher.send(school.changing_rubric(class.id, saved, reworded)).rubric()
-      == reworded
+    expect class.teacher.send(changing_rubric(class.id, saved, reworded)).rubric() == reworded
   })
 }
 

@@ -1,18 +1,19 @@
 // A student writes on the page, which keeps their unfinished text with their account.
 import calls { Edit }
 import test_server { NetworkMode }
-import test_tabs { becomes_true, css, open_tab, BrowserTab, TabStorageArea }
+import test_tabs { becomes_true, css, open_tab, BrowserTab }
 import time
 import server/scenarios { kill, start, wait }
 import ../share/rubric { Quality, Rubric }
-import ./account { sign_in_by_form, signed_in }
 import ./assignments
+import ./helpers/accounts { end_sessions, on_device, sign_in_by_form }
+import ./helpers/browser { choose, may_be_stored }
+import ./helpers/school { changing_rubric, new_class, TestAssignment, TestStudent }
 import ./main { play }
 import ./roster
-import ./school { choose, end_sessions, new_class, on_device, TestAssignment, TestStudent }
 import ./state
 import ./templates
-import ./unfinished { kept }
+import ./unfinished
 
 with scenarios, test_tabs
 
@@ -70,25 +71,17 @@ fn hand_in(tab: BrowserTab, is_rewrite: Bool) {
   tab.click(if is_rewrite { "Save my text" } else { "Hand in" })
 }
 
-// A test can see that a save is waiting on the device, but not what's in it.
-fn may_have(tab: BrowserTab, text: Str) -> Bool {
-  not tab.stored_keys(:unsent).is_empty()
-    or TabStorageArea.all.any(
-      area => tab.stored_keys(area).any(key => tab.stored(area, key)?.contains(text) == true)
-    )
-}
-
 test "a text that's begun at school leaves nothing there, and is handed in from home" {
   set_time_limit(2m)
   play(() => {
     is_rewrite = each(false, true)
     (essay, ann, laptop) = begin_writing(is_rewrite)
     laptop.type("Your work", "Zoos are arks.")
-    expect laptop.is_visible("Saving…") and may_have(laptop, "arks")
+    expect laptop.is_visible("Saving…") and may_be_stored(laptop, "arks")
     wait(5s)
-    expect laptop.is_visible(saved) and not may_have(laptop, "arks")
+    expect laptop.is_visible(saved) and not may_be_stored(laptop, "arks")
     laptop.click("Sign out")
-    expect laptop.is_visible("Sign in") and not may_have(laptop, "arks")
+    expect laptop.is_visible("Sign in") and not may_be_stored(laptop, "arks")
 
     kill()
     start([])
@@ -112,10 +105,10 @@ test "typing that never pauses is still saved within five seconds, and at most e
     for count in 1..=40 {
       laptop.type("Your work", "a".repeat(count))
       wait(500ms)
-      expect kept(essay, ann).text.size > count - 10
+      expect essay.unfinished(ann).text.size > count - 10
     }
 
-    expect kept(essay, ann).revision <= 7
+    expect essay.unfinished(ann).revision <= 7
   })
 }
 
@@ -127,7 +120,7 @@ test "signing out just after typing saves the text, and doesn't ask" {
     laptop.type("Your work", "The bell rang.")
     leaving_from.click("Sign out")
     wait(3s)
-    expect leaving_from.is_visible("Sign in") and kept(essay, ann).text == "The bell rang."
+    expect leaving_from.is_visible("Sign in") and essay.unfinished(ann).text == "The bell rang."
   })
 }
 
@@ -160,7 +153,7 @@ test "words that are put back while a slip's save is unanswered aren't called sa
     wait(4s)
     laptop.set_network(:offline)
     wait(10s)
-    expect kept(essay, ann).text == if does_arrive { slip } else { "Whole essay" }
+    expect essay.unfinished(ann).text == if does_arrive { slip } else { "Whole essay" }
 
     laptop.type("Your work", "Whole essay")
     wait(1m)
@@ -225,14 +218,17 @@ test "whenever the page says that a text is saved, the account has just those wo
       laptop.set_network(:ok)
       watch_status(laptop, essay, ann, 6)
       expect becomes_true(1m, () => laptop.is_visible(saved))
-      expect kept(essay, ann).text == spell.second.text
+      expect essay.unfinished(ann).text == spell.second.text
     }
   })
 }
 
 fn watch_status(tab: BrowserTab, essay: TestAssignment, student: TestStudent, seconds: Int) {
   for _ in 0..seconds {
-    if tab.is_visible(saved) { expect kept(essay, student).text == tab.value("Your work") }
+    if tab.is_visible(saved) {
+      expect essay.unfinished(student).text == tab.value("Your work")
+    }
+
     wait(1s)
   }
 }
@@ -265,7 +261,7 @@ test "the later of two devices is shown both texts, and the one that's chosen is
       each(("Keep this device's", "Zoos are arks."), ("Use my other device's", "Zoos are prisons."))
     laptop.click(button)
     wait(5s)
-    expect kept(essay, ann).text == chosen
+    expect essay.unfinished(ann).text == chosen
     for tab in [laptop, phone] {
       expect tab.value("Your work") == chosen and tab.is_visible(saved)
     }
@@ -290,7 +286,7 @@ test "the choice between two devices' texts is in sight, however long they and t
 
     tab.set_network(:offline)
     tab.paste("Your work", "Zoos are arks.\n".repeat(100))
-    ann.client.send(unfinished.typing(essay, "Zoos are prisons.\n".repeat(100), device: "phone"))
+    ann.client.send(essay.typing("Zoos are prisons.\n".repeat(100), device: "phone"))
     tab.set_network(:ok)
     wait(10s)
 
@@ -311,7 +307,7 @@ test "a text that's too long stays in its field, and is saved once it's cut" {
     expect laptop.value("Your work").size == 50_001
     laptop.press_in("Your work", "backspace")
     wait(5s)
-    expect laptop.is_visible(saved) and kept(essay, ann).text.size == 50_000
+    expect laptop.is_visible(saved) and essay.unfinished(ann).text.size == 50_000
   })
 }
 
@@ -335,7 +331,7 @@ test "a text that's too long is only discarded after a question, from its field 
     expect not laptop.is_visible("Discard")
     if has_left { laptop.click("Zoos") }
     expect laptop.value("Your work") == "Saved start. " and laptop.is_visible(saved)
-    expect kept(essay, ann).text == "Saved start. "
+    expect essay.unfinished(ann).text == "Saved start. "
   })
 }
 
@@ -369,13 +365,13 @@ test "a rewrite can start from nothing, and is only discarded after a question" 
     laptop.click("Discard")
     laptop.click("Discard it")
     wait(5s)
-    expect laptop.is_visible("My essay.") and kept(essay, ann).text == ""
+    expect laptop.is_visible("My essay.") and essay.unfinished(ann).text == ""
 
     laptop.click("Change my text")
     expect laptop.value("Your work") == "My essay."
     laptop.type("Your work", "Third.")
     wait(5s)
-    expect laptop.is_visible(saved) and kept(essay, ann).text == "Third."
+    expect laptop.is_visible(saved) and essay.unfinished(ann).text == "Third."
   })
 }
 
@@ -410,10 +406,11 @@ test "a text that another device saves while Discard is asking isn't discarded" 
     laptop.type("Your work", "Second.")
     wait(5s)
     laptop.click("Discard")
-    ann.client.send(unfinished.typing(essay, "Third.", over: kept(essay, ann), device: "phone"))
+    ann.client.send(essay.typing("Third.", over: essay.unfinished(ann), device: "phone"))
     wait(2s)
     laptop.click("Discard it")
-    expect kept(essay, ann).text == "Third." and laptop.has_text(css("body"), "on another device")
+    expect essay.unfinished(ann).text == "Third."
+      and laptop.has_text(css("body"), "on another device")
   })
 }
 
@@ -428,7 +425,7 @@ test "typing that hadn't reached the server isn't shown to the next person, or s
     wait(10s)
     sign_in_by_form(laptop, "Bo", "a-password")
     wait(10s)
-    expect not laptop.screen().contains("Zoos are arks.") and kept(essay, bo).text == ""
+    expect not laptop.screen().contains("Zoos are arks.") and essay.unfinished(bo).text == ""
   })
 }
 
@@ -486,7 +483,7 @@ test "students find their texts from the first screen when the assignment or the
 
     voice = Quality { id: 5, name: "Voice", descriptions: ["", "", "", ""] }
     longer = Rubric { ..templates.essay, qualities: templates.essay.qualities + [voice] }
-    _ = class.teacher.send(school.changing_rubric(class.id, templates.essay, longer))
+    _ = class.teacher.send(changing_rubric(class.id, templates.essay, longer))
     class.teacher.send(Server.roster.set_removed(class.id, bo.id, true))
     expect bo.client.send(Server.unfinished.list())[0].title is none
     essay.delete()
@@ -514,7 +511,7 @@ test "words that are typed just as the assignment is deleted aren't lost" {
     essay.delete()
     wait(5s)
     if is_begun {
-      expect kept(essay, ann).text == "Zoos are arks."
+      expect essay.unfinished(ann).text == "Zoos are arks."
     } else {
       laptop.visit("/")
       expect laptop.screen().contains("Zoos are arks.")
@@ -539,7 +536,7 @@ test "a text that was typed offline for a deleted assignment is only discarded a
 
     laptop.click("Discard")
     laptop.click("Discard it")
-    expect not laptop.screen().contains("Whole essay") and not may_have(laptop, "Whole essay")
+    expect not laptop.screen().contains("Whole essay") and not may_be_stored(laptop, "Whole essay")
   })
 }
 
@@ -553,17 +550,17 @@ test "a device that was offline can keep its words after another has handed in o
     laptop.set_network(:offline)
     laptop.type("Your work", "Zoos are arks.")
     if is_rewrite {
-      ann.client.send(unfinished.discarding(essay, "Zoos"))
+      ann.client.send(essay.discarding("Zoos"))
     } else {
       essay.hand_in(ann, [2, 2, 2, 2], text: "Zoos")
     }
 
     laptop.set_network(:ok)
     wait(5s)
-    expect laptop.value("Your work") == "Zoos are arks." and kept(essay, ann).text == ""
+    expect laptop.value("Your work") == "Zoos are arks." and essay.unfinished(ann).text == ""
     laptop.click("Keep this device's")
     wait(5s)
-    expect kept(essay, ann).text == "Zoos are arks." and essay.as_seen_by(ann).revision == 1
+    expect essay.unfinished(ann).text == "Zoos are arks." and essay.as_seen_by(ann).revision == 1
   })
 }
 

@@ -1,19 +1,19 @@
-// What the scenes share: a class, the people in it, and the steps that they take.
-import calls { Edit, ExportCall, Seen }
-import test_tabs { open_tab, BrowserTab }
+// A class, the people in it, and the steps that they take.
+import calls { Edit, ExportCall, SavedText, Seen, TextEdit, TextEditId }
 import server/scenarios { TestClient }
-import ../share/marks { sheet_of, Level }
-import ../share/rubric { Rubric }
-import ../share/rubric_grid { Grid }
-import ./account { sign_in_by_form, signed_in }
-import ./classes
-import ./marking { Release }
-import ./people { invited }
-import ./redrafts
-import ./rubrics
-import ./templates
-import ./work { Entry, Feedback, OpenRequest, Work, WorkText }
-import ./assignments
+import ../../share/marks { Level, Marksheet }
+import ../../share/marksheets { sheet_of }
+import ../../share/rubric { Rubric }
+import ../../share/rubric_grid { Grid }
+import ../assignments
+import ../classes
+import ../marking { Release }
+import ../redrafts
+import ../rubrics
+import ../templates
+import ../unfinished
+import ../work { Entry, Feedback, OpenRequest, Work, WorkText }
+import ./accounts { invited }
 
 pub data TestClass { id: Text, code: Text, teacher: TestClient, teacher_id: Text }
 
@@ -36,19 +36,6 @@ pub fn TestClass.enroll(self, name: Str) -> TestStudent {
   TestStudent { id, client }
 }
 
-// Signs them in on a browser of that name, which keeps its own drafts.
-pub fn on_device(device: Str, name: Str, address: Str) -> BrowserTab {
-  tab = open_tab(address, browser: device)
-  sign_in_by_form(tab, name, "a-password")
-  tab
-}
-
-// Ends each of that person's sign-ins at once, as 30 idle minutes would.
-pub fn end_sessions(user_id: Str) {
-  admin = signed_in("admin")
-  for is_disabled in [true, false] { admin.send(Server.people.set_disabled(user_id, is_disabled)) }
-}
-
 // Its steps are all for one attempt.
 pub data TestAssignment { class: TestClass, id: Text, attempt: Int = 1 }
 
@@ -63,6 +50,8 @@ pub fn TestAssignment.delete(self) {
   seen = @class.teacher.send(Server.assignments.one(@class.id, @id))
   @class.teacher.send(Server.assignments.delete(@class.id, @id, Seen.of(seen)))
 }
+
+// ## A student's steps
 
 // A name that ends in -ing gives the call, for the scene to send as it likes.
 pub fn TestAssignment.handing_in(
@@ -83,11 +72,7 @@ pub fn TestAssignment.hand_in(
   student.client.send(@handing_in(levels, text: text))
 }
 
-pub fn TestAssignment.changing_marks(
-  self,
-  from: [Level],
-  to: [Level],
-) -> ExportCall<marks.Marksheet> {
+pub fn TestAssignment.changing_marks(self, from: [Level], to: [Level]) -> ExportCall<Marksheet> {
   Server.work.change_marks(@class.id, @id, @attempt, Edit.of(sheet_of(from), sheet_of(to)))
 }
 
@@ -95,23 +80,34 @@ pub fn TestAssignment.as_seen_by(self, student: TestStudent) -> Work {
   student.client.send(Server.work.mine(@class.id, @id)).handed_in[@attempt - 1]
 }
 
-// Presses these levels, for the first qualities in a form of marks.
-pub fn choose(tab: BrowserTab, levels: [Level]) {
-  for i, level in levels {
-    tab.click("{templates.essay.qualities[i].name}: {level} {templates.essay.levels[level - 1]}")
-  }
-}
-
 pub fn TestAssignment.changing_text(self, to: WorkText) -> ExportCall<WorkText> {
   Server.work.change_text(@class.id, @id, @attempt, Edit.of("My essay.", to))
 }
 
-// A new class, in which Ann has handed in Zoos with these marks.
-pub fn one_hand_in(levels: [Level]) -> (TestAssignment, TestStudent) {
-  class = new_class()
-  (essay, ann) = (class.assign("Zoos"), class.enroll("Ann"))
-  essay.hand_in(ann, levels)
-  (essay, ann)
+// The call from a device that was showing `over`.
+pub fn TestAssignment.typing(
+  self,
+  text: Str,
+  over: SavedText = SavedText {},
+  device: Str = "laptop",
+) -> ExportCall<()> {
+  typed = TextEdit {
+    text,
+    id: TextEditId { run_id: "{device} {over.revision}", number: 1 },
+    revision: over.revision,
+    typed_over: if over.last_edit is some(last) { [last] } else { [] },
+  }
+
+  Server.unfinished.write(@class.id, @id, typed)
+}
+
+pub fn TestAssignment.discarding(self, text: Text) -> ExportCall<()> {
+  Server.unfinished.discard(@class.id, @id, Seen.of(text))
+}
+
+// What the server has of that student's unfinished text.
+pub fn TestAssignment.unfinished(self, student: TestStudent) -> SavedText {
+  student.client.send(Server.unfinished.mine(@class.id, @id)).saved
 }
 
 // ## The teacher's steps

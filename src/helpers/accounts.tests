@@ -1,0 +1,83 @@
+// How a scene gets its people, and signs them in and out.
+import test_tabs { open_tab, BrowserTab }
+import server/scenarios {
+  Checkpoint, Reply, TestClient, anonymous, as_user, becomes_true, checkpoint, last_as_reply,
+}
+import ../account
+import ../people
+import ../reset
+import ../roles { Role }
+
+pub fn email_of(name: Str) -> Text { "{name.lower_ascii()}@example.com" }
+
+// `Server.FILE.NAME(…)` makes the call that the page would. A client's `send` sends it and returns
+// the result, or fails as it would on the page. `post_call` returns the whole reply.
+pub fn joined(name: Str) -> TestClient {
+  since = checkpoint()
+  _ = post_join(name, none)
+  as_user(name).with_login(post_join(name, mailed_code(name, since)))
+}
+
+pub fn post_join(name: Str, code: Text?) -> Reply {
+  anonymous().post_call(Server.account.join(name, email_of(name), "a-password", code))
+}
+
+// Returns the code in the newest mail to them, which starts with that or with a link that ends in
+// it.
+pub fn mailed_code(name: Str, since: Checkpoint) -> Text {
+  to_them: Text = "MAIL {email_of(name)}"
+  expect becomes_true(20s, () => not since.outgoing_calls(to_them).is_empty())
+  line = copy last_as_reply(since.outgoing_calls(to_them)).body.lines()[0]
+  Text(line.cut('#').1 else line)
+}
+
+// Returns someone whom the admin has invited, and their account's id.
+pub fn invited(name: Str, role: Role = :student) -> (TestClient, Text) {
+  (admin, since) = (signed_in("admin"), checkpoint())
+  admin.send(Server.people.invite(name, email_of(name), role))
+  anonymous().send(Server.reset.set_password(mailed_code(name, since), "a-password"))
+  (signed_in(name), id_of(admin, name))
+}
+
+pub fn id_of(staff: TestClient, name: Str) -> Text {
+  everyone = staff.send(Server.people.list())
+  copy (everyone.first_where(it => it.email == email_of(name)) else panic("not listed")).id
+}
+
+// The settings in `play` add an admin, who is `signed_in("admin")`.
+pub fn signed_in(name: Str) -> TestClient {
+  signing_in = Server.account.sign_in(email_of(name), "a-password")
+  as_user(name).with_login(anonymous().post_call(signing_in))
+}
+
+// Ends each of that person's sign-ins at once, as 30 idle minutes would.
+pub fn end_sessions(user_id: Str) {
+  admin = signed_in("admin")
+  for is_disabled in [true, false] { admin.send(Server.people.set_disabled(user_id, is_disabled)) }
+}
+
+// ## Through the page
+
+pub fn join_by_form(tab: BrowserTab, name: Str) {
+  tab.click("Create an account")
+  tab.type("Email", email_of(name))
+  tab.type("Name", name)
+  tab.type("Password", "a-password")
+  since = checkpoint()
+  tab.click("Join")
+  tab.type("Code", mailed_code(name, since))
+  tab.click("Join")
+}
+
+pub fn sign_in_by_form(tab: BrowserTab, name: Str, password: Str) {
+  tab.type("Email", email_of(name))
+  tab.type("Password", password)
+  tab.click("Sign in")
+}
+
+// Signs them in on a browser of that name, which keeps its own drafts.
+pub fn on_device(device: Str, name: Str, address: Str) -> BrowserTab {
+  tab = open_tab(address, browser: device)
+  sign_in_by_form(tab, name, "a-password")
+  tab
+}
