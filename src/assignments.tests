@@ -1,7 +1,7 @@
 import test_tabs { css }
 import time
 import server/scenarios { becomes_true, wait }
-import ./helpers/samples { a_term }
+import ./helpers/samples { a_term, zoos_and_ann }
 import ./helpers/school { new_class }
 import ./main { play }
 
@@ -36,8 +36,8 @@ test "a teacher sets, edits and deletes an assignment, and a student's list foll
 
 test "a student can't set, edit or delete an assignment" with test_tabs {
   play(() => {
-    class = new_class()
-    (ann, essay) = (class.enroll("Ann").client, class.assign("Zoos"))
+    (essay, student) = zoos_and_ann()
+    (class, ann) = (essay.class, student.client)
     expect not ann.open_tab("/classes/{class.id}").is_visible("Set an assignment")
     expect not ann.open_tab(essay.address()).is_visible(each("Edit", "Delete"))
 

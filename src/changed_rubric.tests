@@ -3,7 +3,8 @@ import test_tabs { css }
 import server/scenarios { wait }
 import ../share/rubric { Quality, Rubric }
 import ./helpers/browser { choose }
-import ./helpers/school { changing_rubric, new_class, TestClass }
+import ./helpers/samples { zoos_and_ann }
+import ./helpers/school { changing_rubric, TestClass }
 import ./main { play }
 import ./templates
 
@@ -16,13 +17,12 @@ fn change_rubric(class: TestClass, to: Rubric) {
 
 test "a draft's marks stay with their qualities if those are reordered while the student is away" {
   play(() => {
-    class = new_class()
-    (ann, essay) = (class.enroll("Ann"), class.assign("Zoos"))
+    (essay, ann) = zoos_and_ann()
     tab = ann.client.open_tab(essay.address())
     tab.type("Your work", "Zoos are arks.")
     choose(tab, [4, 3, 2, 1])
     tab.visit("/")
-    change_rubric(class, Rubric {
+    change_rubric(essay.class, Rubric {
       ..templates.essay,
       qualities: templates.essay.qualities.reversed(),
     })
@@ -60,8 +60,7 @@ fn Change.rubric(self) -> Rubric {
 test "however the rubric changes, a student keeps their words and the choices that still mean the same" {
   set_time_limit(5m)
   play(() => {
-    class = new_class()
-    (ann, essay) = (class.enroll("Ann"), class.assign("Zoos"))
+    (essay, ann) = zoos_and_ann()
     tab = ann.client.open_tab(essay.address())
     tab.type("Your work", "Zoos are arks.")
     chosen = [
@@ -76,7 +75,7 @@ test "however the rubric changes, a student keeps their words and the choices th
     (change, is_away) = (Change.all[each(0..Change.all.size)], each(false, true))
     changed = change.rubric()
     if is_away { tab.visit("/") }
-    change_rubric(class, changed)
+    change_rubric(essay.class, changed)
     if is_away { tab.visit(essay.address()) }
     if tab.is_visible("Continue here") { tab.click("Continue here") }
 
@@ -105,10 +104,9 @@ test "however the rubric changes, a student keeps their words and the choices th
 
 test "a student who hasn't begun just gets the new rubric" {
   play(() => {
-    class = new_class()
-    (ann, essay) = (class.enroll("Ann"), class.assign("Zoos"))
+    (essay, ann) = zoos_and_ann()
     tab = ann.client.open_tab(essay.address())
-    change_rubric(class, Change.remove.rubric())
+    change_rubric(essay.class, Change.remove.rubric())
     expect not tab.has_text(css("main"), "has changed the rubric")
     tab.type("Your work", "Zoos are arks.")
     for name in ["Evidence", "Structure", "Style"] { tab.click("{name}: 3 Secure") }

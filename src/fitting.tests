@@ -7,7 +7,7 @@ import ./account
 import ./classes
 import ./helpers/accounts { sign_in_by_form }
 import ./helpers/browser { choose }
-import ./helpers/samples { one_hand_in }
+import ./helpers/samples { one_hand_in, zoos_and_ann }
 import ./helpers/school { new_class, TestAssignment, TestClass }
 import ./main { play }
 import ./state { UserName }
@@ -68,8 +68,8 @@ test "no screen cuts off an address, however long it is and whatever the window'
 
 // Ann's result is released, and Bo's is marked.
 fn released_and_marked() -> TestAssignment {
-  class = new_class()
-  (zoos, ann, bo) = (class.assign("Zoos"), class.enroll("Ann"), class.enroll("Bo"))
+  (zoos, ann) = zoos_and_ann()
+  bo = zoos.class.enroll("Bo")
   zoos.finish(ann, own: [4, 3, 2, 2], given: [2, 2, 2, 2])
   zoos.hand_in(bo, [1, 1, 1, 1])
   zoos.mark(bo, [3, 3, 3, 3])
@@ -140,7 +140,7 @@ test "the bar and the fullest list fit every width from a phone to a laptop, wit
 test "on a phone, a teacher whose save is stopped can read why, above the bar at the bottom" {
   play(() => {
     (essay, ann) = one_hand_in([1, 1, 1, 1])
-    tab = essay.class.teacher.open_tab("{essay.address()}/{ann.id}")
+    tab = essay.open_marking(ann)
     tab.resize(390, 800)
     choose(tab, [4, 4, 4, 4])
     _ = ann.client.send(essay.changing_text("Quite another text"))

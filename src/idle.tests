@@ -16,7 +16,7 @@ const comment = "Overall comment (optional)"
 
 fn begin_marking() -> (TestAssignment, BrowserTab) {
   (essay, ann) = one_hand_in([2, 2, 2, 2])
-  tab = essay.class.teacher.open_tab("{essay.address()}/{ann.id}")
+  tab = essay.open_marking(ann)
   choose(tab, [4, 3, 2, 1])
   tab.type(comment, "A fine ending.")
   (essay, tab)

@@ -6,7 +6,7 @@ import server/scenarios { kill, start, wait }
 import ../share/marksheets { sheet_of }
 import ./helpers/accounts { end_sessions, sign_in_by_form, signed_in }
 import ./helpers/browser { choose }
-import ./helpers/samples { one_hand_in }
+import ./helpers/samples { one_hand_in, zoos_and_ann }
 import ./helpers/school { new_class }
 import ./main { play }
 import ./work { WorkText }
@@ -189,7 +189,7 @@ test "a teacher corrects one student's marks, and releases only those" with test
     bo = essay.class.enroll("Bo")
     essay.hand_in(bo, [1, 1, 1, 1])
     for student in [ann, bo] { essay.mark(student, [2, 2, 2, 2]) }
-    tab = essay.class.teacher.open_tab("{essay.address()}/{bo.id}")
+    tab = essay.open_marking(bo)
     choose(tab, [4])
     tab.click("Save marks")
     tab.click("Release Bo's result")
@@ -202,7 +202,7 @@ test "a teacher corrects one student's marks, and releases only those" with test
 test "a teacher is stopped once if the text changes while they're marking it" with test_tabs {
   play(() => {
     (essay, ann) = one_hand_in([4, 3, 2, 1])
-    tab = essay.class.teacher.open_tab("{essay.address()}/{ann.id}")
+    tab = essay.open_marking(ann)
     choose(tab, [2, 2, 2, 3])
     _ = ann.client.send(essay.changing_text("Quite different."))
     wait(5s)
@@ -219,7 +219,7 @@ test "a teacher who signs in again is stopped once if the text changed while the
   set_time_limit(2m)
   play(() => {
     (essay, ann) = one_hand_in([4, 3, 2, 1])
-    tab = essay.class.teacher.open_tab("{essay.address()}/{ann.id}")
+    tab = essay.open_marking(ann)
     choose(tab, [4, 4, 4, 4])
     tab.type("Note on Style", "Vivid.")
     tab.type("Overall comment (optional)", "Lovely.")
@@ -247,7 +247,7 @@ test "a teacher who signs in again is stopped once if the text changed while the
 test "a stop that came while the teacher was away is still there when they sign in" with test_tabs {
   play(() => {
     (essay, ann) = one_hand_in([4, 3, 2, 1])
-    tab = essay.class.teacher.open_tab("{essay.address()}/{ann.id}")
+    tab = essay.open_marking(ann)
     choose(tab, [4, 4, 4, 4])
     _ = ann.client.send(essay.changing_text("Quite different."))
     tab.click("Save marks")
@@ -304,7 +304,7 @@ test "a press saves marks just when the teacher began them for that text, or has
   set_time_limit(5m)
   play(() => {
     (essay, ann) = one_hand_in([4, 3, 2, 1])
-    tab = essay.class.teacher.open_tab("{essay.address()}/{ann.id}")
+    tab = essay.open_marking(ann)
     choose(tab, [4, 4, 4, 4])
     tab.type("Overall comment (optional)", "Lovely.")
     var text: WorkText = "My essay.", known = text
@@ -339,11 +339,11 @@ test "a press saves marks just when the teacher began them for that text, or has
 test "marks that were drafted for one text aren't saved for the next" with test_tabs {
   play(() => {
     (essay, ann) = one_hand_in([4, 3, 2, 1])
-    tab = essay.class.teacher.open_tab("{essay.address()}/{ann.id}")
+    tab = essay.open_marking(ann)
     choose(tab, [4, 4, 4, 4])
     tab.visit("/")
     _ = ann.client.send(essay.changing_text("Quite different."))
-    tab.visit("{essay.address()}/{ann.id}")
+    tab.visit(essay.marking_address(ann))
     tab.click("Save marks")
     expect essay.as_seen_by(ann).stage is :handed_in
   })
@@ -356,7 +356,7 @@ test "however a teacher comes back to a draft, it's only filled in for the text 
   set_time_limit(2m)
   play(() => {
     (essay, ann) = one_hand_in([4, 3, 2, 1])
-    (teacher, address) = (essay.class.teacher, "{essay.address()}/{ann.id}")
+    (teacher, address) = (essay.class.teacher, essay.marking_address(ann))
     var tab = teacher.open_tab(address)
     choose(tab, [4, 4, 4, 4])
     tab.type("Overall comment (optional)", "A fine ending.")
@@ -388,12 +388,11 @@ test "however a teacher comes back to a draft, it's only filled in for the text 
 
 test "a teacher sees whose work was late" with test_tabs {
   play(() => {
-    class = new_class()
-    essay = class.assign("Zoos", due: time.parse("2027-03-01T09:20:00Z"))
-    essay.hand_in(class.enroll("Ann"), [1, 1, 1, 1])
+    (essay, ann) = zoos_and_ann(due: time.parse("2027-03-01T09:20:00Z"))
+    essay.hand_in(ann, [1, 1, 1, 1])
     wait(20m)
-    essay.hand_in(class.enroll("Bo"), [1, 1, 1, 1])
-    expect class.teacher.open_tab(essay.address()).texts(css("tr:has(.badge) a")) == ["Bo"]
+    essay.hand_in(essay.class.enroll("Bo"), [1, 1, 1, 1])
+    expect essay.class.teacher.open_tab(essay.address()).texts(css("tr:has(.badge) a")) == ["Bo"]
   })
 }
 
@@ -405,7 +404,7 @@ test "a student's note reaches the teacher's browser only at release" with test_
     anns_tab.type("Note on Style", "I rushed it.")
     anns_tab.click("Save my marks")
     essay.mark(ann, [2, 2, 2, 2])
-    tab = essay.class.teacher.open_tab("{essay.address()}/{ann.id}")
+    tab = essay.open_marking(ann)
     expect not tab.received_text().contains("I rushed it.")
 
     essay.release(ann)

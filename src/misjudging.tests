@@ -9,7 +9,6 @@ import ./helpers/samples { four_results }
 import ./helpers/school { new_class }
 import ./main { play }
 import ./marking
-import ./roster
 import ./state
 
 with scenarios, test_tabs
@@ -144,12 +143,12 @@ test "a removed student leaves the count until they're let back in, and a new as
     (zoos, students) = four_results()
     (class, di) = (zoos.class, students[3])
     tab = class.teacher.open_tab(zoos.address())
-    class.teacher.send(Server.roster.set_removed(class.id, di.id, true))
+    class.remove(di)
     wait(5s)
     expect rows(tab) == first_rows.filter(row => not row.starts_with("Di"))
     expect_far_off(tab, 1)
 
-    class.teacher.send(Server.roster.set_removed(class.id, di.id, false))
+    class.let_back_in(di)
     wait(5s)
     expect rows(tab) == first_rows
     expect_far_off(tab, 2)

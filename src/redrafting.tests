@@ -5,8 +5,8 @@ import server/scenarios { wait }
 import ../share/marksheets { sheet_of }
 import ./helpers/accounts { signed_in }
 import ./helpers/browser { choose }
-import ./helpers/samples { first_text, one_hand_in, second_text, two_results }
-import ./helpers/school { new_class, TestAssignment, TestStudent }
+import ./helpers/samples { first_text, one_hand_in, second_text, two_results, zoos_and_ann }
+import ./helpers/school { TestAssignment, TestStudent }
 import ./main { play }
 
 with scenarios, test_tabs
@@ -221,7 +221,7 @@ test "both sides see which paragraphs changed, and then how the teacher's levels
     tab = if each(true, false) {
       ann.client.open_tab(zoos.address())
     } else {
-      zoos.class.teacher.open_tab("{zoos.address()}/{ann.id}")
+      zoos.open_marking(ann)
     }
 
     second = zoos.ask_to_redraft(ann)
@@ -391,12 +391,11 @@ test "marks that were left on a device for attempt 1 are listed, and not filled 
 test "nor is a form of first marks that was left open, or left in a closed page" {
   set_time_limit(2m)
   play(() => {
-    class = new_class()
-    (zoos, ann) = (class.assign("Zoos"), class.enroll("Ann"))
+    (zoos, ann) = zoos_and_ann()
     (is_teachers, is_closed) = (each(false, true), each(false, true))
     if is_teachers { zoos.hand_in(ann, [4, 3, 2, 2]) }
     (client, address) = if is_teachers {
-      (class.teacher, "{zoos.address()}/{ann.id}")
+      (zoos.class.teacher, zoos.marking_address(ann))
     } else {
       (ann.client, zoos.address())
     }

@@ -6,7 +6,6 @@ import ./helpers/accounts { signed_in }
 import ./helpers/samples { one_hand_in, second_text, two_results }
 import ./helpers/school { new_class, TestAssignment }
 import ./main { play }
-import ./roster
 import ./unfinished
 
 with scenarios
@@ -62,7 +61,7 @@ test "a student is only asked if they're in the class, with a release and no ope
     zoos.hand_in(bo, [1, 1, 1, 1])
     zoos.mark(bo, [2, 2, 2, 2])
     zoos.finish(di, own: [1, 1, 1, 1], given: [2, 2, 2, 2])
-    class.teacher.send(Server.roster.set_removed(class.id, di.id, true))
+    class.remove(di)
     expect class.teacher.send(redraft.asking(di)) fails e and e.kind is :not_found
     for asking in [
       redraft.asking(bo),

@@ -5,7 +5,6 @@ import ./account
 import ./helpers/accounts { sign_in_by_form }
 import ./helpers/samples { a_term }
 import ./main { play }
-import ./roster
 
 with scenarios
 
@@ -22,10 +21,11 @@ test "a student gets only their own released results, in the order that the work
 test "a removed student's results leave the class's, and come back with them" {
   play(() => {
     (class, _, bo) = a_term()
-    for (is_removed, count) in [(true, 3), (false, 5)] {
-      class.teacher.send(Server.roster.set_removed(class.id, bo.id, is_removed))
-      expect class.teacher.send(Server.results.released(class.id)).outcomes().size == count
-    }
+    asking = Server.results.released(class.id)
+    class.remove(bo)
+    expect class.teacher.send(asking).outcomes().size == 3
+    class.let_back_in(bo)
+    expect class.teacher.send(asking).outcomes().size == 5
   })
 }
 
@@ -106,7 +106,7 @@ test "a teacher's grades have only released results, on the screen and in the do
   play(() => {
     (class, _, _) = a_term()
     _ = class.enroll("Al")
-    class.teacher.send(Server.roster.set_removed(class.id, class.enroll("Di").id, true))
+    class.remove(class.enroll("Di"))
     tab = class.teacher.open_tab("/classes/{class.id}/grades")
     cells = tab.texts(css("tbody :is(th, td)")).filter(text => not text.is_empty())
     expect cells.chunks(6).map(row => row.join(", ")) == [

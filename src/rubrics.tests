@@ -1,5 +1,6 @@
 import test_tabs { css }
 import server/scenarios { wait }
+import ./helpers/samples { zoos_and_ann }
 import ./helpers/school { changing_rubric, new_class }
 import ./main { play }
 
@@ -68,11 +69,10 @@ test "a student can't change the rubric" with test_tabs {
 
 test "once work is handed in, the page offers only what's still allowed" with test_tabs {
   play(() => {
-    class = new_class()
-    essay = class.assign("Zoos")
-    tab = class.teacher.open_tab("/classes/{class.id}/rubric/edit")
+    (essay, ann) = zoos_and_ann()
+    tab = essay.class.teacher.open_tab("/classes/{essay.class.id}/rubric/edit")
     tab.click("Remove quality 2")
-    essay.hand_in(class.enroll("Ann"), [1, 1, 1, 1])
+    essay.hand_in(ann, [1, 1, 1, 1])
     wait(5s)
     expect not tab.is_visible("Add a quality") and not tab.is_visible("Add a level")
     tab.type("Quality 2 at level 1", "No sources.")

@@ -106,10 +106,8 @@ test "before release, nobody else can tell what a teacher's marks are" {
 test "even after release, nobody else can tell what a student's note is, or that there is one" {
   set_time_limit(10m)
   two_worlds.run(play, worlds => {
-    (essay, ann) = one_hand_in([2, 2, 2, 2])
+    (essay, ann) = one_result()
     (class, bo) = (essay.class, essay.class.enroll("Bo"))
-    essay.mark(ann, [2, 2, 2, 2])
-    essay.release(ann)
     outsiders = [class.teacher, bo.client, signed_in("admin")]
     _ = worlds.secretly(
       owner: ann.client,

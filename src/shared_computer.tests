@@ -3,8 +3,7 @@ import test_tabs { css, open_tab, BrowserTab }
 import server/scenarios { anonymous, checkpoint, wait }
 import ./helpers/accounts { end_sessions, mailed_code, sign_in_by_form }
 import ./helpers/browser { choose, is_stored, may_be_stored }
-import ./helpers/samples { one_hand_in }
-import ./helpers/school { new_class }
+import ./helpers/samples { one_hand_in, zoos_and_ann }
 import ./main { play }
 import ./reset
 
@@ -37,8 +36,8 @@ fn sign_out_and_erase(tab: BrowserTab) {
 test "a student's draft of their marks leaves the computer when they sign out" {
   set_time_limit(2m)
   play(() => {
-    class = new_class()
-    (essay, _, _) = (class.assign("Zoos"), class.enroll("Ann"), class.enroll("Bo"))
+    (essay, _) = zoos_and_ann()
+    _ = essay.class.enroll("Bo")
     tab = open_tab("/")
     sit_down(tab, "Ann", essay.address())
     draft_secret_marks(tab)
@@ -58,15 +57,15 @@ test "a teacher's draft of their marks does too, even if they sign out from anot
   set_time_limit(2m)
   play(() => {
     (essay, ann) = one_hand_in([2, 2, 2, 2])
-    (tab, marking_address) = (open_tab("/"), "{essay.address()}/{ann.id}")
-    sit_down(tab, "Tess", marking_address)
+    (tab, address) = (open_tab("/"), essay.marking_address(ann))
+    sit_down(tab, "Tess", address)
     draft_secret_marks(tab)
     sign_out_and_erase(if each(false, true) { open_tab("/") } else { tab })
     wait(5s)
     expect_no_trace(tab)
 
     for name in ["Ann", "Tess"] {
-      sit_down(tab, name, marking_address)
+      sit_down(tab, name, address)
       expect_no_trace(tab)
       tab.visit(essay.address())
       expect_no_trace(tab)
@@ -105,8 +104,8 @@ test "so does an unsaved change to a student's marks, or to their note to themse
 test "if a session just ends, its draft is hidden, and goes when someone else signs in" {
   set_time_limit(2m)
   play(() => {
-    class = new_class()
-    (essay, ann, _) = (class.assign("Zoos"), class.enroll("Ann"), class.enroll("Bo"))
+    (essay, ann) = zoos_and_ann()
+    _ = essay.class.enroll("Bo")
     tab = open_tab("/")
     sit_down(tab, "Ann", essay.address())
     draft_secret_marks(tab)
@@ -124,8 +123,7 @@ test "if a session just ends, its draft is hidden, and goes when someone else si
 
 test "signing out asks first while there's a draft to lose, and not once it's handed in" {
   play(() => {
-    class = new_class()
-    (essay, ann) = (class.assign("Zoos"), class.enroll("Ann"))
+    (essay, ann) = zoos_and_ann()
     tab = ann.client.open_tab(essay.address())
     tab.type("Your work", "Zoos are arks.")
     draft_secret_marks(tab)
@@ -143,8 +141,7 @@ test "signing out asks first while there's a draft to lose, and not once it's ha
 
 test "choosing a password by a link asks too, before it signs out whoever has a draft" {
   play(() => {
-    class = new_class()
-    (essay, ann) = (class.assign("Zoos"), class.enroll("Ann"))
+    (essay, ann) = zoos_and_ann()
     tab = ann.client.open_tab(essay.address())
     draft_secret_marks(tab)
 

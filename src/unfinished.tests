@@ -1,10 +1,9 @@
 import tasks
 import server/scenarios
 import ./helpers/accounts { signed_in }
-import ./helpers/samples { one_hand_in }
-import ./helpers/school { new_class, TestAssignment }
+import ./helpers/samples { one_hand_in, zoos_and_ann }
+import ./helpers/school { TestAssignment }
 import ./main { play }
-import ./roster
 import ./work
 
 with scenarios
@@ -17,7 +16,7 @@ test "only a student of the class begins a text, for an assignment that it has" 
     expect signed_in("admin").send(writing) fails e and e.kind is :not_found
     expect ann.client.send(TestAssignment { ..essay, id: "made-up" }.typing("Mine.")) fails e
       and e.kind is :not_found
-    essay.class.teacher.send(Server.roster.set_removed(essay.class.id, ann.id, true))
+    essay.class.remove(ann)
     expect ann.client.send(writing) fails e and e.kind is :not_found
   })
 }
@@ -36,8 +35,7 @@ type Ending = hand_in | change_text | discard
 
 test "a text goes when it's handed in or discarded, but not by a device that has a different one" {
   play(() => {
-    class = new_class()
-    (essay, ann) = (class.assign("Zoos"), class.enroll("Ann"))
+    (essay, ann) = zoos_and_ann()
     (ending, typed) = (Ending.all[each(0..Ending.all.size)], each("Arks.", "Arks, and more."))
     if ending is :change_text { essay.hand_in(ann, [2, 2, 2, 2]) }
     ann.client.send(essay.typing(typed))
@@ -73,11 +71,10 @@ test "if two devices save at once, one is kept and the other is refused" {
 
 test "even if the server crashes or its disk fails, a text is either handed in or still unfinished" {
   play(() => {
-    class = new_class()
-    (essay, ann) = (class.assign("Zoos"), class.enroll("Ann"))
+    (essay, ann) = zoos_and_ann()
     ann.client.send(essay.typing("My essay."))
     _ = simulate(() => ann.client.post_call(essay.handing_in([2, 2, 2, 2])))
-    handed_in = ann.client.send(Server.work.mine(class.id, essay.id)).handed_in
+    handed_in = ann.client.send(Server.work.mine(essay.class.id, essay.id)).handed_in
     expect essay.unfinished(ann).text == if handed_in.is_empty() { "My essay." } else { "" }
   })
 }

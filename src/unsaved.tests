@@ -3,10 +3,9 @@ import test_tabs { css, BrowserTab }
 import server/scenarios { wait, TestClient }
 import ./helpers/accounts { signed_in }
 import ./helpers/browser { choose }
-import ./helpers/samples { one_hand_in }
+import ./helpers/samples { one_hand_in, zoos_and_ann }
 import ./helpers/school { new_class }
 import ./main { play }
-import ./roster
 import ./rubrics
 
 with scenarios, test_tabs
@@ -48,7 +47,7 @@ fn LongForm.set_up(self) -> (TestClient, Text) {
   match self {
     :hand_in => (ann.client, class.assign("Exams").address())
     :new_marks | :reminder => (ann.client, essay.address())
-    :marking => (class.teacher, "{essay.address()}/{ann.id}")
+    :marking => (class.teacher, essay.marking_address(ann))
     :rubric => (class.teacher, "/classes/{class.id}/rubric/edit")
     :new_assignment => (class.teacher, "/classes/{class.id}")
     :edit_assignment => (class.teacher, essay.address())
@@ -132,16 +131,11 @@ test "a rubric's draft keeps its new qualities, and is only listed once a hand-i
 
 test "a student can find their draft, and throw it away, when its assignment or their place has gone" {
   play(() => {
-    class = new_class()
-    (ann, essay) = (class.enroll("Ann"), class.assign("Zoos"))
+    (essay, ann) = zoos_and_ann()
     tab = ann.client.open_tab(essay.address())
     LongForm.hand_in.begin(tab)
     tab.visit("/")
-    if each(true, false) {
-      essay.delete()
-    } else {
-      class.teacher.send(Server.roster.set_removed(class.id, ann.id, true))
-    }
+    if each(true, false) { essay.delete() } else { essay.class.remove(ann) }
 
     wait(5s)
     tab.click(css("a[href='{essay.address()}']"))

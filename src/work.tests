@@ -3,8 +3,8 @@ import time
 import server/scenarios { kill, start, wait }
 import ../share/marksheets { sheet_of }
 import ./helpers/browser { choose }
-import ./helpers/samples { one_hand_in }
-import ./helpers/school { changing_rubric, new_class }
+import ./helpers/samples { one_hand_in, zoos_and_ann }
+import ./helpers/school { changing_rubric }
 import ./main { play }
 import ./templates
 
@@ -12,8 +12,7 @@ with scenarios
 
 test "work is handed in once, even if it's sent again after a restart" {
   play(() => {
-    class = new_class()
-    (ann, essay) = (class.enroll("Ann"), class.assign("Zoos"))
+    (essay, ann) = zoos_and_ann()
     same_call = ann.client.with_header("idempotency-key", "first")
     same_call.send(essay.handing_in([4, 3, 2, 1]))
     kill()
@@ -27,8 +26,7 @@ test "work is handed in once, even if it's sent again after a restart" {
 
 test "marks that don't fit the rubric are refused" {
   play(() => {
-    class = new_class()
-    (ann, essay) = (class.enroll("Ann"), class.assign("Zoos"))
+    (essay, ann) = zoos_and_ann()
     levels: List<marks.Level> = each([], [1, 1, 1], [1, 1, 1, 5], [1, 1, 1, 1, 1])
     refusal = "Choose one of the rubric's levels for each quality."
     expect ann.client.send(essay.handing_in(levels)) fails e and e.message == refusal
@@ -40,9 +38,8 @@ test "marks that don't fit the rubric are refused" {
 
 test "a teacher can't hand in work, and nor can anyone for a deleted assignment" {
   play(() => {
-    class = new_class()
-    (ann, essay) = (class.enroll("Ann"), class.assign("Zoos"))
-    expect class.teacher.send(essay.handing_in([1, 1, 1, 1])) fails e and e.kind is :forbidden
+    (essay, ann) = zoos_and_ann()
+    expect essay.class.teacher.send(essay.handing_in([1, 1, 1, 1])) fails e and e.kind is :forbidden
     essay.delete()
     expect ann.client.send(essay.handing_in([1, 1, 1, 1])) fails e
       and e.message == "That assignment has been deleted."
@@ -51,9 +48,10 @@ test "a teacher can't hand in work, and nor can anyone for a deleted assignment"
 
 test "marks that were chosen by an older rubric are refused" {
   play(() => {
-    class = new_class()
-    (ann, essay) = (class.enroll("Ann"), class.assign("Zoos"))
-    _ = class.teacher.send(changing_rubric(class.id, templates.essay, templates.lab_report))
+    (essay, ann) = zoos_and_ann()
+    _ = essay.class.teacher.send(
+      changing_rubric(essay.class.id, templates.essay, templates.lab_report)
+    )
     expect ann.client.send(essay.handing_in([1, 2, 3, 4])) fails e
       and e.message.contains("has just changed the rubric")
   })
@@ -61,14 +59,12 @@ test "marks that were chosen by an older rubric are refused" {
 
 test "a hand-in keeps its assignment, and fixes all of the rubric but its descriptions" {
   play(() => {
-    class = new_class()
-    essay = class.assign("Zoos")
-    essay.hand_in(class.enroll("Ann"), [1, 2, 3, 4])
+    (essay, _) = one_hand_in([1, 2, 3, 4])
     expect essay.delete() fails e and e.message.contains("can't be deleted")
 
     saved = templates.essay
     reordered = Rubric { ..saved, qualities: saved.qualities.reversed() }
-    expect class.teacher.send(changing_rubric(class.id, saved, reordered)) fails e
+    expect essay.class.teacher.send(changing_rubric(essay.class.id, saved, reordered)) fails e
       and e.message.contains("only the descriptions can change")
     reworded = Rubric {
       ..saved,
@@ -78,22 +74,24 @@ test "a hand-in keeps its assignment, and fixes all of the rubric but its descri
       }),
     }
 
-    expect class.teacher.send(changing_rubric(class.id, saved, reworded)).rubric() == reworded
+    expect essay.class.teacher.send(changing_rubric(essay.class.id, saved, reworded)).rubric()
+      == reworded
   })
 }
 
 test "only a new text moves the time of a hand-in, and it can be of the greatest length" {
   play(() => {
-    class = new_class()
-    (ann, essay) = (class.enroll("Ann"), class.assign("Zoos"))
+    (essay, ann) = zoos_and_ann()
     (first, second) = (longest_text("🦓"), longest_text("🦒"))
     essay.hand_in(ann, [1, 1, 1, 1], text: first)
     handed_in_at = essay.as_seen_by(ann).handed_in_at
     wait(20m)
     _ = ann.client.send(essay.changing_marks([1, 1, 1, 1], [2, 2, 2, 2]))
-    _ = ann.client.send(Server.work.change_text(class.id, essay.id, 1, Edit.of(first, first)))
+    _ = ann.client.send(Server.work.change_text(essay.class.id, essay.id, 1, Edit.of(first, first)))
     expect essay.as_seen_by(ann).handed_in_at == handed_in_at
-    _ = ann.client.send(Server.work.change_text(class.id, essay.id, 1, Edit.of(first, second)))
+    _ = ann.client.send(
+      Server.work.change_text(essay.class.id, essay.id, 1, Edit.of(first, second))
+    )
     expect essay.as_seen_by(ann).handed_in_at >= handed_in_at + 20m
   })
 }
@@ -107,15 +105,14 @@ fn longest_text(character: Str) -> WorkText {
 test "a student hands in, but not before marking every quality, and then changes both"
     with test_tabs {
   play(() => {
-    class = new_class()
-    (ann, essay) = (class.enroll("Ann"), class.assign("Zoos"))
+    (essay, ann) = zoos_and_ann()
     tab = ann.client.open_tab(essay.address())
     tab.type("Your work", "Zoos  are\nprisons.")
     expect tab.is_visible("3 words")
     choose(tab, [4, 3, 2])
     tab.click("Hand in")
     expect tab.texts(css(".field-error")) == ["This is required."]
-    expect ann.client.send(Server.work.mine(class.id, essay.id)).handed_in.is_empty()
+    expect ann.client.send(Server.work.mine(essay.class.id, essay.id)).handed_in.is_empty()
 
     choose(tab, [4, 3, 2, 1])
     tab.type("Note on Style", "It's rushed.")
@@ -136,8 +133,7 @@ test "a student hands in, but not before marking every quality, and then changes
 test "a draft lasts through a reload, and is handed in once whatever the network does"
     with test_tabs {
   play(() => {
-    class = new_class()
-    (ann, essay) = (class.enroll("Ann"), class.assign("Zoos"))
+    (essay, ann) = zoos_and_ann()
     tab = ann.client.open_tab(essay.address())
     tab.type("Your work", "Zoos are arks.")
     choose(tab, [4, 3, 2, 1])
@@ -152,9 +148,7 @@ test "a draft lasts through a reload, and is handed in once whatever the network
 
 test "work is taken after its due date, and is then called late" with test_tabs {
   play(() => {
-    class = new_class()
-    (ann, essay) =
-      (class.enroll("Ann"), class.assign("Zoos", due: time.parse("2027-03-01T09:20:00Z")))
+    (essay, ann) = zoos_and_ann(due: time.parse("2027-03-01T09:20:00Z"))
     is_late = each(false, true)
     if is_late { wait(20m) }
     essay.hand_in(ann, [1, 1, 1, 1])

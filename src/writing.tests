@@ -8,9 +8,9 @@ import ../share/rubric { Quality, Rubric }
 import ./assignments
 import ./helpers/accounts { end_sessions, on_device, sign_in_by_form }
 import ./helpers/browser { choose, may_be_stored }
-import ./helpers/school { changing_rubric, new_class, TestAssignment, TestStudent }
+import ./helpers/samples { zoos_and_ann }
+import ./helpers/school { changing_rubric, TestAssignment, TestStudent }
 import ./main { play }
-import ./roster
 import ./state
 import ./templates
 import ./unfinished
@@ -19,8 +19,7 @@ with scenarios, test_tabs
 
 // Ann opens Zoos on her laptop, ready to type. Before a rewrite she has handed in "My essay."
 fn begin_writing(is_rewrite: Bool) -> (TestAssignment, TestStudent, BrowserTab) {
-  class = new_class()
-  (essay, ann) = (class.assign("Zoos"), class.enroll("Ann"))
+  (essay, ann) = zoos_and_ann()
   if is_rewrite { essay.hand_in(ann, [2, 2, 2, 2]) }
   laptop = on_device("laptop", "Ann", essay.address())
   if is_rewrite { laptop.click("Change my text") }
@@ -443,9 +442,7 @@ fn copy_and_discard(tab: BrowserTab, text: Str) {
 test "a late rewrite that's never handed in changes no result, and its author can still copy it" {
   set_time_limit(2m)
   play(() => {
-    class = new_class()
-    (ann, essay) =
-      (class.enroll("Ann"), class.assign("Zoos", due: time.parse("2027-03-01T09:05:00Z")))
+    (essay, ann) = zoos_and_ann(due: time.parse("2027-03-01T09:05:00Z"))
     essay.hand_in(ann, [3, 3, 3, 3], text: "First.")
     (before, marking) = (essay.as_teacher_sees(ann), essay.marking(ann, [2, 2, 2, 2]))
     wait(6m)
@@ -456,7 +453,7 @@ test "a late rewrite that's never handed in changes no result, and its author ca
     // With no wait, the marks come before the rewrite's first save.
     wait(each(5s, 0s))
     expect essay.as_teacher_sees(ann) == before
-    _ = class.teacher.send(marking)
+    _ = essay.class.teacher.send(marking)
     wait(5s)
     expect laptop.texts(css(".work-text")) == ["Second.", "First."]
     essay.release(ann)
@@ -484,7 +481,7 @@ test "students find their texts from the first screen when the assignment or the
     voice = Quality { id: 5, name: "Voice", descriptions: ["", "", "", ""] }
     longer = Rubric { ..templates.essay, qualities: templates.essay.qualities + [voice] }
     _ = class.teacher.send(changing_rubric(class.id, templates.essay, longer))
-    class.teacher.send(Server.roster.set_removed(class.id, bo.id, true))
+    class.remove(bo)
     expect bo.client.send(Server.unfinished.list())[0].title is none
     essay.delete()
 
@@ -597,7 +594,7 @@ test "whatever has become of a text, no Discard on the screen erases it unless s
       :reloaded => tab.reload()
       :left_screen => tab.click("Classes")
       :assignment_gone => essay.delete()
-      :removed => essay.class.teacher.send(Server.roster.set_removed(essay.class.id, ann.id, true))
+      :removed => essay.class.remove(ann)
       :marked => essay.mark(ann, [2, 2, 2, 2])
     }
 

@@ -4,14 +4,20 @@ import ../../share/marks { Level }
 import ../work { WorkText }
 import ./school { new_class, TestAssignment, TestClass, TestStudent }
 
-// A new class, in which Ann has handed in Zoos with these marks.
-pub fn one_hand_in(levels: [Level]) -> (TestAssignment, TestStudent) {
+// Zoos has been set, and Ann has joined.
+pub fn zoos_and_ann(due: Moment? = none) -> (TestAssignment, TestStudent) {
   class = new_class()
-  (essay, ann) = (class.assign("Zoos"), class.enroll("Ann"))
+  (class.assign("Zoos", due: due), class.enroll("Ann"))
+}
+
+// Ann has handed in Zoos with these marks.
+pub fn one_hand_in(levels: [Level]) -> (TestAssignment, TestStudent) {
+  (essay, ann) = zoos_and_ann()
   essay.hand_in(ann, levels)
   (essay, ann)
 }
 
+// Ann's 8 / 16 for Zoos is released, and is just what she gave herself.
 pub fn one_result() -> (TestAssignment, TestStudent) {
   (essay, ann) = one_hand_in([2, 2, 2, 2])
   essay.mark(ann, [2, 2, 2, 2])

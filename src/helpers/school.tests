@@ -1,5 +1,6 @@
 // A class, the people in it, and the steps that they take.
 import calls { Edit, ExportCall, SavedText, Seen, TextEdit, TextEditId }
+import test_tabs { BrowserTab }
 import server/scenarios { TestClient }
 import ../../share/marks { Level, Marksheet }
 import ../../share/marksheets { sheet_of }
@@ -9,6 +10,7 @@ import ../assignments
 import ../classes
 import ../marking { Release }
 import ../redrafts
+import ../roster
 import ../rubrics
 import ../templates
 import ../unfinished
@@ -36,6 +38,14 @@ pub fn TestClass.enroll(self, name: Str) -> TestStudent {
   TestStudent { id, client }
 }
 
+pub fn TestClass.remove(self, student: TestStudent) {
+  @teacher.send(Server.roster.set_removed(@id, student.id, true))
+}
+
+pub fn TestClass.let_back_in(self, student: TestStudent) {
+  @teacher.send(Server.roster.set_removed(@id, student.id, false))
+}
+
 // Its steps are all for one attempt.
 pub data TestAssignment { class: TestClass, id: Text, attempt: Int = 1 }
 
@@ -45,6 +55,10 @@ pub fn TestClass.assign(self, title: classes.Title, due: Moment? = none) -> Test
 }
 
 pub fn TestAssignment.address(self) -> Text { "/classes/{@class.id}/assignments/{@id}" }
+
+pub fn TestAssignment.marking_address(self, student: TestStudent) -> Text {
+  "{@address()}/{student.id}"
+}
 
 pub fn TestAssignment.delete(self) {
   seen = @class.teacher.send(Server.assignments.one(@class.id, @id))
@@ -111,6 +125,10 @@ pub fn TestAssignment.unfinished(self, student: TestStudent) -> SavedText {
 }
 
 // ## The teacher's steps
+
+pub fn TestAssignment.open_marking(self, student: TestStudent) -> BrowserTab {
+  @class.teacher.open_tab(@marking_address(student))
+}
 
 pub fn TestAssignment.as_teacher_sees(self, student: TestStudent) -> Work {
   @class.teacher.send(
