@@ -2,17 +2,22 @@
 import calls { Edit }
 import test_tabs { css, open_blank_tab, BrowserTab }
 import time
-import server/scenarios
+import server/scenarios { wait }
 import ./account
+import ./assignments
 import ./classes
 import ./helpers/accounts { sign_in_by_form }
-import ./helpers/browser { choose }
-import ./helpers/samples { one_hand_in, zoos_and_ann }
+import ./helpers/browser { choose, is_near, listed_names, listed_rows }
+import ./helpers/samples {
+  a_term, begin_writing, four_results, four_results_listed, one_hand_in, zoos_and_ann,
+}
 import ./helpers/school { new_class, TestAssignment, TestClass }
 import ./main { play }
-import ./state { UserName }
+import ./state { Instructions, UserName }
 
 with scenarios, test_tabs
+
+// ## Tables
 
 // Two students are called Samantha Lee. Their addresses are `start`, 1 or 2, and @example.com, and
 // they get 50% and 75% on each assignment.
@@ -66,6 +71,32 @@ test "no screen cuts off an address, however long it is and whatever the window'
   })
 }
 
+test "each table's headings end on one line, on a laptop or a phone, even if a title wraps" {
+  play(() => {
+    (class, ann, _) = a_term()
+    class.assign(each("Art", "Should phones be allowed in class, and who should decide?"))
+      .finish(ann, own: [1, 1, 1, 1], given: [2, 2, 2, 2])
+    tab = open_blank_tab()
+    if each(false, true) {
+      tab.resize(390, 800)
+      tab.add_touch_screen()
+    }
+
+    tab.visit("/")
+    sign_in_by_form(tab, "Tess", "a-password")
+    for (screen, count) in [("grades", 7), ("judgment", 6)] {
+      tab.visit("/classes/{class.id}/{screen}")
+      headings = tab.bounding_boxes(css("thead th span"))
+      expect headings.size == count
+      for it in headings {
+        expect is_near(it.y + it.height, headings[0].y + headings[0].height)
+      }
+    }
+  })
+}
+
+// ## A teacher's bar, and an assignment's list
+
 // Ann's result is released, and Bo's is marked.
 fn released_and_marked() -> TestAssignment {
   (zoos, ann) = zoos_and_ann()
@@ -93,6 +124,35 @@ fn expect_bar_to_fit(tab: BrowserTab) {
 fn expect_list_to_fit(tab: BrowserTab) {
   expect not tab.overflows_horizontally(css("html, .hand-ins, td, th > button span"))
   expect_inside(tab, ".grade, .own-points, .miss, td button", ".hand-ins")
+}
+
+test "nothing is cut off on a laptop, even a due date beside the longest name" {
+  play(() => {
+    (zoos, students) = four_results()
+    _ = zoos.ask_to_redraft(students[0], due: time.parse("2027-03-05T12:00:00Z"))
+    name = UserName.of(each("Bo", "W".repeat(100))) else panic("it fits")
+    _ = students[1].client.send(Server.account.rename(Edit.of("Bo", name)))
+    tab = zoos.class.teacher.open_tab(zoos.address())
+    tab.resize(each(1280, 1024), 800)
+    expect tab.is_visible("Due Mar 5, 2027, 12:00 PM")
+    expect not tab.overflows_horizontally(css("html, .hand-ins, td, th > button span"))
+  })
+}
+
+test "on a phone, each figure and label is in sight beside its heading, and can be sorted by" {
+  play(() => {
+    (zoos, _) = four_results()
+    tab = zoos.class.teacher.open_tab(zoos.address())
+    tab.resize(390, 800)
+    expect listed_rows(tab) == four_results_listed
+    expect not tab.overflows_horizontally(css("html, .hand-ins, td"))
+    for box in tab.bounding_boxes(css(".own-points, .miss, .far-off")) {
+      expect box.x >= 120.0 and box.x + box.width <= 390.0
+    }
+
+    tab.type("Sort by", "Average miss, descending")
+    expect listed_names(tab) == "Di Bo Ann Cy Ed"
+  })
 }
 
 test "on an upright tablet, a teacher's bar and each row of an assignment's list fit" {
@@ -137,6 +197,8 @@ test "the bar and the fullest list fit every width from a phone to a laptop, wit
   })
 }
 
+// ## Notices
+
 test "on a phone, a teacher whose save is stopped can read why, above the bar at the bottom" {
   play(() => {
     (essay, ann) = one_hand_in([1, 1, 1, 1])
@@ -144,9 +206,39 @@ test "on a phone, a teacher whose save is stopped can read why, above the bar at
     tab.resize(390, 800)
     choose(tab, [4, 4, 4, 4])
     _ = ann.client.send(essay.changing_text("Quite another text"))
-    scenarios.wait(5s)
+    wait(5s)
     tab.click("Save marks")
     reason = tab.bounding_box(css(".form-error"))
     expect reason.y > 0.0 and reason.y + reason.height <= tab.bounding_box(css("nav")).y
+  })
+}
+
+test "the choice between two devices' texts is in sight, however long they and the instructions are" {
+  set_time_limit(5m)
+  play(() => {
+    (essay, ann, tab) = begin_writing(each(false, true))
+    (width, height) = each((1280, 800), (390, 800))
+    tab.resize(width, height)
+    if each(false, true) {
+      was = essay.class.teacher.send(Server.assignments.one(essay.class.id, essay.id))
+      instructions = Instructions.of("Read this.\n".repeat(60)) else panic("it fits")
+      longer = Edit.of(was, assignments.Assignment { ..was, instructions })
+      _ = essay.class.teacher.send(Server.assignments.change(essay.class.id, essay.id, longer))
+
+      // With no wait, they only reach the page along with the other text.
+      wait(each(5s, 0s))
+    }
+
+    tab.set_network(:offline)
+    tab.paste("Your work", "Zoos are arks.\n".repeat(100))
+    ann.client.send(essay.typing("Zoos are prisons.\n".repeat(100), device: "phone"))
+    tab.set_network(:ok)
+    wait(10s)
+
+    // The bars at the top and the bottom of the window are under 64 pixels high.
+    choice = tab.bounding_boxes(css("#device-choice"))[0]
+    expect choice.y >= 64.0 and choice.y + choice.height <= F64(height - 64)
+    expect choice.y + choice.height <= tab.bounding_boxes(css("textarea.work-text"))[0].y
+    expect not tab.screen().contains("theirs") and not tab.screen().contains("somewhere else")
   })
 }

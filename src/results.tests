@@ -1,8 +1,8 @@
 import calls { Edit }
-import test_tabs { css, open_blank_tab }
+import test_tabs { css }
 import server/scenarios
 import ./account
-import ./helpers/accounts { sign_in_by_form }
+import ./helpers/browser { is_near }
 import ./helpers/samples { a_term }
 import ./main { play }
 
@@ -73,8 +73,6 @@ test "the bars point the right way, and are as long as their gaps" with test_tab
   })
 }
 
-fn is_near(pixels: F64, expected: F64) -> Bool { (pixels - expected).abs() < 1.0 }
-
 test "a student with no results is told what will be there" with test_tabs {
   play(() => {
     (class, _, _) = a_term()
@@ -136,31 +134,6 @@ test "whatever students call themselves, the list of grades says whose each one 
     for (email, percent) in [("ann@example.com", 67), ("bo@example.com", 59)] {
       expect tab.downloads()[0].text().replace("\"", "").contains("{email},{percent},")
       expect tab.has_text(css("tbody tr", showing: email), "{percent}%")
-    }
-  })
-}
-
-test "each table's headings end on one line, on a laptop or a phone, even if a title wraps"
-    with test_tabs {
-  play(() => {
-    (class, ann, _) = a_term()
-    class.assign(each("Art", "Should phones be allowed in class, and who should decide?"))
-      .finish(ann, own: [1, 1, 1, 1], given: [2, 2, 2, 2])
-    tab = open_blank_tab()
-    if each(false, true) {
-      tab.resize(390, 800)
-      tab.add_touch_screen()
-    }
-
-    tab.visit("/")
-    sign_in_by_form(tab, "Tess", "a-password")
-    for (screen, count) in [("grades", 7), ("judgment", 6)] {
-      tab.visit("/classes/{class.id}/{screen}")
-      headings = tab.bounding_boxes(css("thead th span"))
-      expect headings.size == count
-      for it in headings {
-        expect is_near(it.y + it.height, headings[0].y + headings[0].height)
-      }
     }
   })
 }

@@ -1,7 +1,6 @@
 // Nothing long that someone has typed is lost before they save it or throw it away.
 import test_tabs { css, BrowserTab }
 import server/scenarios { wait, TestClient }
-import ./helpers/accounts { signed_in }
 import ./helpers/browser { choose }
 import ./helpers/samples { one_hand_in, zoos_and_ann }
 import ./helpers/school { new_class }
@@ -9,19 +8,6 @@ import ./main { play }
 import ./rubrics
 
 with scenarios, test_tabs
-
-test "a rewrite of work that's been handed in is still there after a weekend" {
-  play(() => {
-    (essay, ann) = one_hand_in([2, 2, 2, 2])
-    tab = ann.client.open_tab(essay.address())
-    tab.click("Change my text")
-    tab.type("Your work", "A long rewrite.")
-    wait(5s)
-    tab.close()
-    wait(48h)
-    expect signed_in("Ann").open_tab(essay.address()).screen().contains("A long rewrite.")
-  })
-}
 
 // Every form that keeps a textarea on the device, which is all but a student's text
 // (writing.tests). `opener` is the button that shows it, if it needs one.

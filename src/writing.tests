@@ -1,30 +1,18 @@
 // A student writes on the page, which keeps their unfinished text with their account.
-import calls { Edit }
 import test_server { NetworkMode }
 import test_tabs { becomes_true, css, open_tab, BrowserTab }
 import time
 import server/scenarios { kill, start, wait }
 import ../share/rubric { Quality, Rubric }
-import ./assignments
-import ./helpers/accounts { end_sessions, on_device, sign_in_by_form }
+import ./helpers/accounts { end_sessions, on_device, sign_in_by_form, signed_in }
 import ./helpers/browser { choose, may_be_stored }
-import ./helpers/samples { zoos_and_ann }
+import ./helpers/samples { begin_writing, one_hand_in, zoos_and_ann }
 import ./helpers/school { changing_rubric, TestAssignment, TestStudent }
 import ./main { play }
-import ./state
 import ./templates
 import ./unfinished
 
 with scenarios, test_tabs
-
-// Ann opens Zoos on her laptop, ready to type. Before a rewrite she has handed in "My essay."
-fn begin_writing(is_rewrite: Bool) -> (TestAssignment, TestStudent, BrowserTab) {
-  (essay, ann) = zoos_and_ann()
-  if is_rewrite { essay.hand_in(ann, [2, 2, 2, 2]) }
-  laptop = on_device("laptop", "Ann", essay.address())
-  if is_rewrite { laptop.click("Change my text") }
-  (essay, ann, laptop)
-}
 
 test "half an essay is still there after its sign-in has ended and the page is reloaded" {
   play(() => {
@@ -35,6 +23,19 @@ test "half an essay is still there after its sign-in has ended and the page is r
     laptop.reload()
     sign_in_by_form(laptop, "Ann", "a-password")
     expect laptop.value("Your work") == "Half an essay"
+  })
+}
+
+test "a rewrite of work that's been handed in is still there after a weekend" {
+  play(() => {
+    (essay, ann) = one_hand_in([2, 2, 2, 2])
+    tab = ann.client.open_tab(essay.address())
+    tab.click("Change my text")
+    tab.type("Your work", "A long rewrite.")
+    wait(5s)
+    tab.close()
+    wait(48h)
+    expect signed_in("Ann").open_tab(essay.address()).screen().contains("A long rewrite.")
   })
 }
 
@@ -264,36 +265,6 @@ test "the later of two devices is shown both texts, and the one that's chosen is
     for tab in [laptop, phone] {
       expect tab.value("Your work") == chosen and tab.is_visible(saved)
     }
-  })
-}
-
-test "the choice between two devices' texts is in sight, however long they and the instructions are" {
-  set_time_limit(5m)
-  play(() => {
-    (essay, ann, tab) = begin_writing(each(false, true))
-    (width, height) = each((1280, 800), (390, 800))
-    tab.resize(width, height)
-    if each(false, true) {
-      was = essay.class.teacher.send(Server.assignments.one(essay.class.id, essay.id))
-      instructions = state.Instructions.of("Read this.\n".repeat(60)) else panic("it fits")
-      longer = Edit.of(was, assignments.Assignment { ..was, instructions })
-      _ = essay.class.teacher.send(Server.assignments.change(essay.class.id, essay.id, longer))
-
-      // With no wait, they only reach the page along with the other text.
-      wait(each(5s, 0s))
-    }
-
-    tab.set_network(:offline)
-    tab.paste("Your work", "Zoos are arks.\n".repeat(100))
-    ann.client.send(essay.typing("Zoos are prisons.\n".repeat(100), device: "phone"))
-    tab.set_network(:ok)
-    wait(10s)
-
-    // The bars at the top and the bottom of the window are under 64 pixels high.
-    choice = tab.bounding_boxes(css("#device-choice"))[0]
-    expect choice.y >= 64.0 and choice.y + choice.height <= F64(height - 64)
-    expect choice.y + choice.height <= tab.bounding_boxes(css("textarea.work-text"))[0].y
-    expect not tab.screen().contains("theirs") and not tab.screen().contains("somewhere else")
   })
 }
 

@@ -1,5 +1,5 @@
 // Steps and questions for a page, which several files of scenes use.
-import test_tabs { BrowserTab, TabStorageArea }
+import test_tabs { css, BrowserTab, TabStorageArea }
 import ../../share/marks { Level }
 import ../templates
 
@@ -21,4 +21,18 @@ pub fn is_stored(tab: BrowserTab, text: Str) -> Bool {
 // A test can see that a save is waiting on the device, but not what's in it.
 pub fn may_be_stored(tab: BrowserTab, text: Str) -> Bool {
   is_stored(tab, text) or not tab.stored_keys(:unsent).is_empty()
+}
+
+pub fn is_near(pixels: F64, expected: F64) -> Bool { (pixels - expected).abs() < 1.0 }
+
+// ## A teacher's list for an assignment
+
+pub fn listed_names(tab: BrowserTab) -> Text { tab.texts(css(".person > :last-child")).join(" ") }
+
+// Each row's name, grade, figures and label.
+pub fn listed_rows(tab: BrowserTab) -> List<Text> {
+  parts = ".person > :last-child, .grade, .grade + small, .own-points, .miss, .far-off"
+  List.filled_by(tab.count(css(".person")), i => {
+    tab.texts(css("tbody tr:nth-child({i + 1} of :has(.person)) :is({parts})")).join(", ")
+  })
 }

@@ -1,7 +1,9 @@
 // Classes that scenes start from. Each is new, and Tess teaches it with the essay rubric.
+import test_tabs { BrowserTab }
 import time
 import ../../share/marks { Level }
 import ../work { WorkText }
+import ./accounts { on_device }
 import ./school { new_class, TestAssignment, TestClass, TestStudent }
 
 // Zoos has been set, and Ann has joined.
@@ -23,6 +25,15 @@ pub fn one_result() -> (TestAssignment, TestStudent) {
   essay.mark(ann, [2, 2, 2, 2])
   essay.release(ann)
   (essay, ann)
+}
+
+// Ann opens Zoos on her laptop, ready to type. Before a rewrite she has handed in "My essay."
+pub fn begin_writing(is_rewrite: Bool) -> (TestAssignment, TestStudent, BrowserTab) {
+  (essay, ann) = zoos_and_ann()
+  if is_rewrite { essay.hand_in(ann, [2, 2, 2, 2]) }
+  laptop = on_device("laptop", "Ann", essay.address())
+  if is_rewrite { laptop.click("Change my text") }
+  (essay, ann, laptop)
 }
 
 pub const first_text: WorkText = "Zoos are arks.\nThey are nice."
@@ -52,6 +63,15 @@ pub fn four_results() -> (TestAssignment, List<TestStudent>) {
   zoos.finish(di, own: [1, 2, 2, 3], given: [4, 3, 3, 3])
   (zoos, [ann, bo, cy, di, ed])
 }
+
+// What `listed_rows` should then read.
+pub const four_results_listed: List<Text> = [
+  "Ann, 8 / 16, 11 / 16, 0.8, Far off",
+  "Bo, 12 / 16, 12 / 16, 1",
+  "Cy, 11 / 16, 11 / 16, 0",
+  "Di, 13 / 16, 8 / 16, 1.3, Far off",
+  "Ed",
+]
 
 // The gaps on Argument, Evidence, Structure and Style are:
 //

@@ -1,35 +1,13 @@
-// Who misjudged their work, in a teacher's list for an assignment.
-import calls { Edit }
+// A teacher's list for an assignment: each student's status, grade and figures, and their order.
 import test_tabs { css, BrowserTab }
 import time
 import server/scenarios { wait }
-import ./account
-import ./helpers/accounts { invited }
-import ./helpers/samples { four_results }
+import ./helpers/browser { listed_names, listed_rows }
+import ./helpers/samples { four_results, four_results_listed, zoos_and_ann }
 import ./helpers/school { new_class }
 import ./main { play }
-import ./marking
-import ./state
 
 with scenarios, test_tabs
-
-fn names(tab: BrowserTab) -> Text { tab.texts(css(".person > :last-child")).join(" ") }
-
-// Each row's name, grade, figures and label.
-fn rows(tab: BrowserTab) -> List<Text> {
-  parts = ".person > :last-child, .grade, .grade + small, .own-points, .miss, .far-off"
-  List.filled_by(tab.count(css(".person")), i => {
-    tab.texts(css("tbody tr:nth-child({i + 1} of :has(.person)) :is({parts})")).join(", ")
-  })
-}
-
-const first_rows: List<Text> = [
-  "Ann, 8 / 16, 11 / 16, 0.8, Far off",
-  "Bo, 12 / 16, 12 / 16, 1",
-  "Cy, 11 / 16, 11 / 16, 0",
-  "Di, 13 / 16, 8 / 16, 1.3, Far off",
-  "Ed",
-]
 
 fn expect_far_off(tab: BrowserTab, count: Int) {
   expect tab.texts(css(".stats div", showing: "Far off")) == ["Far off {count}"]
@@ -40,7 +18,7 @@ test "each released row has what its student gave themselves, their miss, and an
   play(() => {
     (zoos, _) = four_results()
     tab = zoos.class.teacher.open_tab(zoos.address())
-    expect rows(tab) == first_rows
+    expect listed_rows(tab) == four_results_listed
     expect tab.texts(css(".stats div"))
       == ["To mark 0", "Marked 0", "Released 4", "Not handed in 1", "Far off 2"]
   })
@@ -55,13 +33,13 @@ test "either figure sorts either way, with ties by name and rows without one las
       ("Gave themselves", "Di Ann Cy Bo Ed", "Bo Ann Cy Di Ed"),
     ] {
       tab.click(heading)
-      expect names(tab) == smallest_first
+      expect listed_names(tab) == smallest_first
       tab.click(heading)
-      expect names(tab) == largest_first
+      expect listed_names(tab) == largest_first
     }
 
     tab.reload()
-    expect names(tab) == "Ann Bo Cy Di Ed"
+    expect listed_names(tab) == "Ann Bo Cy Di Ed"
   })
 }
 
@@ -77,10 +55,10 @@ test "ties go by name as the list opens, and marks that are hidden don't move a 
     zoos.hand_in(cy, [4, 4, 4, 4])
     zoos.mark(cy, [1, 1, 1, 1])
     tab = class.teacher.open_tab(zoos.address())
-    expect names(tab) == "al Bo Cy dee Eve Zed"
+    expect listed_names(tab) == "al Bo Cy dee Eve Zed"
     for heading in ["Average miss", "Average miss", "Gave themselves", "Gave themselves"] {
       tab.click(heading)
-      expect names(tab) == "Bo dee Zed al Cy Eve"
+      expect listed_names(tab) == "Bo dee Zed al Cy Eve"
     }
   })
 }
@@ -93,28 +71,28 @@ test "a row's figures and label stay with its grade through a redraft, with no r
     standing = "Ann, 8 / 16, for attempt 1, 11 / 16, 0.8, Far off"
     redraft = zoos.ask_to_redraft(ann, due: time.parse("2027-03-05T12:00:00Z"))
     wait(5s)
-    expect rows(tab)[0] == standing
+    expect listed_rows(tab)[0] == standing
     expect_far_off(tab, 2)
 
     redraft.hand_in(ann, [3, 3, 3, 3])
     wait(5s)
-    expect rows(tab)[0] == standing and tab.texts(css(".status"))[0] == "To mark"
+    expect listed_rows(tab)[0] == standing and tab.texts(css(".status"))[0] == "To mark"
     expect_far_off(tab, 2)
 
     // Attempt 1's figures don't go with this grade, and attempt 2's are still hidden.
     redraft.mark(ann, [3, 4, 3, 2])
     wait(5s)
-    expect rows(tab)[0] == "Ann, 12 / 16"
+    expect listed_rows(tab)[0] == "Ann, 12 / 16"
     expect_far_off(tab, 1)
 
     redraft.release(ann)
     wait(5s)
-    expect rows(tab)[0] == "Ann, 12 / 16, 12 / 16, 0.5"
+    expect listed_rows(tab)[0] == "Ann, 12 / 16, 12 / 16, 0.5"
     expect_far_off(tab, 1)
 
     _ = redraft.ask_to_redraft(ann)
     wait(5s)
-    expect rows(tab)[0] == "Ann, 12 / 16, for attempt 2, 12 / 16, 0.5"
+    expect listed_rows(tab)[0] == "Ann, 12 / 16, for attempt 2, 12 / 16, 0.5"
 
     tab.visit("/classes/{zoos.class.id}/judgment/{ann.id}")
     expect tab.texts(css(".figures div", showing: "Average miss"))
@@ -128,12 +106,12 @@ test "work that's marked has no figure or label, and isn't counted, until it's r
     zoos.hand_in(students[4], [4, 4, 4, 4])
     zoos.mark(students[4], [1, 1, 1, 2])
     tab = zoos.class.teacher.open_tab(zoos.address())
-    expect rows(tab)[4] == "Ed, 5 / 16"
+    expect listed_rows(tab)[4] == "Ed, 5 / 16"
     expect_far_off(tab, 2)
 
     tab.click("Release Ed's result")
     tab.click("Release now")
-    expect rows(tab)[4] == "Ed, 5 / 16, 16 / 16, 2.8, Far off"
+    expect listed_rows(tab)[4] == "Ed, 5 / 16, 16 / 16, 2.8, Far off"
     expect_far_off(tab, 3)
   })
 }
@@ -145,54 +123,26 @@ test "a removed student leaves the count until they're let back in, and a new as
     tab = class.teacher.open_tab(zoos.address())
     class.remove(di)
     wait(5s)
-    expect rows(tab) == first_rows.filter(row => not row.starts_with("Di"))
+    expect listed_rows(tab) == four_results_listed.filter(row => not row.starts_with("Di"))
     expect_far_off(tab, 1)
 
     class.let_back_in(di)
     wait(5s)
-    expect rows(tab) == first_rows
+    expect listed_rows(tab) == four_results_listed
     expect_far_off(tab, 2)
 
     tab.visit(class.assign("Exams").address())
-    expect rows(tab) == ["Ann", "Bo", "Cy", "Di", "Ed"]
+    expect listed_rows(tab) == ["Ann", "Bo", "Cy", "Di", "Ed"]
     expect_far_off(tab, 0)
   })
 }
 
-test "nothing is cut off on a laptop, even a due date beside the longest name" {
+test "a teacher sees whose work was late" {
   play(() => {
-    (zoos, students) = four_results()
-    _ = zoos.ask_to_redraft(students[0], due: time.parse("2027-03-05T12:00:00Z"))
-    name = state.UserName.of(each("Bo", "W".repeat(100))) else panic("it fits")
-    _ = students[1].client.send(Server.account.rename(Edit.of("Bo", name)))
-    tab = zoos.class.teacher.open_tab(zoos.address())
-    tab.resize(each(1280, 1024), 800)
-    expect tab.is_visible("Due Mar 5, 2027, 12:00 PM")
-    expect not tab.overflows_horizontally(css("html, .hand-ins, td, th > button span"))
-  })
-}
-
-test "on a phone, each figure and label is in sight beside its heading, and can be sorted by" {
-  play(() => {
-    (zoos, _) = four_results()
-    tab = zoos.class.teacher.open_tab(zoos.address())
-    tab.resize(390, 800)
-    expect rows(tab) == first_rows
-    expect not tab.overflows_horizontally(css("html, .hand-ins, td"))
-    for box in tab.bounding_boxes(css(".own-points, .miss, .far-off")) {
-      expect box.x >= 120.0 and box.x + box.width <= 390.0
-    }
-
-    tab.type("Sort by", "Average miss, descending")
-    expect names(tab) == "Di Bo Ann Cy Ed"
-  })
-}
-
-test "a student and another teacher are each refused the list" {
-  play(() => {
-    ((zoos, students), (otto, _)) = (four_results(), invited("Otto", :teacher))
-    asking = Server.marking.progress(zoos.class.id, zoos.id)
-    expect students[0].client.send(asking) fails e and e.kind is :forbidden
-    expect otto.send(asking) fails e and e.kind is :not_found
+    (essay, ann) = zoos_and_ann(due: time.parse("2027-03-01T09:20:00Z"))
+    essay.hand_in(ann, [1, 1, 1, 1])
+    wait(20m)
+    essay.hand_in(essay.class.enroll("Bo"), [1, 1, 1, 1])
+    expect essay.class.teacher.open_tab(essay.address()).texts(css("tr:has(.badge) a")) == ["Bo"]
   })
 }
