@@ -1,9 +1,9 @@
 import calls { Edit }
-import test_tabs { css }
-import server/scenarios
+import test_tabs { css, BrowserTab }
+import server/scenarios { wait }
 import ./account
 import ./helpers/browser { is_near }
-import ./helpers/samples { a_term }
+import ./helpers/samples { a_term, two_results }
 import ./main { play }
 
 with scenarios
@@ -135,5 +135,60 @@ test "whatever students call themselves, the list of grades says whose each one 
       expect tab.downloads()[0].text().replace("\"", "").contains("{email},{percent},")
       expect tab.has_text(css("tbody tr", showing: email), "{percent}%")
     }
+  })
+}
+
+// ## With redrafts
+
+fn expect_grades(tab: BrowserTab, percent: Int, zoos: Int, label: [Text]) {
+  wait(5s)
+  expect tab.texts(css("tbody :is(a, b)")) == ["{percent}%", "11 / 16", "{zoos} / 16"]
+  expect tab.texts(css("tbody small")) == label
+  tab.click("Download as CSV")
+  expect tab.downloads().last() is some(file)
+    and file.text().lines() == [
+      "Student,Email,Overall %,Exams (out of 16),Zoos (out of 16)",
+      "Ann,\"ann@example.com\",\"{percent}\",\"11\",\"{zoos}\"",
+    ]
+}
+
+test "Grades and its download count the latest released attempt once, even if it's lower"
+    with test_tabs {
+  set_time_limit(2m)
+  play(() => {
+    (zoos, ann) = two_results()
+    tab = zoos.class.teacher.open_tab("/classes/{zoos.class.id}/grades")
+    second = zoos.ask_to_redraft(ann)
+    second.hand_in(ann, [3, 3, 3, 3])
+    second.mark(ann, [3, 4, 3, 2])
+    expect_grades(tab, 59, 8, [])
+    second.release(ann)
+    third = second.ask_to_redraft(ann)
+    expect_grades(tab, 72, 12, ["Redraft (attempt 2)"])
+    third.finish(ann, own: [4, 4, 4, 4], given: [1, 2, 2, 2])
+    expect_grades(tab, 56, 7, ["Redraft (attempt 3)"])
+  })
+}
+
+test "Judgment and its reminder use first attempts only, and Judgment says so" with test_tabs {
+  set_time_limit(2m)
+  play(() => {
+    (zoos, ann) = two_results()
+    second = zoos.ask_to_redraft(ann)
+    second.finish(ann, own: [3, 3, 3, 3], given: [3, 4, 3, 2])
+    (teacher, address) = (zoos.class.teacher, "/classes/{zoos.class.id}/judgment")
+    for tab in [
+      ann.client.open_tab(address),
+      teacher.open_tab(address),
+      teacher.open_tab("{address}/{ann.id}"),
+    ] {
+      expect tab.texts(css(".tendency .value")) == ["+1", "+0.5", "0", "0"]
+      expect tab.texts(css(".figures dd")) == ["2", "6 of 8", "0.4"]
+      expect tab.has_text(css("main > header"), "first attempts only")
+    }
+
+    _ = second.ask_to_redraft(ann)
+    expect ann.client.open_tab(zoos.address())
+      .is_visible("You tend to overrate Argument and Evidence.")
   })
 }
