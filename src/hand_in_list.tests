@@ -3,7 +3,7 @@ import test_tabs { css, BrowserTab }
 import time
 import server/scenarios { wait }
 import ./helpers/browser { listed_names, listed_rows }
-import ./helpers/samples { four_results, four_results_listed, zoos_and_ann }
+import ./helpers/samples { four_results, four_results_listed, one_result, zoos_and_ann }
 import ./helpers/school { new_class }
 import ./main { play }
 
@@ -40,6 +40,26 @@ test "either figure sorts either way, with ties by name and rows without one las
 
     tab.reload()
     expect listed_names(tab) == "Ann Bo Cy Di Ed"
+  })
+}
+
+test "Status sorts by what needs attention, and Grade by each row's, whichever attempt gave it" {
+  play(() => {
+    (zoos, ann) = one_result()
+    _ = zoos.ask_to_redraft(ann)
+    (_, cy) = (zoos.class.enroll("Bo"), zoos.class.enroll("Cy"))
+    (di, ed) = (zoos.class.enroll("Di"), zoos.class.enroll("Ed"))
+    zoos.finish(cy, own: [3, 3, 3, 3], given: [3, 3, 3, 3])
+    for student in [di, ed] { zoos.hand_in(student, [1, 1, 1, 1]) }
+    zoos.mark(di, [1, 1, 1, 1])
+
+    tab = zoos.class.teacher.open_tab(zoos.address())
+    tab.click("Status")
+    expect listed_names(tab) == "Ed Di Cy Bo Ann"
+    tab.click("Grade")
+    expect listed_names(tab) == "Di Ann Cy Bo Ed"
+    expect tab.texts(css(".grade, .grade + small"))
+      == ["4 / 16", "8 / 16", "for attempt 1", "12 / 16"]
   })
 }
 

@@ -4,7 +4,7 @@ import server/scenarios { wait }
 import ../share/marksheets { sheet_of }
 import ./helpers/accounts { invited, signed_in }
 import ./helpers/browser { choose }
-import ./helpers/samples { four_results, one_hand_in }
+import ./helpers/samples { four_results, one_hand_in, zoos_and_ann }
 import ./helpers/school { new_class }
 import ./main { play }
 
@@ -185,6 +185,32 @@ test "a teacher marks each piece in turn, and releases them together" with test_
     expect tab.texts(css(".pin"))[..2] == ["You", "Student"]
     expect ann.client.open_tab(essay.address()).texts(css(".remark"))
       == ["Teacher: A good start.", "Teacher: Quote a source."]
+  })
+}
+
+test "work is offered in the order of its latest text, which a change of marks doesn't move"
+    with test_tabs {
+  play(() => {
+    (essay, ann) = zoos_and_ann()
+    (bo, cy) = (essay.class.enroll("Bo"), essay.class.enroll("Cy"))
+    for student in [bo, cy, ann] {
+      essay.hand_in(student, [1, 1, 1, 1])
+      wait(1m)
+    }
+
+    _ = bo.client.send(essay.changing_text("Better."))
+    wait(1m)
+    _ = cy.client.send(essay.changing_marks([1, 1, 1, 1], [2, 2, 2, 2]))
+
+    tab = essay.class.teacher.open_tab(essay.address())
+    tab.click("Start marking")
+    for name in ["Cy", "Ann"] {
+      expect tab.texts(css("h1")) == [name]
+      choose(tab, [2, 2, 2, 2])
+      tab.click("Save and mark the next")
+    }
+
+    expect tab.texts(css("h1, form footer button")) == ["Bo", "Save marks"]
   })
 }
 

@@ -6,7 +6,7 @@ import server/scenarios { wait }
 import ../share/marksheets { sheet_of }
 import ./helpers/accounts { signed_in }
 import ./helpers/browser { choose }
-import ./helpers/samples { first_text, second_text, two_results }
+import ./helpers/samples { first_text, second_text, two_results, zoos_and_ann }
 import ./helpers/school { new_class, TestAssignment }
 import ./main { play }
 import ./unfinished
@@ -379,5 +379,22 @@ test "both sides see which paragraphs changed, and then how the teacher's levels
     tab.click("Attempt 2: 12 / 16")
     expect tab.texts(css("details mark")) == ["They saved the condor."]
     expect tab.texts(css("details .move b")) == ["+1", "+2", "+1", "hasn't moved"]
+  })
+}
+
+test "a redraft whose lines have only moved or gone has no highlight, and isn't called unchanged"
+    with test_tabs {
+  play(() => {
+    (zoos, ann) = zoos_and_ann()
+    zoos.hand_in(ann, [2, 2, 2, 2], text: "One.\nTwo.\nThree.")
+    zoos.mark(ann, [2, 2, 2, 2])
+    zoos.release(ann)
+    zoos.ask_to_redraft(ann).hand_in(ann, [2, 2, 2, 2], text: "Three.\nOne.")
+    for tab in [ann.client.open_tab(zoos.address()), zoos.open_marking(ann)] {
+      expect tab.is_visible(
+        "No paragraph is new or changed since attempt 1, but some may have moved or gone."
+      )
+      expect tab.count(css("mark")) == 0 and not tab.is_visible("Unchanged")
+    }
   })
 }

@@ -3,7 +3,7 @@ import test_tabs { css, BrowserTab }
 import server/scenarios { wait }
 import ./account
 import ./helpers/browser { is_near }
-import ./helpers/samples { a_term, two_results }
+import ./helpers/samples { a_term, one_result, two_results, zoos_and_ann }
 import ./main { play }
 
 with scenarios
@@ -73,6 +73,22 @@ test "the bars point the right way, and are as long as their gaps" with test_tab
   })
 }
 
+test "misses that cancel out are off both ways, and nobody is said to lean" with test_tabs {
+  play(() => {
+    (zoos, ann) = zoos_and_ann()
+    zoos.finish(ann, own: [3, 2, 2, 2], given: [2, 2, 2, 2])
+    zoos.class.assign("Exams").finish(ann, own: [1, 2, 2, 2], given: [2, 2, 2, 2])
+    address = "/classes/{zoos.class.id}/judgment"
+    hers = ann.client.open_tab(address)
+    expect hers.is_visible("You don't lean far either way on any quality.")
+    expect hers.texts(css(".verdict"))
+      == ["Off both ways", "Well judged", "Well judged", "Well judged"]
+    expect hers.texts(css(".figures dd")) == ["2", "6 of 8", "0.3"]
+    expect zoos.class.teacher.open_tab(address)
+      .is_visible("Your students don't lean far either way on any quality.")
+  })
+}
+
 test "a student with no results is told what will be there" with test_tabs {
   play(() => {
     (class, _, _) = a_term()
@@ -135,6 +151,16 @@ test "whatever students call themselves, the list of grades says whose each one 
       expect tab.downloads()[0].text().replace("\"", "").contains("{email},{percent},")
       expect tab.has_text(css("tbody tr", showing: email), "{percent}%")
     }
+  })
+}
+
+test "a name that a spreadsheet would take for a formula is downloaded as text" with test_tabs {
+  play(() => {
+    (zoos, ann) = one_result()
+    _ = ann.client.send(Server.account.rename(Edit.of("Ann", "=1+1")))
+    tab = zoos.class.teacher.open_tab("/classes/{zoos.class.id}/grades")
+    tab.click("Download as CSV")
+    expect tab.downloads()[0].text().lines()[1..] == [`"'=1+1","ann@example.com","50","8"`]
   })
 }
 

@@ -268,6 +268,27 @@ test "the later of two devices is shown both texts, and the one that's chosen is
   })
 }
 
+test "a device is told if the other's text is empty, and can keep its own" {
+  set_time_limit(2m)
+  play(() => {
+    (essay, _, laptop) = begin_writing(false)
+    laptop.type("Your work", "Zoos")
+    wait(5s)
+    phone = on_device("phone", "Ann", essay.address())
+    laptop.set_network(:offline)
+    laptop.type("Your work", "Zoos are arks.")
+    phone.type("Your work", "")
+    wait(5s)
+
+    laptop.set_network(:ok)
+    wait(5s)
+    expect laptop.is_visible("Your other device's text is empty.")
+    laptop.click("Keep this device's")
+    wait(5s)
+    expect phone.value("Your work") == "Zoos are arks."
+  })
+}
+
 test "a text that's too long stays in its field, and is saved once it's cut" {
   play(() => {
     (essay, ann, laptop) = begin_writing(false)
@@ -505,6 +526,30 @@ test "a text that was typed offline for a deleted assignment is only discarded a
     laptop.click("Discard")
     laptop.click("Discard it")
     expect not laptop.screen().contains("Whole essay") and not may_be_stored(laptop, "Whole essay")
+  })
+}
+
+test "a removed student's first words stay on the page, and are saved once she's let back in" {
+  set_time_limit(2m)
+  play(() => {
+    (essay, ann, laptop) = begin_writing(false)
+    laptop.set_network(:offline)
+    laptop.type("Your work", "Whole essay")
+    essay.class.remove(ann)
+    laptop.set_network(:ok)
+    wait(10s)
+    notice = css(".refused-text > [role=status], .refused-text blockquote")
+    expect laptop.texts(notice) == ["Some of your text isn't saved.", "Whole essay"]
+
+    laptop.click("Try again")
+    wait(5s)
+    expect laptop.texts(notice) == ["Some of your text isn't saved.", "Whole essay"]
+    expect not ann.client.send(Server.unfinished.mine(essay.class.id, essay.id)).exists
+
+    essay.class.let_back_in(ann)
+    laptop.click("Try again")
+    wait(5s)
+    expect essay.unfinished(ann).text == "Whole essay" and laptop.count(notice) == 0
   })
 }
 
