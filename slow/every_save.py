@@ -10,7 +10,7 @@ import tempfile
 
 PROJECT = pathlib.Path(__file__).resolve().parent.parent
 sys.path.append(str(PROJECT / "test"))
-from school import ASSIGNMENTS, is_saved, megabytes_on_disk, start_class, with_server
+from school import ASSIGNMENTS, is_saved, marksheet, megabytes_on_disk, start_class, with_server
 
 
 def costliest(characters, count):
@@ -18,15 +18,15 @@ def costliest(characters, count):
     return str(count).ljust(characters, "\x01")
 
 
-def sheet(count):
-    return {"marks": [{"level": 1, "note": costliest(1_000, count)}] * 10}
+def costliest_marksheet(count):
+    return marksheet([1] * 10, note=costliest(1_000, count))
 
 
 def save_everything():
     tess, ann, class_id, ann_id, outline = start_class()
     zoos = {"title": "Zoos", "instructions": "", "due": None}
-    entry = {"text": costliest(50_000, 0), "sheet": sheet(0), "outline": outline}
-    feedback = {"was": None, "now": {"sheet": sheet(0), "comment": ""}}
+    entry = {"text": costliest(50_000, 0), "sheet": costliest_marksheet(0), "outline": outline}
+    feedback = {"was": None, "now": {"sheet": costliest_marksheet(0), "comment": ""}}
     places = []
     for _ in range(ASSIGNMENTS):
         assignment_id = tess("assignments/add", class_id=class_id, assignment=zoos)
@@ -44,6 +44,9 @@ def save_everything():
     def edit(characters, count):
         return {"was": costliest(characters, count - 1), "now": costliest(characters, count)}
 
+    def new_marks(count):
+        return {"was": costliest_marksheet(count - 1), "now": costliest_marksheet(count)}
+
     def typed(count):
         edit_id = {"run_id": "script", "number": count}
         return {"text": costliest(50_000, count), "id": edit_id, "revision": 0, "typed_over": []}
@@ -51,7 +54,7 @@ def save_everything():
     third = places[0] | {"attempt": 3}
     saves = {
         "work/change_text": lambda n: third | {"text": edit(50_000, n)},
-        "work/change_marks": lambda n: third | {"sheet": {"was": sheet(n - 1), "now": sheet(n)}},
+        "work/change_marks": lambda n: third | {"sheet": new_marks(n)},
         "reminders/change": lambda n: {"class_id": class_id, "note": edit(1_000, n)},
         "unfinished/write": lambda n: places[n % ASSIGNMENTS] | {"typed": typed(n)},
         "account/rename": lambda n: {"name": edit(100, n)},

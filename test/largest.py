@@ -1,7 +1,9 @@
 #!/usr/bin/env python3
 """Sends the built server the largest rubric, text and marks that it allows, for a year of
 assignments with three attempts each, and reads the results back after killing it."""
-from school import ASSIGNMENTS, is_saved, longest, sheet, signed_in, start_class, with_server
+from school import (
+    ASSIGNMENTS, is_saved, largest_marksheet, longest, signed_in, start_class, with_server
+)
 
 
 def reword_rubric(tess, class_id):
@@ -20,8 +22,8 @@ def teach_a_year():
     tess, ann, class_id, ann_id, outline = start_class()
     reword_rubric(tess, class_id)
     assignment = {"title": longest(80), "instructions": longest(5_000), "due": None}
-    entry = {"text": longest(50_000), "sheet": sheet(6), "outline": outline}
-    feedback = {"was": None, "now": {"sheet": sheet(1), "comment": longest(3_000)}}
+    entry = {"text": longest(50_000), "sheet": largest_marksheet(6), "outline": outline}
+    feedback = {"was": None, "now": {"sheet": largest_marksheet(1), "comment": longest(3_000)}}
     rewrite = {"text": "🦒" * 50_000, "id": {"run_id": "laptop", "number": 1}, "revision": 0}
     for _ in range(ASSIGNMENTS):
         assignment_id = tess("assignments/add", class_id=class_id, assignment=assignment)

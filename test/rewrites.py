@@ -1,7 +1,9 @@
 #!/usr/bin/env python3
 """A student's script tries 10,000 changes of the longest text, which mustn't fill the disk, and a
 classmate then does a day's hard writing, which mustn't be refused."""
-from school import enroll, is_saved, longest, megabytes_on_disk, sheet, start_class, with_server
+from school import (
+    enroll, is_saved, largest_marksheet, longest, megabytes_on_disk, start_class, with_server
+)
 
 
 def rewrite_without_end():
@@ -10,7 +12,7 @@ def rewrite_without_end():
     assignment_id = tess("assignments/add", class_id=class_id, assignment=zoos)
     ids = {"class_id": class_id, "assignment_id": assignment_id}
     text = longest(50_000)
-    entry = {"text": text, "sheet": sheet(1), "outline": outline}
+    entry = {"text": text, "sheet": largest_marksheet(1), "outline": outline}
     ann("work/hand_in", **ids, attempt=1, entry=entry)
 
     for count in range(1, 10_001):
@@ -37,7 +39,7 @@ def write_for_eight_hours(student, ids, entry):
             typed |= {"revision": saved["revision"], "typed_over": seen}
             student("unfinished/write", **ids, typed=typed)
         text = student("work/change_text", **ids, attempt=1, text={"was": text, "now": new_text})
-        new_marks = sheet(1 + rewrite % 6)
+        new_marks = largest_marksheet(1 + rewrite % 6)
         change = {"was": marks, "now": new_marks}
         marks = student("work/change_marks", **ids, attempt=1, sheet=change)
     assert student("unfinished/list") == []

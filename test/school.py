@@ -66,8 +66,12 @@ def signed_in(email):
     return client
 
 
-def sheet(level):
-    return {"marks": [{"level": level, "note": longest(1_000)}] * 10}
+def marksheet(levels, note=""):
+    return {"marks": [{"level": level, "note": note} for level in levels]}
+
+
+def largest_marksheet(level):
+    return marksheet([level] * 10, note=longest(1_000))
 
 
 def enroll(teacher, class_id, name):

@@ -5,7 +5,7 @@ import pathlib
 import subprocess
 import urllib.error
 
-from school import signed_in, with_server
+from school import marksheet, signed_in, with_server
 
 
 def find_zoos(tess):
@@ -30,10 +30,6 @@ def read_old_work():
     assert cy("unfinished/mine", **zoos)["saved"]["text"] == "Zoos are"
 
 
-def sheet(levels):
-    return {"marks": [{"level": level, "note": ""} for level in levels]}
-
-
 def redraft_and_remove():
     tess, ann = signed_in("tess@example.com"), signed_in("ann@example.com")
     zoos = find_zoos(tess)
@@ -46,9 +42,9 @@ def redraft_and_remove():
     second = {"student_id": ann_id, "attempt": 2}
     tess("redrafts/ask", **zoos, **second, due=None)
     text = "Zoos are arks.\nThey saved the condor."
-    entry = {"text": text, "sheet": sheet([3, 3, 3, 3]), "outline": outline}
+    entry = {"text": text, "sheet": marksheet([3, 3, 3, 3]), "outline": outline}
     ann("work/hand_in", **zoos, attempt=2, entry=entry)
-    feedback = {"was": None, "now": {"sheet": sheet([3, 4, 3, 2]), "comment": ""}}
+    feedback = {"was": None, "now": {"sheet": marksheet([3, 4, 3, 2]), "comment": ""}}
     tess("marking/save", **zoos, **second, revision=1, feedback=feedback)
     tess("marking/release", **zoos, seen=[second | {"levels": [3, 4, 3, 2]}])
     attempts = ann("work/mine", **zoos)["handed_in"]
