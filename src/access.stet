@@ -8,7 +8,8 @@ import ../share/rubric { Rubric }
 import ./account
 import ./roles { Role }
 import ./state {
-  Assignment, Class, HandIn, Place, Request, State, TeacherMarks, Unfinished, WorkKey, WorkText,
+  class_id_of, student_id_of, Assignment, Class, HandIn, Place, Request, State, TeacherMarks,
+  Unfinished, WorkKey, WorkText,
 }
 
 pub type Side = teacher | student
@@ -62,7 +63,8 @@ pub fn own_class(db: State, user: User, class_id: Str) -> Class {
 // The newest class comes first.
 pub fn seats(db: State, user: User) -> List<Seat> {
   taught = db.classes.all_with_key(it => it.teacher, user.id).keys()
-  joined = db.enrollments.all_with_key(it => it.student, user.id).keys().map(key => key.0)
+  joined =
+    db.enrollments.all_with_key(it => it.student, user.id).keys().map(((class_id, _)) => class_id)
   (taught + joined).sorted().reversed().filter_map(class_id => find_seat(db, user, class_id))
 }
 
@@ -92,10 +94,13 @@ pub fn Seat.rubric(self, db: State) -> Rubric { @class(db).rubric }
 // By id, in the order that they were set.
 pub fn Seat.assignments(self, db: State) -> List<(Text, Assignment)> {
   claim every id: Text {
-    db.assignments.row((@class_id, id)) is none or any listed in result { listed.0 == id }
+    db.assignments.row((@class_id, id)) is none or any (listed_id, _) in result { listed_id == id }
   }
 
-  db.assignments.all().under(@class_id).map(row => (row.key().1, row.value()))
+  db.assignments.all().under(@class_id).map(row => {
+    (_, id) = row.key()
+    (id, row.value())
+  })
 }
 
 pub fn Seat.assignment(self, db: State, id: Str) -> Assignment {
@@ -128,21 +133,22 @@ pub fn Seat.student_ids(self, db: State) -> List<Text> {
 
   if @side is :student { return [@user_id] }
   rows = db.enrollments.all().under(@class_id).to_list()
-  prove every row in rows { row.0.0 == @class_id and db.enrollments.row(row.0) == row.1 }
-  prove every id: Text {
-    db.enrollments.row((@class_id, id)) is none or any row in rows { row.0 == (@class_id, id) }
+  prove every ((class_id, id), enrollment) in rows {
+    class_id == @class_id and db.enrollments.row((class_id, id)) == enrollment
   }
 
-  rows.filter(((_, enrollment)) => enrollment is :enrolled).map(((key, _)) => key.1)
+  prove every id: Text {
+    db.enrollments.row((@class_id, id)) is none or any (key, _) in rows { key == (@class_id, id) }
+  }
+
+  rows.filter(((_, enrollment)) => enrollment is :enrolled).map((((_, id), _)) => id)
 }
 
 // Refuses an assignment that has gone, or a student whose work the user may not see.
 pub fn Seat.place(self, db: State, assignment_id: Str, student_id: Str) -> Place {
   _ = @assignment(db, assignment_id)
-  found: Place = (@class_id, assignment_id, student_id)
-  if not @covers(db, state.attempt_key(found, 1)) {
-    fail calls.not_found("That student isn't in this class.")
-  }
+  found = Place { class_id: @class_id, assignment_id, student_id }
+  if not @covers(db, found.key(1)) { fail calls.not_found("That student isn't in this class.") }
 
   found
 }
@@ -154,7 +160,7 @@ pub fn Seat.work_key(
   student_id: Str,
   attempt: Int,
 ) -> WorkKey {
-  state.attempt_key(@place(db, assignment_id, student_id), attempt)
+  @place(db, assignment_id, student_id).key(attempt)
 }
 
 pub fn Seat.request(self, db: State, key: WorkKey) -> Request? {
@@ -167,7 +173,7 @@ pub fn Seat.hand_in(self, db: State, key: WorkKey) -> HandIn? {
 
 pub fn Seat.text(self, db: State, key: WorkKey) -> WorkText? {
   claim if result is not none {
-    key.2 == @user_id or (@side is :teacher and key.0 == @class_id)
+    student_id_of(key) == @user_id or (@side is :teacher and class_id_of(key) == @class_id)
   }
 
   if @covers(db, key) { opened(db.texts.get(key)) } else { none }
@@ -175,8 +181,10 @@ pub fn Seat.text(self, db: State, key: WorkKey) -> WorkText? {
 
 pub fn Seat.self_marks(self, db: State, key: WorkKey) -> Marksheet? {
   claim if result is not none {
-    key.2 == @user_id
-      or (@side is :teacher and key.0 == @class_id and db.hand_ins.row(key)?.stage == :released)
+    student_id_of(key) == @user_id
+      or (@side is :teacher
+        and class_id_of(key) == @class_id
+        and db.hand_ins.row(key)?.stage == :released)
   }
 
   if @sees_marks_by(:student, db, key) { opened(db.self_marks.get(key))?.sheet } else { none }
@@ -184,8 +192,8 @@ pub fn Seat.self_marks(self, db: State, key: WorkKey) -> Marksheet? {
 
 pub fn Seat.teacher_marks(self, db: State, key: WorkKey) -> TeacherMarks? {
   claim if result is not none {
-    (@side is :teacher and key.0 == @class_id)
-      or (key.2 == @user_id and db.hand_ins.row(key)?.stage == :released)
+    (@side is :teacher and class_id_of(key) == @class_id)
+      or (student_id_of(key) == @user_id and db.hand_ins.row(key)?.stage == :released)
   }
 
   if @sees_marks_by(:teacher, db, key) { opened(db.teacher_marks.get(key)) } else { none }

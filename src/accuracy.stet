@@ -12,9 +12,24 @@ import ./marking { Comparison, Release }
 import ./redrafts
 import ./results
 import ./roles { Role }
-import ./state { Place, State, TeacherMarks, WorkKey, WorkText }
+import ./state { Place, State, TeacherMarks, UnfinishedKey, WorkKey, WorkText }
 import ./unfinished
 import ./work { Attempts, Entry, Feedback, OpenRequest, Work }
+
+// ## Keys
+// These don't use state.stet's functions, for the same reason.
+
+spec fn place_of(student: User, class_id: Text, assignment_id: Text) -> Place {
+  Place { class_id, assignment_id, student_id: student.id }
+}
+
+spec fn key_of(place: Place, attempt: Int) -> WorkKey {
+  (place.class_id, place.assignment_id, place.student_id, attempt)
+}
+
+spec fn unfinished_key_of(place: Place) -> UnfinishedKey {
+  (place.student_id, place.class_id, place.assignment_id)
+}
 
 // ## What's saved
 
@@ -34,24 +49,26 @@ spec fn saved_teacher_marks(db: State, key: WorkKey) -> TeacherMarks? {
 }
 
 spec fn saved_due(db: State, key: WorkKey) -> Moment? {
-  if key.3 == 1 { db.assignments.row((key.0, key.1))?.due } else { db.requests.row(key)?.due }
+  (class_id, assignment_id, _, attempt) = key
+  if attempt != 1 { return db.requests.row(key)?.due }
+  db.assignments.row((class_id, assignment_id))?.due
 }
 
 // Returns none if there's no such text.
-spec fn saved_unfinished(db: State, key: Place) -> SavedText? {
-  row = try db.unfinished.row((key.2, key.0, key.1))
+spec fn saved_unfinished(db: State, place: Place) -> SavedText? {
+  row = try db.unfinished.row(unfinished_key_of(place))
   kept = try row.read(private_rows.read_as(row.owner))
   if kept.exists { kept.saved } else { none }
 }
 
 // The unfinished text goes if it's this one, and no other changes.
-spec fn clears_only(before: State, after: State, key: Place, text: Text) -> Bool {
-  was = saved_unfinished(before, key)
-  after.unfinished.differs_only_at(before.unfinished, (key.2, key.0, key.1))
+spec fn clears_only(before: State, after: State, place: Place, text: Text) -> Bool {
+  was = saved_unfinished(before, place)
+  after.unfinished.differs_only_at(before.unfinished, unfinished_key_of(place))
     and if was?.text == text {
-      saved_unfinished(after, key) is none
+      saved_unfinished(after, place) is none
     } else {
-      saved_unfinished(after, key) == was
+      saved_unfinished(after, place) == was
     }
 }
 
@@ -65,7 +82,8 @@ spec fn changes_only(before: State, after: State, key: WorkKey) -> Bool {
 }
 
 spec fn is_handed_in(db: State, key: WorkKey) -> Bool {
-  db.assignments.row((key.0, key.1)) is not none
+  (class_id, assignment_id, _, _) = key
+  db.assignments.row((class_id, assignment_id)) is not none
     and db.hand_ins.row(key) is not none
     and saved_text(db, key) is not none
 }
@@ -73,23 +91,16 @@ spec fn is_handed_in(db: State, key: WorkKey) -> Bool {
 spec fn is_released(db: State, key: WorkKey) -> Bool { db.hand_ins.row(key)?.stage == :released }
 
 // A student is on the last attempt that they've been asked for.
-spec fn current_key(db: State, place: Place) -> WorkKey {
-  (class_id, id, student_id) = place
-  if db.requests.row((class_id, id, student_id, 3)) is not none {
-    return (class_id, id, student_id, 3)
-  }
-
-  if db.requests.row((class_id, id, student_id, 2)) is not none {
-    return (class_id, id, student_id, 2)
-  }
-
-  (class_id, id, student_id, 1)
+spec fn current_attempt(db: State, place: Place) -> Int {
+  if db.requests.row(key_of(place, 3)) is not none { return 3 }
+  if db.requests.row(key_of(place, 2)) is not none { 2 } else { 1 }
 }
 
 spec fn is_latest_released(db: State, key: WorkKey) -> Bool {
-  1 <= key.3 <= 3
-    and is_released(db, key)
-    and every later in key.3 + 1..=3 { not is_released(db, (key.0, key.1, key.2, later)) }
+  (class_id, assignment_id, student_id, attempt) = key
+  1 <= attempt <= 3 and is_released(db, key) and every later in attempt + 1..=3 {
+    not is_released(db, (class_id, assignment_id, student_id, later))
+  }
 }
 
 spec fn is_student(db: State, class_id: Text, user: User) -> Bool {
@@ -97,26 +108,25 @@ spec fn is_student(db: State, class_id: Text, user: User) -> Bool {
     and db.classes.row(class_id)?.teacher_id != user.id
 }
 
-spec fn teaches(db: State, user: User, key: WorkKey) -> Bool {
-  db.classes.row(key.0)?.teacher_id == user.id
+spec fn teaches(db: State, user: User, place: Place) -> Bool {
+  db.classes.row(place.class_id)?.teacher_id == user.id
     and user.role >= Role.teacher.rank()
-    and db.enrollments.row((key.0, key.2)) == :enrolled
+    and db.enrollments.row((place.class_id, place.student_id)) == :enrolled
 }
 
 // Unmarked work has no grade.
 spec fn is_grade_of(grade: Grade?, db: State, key: WorkKey) -> Bool {
+  (class_id, _, _, _) = key
   given = saved_teacher_marks(db, key) else return grade is none
   grade is some(sent)
-    and db.classes.row(key.0) is some(class)
+    and db.classes.row(class_id) is some(class)
     and sent.points == given.sheet.marks.sum(mark => mark.level)
     and sent.out_of == class.rubric.qualities.size * class.rubric.levels.size
 }
 
 // It's the latest released attempt's, and there's none until one is released.
 spec fn is_standing_grade(grade: Grade?, db: State, place: Place) -> Bool {
-  (class_id, id, student_id) = place
-  (first, second, third) =
-    ((class_id, id, student_id, 1), (class_id, id, student_id, 2), (class_id, id, student_id, 3))
+  (first, second, third) = (key_of(place, 1), key_of(place, 2), key_of(place, 3))
   if is_released(db, third) { return is_grade_of(grade, db, third) }
   if is_released(db, second) { return is_grade_of(grade, db, second) }
   if is_released(db, first) { is_grade_of(grade, db, first) } else { grade is none }
@@ -180,34 +190,48 @@ pub fn own_work_is_as_saved(
 }
 
 // Whatever has been asked for or handed in since.
-pub fn no_attempt_is_hidden_from_its_student(db: State, user: User, key: WorkKey) -> Attempts {
+pub fn no_attempt_is_hidden_from_its_student(
+  db: State,
+  user: User,
+  class_id: Text,
+  assignment_id: Text,
+  attempt: Int,
+) -> Attempts {
+  spec key = (class_id, assignment_id, user.id, attempt)
   spec is_saved = db.hand_ins.row(key) is not none and saved_text(db, key) is not none
-  claim if is_student(db, key.0, user) and key.2 == user.id and 1 <= key.3 <= 3 and is_saved {
-    succeeds and any sent in result.handed_in { sent.attempt == key.3 }
+  claim if is_student(db, class_id, user) and 1 <= attempt <= 3 and is_saved {
+    succeeds and any sent in result.handed_in { sent.attempt == attempt }
   }
 
-  work.mine(user, db, key.0, key.1)
+  work.mine(user, db, class_id, assignment_id)
 }
 
 pub fn student_work_is_as_saved(db: State, user: User, place: Place) -> Attempts {
   claim if succeeds {
     every sent in result.handed_in {
-      key = (place.0, place.1, place.2, sent.attempt)
+      key = key_of(place, sent.attempt)
       has_text_of(sent, db, key)
         and has_teacher_marks_of(sent, db, key)
         and if is_released(db, key) { sent.self_marks == saved_self_marks(db, key) }
     }
   }
 
-  marking.work_of(user, db, place.0, place.1, place.2).attempts
+  marking.work_of(user, db, place.class_id, place.assignment_id, place.student_id).attempts
 }
 
-pub fn no_attempt_is_hidden_from_its_teacher(db: State, user: User, key: WorkKey) -> Attempts {
-  claim if teaches(db, user, key) and 1 <= key.3 <= 3 and is_handed_in(db, key) {
-    succeeds and any sent in result.handed_in { sent.attempt == key.3 }
+pub fn no_attempt_is_hidden_from_its_teacher(
+  db: State,
+  user: User,
+  place: Place,
+  attempt: Int,
+) -> Attempts {
+  claim if teaches(db, user, place)
+      and 1 <= attempt <= 3
+      and is_handed_in(db, key_of(place, attempt)) {
+    succeeds and any sent in result.handed_in { sent.attempt == attempt }
   }
 
-  marking.work_of(user, db, key.0, key.1, key.2).attempts
+  marking.work_of(user, db, place.class_id, place.assignment_id, place.student_id).attempts
 }
 
 pub fn progress_is_as_saved(
@@ -217,17 +241,18 @@ pub fn progress_is_as_saved(
   assignment_id: Text,
 ) -> List<marking.Progress> {
   claim every id: Text {
-    if teaches(db, user, (class_id, assignment_id, id, 1)) {
+    if teaches(db, user, Place { class_id, assignment_id, student_id: id }) {
       succeeds and any sent in result { sent.student_id == id }
     }
   }
 
   claim if succeeds {
     every sent in result {
-      key = current_key(db, (class_id, assignment_id, sent.student_id))
-      sent.attempt == key.3
+      place = Place { class_id, assignment_id, student_id: sent.student_id }
+      key = key_of(place, current_attempt(db, place))
+      sent.attempt == current_attempt(db, place)
         and is_grade_of(sent.grade, db, key)
-        and is_standing_grade(sent.standing_grade, db, (class_id, assignment_id, sent.student_id))
+        and is_standing_grade(sent.standing_grade, db, place)
         and sent.due == saved_due(db, key)
         and sent.stage == db.hand_ins.row(key)?.stage
         and sent.handed_in_at == db.hand_ins.row(key)?.at
@@ -279,7 +304,8 @@ pub fn listed_grades_are_as_saved(
 ) -> List<assignments.ListedAssignment> {
   claim if is_student(db, class_id, user) {
     succeeds and every sent in result {
-      is_standing_grade(sent.own_grade, db, (class_id, sent.id, user.id))
+      place = Place { class_id, assignment_id: sent.id, student_id: user.id }
+      is_standing_grade(sent.own_grade, db, place)
     }
   }
 
@@ -306,23 +332,25 @@ pub fn results_are_as_saved(db: State, user: User, class_id: Text) -> History {
 
 // An empty reply would pass the proof above.
 pub fn no_result_is_left_out(db: State, user: User, place: Place) -> History {
-  spec key = (place.0, place.1, place.2, 1)
-  spec is_theirs = (is_student(db, key.0, user) and key.2 == user.id) or teaches(db, user, key)
+  spec key = key_of(place, 1)
+  spec is_theirs = (is_student(db, place.class_id, user) and place.student_id == user.id)
+    or teaches(db, user, place)
   spec is_whole = is_handed_in(db, key)
     and saved_self_marks(db, key) is not none
-    and every it: WorkKey {
-      if (it.0, it.1, it.2) == place and is_released(db, it) {
-        saved_teacher_marks(db, it) is not none
+    and every attempt: Int {
+      if is_released(db, key_of(place, attempt)) {
+        saved_teacher_marks(db, key_of(place, attempt)) is not none
       }
     }
 
   claim if is_theirs and is_whole and is_released(db, key) {
     succeeds and any assignment in result.assignments {
-      assignment.id == key.1 and any sent in assignment.outcomes { sent.student_id == key.2 }
+      assignment.id == place.assignment_id
+        and any sent in assignment.outcomes { sent.student_id == place.student_id }
     }
   }
 
-  results.released(user, db, place.0)
+  results.released(user, db, place.class_id)
 }
 
 // It makes no difference what has become of the class, the assignment or the work.
@@ -332,7 +360,7 @@ pub fn unfinished_text_is_as_saved(
   class_id: Text,
   assignment_id: Text,
 ) -> unfinished.Unfinished {
-  spec kept = saved_unfinished(db, (class_id, assignment_id, user.id))
+  spec kept = saved_unfinished(db, place_of(user, class_id, assignment_id))
   claim succeeds and if result.exists { kept == result.saved } else { kept is none }
 
   unfinished.mine(user, db, class_id, assignment_id)
@@ -340,7 +368,7 @@ pub fn unfinished_text_is_as_saved(
 
 pub fn only_own_unfinished_texts_are_listed(db: State, user: User) -> List<unfinished.ListedText> {
   claim succeeds and every sent in result {
-    saved_unfinished(db, (sent.class_id, sent.assignment_id, user.id)) is some(kept)
+    saved_unfinished(db, place_of(user, sent.class_id, sent.assignment_id)) is some(kept)
       and sent.beginning == kept.text.trim().first_bytes(200)
       and if sent.title is some(title) {
         db.assignments.row((sent.class_id, sent.assignment_id)) is some(assignment)
@@ -359,7 +387,7 @@ pub fn no_unfinished_text_is_left_out(
   class_id: Text,
   assignment_id: Text,
 ) -> List<unfinished.ListedText> {
-  claim if saved_unfinished(db, (class_id, assignment_id, user.id)) is some(kept)
+  claim if saved_unfinished(db, place_of(user, class_id, assignment_id)) is some(kept)
       and not kept.text.is_blank() {
     succeeds and any sent in result {
       sent.class_id == class_id and sent.assignment_id == assignment_id
@@ -387,7 +415,7 @@ pub fn entry_is_saved(
 
   claim if succeeds { db.classes.row(class_id)?.rubric.outline() == entry.outline }
   claim if succeeds {
-    clears_only(old db, db, (class_id, assignment_id, user.id), entry.text)
+    clears_only(old db, db, place_of(user, class_id, assignment_id), entry.text)
   }
 
   claim changes_only(old db, db, key)
@@ -410,7 +438,7 @@ pub fn new_text_is_saved(
   }
 
   claim if succeeds {
-    clears_only(old db, db, (class_id, assignment_id, user.id), now)
+    clears_only(old db, db, place_of(user, class_id, assignment_id), now)
   }
 
   claim changes_only(old db, db, (class_id, assignment_id, user.id, attempt))
@@ -427,9 +455,9 @@ pub fn typing_is_saved(
   assignment_id: Text,
   typed: TextEdit,
 ) {
-  spec key = (class_id, assignment_id, user.id)
-  spec was = saved_unfinished(old db, key)
-  claim saved_unfinished(db, key)?.text == typed.text or saved_unfinished(db, key) == was
+  spec place = place_of(user, class_id, assignment_id)
+  spec was = saved_unfinished(old db, place)
+  claim saved_unfinished(db, place)?.text == typed.text or saved_unfinished(db, place) == was
   claim if was is some(kept) and kept.conflicts_with(typed) { fails }
 
   unfinished.write(user, edit db, at, class_id, assignment_id, typed)
@@ -443,7 +471,7 @@ pub fn only_the_text_that_was_seen_is_discarded(
   seen: Seen<Text>,
 ) {
   claim if succeeds {
-    clears_only(old db, db, (class_id, assignment_id, user.id), seen.value)
+    clears_only(old db, db, place_of(user, class_id, assignment_id), seen.value)
   }
 
   unfinished.discard(user, edit db, class_id, assignment_id, seen)
@@ -472,11 +500,13 @@ pub fn new_self_marks_are_saved(
 pub fn teacher_marks_are_saved(
   edit db: State,
   user: User,
-  key: WorkKey,
+  place: Place,
+  attempt: Int,
   revision: Int,
   was: Feedback?,
   now: Feedback?,
 ) {
+  spec key = key_of(place, attempt)
   claim if succeeds {
     now is some(given)
       and saved_teacher_marks(db, key) is some(saved)
@@ -487,7 +517,9 @@ pub fn teacher_marks_are_saved(
 
   claim changes_only(old db, db, key)
 
-  _ = marking.save(user, edit db, key.0, key.1, key.2, key.3, Seen.of(revision), Edit.of(was, now))
+  Place { class_id, assignment_id, student_id } = place
+  (seen, feedback) = (Seen.of(revision), Edit.of(was, now))
+  _ = marking.save(user, edit db, class_id, assignment_id, student_id, attempt, seen, feedback)
 }
 
 pub fn only_chosen_results_are_released(
@@ -521,12 +553,13 @@ pub fn only_chosen_results_are_released(
 
 // ## Requests for a redraft
 
-pub fn request_is_saved(edit db: State, user: User, key: WorkKey, due: Moment?) {
+pub fn request_is_saved(edit db: State, user: User, place: Place, attempt: Int, due: Moment?) {
+  spec key = key_of(place, attempt)
   claim identical(db, State { ..old db, requests: db.requests })
   claim db.requests.differs_only_at(old db.requests, key)
   claim if succeeds { db.requests.row(key) is some(request) and request.due == due }
 
-  redrafts.ask(user, edit db, key.0, key.1, key.2, key.3, due)
+  redrafts.ask(user, edit db, place.class_id, place.assignment_id, place.student_id, attempt, due)
 }
 
 // `student_id` stands for any student at all.
@@ -538,14 +571,14 @@ pub fn everyone_who_can_be_is_asked(
   due: Moment?,
   student_id: Text,
 ) {
-  spec current = current_key(old db, (class_id, assignment_id, student_id))
+  spec place = Place { class_id, assignment_id, student_id }
+  spec current = current_attempt(old db, place)
   claim identical(db, State { ..old db, requests: db.requests })
   claim if succeeds
-      and teaches(old db, user, current)
-      and is_released(old db, current)
-      and current.3 < 3 {
-    db.requests.row((class_id, assignment_id, student_id, current.3 + 1)) is some(request)
-      and request.due == due
+      and teaches(old db, user, place)
+      and is_released(old db, key_of(place, current))
+      and current < 3 {
+    db.requests.row(key_of(place, current + 1)) is some(request) and request.due == due
   }
 
   _ = redrafts.ask_everyone(user, edit db, class_id, assignment_id, due)
@@ -557,10 +590,10 @@ pub fn only_that_request_is_withdrawn(
   place: Place,
   seen: Seen<OpenRequest>,
 ) {
-  spec key = (place.0, place.1, place.2, seen.value.attempt)
+  spec key = key_of(place, seen.value.attempt)
   claim identical(db, State { ..old db, requests: db.requests })
   claim db.requests.differs_only_at(old db.requests, key)
   claim if succeeds { db.requests.row(key) is none }
 
-  redrafts.withdraw(user, edit db, place.0, place.1, place.2, seen)
+  redrafts.withdraw(user, edit db, place.class_id, place.assignment_id, place.student_id, seen)
 }

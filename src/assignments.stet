@@ -3,7 +3,7 @@ import calls { Edit, Seen }
 import server/backend { Tx, User }
 import ../share/marks { Grade }
 import ./access { Seat }
-import ./state { Instructions, State, Title }
+import ./state { attempt_of, Instructions, Place, State, Title }
 import ./work
 
 pub data Assignment { title: Title, instructions: Instructions, due: Moment? }
@@ -28,10 +28,10 @@ pub data Counts {
 
 pub fn Counts.new(db: State, seat: Seat, assignment_id: Str) -> Counts {
   var counts = Counts {}
-  for id in seat.student_ids(db) {
-    key = db.current_attempt((seat.class_id, assignment_id, id))
+  for student_id in seat.student_ids(db) {
+    key = db.current_attempt(Place { class_id: seat.class_id, assignment_id, student_id })
     match seat.hand_in(db, key)?.stage {
-      none if key.3 == 1 => counts.missing += 1
+      none if attempt_of(key) == 1 => counts.missing += 1
       none => counts.asked += 1
       some(:handed_in) => counts.handed_in += 1
       some(:marked) => counts.marked += 1
@@ -54,12 +54,15 @@ pub data ListedAssignment {
 // The newest comes first.
 export query list(user: User, db: State, class_id: Text) -> List<ListedAssignment> {
   seat = access.seat(db, user, class_id)
-  seat.assignments(db).reversed().map(((id, assignment)) => ListedAssignment {
-    id,
-    title: assignment.title,
-    due: db.due(db.current_attempt((class_id, id, user.id))),
-    counts: Counts(db, seat, id),
-    own_grade: work.standing_grade(db, seat, (class_id, id, user.id)),
+  seat.assignments(db).reversed().map(((id, assignment)) => {
+    own_place = Place { class_id, assignment_id: id, student_id: user.id }
+    ListedAssignment {
+      id,
+      title: assignment.title,
+      due: db.due(db.current_attempt(own_place)),
+      counts: Counts(db, seat, id),
+      own_grade: work.standing_grade(db, seat, own_place),
+    }
   })
 }
 

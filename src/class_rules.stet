@@ -23,6 +23,6 @@ fn Change.enrolls_properly(self) -> Bool {
 fn Change.is_to_own_assignments(self) -> Bool {
   @after.assignments.all_changes(
     @before.assignments,
-    (key, _, _) => @before.is_teacher_of(key.0, @by),
+    ((class_id, _), _, _) => @before.is_teacher_of(class_id, @by),
   )
 }

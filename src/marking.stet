@@ -7,7 +7,7 @@ import ../share/marks { Gap, Grade, Level }
 import ./access { Seat }
 import ./account
 import ./redrafts
-import ./state { HandIn, Place, State, TeacherMarks, WorkKey }
+import ./state { attempt_of, HandIn, Place, State, TeacherMarks, WorkKey }
 import ./work { Attempts, Feedback, OpenRequest, Stage }
 
 pub data StudentWork { student_name: Text, attempts: Attempts }
@@ -55,7 +55,7 @@ export query progress(
 ) -> List<Progress> {
   seat = access.teacher_seat(db, user, class_id)
   seat.student_ids(db)
-    .map(student_id => progress_of(db, seat, (class_id, assignment_id, student_id)))
+    .map(student_id => progress_of(db, seat, Place { class_id, assignment_id, student_id }))
 }
 
 fn progress_of(db: State, seat: Seat, place: Place) -> Progress {
@@ -64,9 +64,9 @@ fn progress_of(db: State, seat: Seat, place: Place) -> Progress {
   grade = work.grade(db, seat, key)
   graded = if grade is none { db.graded_attempt(place) } else { some(key) }
   Progress {
-    student_id: key.2,
-    name: account.name_of(db, key.2),
-    attempt: key.3,
+    student_id: place.student_id,
+    name: account.name_of(db, place.student_id),
+    attempt: attempt_of(key),
     stage: hand_in?.stage,
     handed_in_at: hand_in?.at,
     due: db.due(key),

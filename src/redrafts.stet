@@ -3,14 +3,14 @@ import calls { Seen }
 import server/backend { User }
 import server/store
 import ./access
-import ./state { max_attempts, Place, Request, State, WorkKey }
+import ./state { attempt_of, max_attempts, Place, Request, State, WorkKey }
 import ./work { OpenRequest }
 
 // The attempt that a student can be asked for now, if there is one.
 pub fn next_attempt(db: State, place: Place) -> WorkKey? {
   current = db.current_attempt(place)
-  if db.stage(current) != :released or current.3 == max_attempts { return none }
-  state.attempt_key(place, current.3 + 1)
+  if db.stage(current) != :released or attempt_of(current) == max_attempts { return none }
+  place.key(attempt_of(current) + 1)
 }
 
 // `attempt` is the one that's asked for.
@@ -24,7 +24,7 @@ export mutation ask(
   due: Moment?,
 ) {
   place = access.teacher_seat(db, user, class_id).place(db, assignment_id, student_id)
-  key = state.attempt_key(place, attempt)
+  key = place.key(attempt)
   if attempt > max_attempts {
     fail calls.invalid("A student has {max_attempts} attempts at most.")
   }
@@ -47,7 +47,8 @@ export mutation ask_everyone(
 ) -> Int {
   seat = access.teacher_seat(db, user, class_id)
   _ = seat.assignment(db, assignment_id)
-  next = seat.student_ids(db).map(id => next_attempt(db, (class_id, assignment_id, id)))
+  next = seat.student_ids(db)
+    .map(student_id => next_attempt(db, Place { class_id, assignment_id, student_id }))
   add_requests(edit db.requests, next, due)
 }
 

@@ -37,20 +37,32 @@ pub type Enrollment = enrolled | removed
 pub data EnrollmentIndexes { student: store.Index<Text> }
 
 pub EnrollmentIndexes is store.Indexes<(Text, Text), Enrollment> {
-  fn add_keys(edit self, key: (Text, Text), _enrollment: Enrollment) { @student.add(key.1) }
+  fn add_keys(edit self, key: (Text, Text), _enrollment: Enrollment) {
+    (_, student_id) = key
+    @student.add(student_id)
+  }
 }
 
 pub type Instructions = Text where it.char_count() <= 5_000, "Keep this to 5,000 characters."
 
 pub data Assignment { title: Title, instructions: Instructions, due: Moment? }
 
-// The ids of a piece of work's class, assignment and student, and which attempt it is, from 1.
+// What all of a student's attempts at an assignment share.
+pub data Place { class_id: Text, assignment_id: Text, student_id: Text }
+
+// One attempt's key. It's a tuple, since a table can't count the rows under a record's first
+// fields. Make one with `Place.key`, and read it with the functions below.
 pub type WorkKey = (Text, Text, Text, Int)
 
-// The ids that all of a student's attempts at an assignment share.
-pub type Place = (Text, Text, Text)
+// Attempts are numbered from 1.
+pub fn Place.key(self, attempt: Int) -> WorkKey {
+  (@class_id, @assignment_id, @student_id, attempt)
+}
 
-pub fn attempt_key(place: Place, attempt: Int) -> WorkKey { (place.0, place.1, place.2, attempt) }
+pub fn class_id_of(key: WorkKey) -> Str { key.0 }
+pub fn assignment_id_of(key: WorkKey) -> Str { key.1 }
+pub fn student_id_of(key: WorkKey) -> Str { key.2 }
+pub fn attempt_of(key: WorkKey) -> Int { key.3 }
 
 pub const max_attempts = 3
 
@@ -74,6 +86,10 @@ pub data TeacherMarks { sheet: Marksheet, comment: Comment }
 // A row stays once its text has gone, with `exists` false, so that its revision never starts again
 // and a device that's behind can always be told from one that isn't.
 pub data Unfinished { saved: SavedText, exists: Bool }
+
+// The ids of an unfinished text's student, class and assignment. The student comes first, so that
+// their texts can be listed.
+pub type UnfinishedKey = (Text, Text, Text)
 
 // `day` counts from 1970.
 pub data SaveCount { day: Int, count: Int }
@@ -102,8 +118,8 @@ pub type State {
   // Students' notes to themselves, by class and student.
   pub reminders: store.Table<(Text, Text), Private<Note>> = store.Table(),
 
-  // By student, class and assignment. A row can outlast its assignment.
-  pub unfinished: store.Table<(Text, Text, Text), Private<Unfinished>> = store.Table(),
+  // A row can outlast its assignment.
+  pub unfinished: store.Table<UnfinishedKey, Private<Unfinished>> = store.Table(),
 
   // By student and kind of save. These would show that someone is writing, or changing their marks.
   pub save_counts: store.Table<(Text, Text), Private<SaveCount>> = store.Table(),
@@ -117,7 +133,10 @@ pub State is store.Tables {
 }
 
 // For work that was saved before there were redrafts.
-fn to_first_attempt(key: (Text, Text, Text)) -> WorkKey? { (key.0, key.1, key.2, 1) }
+fn to_first_attempt(key: (Text, Text, Text)) -> WorkKey? {
+  (class_id, assignment_id, student_id) = key
+  (class_id, assignment_id, student_id, 1)
+}
 
 pub fn State.is_teacher_of(self, class_id: Str, user_id: Str) -> Bool {
   // The rules and the code both call this, so only its own claim would notice a mistake in it.
@@ -136,28 +155,28 @@ pub fn State.stage(self, key: WorkKey) -> Stage? {
 // The attempt that a student is on is the last one asked for, whether or not it's handed in.
 pub fn State.current_attempt(self, place: Place) -> WorkKey {
   for attempt in reverse 2..=max_attempts {
-    key = attempt_key(place, attempt)
+    key = place.key(attempt)
     if @requests.has(key) { return key }
   }
 
-  attempt_key(place, 1)
+  place.key(1)
 }
 
 // The attempt that gives a student their grade, which is the latest that's released.
 pub fn State.graded_attempt(self, place: Place) -> WorkKey? {
   claim result
-    == if @stage(attempt_key(place, 3)) == :released {
-      some(attempt_key(place, 3))
-    } else if @stage(attempt_key(place, 2)) == :released {
-      some(attempt_key(place, 2))
-    } else if @stage(attempt_key(place, 1)) == :released {
-      some(attempt_key(place, 1))
+    == if @stage(place.key(3)) == :released {
+      some(place.key(3))
+    } else if @stage(place.key(2)) == :released {
+      some(place.key(2))
+    } else if @stage(place.key(1)) == :released {
+      some(place.key(1))
     } else {
       none
     }
 
   for attempt in reverse 1..=max_attempts {
-    key = attempt_key(place, attempt)
+    key = place.key(attempt)
     if @stage(key) == :released { return key }
   }
 
@@ -166,7 +185,8 @@ pub fn State.graded_attempt(self, place: Place) -> WorkKey? {
 
 // A redraft goes by its request's date alone, even if that has none.
 pub fn State.due(self, key: WorkKey) -> Moment? {
-  if key.3 == 1 { @assignments.get((key.0, key.1))?.due } else { @requests.get(key)?.due }
+  if attempt_of(key) != 1 { return @requests.get(key)?.due }
+  @assignments.get((class_id_of(key), assignment_id_of(key)))?.due
 }
 
 pub const database = saved_state.Database<State>.new()

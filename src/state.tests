@@ -46,13 +46,16 @@ fn exams(attempt: Int) -> WorkKey { ("english", "exams", "ann", attempt) }
 
 fn phones(attempt: Int) -> WorkKey { ("english", "phones", "ann", attempt) }
 
-fn redraft_of(key: WorkKey) -> WorkKey { (key.0, key.1, key.2, key.3 + 1) }
+fn redraft_of(key: WorkKey) -> WorkKey {
+  (class_id, assignment_id, student_id, attempt) = key
+  (class_id, assignment_id, student_id, attempt + 1)
+}
 
 fn ask(edit db: State, key: WorkKey, due: Moment? = none) { db.requests.put(key, Request { due }) }
 
 fn add_work(edit db: State, key: WorkKey, stage: Stage, at: Moment = today) {
   db.hand_ins.put(key, HandIn { at, revision: 1, stage })
-  db.texts.put(key, Private(key.2, "My essay."))
+  db.texts.put(key, Private(student_id_of(key), "My essay."))
   set_self_marks(edit db, key, [1, 1, 1, 1])
   if stage is not :handed_in { set_teacher_marks(edit db, key, [1, 1, 1, 1]) }
 }
@@ -66,12 +69,12 @@ fn restamp(edit db: State, key: WorkKey, at: Moment, revision: Int) {
 }
 
 fn rewrite(edit db: State, key: WorkKey, at: Moment, revision: Int) {
-  db.texts.put(key, Private(key.2, "Better."))
+  db.texts.put(key, Private(student_id_of(key), "Better."))
   restamp(edit db, key, at, revision)
 }
 
 fn set_self_marks(edit db: State, key: WorkKey, levels: [Level]) {
-  db.self_marks.put(key, Private(key.2, SelfMarks { sheet: sheet_of(levels) }))
+  db.self_marks.put(key, Private(student_id_of(key), SelfMarks { sheet: sheet_of(levels) }))
 }
 
 fn set_teacher_marks(edit db: State, key: WorkKey, levels: [Level]) {

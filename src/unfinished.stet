@@ -19,7 +19,10 @@ export query mine(user: User, db: State, class_id: Text, assignment_id: Text) ->
 pub data ListedText { class_id: Text, assignment_id: Text, title: Text?, beginning: Text }
 
 export query list(user: User, db: State) -> List<ListedText> {
-  db.unfinished.all().under(user.id).keys().filter_map(key => listed(db, user, key.1, key.2))
+  db.unfinished.all()
+    .under(user.id)
+    .keys()
+    .filter_map(((_, class_id, assignment_id)) => listed(db, user, class_id, assignment_id))
 }
 
 fn listed(db: State, user: User, class_id: Str, assignment_id: Str) -> ListedText? {
@@ -68,7 +71,7 @@ export mutation write(
 
 fn last_text(db: State, seat: Seat, place: Place) -> Text {
   for attempt in reverse 1..=state.max_attempts {
-    if seat.text(db, state.attempt_key(place, attempt)) is some(text) { return text }
+    if seat.text(db, place.key(attempt)) is some(text) { return text }
   }
 
   ""

@@ -7,7 +7,7 @@ import ../share/marks { Grade, Marksheet }
 import ../share/rubric { Outline, Rubric }
 import ./access { Seat }
 import ./daily_limits
-import ./state { Comment, HandIn, Place, SelfMarks, State, WorkKey }
+import ./state { attempt_of, Comment, HandIn, Place, SelfMarks, State, WorkKey }
 import ./unfinished
 
 pub type Stage = state.Stage
@@ -32,7 +32,7 @@ pub data Work {
 pub fn find(db: State, seat: Seat, key: WorkKey) -> Work? {
   hand_in = try seat.hand_in(db, key)
   Work {
-    attempt: key.3,
+    attempt: attempt_of(key),
     text: try seat.text(db, key),
     revision: hand_in.revision,
     handed_in_at: hand_in.at,
@@ -66,7 +66,7 @@ pub data OpenRequest { attempt: Int, due: Moment? }
 pub fn open_request(db: State, seat: Seat, key: WorkKey) -> OpenRequest? {
   request = try seat.request(db, key)
   if seat.hand_in(db, key) is none {
-    OpenRequest { attempt: key.3, due: request.due }
+    OpenRequest { attempt: attempt_of(key), due: request.due }
   } else {
     none
   }
@@ -78,14 +78,15 @@ pub data Attempts { handed_in: List<Work>, request: OpenRequest? }
 pub fn attempts(db: State, seat: Seat, place: Place) -> Attempts {
   var handed_in = List<Work>()
   for attempt in 1..=state.max_attempts {
-    if find(db, seat, state.attempt_key(place, attempt)) is some(work) { handed_in.push(work) }
+    if find(db, seat, place.key(attempt)) is some(work) { handed_in.push(work) }
   }
 
   Attempts { handed_in, request: open_request(db, seat, db.current_attempt(place)) }
 }
 
 export query mine(user: User, db: State, class_id: Text, assignment_id: Text) -> Attempts {
-  attempts(db, access.seat(db, user, class_id), (class_id, assignment_id, user.id))
+  seat = access.seat(db, user, class_id)
+  attempts(db, seat, Place { class_id, assignment_id, student_id: user.id })
 }
 
 // `outline` is the one that the student marked by, which the teacher may have changed since.

@@ -15,7 +15,7 @@ fn Change.hands_in_own_work(self) -> Bool {
 
 fn Change.edits_own_unmarked_text(self) -> Bool {
   @after.texts.all_changes(@before.texts, (key, _, now) => {
-    key.2 == @by and now is not none and @after.stage(key) == :handed_in
+    student_id_of(key) == @by and now is not none and @after.stage(key) == :handed_in
   })
 }
 
@@ -45,7 +45,7 @@ fn State.saved_text(self, key: WorkKey) -> WorkText? {
 fn Change.is_to_own_self_marks(self) -> Bool {
   @after.self_marks.all_changes(
     @before.self_marks,
-    (key, was, now) => key.2 == @by
+    (key, was, now) => student_id_of(key) == @by
       and now is not none
       and (was is not none or @after.hand_ins.has(key)),
   )
@@ -54,10 +54,10 @@ fn Change.is_to_own_self_marks(self) -> Bool {
 fn Change.marks_own_class(self) -> Bool {
   @after.teacher_marks.all_changes(
     @before.teacher_marks,
-    (key, _, _) => @before.is_teacher_of(key.0, @by),
+    (key, _, _) => @before.is_teacher_of(class_id_of(key), @by),
   )
     and @after.hand_ins.all_changes(@before.hand_ins, (key, was, now) => {
-      now?.stage == (was?.stage else :handed_in) or @before.is_teacher_of(key.0, @by)
+      now?.stage == (was?.stage else :handed_in) or @before.is_teacher_of(class_id_of(key), @by)
     })
 }
 
@@ -108,24 +108,32 @@ fn Change.saves_marks_that_fit(self) -> Bool {
 }
 
 fn Change.fits(self, key: WorkKey, sheet: Marksheet?) -> Bool {
-  sheet is some(marks) and @after.classes.get(key.0) is some(class) and marks.fits(class.rubric)
+  sheet is some(marks)
+    and @after.classes.get(class_id_of(key)) is some(class)
+    and marks.fits(class.rubric)
 }
 
 fn Change.is_to_own_requests(self) -> Bool {
-  @after.requests.all_changes(@before.requests, (key, _, _) => @before.is_teacher_of(key.0, @by))
+  @after.requests.all_changes(
+    @before.requests,
+    (key, _, _) => @before.is_teacher_of(class_id_of(key), @by),
+  )
 }
 
 fn Change.asks_between_attempts(self) -> Bool {
   @after.requests.all_changes(@before.requests, (key, was, now) => {
     if was is not none and @after.hand_ins.has(key) { return false }
-    now is none or (key.3 is 2 | 3 and @before.stage((key.0, key.1, key.2, key.3 - 1)) == :released)
+    if now is none { return true }
+    (class_id, assignment_id, student_id, attempt) = key
+    attempt is 2 | 3
+      and @before.stage((class_id, assignment_id, student_id, attempt - 1)) == :released
   })
 }
 
 fn Change.takes_only_asked_redrafts(self) -> Bool {
   @after.hand_ins.all_changes(
     @before.hand_ins,
-    (key, was, _) => was is not none or key.3 == 1 or @before.requests.has(key),
+    (key, was, _) => was is not none or attempt_of(key) == 1 or @before.requests.has(key),
   )
 }
 
@@ -139,16 +147,16 @@ fn Change.leaves_released_attempts_alone(self) -> Bool {
 }
 
 fn Change.is_to_own_reminders(self) -> Bool {
-  @after.reminders.all_changes(@before.reminders, (key, _, _) => key.1 == @by)
+  @after.reminders.all_changes(@before.reminders, ((_, student_id), _, _) => student_id == @by)
 }
 
 fn Change.is_to_own_unfinished(self) -> Bool {
   @after.unfinished.all_changes(
     @before.unfinished,
-    (key, _, now) => key.0 == @by and now is not none,
+    ((student_id, _, _), _, now) => student_id == @by and now is not none,
   )
 }
 
 fn Change.is_to_own_save_counts(self) -> Bool {
-  @after.save_counts.all_changes(@before.save_counts, (key, _, _) => key.0 == @by)
+  @after.save_counts.all_changes(@before.save_counts, ((student_id, _), _, _) => student_id == @by)
 }
