@@ -337,9 +337,10 @@ pub fn no_result_is_left_out(db: State, user: User, place: Place) -> History {
     or teaches(db, user, place)
   spec is_whole = is_handed_in(db, key)
     and saved_self_marks(db, key) is not none
-    and every attempt: Int {
-      if is_released(db, key_of(place, attempt)) {
-        saved_teacher_marks(db, key_of(place, attempt)) is not none
+    and every it: WorkKey {
+      (class_id, assignment_id, student_id, _) = it
+      if Place { class_id, assignment_id, student_id } == place and is_released(db, it) {
+        saved_teacher_marks(db, it) is not none
       }
     }
 

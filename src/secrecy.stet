@@ -16,7 +16,9 @@ import ./results
 import ./roles { Role }
 import ./roster
 import ./rubrics
-import ./state { SaveCount, SelfMarks, State, TeacherMarks, Unfinished, WorkKey, WorkText }
+import ./state {
+  SaveCount, SelfMarks, State, TeacherMarks, Unfinished, UnfinishedKey, WorkKey, WorkText,
+}
 import ./unfinished
 import ./work { Entry, Feedback, OpenRequest }
 
@@ -26,8 +28,8 @@ pub type Swap =
   | teacher_marks(WorkKey, Private<TeacherMarks>)
   | text(WorkKey, Private<WorkText>)
   | reminder(class_id: Text, student_id: Text, note: Private<Note>)
-  | unfinished((Text, Text, Text), Private<Unfinished>)
-  | save_count((Text, Text), Private<SaveCount>)
+  | unfinished(UnfinishedKey, Private<Unfinished>)
+  | save_count(student_id: Text, kind: Text, count: Private<SaveCount>)
 
 // This doesn't ask access.stet, or a mistake there would change the rule along with the code.
 fn Swap.is_hidden_from(self, user: User, db: State) -> Bool {
@@ -38,23 +40,28 @@ fn Swap.is_hidden_from(self, user: User, db: State) -> Bool {
       teaches(db, user, key) or (is_author(db, user, key) and is_released(db, key))
     :text(key, _) => is_author(db, user, key) or teaches(db, user, key)
     :reminder(_, student_id, _) => student_id == user.id
-    :unfinished(key, _) => key.0 == user.id
-    :save_count(key, _) => key.0 == user.id
+    :unfinished((student_id, _, _), _) => student_id == user.id
+    :save_count(student_id, _, _) => student_id == user.id
   }
 }
 
 fn is_author(db: State, user: User, key: WorkKey) -> Bool {
-  key.2 == user.id and is_in_class(db, key)
+  (_, _, student_id, _) = key
+  student_id == user.id and is_in_class(db, key)
 }
 
 fn teaches(db: State, user: User, key: WorkKey) -> Bool {
-  db.classes.get(key.0)?.teacher_id == user.id
+  (class_id, _, _, _) = key
+  db.classes.get(class_id)?.teacher_id == user.id
     and user.role >= Role.teacher.rank()
     and is_in_class(db, key)
 }
 
 // A removed student's work is hidden from both sides.
-fn is_in_class(db: State, key: WorkKey) -> Bool { db.enrollments.get((key.0, key.2)) == :enrolled }
+fn is_in_class(db: State, key: WorkKey) -> Bool {
+  (class_id, _, student_id, _) = key
+  db.enrollments.get((class_id, student_id)) == :enrolled
+}
 
 fn is_released(db: State, key: WorkKey) -> Bool { db.hand_ins.get(key)?.stage == :released }
 
@@ -103,8 +110,8 @@ fn is_unaffected<T: Owned, E: Owned>(
       after = reply(db, query)
       proof_only(identical(before, after))
     }
-    :save_count(key, row) => {
-      db.save_counts.put(key, row)
+    :save_count(student_id, kind, row) => {
+      db.save_counts.put((student_id, kind), row)
       after = reply(db, query)
       proof_only(identical(before, after))
     }
@@ -122,33 +129,42 @@ pub fn own_work_keeps_secret(
   edit db: State,
   user: User,
   swap: Swap,
-  asked: WorkKey,
+  class_id: Text,
+  assignment_id: Text,
 ) -> ProofOnly<Bool> fails nothing {
   claim result
 
-  is_unaffected(edit db, user, swap, it => work.mine(user, it, asked.0, asked.1))
+  is_unaffected(edit db, user, swap, it => work.mine(user, it, class_id, assignment_id))
 }
 
 pub fn student_work_keeps_secret(
   edit db: State,
   user: User,
   swap: Swap,
-  asked: WorkKey,
+  class_id: Text,
+  assignment_id: Text,
+  student_id: Text,
 ) -> ProofOnly<Bool> fails nothing {
   claim result
 
-  is_unaffected(edit db, user, swap, it => marking.work_of(user, it, asked.0, asked.1, asked.2))
+  is_unaffected(
+    edit db,
+    user,
+    swap,
+    it => marking.work_of(user, it, class_id, assignment_id, student_id),
+  )
 }
 
 pub fn progress_keeps_secret(
   edit db: State,
   user: User,
   swap: Swap,
-  asked: WorkKey,
+  class_id: Text,
+  assignment_id: Text,
 ) -> ProofOnly<Bool> fails nothing {
   claim result
 
-  is_unaffected(edit db, user, swap, it => marking.progress(user, it, asked.0, asked.1))
+  is_unaffected(edit db, user, swap, it => marking.progress(user, it, class_id, assignment_id))
 }
 
 pub fn results_keep_secret(
@@ -177,11 +193,12 @@ pub fn unfinished_text_keeps_secret(
   edit db: State,
   user: User,
   swap: Swap,
-  asked: WorkKey,
+  class_id: Text,
+  assignment_id: Text,
 ) -> ProofOnly<Bool> fails nothing {
   claim result
 
-  is_unaffected(edit db, user, swap, it => unfinished.mine(user, it, asked.0, asked.1))
+  is_unaffected(edit db, user, swap, it => unfinished.mine(user, it, class_id, assignment_id))
 }
 
 // `unfinished.list` walks the secret's table, and a proof can't compare two such walks. Instead,
@@ -196,7 +213,7 @@ fn Swap.apply(self, edit db: State) {
     :text(key, row) => db.texts.put(key, row)
     :reminder(class_id, student_id, row) => db.reminders.put((class_id, student_id), row)
     :unfinished(key, row) => db.unfinished.put(key, row)
-    :save_count(key, row) => db.save_counts.put(key, row)
+    :save_count(student_id, kind, row) => db.save_counts.put((student_id, kind), row)
   }
 }
 
@@ -240,7 +257,7 @@ spec fn have_same_rows(a: State, b: State) -> Bool {
         and identical(teacher_marks.row(key), b.teacher_marks.row(key))
         and identical(requests.row(key), b.requests.row(key))
     }
-    and every key: (Text, Text, Text) { identical(unfinished.row(key), b.unfinished.row(key)) }
+    and every key: UnfinishedKey { identical(unfinished.row(key), b.unfinished.row(key)) }
 }
 
 // The reply is the same in both worlds, and so is every row but the secret, which therefore isn't
@@ -267,7 +284,9 @@ pub fn changing_text_keeps_secret(
   edit tx: Tx,
   user: User,
   swap: Swap,
-  asked: WorkKey,
+  class_id: Text,
+  assignment_id: Text,
+  attempt: Int,
   text: Edit<WorkText>,
 ) -> ProofOnly<Bool> fails nothing {
   claim result
@@ -276,7 +295,7 @@ pub fn changing_text_keeps_secret(
     edit db,
     user,
     swap,
-    it => work.change_text(user, edit it, edit tx, asked.0, asked.1, asked.3, text),
+    it => work.change_text(user, edit it, edit tx, class_id, assignment_id, attempt, text),
   )
 }
 
@@ -285,7 +304,9 @@ pub fn handing_in_keeps_secret(
   edit tx: Tx,
   user: User,
   swap: Swap,
-  asked: WorkKey,
+  class_id: Text,
+  assignment_id: Text,
+  attempt: Int,
   entry: Entry,
 ) -> ProofOnly<Bool> fails nothing {
   claim result
@@ -294,7 +315,7 @@ pub fn handing_in_keeps_secret(
     edit db,
     user,
     swap,
-    it => work.hand_in(user, edit it, edit tx, asked.0, asked.1, asked.3, entry),
+    it => work.hand_in(user, edit it, edit tx, class_id, assignment_id, attempt, entry),
   )
 }
 
@@ -303,7 +324,9 @@ pub fn changing_marks_keeps_secret(
   now: Now,
   user: User,
   swap: Swap,
-  asked: WorkKey,
+  class_id: Text,
+  assignment_id: Text,
+  attempt: Int,
   sheet: Edit<Marksheet>,
 ) -> ProofOnly<Bool> fails nothing {
   claim result
@@ -312,7 +335,7 @@ pub fn changing_marks_keeps_secret(
     edit db,
     user,
     swap,
-    it => work.change_marks(user, edit it, now, asked.0, asked.1, asked.3, sheet),
+    it => work.change_marks(user, edit it, now, class_id, assignment_id, attempt, sheet),
   )
 }
 
@@ -320,7 +343,10 @@ pub fn marking_keeps_secret(
   edit db: State,
   user: User,
   swap: Swap,
-  asked: WorkKey,
+  class_id: Text,
+  assignment_id: Text,
+  student_id: Text,
+  attempt: Int,
   revision: Seen<Int>,
   feedback: Edit<Feedback?>,
 ) -> ProofOnly<Bool> fails nothing {
@@ -330,7 +356,16 @@ pub fn marking_keeps_secret(
     edit db,
     user,
     swap,
-    it => marking.save(user, edit it, asked.0, asked.1, asked.2, asked.3, revision, feedback),
+    it => marking.save(
+      user,
+      edit it,
+      class_id,
+      assignment_id,
+      student_id,
+      attempt,
+      revision,
+      feedback,
+    ),
   )
 }
 
@@ -338,12 +373,13 @@ pub fn releasing_keeps_secret(
   edit db: State,
   user: User,
   swap: Swap,
-  asked: WorkKey,
+  class_id: Text,
+  assignment_id: Text,
   seen: Seen<List<Release>>,
 ) -> ProofOnly<Bool> fails nothing {
   claim result
 
-  is_blind(edit db, user, swap, it => marking.release(user, edit it, asked.0, asked.1, seen))
+  is_blind(edit db, user, swap, it => marking.release(user, edit it, class_id, assignment_id, seen))
 }
 
 pub fn changing_reminder_keeps_secret(
@@ -364,24 +400,36 @@ pub fn typing_keeps_secret(
   now: Now,
   user: User,
   swap: Swap,
-  asked: WorkKey,
+  class_id: Text,
+  assignment_id: Text,
   typed: TextEdit,
 ) -> ProofOnly<Bool> fails nothing {
   claim result
 
-  is_blind(edit db, user, swap, it => unfinished.write(user, edit it, now, asked.0, asked.1, typed))
+  is_blind(
+    edit db,
+    user,
+    swap,
+    it => unfinished.write(user, edit it, now, class_id, assignment_id, typed),
+  )
 }
 
 pub fn discarding_keeps_secret(
   edit db: State,
   user: User,
   swap: Swap,
-  asked: WorkKey,
+  class_id: Text,
+  assignment_id: Text,
   seen: Seen<Text>,
 ) -> ProofOnly<Bool> fails nothing {
   claim result
 
-  is_blind(edit db, user, swap, it => unfinished.discard(user, edit it, asked.0, asked.1, seen))
+  is_blind(
+    edit db,
+    user,
+    swap,
+    it => unfinished.discard(user, edit it, class_id, assignment_id, seen),
+  )
 }
 
 // These read no secret, but they're where an unfinished text might get in a teacher's way.
@@ -390,12 +438,18 @@ pub fn deleting_keeps_secret(
   edit db: State,
   user: User,
   swap: Swap,
-  asked: WorkKey,
+  class_id: Text,
+  assignment_id: Text,
   seen: Seen<Assignment>,
 ) -> ProofOnly<Bool> fails nothing {
   claim result
 
-  is_blind(edit db, user, swap, it => assignments.delete(user, edit it, asked.0, asked.1, seen))
+  is_blind(
+    edit db,
+    user,
+    swap,
+    it => assignments.delete(user, edit it, class_id, assignment_id, seen),
+  )
 }
 
 pub fn changing_rubric_keeps_secret(
@@ -414,7 +468,8 @@ pub fn removing_keeps_secret(
   edit db: State,
   user: User,
   swap: Swap,
-  asked: WorkKey,
+  class_id: Text,
+  student_id: Text,
   is_removed: Bool,
 ) -> ProofOnly<Bool> fails nothing {
   claim result
@@ -423,7 +478,7 @@ pub fn removing_keeps_secret(
     edit db,
     user,
     swap,
-    it => roster.set_removed(user, edit it, asked.0, asked.2, is_removed),
+    it => roster.set_removed(user, edit it, class_id, student_id, is_removed),
   )
 }
 
@@ -431,7 +486,10 @@ pub fn asking_keeps_secret(
   edit db: State,
   user: User,
   swap: Swap,
-  asked: WorkKey,
+  class_id: Text,
+  assignment_id: Text,
+  student_id: Text,
+  attempt: Int,
   due: Moment?,
 ) -> ProofOnly<Bool> fails nothing {
   claim result
@@ -440,7 +498,7 @@ pub fn asking_keeps_secret(
     edit db,
     user,
     swap,
-    it => redrafts.ask(user, edit it, asked.0, asked.1, asked.2, asked.3, due),
+    it => redrafts.ask(user, edit it, class_id, assignment_id, student_id, attempt, due),
   )
 }
 
@@ -448,19 +506,27 @@ pub fn asking_everyone_keeps_secret(
   edit db: State,
   user: User,
   swap: Swap,
-  asked: WorkKey,
+  class_id: Text,
+  assignment_id: Text,
   due: Moment?,
 ) -> ProofOnly<Bool> fails nothing {
   claim result
 
-  is_blind(edit db, user, swap, it => redrafts.ask_everyone(user, edit it, asked.0, asked.1, due))
+  is_blind(
+    edit db,
+    user,
+    swap,
+    it => redrafts.ask_everyone(user, edit it, class_id, assignment_id, due),
+  )
 }
 
 pub fn withdrawing_keeps_secret(
   edit db: State,
   user: User,
   swap: Swap,
-  asked: WorkKey,
+  class_id: Text,
+  assignment_id: Text,
+  student_id: Text,
   seen: Seen<OpenRequest>,
 ) -> ProofOnly<Bool> fails nothing {
   claim result
@@ -469,7 +535,7 @@ pub fn withdrawing_keeps_secret(
     edit db,
     user,
     swap,
-    it => redrafts.withdraw(user, edit it, asked.0, asked.1, asked.2, seen),
+    it => redrafts.withdraw(user, edit it, class_id, assignment_id, student_id, seen),
   )
 }
 
@@ -478,13 +544,13 @@ pub fn withdrawing_keeps_secret(
 // total of the student's marks in a row that the teacher is sent.
 
 // Two calls that succeed save the same rows, whatever they were given and whichever secret differs.
-// `own` has the rows that they're meant to write, which are overwritten before the comparison.
+// `overwrite_own` replaces the rows that they're meant to write, so that only the rest can differ.
 fn save_alike<E: Owned>(
   edit db: State,
   swap: Swap,
-  own: (Swap, Swap?, Swap?),
   first: fn(edit State) fails E,
   second: fn(edit State) fails E,
+  overwrite_own: fn(edit State),
 ) -> ProofOnly<Bool> fails nothing {
   var other = copy db
 
@@ -495,16 +561,10 @@ fn save_alike<E: Owned>(
   swap.apply(edit db)
 
   // A count goes up from whatever it was.
-  if swap is :save_count(_, _) { swap.apply(edit other) }
-  own.0.apply_to_both(edit db, edit other)
-  if own.1 is some(row) { row.apply_to_both(edit db, edit other) }
-  if own.2 is some(row) { row.apply_to_both(edit db, edit other) }
+  if swap is :save_count(..) { swap.apply(edit other) }
+  overwrite_own(edit db)
+  overwrite_own(edit other)
   proof_only(have_same_rows(db, other))
-}
-
-fn Swap.apply_to_both(self, edit db: State, edit other: State) {
-  @apply(edit db)
-  @apply(edit other)
 }
 
 pub fn entry_is_not_copied(
@@ -513,25 +573,27 @@ pub fn entry_is_not_copied(
   edit other_tx: Tx,
   user: User,
   swap: Swap,
-  asked: WorkKey,
-  entries: (Entry, Entry),
+  class_id: Text,
+  assignment_id: Text,
+  attempt: Int,
+  entry: Entry,
+  other_entry: Entry,
   any_unfinished: Private<Unfinished>,
 ) -> ProofOnly<Bool> fails nothing {
   claim result
 
   if tx.now != other_tx.now { return proof_only(true) }
-  key: WorkKey = (asked.0, asked.1, user.id, asked.3)
-  Entry { text, sheet, .. } = entries.0
+  key: WorkKey = (class_id, assignment_id, user.id, attempt)
   save_alike(
     edit db,
     swap,
-    (
-      Swap.text(key, Private(user.id, text)),
-      some(Swap.self_marks(key, Private(user.id, SelfMarks { sheet }))),
-      some(Swap.unfinished((user.id, key.0, key.1), any_unfinished)),
-    ),
-    it => work.hand_in(user, edit it, edit tx, key.0, key.1, key.3, entries.0),
-    it => work.hand_in(user, edit it, edit other_tx, key.0, key.1, key.3, entries.1),
+    it => work.hand_in(user, edit it, edit tx, class_id, assignment_id, attempt, entry),
+    it => work.hand_in(user, edit it, edit other_tx, class_id, assignment_id, attempt, other_entry),
+    it => {
+      it.texts.put(key, Private(user.id, entry.text))
+      it.self_marks.put(key, Private(user.id, SelfMarks { sheet: entry.sheet }))
+      it.unfinished.put((user.id, class_id, assignment_id), any_unfinished)
+    },
   )
 }
 
@@ -542,35 +604,31 @@ pub fn new_text_is_not_copied(
   edit other_tx: Tx,
   user: User,
   swap: Swap,
-  asked: WorkKey,
-  was: (WorkText, WorkText),
-  now: (WorkText, WorkText),
+  class_id: Text,
+  assignment_id: Text,
+  attempt: Int,
+  was: WorkText,
+  now: WorkText,
+  other_was: WorkText,
+  other_now: WorkText,
   any_unfinished: Private<Unfinished>,
 ) -> ProofOnly<Bool> fails nothing {
   claim result
 
-  if tx.now != other_tx.now or was.0 == now.0 or was.1 == now.1 { return proof_only(true) }
+  if tx.now != other_tx.now or was == now or other_was == other_now { return proof_only(true) }
+  (text, other) = (Edit.of(was, now), Edit.of(other_was, other_now))
   save_alike(
     edit db,
     swap,
-    (
-      Swap.text((asked.0, asked.1, user.id, asked.3), Private(user.id, now.0)),
-      some(Swap.unfinished((user.id, asked.0, asked.1), any_unfinished)),
-      none,
-    ),
     it => {
-      _ = work.change_text(user, edit it, edit tx, asked.0, asked.1, asked.3, Edit.of(was.0, now.0))
+      _ = work.change_text(user, edit it, edit tx, class_id, assignment_id, attempt, text)
     },
     it => {
-      _ = work.change_text(
-        user,
-        edit it,
-        edit other_tx,
-        asked.0,
-        asked.1,
-        asked.3,
-        Edit.of(was.1, now.1),
-      )
+      _ = work.change_text(user, edit it, edit other_tx, class_id, assignment_id, attempt, other)
+    },
+    it => {
+      it.texts.put((class_id, assignment_id, user.id, attempt), Private(user.id, now))
+      it.unfinished.put((user.id, class_id, assignment_id), any_unfinished)
     },
   )
 }
@@ -580,8 +638,11 @@ pub fn new_self_marks_are_not_copied(
   now: Now,
   user: User,
   swap: Swap,
-  asked: WorkKey,
-  sheets: (Edit<Marksheet>, Edit<Marksheet>),
+  class_id: Text,
+  assignment_id: Text,
+  attempt: Int,
+  sheet: Edit<Marksheet>,
+  other_sheet: Edit<Marksheet>,
   any_marks: Private<SelfMarks>,
 ) -> ProofOnly<Bool> fails nothing {
   claim result
@@ -589,13 +650,13 @@ pub fn new_self_marks_are_not_copied(
   save_alike(
     edit db,
     swap,
-    (Swap.self_marks((asked.0, asked.1, user.id, asked.3), any_marks), none, none),
     it => {
-      _ = work.change_marks(user, edit it, now, asked.0, asked.1, asked.3, sheets.0)
+      _ = work.change_marks(user, edit it, now, class_id, assignment_id, attempt, sheet)
     },
     it => {
-      _ = work.change_marks(user, edit it, now, asked.0, asked.1, asked.3, sheets.1)
+      _ = work.change_marks(user, edit it, now, class_id, assignment_id, attempt, other_sheet)
     },
+    it => it.self_marks.put((class_id, assignment_id, user.id, attempt), any_marks),
   )
 }
 
@@ -603,9 +664,13 @@ pub fn teacher_marks_are_not_copied(
   edit db: State,
   user: User,
   swap: Swap,
-  key: WorkKey,
+  class_id: Text,
+  assignment_id: Text,
+  student_id: Text,
+  attempt: Int,
   revision: Seen<Int>,
-  feedback: (Edit<Feedback?>, Edit<Feedback?>),
+  given: Edit<Feedback?>,
+  other: Edit<Feedback?>,
   any_marks: Private<TeacherMarks>,
 ) -> ProofOnly<Bool> fails nothing {
   claim result
@@ -613,13 +678,13 @@ pub fn teacher_marks_are_not_copied(
   save_alike(
     edit db,
     swap,
-    (Swap.teacher_marks(key, any_marks), none, none),
     it => {
-      _ = marking.save(user, edit it, key.0, key.1, key.2, key.3, revision, feedback.0)
+      _ = marking.save(user, edit it, class_id, assignment_id, student_id, attempt, revision, given)
     },
     it => {
-      _ = marking.save(user, edit it, key.0, key.1, key.2, key.3, revision, feedback.1)
+      _ = marking.save(user, edit it, class_id, assignment_id, student_id, attempt, revision, other)
     },
+    it => it.teacher_marks.put((class_id, assignment_id, student_id, attempt), any_marks),
   )
 }
 
@@ -629,31 +694,47 @@ pub fn reminder_is_not_copied(
   user: User,
   swap: Swap,
   class_id: Text,
-  notes: (Edit<Note>, Edit<Note>),
+  note: Edit<Note>,
+  other_note: Edit<Note>,
 ) -> ProofOnly<Bool> fails nothing {
   claim result
 
   save_alike(
     edit db,
     swap,
-    (Swap.reminder(class_id, user.id, Private<Note>(user.id, "")), none, none),
-    it => { _ = reminders.change(user, edit it, now, class_id, notes.0) },
-    it => { _ = reminders.change(user, edit it, now, class_id, notes.1) },
+    it => { _ = reminders.change(user, edit it, now, class_id, note) },
+    it => {
+      _ = reminders.change(user, edit it, now, class_id, other_note)
+    },
+    it => it.reminders.put((class_id, user.id), Private<Note>(user.id, "")),
   )
 }
 
-pub fn typing_is_not_copied(edit db: State, now: Now, user: User, asked: WorkKey, typed: TextEdit) {
-  spec key = (user.id, asked.0, asked.1)
+pub fn typing_is_not_copied(
+  edit db: State,
+  now: Now,
+  user: User,
+  class_id: Text,
+  assignment_id: Text,
+  typed: TextEdit,
+) {
+  spec key = (user.id, class_id, assignment_id)
   claim identical(db, State { ..old db, unfinished: db.unfinished, save_counts: db.save_counts })
   claim db.unfinished.differs_only_at(old db.unfinished, key)
 
-  unfinished.write(user, edit db, now, asked.0, asked.1, typed)
+  unfinished.write(user, edit db, now, class_id, assignment_id, typed)
 }
 
-pub fn discarded_text_is_not_copied(edit db: State, user: User, asked: WorkKey, seen: Seen<Text>) {
+pub fn discarded_text_is_not_copied(
+  edit db: State,
+  user: User,
+  class_id: Text,
+  assignment_id: Text,
+  seen: Seen<Text>,
+) {
   claim identical(db, State { ..old db, unfinished: db.unfinished })
 
-  unfinished.discard(user, edit db, asked.0, asked.1, seen)
+  unfinished.discard(user, edit db, class_id, assignment_id, seen)
 }
 
 // ## Grades
