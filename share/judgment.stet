@@ -14,7 +14,7 @@ pub fn average_gap(gaps: [Gap]) -> Int {
 }
 
 // How far off the marks were, in either direction.
-pub fn average_distance(gaps: [Gap]) -> Int {
+pub fn average_miss(gaps: [Gap]) -> Int {
   claim is_average(result, gaps.sum(gap => gap.abs()), gaps.size)
 
   in_tenths(gaps.sum(gap => gap.abs()), gaps.size)
@@ -29,9 +29,6 @@ spec fn is_average(tenths: Int, total: Int, count: Int) -> Bool {
 
 // A half is rounded away from zero, so that neither direction is favored.
 fn in_tenths(total: Int, count: Size) -> Int {
-  claim if count > 0 { 2 * (result * count - 10 * total).abs() <= count }
-  claim (total >= 0 and result >= 0) or (total < 0 and result <= 0)
-
   if count == 0 { return 0 }
   tenths = (20 * total.abs() + count) / (2 * count)
   if total < 0 { -tenths } else { tenths }
@@ -76,7 +73,7 @@ pub fn tendency(gaps: [Gap]) -> Tendency {
   average = average_gap(gaps)
   if average >= half_level { return :overrates }
   if average <= -half_level { return :underrates }
-  if average_distance(gaps) >= half_level { :uneven } else { :accurate }
+  if average_miss(gaps) >= half_level { :uneven } else { :accurate }
 }
 
 const far_off_levels = 2
@@ -91,7 +88,7 @@ pub fn is_far_off(gaps: [Gap]) -> Bool {
 test "averages are rounded to the nearest tenth" {
   expect average_gap([2, 0, 0]) == 7 and average_gap([1, 0, 0]) == 3
   expect average_gap([1, 0, 0, 0]) == 3 and average_gap([-1, 0, 0, 0]) == -3
-  expect average_gap([2, -2]) == 0 and average_distance([2, -2]) == 20
+  expect average_gap([2, -2]) == 0 and average_miss([2, -2]) == 20
 }
 
 test "half a level makes a tendency, and misses that cancel out aren't called accurate" {

@@ -5,11 +5,12 @@ import server/backend { User }
 import server/private_rows { Private }
 import ../share/marks { Marksheet, Note }
 import ../share/rubric { Rubric }
+import ../share/work_text { WorkText }
 import ./account
 import ./roles { Role }
 import ./state {
   class_id_of, student_id_of, Assignment, Class, HandIn, Place, Request, State, TeacherMarks,
-  Unfinished, WorkKey, WorkText,
+  Unfinished, WorkKey,
 }
 
 pub type Side = teacher | student

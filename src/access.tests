@@ -2,6 +2,7 @@ import calls { Edit }
 import server/access_test { Customer }
 import server/scenarios { anonymous }
 import server/two_worlds
+import ../share/work_text { WorkText }
 import ./classes
 import ./helpers/accounts { invited, joined, signed_in }
 import ./helpers/school { new_class, TestClass, TestStudent }
@@ -85,7 +86,7 @@ fn set_up_class(name: Str) -> Customer {
 // such as a first save of marks, if it follows all of their own. So the marking comes last.
 fn add_work_at_each_stage(class: TestClass, student: TestStudent, name: Str) {
   class.assign("A mistake").delete()
-  text = work.WorkText.of("An essay for {name}") else panic("it's short")
+  text = WorkText.of("An essay for {name}") else panic("it's short")
   essays = work.Stage.all.map(stage => (stage, class.assign("Zoos")))
   for (stage, essay) in essays {
     essay.hand_in(student, [1, 2, 3, 4], text: text)

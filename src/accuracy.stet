@@ -7,12 +7,13 @@ import server/backend { Now, Tx, User }
 import server/private_rows { Private }
 import ../share/history { History }
 import ../share/marks { Gap, Grade, Marksheet }
+import ../share/work_text { WorkText }
 import ./assignments
 import ./marking { Comparison, Release }
 import ./redrafts
 import ./results
 import ./roles { Role }
-import ./state { Place, State, TeacherMarks, UnfinishedKey, WorkKey, WorkText }
+import ./state { Place, State, TeacherMarks, UnfinishedKey, WorkKey }
 import ./unfinished
 import ./work { Attempts, Entry, Feedback, OpenRequest, Work }
 

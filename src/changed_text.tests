@@ -2,11 +2,12 @@
 import calls { Edit }
 import test_tabs { becomes_true, css, BrowserTab }
 import server/scenarios { kill, start, wait }
+import ../share/work_text { WorkText }
 import ./helpers/accounts { end_sessions, sign_in_by_form, signed_in }
 import ./helpers/browser { choose }
 import ./helpers/samples { one_hand_in }
 import ./main { play }
-import ./work { WorkText }
+import ./work
 
 with scenarios, test_tabs
 

@@ -5,13 +5,14 @@ import server/scenarios { kill, start }
 import ../share/history { History, Outcome }
 import ../share/marks { Gap, Grade, Level }
 import ../share/marksheets { sheet_of }
+import ../share/work_text { WorkText }
 import ./assignments { Counts }
 import ./helpers/school { new_class, TestAssignment, TestStudent }
 import ./main { play }
 import ./marking { Comparison, Release }
 import ./results
 import ./roster
-import ./work { Feedback, WorkText }
+import ./work { Feedback }
 
 type Student = ann | bo
 type Essay = zoos | exams

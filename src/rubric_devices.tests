@@ -138,26 +138,26 @@ type Changes = List<Change> where 1 <= it.size <= 3
 
 // A plain model of one device's rubric. `texts` goes by row and level, and has the levels' names
 // in the row "".
-data Sheet { level_count: Int, qualities: List<Text>, texts: Map<(Text, Int), Text> }
+data PlainRubric { level_count: Int, qualities: List<Text>, texts: Map<(Text, Int), Text> }
 
-fn Sheet.new(rubric: Rubric) -> Sheet {
+fn PlainRubric.new(rubric: Rubric) -> PlainRubric {
   var texts = Map<(Text, Int), Text>()
   for i, name in rubric.levels {
     texts[("", i + 1)] = name
     for quality in rubric.qualities { texts[(quality.name, i + 1)] = quality.descriptions[i] }
   }
 
-  Sheet {
+  PlainRubric {
     level_count: rubric.levels.size,
     qualities: rubric.qualities.map(it => Text(it.name)),
     texts,
   }
 }
 
-fn Sheet.text(self, row: Text, level: Int) -> Text { @texts.get((row, level)) else "" }
+fn PlainRubric.text(self, row: Text, level: Int) -> Text { @texts.get((row, level)) else "" }
 
 // A level that's too high stands for the top one.
-fn Sheet.write(edit self, tab: BrowserTab, row: Text, level: Int, text: Str) {
+fn PlainRubric.write(edit self, tab: BrowserTab, row: Text, level: Int, text: Str) {
   at = min(level, @level_count)
   @texts[(row, at)] = text
   match @qualities.find(row) {
@@ -167,36 +167,36 @@ fn Sheet.write(edit self, tab: BrowserTab, row: Text, level: Int, text: Str) {
 }
 
 // Makes the changes in an editor, and returns what that should then have.
-fn make(changes: [Change], tab: BrowserTab, device: Str) -> Sheet {
-  var sheet = Sheet(templates.essay)
+fn make(changes: [Change], tab: BrowserTab, device: Str) -> PlainRubric {
+  var model = PlainRubric(templates.essay)
   for i, change in changes {
     text = "{device} {i}"
     match change {
-      :name_level(level) => sheet.write(tab, "", level, text)
-      :describe_argument(level) => sheet.write(tab, "Argument", level, text)
-      :describe_evidence(level) => sheet.write(tab, "Evidence", level, text)
-      :add_level => if sheet.level_count < 6 {
+      :name_level(level) => model.write(tab, "", level, text)
+      :describe_argument(level) => model.write(tab, "Argument", level, text)
+      :describe_evidence(level) => model.write(tab, "Evidence", level, text)
+      :add_level => if model.level_count < 6 {
         tab.click("Add a level")
-        sheet.level_count += 1
-        sheet.write(tab, "", 6, text)
+        model.level_count += 1
+        model.write(tab, "", 6, text)
       }
-      :remove_level => if sheet.level_count > 2 {
+      :remove_level => if model.level_count > 2 {
         tab.click("Remove the top level")
-        sheet.level_count -= 1
-        top = sheet.level_count
-        sheet.texts.retain((key, _) => key.1 <= top)
+        model.level_count -= 1
+        top = model.level_count
+        model.texts.retain((key, _) => key.1 <= top)
       }
       :add_quality => {
         tab.click("Add a quality")
-        sheet.qualities.push(text)
-        tab.type("Quality {sheet.qualities.size}", text)
+        model.qualities.push(text)
+        tab.type("Quality {model.qualities.size}", text)
       }
     }
 
     wait(1s)
   }
 
-  sheet
+  model
 }
 
 // Answers each question about something that both devices changed.
@@ -225,7 +225,7 @@ test "whatever two devices change, the later save has both, and a description fo
     home.click(save)
     wait(2s)
 
-    before = Sheet(templates.essay)
+    before = PlainRubric(templates.essay)
     level_count = if mine.level_count == before.level_count {
       theirs.level_count
     } else {
@@ -241,7 +241,7 @@ test "whatever two devices change, the later save has both, and a description fo
     }
 
     expect not tab.is_visible(save)
-    after = Sheet(saved(class))
+    after = PlainRubric(saved(class))
     expect after.level_count == level_count
     expect after.qualities.sorted() == (mine.qualities + theirs.qualities[4..]).sorted()
     for (row, level), text in after.texts {

@@ -7,6 +7,7 @@ import server/backend { Now, Tx, User }
 import server/private_rows { Private }
 import ../share/marks { Marksheet, Note }
 import ../share/rubric_grid { Grid }
+import ../share/work_text { WorkText }
 import ./access { Seat }
 import ./assignments { Assignment }
 import ./marking { Release }
@@ -16,9 +17,7 @@ import ./results
 import ./roles { Role }
 import ./roster
 import ./rubrics
-import ./state {
-  SaveCount, SelfMarks, State, TeacherMarks, Unfinished, UnfinishedKey, WorkKey, WorkText,
-}
+import ./state { SaveCount, SelfMarks, State, TeacherMarks, Unfinished, UnfinishedKey, WorkKey }
 import ./unfinished
 import ./work { Entry, Feedback, OpenRequest }
 

@@ -11,6 +11,7 @@ import server/store
 import ../share/marks { Marksheet, Note }
 import ../share/rubric { Rubric }
 import ../share/sessions
+import ../share/work_text { WorkText }
 import ./roles { Role }
 
 // A form shows the message that follows each `where`.
@@ -73,10 +74,6 @@ pub type Stage = handed_in | marked | released
 
 // What both sides may know of a piece of work. `revision` goes up when its text changes.
 pub data HandIn { at: Moment, revision: Int, stage: Stage }
-
-pub type WorkText = Text
-  where not it.is_blank() and it.char_count() <= 50_000,
-    "Enter your work, in up to 50,000 characters."
 
 pub type Comment = Text where it.char_count() <= 3_000, "Keep this to 3,000 characters."
 

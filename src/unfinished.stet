@@ -3,6 +3,7 @@
 import calls { SavedText, Seen, TextEdit }
 import server/backend { Now, User }
 import server/private_rows { Private }
+import ../share/work_text { max_characters }
 import ./access { Seat }
 import ./daily_limits
 import ./state { Place, State }
@@ -57,8 +58,10 @@ export mutation write(
     row.saved.text = last_text(db, seat, seat.place(db, assignment_id, user.id))
   }
 
-  if typed.text.char_count() > 50_000 {
-    fail calls.invalid("This is too long to save. Keep it to 50,000 characters.")
+  if typed.text.char_count() > max_characters {
+    fail calls.invalid(
+      "This is too long to save. Keep it to {max_characters.with_commas()} characters."
+    )
   }
 
   revision = row.saved.revision

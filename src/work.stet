@@ -5,13 +5,13 @@ import server/backend { Now, Tx, User }
 import server/private_rows { Private }
 import ../share/marks { Grade, Marksheet }
 import ../share/rubric { Outline, Rubric }
+import ../share/work_text { WorkText }
 import ./access { Seat }
 import ./daily_limits
 import ./state { attempt_of, Comment, HandIn, Place, SelfMarks, State, WorkKey }
 import ./unfinished
 
 pub type Stage = state.Stage
-pub type WorkText = state.WorkText
 
 pub data Feedback { sheet: Marksheet, comment: Comment }
 

@@ -72,7 +72,7 @@ pub view GapChart(rubric: Rubric, results: History, heading: view(Text, Text)) {
       <b>"Average miss"</b>
       for assignment in results.assignments {
         <span class="miss">
-          {wording.tenths(judgment.average_distance(history.all_gaps(assignment.outcomes)))}
+          {wording.tenths(judgment.average_miss(history.all_gaps(assignment.outcomes)))}
         </span>
       }
     </div>

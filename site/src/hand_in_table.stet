@@ -57,7 +57,7 @@ fn Row.new(progress: Progress) -> Row {
     points: grade?.points,
     out_of: grade?.out_of else 0,
     own_points: progress.comparison?.own_points,
-    miss: progress.comparison.map(it => judgment.average_distance(it.gaps)),
+    miss: progress.comparison.map(it => judgment.average_miss(it.gaps)),
     is_far_off: progress.comparison is some(it) and judgment.is_far_off(it.gaps),
   }
 }

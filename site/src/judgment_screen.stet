@@ -90,7 +90,7 @@ view Report(rubric: Rubric, released: History, subject: Str, heading: view(Text,
       </div>
       <div>
         <dt>"Average miss, in levels"</dt>
-        <dd>{wording.tenths(judgment.average_distance(gaps))}</dd>
+        <dd>{wording.tenths(judgment.average_miss(gaps))}</dd>
       </div>
     </dl>
   </div>

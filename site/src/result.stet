@@ -51,7 +51,7 @@ pub view ReleasedResult(
     <div class="stack marking">
       <Remark marker={:teacher} reader={reader} text={feedback.comment}/>
       for i, quality in rubric.qualities {
-        <Comparison
+        <QualityResult
           rubric={rubric}
           quality={quality}
           student={own.marks[i]}
@@ -62,7 +62,7 @@ pub view ReleasedResult(
           if moves.get(i) is some(levels) {
             <Move levels={levels} since={work.attempt - 1} reader={reader}/>
           }
-        </Comparison>
+        </QualityResult>
       }
       children()
     </div>
@@ -94,7 +94,7 @@ pub view EarlierAttempts(rubric: Rubric, handed_in: List<Work>, before: Int, rea
 }
 
 // `children` is drawn beside the quality's name.
-view Comparison(
+view QualityResult(
   rubric: Rubric,
   quality: Quality,
   student: Mark,

@@ -46,7 +46,7 @@ pub view StudentGaps(class_id: Text, rubric: Rubric, released: History) {
 fn row_for(student: Student, released: History) -> Row? {
   gaps = history.all_gaps(released.of_student(student.id).outcomes())
   if gaps.is_empty() { return none }
-  Row { id: student.id, name: student.name, miss: judgment.average_distance(gaps) }
+  Row { id: student.id, name: student.name, miss: judgment.average_miss(gaps) }
 }
 
 // A quality's column is known by its position in the rubric.

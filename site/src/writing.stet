@@ -2,8 +2,8 @@
 import calls { SavedText, Seen }
 import typing { Refusal }
 import widgets/dialog
+import ../../share/work_text { max_characters, WorkText }
 import ../../src/unfinished { Unfinished }
-import ../../src/work { WorkText }
 
 const save_interval = 3s
 
@@ -183,8 +183,8 @@ pub fn save_all() -> Bool { await save_within(3s) }
 // The text to hand in. It's saved first, since that finds any change from another device, and the
 // server only clears an unfinished text that's the same.
 pub fn Writing.finish(self) -> WorkText {
-  text =
-    WorkText.of(@text()) else fail calls.invalid("Enter your work, in up to 50,000 characters.")
+  text = WorkText.of(@text())
+    else fail calls.invalid("Enter your work, in up to {max_characters.with_commas()} characters.")
   if not await save_within(30s, prefix: @field()) {
     fail calls.invalid("Your text isn't saved yet, so it hasn't been handed in.")
   }

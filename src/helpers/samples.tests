@@ -2,7 +2,7 @@
 import test_tabs { BrowserTab }
 import time
 import ../../share/marks { Level }
-import ../work { WorkText }
+import ../../share/work_text { WorkText }
 import ./accounts { on_device }
 import ./school { new_class, TestAssignment, TestClass, TestStudent }
 

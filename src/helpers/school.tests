@@ -6,6 +6,7 @@ import ../../share/marks { Level, Marksheet }
 import ../../share/marksheets { sheet_of }
 import ../../share/rubric { Rubric }
 import ../../share/rubric_grid { Grid }
+import ../../share/work_text { WorkText }
 import ../assignments
 import ../classes
 import ../marking { Release }
@@ -14,7 +15,7 @@ import ../roster
 import ../rubrics
 import ../templates
 import ../unfinished
-import ../work { Entry, Feedback, OpenRequest, Work, WorkText }
+import ../work { Entry, Feedback, OpenRequest, Work }
 import ./accounts { invited }
 
 pub data TestClass { id: Text, code: Text, teacher: TestClient, teacher_id: Text }
