@@ -4,6 +4,7 @@ import server/backend { User }
 import server/private_rows { Private }
 import server/store
 import ../share/marks { Gap, Grade, Level }
+import ../share/row_attempt
 import ./access { Seat }
 import ./account
 import ./redrafts
@@ -41,7 +42,7 @@ pub data Progress {
   grade: Grade?,
   standing_grade: Grade?,
 
-  // For the attempt that gives `grade`, or if there's none, `standing_grade`.
+  // For the attempt that `row_attempt.choose` picks.
   comparison: Comparison?,
   request: OpenRequest?,
   can_ask: Bool,
@@ -62,7 +63,11 @@ fn progress_of(db: State, seat: Seat, place: Place) -> Progress {
   key = db.current_attempt(place)
   hand_in = seat.hand_in(db, key)
   grade = work.grade(db, seat, key)
-  graded = if grade is none { db.graded_attempt(place) } else { some(key) }
+  shown = match row_attempt.choose(grade) {
+    :current => some(key)
+    :previous => db.graded_attempt(place)
+  }
+
   Progress {
     student_id: place.student_id,
     name: account.name_of(db, place.student_id),
@@ -73,7 +78,7 @@ fn progress_of(db: State, seat: Seat, place: Place) -> Progress {
     levels: seat.teacher_marks(db, key)?.sheet.levels() else [],
     grade,
     standing_grade: work.standing_grade(db, seat, place),
-    comparison: if graded is some(it) { compare(db, seat, it) } else { none },
+    comparison: if shown is some(it) { compare(db, seat, it) } else { none },
     request: work.open_request(db, seat, key),
     can_ask: redrafts.next_attempt(db, place) is not none,
   }

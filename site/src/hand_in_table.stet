@@ -6,8 +6,11 @@ import locale
 import extra/data_table
 import widgets/dialog
 import ../../share/judgment
+import ../../share/marks { Grade }
+import ../../share/row_attempt
 import ../../src/marking { Progress, Release }
 import ../../src/work { Stage }
+import ./marking_order { next_to_mark }
 import ./paper { LateBadge }
 import ./redraft_requests { AskEveryoneDialog, AskStudentDialog, RedraftButton }
 import ./wording
@@ -29,71 +32,57 @@ table status_of(stage: Stage?, attempt: Int) -> Status {
   none             | _ => :asked
 }
 
-// The table sorts by these fields.
+// A student, and what the list works out about them. The table sorts by these fields.
 data Row {
-  id: Text,
-  name: Text,
-  attempt: Int,
+  student: Progress,
   status: Status,
-  handed_in_at: Moment?,
-  points: Int?,
-  out_of: Int,
-  own_points: Int?,
+  graded_attempt: Int,
+  grade: Grade?,
   miss: Int?,
   is_far_off: Bool,
 }
 
 Row is fields.Fields
 
-fn Row.new(progress: Progress) -> Row {
-  // Until a redraft is marked, its row has the grade of the attempt before.
-  grade = if progress.grade is none { progress.standing_grade } else { progress.grade }
+fn Row.new(student: Progress) -> Row {
+  (graded_attempt, grade) = match row_attempt.choose(student.grade) {
+    :current => (student.attempt, student.grade)
+    :previous => (student.attempt - 1, student.standing_grade)
+  }
+
   Row {
-    id: progress.student_id,
-    name: progress.name,
-    attempt: progress.attempt,
-    status: status_of(progress.stage, progress.attempt),
-    handed_in_at: progress.handed_in_at,
-    points: grade?.points,
-    out_of: grade?.out_of else 0,
-    own_points: progress.comparison?.own_points,
-    miss: progress.comparison.map(it => judgment.average_miss(it.gaps)),
-    is_far_off: progress.comparison is some(it) and judgment.is_far_off(it.gaps),
+    student,
+    status: status_of(student.stage, student.attempt),
+    graded_attempt,
+    grade,
+    miss: student.comparison.map(it => judgment.average_miss(it.gaps)),
+    is_far_off: student.comparison is some(it) and judgment.is_far_off(it.gaps),
   }
 }
 
 // The table leaves ties in the order that it was given them.
 fn rows_by_name(everyone: [Progress]) -> List<Row> {
-  var rows = everyone.map(progress => Row(progress))
-  locale.sort_by(edit rows, row => row.name)
+  var rows = everyone.map(student => Row(student))
+  locale.sort_by(edit rows, row => row.student.name)
   rows
 }
 
-// The unmarked work that has waited longest.
-pub fn next_to_mark(everyone: [Progress]) -> Text? {
-  waiting = everyone.filter(progress => progress.stage == :handed_in)
-  waiting.min_by(progress => progress.handed_in_at else Moment.epoch())?.student_id
-}
-
-fn ready_to_release(everyone: [Progress]) -> List<Release> {
-  everyone.filter(progress => progress.stage == :marked).map(progress => Release {
-    student_id: progress.student_id,
-    attempt: progress.attempt,
-    levels: progress.levels,
-  })
+fn release_of(student: Progress) -> Release {
+  Release { student_id: student.student_id, attempt: student.attempt, levels: student.levels }
 }
 
 pub view HandIns(class_id: Text, assignment_id: Text) {
   live loaded = Server.marking.progress(class_id, assignment_id)
+  live rows = rows_by_name(@loaded else [])
   var is_asking = false
 
   everyone = @loaded else return
-  ready = ready_to_release(everyone)
+  ready = everyone.filter(student => student.stage == :marked).map(release_of)
   next = next_to_mark(everyone)
 
   <dl class="stats">
     for status in Status.all key status {
-      count = everyone.count(it => status_of(it.stage, it.attempt) == status)
+      count = @rows.count(row => row.status == status)
       if status is :asked and count == 0 { continue }
       <div>
         <dt>{status.label}</dt>
@@ -102,13 +91,13 @@ pub view HandIns(class_id: Text, assignment_id: Text) {
     }
     <div>
       <dt>"Far off"</dt>
-      <dd>"{everyone.count(it => Row(it).is_far_off)}"</dd>
+      <dd>"{@rows.count(row => row.is_far_off)}"</dd>
     </div>
   </dl>
   <div class="row">
     <p class="muted">"You'll see a student's own marks once you release their result."</p>
     <div class="row end">
-      if everyone.any(progress => progress.can_ask) {
+      if everyone.any(student => student.can_ask) {
         <button on.click={@is_asking = true}>"Ask everyone to redraft"</button>
       }
       if not ready.is_empty() {
@@ -133,7 +122,7 @@ pub view HandIns(class_id: Text, assignment_id: Text) {
       }
     </div>
   </div>
-  <HandInTable class_id={class_id} assignment_id={assignment_id} everyone={everyone}/>
+  <HandInTable class_id={class_id} assignment_id={assignment_id} rows={@rows}/>
   if @is_asking {
     <AskEveryoneDialog
       class_id={class_id}
@@ -143,20 +132,24 @@ pub view HandIns(class_id: Text, assignment_id: Text) {
   }
 }
 
-view HandInTable(class_id: Text, assignment_id: Text, everyone: List<Progress>) {
+view HandInTable(class_id: Text, assignment_id: Text, rows: List<Row>) {
   live columns = [
-    data_table.column("name", "Student"),
-    data_table.column("attempt", "Attempt"),
+    data_table.column("student.name", "Student"),
+    data_table.column("student.attempt", "Attempt"),
     data_table.column("status", "Status"),
-    data_table.column("handed_in_at", "Handed in", cell_class: "wide-only"),
-    data_table.column("points", "Grade"),
-    data_table.column("own_points", "Gave themselves"),
+    data_table.column("student.handed_in_at", "Handed in", cell_class: "wide-only"),
+    data_table.column("grade.points", "Grade"),
+    data_table.column("student.comparison.own_points", "Gave themselves"),
     data_table.column("miss", "Average miss"),
     data_table.actions_column("Actions", 170),
   ]
-  live rows = rows_by_name(everyone)
-  live table =
-    data_table.table(@rows, row => row.id, @columns, default_sort: "name", is_paged: false)
+  live table = data_table.table(
+    rows,
+    row => row.student.student_id,
+    @columns,
+    default_sort: "student.name",
+    is_paged: false,
+  )
   var asking: Progress? = none
 
   <data_table.Table
@@ -166,36 +159,39 @@ view HandInTable(class_id: Text, assignment_id: Text, everyone: List<Progress>) 
     empty="Nobody has joined this class yet."
   >
     view cell(row, field) {
-      student = everyone.first_where(it => it.student_id == row.id) else return
+      student = row.student
       match field {
-        "name" => <span class="person">
-          <Avatar name={row.name}/>
+        "student.name" => <span class="person">
+          <Avatar name={student.name}/>
           if row.status is :missing {
-            <span>{row.name}</span>
+            <span>{student.name}</span>
           } else {
-            <a href="/classes/{class_id}/assignments/{assignment_id}/{row.id}">{row.name}</a>
+            <a href="/classes/{class_id}/assignments/{assignment_id}/{student.student_id}">
+              {student.name}
+            </a>
           }
         </span>
-        "attempt" => <span class="attempt">"{row.attempt}"</span>
+        "student.attempt" => <span class="attempt">"{student.attempt}"</span>
         "status" => <span class="row">
           <span class="status {row.status.tone}">{row.status.label}</span>
-          if row.handed_in_at is some(moment) {
+          if student.handed_in_at is some(moment) {
             <LateBadge handed_in_at={moment} due={student.due}/>
           }
         </span>
-        "handed_in_at" => if row.handed_in_at is some(moment) {
+        "student.handed_in_at" => if student.handed_in_at is some(moment) {
           <span class="when">{locale.date_time(moment)}</span>
         } else if row.status is :asked {
           <span class="when muted">{wording.due(student.due)}</span>
         }
-        "points" => if row.points is some(points) {
-          <span class="grade">"{points} / {row.out_of}"</span>
-          if student.grade is none {
-            <small class="muted">" for attempt {row.attempt - 1}"</small>
+        "grade.points" => if row.grade is some(grade) {
+          <span class="grade">"{grade.points} / {grade.out_of}"</span>
+          if row.graded_attempt != student.attempt {
+            <small class="muted">" for attempt {row.graded_attempt}"</small>
           }
         }
-        "own_points" => if row.own_points is some(points) {
-          <span class="own-points">"{points} / {row.out_of}"</span>
+        "student.comparison.own_points" => if student.comparison is some(own)
+            and row.grade is some(grade) {
+          <span class="own-points">"{own.own_points} / {grade.out_of}"</span>
         }
         "miss" => if row.miss is some(miss) {
           <span class="miss">{wording.tenths(miss)}</span>
@@ -204,14 +200,13 @@ view HandInTable(class_id: Text, assignment_id: Text, everyone: List<Progress>) 
           }
         }
         else => if row.status is :marked {
-          theirs = ready_to_release(everyone).filter(release => release.student_id == row.id)
           <ReleaseButton
             class_id={class_id}
             assignment_id={assignment_id}
-            releases={theirs}
-            what="{row.name}'s result"
+            releases={[release_of(student)]}
+            what="{student.name}'s result"
             class="small"
-            aria-label="Release {row.name}'s result"
+            aria-label="Release {student.name}'s result"
           >
             "Release"
           </ReleaseButton>

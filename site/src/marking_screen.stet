@@ -11,8 +11,8 @@ import ../../src/marking { Progress }
 import ../../src/rubrics
 import ../../src/work { Feedback, Work }
 import ./class_layout { ClassLayout }
-import ./hand_in_table
 import ./levels { MarkFields }
+import ./marking_order { next_to_mark }
 import ./paper { Paper }
 import ./redraft_requests { AskStudentDialog, RedraftButton }
 import ./result { EarlierAttempts, ReleasedResult }
@@ -65,7 +65,7 @@ view MarkingScreen(
         student_id={student_id}
         rubric={@rubric}
         work={latest}
-        next_id={hand_in_table.next_to_mark(@others)}
+        next_id={next_to_mark(@others)}
       />
     </div>
   }
