@@ -69,20 +69,11 @@ main.flow > :is(form, .stats, .desk, .quality, .with-aside, .card, .row) { margi
 td.wrap { overflow-wrap: anywhere }
 
 /* Headings wrap upward from one line, so a plain one gets the room that a sorting button has. */
-:is(.pin-first, .hand-ins) thead :is(th, th *) { white-space: normal; vertical-align: bottom }
-:is(.pin-first, .hand-ins) thead th > button { height: auto; padding-block: .3rem; border-block-width: 0 }
+.wrap-headings thead :is(th, th *) { white-space: normal; vertical-align: bottom }
+.wrap-headings thead th > button { height: auto; padding-block: .3rem; border-block-width: 0 }
 .pin-first thead th > span { display: inline-block; margin-block: .3rem }
 
-/* Equal columns would cut off dates and statuses, so each takes what it needs, and wraps if it must. */
-.hand-ins table { table-layout: auto; min-width: 0 }
-.hand-ins thead th > button { text-align: inherit }
-.hand-ins .person { min-width: 9rem; white-space: normal; overflow-wrap: anywhere }
-.hand-ins .when { display: block; min-width: 7rem; white-space: normal; text-wrap: balance }
-
-/* A phone's cards need their padding, which is where they put each heading. */
-@media (width > 48rem) { .hand-ins :is(th, td) + :is(th, td) { padding-inline-start: .5rem } }
-
-/* An upright tablet gets a laptop's layout, so a teacher's five links and list give up their spare room. */
+/* An upright tablet gets a laptop's layout, so a teacher's five links give up their spare room. */
 @media (48rem < width < 64rem) {
   .shell:has(nav > :nth-child(5)) {
     > :is(header, main) { padding-inline: 1rem }
@@ -90,16 +81,6 @@ td.wrap { overflow-wrap: anywhere }
     nav a { padding-inline: .5rem; font-size: .875rem }
     nav svg { display: none }
   }
-}
-@media (48rem < width < 68rem) {
-  .hand-ins table { font-size: .875rem }
-  .hand-ins :is(th, td):not(:last-child) { padding-inline-end: .25rem }
-  .hand-ins th:last-child { width: 7rem }
-  .hand-ins .avatar { display: none }
-  .hand-ins :is(.person, .when) { min-width: 5.5rem }
-  .hand-ins td :is(.status, small, button) { white-space: normal }
-  .hand-ins td small { display: block; text-wrap: balance }
-  .hand-ins td button { height: auto; margin-block: .25rem; padding-block: .4rem; line-height: 1.2 }
 }
 
 /* A phone's bar would cover a refusal at the end of a long form. */

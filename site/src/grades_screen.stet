@@ -52,7 +52,7 @@ view GradesScreen(class_id: Text) at "/classes/{class_id}/grades" in ClassLayout
     table={@table}
     label="Grades"
     cards={false}
-    class="pin-first"
+    class="pin-first wrap-headings"
     empty="Nobody has joined this class yet."
   >
     view cell(row, field) {

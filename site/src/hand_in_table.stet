@@ -155,7 +155,7 @@ view HandInTable(class_id: Text, assignment_id: Text, rows: List<Row>) {
   <data_table.Table
     table={@table}
     label="Hand-ins"
-    class="hand-ins"
+    class="hand-ins wrap-headings"
     empty="Nobody has joined this class yet."
   >
     view cell(row, field) {
