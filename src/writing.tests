@@ -296,6 +296,8 @@ test "a text that's too long stays in its field, and is saved once it's cut" {
     wait(5s)
     expect laptop.is_visible(not_saved) and laptop.has_text(css("main"), "50,000 characters")
     expect laptop.value("Your work").size == 50_001
+    hand_in(laptop, false)
+    expect laptop.is_visible("Enter your work, in up to 50,000 characters.")
     laptop.press_in("Your work", "backspace")
     wait(5s)
     expect laptop.is_visible(saved) and essay.unfinished(ann).text.size == 50_000

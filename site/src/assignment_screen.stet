@@ -16,9 +16,9 @@ import ./hand_in_table { HandIns }
 import ./own_work { OwnWork }
 import ./reminder { ReminderCard }
 import ./result { EarlierAttempts, ReleasedResult }
+import ./student_text { Writing }
 import ./unfinished_texts { LeftoverText }
 import ./wording
-import ./writing { Writing }
 
 view AssignmentScreen(
   class_id: Text,
@@ -29,7 +29,7 @@ view AssignmentScreen(
   live rubric = await Server.rubrics.of_class(class_id)
   live attempts = await Server.work.mine(class_id, id)
   live kept = await Server.unfinished.mine(class_id, id)
-  live my_writing = Writing(class_id, id, @kept, start: @attempts.handed_in.last()?.text else "")
+  live writing = Writing(class_id, id, @kept, start: @attempts.handed_in.last()?.text else "")
 
   <title>{@assignment.title}</title>
   <header>
@@ -47,7 +47,7 @@ view AssignmentScreen(
   if @class.side is :teacher {
     <HandIns class_id={class_id} assignment_id={id}/>
   } else {
-    <OwnAttempts rubric={@rubric} attempts={@attempts} writing={@my_writing}/>
+    <OwnAttempts rubric={@rubric} attempts={@attempts} writing={@writing}/>
   }
 }
 

@@ -6,10 +6,12 @@ import widgets/toasts
 import ../../share/marks { Marksheet }
 import ../../share/rubric { Outline, Rubric }
 import ../../src/work { Entry }
+import ./discarding
 import ./levels { MarkFields }
 import ./reminder { LookBack }
+import ./student_text { Writing }
 import ./wording
-import ./writing { Writing, WritingField }
+import ./writing_field { WritingField }
 
 // The part of an Entry that's kept on the device.
 data Choices { sheet: Marksheet, outline: Outline }
@@ -56,7 +58,11 @@ pub view HandInForm(attempt: Int, rubric: Rubric, writing: Writing, children: vi
       <WritingField writing={writing}/>
       if attempt > 1 and writing.is_begun() {
         <div>
-          <button type="button" class="small" on.click={_ = await writing.discard()}>
+          <button
+            type="button"
+            class="small"
+            on.click={_ = await discarding.unfinished_text(writing)}
+          >
             "Start again from attempt {attempt - 1}"
           </button>
         </div>

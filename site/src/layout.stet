@@ -7,8 +7,9 @@ import widgets/dialog
 import widgets/toasts
 import ../../src/account
 import ./idle
+import ./save_problems { RefusedTexts }
 import ./sign_in { SignInAgain }
-import ./writing
+import ./text_saver
 
 // Goes around every screen.
 pub view Layout(children: view()) {
@@ -20,7 +21,7 @@ pub view Layout(children: view()) {
     children()
 
     // This is outside Frame, which isn't drawn for a student who has been removed.
-    <div class="leftovers"><drafts.UnsavedDrafts/><writing.RefusedTexts/></div>
+    <div class="leftovers"><drafts.UnsavedDrafts/><RefusedTexts/></div>
     <dialog.ConfirmDialog/>
     <toasts.ToastList/>
   </div>
@@ -88,7 +89,7 @@ view DraftLinks() {
 
 // Signing out erases drafts, and any typing that hasn't reached the server.
 pub fn sign_out() {
-  may_erase = (await writing.save_all() and drafts.all.is_empty())
+  may_erase = (await text_saver.save_all() and drafts.all.is_empty())
     or await dialog.confirm(
       "Erase your unsaved work?",
       detail: "You've begun work or marks that you haven't handed in or saved. Signing out erases them, so that the next person at this computer can't read them.",

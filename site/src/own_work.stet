@@ -6,10 +6,12 @@ import icons { Icon }
 import ../../share/marks { Marksheet }
 import ../../share/rubric { Rubric }
 import ../../src/work { Work }
+import ./discarding
 import ./layout { FormButtons }
 import ./levels { ChosenLevels, MarkFields }
 import ./paper { HandedInText, Paper }
-import ./writing { Writing, WritingField }
+import ./student_text { Writing }
+import ./writing_field { WritingField }
 
 fn marks_draft(attempt: Int) -> Text { levels.draft_name("new marks", attempt) }
 
@@ -92,7 +94,10 @@ view TextEditor(writing: Writing, work: Work, previous: read Work?, on.close) {
     </details>
     <footer>
       if writing.is_begun() {
-        <button type="button" on.click={if await writing.discard() { on.close() }}>
+        <button
+          type="button"
+          on.click={if await discarding.unfinished_text(writing) { on.close() }}
+        >
           "Discard"
         </button>
       } else {

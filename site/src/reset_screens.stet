@@ -3,7 +3,7 @@ import drafts
 import router
 import ../../src/reset
 import ./layout { Field, VisitorLayout }
-import ./writing
+import ./text_saver
 
 view ForgotPassword() at "/forgot-password" in VisitorLayout {
   var is_sent = false
@@ -49,7 +49,7 @@ view ChoosePassword() at "/reset" in VisitorLayout {
       }
     >
       // A new password ends its owner's session, after which it's too late to save anything.
-      if not drafts.all.is_empty() or writing.has_unsaved {
+      if not drafts.all.is_empty() or text_saver.has_unsaved {
         <p class="alert warning">
           "There's unsaved work on this computer. If it's yours, save it or hand it in first, or it will be erased."
         </p>

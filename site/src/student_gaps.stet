@@ -21,7 +21,12 @@ pub view StudentGaps(class_id: Text, rubric: Rubric, released: History) {
     <h2>"Student by student"</h2>
     <p>"Each one's average gap. Choose a name to see the charts that they see."</p>
   </hgroup>
-  <data_table.Table table={@table} label="Gaps by student" cards={false} class="pin-first wrap-headings">
+  <data_table.Table
+    table={@table}
+    label="Gaps by student"
+    cards={false}
+    class="pin-first wrap-headings"
+  >
     view cell(row, field) {
       if field.to_int() is some(quality) {
         gaps = history.gaps_on(released.of_student(row.id).outcomes(), quality)

@@ -1,8 +1,11 @@
 // Where a student finds their unfinished texts, including those that can no longer be handed in.
 import widgets/toasts
 import ../../src/unfinished { ListedText }
+import ./discarding
 import ./layout { HomeLayout }
-import ./writing { SaveProblem, SaveStatus, Writing }
+import ./save_problems { SaveProblem }
+import ./student_text { Writing }
+import ./writing_field { SaveStatus }
 
 pub view UnfinishedList(listed: List<ListedText>) {
   if listed.is_empty() { return }
@@ -31,12 +34,12 @@ pub view UnfinishedList(listed: List<ListedText>) {
 // This is outside the class's screens, which a removed student can't open.
 view UnfinishedScreen(class_id: Text, id: Text) at "/unfinished/{class_id}/{id}" in HomeLayout {
   live kept = await Server.unfinished.mine(class_id, id)
-  live my_writing = Writing(class_id, id, @kept)
+  live writing = Writing(class_id, id, @kept)
 
   <title>"Unfinished text"</title>
   <h1>"Unfinished text"</h1>
-  if @my_writing.is_begun() {
-    <LeftoverText writing={@my_writing} title="For an assignment that you no longer have"/>
+  if @writing.is_begun() {
+    <LeftoverText writing={@writing} title="For an assignment that you no longer have"/>
   } else {
     <p>"There's no unfinished text here."</p>
   }
@@ -58,7 +61,9 @@ pub view LeftoverText(writing: Writing, title: Str) {
       >
         "Copy"
       </button>
-      <button class="small" on.click={_ = await writing.discard()}>"Discard"</button>
+      <button class="small" on.click={_ = await discarding.unfinished_text(writing)}>
+        "Discard"
+      </button>
     </div>
     <SaveStatus writing={writing}/>
     <SaveProblem writing={writing}/>
