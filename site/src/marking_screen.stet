@@ -1,5 +1,4 @@
 // Where a teacher reads and marks one student's work, and later sees how the two sets compare.
-import calls { Edit, Seen }
 import drafts
 import editing { Draft }
 import router
@@ -9,9 +8,10 @@ import ../../share/rubric { Rubric }
 import ../../src/assignments
 import ../../src/marking { Progress }
 import ../../src/rubrics
-import ../../src/work { Feedback, Work }
+import ../../src/work { Work }
 import ./class_layout { ClassLayout }
 import ./levels { MarkFields }
+import ./marked_text { text_being_marked }
 import ./marking_order { next_to_mark }
 import ./paper { Paper }
 import ./redraft_requests { AskStudentDialog, RedraftButton }
@@ -99,40 +99,14 @@ view MarkingForm(
     levels.start_afresh(edit feedback.sheet, rubric)
   })
 
-  // The latest text that the teacher knows of. calls.deciding_on would take a change that comes
-  // with a sign-in for their own.
-  var told_of = work.revision
-
-  // That's forgotten when this closes. So each text has a draft of its own, and one for an earlier
-  // text is listed, and not filled in.
-  var first_read = work.revision
-  live has_earlier_draft = any revision in 1..@first_read {
-    drafts.exists(draft_name(work.attempt, revision))
-  }
-
-  // The server refuses marks for an earlier text, and that refusal is what tells the teacher.
-  fn save(feedback: Edit<Feedback?>) {
-    // allow(unchecked-edit): a refresh doesn't raise `told_of`.
-    seen = Seen.of(min(@told_of, work.revision))
-    _ = await Server.marking.save(
-      class_id, id, student_id, work.attempt, seen, feedback,
-    ) catch error {
-      if error.code == "changed_elsewhere" {
-        // The screen may not have the new text yet.
-        theirs = await Server.marking.work_of(class_id, id, student_id) catch _ { fail error }
-        @told_of = theirs.attempts.handed_in[work.attempt - 1].revision
-      }
-
-      fail error
-    }
-  }
+  live reading = text_being_marked(class_id, id, student_id, work)
 
   <form
     class="marking by-teacher"
     edits={edit @draft}
     key="{student_id}/{work.attempt}"
     on.submit={
-      await save(form)
+      await @reading.save(form)
       toasts.show("Marks saved. They stay hidden until you release them.", kind: :success)
       match next_id {
         some(next) => router.push("/classes/{class_id}/assignments/{id}/{next}")
@@ -140,7 +114,7 @@ view MarkingForm(
       }
     }
   >
-    if @has_earlier_draft {
+    if @reading.has_earlier_draft {
       <p class="alert warning" role="alert">
         "The student has changed their text since you began marking it, so read it again. What you had entered is below."
       </p>
@@ -149,7 +123,7 @@ view MarkingForm(
     <div>
       <label>"Overall comment (optional)" <textarea value={edit @draft.comment}></textarea></label>
     </div>
-    <drafts.Autosave name={draft_name(work.attempt, @first_read)}/>
+    <drafts.Autosave name={@reading.draft_name}/>
     <footer class="row">
       <button class="primary">
         if next_id is none { "Save marks" } else { "Save and mark the next" }
@@ -160,8 +134,4 @@ view MarkingForm(
       }
     </footer>
   </form>
-}
-
-fn draft_name(attempt: Int, revision: Int) -> Text {
-  levels.draft_name("marks for text {revision}", attempt)
 }
