@@ -16,13 +16,6 @@ view RubricEditor(class_id: Text) at "/classes/{class_id}/rubric/edit" in ClassL
   live saved_grid = Grid(@saved)
   var draft = Draft.of(@saved_grid)
 
-  // A level may go here or on another device.
-  task forget_removed_levels {
-    restart on @draft
-
-    undo_hidden_edits(edit @draft, @saved_grid)
-  }
-
   fn close() { router.push("/classes/{class_id}/rubric") }
 
   <title>"Edit the rubric"</title>
@@ -47,6 +40,7 @@ view RubricEditor(class_id: Text) at "/classes/{class_id}/rubric/edit" in ClassL
       close()
     }
   >
+    <LevelFields draft={edit @draft} saved={@saved_grid} are_fixed={@is_in_use}/>
     if @is_in_use {
       for i, quality in @draft.qualities {
         <div class="quality">
@@ -59,7 +53,6 @@ view RubricEditor(class_id: Text) at "/classes/{class_id}/rubric/edit" in ClassL
         </div>
       }
     } else {
-      <LevelFields draft={edit @draft}/>
       <QualityList draft={edit @draft}/>
     }
     <drafts.Autosave name={if @is_in_use { "descriptions" } else { "rubric" }}/>
@@ -77,20 +70,24 @@ fn count_levels(draft: Draft<Grid>) -> Int {
   draft.level_count.value() else panic("only the two buttons set it")
 }
 
-// An edit that's left above the top level could clash with another device's, or not fit, where
-// nobody can see it.
-fn undo_hidden_edits(edit draft: Draft<Grid>, saved: Grid) {
-  for i in count_levels(draft)..max_levels {
-    draft.levels[i].name.set(saved.levels[i].name)
-    for edit quality in draft.qualities {
-      was: read GridQuality? = saved.qualities.first_where(it => it.id == quality.id.value())
-      quality.descriptions[i].text.set(was?.descriptions[i].text else "")
+// A Grid has room for every level that a rubric could have, and those above the top one are hidden.
+// Only this view touches them. They're kept as they were saved, and blanked when they're added.
+view LevelFields(edit draft: Draft<Grid>, saved: Grid, are_fixed: Bool) {
+  live count = count_levels(@draft)
+
+  // A level may be removed here or on another device. An edit that's left in it could clash with
+  // that device's, or not fit, where nobody can see it.
+  task keep_hidden_levels_as_saved {
+    restart on @draft
+
+    for i in @count..max_levels {
+      @draft.levels[i].name.set(saved.levels[i].name)
+      for edit quality in @draft.qualities {
+        was: read GridQuality? = saved.qualities.first_where(it => it.id == quality.id.value())
+        quality.descriptions[i].text.set(was?.descriptions[i].text else "")
+      }
     }
   }
-}
-
-view LevelFields(edit draft: Draft<Grid>) {
-  live count = count_levels(@draft)
 
   fn add_level() {
     index = @count
@@ -98,6 +95,8 @@ view LevelFields(edit draft: Draft<Grid>) {
     for edit quality in @draft.qualities { quality.descriptions[index].text.set("") }
     @draft.level_count.set(index + 1)
   }
+
+  if are_fixed { return }
 
   <div class="row">
     <h2>"Levels"</h2>
