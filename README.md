@@ -1,104 +1,95 @@
 # Mark Yourself First
 
-Students mark their own work against a rubric before they see their teacher's marks, and learn where their judgment is off. The teacher marks blind, and then releases the result. Each student sees both sets of marks together, and charts of the qualities that they overrate or underrate, and is reminded of those when they next mark. The teacher gets the same charts for the class, and a list of grades to download, and each assignment's list shows who misjudged their released work. After a release they can ask for a redraft, twice at most, and the latest released attempt gives the grade. [NOTES.md](NOTES.md) has the rules and the open questions.
+This is a web app that teaches students to judge their own work. A student hands in a text, and marks it against the class's rubric. The teacher marks it without seeing those choices, and then releases the result. The student then sees both sets of marks together, with the gap between them on each quality.
 
-## Starting it
+Over a term, charts show which qualities a student overrates or underrates, and they're reminded of those when they next mark. The teacher gets the same charts for the class, a list of who misjudged each assignment, and grades to download. After a release, the teacher can ask for a redraft.
+
+## Try it
+This example goes from an empty data folder to one released result. You need Stet's toolchain. At the top of a clean checkout, build the server and start it:
 
     stet build
-    ADMIN_EMAIL=you@example.com ADMIN_PASSWORD=a-long-password SMTP=log tmp/main
+    ADMIN_EMAIL=tess@example.com ADMIN_PASSWORD=a-long-password SMTP=log tmp/main
 
-Open http://127.0.0.1:8080, sign in as that admin, and start a class, or make other people teachers on the People screen. Students create an account, and join with the code on the class's Students screen. `SMTP=log` prints each mail, such as the code for a new account, instead of sending it. With no settings the server starts, but nobody can sign in.
+It saves everything in a new folder called data. Those settings make Tess an admin, who can also teach, and print each mail in the terminal instead of sending it.
 
-`stet run --watch` serves it while you edit. A change has to pass `stet prove --thorough` and `stet test --thorough --scripts`, which need Node 22.15 or later, Chromium and Python 3. After a change to what students save, also run `stet build` and `slow/every_save.py`.
+**Tess sets an assignment.**
+1. Open http://127.0.0.1:8080. Enter `tess@example.com` and `a-long-password`, and press "Sign in".
+2. Press "Start a class", enter `English` as the "Class name", and press "Start". The class gets the essay rubric, which has four qualities and four levels.
+3. Choose "Students", and note the class code.
+4. Choose "Assignments", and press "Set an assignment". Enter `Zoos` as the "Title", and press "Set it".
+
+**Ann hands in her work and her marks.** Use a private window for her, so that Tess stays signed in.
+
+5. Open the same address, and press "Create an account". Enter `ann@example.com`, `Ann` and `a-long-password`, and press "Join".
+6. Find `Your code to join` in the terminal. The next line ends with a code such as `9usd-my6d-53zf`. Enter that as the "Code", and press "Join" again.
+7. Press "Join a class", enter the class code, and press "Join".
+8. Choose "Zoos", and write `Zoos are arks.` under "1. Your work". Choose level 4 for Argument, 3 for Evidence, 2 for Structure and 1 for Style, and press "Hand in".
+
+**Tess marks it and releases the result.**
+
+9. In Tess's window, press "Start marking". She sees Ann's text, and none of Ann's marks. Choose level 2 for Argument, Evidence and Structure, and 3 for Style. Press "Save marks".
+10. Press "Release 1 result", and then "Release now".
+
+**Ann reads her result.** Her window now shows a grade of 9 / 16, or 56%. She gave herself 10 / 16, and these are her gaps:
+
+| Quality | Ann's level | Tess's level | Gap |
+|-|-|-|-|
+| Argument | 4 | 2 | +2 Overrated |
+| Evidence | 3 | 2 | +1 Overrated |
+| Structure | 2 | 2 | Agreed |
+| Style | 1 | 3 | −2 Underrated |
+
+A grade is the teacher's levels added up, out of the top level on every quality, and a percentage is rounded to the nearest whole number. Ann can choose "Judgment" to see her charts. Press Ctrl+C in the terminal to stop the server.
+
+In a school, the admin invites the other teachers on the "People" screen. [NOTES.md](NOTES.md) has the rest of the rules.
 
 ## On shared computers
 - **A student's unfinished text is kept with their account.** It saves itself within five seconds, and only they can see it. The first screen lists each one until it's handed in or discarded.
-- **A sign-in ends after 30 minutes without typing or clicking.** The page then hides itself, even offline, and the same person can sign in there and carry on with what they had typed.
-- **Other drafts stay on the device, and may be lost if that page is closed or reloaded first.** Those are marks, notes, comments, rubrics and assignments, and any typing that the page says isn't saved.
-- **Signing out is still safer than walking away.** A hidden page has its contents until it's closed, and the browser's developer tools can read them.
-- **Each day, a student can make 100 changes to their handed-in texts, marks and notes, and 30,000 saves of unfinished texts,** which is more than 24 hours of typing. A day starts at midnight UTC, and a first hand-in doesn't count.
+- **A sign-in ends after 30 minutes without typing or clicking.** The page then hides itself, even offline, and asks for another sign-in, saying what each choice does. The same person can carry on there with what they had typed.
+- **Other drafts stay on the device, and may be lost if a hidden page is closed or reloaded.** Those are marks, notes, comments, rubrics and assignments, and any typing that the page says isn't saved.
+- **Signing out is safer than walking away.** A hidden page has its contents until it's closed, and the browser's developer tools can read them.
+
+## Limits
+- A page that hid itself during an outage may need a second sign-in.
+- If the browser's storage is full, an unused tab can end the sign-in of one that's in use.
+- A release takes the saved marks, and doesn't mention a correction that hasn't been saved. A slip in a third attempt's released marks can't be mended, since there's no fourth.
+- Students with the same name look the same in an assignment's list and on the marking screen.
+- Students can still hand in to a teacher who has been disabled, though nobody can release that work.
+- Each day, a student can make 100 changes to their handed-in texts, marks and notes, and 30,000 saves of unfinished texts, which is more than 24 hours of typing. A day starts at midnight UTC. Handing in an attempt doesn't count as a change.
+- Whoever can read the server's data folder can read all the marks and unfinished texts.
 
 ## What's proved
-For every change that the server can save (`State.rules`, in src/state.stet):
-- Once an attempt is released, its text, its time and both sets of marks never change, and the release isn't undone.
-- Only the class's teacher asks for a redraft, for a second or third attempt, once the one before is released. None is handed in unasked, and after that its request can't be changed or withdrawn.
-- Only a student hands in their work and chooses their marks, and neither is first saved without the other. Only they write their note to themselves.
-- Only its author changes an unfinished text, and only a student's own saves count toward their limits.
-- Only the class's teacher changes its rubric, sets its assignments, removes its students or lets them back in, marks and releases. Unmarked work can't be released.
-- Changing a handed-in text gives it a higher revision number, and the time of that change. Nothing else moves that number or time, and the text can't change once it's marked.
-- Work is never deleted, and nor is its assignment.
-- Saved marks have one of the rubric's levels for each quality, and those qualities and levels don't change once there's work.
+Stet's prover has shown that these hold for every input.
 
-For the calls that read or save marks, texts or students' notes, and those that delete an assignment, change a rubric, remove a student, or ask for a redraft or withdraw that (src/secrecy.stet). The list of a student's unfinished texts isn't one of them, and has its own rule further down.
-- Before an attempt's release, one side's marks for it make no difference to what the other side is sent, including any refusal.
-- A piece of work's marks and text make no difference to what's sent to anyone but its student and their teacher, nor to those two while the student is removed.
-- A student's note to themselves, and whether they have one, makes no difference to what anyone else is sent.
-- Nor does their unfinished text, whether they have one, or how often they've saved.
-- What's hidden from someone also makes no difference to what their calls save.
-- Saving marks, a text or a note puts nothing of them in any row but their own. Other rows only show that work was handed in, rewritten or marked, apart from the student's own count of saves, and the unfinished text that a hand-in clears.
-- Saving or discarding an unfinished text changes nothing else but the count of saves, so it's never a hand-in.
+**Only the right person changes a class or its work, and a released result is fixed** (src/state.stet). Work is only handed in by its own student, and comes with their marks. Only they change those, their note to themselves, their unfinished text or their count of saves. Only the class's teacher changes its rubric and assignments, removes students or lets them back in, marks, releases and asks for redrafts. Saved marks fit the rubric, whose qualities and levels are fixed once there's work. A hand-in's time and revision move only with its text, which can't change once it's marked. Unmarked work isn't released, a released attempt never changes, and neither work nor its assignment is deleted. A second or third attempt is only asked for after a release and only taken if asked for, and its request is then fixed.
 
-For the calls that save or send work and requests (src/accuracy.stet):
-- A handed-in text or a set of marks that's accepted is saved as it was given.
-- A teacher's marks are only accepted if they name the text's current revision, and a hand-in if it names the rubric's current qualities and levels. The page fills those in, so it isn't proved that the teacher has read that text, or the student that rubric.
-- A hand-in, a change of text and either side's marks change only the attempt that they name.
-- Asking and withdrawing change nothing but requests, so they touch no unfinished text. A request is saved with its due date, and asking everyone leaves out nobody who can be asked.
-- A release opens just the attempts that were chosen, and changes none of the teacher's marks. It's refused unless it names their saved levels, but their notes and comment aren't compared.
-- For each of their attempts, a student gets their own saved text and marks, and their teacher that text and the teacher's marks. From release on, each gets the other's marks too. A handed-in redraft comes with its request's due date, and never the assignment's.
-- The grade that either is sent is the teacher's saved levels for that piece of work added up, out of the top level on every quality.
-- An assignment's grade, in a student's list and in the results that Grades is drawn from, is that of their latest released attempt.
-- In a teacher's list for an assignment, what a student gave themselves and their gaps come from the same attempt as their row's grade. They're sent once that attempt is released, and not before.
-- The gaps that Judgment is drawn from are the first attempt's: that student's saved levels minus the teacher's, quality by quality. The results have every student and assignment with a release that their reader may see, and nothing unreleased.
-- Saving an unfinished text either stores just what was typed or changes nothing, and is refused if it would replace a text that its device hadn't seen. That it does get stored is only tested.
-- Handing in or discarding a text clears the unfinished one only if the two are the same.
-- A student gets their unfinished text as it was saved, whatever has become of its class or assignment. Their list has each one that isn't blank, nobody else's, and no title from a class that they aren't in.
+**Secrets stay secret** (src/secrecy.stet). Before a release, one side's marks make no difference to what the other is sent, even in a refusal, or to what the other's calls save. In the same way, work is hidden from all but its student and their teacher, and from those two while the student is removed. A student's note and unfinished text are hidden from everyone else. A save copies none of these into another row. This covers the calls that read or save them, and those that delete an assignment, change a rubric, remove a student, or make or withdraw a request. The list of unfinished texts is instead proved to have all of its reader's own that aren't blank, and nobody else's.
 
-For accounts (src/people.stet):
-- The calls that disable or enable an account, or withdraw a disabled invitation, refuse anyone but an admin. It's only tested that an invitation doesn't enable an account, and that a teacher can't give out roles.
+**What's saved is what was given, and what's sent is what was saved** (src/accuracy.stet).
+- An accepted text, set of marks or request is saved as given, for just the attempt that it names. Asking everyone leaves out nobody who can be asked.
+- A teacher's marks have to name the text's current revision, a hand-in the rubric's current qualities and levels, and a release the saved levels. The page fills those in, so it isn't proved that anyone has read them. A release opens only the attempts that were chosen.
+- Each side is sent every attempt's text and its own marks, and from release on the other's marks too.
+- A grade is the teacher's levels added up, and an assignment's grade is that of its latest released attempt. The figures that are sent for a teacher's list go with the row's grade, and only once that's released. Judgment is sent the first attempt's gaps for each result that its reader may see.
+- A save of an unfinished text stores what was typed or leaves it as it was, and never replaces a text that its device hadn't seen. Handing in or discarding a text clears the unfinished one only if the two are the same.
 
-For the sums that the page does on those results (share/):
-- An average gap or miss is the nearest tenth, and a percentage the nearest whole number.
-- A quality is called overrated, underrated, off both ways or well judged exactly as NOTES.md says. Nobody is told of a habit that they've never shown, or that they judge well when every mark missed.
-- Gaps are called far off just when one of them is two levels or more, in either direction.
-- An overall grade adds up that student's results, and nobody else's.
-- A line counts as changed just when it isn't blank and isn't one of the other text's, and a level's move is the later one minus the earlier. Giving those the right two attempts is only tested.
+**The sums are right** (share/). Averages, percentages, overall grades, verdicts on a quality, "Far off", changed lines and moves in a level follow the rules here and in NOTES.md. Nobody is told of a habit that they've never shown, or that they judge well when every mark missed. A rubric comes out of its editor's form just as it went in.
 
-For the page (site/src/app.stet, share/rubric_grid.stet):
-- It only asks the server to discard a text after a yes to a question, and it doesn't draw the saver's own views, whose "Discard" doesn't ask. Asking before it drops typing that couldn't be saved is only tested.
-- Putting a rubric into the editor's form and taking it out again changes nothing. Merging two devices' changes is only tested.
+**Two smaller rules are proved too.** Only an admin's call disables or enables an account, or withdraws a disabled invitation (src/people.stet). The page only asks the server to discard a text after a yes to a question, and never draws the saver's own "Discard", which doesn't ask (site/src/app.stet).
 
-### Where the proofs stop
-- They take Stet's store and its sign-in on trust, and say nothing of a call that panics, or of how long one takes.
-- The rules cover changes, so they don't test rows that an earlier release or a backup left.
-- src/secrecy.stet and src/accuracy.stet cover only the calls that they name, so a new one needs its own proofs. The compiler stops any other from opening a hidden row or making one to compare with it, but not from comparing two saved rows, or from copying what its own caller may see.
-- They end at the server's reply or a sum's answer. Apart from the two lines above, nothing that the page sends, draws or stores is proved.
-
-## What's checked at run time
-At every change, and with no proof: that only someone with a teacher's role starts or changes a class, and that only staff set someone else's name.
+The proofs take Stet's store and sign-in on trust, and say nothing of a call that panics or of how long one takes. They cover changes, and not rows that an earlier release or a backup left. Two more rules are checked at every change, with no proof: only a teacher starts or changes a class, and only staff set someone else's name.
 
 ## What's only tested
-- That a change that's allowed is accepted, and that each result is listed once and in order, so that no grade counts twice. src/model.tests compares the server with a plain model on generated steps.
-- That the page sends what was entered, gives those sums the right results, and shows their answers in each figure, list and chart.
-- That a teacher's save names the text that they began with, until they've been stopped and told of another, on generated sign-ins, outages and presses (src/marking.tests).
-- That two devices' changes to a rubric are both saved, with a description for each level. src/rubric_devices.tests compares the editor with a plain model on generated changes.
-- That no address is cut off, and that a teacher's bar and an assignment's list fit from a phone to a laptop (src/fitting.tests).
-- That each list counts a student once, that a student is shown an open request and its due date, that asking everyone skips removed students and gives the right number, and which text a redraft starts from (src/redrafts.tests, src/redrafting.tests).
-- That an assignment's list draws each row's figures and label beside the grade that they go with, counts the labels, sorts by the figures, and fits a laptop and a phone (src/misjudging.tests).
-- That the page names the attempt that it showed, and never fills in a draft from another (src/redrafting.tests).
-- That work from before redrafts opens as attempt 1 (test/upgrade.py, on a folder that the earlier build saved).
-- That a draft's marks stay with the qualities and the text that they were chosen for, and that a draft lasts and can be found (src/changed_rubric.tests, src/marking.tests, src/unsaved.tests).
-- That the other routes give no marks, notes or unfinished texts away (src/secrecy.tests, which can't try every argument), that classmates can't tell who has been asked to redraft, and that classes and accounts are kept apart.
-- That an unfinished text is saved in time, that the page says so truly through generated slips and faults, that each "Discard" asks, and that two devices' texts are both shown (src/writing.tests).
-- That a sign-in ends on time, and not while it's used (src/idle.tests).
-- That inviting a disabled address again, or using its link, doesn't enable it (src/people.tests).
-- The daily limits, and the disk that they allow (src/daily_limits.tests, test/rewrites.py, slow/every_save.py).
-- That the next person at a computer finds nothing of the last one's unsaved marks, once they've signed out (src/shared_computer.tests).
-- Screens that are out of date, marks that race with their release, a text that races with its marking, a redraft that races with its withdrawal, lost replies, crashes, and the largest inputs.
+- **The server accepts what it should.** The proofs would let it refuse a fair change or list a result twice, so src/model.tests compares it with a plain model on generated steps.
+- **The page sends what was entered, and shows the right figures.** That includes giving the sums the right results and attempts, sorting and counting each list, and fitting screens from a phone to a laptop. src/readme.tests follows the example above.
+- **The page looks after what's typed.** An unfinished text is saved in time, the page says truly whether it is, and typing that couldn't be saved is only dropped after a question. Two devices' changes to a text or a rubric are both kept or offered. Drafted marks stay with the qualities, the text and the attempt that they were chosen for.
+- **The other routes give nothing away.** The tests try each route as an outsider, though not with every argument. They also check that classmates can't tell who was asked to redraft, that a teacher can't give out roles, and that an invitation doesn't enable a disabled account.
+- **A sign-in ends on time,** and signing out leaves nothing for the next person.
+- **It stands up to bad days.** The tests cover races, lost replies, crashes, the daily limits, the largest inputs and a data folder from before redrafts.
 
-Whoever can read the server's data folder can read all the marks and unfinished texts.
+## Working on it
+Start at src/state.stet, which has the data and its rules, and src/access.stet, which says who may see what. The other files in src/ export what the screens in site/src/ call, and both sides use share/. [AGENTS.md](AGENTS.md) says what to watch for.
 
-## The code
-Start at src/state.stet, which has the data and its rules, and src/access.stet, which says who may see what. The other files in src/ export what the screens in site/src/ call, and both sides use share/.
+`stet run --watch` serves the app while you edit. A change has to pass `stet prove --thorough` and `stet test --thorough --scripts`, which need Node 22.15 or later, Chromium and Python 3. After a change to what students save, also run `stet build` and `slow/every_save.py`.
 
 The page uses Stet's look, data tables, sortable list, dialogs, menus, toasts and icons, and its drafts and its saver of typing. It leaves out tabs, since a class's sections are links with addresses of their own and earlier attempts unfold below an open form, and resizable panes, since a text and its marks scroll as one page and stack on a phone. It has no tooltips, since each bar shows its number, and no shortcuts, since levels are radio buttons that already take the arrow keys. The rubric is rows of tiles and not a data table, since the same tiles are what people press to mark. It leaves out diff_view, which marks single words and what was removed or moved, since a redraft highlights whole paragraphs. The choice between two devices' texts is the app's own, since the saver's speaks of someone else, and so is the notice of a text that couldn't be saved, since the saver's discards it without asking. Stet has no part for charts, so those are drawn with CSS.
 
@@ -110,5 +101,5 @@ For a hosting service, run `stet release --verify --target x86_64-linux-gnu` and
 - STET_BEHIND_PROXY=https says that a proxy in front of it handles TLS. With no proxy, as on a local network, set it to `none`. Passwords and cookies then travel unencrypted.
 - DATA is the folder that it saves in, which has to be on a disk that lasts. After the first start, set DATA_THERE=1, so that it won't start empty if that disk is missing. Back it up with `out/backup --from FOLDER --to NEW_FOLDER`, and never with cp. Give it room for twelve times the school's data, since the store only drops overwritten rows once they're several times that. In a class with 40 assignments and no other work, a student who used up every limit and every attempt took the folder to about 300 MB.
 - Back up before upgrading from a build without redrafts, since that build can't open the data afterward. Pages that were open have to be reloaded. A rubric that an earlier build left unsaved on a device may be listed in the editor to copy, and not filled in.
-- ADMIN_EMAIL and ADMIN_PASSWORD add an admin. Use an address that's yours, since its mail can reset the password. If no admin can sign in, a new address adds another. Any admin can demote or disable the others.
+- ADMIN_EMAIL and ADMIN_PASSWORD add an admin. Use an address that's yours, since its mail can reset the password. If no admin can sign in, a new address adds another. Any admin can demote or disable the others. Without these, a new server starts, but has nobody who can teach.
 - SMTP is the mail relay's HOST:PORT, and SMTP_LOGIN is user:password@HOST if it needs a login. MAIL_FROM is the sender's address, and SITE_URL is where a mail's links lead.
